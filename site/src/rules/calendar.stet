@@ -1,0 +1,53 @@
+// When the studio is open, and how busy it is.
+import ./days { Day, Weekday }
+
+// An amount of studio time, in hundredths of an ordinary open day.
+pub type Load = Int where it >= 0
+
+pub const ordinary_day = 100
+
+pub table Pace | load: Load | label: Str {
+  closed       | 0          | "Closed"
+  busy         | 150        | "Half as busy again"
+  double       | 200        | "Twice as busy"
+  triple       | 300        | "Three times as busy"
+}
+
+// A workshop or a closure. It includes both its first day and its last.
+pub data Period { first: Day, last: Day, pace: Pace, name: Text = "" }
+
+pub data WeekChange { from: Day, week: List<Weekday> }
+
+// `week` has the days that the studio opens until the first of `changes`, which are in date order.
+pub data Calendar {
+  week: List<Weekday>,
+  changes: List<WeekChange> = [],
+  periods: List<Period> = [],
+}
+
+fn Period.covers(self, day: Day) -> Bool { @first <= day <= @last }
+
+pub fn Calendar.usually_opens(self, weekday: Weekday, as_of: Day) -> Bool {
+  change = @changes.last_where(change => change.from <= as_of) else return @week.has(weekday)
+  change.week.has(weekday)
+}
+
+// A closure outranks a workshop, and where workshops overlap, the busiest one counts.
+pub fn Calendar.load_on(self, day: Day) -> Load {
+  if not @usually_opens(days.weekday(day), day) { return 0 }
+  var load: Load = ordinary_day
+  for period in @periods {
+    if not period.covers(day) { continue }
+    if period.pace == :closed { return 0 }
+    load = max(load, period.pace.load)
+  }
+
+  load
+}
+
+// Everything in the diary happens at the close of its day, so this leaves out `from` itself.
+pub fn Calendar.load_between(self, from: Day, to: Day) -> Load {
+  var total: Load = 0
+  for day in from..max(from, to) { total += @load_on(day + 1) }
+  total
+}
