@@ -1,0 +1,109 @@
+// Reads one shelf's counts and deliveries as stretches, each from one count to the next, and
+// queries any count that the deliveries can't explain.
+import ./amounts { Amount }
+import ./calendar { Calendar, Load }
+import ./days { Day }
+
+// A `confirmed` count is one that was queried, and that the coordinator says is right.
+pub type Kind = counted | confirmed | delivered
+
+// Something that happened at one shelf. `entry` is its id in the diary.
+pub data Movement { entry: Int, day: Day, kind: Kind, amount: Amount }
+
+// What a stretch says about how fast the supply is used. Only the first two are learned from.
+pub type Evidence = measured | ran_out | in_doubt | stock_found | no_open_days
+
+pub data Stretch { from: Day, to: Day, used: Amount, load: Load, evidence: Evidence }
+
+// A count that's more than the last trusted count and all that was delivered since.
+pub data Query { count: Movement, trusted: Movement, delivered: Amount }
+
+// The stretch that began at the last trusted count, and hasn't ended yet.
+data Unfinished {
+  opening: Movement,
+  stocked_from: Day,
+  delivered: Amount = 0,
+  has_query: Bool = false,
+}
+
+pub type History {
+  pub readonly stretches: List<Stretch> = [],
+  pub readonly queries: List<Query> = [],
+  // Every movement but the queried counts, so that a slip of the finger can't shrink an order.
+  pub readonly trusted: List<Movement> = [],
+  unfinished: Unfinished? = none,
+}
+
+// `movements` are in the order that they happened.
+pub fn History.of(movements: [Movement], studio: Calendar) -> History {
+  // A count that rises with no delivery since the count before is queried, until it's confirmed.
+  claim every i in 1..movements.size {
+    if rises(movements[i - 1], movements[i]) { result.queries.any(it => it.count == movements[i]) }
+  }
+
+  var history = History {}
+  for movement in movements {
+    if movement.kind == :delivered {
+      history.deliver(movement)
+    } else {
+      history.count(movement, studio)
+    }
+  }
+
+  history
+}
+
+pub spec fn rises(earlier: Movement, later: Movement) -> Bool {
+  earlier.kind != :delivered and later.kind == :counted and later.amount > earlier.amount
+}
+
+pub fn History.last_count(self) -> Movement? { @unfinished?.opening }
+
+fn History.deliver(edit self, delivery: Movement) {
+  @trusted.push(delivery)
+  if edit @unfinished is some(stretch) {
+    // Nobody can use a bare shelf, so the days before it was refilled would water the rate down.
+    if stretch.most() == 0 { stretch.stocked_from = delivery.day }
+    stretch.delivered += delivery.amount
+  }
+}
+
+fn History.count(edit self, count: Movement, studio: Calendar) {
+  if edit @unfinished is some(stretch) {
+    if count.kind == :counted and count.amount > stretch.most() {
+      stretch.has_query = true
+      @queries.push(Query { count, trusted: stretch.opening, delivered: stretch.delivered })
+      return
+    }
+
+    @stretches.push(stretch.ended_by(count, studio))
+  }
+
+  @trusted.push(count)
+  @unfinished = Unfinished { opening: count, stocked_from: count.day }
+}
+
+// The most that could be on the shelf now.
+fn Unfinished.most(self) -> Amount { @opening.amount + @delivered }
+
+fn Unfinished.ended_by(self, count: Movement, studio: Calendar) -> Stretch {
+  // An empty shelf is never taken as a full measure of what was needed.
+  claim if count.amount == 0 { result.evidence != :measured }
+
+  load = studio.load_between(@stocked_from, count.day)
+  Stretch {
+    from: @opening.day,
+    to: count.day,
+    used: max(0, @most() - count.amount),
+    load,
+    evidence: evidence(count.amount > @most(), @has_query, load, count.amount),
+  }
+}
+
+table evidence(has_risen: Bool, has_query: Bool, load: Load, left: Amount) -> Evidence {
+  true | _    | _ | _ => :stock_found
+  _    | true | _ | _ => :in_doubt
+  _    | _    | 0 | _ => :no_open_days
+  _    | _    | _ | 0 => :ran_out
+  _    | _    | _ | _ => :measured
+}
