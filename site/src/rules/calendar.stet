@@ -47,7 +47,29 @@ pub fn Calendar.load_on(self, day: Day) -> Load {
 
 // Everything in the diary happens at the close of its day, so this leaves out `from` itself.
 pub fn Calendar.load_between(self, from: Day, to: Day) -> Load {
+  claim result == @exact_load(from, to)
+
   var total: Load = 0
-  for day in from..max(from, to) { total += @load_on(day + 1) }
+  for day in from..max(from, to) {
+    invariant total == @exact_load(from, day)
+
+    total += @load_on(day + 1)
+  }
+
   total
+}
+
+pub spec fn Calendar.exact_load(self, from: Day, to: Day) -> Int {
+  claim result >= 0
+  decreases max(0, to - from)
+
+  if to <= from { 0 } else { @exact_load(from, to - 1) + @load_on(to) }
+}
+
+pub proof fn load_only_grows(studio: Calendar, from: Day, sooner: Day, later: Day) {
+  require sooner <= later
+  claim studio.exact_load(from, sooner) <= studio.exact_load(from, later)
+  decreases later - sooner
+
+  if sooner < later { load_only_grows(studio, from, sooner, later - 1) }
 }

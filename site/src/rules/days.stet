@@ -17,7 +17,7 @@ pub table Weekday | label: Str {
 }
 
 // Day 0 was a Thursday.
-pub fn weekday(day: Day) -> Weekday { Weekday.all[(day + 3).floor_mod(7)] }
+pub fn weekday(day: Day) -> Weekday { Weekday.all[(day.floor_mod(7) + 3) % 7] }
 
 pub fn date(day: Day) -> time.Date {
   time.Date.from_day_number(time.DayNumber.of(day) else panic("the day is outside the calendar"))

@@ -1,0 +1,54 @@
+// Carries an estimate forward over the studio's calendar.
+import ./amounts { Amount }
+import ./calendar { Calendar, Load }
+import ./days { Day }
+import ./estimate { Rate }
+import ./stretches { Movement }
+
+// Nothing is forecast further ahead than this many days.
+const horizon = 730
+
+pub data Usage { rate: Rate, studio: read Calendar }
+
+pub fn Usage.between(self, from: Day, to: Day) -> Amount {
+  claim result == @exact_use(from, to)
+
+  estimate.used_over(@studio.load_between(from, to), @rate)
+}
+
+pub spec fn Usage.exact_use(self, from: Day, to: Day) -> Int {
+  @rate * @studio.exact_load(from, to) / estimate.one_a_day
+}
+
+// Painting that was missed for want of paint isn't made up later, so a shelf never owes anything.
+pub fn Usage.left_of(self, stock: Amount, from: Day, to: Day) -> Amount {
+  max(0, stock - @between(from, to))
+}
+
+// Returns the first day that needs more than is left, or none if that's past the horizon.
+pub fn Usage.runs_out(self, stock: Amount, from: Day) -> Day? {
+  claim if result is some(day) { @exact_use(from, day - 1) <= stock < @exact_use(from, day) }
+  claim if result is none { @exact_use(from, from + horizon) <= stock }
+
+  var load: Load = 0
+  for day in from..from + horizon {
+    invariant load == @studio.exact_load(from, day) and @exact_use(from, day) <= stock
+
+    load += @studio.load_on(day + 1)
+    if estimate.used_over(load, @rate) > stock { return day + 1 }
+  }
+
+  none
+}
+
+// Returns what's likely to be on the shelf, or none if it has never been counted.
+pub fn Usage.on_shelf(self, movements: [Movement], today: Day) -> Amount? {
+  last_count = try movements.find_last_where(it => it.kind != :delivered)
+  var stock: Amount = movements[last_count].amount, day = movements[last_count].day
+  for delivery in movements[last_count + 1..] {
+    stock = @left_of(stock, day, delivery.day) + delivery.amount
+    day = delivery.day
+  }
+
+  @left_of(stock, day, today)
+}
