@@ -1,6 +1,10 @@
+import colors
 import ./calendar { Calendar }
 import ./days { EnteredDay }
+import ./diary { Diary }
+import ./entries { Arrival, Delivery, Event, Order, OrderLine, Shelf }
 import ./stretches { Movement }
+import ./supplies { Supply }
 
 // Returns a day of March 2027, whose 1st is a Monday. `march(0)` is the last day of February.
 pub fn march(day: Int) -> EnteredDay { EnteredDay.of(20_877 + day) else panic("too far from 2027") }
@@ -20,4 +24,32 @@ pub fn confirmed(day: Int, tubs: u16) -> Movement {
 
 pub fn delivered(day: Int, tubs: u16) -> Movement {
   Movement { ..counted(day, tubs), kind: :delivered }
+}
+
+// These are the ids in `small_studio`.
+pub const red = 1
+pub const white = 2
+pub const canvas = 3
+
+// Red comes in cartons of 6, white in cartons of 12, and canvas in rolls of 10 meters.
+pub fn small_studio() -> Diary {
+  var diary = Diary()
+  color = colors.rgb(160, 60, 30)
+  diary.put_supply(Supply { id: 0, name: "Red", color, unit: :tub, per_carton: 6 })
+  diary.put_supply(Supply { id: 0, name: "White", color, unit: :tub, per_carton: 12 })
+  diary.put_supply(Supply { id: 0, name: "Canvas", color, unit: :meter, per_carton: 10 })
+  diary
+}
+
+pub fn delivery_of(
+  supply: Int,
+  tubs: u16,
+  shelf: Shelf = :stocked,
+  is_extra: Bool = false,
+) -> Event {
+  :delivery(Delivery { lines: [Arrival { supply, amount: Int(tubs) * 100, shelf }], is_extra })
+}
+
+pub fn order_of(supply: Int, tubs: u16) -> Event {
+  :order(Order { lines: [OrderLine { supply, amount: Int(tubs) * 100 }] })
 }

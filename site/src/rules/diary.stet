@@ -1,0 +1,131 @@
+// All that the page saves. It holds only what the coordinator said, and every estimate is worked
+// out afresh from that, so correcting an old entry corrects all that followed from it.
+import json { Json }
+import unicode
+import ./amounts { EnteredAmount }
+import ./calendar { Calendar }
+import ./days { Day, EnteredDay, Weekday }
+import ./entries { Count, Entry, Event }
+import ./stretches { Movement }
+import ./supplies { Supply }
+import ./trucks { Trucks }
+
+pub type Diary {
+  pub readonly supplies: List<Supply>,
+  pub readonly entries: List<Entry>,
+  next_id: Int,
+  pub week: List<Weekday> = [:monday, :tuesday, :wednesday, :thursday, :friday],
+  pub trucks: Trucks? = none,
+}
+  // No two supplies or entries share an id. A backup that breaks this can't be read.
+  claim every supply in @supplies { supply.id < @next_id }
+  claim every entry in @entries { entry.id < @next_id }
+  claim every i in 1..@supplies.size { @supplies[i - 1].id < @supplies[i].id }
+  claim every i in 1..@entries.size { @entries[i - 1].id < @entries[i].id }
+
+pub Diary is Json
+
+pub fn Diary.new() -> Diary { Diary { supplies: [], entries: [], next_id: 1 } }
+
+pub fn Diary.supply(self, id: Int) -> Supply? { @supplies.first_where(it => it.id == id) }
+
+pub fn Diary.entry(self, id: Int) -> Entry? { @entries.first_where(it => it.id == id) }
+
+pub fn Diary.supply_named(self, name: Str) -> Supply? {
+  @supplies.first_where(it => unicode.name_key(it.name) == unicode.name_key(name))
+}
+
+// Replaces the supply that has this one's id, or else adds it under a new id.
+pub fn Diary.put_supply(edit self, supply: Supply) {
+  if @supplies.find_where(it => it.id == supply.id) is some(at) {
+    @supplies[at] = supply
+  } else {
+    @supplies.push(Supply { ..supply, id: @next_id })
+    @next_id += 1
+  }
+}
+
+pub fn Diary.remove_supply(edit self, id: Int) {
+  _ = @supplies.remove(@supplies.find_where(it => it.id == id) else return)
+  for edit entry in @entries { entry.event.drop_lines_for(id) }
+  @entries.retain(entry => not entry.event.is_count_of(id) and not entry.event.has_no_lines())
+}
+
+// Adds an entry, or rewrites the one that it's `replacing` if that's still there.
+pub fn Diary.write(edit self, day: EnteredDay, event: Event, replacing: Int? = none) {
+  if @entries.find_where(it => it.id == replacing) is some(at) {
+    @entries[at] = Entry { id: @entries[at].id, day, event }
+  } else {
+    @entries.push(Entry { id: @next_id, day, event })
+    @next_id += 1
+  }
+}
+
+pub fn Diary.erase(edit self, id: Int) {
+  _ = @entries.remove(@entries.find_where(it => it.id == id) else return)
+}
+
+// A second count on one day corrects the first, unless a delivery came between them.
+pub fn Diary.record_count(edit self, supply: Int, day: EnteredDay, amount: EnteredAmount) {
+  earlier = @closing_count(supply, day)
+  if earlier is some(count) and count.amount == amount { return }
+  @write(day, :count(Count { supply, amount }), replacing: earlier?.entry)
+}
+
+// Returns the day's last count, unless a delivery followed it.
+pub fn Diary.closing_count(self, supply: Int, day: Day) -> Movement? {
+  last = try @movements(supply).last_where(it => it.day == day)
+  if last.kind == :delivered { none } else { last }
+}
+
+pub fn Diary.confirm_count(edit self, id: Int) {
+  entry = @entry(id) else return
+  :count(count) = entry.event else return
+  @write(entry.day, :count(Count { ..count, is_confirmed: true }), replacing: id)
+}
+
+pub fn Diary.calendar(self) -> Calendar {
+  var studio = Calendar { week: @week }
+  for entry in @entries {
+    match entry.event {
+      :period(it) => studio.periods.push(calendar.Period {
+        first: entry.day,
+        last: it.last,
+        pace: it.pace,
+        name: it.name,
+      })
+      :open_days(week) => studio.changes.push(calendar.WeekChange { from: entry.day, week })
+      else => {}
+    }
+  }
+
+  studio.changes.sort_by(change => change.from)
+  studio
+}
+
+// Returns what happened at one shelf, in the order that it happened.
+pub fn Diary.movements(self, supply: Int) -> List<Movement> {
+  var early = List<Movement>(), rest = List<Movement>()
+  for entry in @entries {
+    match entry.event {
+      :count(count) if count.supply == supply => {
+        rest.push(
+          movement(entry, if count.is_confirmed { :confirmed } else { :counted }, count.amount)
+        )
+      }
+      :delivery(delivery) => for line in delivery.lines {
+        if line.supply != supply { continue }
+        if line.shelf == :was_empty { rest.push(movement(entry, :counted, 0)) }
+        edit list = if line.shelf == :already_counted { early } else { rest }
+        list.push(movement(entry, :delivered, line.amount))
+      }
+      else => {}
+    }
+  }
+
+  (early + rest).sorted_by(it => it.day)
+}
+
+fn movement(entry: Entry, kind: stretches.Kind, amount: EnteredAmount) -> Movement {
+  Movement { entry: entry.id, day: entry.day, kind, amount }
+}

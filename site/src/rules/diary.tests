@@ -1,0 +1,69 @@
+import ./helpers { delivery_of, march, order_of, red, small_studio, white }
+
+fn story(diary: Diary) -> List<Text> {
+  diary.movements(red).map(it => "{it.kind.name} {it.amount / 100}")
+}
+
+test "entries are read by their dates, whatever order they were written in" {
+  var diary = small_studio()
+  diary.record_count(red, march(9), 500)
+  diary.record_count(white, march(3), 100)
+  diary.write(march(4), delivery_of(red, 6))
+  diary.record_count(red, march(1), 200)
+  expect story(diary) == ["counted 2", "delivered 6", "counted 5"]
+}
+
+test "a recount corrects the day's count, unless a delivery came between" {
+  var diary = small_studio()
+  diary.record_count(red, march(1), 2000)
+  diary.record_count(red, march(1), 200)
+  diary.write(march(1), delivery_of(red, 6))
+  diary.record_count(red, march(1), 800)
+  expect story(diary) == ["counted 2", "delivered 6", "counted 8"]
+}
+
+test "a delivery that was already counted goes before that day's count" {
+  var diary = small_studio()
+  diary.record_count(red, march(1), 300)
+  diary.record_count(red, march(2), 800)
+  diary.write(march(2), delivery_of(red, 6, shelf: :already_counted))
+  expect story(diary) == ["counted 3", "delivered 6", "counted 8"]
+}
+
+test "a delivery to an empty shelf is also a count of nothing" {
+  var diary = small_studio()
+  diary.write(march(2), delivery_of(red, 6, shelf: :was_empty))
+  expect story(diary) == ["counted 0", "delivered 6"]
+}
+
+test "a confirmation doesn't carry over to another number" {
+  var diary = small_studio()
+  diary.record_count(red, march(1), 300)
+  diary.confirm_count(diary.entries[0].id)
+  diary.record_count(red, march(1), 300)
+  expect story(diary) == ["confirmed 3"]
+  diary.record_count(red, march(1), 3000)
+  expect story(diary) == ["counted 30"]
+}
+
+test "a supply that's removed takes only its own entries with it" {
+  var diary = small_studio()
+  for supply in [red, white] {
+    diary.record_count(supply, march(1), 300)
+    diary.write(march(2), order_of(supply, 6))
+    diary.write(march(3), delivery_of(supply, 6))
+  }
+
+  whites = diary.entries[3..].map(it => it.id)
+  diary.remove_supply(red)
+  expect diary.entries.map(it => it.id) == whites and diary.supply(red) is none
+}
+
+test "a diary reads back as it was saved, unless its ids clash" {
+  var diary = small_studio()
+  diary.write(march(2), delivery_of(red, 6, shelf: :was_empty))
+  saved = json.encode(diary)
+  expect json.try_decode<Diary>(saved) == diary
+  expect json.try_decode<Diary>(saved.replace(`"id":2`, `"id":1`)) is none
+  expect json.try_decode<Diary>(`{}`) is none
+}
