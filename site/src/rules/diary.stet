@@ -10,12 +10,16 @@ import ./stretches { Movement }
 import ./supplies { Supply }
 import ./trucks { Trucks }
 
+pub type ChosenCartons = Int where 0 <= it <= 999, "Give a whole number from 0 to 999."
+
 pub type Diary {
   pub readonly supplies: List<Supply>,
   pub readonly entries: List<Entry>,
   next_id: Int,
   pub week: List<Weekday> = [:monday, :tuesday, :wednesday, :thursday, :friday],
-  pub trucks: Trucks? = none,
+  pub trucks: Trucks,
+  // The numbers of cartons that the coordinator has chosen in place of the draft's, by supply.
+  pub chosen: Map<Int, ChosenCartons> = Map(),
 }
   // No two supplies or entries share an id. A backup that breaks this can't be read.
   claim every supply in @supplies { supply.id < @next_id }
@@ -25,7 +29,9 @@ pub type Diary {
 
 pub Diary is Json
 
-pub fn Diary.new() -> Diary { Diary { supplies: [], entries: [], next_id: 1 } }
+pub fn Diary.new(trucks: Trucks) -> Diary {
+  Diary { supplies: [], entries: [], next_id: 1, trucks }
+}
 
 pub fn Diary.supply(self, id: Int) -> Supply? { @supplies.first_where(it => it.id == id) }
 

@@ -5,6 +5,7 @@ import ./diary { Diary }
 import ./entries { Arrival, Delivery, Event, Order, OrderLine, Shelf }
 import ./stretches { Movement }
 import ./supplies { Supply }
+import ./trucks { Trucks }
 
 // Returns a day of March 2027, whose 1st is a Monday. `march(0)` is the last day of February.
 pub fn march(day: Int) -> EnteredDay { EnteredDay.of(20_877 + day) else panic("too far from 2027") }
@@ -33,7 +34,7 @@ pub const canvas = 3
 
 // Red comes in cartons of 6, white in cartons of 12, and canvas in rolls of 10 meters.
 pub fn small_studio() -> Diary {
-  var diary = Diary()
+  var diary = Diary(Trucks { next: march(8), after_next: march(22), usual_gap: 7 })
   color = colors.rgb(160, 60, 30)
   diary.put_supply(Supply { id: 0, name: "Red", color, unit: :tub, per_carton: 6 })
   diary.put_supply(Supply { id: 0, name: "White", color, unit: :tub, per_carton: 12 })
@@ -52,4 +53,19 @@ pub fn delivery_of(
 
 pub fn order_of(supply: Int, tubs: u16) -> Event {
   :order(Order { lines: [OrderLine { supply, amount: Int(tubs) * 100 }] })
+}
+
+// On 1 March, there are 5 open days to the next truck, 10 between the trucks and 5 in the cushion.
+// Red goes at 1 a day and has 3 left. White goes at 2 a day and has 20 left, with 12 on order.
+// Canvas goes at half a meter a day, and has 30 left.
+pub fn working_studio() -> Diary {
+  var diary = small_studio()
+  diary.record_count(red, march(-13), 1300)
+  diary.record_count(white, march(-13), 4000)
+  diary.record_count(canvas, march(-16), 3550)
+  diary.record_count(canvas, march(-2), 3050)
+  diary.record_count(white, march(-2), 2200)
+  diary.record_count(red, march(-2), 400)
+  diary.write(march(-2), order_of(white, 12))
+  diary
 }

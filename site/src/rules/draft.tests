@@ -1,0 +1,69 @@
+import ./calendar { Pace }
+import ./entries { Period, Shelf }
+import ./helpers { canvas, delivery_of, march, order_of, red, small_studio, working_studio }
+
+fn drafted(diary: Diary) -> List<Line> { lines(diary, outlook.of_all(diary, march(1)), march(1)) }
+
+fn cartons(diary: Diary) -> List<Int> { drafted(diary).map(line => Int(line.cartons())) }
+
+fn place_draft(edit diary: Diary) {
+  order = as_order(drafted(diary)) else panic("the order is too large")
+  place(edit diary, order, march(1))
+}
+
+test "the draft has the fewest cartons that last through the cushion" {
+  // Red needs 15 tubs. White needs 30, less 10 left at the truck and 12 on order.
+  expect cartons(working_studio()) == [3, 1, 0]
+}
+
+test "the coordinator's own number is ordered once, in place of the suggestion" {
+  var diary = working_studio()
+  diary.chosen[red] = 1
+  diary.chosen[canvas] = 2
+  expect cartons(diary) == [1, 1, 2]
+  place_draft(edit diary)
+  expect cartons(diary) == [2, 0, 0]
+}
+
+type Tubs = u8 where it <= 30
+type DaysAgo = Int where 1 <= it <= 40
+type Step = count(Tubs) | deliver(Tubs, Shelf, Bool) | order(Tubs) | week_of(Pace)
+
+fn diary_after(steps: [(DaysAgo, Step)]) -> Diary {
+  var diary = small_studio()
+  for (ago, step) in steps {
+    day = march(1 - ago)
+    match step {
+      :count(tubs) => diary.record_count(red, day, Int(tubs) * 100)
+      :deliver(tubs, shelf, is_extra) => diary.write(day, delivery_of(red, tubs, shelf, is_extra))
+      :order(tubs) => diary.write(day, order_of(red, tubs))
+      :week_of(pace) => diary.write(day, :period(Period { last: march(7 - ago), pace }))
+    }
+  }
+
+  diary
+}
+
+fn reds(diary: Diary) -> Outlook { outlook.of_all(diary, march(1))[0] }
+
+test "in any diary, placing the draft leaves nothing to order" (steps: List<(DaysAgo, Step)>) {
+  var diary = diary_after(steps)
+  place_draft(edit diary)
+  expect cartons(diary) == [0, 0, 0]
+}
+
+test "in any diary, finding the shelf empty doesn't lower its rate" (steps: List<(DaysAgo, Step)>) {
+  var diary = diary_after(steps)
+  before = reds(diary).estimate?.rate else 0
+  diary.record_count(red, march(1), 0)
+  expect (reds(diary).estimate?.rate else 0) >= before
+}
+
+test "in any diary, a wild count is queried and changes no order" (steps: List<(DaysAgo, Step)>) {
+  var diary = diary_after(steps)
+  diary.record_count(red, march(-50), 3000)
+  before = cartons(diary)
+  diary.record_count(red, march(1), 90_000_000)
+  expect reds(diary).history.queries.last()?.count.day == march(1)
+  expect cartons(diary) == before
+}

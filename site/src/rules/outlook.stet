@@ -1,0 +1,84 @@
+// Puts the rules together, to say where each supply stands today and what will run out first.
+import ./amounts { Amount }
+import ./calendar { Calendar }
+import ./days { Day }
+import ./diary { Diary }
+import ./estimate { Estimate }
+import ./orders
+import ./stretches { History }
+import ./supplies { Supply }
+import ./trucks { Schedule }
+import ./usage { Usage }
+
+// `on_shelf` is none if the supply has never been counted.
+pub data Outlook {
+  supply: Supply,
+  history: History,
+  estimate: Estimate?,
+  on_shelf: Amount?,
+  on_order: Amount,
+}
+
+// The most urgent comes first.
+pub type Risk = empty | before_next_truck | before_truck_after | if_truck_missed | covered | unknown
+
+// `shelf_runs_out` goes by the shelf alone, and `order_runs_out` is for after the next truck has
+// brought what's on order. `first_short` is the first day that anyone goes without.
+pub data Runway {
+  risk: Risk,
+  shelf_runs_out: Day? = none,
+  order_runs_out: Day? = none,
+  first_short: Day? = none,
+}
+
+pub fn of_all(diary: Diary, today: Day) -> List<Outlook> {
+  (studio, book) = (diary.calendar(), orders.book(diary))
+  diary.supplies.map(supply => {
+    history = History.of(diary.movements(supply.id), studio)
+    learned = estimate.of(history.stretches)
+    on_shelf = Usage { rate: learned?.rate else 0, studio }.on_shelf(history.trusted, today)
+    on_order = orders.total(orders.owed(book, supply.id))
+    Outlook { supply, history, estimate: learned, on_shelf, on_order }
+  })
+}
+
+pub fn Outlook.runway(self, studio: Calendar, trucks: Schedule, today: Day) -> Runway {
+  is_empty = @on_shelf == 0
+  (some(learned), some(stock)) = (@estimate, @on_shelf) else {
+    return if is_empty {
+      Runway { risk: :empty, first_short: today }
+    } else {
+      Runway { risk: :unknown }
+    }
+  }
+
+  usage = Usage { rate: learned.rate, studio }
+  shelf_runs_out: Day? = if is_empty { today } else { usage.runs_out(stock, today) }
+  after_truck = usage.left_of(stock, today, trucks.next) + @on_order
+  order_runs_out = if @on_order > 0 {
+    usage.runs_out(after_truck, trucks.next)
+  } else {
+    shelf_runs_out
+  }
+
+  first_short = if shelf_runs_out is some(day) and day <= trucks.next {
+    shelf_runs_out
+  } else {
+    order_runs_out
+  }
+
+  risk = if is_empty { Risk.empty } else { risk_of(first_short, trucks) }
+  Runway { risk, shelf_runs_out, order_runs_out, first_short }
+}
+
+fn risk_of(first_short: Day?, trucks: Schedule) -> Risk {
+  match first_short {
+    some(day) if day <= trucks.next => :before_next_truck
+    some(day) if day <= trucks.after_next => :before_truck_after
+    some(day) if day <= trucks.last_day => :if_truck_missed
+    else => :covered
+  }
+}
+
+// Sorting by this puts first what will run out first.
+pub fn Runway.urgency(self) -> (Int, Day) { (Int(@risk), @first_short else Int.max_value()) }

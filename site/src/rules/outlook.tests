@@ -1,0 +1,37 @@
+import ./helpers { march, order_of, red, small_studio, working_studio }
+
+fn runways(diary: Diary) -> List<Runway> {
+  trucks = diary.trucks.schedule(march(1))
+  of_all(diary, march(1)).map(it => it.runway(diary.calendar(), trucks, march(1)))
+}
+
+test "each supply has its own rate, stock and goods on order" {
+  all = of_all(working_studio(), march(1))
+  expect all.map(it => it.estimate?.rate else -1) == [1_000_000, 2_000_000, 500_000]
+  expect all.map(it => it.on_shelf else -1) == [300, 2000, 3000]
+  expect all.map(it => it.on_order) == [0, 1200, 0]
+}
+
+test "goods on order put off the day that a supply runs short" {
+  all = runways(working_studio())
+  expect all.map(it => it.risk) == [:before_next_truck, :if_truck_missed, :covered]
+  expect all[0].first_short == march(5)
+  expect all[1].shelf_runs_out == march(16) and all[1].first_short == march(24)
+}
+
+test "goods on order don't hide a gap before the truck" {
+  var diary = working_studio()
+  diary.write(march(1), order_of(red, 60))
+  expect runways(diary)[0].first_short == march(5)
+}
+
+test "a supply that runs short on a truck's day hasn't lasted until that truck" {
+  trucks = Schedule { next: 10, after_next: 20, last_day: 30 }
+  expect [10, 11, 20, 21, 30, 31].map(day => Int(risk_of(day, trucks))) == [1, 2, 2, 3, 3, 4]
+}
+
+test "an empty shelf is reported before its rate is known" {
+  var diary = small_studio()
+  diary.record_count(red, march(1), 0)
+  expect runways(diary).map(it => it.risk) == [:empty, :unknown, :unknown]
+}
