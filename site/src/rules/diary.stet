@@ -20,6 +20,7 @@ pub type Diary {
   pub trucks: Trucks,
   // The numbers of cartons that the coordinator has chosen in place of the draft's, by supply.
   pub chosen: Map<Int, ChosenCartons> = Map(),
+  pub is_example: Bool = false,
 }
   // No two supplies or entries share an id. A backup that breaks this can't be read.
   claim every supply in @supplies { supply.id < @next_id }
