@@ -3,8 +3,11 @@ import time
 
 pub type Day = Int
 
+pub const earliest = 10_957
+pub const latest = 47_481
+
 // A day that someone may enter. The range catches a mistyped year, such as 0027.
-pub type EnteredDay = Int where 10_957 <= it <= 47_481, "must be in the years 2000 to 2099"
+pub type EnteredDay = Int where earliest <= it <= latest, "must be in the years 2000 to 2099"
 
 pub table Weekday | label: Str {
   monday          | "Mon"

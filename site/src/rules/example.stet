@@ -13,12 +13,12 @@ import ./trucks { Trucks }
 table Stocked | title: Str | color: Str | unit: Unit | per_carton: CartonSize | daily: Int
     | opening: Int | cartons: Int {
   white     | "Titanium white" | "#f4f0e6" | :tub   | 12 | 110 | 44 | 2
-  black     | "Carbon black"   | "#2b2724" | :tub   | 12 | 80  | 43 | 1
+  black     | "Carbon black"   | "#2b2724" | :tub   | 12 | 92  | 43 | 1
   red_oxide | "Red oxide"      | "#9c3a22" | :tub   | 6  | 62  | 8  | 3
   ochre     | "Yellow ochre"   | "#d39a2c" | :tub   | 6  | 48  | 19 | 2
   sienna    | "Burnt sienna"   | "#74412a" | :tub   | 6  | 25  | 22 | 1
   orange    | "Orange"         | "#ec6f22" | :tub   | 6  | 36  | 22 | 1
-  magenta   | "Magenta"        | "#c22a72" | :tub   | 6  | 30  | 9  | 1
+  magenta   | "Magenta"        | "#c22a72" | :tub   | 6  | 33  | 9  | 1
   violet    | "Violet"         | "#63429b" | :tub   | 6  | 14  | 7  | 1
   blue      | "Ultramarine"    | "#27479f" | :tub   | 6  | 27  | 15 | 1
   turquoise | "Turquoise"      | "#1f9f9c" | :tub   | 6  | 18  | 8  | 1
@@ -30,11 +30,11 @@ table Stocked | title: Str | color: Str | unit: Unit | per_carton: CartonSize | 
 
 const days_played = 120
 
-// Trucks come every four weeks, but rain stopped the one 72 days ago.
-const trucks_came = [100, 44, 16]
+// Trucks come every four weeks, but rain stopped the one 73 days ago.
+const trucks_came = [101, 45, 17]
 
 pub fn diary(today: Day) -> Diary {
-  var story = Diary(Trucks { next: on(today + 12), after_next: on(today + 40), usual_gap: 28 })
+  var story = Diary(Trucks { next: on(today + 11), after_next: on(today + 39), usual_gap: 28 })
   story.is_example = true
   for it in Stocked.all {
     color = colors.parse(it.color) else panic("the example has a bad color")

@@ -1,0 +1,30 @@
+// The saved diary, today's date, and what follows from the two.
+import locale
+import storage
+import ./rules/days { EnteredDay }
+import ./rules/example
+import ./rules/outlook
+
+pub var today = read_today()
+
+// `:unsent` keeps the latest counts even if the browser is killed just after.
+live saved = storage.slot("paint-shelf", example.diary(@today), area: :unsent)
+
+pub live diary = @saved.value
+pub live studio = @diary.calendar()
+pub live trucks = @diary.trucks.schedule(@today)
+pub live outlooks = outlook.of_all(@diary, @today)
+
+// A computer whose clock has been reset can still open its diary.
+fn read_today() -> EnteredDay {
+  day = locale.local_date(Clock.now())?.day_number() else 0
+  Int(day).clamp(days.earliest + 365, days.latest - 365)
+}
+
+// The page may be left open in the studio for days.
+task follow_the_date {
+  loop {
+    await sleep(1m)
+    @today = read_today()
+  }
+}

@@ -1,0 +1,47 @@
+import test_tabs { BrowserTab, css }
+import ../rules/helpers { march, order_of, red, small_studio, white, working_studio }
+import ./pages { open_with }
+
+with test_tabs
+
+fn style(tab: BrowserTab, selector: Str) -> Text { tab.attribute(css(selector), "style") else "" }
+
+test "supplies are listed by what runs out first, with their stock and rate" {
+  var diary = working_studio()
+  diary.record_count(white, march(1), 0)
+  tab = open_with(diary)
+  expect tab.texts(css(".runway h3"))
+    == ["Out now", "Runs out before the next truck", "Enough for now"]
+  expect tab.texts(css(".runway .name")) == ["White", "Red", "Canvas"]
+
+  // White used 40 tubs in 10 open days, counting the last stretch, which was the faster.
+  expect tab.texts(css(".facts"))
+    == ["0 tubs · 4 a day", "about 3 tubs · 1 a day", "about 30 meters · 0.5 a day"]
+  expect tab.texts(css(".when")) == ["Empty", "Fri 5 Mar", "Tue 25 May"]
+}
+
+test "each stroke ends with the last day that it covers, on a chart of 32 days" {
+  var diary = working_studio()
+  diary.write(march(1), order_of(red, 6))
+  tab = open_with(diary)
+  expect tab.texts(css(".marker"))
+    == ["Next truck 8 Mar", "Truck after 22 Mar", "Cushion ends 29 Mar"]
+  expect style(tab, ".marker:last-child") == "left: 87.5%;"
+
+  // Red lasts through the 4th, and its order from the 8th through the 16th.
+  expect style(tab, "[data-risk=before_next_truck] .stroke:first-child")
+    == "left: 0%; width: 9.37%;"
+  expect style(tab, "[data-risk=before_next_truck] .ordered") == "left: 21.87%; width: 25%;"
+
+  // White's order takes over after the 15th, and lasts through the 23rd.
+  expect style(tab, "[data-risk=if_truck_missed] .ordered") == "left: 43.75%; width: 25%;"
+}
+
+test "the page doesn't guess at a supply that it knows too little about" {
+  var diary = small_studio()
+  diary.record_count(red, march(-2), 400)
+  tab = open_with(diary)
+  expect tab.texts(css(".runway h3")) == ["Still learning"]
+  expect tab.texts(css(".facts")) == ["up to 4 tubs", "not counted yet", "not counted yet"]
+  expect tab.count(css(".track .stroke")) == 0
+}
