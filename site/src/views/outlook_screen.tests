@@ -1,4 +1,4 @@
-import test_tabs { BrowserTab, css }
+import test_tabs { BrowserTab, css, wait }
 import ../rules/helpers { march, order_of, red, small_studio, white, working_studio }
 import ./pages { open_with }
 
@@ -44,4 +44,29 @@ test "the page doesn't guess at a supply that it knows too little about" {
   expect tab.texts(css(".runway h3")) == ["Still learning"]
   expect tab.texts(css(".facts")) == ["up to 4 tubs", "not counted yet", "not counted yet"]
   expect tab.count(css(".track .stroke")) == 0
+}
+
+test "the headline names what won't last, and promises nothing that isn't known" {
+  tab = open_with(working_studio())
+  expect tab.is_visible("Next truck Mon 8 Mar, in 7 days")
+  expect tab.texts(css("h1")) == ["Red won’t last until the truck"]
+  expect open_with(small_studio()).is_visible("Count a shelf twice, and its forecast begins")
+}
+
+test "the rain slider shows a late truck, and saves nothing" {
+  tab = open_with(working_studio())
+  tab.type("What if rain closes the road?", "7")
+  expect tab.texts(css("h1")) == ["Red won’t last until the truck"]
+  tab.type("What if rain closes the road?", "8")
+  expect tab.is_visible("If rain holds the truck until Tue 16 Mar")
+  expect tab.texts(css("h1")) == ["2 supplies won’t last until the truck"]
+  tab.reload()
+  expect tab.is_visible("Next truck Mon 8 Mar, in 7 days")
+}
+
+test "a page that's left open overnight moves on a day" {
+  tab = open_with(working_studio())
+  wait(24h)
+  expect tab.is_visible("Next truck Mon 8 Mar, in 6 days")
+  expect tab.texts(css(".facts"))[0] == "about 2 tubs · 1 a day"
 }
