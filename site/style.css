@@ -10,6 +10,7 @@
   --paint-edge: light-dark(#3a241540, #ffffff4d);
   --workshop: light-dark(#f6b73c2e, #f6b73c1f);
   --closure: light-dark(#6b625a1c, #ffffff12);
+  --timber: light-dark(#b98552, #6e4b2b);
 }
 
 body, .shell { background: var(--paper) }
@@ -19,6 +20,8 @@ h2 { font: 700 1.45rem var(--font-heading) }
 .brand { font: 700 1.25rem var(--font-heading); color: var(--primary-text) }
 
 .panel { padding: clamp(0.9rem, 2.5vw, 1.5rem); border: 1px solid var(--border); border-radius: 16px; background: var(--card) }
+
+.input .unit { padding-right: 0.5rem; white-space: nowrap; color: var(--muted-foreground) }
 
 /* A supply's picture, with its name beside it. */
 .supply { display: flex; align-items: center; gap: 0.6rem; min-width: 0 }

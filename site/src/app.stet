@@ -1,4 +1,5 @@
 import calls { CallError }
+import ./views/count_screen
 import ./views/layout { Layout }
 import ./views/outlook_screen
 

@@ -1,19 +1,48 @@
 // The saved diary, today's date, and what follows from the two.
 import locale
 import storage
+import widgets/toasts
 import ./rules/days { EnteredDay }
+import ./rules/diary { Diary }
 import ./rules/example
 import ./rules/outlook
 
 pub var today = read_today()
 
 // `:unsent` keeps the latest counts even if the browser is killed just after.
-live saved = storage.slot("paint-shelf", example.diary(@today), area: :unsent)
+live saved = storage.slot(
+  "paint-shelf",
+  example.diary(@today),
+  area: :unsent,
+  on.outside_change: offer_undo.stop(),
+)
 
 pub live diary = @saved.value
 pub live studio = @diary.calendar()
 pub live trucks = @diary.trucks.schedule(@today)
 pub live outlooks = outlook.of_all(@diary, @today)
+
+// Undo puts the whole diary back, so any later change, here or in another tab, withdraws it.
+pub fn change(make_change: pure fn(edit Diary)) {
+  offer_undo.stop()
+  @saved.change(make_change)
+}
+
+pub fn change_with_undo(message: Str, make_change: pure fn(edit Diary)) {
+  before = @saved.change(it => {
+    unchanged = copy it
+    make_change(edit it)
+    unchanged
+  })
+
+  offer_undo(message, before)
+}
+
+action offer_undo(message: Text, before: Diary) {
+  restart if running
+
+  if await toasts.show_with_button(message, "Undo") { @saved.set(before) }
+}
 
 // A computer whose clock has been reset can still open its diary.
 fn read_today() -> EnteredDay {

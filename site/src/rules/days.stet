@@ -26,6 +26,8 @@ pub fn date(day: Day) -> time.Date {
   time.Date.from_day_number(time.DayNumber.of(day) else panic("the day is outside the calendar"))
 }
 
+pub fn entered(typed: time.Date?) -> EnteredDay? { EnteredDay.of((try typed).day_number()) }
+
 pub fn month(day: Day) -> Text { time.month_names[date(day).month - 1].first_bytes(3) }
 
 pub fn short(day: Day) -> Text { "{date(day).day} {month(day)}" }

@@ -1,19 +1,26 @@
 // The frame round every screen.
 import icons { Icon }
 import router
+import widgets/toasts
 
 pub view Layout(children: view()) {
-  live section = router.segments().first() else ""
-
   <div class="shell">
     <header>
       <a class="brand" href="/"><Icon name={icons.paint_bucket}/>"Paint Shelf"</a>
       <nav>
-        <a href="/" aria-current={if @section == "" { "page" }}>
-          <Icon name={icons.truck}/>"Outlook"
-        </a>
+        <NavLink href="/"><Icon name={icons.paintbrush}/>"Outlook"</NavLink>
+        <NavLink href="/count"><Icon name={icons.clipboard_list}/>"Count"</NavLink>
       </nav>
     </header>
     <main class="flow">children()</main>
+    <toasts.ToastList/>
   </div>
+}
+
+view NavLink(href: Href, children: view()) {
+  live is_current = "/{router.segments().first() else ""}" == "{href}"
+
+  <a href={href} aria-current={if @is_current { "page" }}>
+    children()
+  </a>
 }

@@ -1,6 +1,6 @@
 // Helpers for the page tests, whose clock starts on Monday 1 March 2027.
 import json
-import test_tabs { BrowserTab, open_tab }
+import test_tabs { BrowserTab, css, open_tab }
 import ../rules/diary { Diary }
 
 pub fn open_with(diary: Diary, address: Str = "/") -> BrowserTab {
@@ -8,4 +8,16 @@ pub fn open_with(diary: Diary, address: Str = "/") -> BrowserTab {
   tab.store(:unsent, "paint-shelf", json.encode(diary))
   tab.visit(address)
   tab
+}
+
+pub fn count_shelf(tab: BrowserTab, name: Str, amount: Str) {
+  tab.type("Count of {name}", amount)
+  tab.press("enter")
+}
+
+// Goes to the outlook, and returns what it says of one supply's stock and rate.
+pub fn facts_about(tab: BrowserTab, name: Str) -> Text {
+  tab.click("Outlook")
+  row = tab.texts(css(".runway .name")).find(name) else return "not listed"
+  tab.texts(css(".facts"))[row]
 }

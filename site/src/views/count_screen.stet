@@ -1,0 +1,129 @@
+// The shelves, with a field under each supply. A count is saved as soon as it's entered, since the
+// coordinator may be called away at any moment.
+import icons { Icon }
+import time
+import ../rules/amounts
+import ../rules/days { Day, EnteredDay }
+import ../rules/outlook { Outlook }
+import ../rules/supplies { Kind }
+import ../state
+import ./layout { Layout }
+import ./swatch { Swatch }
+
+// A shelf is worth counting again after this many days.
+const stale_after = 10
+
+view CountScreen() at "/count" in Layout {
+  // None stands for today, so that a page that's left open overnight doesn't write to yesterday.
+  var earlier_day: EnteredDay? = none
+
+  live day = @earlier_day else state.today
+
+  fn choose_day(date: time.Date) {
+    chosen = days.entered(date) else return
+    @earlier_day = if chosen < state.today { chosen } else { none }
+  }
+
+  <title>"Count · Paint Shelf"</title>
+  <header>
+    <hgroup>
+      <h1>"Count the shelves"</h1>
+      <p>
+        "Do as few as you have time for. Each is saved as you go, and part tubs like 2.5 are fine."
+      </p>
+    </hgroup>
+    <label>
+      "Counted on"
+      <input
+        type="date"
+        max={days.date(state.today)}
+        value={days.date(@day)}
+        on.change={choose_day(value)}
+      />
+    </label>
+  </header>
+  if state.outlooks.is_empty() {
+    <p class="empty">"There’s nothing to count until you add supplies, under Studio."</p>
+  }
+  for kind in Kind.all {
+    shelf = state.outlooks.filter(it => it.supply.unit.kind == kind)
+    if shelf.is_empty() { continue }
+    <section class="panel">
+      <h2>{kind.label}</h2>
+      <ul class="shelves">
+        for it in shelf key it.supply.id { <Bay it={it} day={@day} key={@day}/> }
+      </ul>
+    </section>
+  }
+}
+
+view Bay(it: Outlook, day: EnteredDay) {
+  var problem: Text? = none
+
+  live saved = state.diary.closing_count(it.supply.id, day)
+  live is_queried = it.history.queries.any(query => query.count == @saved)
+
+  fn enter(text: Str) {
+    @problem = none
+    if text.is_blank() { return clear() }
+    amount = amounts.read(text) else {
+      @problem = "“{text}” wasn’t saved. Give a number, such as 4 or 2.5."
+      return
+    }
+
+    (supply, counted_on) = (it.supply.id, day)
+    state.change(diary => diary.record_count(supply, counted_on, amount))
+  }
+
+  fn clear() {
+    id = @saved?.entry else return
+    state.change_with_undo("Count of {it.supply.name} removed.", diary => diary.erase(id))
+  }
+
+  <li>
+    <div class="plank">
+      <Swatch supply={it.supply}/>
+      <span class="tag" role="status">
+        if @is_queried {
+          <span class="badge warning">"Queried"</span>
+        } else if @saved is not none {
+          <span class="badge success"><Icon name={icons.check}/>"Counted"</span>
+        } else if is_due(it, state.today) {
+          <span class="badge">"Due"</span>
+        }
+      </span>
+    </div>
+    <label>
+      <b>{it.supply.name}</b>
+      <span class="input">
+        <input
+          inputmode="decimal"
+          autocomplete="off"
+          aria-label="Count of {it.supply.name}"
+          value={@saved.map(count => amounts.text(count.amount)) else ""}
+          on.change={enter(value)}
+        />
+        <span class="unit">{it.supply.unit.plural}</span>
+      </span>
+    </label>
+    if @problem is some(message) { <small class="danger" role="alert">{message}</small> }
+    <small class="last">{last_seen(it, day)}</small>
+  </li>
+}
+
+fn is_due(it: Outlook, today: Day) -> Bool {
+  last = it.history.last_count() else return true
+  today - last.day >= stale_after
+}
+
+// The page's own guess isn't shown, since it would be tempting to copy.
+fn last_seen(it: Outlook, day: Day) -> Text {
+  came = it.history.trusted.filter(move => move.day == day and move.kind == :delivered)
+  if not came.is_empty() {
+    return "Include the {it.supply.quantity(came.sum(move => move.amount))} just delivered"
+  }
+
+  last = it.history.trusted.last_where(move => move.day < day and move.kind != :delivered)
+    else return "No earlier count"
+  "{it.supply.quantity(last.amount)} on {days.short(last.day)}"
+}

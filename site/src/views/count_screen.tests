@@ -1,0 +1,75 @@
+import test_tabs { css, open_tab, wait }
+import ../rules/helpers { march, red, small_studio, white, working_studio }
+import ./pages { count_shelf, facts_about, open_with }
+
+with test_tabs
+
+test "two counts give a rate, and are still there after a reload" {
+  tab = open_with(small_studio(), "/count")
+  count_shelf(tab, "Red", "7.5")
+  tab.type("Counted on", "2027-02-22")
+  expect tab.value("Count of Red") == ""
+  count_shelf(tab, "Red", "10")
+  tab.reload()
+  expect tab.value("Count of Red") == "7.5"
+  expect tab.texts(css(".last")) == ["10 tubs on 22 Feb", "No earlier count", "No earlier count"]
+  expect facts_about(tab, "Red") == "7.5 tubs · 0.5 a day"
+  expect facts_about(tab, "White") == "not counted yet"
+}
+
+test "a shelf is due for a count after ten days" {
+  var diary = small_studio()
+  diary.record_count(red, march(-8), 100)
+  diary.record_count(white, march(-9), 100)
+  tab = open_with(diary, "/count")
+  expect tab.texts(css(".badge")) == ["Due", "Due"]
+  count_shelf(tab, "White", "0")
+  expect tab.texts(css(".badge")) == ["Counted", "Due"]
+}
+
+test "a slip is queried, and typing over it or clearing it puts it right" {
+  tab = open_with(working_studio(), "/count")
+  count_shelf(tab, "Red", "30")
+  expect tab.texts(css(".badge")) == ["Queried"]
+  count_shelf(tab, "Red", "3")
+  expect tab.texts(css(".badge")) == ["Counted"]
+  count_shelf(tab, "Red", "")
+  expect facts_about(tab, "Red") == "about 3 tubs · 1 a day"
+  tab.click("Undo")
+  expect facts_about(tab, "Red") == "3 tubs · 1 a day"
+}
+
+test "text that isn't an amount leaves the saved count alone" {
+  tab = open_with(working_studio(), "/count")
+  count_shelf(tab, "Red", "3")
+  count_shelf(tab, "Red", each("-1", "lots", "99999999"))
+  expect tab.has_text(css(".shelves [role=alert]"), "wasn’t saved")
+  expect facts_about(tab, "Red") == "3 tubs · 1 a day"
+}
+
+test "a count is kept if the coordinator goes to another screen without pressing Enter" {
+  tab = open_with(working_studio(), "/count")
+  tab.type("Count of Red", ".5")
+  expect facts_about(tab, "Red") == "0.5 tubs · 1.25 a day"
+}
+
+test "a count is dated today, even after a night or if a later day is typed" {
+  tab = open_with(working_studio(), "/count")
+  tab.type("Counted on", "2027-04-01")
+  tab.focus("Count of Red")
+  expect tab.value("Counted on") == "2027-03-01"
+  wait(24h)
+  expect tab.value("Counted on") == "2027-03-02"
+}
+
+test "two tabs count side by side, and Undo can't erase the other's work" {
+  tab = open_with(working_studio(), "/count")
+  other = open_tab("/count")
+  count_shelf(tab, "Red", "3")
+  count_shelf(tab, "Canvas", "9")
+  count_shelf(tab, "Canvas", "")
+  expect tab.is_visible("Undo")
+  count_shelf(other, "White", "20")
+  expect not tab.is_visible("Undo")
+  expect tab.value("Count of White") == "20" and other.value("Count of Red") == "3"
+}
