@@ -10,6 +10,10 @@
   --paint-edge: light-dark(#3a241540, #ffffff4d);
   --workshop: light-dark(#f6b73c2e, #f6b73c1f);
   --closure: light-dark(#6b625a1c, #ffffff12);
+  --sky: light-dark(#fde9c8, #1f2038);
+  --sky-text: light-dark(#7c2f13, #f3c9a2);
+  --horizon: light-dark(#f7c596, #52323a);
+  --overcast: light-dark(#c9cfd8, #232b36);
   --timber: light-dark(#b98552, #6e4b2b);
 }
 

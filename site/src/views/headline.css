@@ -1,6 +1,4 @@
 .headline {
-  --sky: light-dark(#fde9c8, #1f2038);
-  --horizon: light-dark(#f7c596, #52323a);
   position: relative;
   isolation: isolate;
   overflow: hidden;
@@ -10,9 +8,9 @@
   border-radius: 16px;
   background: linear-gradient(var(--sky), var(--horizon));
 }
-.raining { --sky: light-dark(#c3ccd8, #161c26); --horizon: light-dark(#dcdad8, #303a46) }
+.raining { background: var(--overcast) }
 
-.truck-day { margin: 0; font-weight: 600; color: light-dark(#7c2f13, #f3c9a2) }
+.truck-day { margin: 0; font-weight: 600; color: var(--sky-text) }
 h1 { max-width: 36rem; margin: 0.3rem 0 1.1rem; line-height: 1.1 }
 
 @media (max-width: 860px) {
