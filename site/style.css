@@ -32,6 +32,21 @@ h2 { font: 700 1.45rem var(--font-heading) }
 .supply .name { font-weight: 600; color: inherit; text-decoration: none; overflow-wrap: anywhere }
 .supply a.name:hover { text-decoration: underline }
 
+dialog.entry-form { width: 37rem; padding-bottom: 0; scroll-padding-bottom: 6rem }
+.entry-form footer { position: sticky; bottom: 0; align-items: center; margin: 0; padding-block: 1rem; border-top: 1px solid var(--border); background: var(--popover) }
+.entry-form footer p { flex: 1 1 14rem; margin: 0 }
+
+/* The supplies in a delivery's or an order's form. */
+.goods { margin: 0; padding: 0; list-style: none }
+.goods li { display: grid; grid-template-columns: 1fr 8.5rem 10.5rem; align-items: center; gap: 0.2rem 0.8rem; margin: 0; padding-block: 0.25rem }
+.goods .input input { width: 100%; min-width: 0 }
+.goods label { font-size: 0.88rem }
+
+@media (max-width: 560px) {
+  .goods li { grid-template-columns: 1fr 9.5rem }
+  .goods li > :nth-child(3) { grid-column: 2 }
+}
+
 @media (prefers-reduced-motion: reduce) {
   * { transition: none !important; animation: none !important }
 }

@@ -1,6 +1,8 @@
 // The top of the outlook, which gives the whole position in a sentence.
 import ../rules/days
 import ../state
+import ./delivery_form
+import ./forms
 import ./landscape { Landscape }
 import ./runway { Ranked }
 
@@ -13,6 +15,10 @@ pub view Headline(rows: List<Ranked>, delay: Int) {
     <Landscape progress={@progress} is_raining={delay > 0}/>
     <p class="truck-day">{truck_day(delay)}</p>
     <h1>{verdict(rows)}</h1>
+    <div class="row">
+      <a class="button primary" href="/count">"Count a few shelves"</a>
+      <button on.click={forms.open(:delivery(delivery_form.expected()))}>"Log a delivery"</button>
+    </div>
   </div>
 }
 

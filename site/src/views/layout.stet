@@ -2,6 +2,7 @@
 import icons { Icon }
 import router
 import widgets/toasts
+import ./forms { OpenForm }
 
 pub view Layout(children: view()) {
   <div class="shell">
@@ -13,6 +14,7 @@ pub view Layout(children: view()) {
       </nav>
     </header>
     <main class="flow">children()</main>
+    <OpenForm/>
     <toasts.ToastList/>
   </div>
 }

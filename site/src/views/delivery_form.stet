@@ -1,0 +1,167 @@
+// Logs a delivery, or corrects one.
+import time
+import ../rules/amounts
+import ../rules/days { Day }
+import ../rules/entries { Arrival, Delivery, Shelf }
+import ../rules/supplies { Supply }
+import ../state
+import ./form_parts { DateField, FormDialog }
+import ./forms
+import ./swatch { Swatch }
+
+// What the form holds when it opens.
+pub data Start {
+  day: Day,
+  delivery: Delivery,
+  replacing: Int? = none,
+  is_from_orders: Bool = false,
+}
+
+// `counted_on` has the days of the counts that were written before this delivery was.
+data Row { supply: Supply, counted_on: List<Day>, typed: Text = "", shelf: Shelf = :stocked }
+
+// A truck may be this many days early and still be taken for the one that's expected.
+const days_early = 3
+
+// Starts from all that's on order, so that only the differences have to be typed.
+pub fn expected() -> Start {
+  var lines = List<Arrival>()
+  for it in state.outlooks {
+    // If today's count is queried, it was most likely made after unpacking.
+    is_counted = it.history.queries.any(query => query.count.day == state.today)
+    amount = amounts.EnteredAmount.of(it.on_order) else continue
+    lines.push(Arrival {
+      supply: it.supply.id,
+      amount,
+      shelf: if is_counted { :already_counted } else { :stocked },
+    })
+  }
+
+  Start { day: state.today, delivery: Delivery { lines }, is_from_orders: true }
+}
+
+pub view DeliveryForm(start: Start) {
+  var date: time.Date? = days.date(start.day)
+  var rows = state.diary.supplies.map(supply => row_for(supply, start))
+  var is_extra = start.delivery.is_extra
+  var truck_answer: Bool? = none
+  var problem: Text? = none
+
+  live day: Day = days.entered(@date) else start.day
+  live due = state.diary.trucks.next
+  live may_be_truck = start.replacing is none and not @is_extra
+  live is_truck = @may_be_truck and (@truck_answer else (@day >= @due - days_early))
+
+  // A gift isn't what was on order, so the amounts that were filled in for the truck go.
+  fn offer_order(is_offered: Bool) {
+    if not start.is_from_orders { return }
+    for i in 0..@rows.size {
+      offered = row_for(@rows[i].supply, start).typed
+      if is_offered and @rows[i].typed.is_empty() { @rows[i].typed = offered }
+      if not is_offered and @rows[i].typed == offered { @rows[i].typed = "" }
+    }
+  }
+
+  fn save() {
+    came_on = days.entered(@date) else return
+    lines = read_rows(@rows, came_on) catch mistake {
+      @problem = mistake.message
+      return
+    }
+
+    delivery = Delivery { lines, is_extra: @is_extra }
+    (replacing, moves_trucks) = (start.replacing, @is_truck)
+    state.change_with_undo("Delivery saved.", diary => {
+      diary.write(came_on, :delivery(delivery), replacing)
+      if moves_trucks and diary.trucks.after_arrival(came_on) is some(later) {
+        diary.trucks = later
+      }
+    })
+
+    forms.close()
+  }
+
+  <FormDialog title="What was delivered?" problem={@problem} on.save={save()}>
+    <DateField label="Arrived on" date={edit @date} latest={state.today}/>
+    if @may_be_truck {
+      <label>
+        <input type="checkbox" checked={@is_truck} on.change={@truck_answer = checked}/>
+        "This was the truck due on {days.short(@due)}"
+      </label>
+    }
+    <label>
+      <input type="checkbox" checked={edit @is_extra} on.change={offer_order(not checked)}/>
+      "A gift or a trip to town, which fills no order"
+    </label>
+    <ul class="goods">
+      for i in 0..@rows.size { <ArrivalFields row={edit @rows[i]} day={@day}/> }
+    </ul>
+  </FormDialog>
+}
+
+view ArrivalFields(edit row: Row, day: Day) {
+  live name = @row.supply.name
+  live asked = @row.shelf_question(day)
+  live wording = if @asked == :was_empty { "Shelf was empty" } else { "In that day’s count" }
+
+  <li>
+    <span class="supply"><Swatch supply={@row.supply}/><span class="name">{@name}</span></span>
+    <span class="input">
+      <input
+        inputmode="decimal"
+        autocomplete="off"
+        aria-label="{@name} delivered"
+        value={edit @row.typed}
+      />
+      <span class="unit">{@row.supply.unit.plural}</span>
+    </span>
+    if not @row.typed.is_blank() {
+      <label>
+        <input
+          type="checkbox"
+          aria-label="{@wording}: {@name}"
+          checked={@row.shelf == @asked}
+          on.change={@row.shelf = if checked { @asked } else { :stocked }}
+        />
+        {@wording}
+      </label>
+    }
+  </li>
+}
+
+// With a count on the same day, what matters is which came first. Without one, it's whether the
+// shelf had run out unnoticed.
+fn Row.shelf_question(self, day: Day) -> Shelf {
+  if @counted_on.has(day) { :already_counted } else { :was_empty }
+}
+
+fn row_for(supply: Supply, start: Start) -> Row {
+  var row = Row { supply, counted_on: [] }
+  for entry in state.diary.entries {
+    if entry.id == start.replacing { break }
+    if entry.event.is_count_of(supply.id) { row.counted_on.push(entry.day) }
+  }
+
+  line = start.delivery.lines.first_where(it => it.supply == supply.id) else return row
+  if line.amount > 0 { row.typed = amounts.text(line.amount) }
+  Row { ..row, shelf: line.shelf }
+}
+
+data Mistake { message: Text }
+
+fn read_rows(rows: [Row], day: Day) -> List<Arrival> {
+  var lines = List<Arrival>()
+  for row in rows {
+    if row.typed.is_blank() { continue }
+    amount = amounts.read(row.typed)
+      else fail Mistake { message: "{row.supply.name} needs a number, such as 12." }
+    shelf = if row.shelf == row.shelf_question(day) { row.shelf } else { :stocked }
+    if amount > 0 { lines.push(Arrival { supply: row.supply.id, amount, shelf }) }
+  }
+
+  if lines.is_empty() {
+    fail Mistake { message: "Say how much came of at least one supply." }
+  }
+
+  lines
+}

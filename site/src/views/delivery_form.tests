@@ -1,0 +1,83 @@
+import test_tabs { css }
+import ../rules/helpers { march, red, small_studio, working_studio }
+import ./pages { count_shelf, facts_about, open_with }
+
+with test_tabs
+
+test "a delivery starts from what's on order, and is on the shelf once it's saved" {
+  tab = open_with(working_studio())
+  tab.click("Log a delivery")
+  expect tab.value("White delivered") == "12" and tab.value("Red delivered") == ""
+  tab.type("White delivered", "8")
+  tab.click("Save")
+  expect facts_about(tab, "White") == "about 28 tubs · 2 a day"
+  expect tab.is_visible("Next truck Mon 8 Mar, in 7 days")
+  tab.click("Log a delivery")
+  expect tab.value("White delivered") == "4"
+}
+
+test "the truck that was due moves the dates on, and Undo moves them back" {
+  var diary = working_studio()
+  diary.trucks.next = march(2)
+  tab = open_with(diary)
+  tab.click("Log a delivery")
+  expect tab.is_checked("This was the truck due on 2 Mar")
+  tab.double_click("Save")
+  expect tab.is_visible("Next truck Mon 22 Mar, in 21 days")
+  expect facts_about(tab, "White") == "about 32 tubs · 2 a day"
+  tab.click("Undo")
+  expect tab.is_visible("Next truck Tue 2 Mar, tomorrow")
+}
+
+test "a gift leaves the order waiting" {
+  tab = open_with(working_studio())
+  tab.click("Log a delivery")
+  tab.click("A gift or a trip to town, which fills no order")
+  expect tab.value("White delivered") == ""
+  tab.type("White delivered", "2")
+  tab.click("Save")
+  tab.click("Log a delivery")
+  expect tab.value("White delivered") == "12"
+}
+
+test "shelves counted before and after unpacking both come out right" {
+  tab = open_with(working_studio(), "/count")
+  count_shelf(tab, "Red", "3")
+  count_shelf(tab, "White", "32")
+  tab.click("Outlook")
+  tab.click("Log a delivery")
+  tab.type("Red delivered", "6")
+  expect tab.is_checked("In that day’s count: White")
+    and not tab.is_checked("In that day’s count: Red")
+  tab.click("Save")
+  expect facts_about(tab, "Red") == "about 9 tubs · 1 a day"
+  expect facts_about(tab, "White") == "32 tubs · 2 a day"
+}
+
+test "a shelf that the truck found empty gives a least rate" {
+  var diary = small_studio()
+  diary.record_count(red, march(-6), 1000)
+  tab = open_with(diary)
+  tab.click("Log a delivery")
+  tab.type("Red delivered", "6")
+  tab.click("Shelf was empty: Red")
+  tab.click("Save")
+  expect facts_about(tab, "Red") == "up to 6 tubs · 2+ a day"
+}
+
+test "a delivery with a mistake, or one that's canceled, isn't saved" {
+  tab = open_with(working_studio())
+  tab.click("Log a delivery")
+  tab.type("White delivered", "a dozen")
+  tab.click("Save")
+  expect tab.is_visible("White needs a number, such as 12.")
+  tab.type("White delivered", "0")
+  tab.click("Save")
+  expect tab.is_visible("Say how much came of at least one supply.")
+  tab.type("White delivered", "5")
+  tab.type("Arrived on", "2027-03-02")
+  tab.click("Save")
+  expect tab.count(css("dialog")) == 1
+  tab.press("escape")
+  expect facts_about(tab, "White") == "about 20 tubs · 2 a day"
+}
