@@ -19,11 +19,17 @@
 
 body, .shell { background: var(--paper) }
 main.flow { max-width: 70rem }
+main.flow > * + * { margin-top: 1.25rem }
 h1 { font-size: clamp(1.7rem, 4vw, 2.2rem) }
 h2 { font: 700 1.45rem var(--font-heading) }
 .brand { font: 700 1.25rem var(--font-heading); color: var(--primary-text) }
 
 .panel { padding: clamp(0.9rem, 2.5vw, 1.5rem); border: 1px solid var(--border); border-radius: 16px; background: var(--card) }
+
+/* Something that's waiting for an answer. */
+.notice { display: flex; flex-wrap: wrap; align-items: center; gap: 0.75rem 1.5rem; padding: 0.9rem 1.25rem; border: 1px solid var(--warning-mark); border-radius: 16px; background: var(--warning-soft) }
+.notice > :first-child { flex: 1 1 20rem; margin: 0 }
+.notice button { border: 1px solid var(--border); background: var(--card) }
 
 .input .unit { padding-right: 0.5rem; white-space: nowrap; color: var(--muted-foreground) }
 

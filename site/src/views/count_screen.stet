@@ -7,6 +7,7 @@ import ../rules/days { Day, EnteredDay }
 import ../rules/outlook { Outlook }
 import ../rules/supplies { Kind }
 import ../state
+import ./forms
 import ./layout { Layout }
 import ./swatch { Swatch }
 
@@ -61,7 +62,7 @@ view Bay(it: Outlook, day: EnteredDay) {
   var problem: Text? = none
 
   live saved = state.diary.closing_count(it.supply.id, day)
-  live is_queried = it.history.queries.any(query => query.count == @saved)
+  live query = it.history.queries.first_where(asked => asked.count == @saved)
 
   fn enter(text: Str) {
     @problem = none
@@ -84,7 +85,7 @@ view Bay(it: Outlook, day: EnteredDay) {
     <div class="plank">
       <Swatch supply={it.supply}/>
       <span class="tag" role="status">
-        if @is_queried {
+        if @query is not none {
           <span class="badge warning">"Queried"</span>
         } else if @saved is not none {
           <span class="badge success"><Icon name={icons.check}/>"Counted"</span>
@@ -108,6 +109,15 @@ view Bay(it: Outlook, day: EnteredDay) {
     </label>
     if @problem is some(message) { <small class="danger" role="alert">{message}</small> }
     <small class="last">{last_seen(it, day)}</small>
+    if @query is some(query) {
+      <button
+        class="link"
+        aria-label="Why did it go up? {it.supply.name}"
+        on.click={forms.open(:query(it.supply, query))}
+      >
+        "Why did it go up?"
+      </button>
+    }
   </li>
 }
 

@@ -3,6 +3,7 @@ import time
 import ../rules/amounts
 import ../rules/days { Day }
 import ../rules/entries { Arrival, Delivery, Shelf }
+import ../rules/orders
 import ../rules/supplies { Supply }
 import ../state
 import ./form_parts { DateField, FormDialog }
@@ -23,21 +24,31 @@ data Row { supply: Supply, counted_on: List<Day>, typed: Text = "", shelf: Shelf
 // A truck may be this many days early and still be taken for the one that's expected.
 const days_early = 3
 
-// Starts from all that's on order, so that only the differences have to be typed.
-pub fn expected() -> Start {
+// Starts from all that's still owed on orders placed by `day`, so that only the differences have to
+// be typed.
+pub fn expected(day: Day) -> Start {
+  book = orders.book(state.diary).filter(it => it.day <= day or it.event is :delivery(_))
   var lines = List<Arrival>()
   for it in state.outlooks {
-    // If today's count is queried, it was most likely made after unpacking.
-    is_counted = it.history.queries.any(query => query.count.day == state.today)
-    amount = amounts.EnteredAmount.of(it.on_order) else continue
-    lines.push(Arrival {
-      supply: it.supply.id,
-      amount,
-      shelf: if is_counted { :already_counted } else { :stocked },
-    })
+    amount = amounts.EnteredAmount.of(orders.total(orders.owed(book, it.supply.id))) else 0
+
+    // If that day's count is queried, it was most likely made after unpacking.
+    is_counted = it.history.queries.any(query => query.count.day == day)
+    shelf = if is_counted { Shelf.already_counted } else { :stocked }
+    lines.push(Arrival { supply: it.supply.id, amount, shelf })
   }
 
-  Start { day: state.today, delivery: Delivery { lines }, is_from_orders: true }
+  Start { day, delivery: Delivery { lines }, is_from_orders: true }
+}
+
+// Starts a delivery to explain a count. If the supply was on order, the rest most likely came too.
+pub fn missing_before(supply: Int, day: Day) -> Start {
+  var start = expected(day)
+  if not start.delivery.lines.any(line => line.supply == supply and line.amount > 0) {
+    for edit line in start.delivery.lines { line.amount = 0 }
+  }
+
+  start
 }
 
 pub view DeliveryForm(start: Start) {

@@ -1,7 +1,13 @@
 // The dialogs that write in the diary. Any screen can open one, and the layout draws it.
+import ../rules/entries { Count, Entry }
+import ../rules/stretches { Query }
+import ../rules/supplies { Supply }
+import ../state
+import ./count_form { CountForm }
 import ./delivery_form { DeliveryForm }
+import ./queries { QueryDialog }
 
-pub type Form = delivery(delivery_form.Start)
+pub type Form = count(Entry, Count) | delivery(delivery_form.Start) | query(Supply, Query)
 
 var current: Form? = none
 
@@ -9,10 +15,23 @@ pub fn open(form: Form) { @current = form }
 
 pub fn close() { @current = none }
 
+// Opens the form that suits an entry of the diary.
+pub fn correct(id: Int) {
+  entry = state.diary.entry(id) else return
+  open(match entry.event {
+    :count(count) => :count(entry, count)
+    :delivery(delivery) =>
+      :delivery(delivery_form.Start { day: entry.day, delivery, replacing: id })
+    else => return
+  })
+}
+
 pub view OpenForm() {
   if @current is some(shown) {
     match shown {
+      :count(entry, count) => <CountForm key={entry.id} entry={entry} count={count}/>
       :delivery(start) => <DeliveryForm start={start}/>
+      :query(supply, query) => <QueryDialog supply={supply} query={query}/>
     }
   }
 }

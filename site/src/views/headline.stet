@@ -17,7 +17,9 @@ pub view Headline(rows: List<Ranked>, delay: Int) {
     <h1>{verdict(rows)}</h1>
     <div class="row">
       <a class="button primary" href="/count">"Count a few shelves"</a>
-      <button on.click={forms.open(:delivery(delivery_form.expected()))}>"Log a delivery"</button>
+      <button on.click={forms.open(:delivery(delivery_form.expected(state.today)))}>
+        "Log a delivery"
+      </button>
     </div>
   </div>
 }

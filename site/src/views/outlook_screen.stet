@@ -3,6 +3,7 @@ import icons { Icon }
 import ../state
 import ./headline { Headline }
 import ./layout { Layout }
+import ./queries { OpenQueries }
 import ./runway { Ranked, RunwayChart }
 
 view OutlookScreen() at "/" in Layout {
@@ -16,6 +17,7 @@ view OutlookScreen() at "/" in Layout {
 
   <title>"Paint Shelf"</title>
   <Headline rows={@rows} delay={@delay}/>
+  <OpenQueries/>
   if not @rows.is_empty() {
     <section class="panel">
       <header>

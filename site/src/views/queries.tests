@@ -1,0 +1,62 @@
+import test_tabs { BrowserTab, css }
+import ../rules/helpers { delivery_of, march, order_of, red, white, working_studio }
+import ./pages { count_shelf, facts_about, open_with }
+
+with test_tabs
+
+fn open_with_query() -> BrowserTab {
+  var diary = working_studio()
+  diary.record_count(red, march(1), 900)
+  open_with(diary)
+}
+
+test "a count that rose is asked about, and meanwhile changes nothing" {
+  tab = open_with_query()
+  expect tab.texts(css(".question"))
+    == ["Red rose from 4 tubs on 26 Feb to 9 tubs on 1 Mar, with no delivery."]
+  expect facts_about(tab, "Red") == "about 3 tubs · 1 a day"
+}
+
+test "a delivery that's too small doesn't explain a rise" {
+  var diary = working_studio()
+  diary.write(march(0), delivery_of(red, 2))
+  diary.record_count(red, march(1), 900)
+  expect open_with(diary).has_text(css(".question"), "with only 2 tubs delivered.")
+}
+
+test "logging the missing delivery answers the query" {
+  tab = open_with_query()
+  tab.click("A delivery came")
+  expect tab.value("White delivered") == ""
+  tab.type("Red delivered", "6")
+  tab.click("Save")
+  expect tab.count(css(".question")) == 0 and facts_about(tab, "Red") == "9 tubs · 1 a day"
+}
+
+test "the missing delivery starts from the orders that were placed before the count" {
+  var diary = working_studio()
+  diary.record_count(white, march(0), 3400)
+  diary.write(march(1), order_of(white, 24))
+  tab = open_with(diary)
+  tab.click("A delivery came")
+  expect tab.value("White delivered") == "12" and tab.value("Arrived on") == "2027-02-28"
+}
+
+test "correcting the count answers the query" {
+  tab = open_with_query()
+  tab.click("I miscounted")
+  tab.type("On the shelf", "")
+  tab.click("Save")
+  expect tab.is_visible("Give a number, such as 4 or 2.5.")
+  tab.type("On the shelf", "2")
+  tab.click("Save")
+  expect tab.count(css(".question")) == 0 and facts_about(tab, "Red") == "2 tubs · 1.1 a day"
+}
+
+test "stock that was found is accepted at the shelf, and leaves the rate alone" {
+  tab = open_with(working_studio(), "/count")
+  count_shelf(tab, "Red", "9")
+  tab.click("Why did it go up? Red")
+  tab.click("We found more")
+  expect tab.texts(css(".badge")) == ["Counted"] and facts_about(tab, "Red") == "9 tubs · 1 a day"
+}
