@@ -1,6 +1,7 @@
 import calls { CallError }
 import ./views/count_screen
 import ./views/layout { Layout }
+import ./views/order_screen
 import ./views/outlook_screen
 
 view NotFound(error: CallError) at else in Layout {

@@ -1,5 +1,5 @@
 // The order for the next truck.
-import ./amounts { EnteredAmount }
+import ./amounts { Amount, EnteredAmount }
 import ./days { Day, EnteredDay }
 import ./diary { Diary }
 import ./entries { Order, OrderLine }
@@ -9,7 +9,7 @@ import ./supplies { Supply }
 import ./usage { Usage }
 
 // `need` is none until the supply has an estimate.
-pub data Line { supply: Supply, need: Need?, chosen: Cartons? }
+pub data Line { supply: Supply, on_order: Amount, chosen: Cartons?, need: Need? = none }
 
 pub fn Line.suggested(self) -> Cartons { @need?.cartons() else 0 }
 
@@ -18,7 +18,12 @@ pub fn Line.cartons(self) -> Cartons { @chosen else @suggested() }
 pub fn lines(diary: Diary, outlooks: [Outlook], today: Day) -> List<Line> {
   (studio, trucks) = (diary.calendar(), diary.trucks.schedule(today))
   outlooks.map(it => {
-    var line = Line { supply: it.supply, need: none, chosen: diary.chosen.get(it.supply.id) }
+    var line = Line {
+      supply: it.supply,
+      on_order: it.on_order,
+      chosen: diary.chosen.get(it.supply.id),
+    }
+
     if it.estimate is some(learned) and it.on_shelf is some(on_shelf) {
       stock = Stock { on_shelf, on_order: it.on_order, carton: it.supply.carton() }
       line.need = Need.of(stock, Usage { rate: learned.rate, studio }, trucks, today)

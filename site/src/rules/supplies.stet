@@ -26,6 +26,4 @@ pub fn Supply.quantity(self, amount: Amount) -> Text {
   "{amounts.text(amount)} {if amount == amounts.one { @unit.name } else { @unit.plural }}"
 }
 
-pub fn Supply.packs(self, count: Int) -> Text {
-  count.with_noun(@unit.kind.pack, "{@unit.kind.pack}s")
-}
+pub fn Kind.packs(self, count: Int) -> Text { count.with_noun(@pack, "{@pack}s") }

@@ -20,6 +20,7 @@ pub view Headline(rows: List<Ranked>, delay: Int) {
       <button on.click={forms.open(:delivery(delivery_form.expected(state.today)))}>
         "Log a delivery"
       </button>
+      <a class="button" href="/order">"Draft the order"</a>
     </div>
   </div>
 }

@@ -11,6 +11,7 @@ pub view Layout(children: view()) {
       <nav>
         <NavLink href="/"><Icon name={icons.paintbrush}/>"Outlook"</NavLink>
         <NavLink href="/count"><Icon name={icons.clipboard_list}/>"Count"</NavLink>
+        <NavLink href="/order"><Icon name={icons.truck}/>"Order"</NavLink>
       </nav>
     </header>
     <main class="flow">children()</main>

@@ -21,3 +21,9 @@ pub fn facts_about(tab: BrowserTab, name: Str) -> Text {
   row = tab.texts(css(".runway .name")).find(name) else return "not listed"
   tab.texts(css(".facts"))[row]
 }
+
+// Goes to the order, and returns its cartons of red, white and canvas.
+pub fn drafted(tab: BrowserTab) -> List<Text> {
+  tab.click(css("nav a", text: "Order"))
+  ["Red", "White", "Canvas"].map(name => tab.value("Cartons of {name}"))
+}

@@ -37,7 +37,7 @@ view Question(supply: Supply, query: Query) {
     <Swatch supply={supply}/>
     <div>
       <b class="question">{question(supply, query)}</b>
-      <div class="muted">"That count is set aside until you say what happened."</div>
+      <div class="muted">"{figures(supply, query)} That count is set aside until you say why."</div>
     </div>
   </div>
   <div class="row" role="group" aria-label="What happened to {supply.name}?">
@@ -52,14 +52,18 @@ view Question(supply: Supply, query: Query) {
 }
 
 fn question(supply: Supply, query: Query) -> Text {
-  (before, after) = (query.trusted, query.count)
   delivered = if query.delivered == 0 {
     "no delivery"
   } else {
     "only {supply.quantity(query.delivered)} delivered"
   }
 
+  "{supply.name} went up, with {delivered}."
+}
+
+fn figures(supply: Supply, query: Query) -> Text {
+  (before, after) = (query.trusted, query.count)
   from = "{supply.quantity(before.amount)} on {days.short(before.day)}"
   to = "{supply.quantity(after.amount)} on {days.short(after.day)}"
-  "{supply.name} rose from {from} to {to}, with {delivered}."
+  "It was {from}, and {to}."
 }

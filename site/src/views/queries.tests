@@ -12,8 +12,8 @@ fn open_with_query() -> BrowserTab {
 
 test "a count that rose is asked about, and meanwhile changes nothing" {
   tab = open_with_query()
-  expect tab.texts(css(".question"))
-    == ["Red rose from 4 tubs on 26 Feb to 9 tubs on 1 Mar, with no delivery."]
+  expect tab.texts(css(".question")) == ["Red went up, with no delivery."]
+  expect tab.has_text(css(".notice"), "It was 4 tubs on 26 Feb, and 9 tubs on 1 Mar.")
   expect facts_about(tab, "Red") == "about 3 tubs · 1 a day"
 }
 

@@ -1,0 +1,99 @@
+// The draft order, with the sum behind each line.
+import fields
+import icons { Icon }
+import extra/data_table
+import ../rules/amounts { Amount }
+import ../rules/diary { ChosenCartons }
+import ../rules/draft { Line }
+import ../state
+import ./swatch { Swatch }
+
+// `at` is the line's place in the draft.
+data Row { at: Int, id: Int, name: Text }
+pub Row is fields.Fields
+
+fn figure(field: Str, label: Str, width: data_table.Width) -> data_table.Column {
+  data_table.column(field, label, width: width, numeric: true, has_data: false)
+}
+
+pub view DraftTable(lines: List<Line>) {
+  live columns = [
+    data_table.column("name", "Supply"),
+    figure("between", "Between trucks", 130),
+    figure("cushion", "+ Cushion", 104),
+    figure("left", "− Left on arrival", 134),
+    figure("on_order", "− On order", 104),
+    figure("short", "= Short by", 104),
+    data_table.column("cartons", "Cartons or rolls", width: 236, has_data: false),
+  ]
+  live rows = List.filled_by(lines.size, at => Row {
+    at,
+    id: lines[at].supply.id,
+    name: lines[at].supply.name,
+  })
+
+  live table = data_table.table(@rows, row => "{row.id}", @columns, is_paged: false)
+
+  <data_table.Table table={@table} label="Draft order" class="draft">
+    view cell(row, field) {
+      line = lines.get(row.at) else return
+      match field {
+        "name" => <span class="supply">
+          <Swatch supply={line.supply}/><span class="name">{row.name}</span>
+        </span>
+        "between" => <Figure amount={line.need?.between_trucks}/>
+        "cushion" => <Figure amount={line.need?.cushion}/>
+        "left" => <Figure amount={line.need?.left_at_truck}/>
+        "on_order" => <Figure amount={line.on_order}/>
+        "short" => <Figure amount={line.need?.shortfall()}/>
+        else => <Stepper line={line}/>
+      }
+    }
+  </data_table.Table>
+}
+
+view Figure(amount: Amount?) {
+  <span class="figure" class.muted={(amount else 0) == 0}>{amount.map(amounts.text) else "?"}</span>
+}
+
+view Stepper(line: Line) {
+  live name = line.supply.name
+
+  // Going back to the suggestion lets the line follow later counts again.
+  fn choose(cartons: Int) {
+    id = line.supply.id
+    if cartons == line.suggested() { return state.change(it => _ = it.chosen.swap_remove(id)) }
+    chosen = ChosenCartons.of(cartons) else return
+    state.change(it => it.chosen[id] = chosen)
+  }
+
+  <div class="stepper" class.none={line.cartons() == 0}>
+    <button
+      class="icon small"
+      aria-label="Less {@name}"
+      disabled={line.cartons() == 0}
+      on.click={choose(line.cartons() - 1)}
+    >
+      <Icon name={icons.minus}/>
+    </button>
+    <input
+      inputmode="numeric"
+      aria-label="Cartons of {@name}"
+      value={Int(line.cartons())}
+      on.change={choose(value)}
+    />
+    <button class="icon small" aria-label="More {@name}" on.click={choose(line.cartons() + 1)}>
+      <Icon name={icons.plus}/>
+    </button>
+    <small class="muted">
+      "× {line.supply.quantity(line.supply.carton())}"
+      if line.need is none {
+        <span>"No estimate yet"</span>
+      } else if line.chosen is not none {
+        <button class="link" aria-label="Reset {@name}" on.click={choose(line.suggested())}>
+          "Reset to {line.suggested()}"
+        </button>
+      }
+    </small>
+  </div>
+}

@@ -1,0 +1,113 @@
+// Drafts the order for the next truck.
+import icons { Icon }
+import widgets/toasts
+import ../rules/days
+import ../rules/draft { Line }
+import ../rules/supplies { Kind }
+import ../rules/trucks { Cushion }
+import ../state
+import ./draft_table { DraftTable }
+import ./layout { Layout }
+import ./queries { OpenQueries }
+
+view OrderScreen() at "/order" in Layout {
+  live lines = draft.lines(state.diary, state.outlooks, state.today)
+  live wanted = @lines.filter(line => line.cartons() > 0)
+
+  <title>"Order · Paint Shelf"</title>
+  <header>
+    <hgroup>
+      <h1>"The order for the next truck"</h1>
+      <p>
+        "Whole cartons to last until the truck after it, with a cushion in case that one can’t get through."
+      </p>
+    </hgroup>
+  </header>
+  <Plan/>
+  <OpenQueries/>
+  <section class="panel">
+    <h2>"Draft"</h2>
+    <DraftTable lines={@lines}/>
+  </section>
+  <section class="panel">
+    if @wanted.is_empty() {
+      <h2>"Nothing more to order"</h2>
+      <p class="muted">"Every supply that has an estimate is covered, or you’ve set it to 0."</p>
+    } else {
+      <Message lines={@wanted}/>
+    }
+  </section>
+}
+
+view Plan() {
+  fn set_cushion(cushion: Cushion) { state.change(diary => diary.trucks.cushion = cushion) }
+
+  <ol class="plan panel">
+    <li><b>{days.with_weekday(state.trucks.next)}</b>"This order arrives"</li>
+    <li><b>{days.with_weekday(state.trucks.after_next)}</b>"The truck after is due"</li>
+    <li>
+      <b>{days.with_weekday(state.trucks.last_day)}</b>
+      <select
+        aria-label="Cushion"
+        value={state.diary.trucks.cushion}
+        on.change={set_cushion(value)}
+      >
+        for cushion in Cushion.all {
+          <option value={cushion.name}>"Cushion for {cushion.label}"</option>
+        }
+      </select>
+    </li>
+  </ol>
+}
+
+view Message(lines: List<Line>) {
+  live text = message(lines)
+
+  fn place() {
+    order = draft.as_order(lines)
+      else return toasts.show("That’s too much to order. Check the counts.", kind: :error)
+    today = state.today
+    state.change_with_undo("Marked as ordered.", diary => draft.place(edit diary, order, today))
+  }
+
+  <header>
+    <hgroup>
+      <h2 class="total">"{total(lines)} to order"</h2>
+      <p>"Send this to your supplier, and then mark it as ordered."</p>
+    </hgroup>
+    <div class="row">
+      <button on.click={copy_message(@text)}><Icon name={icons.clipboard}/>"Copy"</button>
+      <button class="primary" on.click={place()}>"Mark as ordered"</button>
+    </div>
+  </header>
+  <pre class="message">{@text}</pre>
+}
+
+action copy_message(text: Text) {
+  skip if running
+
+  if await Clipboard.write(text) {
+    toasts.show("Copied.", kind: :success)
+  } else {
+    toasts.show("This browser wouldn’t copy it. Select the text and copy it by hand.", kind: :error)
+  }
+}
+
+fn message(lines: [Line]) -> Text {
+  goods = lines.map(line => {
+    (supply, cartons) = (line.supply, line.cartons())
+    "{supply.name}: {supply.unit.kind.packs(cartons)} of {supply.quantity(supply.carton())}"
+  })
+
+  "Order for the truck on {days.with_year(state.trucks.next)}\n\n{goods.join("\n")}"
+}
+
+fn total(lines: [Line]) -> Text {
+  var parts = List<Text>()
+  for kind in Kind.all {
+    count = lines.filter(line => line.supply.unit.kind == kind).sum(line => line.cartons())
+    if count > 0 { parts.push(kind.packs(count)) }
+  }
+
+  parts.join(" and ")
+}
