@@ -6,9 +6,8 @@ import ../rules/entries { Arrival, Delivery, Shelf }
 import ../rules/orders
 import ../rules/supplies { Supply }
 import ../state
-import ./form_parts { DateField, FormDialog }
+import ./form_parts { AmountField, DateField, FormDialog, Mistake }
 import ./forms
-import ./swatch { Swatch }
 
 // What the form holds when it opens.
 pub data Start {
@@ -111,26 +110,16 @@ pub view DeliveryForm(start: Start) {
 }
 
 view ArrivalFields(edit row: Row, day: Day) {
-  live name = @row.supply.name
   live asked = @row.shelf_question(day)
   live wording = if @asked == :was_empty { "Shelf was empty" } else { "In that day’s count" }
 
   <li>
-    <span class="supply"><Swatch supply={@row.supply}/><span class="name">{@name}</span></span>
-    <span class="input">
-      <input
-        inputmode="decimal"
-        autocomplete="off"
-        aria-label="{@name} delivered"
-        value={edit @row.typed}
-      />
-      <span class="unit">{@row.supply.unit.plural}</span>
-    </span>
+    <AmountField supply={@row.supply} verb="delivered" typed={edit @row.typed}/>
     if not @row.typed.is_blank() {
       <label>
         <input
           type="checkbox"
-          aria-label="{@wording}: {@name}"
+          aria-label="{@wording}: {@row.supply.name}"
           checked={@row.shelf == @asked}
           on.change={@row.shelf = if checked { @asked } else { :stocked }}
         />
@@ -158,14 +147,10 @@ fn row_for(supply: Supply, start: Start) -> Row {
   Row { ..row, shelf: line.shelf }
 }
 
-data Mistake { message: Text }
-
 fn read_rows(rows: [Row], day: Day) -> List<Arrival> {
   var lines = List<Arrival>()
   for row in rows {
-    if row.typed.is_blank() { continue }
-    amount = amounts.read(row.typed)
-      else fail Mistake { message: "{row.supply.name} needs a number, such as 12." }
+    amount = form_parts.read_amount(row.supply, row.typed)
     shelf = if row.shelf == row.shelf_question(day) { row.shelf } else { :stocked }
     if amount > 0 { lines.push(Arrival { supply: row.supply.id, amount, shelf }) }
   }

@@ -1,8 +1,11 @@
 // What the dialogs have in common.
 import time
 import widgets/dialog
+import ../rules/amounts { EnteredAmount }
 import ../rules/days { Day }
+import ../rules/supplies { Supply }
 import ./forms
+import ./swatch { Swatch }
 
 // A stray click outside doesn't close it, since that would throw away what's been typed.
 pub view FormDialog(
@@ -37,4 +40,26 @@ pub view DateField(label: Str, edit date: time.Date?, latest: Day = days.latest)
       value={edit @date}
     />
   </label>
+}
+
+// A supply's name, and a field for how much of it was ordered or delivered.
+pub view AmountField(supply: Supply, verb: Str, edit typed: Text) {
+  <span class="supply"><Swatch supply={supply}/><span class="name">{supply.name}</span></span>
+  <span class="input">
+    <input
+      inputmode="decimal"
+      autocomplete="off"
+      aria-label="{supply.name} {verb}"
+      value={edit @typed}
+    />
+    <span class="unit">{supply.unit.plural}</span>
+  </span>
+}
+
+pub data Mistake { message: Text }
+
+// Reads an AmountField, in which a blank is nothing.
+pub fn read_amount(supply: Supply, typed: Str) -> EnteredAmount fails Mistake {
+  if typed.is_blank() { return 0 }
+  amounts.read(typed) else fail Mistake { message: "{supply.name} needs a number, such as 12." }
 }

@@ -1,13 +1,19 @@
 // The dialogs that write in the diary. Any screen can open one, and the layout draws it.
-import ../rules/entries { Count, Entry }
+import ../rules/entries { Count, Entry, Order }
 import ../rules/stretches { Query }
 import ../rules/supplies { Supply }
 import ../state
 import ./count_form { CountForm }
 import ./delivery_form { DeliveryForm }
+import ./order_form { OrderForm }
 import ./queries { QueryDialog }
 
-pub type Form = count(Entry, Count) | delivery(delivery_form.Start) | query(Supply, Query)
+pub type Form =
+  | count(Entry, Count)
+  | delivery(delivery_form.Start)
+  | new_order
+  | order(Entry, Order)
+  | query(Supply, Query)
 
 var current: Form? = none
 
@@ -22,6 +28,7 @@ pub fn correct(id: Int) {
     :count(count) => :count(entry, count)
     :delivery(delivery) =>
       :delivery(delivery_form.Start { day: entry.day, delivery, replacing: id })
+    :order(order) => :order(entry, order)
     else => return
   })
 }
@@ -31,6 +38,13 @@ pub view OpenForm() {
     match shown {
       :count(entry, count) => <CountForm key={entry.id} entry={entry} count={count}/>
       :delivery(start) => <DeliveryForm start={start}/>
+      :new_order => <OrderForm day={state.today} order={Order { lines: [] }}/>
+      :order(entry, order) => <OrderForm
+        key={entry.id}
+        day={entry.day}
+        order={order}
+        replacing={entry.id}
+      />
       :query(supply, query) => <QueryDialog supply={supply} query={query}/>
     }
   }

@@ -8,6 +8,7 @@ import ../rules/trucks { Cushion }
 import ../state
 import ./draft_table { DraftTable }
 import ./layout { Layout }
+import ./open_orders { OpenOrders }
 import ./queries { OpenQueries }
 
 view OrderScreen() at "/order" in Layout {
@@ -37,6 +38,7 @@ view OrderScreen() at "/order" in Layout {
       <Message lines={@wanted}/>
     }
   </section>
+  <OpenOrders/>
 }
 
 view Plan() {

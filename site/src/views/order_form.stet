@@ -1,0 +1,63 @@
+// Logs an order that was placed some other way, or corrects one.
+import time
+import ../rules/amounts
+import ../rules/days { Day }
+import ../rules/entries { Order, OrderLine }
+import ../rules/supplies { Supply }
+import ../state
+import ./form_parts { AmountField, DateField, FormDialog, Mistake }
+import ./forms
+
+data Row { supply: Supply, typed: Text }
+
+pub view OrderForm(day: Day, order: Order, replacing: Int? = none) {
+  var date: time.Date? = days.date(day)
+  var rows = state.diary.supplies.map(supply => row_for(supply, order))
+  var problem: Text? = none
+
+  fn save() {
+    ordered_on = days.entered(@date) else return
+    lines = read_rows(@rows) catch mistake {
+      @problem = mistake.message
+      return
+    }
+
+    id = replacing
+    state.change_with_undo("Order saved.", diary => {
+      diary.write(ordered_on, :order(Order { lines }), replacing: id)
+
+      // A number that was chosen before this order would have the same goods ordered again.
+      for line in lines { _ = diary.chosen.swap_remove(line.supply) }
+    })
+
+    forms.close()
+  }
+
+  <FormDialog title="What was ordered?" problem={@problem} on.save={save()}>
+    <DateField label="Ordered on" date={edit @date} latest={state.today}/>
+    <ul class="goods">
+      for i in 0..@rows.size {
+        <li><AmountField supply={@rows[i].supply} verb="ordered" typed={edit @rows[i].typed}/></li>
+      }
+    </ul>
+  </FormDialog>
+}
+
+fn row_for(supply: Supply, order: Order) -> Row {
+  line = order.lines.first_where(it => it.supply == supply.id)
+  Row { supply, typed: line.map(it => amounts.text(it.amount)) else "" }
+}
+
+fn read_rows(rows: [Row]) -> List<OrderLine> {
+  var lines = List<OrderLine>()
+  for row in rows {
+    amount = form_parts.read_amount(row.supply, row.typed)
+    if amount > 0 { lines.push(OrderLine { supply: row.supply.id, amount }) }
+  }
+
+  if lines.is_empty() {
+    fail Mistake { message: "Say how much was ordered of at least one supply." }
+  }
+
+  lines
+}
