@@ -1,5 +1,6 @@
 import calls { CallError }
 import ./views/count_screen
+import ./views/diary_screen
 import ./views/layout { Layout }
 import ./views/order_screen
 import ./views/outlook_screen

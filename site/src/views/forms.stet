@@ -1,11 +1,13 @@
 // The dialogs that write in the diary. Any screen can open one, and the layout draws it.
-import ../rules/entries { Count, Entry, Order }
+import ../rules/calendar { Pace }
+import ../rules/entries { Count, Entry, Order, Period }
 import ../rules/stretches { Query }
 import ../rules/supplies { Supply }
 import ../state
 import ./count_form { CountForm }
 import ./delivery_form { DeliveryForm }
 import ./order_form { OrderForm }
+import ./period_form { NewPeriodForm, PeriodForm }
 import ./queries { QueryDialog }
 
 pub type Form =
@@ -13,6 +15,8 @@ pub type Form =
   | delivery(delivery_form.Start)
   | new_order
   | order(Entry, Order)
+  | new_period(Pace)
+  | period(Entry, Period)
   | query(Supply, Query)
 
 var current: Form? = none
@@ -29,6 +33,7 @@ pub fn correct(id: Int) {
     :delivery(delivery) =>
       :delivery(delivery_form.Start { day: entry.day, delivery, replacing: id })
     :order(order) => :order(entry, order)
+    :period(period) => :period(entry, period)
     else => return
   })
 }
@@ -43,6 +48,13 @@ pub view OpenForm() {
         key={entry.id}
         day={entry.day}
         order={order}
+        replacing={entry.id}
+      />
+      :new_period(pace) => <NewPeriodForm pace={pace}/>
+      :period(entry, period) => <PeriodForm
+        key={entry.id}
+        day={entry.day}
+        period={period}
         replacing={entry.id}
       />
       :query(supply, query) => <QueryDialog supply={supply} query={query}/>

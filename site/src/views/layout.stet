@@ -2,6 +2,7 @@
 import icons { Icon }
 import router
 import widgets/toasts
+import widgets/tooltips
 import ./forms { OpenForm }
 
 pub view Layout(children: view()) {
@@ -12,10 +13,12 @@ pub view Layout(children: view()) {
         <NavLink href="/"><Icon name={icons.paintbrush}/>"Outlook"</NavLink>
         <NavLink href="/count"><Icon name={icons.clipboard_list}/>"Count"</NavLink>
         <NavLink href="/order"><Icon name={icons.truck}/>"Order"</NavLink>
+        <NavLink href="/diary"><Icon name={icons.book_open}/>"Diary"</NavLink>
       </nav>
     </header>
     <main class="flow">children()</main>
     <OpenForm/>
+    <tooltips.Tooltips/>
     <toasts.ToastList/>
   </div>
 }

@@ -1,5 +1,6 @@
 // How figures are worded, wherever they appear.
 import ../rules/amounts { Amount }
+import ../rules/days { Day, Weekday }
 import ../rules/estimate { Estimate, Rate }
 import ../rules/outlook { Outlook }
 import ../rules/supplies { Supply }
@@ -17,13 +18,15 @@ pub fn daily_use(learned: Estimate, supply: Supply) -> Text {
 }
 
 // Only a count that was made today is given as a fact.
-pub fn stock(it: Outlook, today: Int) -> Text? {
+pub fn stock(it: Outlook, today: Day) -> Text? {
   (amount, latest) = (try it.on_shelf, try it.history.trusted.last())
   is_counted = latest.kind != :delivered and (latest.day == today or latest.amount == 0)
   if is_counted { return it.supply.quantity(amount) }
   if it.estimate?.is_floor else true { return "up to {it.supply.quantity(amount)}" }
   "about {it.supply.quantity((amount + 5) / 10 * 10)}"
 }
+
+pub fn week(open_days: [Weekday]) -> Text { open_days.map(day => day.label).join(", ") }
 
 expect [0, 1, 4400, 9500, 333_334, 1_000_001].map(it => rate(it))
   == ["0", "0.001", "0.004", "0.01", "0.33", "1"]

@@ -1,0 +1,69 @@
+import test_tabs { BrowserTab, css }
+import ../rules/helpers { delivery_of, march, red, small_studio, working_studio }
+import ./pages { drafted, facts_about, open_with }
+
+with test_tabs
+
+fn log_period(tab: BrowserTab, button: Str, first: Str, last: Str) {
+  tab.click(button)
+  tab.type("First day", first)
+  tab.type("Last day", last)
+  tab.click("Save")
+}
+
+test "the diary lists its entries newest first, or says that it has none" {
+  tab = open_with(working_studio(), "/diary")
+  expect tab.texts(css(".details")) == [
+    "White, 12 tubs",
+    "Red, 4 tubs",
+    "White, 22 tubs",
+    "Canvas, 30.5 meters",
+    "White, 40 tubs",
+    "Red, 13 tubs",
+    "Canvas, 35.5 meters",
+  ]
+  expect open_with(small_studio(), "/diary").is_visible("Nothing has been written yet.")
+}
+
+test "a past workshop isn't taken for the usual pace" {
+  tab = open_with(working_studio(), "/diary")
+  log_period(tab, "Log a workshop", "2027-02-24", "2027-02-26")
+  expect tab.is_visible("Until 26 Feb 2027 (twice as busy)")
+
+  // The 9 tubs now went in the work of 12 ordinary days.
+  expect facts_about(tab, "Red") == "about 3.3 tubs · 0.75 a day"
+}
+
+test "a coming workshop adds to the order, and a closure takes from it" {
+  tab = open_with(working_studio(), "/diary")
+  log_period(tab, "Log a workshop", "2027-03-15", "2027-03-19")
+  expect drafted(tab) == ["4", "2", "0"]
+  tab.click("Diary")
+  log_period(tab, "Log a closure", "2027-03-15", "2027-03-19")
+  expect drafted(tab) == ["2", "0", "0"]
+}
+
+test "a workshop can't end before it begins" {
+  tab = open_with(small_studio(), "/diary")
+  log_period(tab, "Log a workshop", "2027-03-19", "2027-03-15")
+  expect tab.is_visible("The last day can’t be before the first.")
+}
+
+test "a delivery is corrected in place, and can be removed and brought back" {
+  var diary = working_studio()
+  diary.write(march(1), delivery_of(red, 60))
+  tab = open_with(diary, "/diary")
+  tab.click("Correct Red, 60 tubs")
+  tab.type("Red delivered", "6")
+  tab.click("Save")
+  tab.click("Remove Red, 6 tubs")
+  expect facts_about(tab, "Red") == "about 3 tubs · 1 a day"
+  tab.click("Undo")
+  expect facts_about(tab, "Red") == "about 9 tubs · 1 a day"
+}
+
+test "a double click removes one entry, and not also the one that takes its place" {
+  tab = open_with(working_studio(), "/diary")
+  tab.double_click("Remove Red, 4 tubs")
+  expect tab.count(css(".details")) == 6
+}
