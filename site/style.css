@@ -41,6 +41,7 @@ h2 { font: 700 1.45rem var(--font-heading) }
 dialog.entry-form { width: 37rem; padding-bottom: 0; scroll-padding-bottom: 6rem }
 .entry-form footer { position: sticky; bottom: 0; align-items: center; margin: 0; padding-block: 1rem; border-top: 1px solid var(--border); background: var(--popover) }
 .entry-form footer p { flex: 1 1 14rem; margin: 0 }
+.pair { display: grid; grid-template-columns: repeat(auto-fit, minmax(11rem, 1fr)); align-items: start; gap: 1rem }
 
 /* The supplies in a delivery's or an order's form. */
 .goods { margin: 0; padding: 0; list-style: none }

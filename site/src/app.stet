@@ -4,6 +4,7 @@ import ./views/diary_screen
 import ./views/layout { Layout }
 import ./views/order_screen
 import ./views/outlook_screen
+import ./views/studio_screen
 
 view NotFound(error: CallError) at else in Layout {
   <title>"Paint Shelf"</title>

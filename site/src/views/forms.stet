@@ -9,6 +9,7 @@ import ./delivery_form { DeliveryForm }
 import ./order_form { OrderForm }
 import ./period_form { NewPeriodForm, PeriodForm }
 import ./queries { QueryDialog }
+import ./supply_form { SupplyForm }
 
 pub type Form =
   | count(Entry, Count)
@@ -17,6 +18,7 @@ pub type Form =
   | order(Entry, Order)
   | new_period(Pace)
   | period(Entry, Period)
+  | supply(Supply)
   | query(Supply, Query)
 
 var current: Form? = none
@@ -57,6 +59,7 @@ pub view OpenForm() {
         period={period}
         replacing={entry.id}
       />
+      :supply(supply) => <SupplyForm key={supply.id} supply={supply}/>
       :query(supply, query) => <QueryDialog supply={supply} query={query}/>
     }
   }

@@ -1,6 +1,7 @@
 // The frame round every screen.
 import icons { Icon }
 import router
+import widgets/dialog
 import widgets/toasts
 import widgets/tooltips
 import ./forms { OpenForm }
@@ -14,10 +15,12 @@ pub view Layout(children: view()) {
         <NavLink href="/count"><Icon name={icons.clipboard_list}/>"Count"</NavLink>
         <NavLink href="/order"><Icon name={icons.truck}/>"Order"</NavLink>
         <NavLink href="/diary"><Icon name={icons.book_open}/>"Diary"</NavLink>
+        <NavLink href="/studio"><Icon name={icons.palette}/>"Studio"</NavLink>
       </nav>
     </header>
     <main class="flow">children()</main>
     <OpenForm/>
+    <dialog.ConfirmDialog/>
     <tooltips.Tooltips/>
     <toasts.ToastList/>
   </div>

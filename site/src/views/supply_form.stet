@@ -1,0 +1,100 @@
+// Adds a color or a canvas width, or changes or removes one.
+import colors
+import unicode
+import widgets/dialog
+import ../rules/supplies { CartonSize, Supply, Unit }
+import ../state
+import ./form_parts { FormDialog }
+import ./forms
+
+// No saved supply has the id 0.
+pub fn blank() -> Supply {
+  Supply { id: 0, name: "", color: colors.rgb(211, 154, 44), unit: :tub, per_carton: 6 }
+}
+
+pub view SupplyForm(supply: Supply) {
+  var name = supply.name
+  var color = supply.color
+  var unit = supply.unit
+  var per_carton: CartonSize? = supply.per_carton
+  var problem: Text? = none
+
+  live is_new = supply.id == blank().id
+
+  fn save() {
+    size = @per_carton else return
+    entered = Supply {
+      ..supply,
+      name: unicode.trim(@name),
+      color: @color,
+      unit: @unit,
+      per_carton: size,
+    }
+
+    @problem = problem_with(entered)
+    if @problem is not none { return }
+    state.change_with_undo("{entered.name} saved.", diary => diary.put_supply(entered))
+    forms.close()
+  }
+
+  <FormDialog
+    title={if @is_new { "Add a supply" } else { supply.name }}
+    problem={@problem}
+    on.save={save()}
+  >
+    <div class="pair">
+      <label>
+        "Name" <input maxlength="60" placeholder="Red oxide, or Canvas 120 cm" value={edit @name}/>
+      </label>
+      <label>"Color" <input type="color" value={edit @color}/></label>
+    </div>
+    <div class="pair">
+      <label>
+        "Counted in"
+        <select value={edit @unit}>
+          for choice in Unit.all {
+            <option value={choice.name}>"{choice.plural} of {choice.kind.name}"</option>
+          }
+        </select>
+      </label>
+      <label>
+        "How many {@unit.plural} to a {@unit.kind.pack}?"
+        <input inputmode="numeric" required value={edit @per_carton}/>
+      </label>
+    </div>
+    if not @is_new {
+      if @unit != supply.unit {
+        <p class="warning">"Earlier counts keep their numbers, and aren’t converted."</p>
+      }
+      <div>
+        <button type="button" class="link danger" on.click={remove(supply)}>
+          "Remove this supply"
+        </button>
+      </div>
+    }
+  </FormDialog>
+}
+
+fn problem_with(supply: Supply) -> Text? {
+  if supply.name.is_empty() { return "Give it a name." }
+  other = try state.diary.supply_named(supply.name)
+  if other.id == supply.id { none } else { "{other.name} is already on the list." }
+}
+
+action remove(supply: Supply) {
+  skip if running
+
+  detail = "Its counts, deliveries and orders go with it."
+  if not await dialog.confirm(
+    "Remove {supply.name}?",
+    detail,
+    accept: "Remove",
+    is_destructive: true,
+  ) {
+    return
+  }
+
+  id = supply.id
+  state.change_with_undo("{supply.name} removed.", diary => diary.remove_supply(id))
+  forms.close()
+}
