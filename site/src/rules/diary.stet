@@ -91,6 +91,11 @@ pub fn Diary.confirm_count(edit self, id: Int) {
   @write(entry.day, :count(Count { ..count, is_confirmed: true }), replacing: id)
 }
 
+pub fn Diary.set_week_all_along(edit self, week: [Weekday]) {
+  @week = week
+  for change in @entries.filter(entry => entry.event is :open_days(_)) { @erase(change.id) }
+}
+
 pub fn Diary.calendar(self) -> Calendar {
   var studio = Calendar { week: @week }
   for entry in @entries {

@@ -1,5 +1,6 @@
 // The dialogs that write in the diary. Any screen can open one, and the layout draws it.
 import ../rules/calendar { Pace }
+import ../rules/days { EnteredDay, Weekday }
 import ../rules/entries { Count, Entry, Order, Period }
 import ../rules/stretches { Query }
 import ../rules/supplies { Supply }
@@ -10,6 +11,8 @@ import ./order_form { OrderForm }
 import ./period_form { NewPeriodForm, PeriodForm }
 import ./queries { QueryDialog }
 import ./supply_form { SupplyForm }
+import ./trucks_form { TrucksForm }
+import ./week_form { WeekForm }
 
 pub type Form =
   | count(Entry, Count)
@@ -19,6 +22,8 @@ pub type Form =
   | new_period(Pace)
   | period(Entry, Period)
   | supply(Supply)
+  | trucks
+  | week(from: EnteredDay, days: List<Weekday>, replacing: Int?)
   | query(Supply, Query)
 
 var current: Form? = none
@@ -36,7 +41,7 @@ pub fn correct(id: Int) {
       :delivery(delivery_form.Start { day: entry.day, delivery, replacing: id })
     :order(order) => :order(entry, order)
     :period(period) => :period(entry, period)
-    else => return
+    :open_days(week) => :week(entry.day, week, id)
   })
 }
 
@@ -60,6 +65,8 @@ pub view OpenForm() {
         replacing={entry.id}
       />
       :supply(supply) => <SupplyForm key={supply.id} supply={supply}/>
+      :trucks => <TrucksForm/>
+      :week(from, week, replacing) => <WeekForm from={from} week={week} replacing={replacing}/>
       :query(supply, query) => <QueryDialog supply={supply} query={query}/>
     }
   }

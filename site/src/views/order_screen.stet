@@ -7,9 +7,11 @@ import ../rules/supplies { Kind }
 import ../rules/trucks { Cushion }
 import ../state
 import ./draft_table { DraftTable }
+import ./forms
 import ./layout { Layout }
 import ./open_orders { OpenOrders }
 import ./queries { OpenQueries }
+import ./trucks_form { OverdueNotice }
 
 view OrderScreen() at "/order" in Layout {
   live lines = draft.lines(state.diary, state.outlooks, state.today)
@@ -23,8 +25,10 @@ view OrderScreen() at "/order" in Layout {
         "Whole cartons to last until the truck after it, with a cushion in case that one can’t get through."
       </p>
     </hgroup>
+    <button on.click={forms.open(:trucks)}>"Change truck dates"</button>
   </header>
   <Plan/>
+  <OverdueNotice/>
   <OpenQueries/>
   <section class="panel">
     <h2>"Draft"</h2>

@@ -5,6 +5,7 @@ import ./headline { Headline }
 import ./layout { Layout }
 import ./queries { OpenQueries }
 import ./runway { Ranked, RunwayChart }
+import ./trucks_form { OverdueNotice }
 
 view OutlookScreen() at "/" in Layout {
   // This is only a question, so it's never saved and doesn't change the order.
@@ -17,6 +18,7 @@ view OutlookScreen() at "/" in Layout {
 
   <title>"Paint Shelf"</title>
   <Headline rows={@rows} delay={@delay}/>
+  <OverdueNotice/>
   <OpenQueries/>
   if not @rows.is_empty() {
     <section class="panel">

@@ -1,0 +1,58 @@
+import test_tabs { BrowserTab, css, role }
+import ../rules/helpers { march, working_studio }
+import ./pages { drafted, facts_about, open_with }
+
+with test_tabs
+
+test "a later truck makes for a larger order, and trucks can't come out of turn" {
+  tab = open_with(working_studio(), "/studio")
+  expect tab.texts(css(".trucks dd")) == ["Mon 8 Mar", "Mon 22 Mar", "7 days"]
+  tab.click("Change truck dates")
+  tab.type("The truck after", "2027-03-08")
+  tab.click("Save")
+  expect tab.is_visible("The truck after has to come later than the next one.")
+  tab.type("The truck after", "2027-03-29")
+  tab.type("Usual days between trucks", "14")
+  tab.click("Save")
+  expect drafted(tab) == ["5", "3", "0"]
+}
+
+test "an overdue truck is asked about until it's logged" {
+  var diary = working_studio()
+  diary.trucks.next = march(0)
+  tab = open_with(diary)
+  expect tab.is_visible("Did the truck due on 28 Feb come?")
+  tab.click("Yes, log it")
+  tab.click("Save")
+  expect tab.count(css(".notice")) == 0 and tab.is_visible("Next truck Mon 22 Mar, in 21 days")
+}
+
+fn drop_wednesdays_and_thursdays(tab: BrowserTab) {
+  tab.click("Change open days")
+  tab.click(role(:checkbox, "Wed"))
+  tab.click(role(:checkbox, "Thu"))
+}
+
+test "fewer open days from today keep the rate, and need less" {
+  tab = open_with(working_studio(), "/studio")
+  drop_wednesdays_and_thursdays(tab)
+  tab.click("Save")
+  expect tab.texts(css(".week .open")) == ["Mon", "Tue", "Fri"]
+  expect facts_about(tab, "Red") == "about 3 tubs · 1 a day" and drafted(tab) == ["2", "0", "0"]
+}
+
+test "fewer open days all along mean that more was used on each" {
+  tab = open_with(working_studio(), "/studio")
+  drop_wednesdays_and_thursdays(tab)
+  tab.click("It was like this before 1 Mar too")
+  tab.click("Save")
+  expect facts_about(tab, "Red") == "about 2.2 tubs · 1.8 a day"
+}
+
+test "the studio has to open on some day" {
+  tab = open_with(working_studio(), "/studio")
+  drop_wednesdays_and_thursdays(tab)
+  for day in ["Mon", "Tue", "Fri"] { tab.click(role(:checkbox, day)) }
+  tab.click("Save")
+  expect tab.is_visible("Choose at least one day.")
+}

@@ -1,0 +1,72 @@
+// Sets when the next two trucks are expected.
+import time
+import ../rules/days
+import ../rules/trucks { Gap, Trucks }
+import ../state
+import ./delivery_form
+import ./form_parts { DateField, FormDialog }
+import ./forms
+
+pub view TrucksForm() {
+  fn save(entered: Trucks) {
+    state.change_with_undo("Truck dates saved.", diary => diary.trucks = entered)
+  }
+
+  <TrucksDialog title="When are the trucks expected?" submit="Save" on.save={save(value)}>
+    <p class="muted">"A best guess will do. Change it whenever you hear more."</p>
+  </TrucksDialog>
+}
+
+pub view TrucksDialog(title: Str, submit: Str, on.save: Trucks, children: view()) {
+  var next: time.Date? = days.date(state.diary.trucks.next)
+  var after_next: time.Date? = days.date(state.diary.trucks.after_next)
+  var gap: Gap? = state.diary.trucks.usual_gap
+  var problem: Text? = none
+
+  fn save() {
+    (some(first), some(second)) = (days.entered(@next), days.entered(@after_next)) else return
+    usual_gap = @gap else return
+    if second <= first {
+      @problem = "The truck after has to come later than the next one."
+      return
+    }
+
+    on.save(Trucks { ..state.diary.trucks, next: first, after_next: second, usual_gap })
+    forms.close()
+  }
+
+  <FormDialog title={title} submit={submit} problem={@problem} on.save={save()}>
+    children()
+    // The limits catch a mistyped year, which would make the order enormous.
+    <div class="pair">
+      <DateField label="Next truck" date={edit @next} latest={state.today + trucks.longest_gap}/>
+      <DateField
+        label="The truck after"
+        date={edit @after_next}
+        latest={state.today + 2 * trucks.longest_gap}
+      />
+    </div>
+    <label>
+      "Usual days between trucks"
+      <input inputmode="numeric" required aria-label="Usual days between trucks" value={edit @gap}/>
+      <small>"This is how long you’d wait if one were missed, so it sets the cushion."</small>
+    </label>
+  </FormDialog>
+}
+
+pub view OverdueNotice() {
+  if state.diary.trucks.next < state.today {
+    <div class="notice">
+      <p>
+        <b>"Did the truck due on {days.short(state.diary.trucks.next)} come?"</b>
+        " Until you say, it’s expected today."
+      </p>
+      <div class="row">
+        <button on.click={forms.open(:delivery(delivery_form.expected(state.diary.trucks.next)))}>
+          "Yes, log it"
+        </button>
+        <button on.click={forms.open(:trucks)}>"No, set a new date"</button>
+      </div>
+    </div>
+  }
+}
