@@ -5,6 +5,7 @@ import ./views/layout { Layout }
 import ./views/order_screen
 import ./views/outlook_screen
 import ./views/studio_screen
+import ./views/supply_screen
 
 view NotFound(error: CallError) at else in Layout {
   <title>"Paint Shelf"</title>

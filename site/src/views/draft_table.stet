@@ -39,7 +39,7 @@ pub view DraftTable(lines: List<Line>) {
       line = lines.get(row.at) else return
       match field {
         "name" => <span class="supply">
-          <Swatch supply={line.supply}/><span class="name">{row.name}</span>
+          <Swatch supply={line.supply}/><a class="name" href="/supplies/{row.id}">{row.name}</a>
         </span>
         "between" => <Figure amount={line.need?.between_trucks}/>
         "cushion" => <Figure amount={line.need?.cushion}/>

@@ -75,7 +75,7 @@ view Row(it: Outlook, runway: Runway, next_truck: Day, line: Timeline) {
     <div class="supply">
       <Swatch supply={it.supply}/>
       <div>
-        <span class="name">{it.supply.name}</span>
+        <a class="name" href="/supplies/{it.supply.id}">{it.supply.name}</a>
         <small class="facts">{facts(it, state.today)}</small>
       </div>
     </div>

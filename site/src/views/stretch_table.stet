@@ -1,0 +1,65 @@
+// Shows the stretches behind an estimate, and what was made of each.
+import fields
+import extra/data_table
+import ../rules/amounts
+import ../rules/days
+import ../rules/estimate { Rate }
+import ../rules/outlook { Outlook }
+import ../rules/stretches { Stretch }
+import ./words
+
+data Row { at: Int, dates: Text, used: Text, open_days: Text, rate: Text, verdict: Text }
+pub Row is fields.Fields
+
+pub view StretchTable(it: Outlook) {
+  live columns = [
+    data_table.column("dates", "Between counts", sortable: false),
+    data_table.column("used", "Used", sortable: false, numeric: true),
+    data_table.column("open_days", "Open days", sortable: false, numeric: true),
+    data_table.column("rate", "Each day", sortable: false, numeric: true),
+    data_table.column("verdict", "In the estimate", sortable: false, cell_class: "wrap"),
+  ]
+  live table = data_table.table(rows_of(it), row => "{row.at}", @columns)
+
+  <data_table.Table
+    table={@table}
+    label="Stretches"
+    empty="It takes two counts to make a stretch."
+  />
+  if it.history.stretches.size > 10 { <data_table.Footer table={@table}/> }
+}
+
+fn rows_of(it: Outlook) -> List<Row> {
+  forgotten = estimate.forgotten(it.history.stretches)
+  var rows = List<Row>()
+  for at, stretch in reverse it.history.stretches {
+    rows.push(Row {
+      at,
+      dates: "{days.short(stretch.from)} to {days.with_year(stretch.to)}",
+      used: if stretch.evidence == :stock_found { "?" } else { amounts.text(stretch.used) },
+      open_days: amounts.text(stretch.load),
+      rate: own_rate(stretch).map(words.rate) else "?",
+      verdict: if at < forgotten {
+        "Too long ago"
+      } else {
+        verdict(stretch, it.estimate?.rate else 0)
+      },
+    })
+  }
+
+  rows
+}
+
+fn own_rate(stretch: Stretch) -> Rate? { estimate.of([stretch])?.rate }
+
+fn verdict(stretch: Stretch, overall: Rate) -> Str {
+  match stretch.evidence {
+    :measured => "Counted in full"
+    :ran_out if own_rate(stretch) is some(rate) and rate >= overall =>
+      "Ran out, so at least this much"
+    :ran_out => "Ran out, so it can’t lower the estimate"
+    :in_doubt => "Left out, as a count in it is queried"
+    :stock_found => "Left out, as more was found"
+    :no_open_days => "Left out, as it has no open days"
+  }
+}

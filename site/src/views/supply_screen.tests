@@ -1,0 +1,32 @@
+import test_tabs { css }
+import ../rules/helpers { march, red, small_studio, working_studio }
+import ./pages { open_with }
+
+with test_tabs
+
+test "a supply's page is reached from the outlook, and gives its figures" {
+  tab = open_with(working_studio())
+  tab.click("White")
+  expect tab.texts(css(".stats dd")) == ["about 20 tubs", "2 tubs", "12 tubs", "Wed 24 Mar"]
+}
+
+test "a slow stretch that ran out is shown, and doesn't lower the estimate" {
+  var diary = small_studio()
+  for (day, amount) in [(-20, 1200), (-13, 200), (1, 0)] {
+    diary.record_count(red, march(day), amount)
+  }
+
+  tab = open_with(diary, "/supplies/1")
+  expect tab.texts(css(".stats dd")) == ["0 tubs", "2 tubs", "0 tubs", "Empty"]
+  expect tab.texts(css("tbody td")).chunks(5).map(row => row.join(" | ")) == [
+    "15 Feb to 1 Mar 2027 | 2 | 10 | 0.2 | Ran out, so it can’t lower the estimate",
+    "8 Feb to 15 Feb 2027 | 10 | 5 | 2 | Counted in full",
+  ]
+}
+
+test "a supply with no counts, or one that's gone, says so" {
+  tab = open_with(small_studio(), "/supplies/1")
+  expect tab.texts(css(".stats dd")) == ["Not counted", "Not known yet", "0 tubs", "Needs a count"]
+  tab.visit("/supplies/99")
+  expect tab.is_visible("That supply isn’t on the list")
+}
