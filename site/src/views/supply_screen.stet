@@ -6,6 +6,7 @@ import ./forms
 import ./layout { Layout }
 import ./queries { OpenQueries }
 import ./runway
+import ./shelf_chart { ShelfChart }
 import ./stretch_table { StretchTable }
 import ./swatch { Swatch }
 import ./words
@@ -41,6 +42,12 @@ view Details(it: Outlook) {
     <div><dt>"Runs out"</dt><dd>{runway.when(it, @ahead, state.today)}</dd></div>
   </dl>
   <OpenQueries only={it.supply.id}/>
+  if it.on_shelf is not none {
+    <section class="panel">
+      <h2>"The shelf, in {it.supply.unit.plural}"</h2>
+      <ShelfChart it={it}/>
+    </section>
+  }
   <section class="panel">
     <hgroup>
       <h2>"How the estimate was made"</h2>

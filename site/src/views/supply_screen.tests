@@ -30,3 +30,14 @@ test "a supply with no counts, or one that's gone, says so" {
   tab.visit("/supplies/99")
   expect tab.is_visible("That supply isn’t on the list")
 }
+
+test "the chart goes through the counts, and steps up when the order is due" {
+  tab = open_with(working_studio(), "/supplies/2")
+
+  // It spans the 42 days from 15 February, and goes up to 40 tubs.
+  expect tab.texts(css(".level")) == ["0", "20", "40"]
+  expect tab.attribute(css("polyline.past"), "points") == "0,0 26.19,45"
+
+  // On day 21, the 10 tubs that are left become 22.
+  expect (tab.attribute(css("polyline.ahead"), "points") else "").contains(" 50,75 50,45 ")
+}
