@@ -18,6 +18,7 @@ live saved = storage.slot(
 )
 
 pub live diary = @saved.value
+pub live is_unreadable = @saved.is_unreadable
 pub live studio = @diary.calendar()
 pub live trucks = @diary.trucks.schedule(@today)
 pub live outlooks = outlook.of_all(@diary, @today)

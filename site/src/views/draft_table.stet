@@ -34,7 +34,7 @@ pub view DraftTable(lines: List<Line>) {
 
   live table = data_table.table(@rows, row => "{row.id}", @columns, is_paged: false)
 
-  <data_table.Table table={@table} label="Draft order" class="draft">
+  <data_table.Table table={@table} label="Draft order" empty="Add supplies under Studio.">
     view cell(row, field) {
       line = lines.get(row.at) else return
       match field {

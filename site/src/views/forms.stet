@@ -1,15 +1,18 @@
 // The dialogs that write in the diary. Any screen can open one, and the layout draws it.
 import ../rules/calendar { Pace }
 import ../rules/days { EnteredDay, Weekday }
+import ../rules/diary { Diary }
 import ../rules/entries { Count, Entry, Order, Period }
 import ../rules/stretches { Query }
 import ../rules/supplies { Supply }
 import ../state
+import ./backup { RestoreForm }
 import ./count_form { CountForm }
 import ./delivery_form { DeliveryForm }
 import ./order_form { OrderForm }
 import ./period_form { NewPeriodForm, PeriodForm }
 import ./queries { QueryDialog }
+import ./starting { StartForm }
 import ./supply_form { SupplyForm }
 import ./trucks_form { TrucksForm }
 import ./week_form { WeekForm }
@@ -24,6 +27,8 @@ pub type Form =
   | supply(Supply)
   | trucks
   | week(from: EnteredDay, days: List<Weekday>, replacing: Int?)
+  | start
+  | restore(Diary)
   | query(Supply, Query)
 
 var current: Form? = none
@@ -67,6 +72,8 @@ pub view OpenForm() {
       :supply(supply) => <SupplyForm key={supply.id} supply={supply}/>
       :trucks => <TrucksForm/>
       :week(from, week, replacing) => <WeekForm from={from} week={week} replacing={replacing}/>
+      :start => <StartForm/>
+      :restore(saved) => <RestoreForm backup={saved}/>
       :query(supply, query) => <QueryDialog supply={supply} query={query}/>
     }
   }

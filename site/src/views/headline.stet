@@ -15,13 +15,21 @@ pub view Headline(rows: List<Ranked>, delay: Int) {
     <Landscape progress={@progress} is_raining={delay > 0}/>
     <p class="truck-day">{truck_day(delay)}</p>
     <h1>{verdict(rows)}</h1>
-    <div class="row">
-      <a class="button primary" href="/count">"Count a few shelves"</a>
-      <button on.click={forms.open(:delivery(delivery_form.expected(state.today)))}>
-        "Log a delivery"
-      </button>
-      <a class="button" href="/order">"Draft the order"</a>
-    </div>
+    if rows.is_empty() {
+      <a class="button primary" href="/studio">"Add supplies"</a>
+    } else {
+      <NextSteps/>
+    }
+  </div>
+}
+
+view NextSteps() {
+  <div class="row">
+    <a class="button primary" href="/count">"Count a few shelves"</a>
+    <button on.click={forms.open(:delivery(delivery_form.expected(state.today)))}>
+      "Log a delivery"
+    </button>
+    <a class="button" href="/order">"Draft the order"</a>
   </div>
 }
 

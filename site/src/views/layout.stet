@@ -5,6 +5,7 @@ import widgets/dialog
 import widgets/toasts
 import widgets/tooltips
 import ./forms { OpenForm }
+import ./starting { ExampleBanner }
 
 pub view Layout(children: view()) {
   <div class="shell">
@@ -18,7 +19,10 @@ pub view Layout(children: view()) {
         <NavLink href="/studio"><Icon name={icons.palette}/>"Studio"</NavLink>
       </nav>
     </header>
-    <main class="flow">children()</main>
+    <main class="flow">
+      <ExampleBanner/>
+      children()
+    </main>
     <OpenForm/>
     <dialog.ConfirmDialog/>
     <tooltips.Tooltips/>

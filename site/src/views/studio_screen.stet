@@ -2,6 +2,7 @@
 import icons { Icon }
 import ../rules/days { Weekday }
 import ../state
+import ./backup { Backup }
 import ./forms
 import ./layout { Layout }
 import ./supply_form
@@ -13,6 +14,7 @@ view StudioScreen() at "/studio" in Layout {
   <h1>"The studio"</h1>
   <Supplies/>
   <div class="columns"><TruckDates/><OpenDays/></div>
+  <Backup/>
 }
 
 view Supplies() {

@@ -7,9 +7,14 @@ import ../state
 import ./form_parts { FormDialog }
 import ./forms
 
-// No saved supply has the id 0.
 pub fn blank() -> Supply {
-  Supply { id: 0, name: "", color: colors.rgb(211, 154, 44), unit: :tub, per_carton: 6 }
+  Supply {
+    id: supplies.unsaved_id,
+    name: "",
+    color: colors.rgb(211, 154, 44),
+    unit: :tub,
+    per_carton: 6,
+  }
 }
 
 pub view SupplyForm(supply: Supply) {
@@ -19,7 +24,7 @@ pub view SupplyForm(supply: Supply) {
   var per_carton: CartonSize? = supply.per_carton
   var problem: Text? = none
 
-  live is_new = supply.id == blank().id
+  live is_new = supply.id == supplies.unsaved_id
 
   fn save() {
     size = @per_carton else return
