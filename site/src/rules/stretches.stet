@@ -87,8 +87,9 @@ fn History.count(edit self, count: Movement, studio: Calendar) {
 fn Unfinished.most(self) -> Amount { @opening.amount + @delivered }
 
 fn Unfinished.ended_by(self, count: Movement, studio: Calendar) -> Stretch {
-  // An empty shelf is never taken as a full measure of what was needed.
-  claim if count.amount == 0 { result.evidence != :measured }
+  // An empty shelf is taken as the least that was needed, and never as a full measure of it.
+  claim if count.amount == 0 { result.evidence != :measured and result.used == @most() }
+  claim (result.evidence == :ran_out) == (count.amount == 0 and result.load > 0)
 
   load = studio.load_between(@stocked_from, count.day)
   Stretch {
@@ -100,10 +101,11 @@ fn Unfinished.ended_by(self, count: Movement, studio: Calendar) -> Stretch {
   }
 }
 
+// Whatever a query's answer, a shelf that ended empty needed at least what's known to have gone.
 table evidence(has_risen: Bool, has_query: Bool, load: Load, left: Amount) -> Evidence {
   true | _    | _ | _ => :stock_found
-  _    | true | _ | _ => :in_doubt
   _    | _    | 0 | _ => :no_open_days
   _    | _    | _ | 0 => :ran_out
+  _    | true | _ | _ => :in_doubt
   _    | _    | _ | _ => :measured
 }

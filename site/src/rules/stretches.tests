@@ -43,6 +43,10 @@ test "a queried count is set aside, along with the stretch that it's in" {
   expect history(movements).trusted == [counted(1, 9), counted(15, 5), counted(22, 3)]
 }
 
+test "a stretch that ran out is still the least that was needed, with a query in it" {
+  expect findings([counted(1, 9), counted(3, 70), counted(8, 0)]) == [(900, 500, :ran_out)]
+}
+
 test "a confirmed count starts afresh" {
   movements = [counted(1, 4), confirmed(8, 9), counted(15, 7)]
   expect history(movements).queries.is_empty()
