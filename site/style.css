@@ -29,7 +29,7 @@ h2 { font: 700 1.45rem var(--font-heading) }
 /* Something that's waiting for an answer. */
 .notice { display: flex; flex-wrap: wrap; align-items: center; gap: 0.75rem 1.5rem; padding: 0.9rem 1.25rem; border: 1px solid var(--warning-mark); border-radius: 16px; background: var(--warning-soft) }
 .notice > :first-child { flex: 1 1 20rem; margin: 0 }
-.notice button { border: 1px solid var(--border); background: var(--card) }
+.notice .row button { border: 1px solid var(--border); background: var(--card) }
 
 .input .unit { padding-right: 0.5rem; white-space: nowrap; color: var(--muted-foreground) }
 

@@ -37,7 +37,12 @@ view Question(supply: Supply, query: Query) {
     <Swatch supply={supply}/>
     <div>
       <b class="question">{question(supply, query)}</b>
-      <div class="muted">"{figures(supply, query)} That count is set aside until you say why."</div>
+      <div class="muted">
+        "{figures(supply, query)} The later count is set aside for now. "
+        <button class="link" on.click={forms.correct(query.trusted.entry)}>
+          "Was the earlier one wrong?"
+        </button>
+      </div>
     </div>
   </div>
   <div class="row" role="group" aria-label="What happened to {supply.name}?">

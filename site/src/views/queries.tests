@@ -53,6 +53,15 @@ test "correcting the count answers the query" {
   expect tab.count(css(".question")) == 0 and facts_about(tab, "Red") == "2 tubs · 1.1 a day"
 }
 
+test "correcting the earlier count answers it too" {
+  tab = open_with_query()
+  tab.click("Was the earlier one wrong?")
+  expect tab.value("On the shelf") == "4"
+  tab.type("On the shelf", "10")
+  tab.click("Save")
+  expect tab.count(css(".question")) == 0 and facts_about(tab, "Red") == "9 tubs · 0.4 a day"
+}
+
 test "stock that was found is accepted at the shelf, and leaves the rate alone" {
   tab = open_with(working_studio(), "/count")
   count_shelf(tab, "Red", "9")
