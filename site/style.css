@@ -24,7 +24,9 @@ h1 { font-size: clamp(1.7rem, 4vw, 2.2rem) }
 h2 { font: 700 1.45rem var(--font-heading) }
 .brand { font: 700 1.25rem var(--font-heading); color: var(--primary-text) }
 
-.panel { --background: var(--card); padding: clamp(0.9rem, 2.5vw, 1.5rem); border: 1px solid var(--border); border-radius: 16px; background: var(--card) }
+.panel { padding: clamp(0.9rem, 2.5vw, 1.5rem); border: 1px solid var(--border); border-radius: 16px; background: var(--card) }
+.panel :is(tr, th) { --row-background: var(--card) }
+.panel > header:last-child { margin-bottom: 0 }
 
 /* Something that's waiting for an answer. */
 .notice { display: flex; flex-wrap: wrap; align-items: center; gap: 0.75rem 1.5rem; padding: 0.9rem 1.25rem; border: 1px solid var(--warning-mark); border-radius: 16px; background: var(--warning-soft) }

@@ -1,4 +1,5 @@
 import calls { CallError }
+import site
 import ./views/count_screen
 import ./views/diary_screen
 import ./views/layout { Layout }
@@ -6,6 +7,9 @@ import ./views/order_screen
 import ./views/outlook_screen
 import ./views/studio_screen
 import ./views/supply_screen
+
+// Out of town, the internet is no surer than the road.
+const config = site.Config { offline: site.Offline {} }
 
 view NotFound(error: CallError) at else in Layout {
   <title>"Paint Shelf"</title>

@@ -130,7 +130,7 @@ fn is_due(it: Outlook, today: Day) -> Bool {
 fn last_seen(it: Outlook, day: Day) -> Text {
   came = it.history.trusted.filter(move => move.day == day and move.kind == :delivered)
   if not came.is_empty() {
-    return "Include the {it.supply.quantity(came.sum(move => move.amount))} just delivered"
+    return "Include the {it.supply.quantity(came.sum(move => move.amount))} that came on {days.short(day)}"
   }
 
   last = it.history.trusted.last_where(move => move.day < day and move.kind != :delivered)

@@ -51,7 +51,7 @@ view Entries() {
         "date" => "{days.with_year(row.date.day_number())}"
         "kind" => <span class="badge">{row.kind}</span>
         "details" => <span class="details">{row.details}</span>
-        else => <Buttons row={row}/>
+        else => <span class="changes"><Buttons row={row}/></span>
       }
     }
   </data_table.DataTable>

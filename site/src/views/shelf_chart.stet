@@ -83,10 +83,10 @@ fn forecast(it: Outlook) -> List<Level> {
   levels.forecast(movements, usage, state.today - days_back, state.trucks.last_day)
 }
 
-// A long chart names only every third month.
+// A long chart names only every third month, and the last twentieth has no room for a name.
 fn month_starts(line: Timeline) -> List<Day> {
   step = if line.last - line.first > 330 { 3 } else { 1 }
-  all = List.filled_by(line.last - line.first, i => line.first + i)
+  all = List.filled_by((line.last - line.first) * 19 / 20, i => line.first + i)
   all.filter(day => days.date(day).day == 1 and (days.date(day).month - 1) % step == 0)
 }
 
