@@ -39,9 +39,10 @@ li { display: grid; grid-template-columns: var(--names) 1fr var(--dates); align-
 .legend .stroke { position: static; width: 2rem; height: 0.8rem }
 
 @media (max-width: 720px) {
-  .runway { --names: 0rem; --dates: 0rem }
+  .runway { --names: 0rem; --dates: 0rem; margin-top: 1.75rem }
   li { grid-template-columns: 1fr auto; row-gap: 0.3rem; padding-block: 0.45rem }
   .track { grid-area: 2 / 1 / 3 / 3; height: 0.8rem }
   .marker { z-index: 0; border-color: var(--border) }
-  .marker span { font-size: 0.68rem }
+  .marker span { width: min-content; font-size: 0.68rem }
+  .marker b { white-space: normal }
 }
