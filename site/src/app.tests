@@ -1,4 +1,9 @@
 import test_tabs { css, open_tab }
+import ./rules/diary { Diary }
+import ./rules/entries { Arrival, Count, Delivery, Order, OrderLine, Period }
+import ./rules/helpers { march, small_studio }
+import ./rules/supplies { Supply }
+import ./views/pages { count_shelf, facts_about, open_with }
 
 with test_tabs
 
@@ -23,4 +28,46 @@ test "an unknown address leads back to the outlook" {
   tab = open_tab("/nowhere")
   tab.click("Go to the outlook")
   expect tab.is_visible("What runs out first")
+}
+
+// Thirty supplies each go at 5 a week. The workshops stop a year before the end.
+fn five_years() -> Diary {
+  var diary = small_studio()
+  for n in 4..=30 {
+    diary.put_supply(Supply { ..diary.supplies[0], id: 0, name: "Color {n}" })
+  }
+
+  ids = diary.supplies.map(it => it.id)
+  for week in 0..260 {
+    day = march(1 - 7 * (260 - week))
+    if week % 4 == 0 {
+      diary.write(day, :order(Order {
+        lines: ids.map(supply => OrderLine { supply, amount: 2000 }),
+      }))
+
+      diary.write(day, :delivery(Delivery {
+        lines: ids.map(supply => Arrival { supply, amount: 2000 }),
+      }))
+    }
+
+    if week % 6 == 0 and week < 208 {
+      diary.write(day, :period(Period { last: day, pace: :double }))
+    }
+
+    if week % 2 == 0 {
+      for supply in ids {
+        diary.write(day, :count(Count { supply, amount: 3000 - week % 4 * 500 }))
+      }
+    }
+  }
+
+  diary
+}
+
+test "five years of counts can be saved, added to and read" {
+  set_time_limit(120s)
+  tab = open_with(five_years(), "/count")
+  count_shelf(tab, "Red", "10")
+  tab.reload()
+  expect facts_about(tab, "Red") == "10 tubs · 1 a day"
 }
