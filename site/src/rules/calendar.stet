@@ -14,7 +14,7 @@ pub table Pace | load: Load | label: Str {
 }
 
 // A workshop or a closure. It includes both its first day and its last.
-pub data Period { first: Day, last: Day, pace: Pace, name: Text = "" }
+pub data Period { first: Day, last: Day, pace: Pace }
 
 pub data WeekChange { from: Day, week: List<Weekday> }
 

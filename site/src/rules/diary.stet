@@ -100,12 +100,8 @@ pub fn Diary.calendar(self) -> Calendar {
   var studio = Calendar { week: @week }
   for entry in @entries {
     match entry.event {
-      :period(it) => studio.periods.push(calendar.Period {
-        first: entry.day,
-        last: it.last,
-        pace: it.pace,
-        name: it.name,
-      })
+      :period(it) =>
+        studio.periods.push(calendar.Period { first: entry.day, last: it.last, pace: it.pace })
       :open_days(week) => studio.changes.push(calendar.WeekChange { from: entry.day, week })
       else => {}
     }

@@ -19,6 +19,10 @@ pub data Need {
 pub data Stock { on_shelf: Amount, on_order: Amount, carton: Amount } where carton > 0
 
 pub fn Need.of(stock: Stock, usage: Usage, trucks: Schedule, today: Day) -> Need {
+  claim result.between_trucks + result.cushion == usage.exact_use(trucks.next, trucks.last_day)
+  claim result.left_at_truck == max(0, stock.on_shelf - usage.exact_use(today, trucks.next))
+  claim result.on_order == stock.on_order and result.carton == stock.carton
+
   between_trucks = usage.between(trucks.next, trucks.after_next)
   Need {
     between_trucks,
@@ -40,11 +44,6 @@ pub fn Need.cartons(self) -> Cartons {
   claim result == 0 or spare < @carton
 
   @shortfall().ceil_div(@carton)
-}
-
-// What the shelf would hold once the next truck is unpacked.
-pub fn Need.after_truck(self, cartons: Cartons) -> Amount {
-  @left_at_truck + @on_order + cartons * @carton
 }
 
 // Even if the truck after next never comes, the artists can paint until the cushion's last day.
