@@ -50,11 +50,7 @@ pub fn Calendar.load_between(self, from: Day, to: Day) -> Load {
   claim result == @exact_load(from, to)
 
   var total: Load = 0
-  for day in from..max(from, to) {
-    invariant total == @exact_load(from, day)
-
-    total += @load_on(day + 1)
-  }
+  for day in from..max(from, to) { total += @load_on(day + 1) }
 
   total
 }

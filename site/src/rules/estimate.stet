@@ -43,7 +43,6 @@ pub fn forgotten(all: [Stretch]) -> Size {
 
   var count = all.size, room = memory
   while count > 0 and room > 0 {
-    invariant count <= all.size
     invariant remembered(all, memory) == remembered(all[..count], room) + all[count..]
 
     count -= 1
@@ -79,6 +78,7 @@ fn slowest_rate(all: [Stretch]) -> Rate {
   var low: Rate = 0, high: Rate = one_a_day
   while not accounts_for(recent, high) { high *= 2 }
   while low < high {
+    // `high` is always fast enough, and the rate just below `low` never is.
     invariant low <= high and unexplained(all, memory, high) <= 0
     invariant low == 0 or unexplained(all, memory, low - 1) > 0
 

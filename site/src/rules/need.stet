@@ -60,6 +60,7 @@ pub proof fn the_order_outlasts_a_missed_truck(
   spec left = max(0, stock.on_shelf - usage.exact_use(today, trucks.next))
   claim usage.exact_use(trucks.next, day) <= left + stock.on_order + need.cartons() * stock.carton
 
+  // The order is sized for the last day, and no earlier day can need more.
   calendar.load_only_grows(usage.studio, trucks.next, day, trucks.last_day)
 }
 

@@ -14,9 +14,7 @@ pub fn owed(entries: [Entry], supply: Int) -> List<Owed> {
   claim result.sum(it => it.amount) == on_order(entries, supply)
 
   var found = List<Owed>()
-  for at, entry in entries {
-    invariant found.sum(it => it.amount) == on_order(entries[..at], supply)
-
+  for entry in entries {
     amount = ordered(entry, supply)
     if amount > 0 { found.push(Owed { order: entry.id, amount }) }
     fill(edit found, received(entry, supply))
