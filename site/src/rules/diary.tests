@@ -67,3 +67,12 @@ test "a diary reads back as it was saved, unless its ids clash" {
   expect json.try_decode<Diary>(saved.replace(`"id":2`, `"id":1`)) is none
   expect json.try_decode<Diary>(`{}`) is none
 }
+
+test "the latest open days apply, until others are set for all along" {
+  var diary = small_studio()
+  diary.write(march(15), :open_days([:monday]))
+  diary.write(march(8), :open_days([:monday, :tuesday]))
+  expect diary.calendar().load_between(march(0), march(21)) == 800
+  diary.set_week_all_along([:friday])
+  expect diary.calendar().load_between(march(0), march(21)) == 300
+}

@@ -73,3 +73,12 @@ test "two tabs count side by side, and Undo can't erase the other's work" {
   expect not tab.is_visible("Undo")
   expect tab.value("Count of White") == "20" and other.value("Count of Red") == "3"
 }
+
+test "Undo is withdrawn by the next count, which it would erase" {
+  tab = open_with(working_studio(), "/count")
+  count_shelf(tab, "Canvas", "9")
+  count_shelf(tab, "Canvas", "")
+  expect tab.is_visible("Undo")
+  count_shelf(tab, "Red", "3")
+  expect not tab.is_visible("Undo")
+}

@@ -67,3 +67,13 @@ test "a double click removes one entry, and not also the one that takes its plac
   tab.double_click("Remove Red, 4 tubs")
   expect tab.count(css(".details")) == 6
 }
+
+test "a workshop is corrected in place" {
+  tab = open_with(small_studio(), "/diary")
+  log_period(tab, "Log a workshop", "2027-03-15", "2027-03-19")
+  tab.click("Correct Until 19 Mar 2027 (twice as busy)")
+  tab.type("What is it? (optional)", "School visit")
+  tab.type("How busy is each open day?", "Three times as busy")
+  tab.click("Save")
+  expect tab.texts(css(".details")) == ["School visit, until 19 Mar 2027 (three times as busy)"]
+}

@@ -1,4 +1,5 @@
-import test_tabs { BrowserTab, css, wait }
+import test_tabs { BrowserTab, css, open_blank_tab, wait }
+import ../rules/entries { Period }
 import ../rules/helpers { march, order_of, red, small_studio, white, working_studio }
 import ./pages { open_with }
 
@@ -69,4 +70,38 @@ test "a page that's left open overnight moves on a day" {
   wait(24h)
   expect tab.is_visible("Next truck Mon 8 Mar, in 6 days")
   expect tab.texts(css(".facts"))[0] == "about 2 tubs · 1 a day"
+}
+
+test "under one heading, what runs out sooner comes first" {
+  var diary = working_studio()
+  diary.record_count(white, march(1), 400)
+  expect open_with(diary).texts(css("[data-risk=before_next_truck] .name")) == ["White", "Red"]
+}
+
+test "a workshop is shaded from the start of its first day to the end of its last" {
+  var diary = working_studio()
+  diary.write(march(10), :period(Period { last: march(17), pace: :double }))
+  expect style(open_with(diary), ".period") == "left: 25%; width: 25%;"
+}
+
+test "a shelf that's only reckoned to be empty isn't said to be so" {
+  var diary = small_studio()
+  diary.record_count(red, march(-20), 900)
+  diary.record_count(red, march(-13), 400)
+  expect open_with(diary).texts(css(".when"))[0] == "Likely empty"
+}
+
+test "the headline doesn't vouch for supplies that have no forecast" {
+  var diary = small_studio()
+  diary.record_count(red, march(-6), 9000)
+  diary.record_count(red, march(1), 8900)
+  expect open_with(diary).is_visible("Nothing with a forecast runs out before the truck")
+}
+
+test "the day turns at midnight in Alice Springs" {
+  tab = open_blank_tab()
+  tab.set_time_zone("Australia/Darwin")
+  tab.visit("/count")
+  wait(6h)
+  expect tab.value("Counted on") == "2027-03-02"
 }

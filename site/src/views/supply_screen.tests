@@ -41,3 +41,14 @@ test "the chart goes through the counts, and steps up when the order is due" {
   // On day 21, the 10 tubs that are left become 22.
   expect (tab.attribute(css("polyline.ahead"), "points") else "").contains(" 50,75 50,45 ")
 }
+
+test "a stretch from over a hundred open days ago is marked as forgotten" {
+  var diary = small_studio()
+  for (day, amount) in [(-146, 9000), (-139, 6000), (1, 1000)] {
+    diary.record_count(red, march(day), amount)
+  }
+
+  tab = open_with(diary, "/supplies/1")
+  expect tab.texts(css("tbody td:last-child")) == ["Counted in full", "Too long ago"]
+  expect tab.texts(css(".stats dd"))[1] == "0.5 tubs"
+}
