@@ -17,8 +17,10 @@
 .raining .sun { opacity: 0 }
 .raining .far { fill: light-dark(#8f8fa6, #383c52) }
 .raining .creek { fill: #4f8fb0 }
-.rain { stroke: #ffffffa6; stroke-width: 1.5; stroke-dasharray: 12 38; animation: fall 0.5s linear infinite }
-@keyframes fall { to { stroke-dashoffset: -100 } }
+.rain { stroke: #ffffffa6; stroke-width: 1.5; stroke-dasharray: 12 38; animation: fall 0.25s linear infinite }
+
+/* Each drop falls to where the next one was, so the loop has no seam. */
+@keyframes fall { to { transform: translate(-10px, 49px) } }
 
 @media (max-width: 860px) {
   .landscape { height: 42vw }

@@ -39,7 +39,7 @@ pub view Landscape(progress: Int, is_raining: Bool) {
     <g class="truck" style.translate="{@truck_at}px 254px"><Truck/></g>
     if is_raining {
       <g class="rain">
-        for i in 0..24 { <path d="M{660 + i * 26} {i * 37 % 50 - 60}l-70 340"/> }
+        for i in 0..24 { <path d="M{660 + i * 26} {i * 37 % 50 - 100}l-84 408"/> }
       </g>
     }
   </svg>
