@@ -1,4 +1,5 @@
 import colors
+import ./amounts { EnteredAmount }
 import ./calendar { Calendar }
 import ./days { EnteredDay }
 import ./diary { Diary }
@@ -67,5 +68,15 @@ pub fn working_studio() -> Diary {
   diary.record_count(white, march(-2), 2200)
   diary.record_count(red, march(-2), 400)
   diary.write(march(-2), order_of(white, 12))
+  diary
+}
+
+// Red has these counts, in hundredths, ten weeks apart and ending on 21 December 2026. From each to
+// the next is 50 open days, and so is from the last to 1 March. Trucks come every four weeks.
+pub fn counted_last_year(counts: [EnteredAmount]) -> Diary {
+  var diary = small_studio()
+  diary.trucks = Trucks { next: march(8), after_next: march(36), usual_gap: 28 }
+  for i, amount in counts { diary.record_count(red, march(1 - 70 * (counts.size - i)), amount) }
+
   diary
 }

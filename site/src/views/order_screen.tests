@@ -1,6 +1,8 @@
 import test_tabs { css, open_tab }
-import ../rules/helpers { small_studio, working_studio }
-import ./pages { drafted, open_with }
+import ../rules/diary { Diary }
+import ../rules/entries { Shelf }
+import ../rules/helpers { counted_last_year, delivery_of, march, red, small_studio, working_studio }
+import ./pages { count_shelf, drafted, facts_about, open_with }
 
 with test_tabs
 
@@ -56,4 +58,31 @@ test "a supply with no estimate is ordered by hand, and then shows as on order" 
   tab.click("More Red")
   tab.click("Mark as ordered")
   expect tab.texts(css(".figure"))[..4] == ["?", "?", "?", "6"]
+}
+
+// Counts red today, and returns what the outlook says of it and its cartons in the draft.
+fn after_counting(diary: Diary, tubs: Str) -> (Text, Text) {
+  tab = open_with(diary, "/count")
+  count_shelf(tab, "Red", tubs)
+  (facts_about(tab, "Red"), drafted(tab)[0])
+}
+
+test "an empty shelf gets as large an order as a nearly empty one" {
+  tubs = each("0.5", "0")
+  expect after_counting(counted_last_year([8000, 7000, 5000]), tubs)
+    == ("{tubs} tubs · 0.7 a day", "5")
+}
+
+test "a shelf that the truck found empty gets as large an order as one that it didn't" {
+  var diary = counted_last_year([8000, 7000, 5000])
+  diary.write(march(-6), delivery_of(red, 12, shelf: each(Shelf.stocked, Shelf.was_empty)))
+  expect after_counting(diary, "7") == ("7 tubs · 0.75 a day", "5")
+}
+
+test "a slow stretch that ran out doesn't shrink the order" {
+  expect after_counting(counted_last_year([8000, 3000, 1000]), "0") == ("0 tubs · 0.7 a day", "5")
+}
+
+test "a shelf that has only ever run out is ordered for at its least rate" {
+  expect after_counting(counted_last_year([5000]), "0") == ("0 tubs · 1+ a day", "7")
 }
