@@ -29,9 +29,11 @@ type Tubs = u8 where it <= 30
 type DaysAgo = Int where 1 <= it <= 40
 type Step = count(Tubs) | deliver(Tubs, Shelf, Bool) | order(Tubs) | week_of(Pace)
 
-fn diary_after(steps: [(DaysAgo, Step)]) -> Diary {
+// `spread` puts the steps that many times as far back.
+fn diary_after(steps: [(DaysAgo, Step)], spread: Int = 1) -> Diary {
   var diary = small_studio()
-  for (ago, step) in steps {
+  for (days_ago, step) in steps {
+    ago = days_ago * spread
     day = march(1 - ago)
     match step {
       :count(tubs) => diary.record_count(red, day, Int(tubs) * 100)
@@ -53,10 +55,22 @@ test "in any diary, placing the draft leaves nothing to order" (steps: List<(Day
 }
 
 test "in any diary, finding the shelf empty doesn't lower its rate" (steps: List<(DaysAgo, Step)>) {
-  var diary = diary_after(steps)
+  var diary = diary_after(steps, spread: each(1, 10))
   before = reds(diary).estimate?.rate else 0
   diary.record_count(red, march(1), 0)
   expect (reds(diary).estimate?.rate else 0) >= before
+}
+
+test "in any diary, a latest count of 0 gives no lower a rate or order than a higher one" (
+  steps: List<(DaysAgo, Step)>,
+  hundredths: u16,
+) {
+  var empty = diary_after(steps, spread: each(1, 10))
+  var stocked = copy empty
+  empty.record_count(red, march(1), 0)
+  stocked.record_count(red, march(1), each(1, hundredths))
+  expect (reds(empty).estimate?.rate else 0) >= (reds(stocked).estimate?.rate else 0)
+  expect cartons(empty)[0] >= cartons(stocked)[0]
 }
 
 test "in any diary, a wild count is queried and changes no order" (steps: List<(DaysAgo, Step)>) {

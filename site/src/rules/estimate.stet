@@ -119,6 +119,20 @@ pub proof fn an_empty_shelf_never_lowers_the_estimate(all: [Stretch], others: [S
   }
 }
 
+// A stretch that ran out is the least that was needed. Wherever it comes, the estimate is at least
+// what it would be had that much, or any less, been counted in full over the same days.
+pub proof fn an_empty_shelf_counts_for_at_least_its_use(
+  all: [Stretch],
+  others: [Stretch],
+  at: Size,
+) {
+  require at < all.size and others.size == all.size
+  require every i in 0..all.size { i == at or others[i] == all[i] }
+  require all[at].evidence == :ran_out and others[at].evidence == :measured
+  require others[at].used <= all[at].used and others[at].load == all[at].load
+  claim (of(all)?.rate else 0) >= (of(others)?.rate else 0)
+}
+
 proof fn leaves_more_unexplained(
   all: [Stretch],
   others: [Stretch],

@@ -60,3 +60,23 @@ test "the estimate is the fastest that any such pool gives" (drawn: [(Bool, u8, 
 
   expect rate(all) == fastest
 }
+
+// A few of these fill the memory, and some fill it exactly.
+type Fortnights = u8 where 1 <= it <= 12
+
+fn long_history(drawn: [(Bool, u8, Fortnights)]) -> List<Stretch> {
+  drawn.map(((ran_out, tubs, fortnights)) => {
+    stretch(if ran_out { :ran_out } else { :measured }, tubs, fortnights * 10)
+  })
+}
+
+test "a stretch that ran out gives no less than if counted in full, or left out" (
+  drawn: [(Bool, u8, Fortnights); 6],
+) {
+  all = long_history(drawn)
+  for at, it in all {
+    if it.evidence != :ran_out { continue }
+    expect rate(all) >= rate(all[..at] + [Stretch { ..it, evidence: :measured }] + all[at + 1..])
+    expect rate(all) >= rate(all[..at] + all[at + 1..])
+  }
+}
