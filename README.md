@@ -29,7 +29,7 @@ The rules are in site/src/rules, which has no vars or views. The proofs are abou
 
 | Rule | Proved | Only tested |
 |-|-|-|
-| A stretch that ended with an empty shelf never lowers the estimate. | Such a stretch is never taken as a full measure. Adding one anywhere among a shelf's stretches, with the others unchanged, leaves the estimate at least as high. | That the estimate is otherwise use over open days, and that a fast stretch that ran out raises it. Both are compared with a plain model. |
+| A stretch that ended with an empty shelf is the least that was needed, and never lowers the estimate. | Wherever it comes among a shelf's stretches, with the others unchanged, the estimate is at least what it would be without that stretch. It's also at least what it would be had the same use, or any less, been counted in full over the same days. | That the estimate is use over open days, and no higher than the rule below makes it. Both are compared with a plain model. That in a whole diary, a latest count of 0 gives no lower a rate, and no fewer cartons, than a higher count. Which stretches a supply's page says were counted. |
 | A count that rises without a delivery is queried. | A count that's above the one before, with no delivery between, is queried unless it's been confirmed. | Putting the entries in order, querying a rise that's more than was delivered, and leaving fair counts alone. |
 | An order is in whole cartons, and lasts until the truck after next, plus a cushion. | At the estimated rate, the suggested cartons, with the shelf and what's on order, cover every day from the next truck to the end of the cushion, and one fewer wouldn't. The cushion is at least the usual gap between trucks. | Which days are open or busy, what's on the shelf today, and passing each supply's own figures to the sum. |
 | Goods already ordered aren't ordered again. | The total on order goes up by each order and down by each delivery that isn't a gift, never below nothing. Each carton on order takes one off the suggestion, down to none. | Reading the amounts from an entry, which order a delivery fills, and marking a draft as ordered. |
@@ -38,7 +38,8 @@ It's also proved that the day on which a given stock runs out is the first that 
 
 ## What was decided where the brief is silent
 
-- **Estimates** go by about the last 100 measured open days. Counts and deliveries are taken to happen at the close of their day. The days that a shelf stood empty before a delivery aren't days of use.
+- **Estimates** are total use over total open days, going back a whole stretch at a time until 100 open days have been counted in full. Counts and deliveries are taken to happen at the close of their day. The days that a shelf stood empty before a delivery aren't days of use.
+- **A stretch that ran out** is taken in whichever of three ways gives the highest estimate. It's counted in full, so that its days push older stretches out of the 100. Or it's added to the totals and pushes nothing out, or it's passed over. If several ran out, the best mix is taken. An estimate that goes only by such stretches is shown as a least rate, such as "1+ a day".
 - **A shelf can run out unseen,** so a delivery asks whether each was empty. If that isn't ticked, the stretch counts as an ordinary one.
 - **A workshop** makes each open day count as 1.5, 2 or 3, in the past and in the forecast. It doesn't open a day that's usually shut, and a closure outranks it.
 - **A queried count** is set aside until it's answered, and so is the stretch that it's in, unless that ran out.

@@ -5,6 +5,7 @@ import ./days { Day, Weekday }
 pub type Load = Int where it >= 0
 
 pub const ordinary_day = 100
+pub const half_day = ordinary_day / 2
 
 pub table Pace | load: Load | label: Str {
   closed       | 0          | "Closed"
@@ -12,6 +13,9 @@ pub table Pace | load: Load | label: Str {
   double       | 200        | "Twice as busy"
   triple       | 300        | "Three times as busy"
 }
+
+// An estimate's memory goes by half days.
+claim every pace: Pace { pace.load % half_day == 0 }
 
 // A workshop or a closure. It includes both its first day and its last.
 pub data Period { first: Day, last: Day, pace: Pace }

@@ -1,9 +1,11 @@
 // Learns how fast a supply is used.
 //
-// The estimate is the slowest rate that accounts for all that was used lately. Measured stretches
-// offset one another, so by themselves they give their total use over their total open days. A
-// stretch that ran out only says that at least so much was needed. It pulls the rate up if it was
-// faster, and is passed over if it was slower.
+// The estimate is the total use over the total open days of a pool of recent stretches. A measured
+// stretch is in the pool until it's forgotten. One that ran out only says that at least so much was
+// needed, so each is taken in whichever of three ways makes the estimate highest:
+// - It's counted in full, as if it were measured, so its days push older stretches out of memory.
+// - It joins the pool, and pushes nothing out.
+// - It's passed over.
 import ./amounts { Amount }
 import ./calendar { Load }
 import ./stretches { Stretch }
@@ -13,97 +15,181 @@ pub type Rate = Int where it >= 0
 
 pub const one_a_day = 1_000_000
 
-// Older stretches are forgotten once the newer ones have measured this many open days.
+// Older stretches are forgotten once newer ones with this many open days are counted in full.
 pub const days_remembered = 100
 
-const memory = days_remembered * calendar.ordinary_day
+// Memory, and the room that's left in it, go by half days.
+const memory = days_remembered * calendar.ordinary_day / calendar.half_day
 
 // An estimate that `is_floor` comes only from stretches that ran out.
 pub data Estimate { rate: Rate, is_floor: Bool }
 
+// `is_counted` says which stretches are in the pool. It begins with the newest, and stops short of
+// those that are forgotten.
+pub type Pool {
+  pub readonly is_counted: List<Bool> = [],
+  used: Amount = 0,
+  load: Load = 0,
+  has_measured: Bool = false,
+}
+  claim @used == 0 or @load > 0
+
 // Returns none while there's nothing to learn from.
 pub fn of(all: [Stretch]) -> Estimate? {
-  rate = slowest_rate(all)
-  is_measured = all.any(it => it.evidence == :measured)
-  if rate == 0 and not is_measured { return none }
-  Estimate { rate, is_floor: not is_measured }
+  pool = fastest_pool(all)
+  if pool.used == 0 and not pool.has_measured { return none }
+  Estimate { rate: pool.rate(), is_floor: not pool.has_measured }
 }
 
 // Rates are rounded up, so rounding down here makes three days at a third of a tub exactly one.
 pub fn used_over(load: Load, rate: Rate) -> Amount { rate * load / one_a_day }
 
-// Only measured days fill the memory, or an empty shelf could push a fast stretch out of it.
-fn measured_load(stretch: Stretch) -> Load {
-  if stretch.evidence == :measured { stretch.load } else { 0 }
+fn Pool.rate(self) -> Rate {
+  if @used == 0 { 0 } else { (@used * one_a_day).ceil_div(@load) }
 }
 
-// Returns how many of the oldest stretches are forgotten.
-pub fn forgotten(all: [Stretch]) -> Size {
-  claim result <= all.size and all[result..] == remembered(all, memory)
+// How much more was used than `rate` accounts for.
+fn excess(stretch: Stretch, rate: Rate) -> Int { stretch.used * one_a_day - rate * stretch.load }
+
+spec fn Pool.excess(self, rate: Int) -> Int { @used * one_a_day - rate * @load }
+
+fn half_days(stretch: Stretch) -> Int { stretch.load / calendar.half_day }
+
+fn measured_half_days(stretch: Stretch) -> Int {
+  if stretch.evidence == :measured { half_days(stretch) } else { 0 }
+}
+
+// Returns the stretches that the estimate goes by.
+pub fn fastest_pool(all: [Stretch]) -> Pool {
+  claim unexplained(all, memory, result.rate()) <= 0
+  claim result.rate() == 0 or unexplained(all, memory, result.rate() - 1) > 0
+
+  recent = all[out_of_reach(all)..]
+
+  // A pool with any excess over a rate is faster than it, so this climbs until none has one.
+  var pool = furthest_ahead(recent, 0)
+  loop {
+    invariant every rate: Rate { pool.excess(rate) <= unexplained(recent, memory, rate) }
+
+    rival = furthest_ahead(recent, pool.rate())
+    if rival.rate() <= pool.rate() { return pool }
+    pool = rival
+  }
+}
+
+// Returns how many of the oldest stretches are forgotten, however those that ran out are taken.
+fn out_of_reach(all: [Stretch]) -> Size {
+  claim result <= all.size
+  claim every rate: Rate {
+    unexplained(all[result..], memory, rate) == unexplained(all, memory, rate)
+  }
 
   var count = all.size, room = memory
   while count > 0 and room > 0 {
-    invariant remembered(all, memory) == remembered(all[..count], room) + all[count..]
+    invariant room == memory - all[count..].sum(measured_half_days)
 
     count -= 1
-    room -= measured_load(all[count])
+    room -= measured_half_days(all[count])
+  }
+
+  if count > 0 {
+    prove every rate: Rate {
+      unexplained(all[count..], memory, rate) == unexplained(all, memory, rate)
+    } by {
+      a_full_memory_hides_the_rest(all, count, memory, rate)
+    }
   }
 
   count
 }
 
-// How much more was used than `rate` accounts for.
-fn excess(stretch: Stretch, rate: Rate) -> Int {
-  claim result == exact_excess(stretch, rate)
+// Returns the pool with the greatest excess over `rate`.
+fn furthest_ahead(all: [Stretch], rate: Rate) -> Pool {
+  claim result.excess(rate) == unexplained(all, memory, rate)
+  claim every other: Rate { result.excess(other) <= unexplained(all, memory, other) }
 
-  difference = stretch.used * one_a_day - rate * stretch.load
-  match stretch.evidence {
-    :measured => difference
-    :ran_out => max(0, difference)
-    else => 0
-  }
-}
+  greatest = greatest_excesses(all, rate)
+  var pool = Pool {}, count = all.size, room = memory
+  while count > 0 and room > 0 {
+    invariant room <= memory and count <= all.size
+    invariant pool.excess(rate) + unexplained(all[..count], room, rate)
+      == unexplained(all, memory, rate)
+    invariant every other: Rate {
+      pool.excess(other) + unexplained(all[..count], room, other) <= unexplained(all, memory, other)
+    }
 
-fn accounts_for(recent: [Stretch], rate: Rate) -> Bool {
-  claim result == (recent.sum(it => exact_excess(it, rate)) <= 0)
+    count -= 1
+    stretch = all[count]
+    gain = gain_from_joining(stretch, rate)
+    is_measured = stretch.evidence == :measured
 
-  recent.sum(it => excess(it, rate)) <= 0
-}
-
-fn slowest_rate(all: [Stretch]) -> Rate {
-  claim unexplained(all, memory, result) <= 0
-  claim result == 0 or unexplained(all, memory, result - 1) > 0
-
-  recent = all[forgotten(all)..]
-  var low: Rate = 0, high: Rate = one_a_day
-  while not accounts_for(recent, high) { high *= 2 }
-  while low < high {
-    // `high` is always fast enough, and the rate just below `low` never is.
-    invariant low <= high and unexplained(all, memory, high) <= 0
-    invariant low == 0 or unexplained(all, memory, low - 1) > 0
-
-    middle = low + (high - low) / 2
-    if accounts_for(recent, middle) { high = middle } else { low = middle + 1 }
+    // One that ran out is counted in full only if that does better than pushing nothing out.
+    is_in_full = is_measured or greatest[count + 1][room] > gain + greatest[count][room]
+    is_counted = is_in_full or gain > 0
+    pool.is_counted.push(is_counted)
+    if is_measured { pool.has_measured = true }
+    if is_in_full { room -= half_days(stretch) }
+    if is_counted {
+      pool.used += stretch.used
+      pool.load += stretch.load
+    }
   }
 
-  high
+  pool
 }
 
-spec fn remembered(all: [Stretch], room: Int) -> [Stretch] {
-  if all.is_empty() or room <= 0 { return [] }
-  newest = all[all.size - 1]
-  remembered(all[..all.size - 1], room - measured_load(newest)) + [newest]
+// `result[count][room]` is the greatest excess of any pool from the oldest `count` stretches. It
+// saves trying every mix of ways, of which there are three times as many for each that ran out.
+fn greatest_excesses(all: [Stretch], rate: Rate) -> List<List<Int>> {
+  claim result.size == all.size + 1
+  claim every count in 0..=all.size {
+    result[count].size == memory + 1
+      and every room in 0..=memory { result[count][room] == unexplained(all[..count], room, rate) }
+  }
+
+  var rows: List<List<Int>> = [List.filled(memory + 1, 0)]
+  for count, stretch in all {
+    invariant rows.size == count + 1
+    invariant every done in 0..=count {
+      rows[done].size == memory + 1
+        and every room in 0..=memory { rows[done][room] == unexplained(all[..done], room, rate) }
+    }
+
+    (older, length) = (rows[count], half_days(stretch))
+    (own, gain) = (excess(stretch, rate), gain_from_joining(stretch, rate))
+    row = List.filled_by(memory + 1, room => {
+      in_full = own + older[max(0, room - length)]
+      match stretch.evidence {
+        _ if room == 0 => 0
+        :measured => in_full
+        :ran_out => max(in_full, gain + older[room])
+        else => older[room]
+      }
+    })
+
+    rows.push(row)
+  }
+
+  rows
 }
 
-spec fn unexplained(all: [Stretch], room: Int, rate: Rate) -> Int {
-  remembered(all, room).sum(it => exact_excess(it, rate))
+// A stretch that ran out and isn't counted in full joins the pool only if it's faster than `rate`.
+fn gain_from_joining(stretch: Stretch, rate: Rate) -> Int {
+  if stretch.evidence == :ran_out { max(0, excess(stretch, rate)) } else { 0 }
 }
 
-// This is `excess` in numbers that can't overflow.
-spec fn exact_excess(stretch: Stretch, rate: Int) -> Int {
-  difference = stretch.used * one_a_day - rate * stretch.load
-  is_counted = stretch.evidence == :measured or (stretch.evidence == :ran_out and difference > 0)
-  if is_counted { difference } else { 0 }
+// The greatest excess over `rate` of any pool, with `room` left in memory.
+spec fn unexplained(all: [Stretch], room: Int, rate: Int) -> Int {
+  if all.is_empty() or room <= 0 { return 0 }
+  (older, newest) = (all[..all.size - 1], all[all.size - 1])
+  own = newest.used * one_a_day - rate * newest.load
+  in_full = own + unexplained(older, room - half_days(newest), rate)
+  passed_over = unexplained(older, room, rate)
+  match newest.evidence {
+    :measured => in_full
+    :ran_out => max(in_full, max(own + passed_over, passed_over))
+    else => passed_over
+  }
 }
 
 // Wherever it comes in a shelf's history, a stretch that ran out never lowers the estimate. Nor
@@ -113,9 +199,10 @@ pub proof fn an_empty_shelf_never_lowers_the_estimate(all: [Stretch], others: [S
   require others == all[..at] + all[at + 1..]
   claim (of(all)?.rate else 0) >= (of(others)?.rate else 0)
 
-  (with_it, without_it) = (slowest_rate(all), slowest_rate(others))
+  (with_it, without_it) = (fastest_pool(all).rate(), fastest_pool(others).rate())
   if with_it < without_it {
-    leaves_more_unexplained(all, others, at, memory, with_it, without_it - 1)
+    leaves_more_unexplained(all, others, at, memory, with_it)
+    faster_explains_more(others, memory, with_it, without_it - 1)
   }
 }
 
@@ -131,6 +218,12 @@ pub proof fn an_empty_shelf_counts_for_at_least_its_use(
   require all[at].evidence == :ran_out and others[at].evidence == :measured
   require others[at].used <= all[at].used and others[at].load == all[at].load
   claim (of(all)?.rate else 0) >= (of(others)?.rate else 0)
+
+  (ran_out, in_full) = (fastest_pool(all).rate(), fastest_pool(others).rate())
+  if ran_out < in_full {
+    measuring_explains_more(all, others, memory, ran_out)
+    faster_explains_more(others, memory, ran_out, in_full - 1)
+  }
 }
 
 proof fn leaves_more_unexplained(
@@ -138,25 +231,35 @@ proof fn leaves_more_unexplained(
   others: [Stretch],
   at: Size,
   room: Int,
-  slow: Rate,
-  fast: Rate,
+  rate: Rate,
 ) {
-  require at < all.size and all[at].evidence != :measured and slow <= fast
+  require at < all.size and all[at].evidence != :measured
   require others == all[..at] + all[at + 1..]
-  claim unexplained(all, room, slow) >= unexplained(others, room, fast)
+  claim unexplained(all, room, rate) >= unexplained(others, room, rate)
 
   last = all.size - 1
-  if at == last {
-    faster_explains_more(others, room, slow, fast)
-  } else {
-    leaves_more_unexplained(
-      all[..last],
-      others[..last - 1],
-      at,
-      room - measured_load(all[last]),
-      slow,
-      fast,
-    )
+  if at < last {
+    leaves_more_unexplained(all[..last], others[..last - 1], at, room, rate)
+    leaves_more_unexplained(all[..last], others[..last - 1], at, room - half_days(all[last]), rate)
+  }
+}
+
+proof fn measuring_explains_more(all: [Stretch], others: [Stretch], room: Int, rate: Rate) {
+  require others.size == all.size
+  require every i in 0..all.size {
+    others[i] == all[i]
+      or (all[i].evidence == :ran_out
+        and others[i].evidence == :measured
+        and others[i].used <= all[i].used
+        and others[i].load == all[i].load)
+  }
+
+  claim unexplained(all, room, rate) >= unexplained(others, room, rate)
+
+  if all.last() is some(newest) {
+    last = all.size - 1
+    measuring_explains_more(all[..last], others[..last], room, rate)
+    measuring_explains_more(all[..last], others[..last], room - half_days(newest), rate)
   }
 }
 
@@ -165,6 +268,18 @@ proof fn faster_explains_more(all: [Stretch], room: Int, slow: Rate, fast: Rate)
   claim unexplained(all, room, slow) >= unexplained(all, room, fast)
 
   if all.last() is some(newest) {
-    faster_explains_more(all[..all.size - 1], room - measured_load(newest), slow, fast)
+    faster_explains_more(all[..all.size - 1], room, slow, fast)
+    faster_explains_more(all[..all.size - 1], room - half_days(newest), slow, fast)
+  }
+}
+
+proof fn a_full_memory_hides_the_rest(all: [Stretch], count: Size, room: Int, rate: Rate) {
+  require count <= all.size and all[count..].sum(measured_half_days) >= room
+  claim unexplained(all[count..], room, rate) == unexplained(all, room, rate)
+
+  if count < all.size {
+    last = all.size - 1
+    a_full_memory_hides_the_rest(all[..last], count, room - measured_half_days(all[last]), rate)
+    a_full_memory_hides_the_rest(all[..last], count, room - half_days(all[last]), rate)
   }
 }

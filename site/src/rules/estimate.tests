@@ -27,16 +27,65 @@ test "if every stretch ran out, the estimate is at least the fastest of them" {
     == Estimate { rate: 1_500_000, is_floor: true }
 }
 
-test "old stretches are forgotten, but not because of an empty shelf" {
+test "old stretches are forgotten, but an empty shelf doesn't push out a fast one" {
   fast = stretch(:measured, 101, 1)
   expect rate([fast, stretch(:measured, 99, 99)]) == 2_000_000
   expect rate([fast, stretch(:measured, 100, 100)]) == 1_000_000
   expect rate([fast, stretch(:measured, 99, 99), stretch(:ran_out, 1, 200)]) == 2_000_000
 }
 
+test "a stretch that ran out pushes out a slow one, even if it's not the fastest itself" {
+  (slow, fast) = (stretch(:measured, 0, 100), stretch(:measured, 90, 90))
+  expect rate([slow, fast, stretch(:ran_out, 1, 10)]) == 910_000
+  expect rate([slow, stretch(:ran_out, 1, 10), fast]) == 910_000
+
+  // Nine days don't fill the memory, so these would only water it down.
+  expect rate([slow, fast, stretch(:ran_out, 1, 9)]) == rate([slow, fast])
+}
+
+test "of two stretches that ran out, one can be counted in full and the other passed over" {
+  expect rate([
+    stretch(:measured, 10, 50),
+    stretch(:measured, 20, 50),
+    stretch(:ran_out, 50, 50),
+    stretch(:ran_out, 1, 100),
+  ]) == 700_000
+}
+
+test "a fast stretch that ran out raises the estimate without pushing out a faster one" {
+  expect rate([stretch(:measured, 200, 50), stretch(:measured, 0, 50), stretch(:ran_out, 175, 50)])
+    == 2_500_000
+}
+
+test "a slow stretch that ran out doesn't leave the estimate to one busy day" {
+  expect rate([stretch(:measured, 17, 99), stretch(:ran_out, 1, 99), stretch(:measured, 3, 1)])
+    == 200_000
+}
+
+test "an estimate is a least rate if all that was measured has been pushed out" {
+  expect of([stretch(:measured, 10, 50), stretch(:ran_out, 100, 100)])
+    == Estimate { rate: 1_000_000, is_floor: true }
+  expect of([stretch(:measured, 0, 50), stretch(:ran_out, 0, 100)])
+    == Estimate { rate: 0, is_floor: false }
+}
+
+test "half a day of a workshop counts toward the memory" {
+  recent = Stretch { ..stretch(:measured, 0, 1), load: 9950 }
+  half_day = Stretch { ..recent, load: 50 }
+  expect rate([stretch(:measured, 201, 1), recent]) == 2_000_000
+  expect rate([stretch(:measured, 201, 1), half_day, recent]) == 0
+}
+
+test "five years of running out every week still give an estimate" {
+  weeks = List.filled_by(260, week => stretch(:ran_out, if week % 13 == 0 { 10 } else { 1 }, 5))
+
+  // The twenty fast weeks fill the memory between them.
+  expect rate([stretch(:measured, 1, 100)] + weeks) == 2_000_000
+}
+
 test "a rate gives back the use that it was learned from" (tubs: u8, open_days: OpenDays) {
   all = [stretch(:measured, tubs, open_days)]
-  expect used_over(all[0].load, slowest_rate(all)) == all[0].used
+  expect used_over(all[0].load, fastest_pool(all).rate()) == all[0].used
 }
 
 type OpenDays = u8 where 1 <= it <= 15
@@ -79,4 +128,52 @@ test "a stretch that ran out gives no less than if counted in full, or left out"
     expect rate(all) >= rate(all[..at] + [Stretch { ..it, evidence: :measured }] + all[at + 1..])
     expect rate(all) >= rate(all[..at] + all[at + 1..])
   }
+}
+
+type Way = in_full | joined | passed_over
+
+// The model goes back from the newest stretch, and tries each that ran out in all three ways.
+test "over any length of diary, the estimate is the fastest that those ways give" (
+  drawn: [(Bool, u8, Fortnights); 5],
+) {
+  var fastest = 0
+  for choice in 0..243 {
+    var tubs = 0, days = 0, days_in_full = 0
+    for i, (ran_out, used, fortnights) in reverse drawn {
+      way = if ran_out { Way.all[choice / 3.pow(i) % 3] } else { Way.in_full }
+      if way == :passed_over or days_in_full >= 100 { continue }
+      tubs += used
+      days += fortnights * 10
+      if way == :in_full { days_in_full += fortnights * 10 }
+    }
+
+    if days > 0 { fastest = max(fastest, (tubs * 1_000_000).ceil_div(days)) }
+  }
+
+  expect rate(long_history(drawn)) == fastest
+}
+
+test "the stretches that are said to be counted give the estimate" (
+  drawn: List<(Evidence, u8, Fortnights)>,
+) {
+  all = drawn.map(((evidence, tubs, fortnights)) => stretch(evidence, tubs, fortnights * 10))
+  flags = fastest_pool(all).is_counted
+  var counted = List<Stretch>()
+  for age, is_counted in flags {
+    it = all[all.size - 1 - age]
+    if it.evidence != :ran_out { expect is_counted == (it.evidence == :measured) }
+    if is_counted { counted.push(it) }
+  }
+
+  (used, load) = (counted.sum(it => it.used), counted.sum(it => it.load))
+  expect flags.size == all.size or load >= 10_000
+  expect of(all)
+    == if counted.is_empty() {
+      none
+    } else {
+      some(Estimate {
+        rate: (used * 1_000_000).ceil_div(load),
+        is_floor: counted.all(it => it.evidence == :ran_out),
+      })
+    }
 }

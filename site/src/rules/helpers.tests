@@ -76,7 +76,9 @@ pub fn working_studio() -> Diary {
 pub fn counted_last_year(counts: [EnteredAmount]) -> Diary {
   var diary = small_studio()
   diary.trucks = Trucks { next: march(8), after_next: march(36), usual_gap: 28 }
-  for i, amount in counts { diary.record_count(red, march(1 - 70 * (counts.size - i)), amount) }
+  for i, amount in counts {
+    diary.record_count(red, march(1 - 70 * (counts.size - i)), amount)
+  }
 
   diary
 }

@@ -14,6 +14,7 @@ pub data Movement { entry: Int, day: Day, kind: Kind, amount: Amount }
 pub type Evidence = measured | ran_out | in_doubt | stock_found | no_open_days
 
 pub data Stretch { from: Day, to: Day, used: Amount, load: Load, evidence: Evidence }
+  where load > 0 or (evidence != :measured and evidence != :ran_out)
 
 // A count that's more than the last trusted count and all that was delivered since.
 pub data Query { count: Movement, trusted: Movement, delivered: Amount }

@@ -30,7 +30,7 @@ pub view StretchTable(it: Outlook) {
 }
 
 fn rows_of(it: Outlook) -> List<Row> {
-  forgotten = estimate.forgotten(it.history.stretches)
+  pool = estimate.fastest_pool(it.history.stretches)
   var rows = List<Row>()
   for at, stretch in reverse it.history.stretches {
     rows.push(Row {
@@ -39,10 +39,10 @@ fn rows_of(it: Outlook) -> List<Row> {
       used: if stretch.evidence == :stock_found { "?" } else { amounts.text(stretch.used) },
       open_days: amounts.text(stretch.load),
       rate: own_rate(stretch).map(words.rate) else "?",
-      verdict: if at < forgotten {
-        "Too long ago"
+      verdict: if pool.is_counted.get(rows.size) is some(is_counted) {
+        verdict(stretch, is_counted)
       } else {
-        verdict(stretch, it.estimate?.rate else 0)
+        "Too long ago"
       },
     })
   }
@@ -52,11 +52,10 @@ fn rows_of(it: Outlook) -> List<Row> {
 
 fn own_rate(stretch: Stretch) -> Rate? { estimate.of([stretch])?.rate }
 
-fn verdict(stretch: Stretch, overall: Rate) -> Str {
+fn verdict(stretch: Stretch, is_counted: Bool) -> Str {
   match stretch.evidence {
     :measured => "Counted in full"
-    :ran_out if own_rate(stretch) is some(rate) and rate >= overall =>
-      "Ran out, so at least this much"
+    :ran_out if is_counted => "Ran out, so at least this much"
     :ran_out => "Ran out, so it can’t lower the estimate"
     :in_doubt => "Left out, as a count in it is queried"
     :stock_found => "Left out, as more was found"

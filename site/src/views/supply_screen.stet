@@ -52,7 +52,7 @@ view Details(it: Outlook) {
     <hgroup>
       <h2>"How the estimate was made"</h2>
       <p>
-        "It goes by about the last {estimate.days_remembered} open days. A workshop day that’s twice as busy counts as two."
+        "It goes by about the last {estimate.days_remembered} open days. A workshop day that’s twice as busy counts as two. A stretch that ran out is counted, unless that would lower the estimate."
       </p>
     </hgroup>
     <StretchTable it={it}/>

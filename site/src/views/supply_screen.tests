@@ -1,5 +1,6 @@
 import test_tabs { css }
-import ../rules/helpers { march, red, small_studio, working_studio }
+import ../rules/amounts { EnteredAmount }
+import ../rules/helpers { counted_last_year, march, red, small_studio, working_studio }
 import ./pages { open_with }
 
 with test_tabs
@@ -51,4 +52,28 @@ test "a stretch from over a hundred open days ago is marked as forgotten" {
   tab = open_with(diary, "/supplies/1")
   expect tab.texts(css("tbody td:last-child")) == ["Counted in full", "Too long ago"]
   expect tab.texts(css(".stats dd"))[1] == "0.5 tubs"
+}
+
+fn verdicts_once_empty(counts: [EnteredAmount]) -> (Text, List<Text>) {
+  var diary = counted_last_year(counts)
+  diary.record_count(red, march(1), 0)
+  tab = open_with(diary, "/supplies/1")
+  (tab.texts(css(".stats dd"))[1], tab.texts(css("tbody td:last-child")))
+}
+
+test "a stretch that ran out is shown as counted when it pushes out a slow one" {
+  expect verdicts_once_empty([8000, 7000, 5000])
+    == ("0.7 tubs", ["Ran out, so at least this much", "Counted in full", "Too long ago"])
+
+  // This one is slower than the estimate, which would be 0.5 without it.
+  expect verdicts_once_empty([8000, 8000, 3000])
+    == ("0.8 tubs", ["Ran out, so at least this much", "Counted in full", "Too long ago"])
+}
+
+test "a stretch that ran out and is passed over pushes nothing out" {
+  expect verdicts_once_empty([8000, 3000, 1000])
+    == (
+      "0.7 tubs",
+      ["Ran out, so it can’t lower the estimate", "Counted in full", "Counted in full"],
+    )
 }
