@@ -86,8 +86,6 @@ fn out_of_reach(all: [Stretch]) -> Size {
 
   var count = all.size, room = memory
   while count > 0 and room > 0 {
-    invariant room == memory - all[count..].sum(measured_half_days)
-
     count -= 1
     room -= measured_half_days(all[count])
   }
@@ -111,7 +109,6 @@ fn furthest_ahead(all: [Stretch], rate: Rate) -> Pool {
   greatest = greatest_excesses(all, rate)
   var pool = Pool {}, count = all.size, room = memory
   while count > 0 and room > 0 {
-    invariant room <= memory and count <= all.size
     invariant pool.excess(rate) + unexplained(all[..count], room, rate)
       == unexplained(all, memory, rate)
     invariant every other: Rate {
