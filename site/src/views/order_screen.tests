@@ -60,6 +60,13 @@ test "a supply with no estimate is ordered by hand, and then shows as on order" 
   expect tab.texts(css(".figure"))[..4] == ["?", "?", "?", "6"]
 }
 
+test "the made-up studio's draft shows the whole of each carton's size" {
+  tab = open_tab("/order")
+  tab.resize(1280, 800)
+  expect tab.texts(css(".stepper small")).count(it => it == "× 10 meters") == 3
+  expect not tab.overflows_horizontally(css("td:has(.stepper)"))
+}
+
 // Counts red today, and returns what the outlook says of it and its cartons in the draft.
 fn after_counting(diary: Diary, tubs: Str) -> (Text, Text) {
   tab = open_with(diary, "/count")
