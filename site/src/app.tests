@@ -1,8 +1,8 @@
 import test_tabs { css, open_tab }
 import ./rules/diary { Diary }
 import ./rules/entries { Arrival, Count, Delivery, Order, OrderLine, Period }
-import ./rules/helpers { march, small_studio }
-import ./rules/supplies { Supply }
+import ./rules/helpers { march, red, small_studio }
+import ./rules/supplies { Supply, Unit }
 import ./views/pages { count_shelf, facts_about, open_with }
 
 with test_tabs
@@ -16,6 +16,37 @@ test "every screen fits a phone" {
   for address in screens {
     tab.visit(address)
     expect not tab.overflows_horizontally(css("html"))
+  }
+}
+
+// The draft has the largest carton of each unit, lines with no estimate, and a line to reset.
+fn longest_labels() -> Diary {
+  var diary = small_studio()
+  for unit in Unit.all {
+    diary.put_supply(Supply {
+      ..diary.supplies[0],
+      id: 0,
+      name: unit.plural,
+      unit,
+      per_carton: 999,
+    })
+  }
+
+  diary.record_count(red, march(-6), 99_999)
+  diary.record_count(red, march(1), 1)
+  diary.chosen[red] = 999
+  diary
+}
+
+test "no table cuts off what's in a cell, at any width" {
+  set_time_limit(120s)
+  tab = if each(true, false) { open_tab("/") } else { open_with(longest_labels()) }
+  for address in ["/order", "/diary", "/supplies/1"] {
+    tab.visit(address)
+    for width in [360, 768, 1024, 1280, 1920] {
+      tab.resize(width, 800)
+      expect not tab.overflows_horizontally(css("tbody td"))
+    }
   }
 }
 
