@@ -45,7 +45,7 @@ test "no table cuts off what's in a cell, at any width" {
     tab.visit(address)
     for width in [360, 768, 1024, 1280, 1920] {
       tab.resize(width, 800)
-      expect not tab.overflows_horizontally(css("tbody td"))
+      expect not tab.overflows_horizontally(css("tbody tr, tbody td, tbody td > *"))
     }
   }
 }

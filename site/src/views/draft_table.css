@@ -1,5 +1,5 @@
-.stepper { display: flex; align-items: center; gap: 0.3rem }
+.stepper { display: flex; flex-wrap: wrap; align-items: center; gap: 0.3rem }
 .stepper input { flex: none; width: 3.2rem; padding-inline: 0; font-weight: 700; text-align: center }
 .stepper.none input { font-weight: 400; color: var(--muted-foreground) }
-.stepper small { display: grid; justify-items: start; min-width: 5rem; margin-left: 0.3rem; line-height: 1.2 }
+.stepper small { display: grid; flex: 1 1 5rem; justify-items: start; margin-left: 0.3rem; line-height: 1.2; text-align: start; white-space: normal }
 .stepper .link { min-height: 0; font-size: inherit }

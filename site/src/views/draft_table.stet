@@ -18,13 +18,13 @@ fn figure(field: Str, label: Str, width: data_table.Width) -> data_table.Column 
 
 pub view DraftTable(lines: List<Line>) {
   live columns = [
-    data_table.column("name", "Supply"),
+    data_table.column("name", "Supply", cell_class: "wrap"),
     figure("between", "Between trucks", 130),
     figure("cushion", "+ Cushion", 104),
     figure("left", "− Left on arrival", 134),
     figure("on_order", "− On order", 104),
     figure("short", "= Short by", 104),
-    data_table.column("cartons", "Cartons or rolls", width: 236, has_data: false),
+    figure("cartons", "Cartons or rolls", 236),
   ]
   live rows = List.filled_by(lines.size, at => Row {
     at,
