@@ -40,8 +40,8 @@ It's also proved that the day on which a given stock runs out is the first that 
 
 - **Estimates** are total use over total open days, going back a whole stretch at a time until 100 open days have been counted in full. Counts and deliveries are taken to happen at the close of their day. The days that a shelf stood empty before a delivery aren't days of use.
 - **A stretch that ran out** is taken in whichever of three ways gives the highest estimate. It's counted in full, so that its days push older stretches out of the 100. Or it's added to the totals and pushes nothing out, or it's passed over. If several ran out, the best mix is taken. An estimate that goes only by such stretches is shown as a least rate, such as "1+ a day".
-- **A shelf can run out unseen,** so a delivery asks whether each was empty. If that isn't ticked, the stretch counts as an ordinary one.
-- **A workshop** makes each open day count as 1.5, 2 or 3, in the past and in the forecast. It doesn't open a day that's usually shut, and a closure outranks it.
+- **A shelf can run out unseen,** so a delivery asks whether each was empty. A tick is a count of 0 just before the delivery, so it ends one stretch and begins another, as any count does. If it isn't ticked, the stretch counts as an ordinary one.
+- **A workshop** makes each open day count as 1.5, 2 or 3, in the past, in the forecast and toward the 100 days. It doesn't open a day that's usually shut, and a closure outranks it.
 - **A queried count** is set aside until it's answered, and so is the stretch that it's in, unless that ran out.
 - **The cushion** is the usual gap between trucks, or twice that for two missed trucks. Days without paint before the next truck aren't ordered for.
 - **All that's on order** is expected on the next truck. Deliveries fill the oldest order first, and a gift fills none. What's short stays on order until someone says that it isn't coming.
