@@ -1,9 +1,9 @@
 import test_tabs { css, open_tab }
 import ./rules/diary { Diary }
 import ./rules/entries { Arrival, Count, Delivery, Order, OrderLine, Period }
-import ./rules/helpers { march, red, small_studio }
+import ./rules/helpers { march, red, small_studio, working_studio }
 import ./rules/supplies { Supply, Unit }
-import ./views/pages { count_shelf, facts_about, open_with }
+import ./views/pages { count_shelf, drafted, facts_about, open_with }
 
 with test_tabs
 
@@ -101,4 +101,32 @@ test "five years of counts can be saved, added to and read" {
   count_shelf(tab, "Red", "10")
   tab.reload()
   expect facts_about(tab, "Red") == "10 tubs · 1 a day"
+}
+
+test "after one visit, every screen opens without a network" {
+  first = open_with(working_studio())
+  first.set_network(:offline)
+  first.close()
+  (address, heading) = each(
+    ("/", "What runs out first"),
+    ("/count", "Count the shelves"),
+    ("/order", "The order for the next truck"),
+    ("/diary", "The diary"),
+    ("/studio", "The studio"),
+    ("/supplies/2", "White"),
+  )
+
+  expect open_tab(address).is_visible(heading)
+}
+
+test "a count and an order that are made without a network are kept" {
+  tab = open_with(working_studio())
+  tab.set_network(:offline)
+  tab.visit("/count")
+  count_shelf(tab, "Red", "2")
+  tab.reload()
+  expect facts_about(tab, "Red") == "2 tubs · 1.1 a day" and drafted(tab) == ["3", "1", "0"]
+  tab.click("Mark as ordered")
+  tab.reload()
+  expect drafted(tab) == ["0", "0", "0"]
 }
