@@ -17,9 +17,10 @@ pub const one_a_day = 1_000_000
 
 // Older stretches are forgotten once newer ones with this many open days are counted in full.
 pub const days_remembered = 100
+const load_remembered = days_remembered * calendar.ordinary_day
 
 // Memory, and the room that's left in it, go by half days.
-const memory = days_remembered * calendar.ordinary_day / calendar.half_day
+const memory = load_remembered / calendar.half_day
 
 // An estimate that `is_floor` comes only from stretches that ran out.
 pub data Estimate { rate: Rate, is_floor: Bool }
@@ -36,6 +37,16 @@ pub type Pool {
 
 // Returns none while there's nothing to learn from.
 pub fn of(all: [Stretch]) -> Estimate? {
+  // It's the use over the open days of just those stretches that are said to be counted.
+  spec pooled = counted(all, fastest_pool(all).is_counted)
+  spec used = pooled.sum(it => it.used)
+  spec has_measured = pooled.any(it => it.evidence == :measured)
+  claim (result is none) == (used == 0 and not has_measured)
+  claim if result is some(learned) {
+    learned.rate == (used * one_a_day).ceil_div(pooled.sum(it => it.load))
+      and learned.is_floor == not has_measured
+  }
+
   pool = fastest_pool(all)
   if pool.used == 0 and not pool.has_measured { return none }
   Estimate { rate: pool.rate(), is_floor: not pool.has_measured }
@@ -59,8 +70,39 @@ fn measured_half_days(stretch: Stretch) -> Int {
   if stretch.evidence == :measured { half_days(stretch) } else { 0 }
 }
 
+// The stretches that `is_counted` picks, newest first.
+spec fn counted(all: [Stretch], is_counted: [Bool]) -> [Stretch] {
+  if is_counted.is_empty() or is_counted.size > all.size { return [] }
+  age = is_counted.size - 1
+  newer = counted(all, is_counted[..age])
+  if is_counted[age] { newer + [all[all.size - 1 - age]] } else { newer }
+}
+
+// The totals are those of the stretches that are said to be counted.
+spec fn Pool.adds_up(self, all: [Stretch]) -> Bool {
+  pooled = counted(all, @is_counted)
+  @is_counted.size <= all.size
+    and @used == pooled.sum(it => it.used)
+    and @load == pooled.sum(it => it.load)
+    and @has_measured == pooled.any(it => it.evidence == :measured)
+}
+
+// Of the stretches that aren't forgotten, only one that ran out may go either way.
+spec fn Pool.follows_the_evidence(self, all: [Stretch]) -> Bool {
+  @is_counted.size <= all.size and every age, is_counted in @is_counted {
+    evidence = all[all.size - 1 - age].evidence
+    evidence == :ran_out or is_counted == (evidence == :measured)
+  }
+}
+
 // Returns the stretches that the estimate goes by.
 pub fn fastest_pool(all: [Stretch]) -> Pool {
+  claim result.adds_up(all) and result.follows_the_evidence(all)
+
+  // Nothing is forgotten until enough newer days are counted.
+  claim result.is_counted.size == all.size or result.load >= load_remembered
+
+  // No other way to take those that ran out gives a higher rate.
   claim unexplained(all, memory, result.rate()) <= 0
   claim result.rate() == 0 or unexplained(all, memory, result.rate() - 1) > 0
 
@@ -70,6 +112,8 @@ pub fn fastest_pool(all: [Stretch]) -> Pool {
   var pool = furthest_ahead(recent, 0)
   loop {
     invariant every rate: Rate { pool.excess(rate) <= unexplained(recent, memory, rate) }
+    invariant pool.adds_up(recent) and pool.follows_the_evidence(recent)
+    invariant pool.is_counted.size == recent.size or pool.load >= load_remembered
 
     rival = furthest_ahead(recent, pool.rate())
     if rival.rate() <= pool.rate() { return pool }
@@ -80,6 +124,7 @@ pub fn fastest_pool(all: [Stretch]) -> Pool {
 // Returns how many of the oldest stretches are forgotten, however those that ran out are taken.
 fn out_of_reach(all: [Stretch]) -> Size {
   claim result <= all.size
+  claim result == 0 or all[result..].sum(measured_half_days) >= memory
   claim every rate: Rate {
     unexplained(all[result..], memory, rate) == unexplained(all, memory, rate)
   }
@@ -103,12 +148,19 @@ fn out_of_reach(all: [Stretch]) -> Size {
 
 // Returns the pool with the greatest excess over `rate`.
 fn furthest_ahead(all: [Stretch], rate: Rate) -> Pool {
+  claim result.adds_up(all) and result.follows_the_evidence(all)
+  claim result.is_counted.size == all.size or result.load >= load_remembered
+  claim all.sum(measured_half_days) < memory or result.load >= load_remembered
   claim result.excess(rate) == unexplained(all, memory, rate)
   claim every other: Rate { result.excess(other) <= unexplained(all, memory, other) }
 
   greatest = greatest_excesses(all, rate)
   var pool = Pool {}, count = all.size, room = memory
   while count > 0 and room > 0 {
+    invariant pool.is_counted.size == all.size - count
+    invariant pool.adds_up(all) and pool.follows_the_evidence(all)
+    invariant pool.load >= (memory - room) * calendar.half_day
+    invariant memory - room >= all[count..].sum(measured_half_days)
     invariant pool.excess(rate) + unexplained(all[..count], room, rate)
       == unexplained(all, memory, rate)
     invariant every other: Rate {
