@@ -3,6 +3,7 @@
 import ./amounts { Amount }
 import ./calendar { Calendar, Load }
 import ./days { Day }
+import ./shelf_spec
 
 // A `confirmed` count is one that was queried, and that the coordinator says is right.
 pub type Kind = counted | confirmed | delivered
@@ -37,13 +38,27 @@ pub type History {
 
 // `movements` are in the order that they happened.
 pub fn History.of(movements: [Movement], studio: Calendar) -> History {
+  // Just those counts are queried that the deliveries can't explain, and all else is trusted.
+  claim result.queries.map(it => it.count) == shelf_spec.unexplained(movements)
+  claim result.trusted == shelf_spec.explained(movements)
+
+  // The figures that a query gives show a rise.
+  claim every it in result.queries { it.count.amount > it.trusted.amount + it.delivered }
+
   // A count that rises with no delivery since the count before is queried, until it's confirmed.
   claim every i in 1..movements.size {
     if rises(movements[i - 1], movements[i]) { result.queries.any(it => it.count == movements[i]) }
   }
 
   var history = History {}
-  for movement in movements {
+  for at, movement in movements {
+    invariant history.queries.map(it => it.count) == shelf_spec.unexplained(movements[..at])
+    invariant history.trusted == shelf_spec.explained(movements[..at])
+    invariant (history.unfinished is none) == (shelf_spec.ceiling(movements[..at]) is none)
+    invariant if history.unfinished is some(it) {
+      shelf_spec.ceiling(movements[..at]) == it.opening.amount + it.delivered
+    }
+
     if movement.kind == :delivered {
       history.deliver(movement)
     } else {

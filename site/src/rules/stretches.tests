@@ -52,3 +52,10 @@ test "a confirmed count starts afresh" {
   expect history(movements).queries.is_empty()
   expect findings(movements) == [(0, 500, :stock_found), (200, 500, :measured)]
 }
+
+test "a rise is queried however far back the lower count is" {
+  expect history([counted(1, 4), counted(2, 70), counted(3, 6)]).queries.map(it => it.count)
+    == [counted(2, 70), counted(3, 6)]
+  expect history([counted(1, 4), counted(2, 70), delivered(3, 6), counted(4, 11)]).queries.last()
+    == Query { count: counted(4, 11), trusted: counted(1, 4), delivered: 600 }
+}
