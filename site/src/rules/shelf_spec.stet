@@ -1,6 +1,8 @@
 // What a shelf's movements mean, for the claims in stretches.stet. None of this is built, and it
 // shares no code with what it checks. Movements are in the order that they happened.
-import ./stretches { Movement }
+import ./calendar { Calendar }
+import ./days { Day }
+import ./stretches { Evidence, Movement, Stretch }
 
 // `count` is more than `earlier[from]` was, plus all that's been delivered since. A confirmation
 // settles whatever came before it.
@@ -79,4 +81,66 @@ pub spec fn explained(movements: [Movement]) -> [Movement] {
   last = movements.last() else return []
   earlier = movements[..movements.size - 1]
   if is_unexplained(earlier, last) { explained(earlier) } else { explained(earlier) + [last] }
+}
+
+// A stretch, in a proof's numbers.
+pub spec data Finding { from: Int, to: Int, used: Int, load: Int, evidence: Evidence }
+
+pub spec fn as_finding(stretch: Stretch) -> Finding {
+  Finding {
+    from: stretch.from,
+    to: stretch.to,
+    used: stretch.used,
+    load: stretch.load,
+    evidence: stretch.evidence,
+  }
+}
+
+// Each count that's trusted ends a stretch, apart from the first.
+pub spec fn findings(movements: [Movement], studio: Calendar) -> [Finding] {
+  last = movements.last() else return []
+  earlier = movements[..movements.size - 1]
+  if ends_a_stretch(earlier, last) {
+    findings(earlier, studio) + [ended_by(earlier, last, studio)]
+  } else {
+    findings(earlier, studio)
+  }
+}
+
+pub spec fn ends_a_stretch(earlier: [Movement], last: Movement) -> Bool {
+  last.kind != :delivered and ceiling(earlier) is not none and not is_unexplained(earlier, last)
+}
+
+pub spec fn ended_by(earlier: [Movement], count: Movement, studio: Calendar) -> Finding {
+  (begun, most) = (beginning(earlier), ceiling(earlier) else 0)
+  load = studio.exact_load(begun.stocked_from, count.day)
+  evidence = if count.amount > most {
+    Evidence.stock_found
+  } else if load == 0 {
+    :no_open_days
+  } else if count.amount == 0 {
+    :ran_out
+  } else if begun.has_query {
+    :in_doubt
+  } else {
+    :measured
+  }
+
+  Finding { from: begun.day, to: count.day, used: max(0, most - count.amount), load, evidence }
+}
+
+// How the stretch that hasn't ended yet began. Its days of use start once there's stock to use.
+pub spec data Beginning { day: Day, stocked_from: Day, has_query: Bool }
+
+pub spec fn beginning(movements: [Movement]) -> Beginning {
+  last = movements.last() else return Beginning { day: 0, stocked_from: 0, has_query: false }
+  earlier = movements[..movements.size - 1]
+  begun = beginning(earlier)
+  if last.kind == :delivered {
+    if ceiling(earlier) == 0 { Beginning { ..begun, stocked_from: last.day } } else { begun }
+  } else if is_unexplained(earlier, last) {
+    Beginning { ..begun, has_query: true }
+  } else {
+    Beginning { day: last.day, stocked_from: last.day, has_query: false }
+  }
 }

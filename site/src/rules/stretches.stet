@@ -38,6 +38,8 @@ pub type History {
 
 // `movements` are in the order that they happened.
 pub fn History.of(movements: [Movement], studio: Calendar) -> History {
+  claim result.stretches.map(shelf_spec.as_finding) == shelf_spec.findings(movements, studio)
+
   // Just those counts are queried that the deliveries can't explain, and all else is trusted.
   claim result.queries.map(it => it.count) == shelf_spec.unexplained(movements)
   claim result.trusted == shelf_spec.explained(movements)
@@ -53,10 +55,17 @@ pub fn History.of(movements: [Movement], studio: Calendar) -> History {
   var history = History {}
   for at, movement in movements {
     invariant history.queries.map(it => it.count) == shelf_spec.unexplained(movements[..at])
+    invariant history.stretches.map(shelf_spec.as_finding)
+      == shelf_spec.findings(movements[..at], studio)
     invariant history.trusted == shelf_spec.explained(movements[..at])
     invariant (history.unfinished is none) == (shelf_spec.ceiling(movements[..at]) is none)
     invariant if history.unfinished is some(it) {
       shelf_spec.ceiling(movements[..at]) == it.opening.amount + it.delivered
+        and shelf_spec.beginning(movements[..at]) == shelf_spec.Beginning {
+          day: it.opening.day,
+          stocked_from: it.stocked_from,
+          has_query: it.has_query,
+        }
     }
 
     if movement.kind == :delivered {
