@@ -4,7 +4,9 @@ import json { Json }
 import unicode
 import ./amounts { EnteredAmount }
 import ./calendar { Calendar }
+import ./date_order
 import ./days { Day, EnteredDay, Weekday }
+import ./diary_spec
 import ./entries { Count, Entry, Event }
 import ./stretches { Movement }
 import ./supplies { Supply }
@@ -113,15 +115,27 @@ pub fn Diary.calendar(self) -> Calendar {
 
 // Returns what happened at one shelf, in the order that it happened.
 pub fn Diary.movements(self, supply: Int) -> List<Movement> {
+  claim result == diary_spec.movements(@entries, supply)
+
   var early = List<Movement>(), rest = List<Movement>()
-  for entry in @entries {
+  for at, entry in @entries {
+    invariant early == diary_spec.early(@entries[..at], supply)
+    invariant rest == diary_spec.rest(@entries[..at], supply)
+
     match entry.event {
       :count(count) if count.supply == supply => {
         rest.push(
           movement(entry, if count.is_confirmed { :confirmed } else { :counted }, count.amount)
         )
       }
-      :delivery(delivery) => for line in delivery.lines {
+      :delivery(delivery) => for done, line in delivery.lines {
+        invariant early
+          == diary_spec.early(@entries[..at], supply)
+            + delivery.lines[..done].flat_map(it => diary_spec.early_of(entry, it, supply))
+        invariant rest
+          == diary_spec.rest(@entries[..at], supply)
+            + delivery.lines[..done].flat_map(it => diary_spec.rest_of(entry, it, supply))
+
         if line.supply != supply { continue }
         if line.shelf == :was_empty { rest.push(movement(entry, :counted, 0)) }
         edit list = if line.shelf == :already_counted { early } else { rest }
@@ -131,7 +145,10 @@ pub fn Diary.movements(self, supply: Int) -> List<Movement> {
     }
   }
 
-  (early + rest).sorted_by(it => it.day)
+  spec unsorted = early + rest
+  sorted = (early + rest).sorted_by(it => it.day)
+  proof date_order.is_the_stable_sort(sorted, unsorted, diary_spec.day_of)
+  sorted
 }
 
 fn movement(entry: Entry, kind: stretches.Kind, amount: EnteredAmount) -> Movement {

@@ -1,0 +1,117 @@
+// Says what a sort by day gives, in a form that a proof can follow one entry at a time.
+import ./days { Day }
+
+// Each item goes after all those before it that aren't later, so a day's items keep their order.
+pub spec fn of<T: Exact>(items: [T], day: fn(T) -> Day) -> [T] {
+  claim result.size == items.size
+
+  last = items.last() else return []
+  slot_in(of(items[..items.size - 1], day), last, day)
+}
+
+pub spec fn slot_in<T: Exact>(sorted: [T], item: T, day: fn(T) -> Day) -> [T] {
+  claim result.size == sorted.size + 1
+
+  last = sorted.last() else return [item]
+  if day(last) <= day(item) { return sorted + [item] }
+  slot_in(sorted[..sorted.size - 1], item, day) + [last]
+}
+
+pub proof fn slot_in_adds_one<T: Exact>(sorted: [T], item: T, day: fn(T) -> Day) {
+  claim is_permutation(slot_in(sorted, item, day), sorted + [item])
+
+  if sorted.size > 0 { slot_in_adds_one(sorted[..sorted.size - 1], item, day) }
+}
+
+pub proof fn keeps_the_items<T: Exact>(items: [T], day: fn(T) -> Day) {
+  claim is_permutation(of(items, day), items)
+
+  if items.last() is some(last) {
+    keeps_the_items(items[..items.size - 1], day)
+    slot_in_adds_one(of(items[..items.size - 1], day), last, day)
+  }
+}
+
+spec fn is_in_order(places: [Int], day: fn(Int) -> Day) -> Bool {
+  every j in 0..places.size {
+    every i in 0..j {
+      day(places[i]) < day(places[j])
+        or (day(places[i]) == day(places[j]) and places[i] < places[j])
+    }
+  }
+}
+
+proof fn slot_in_keeps_order(places: [Int], place: Int, day: fn(Int) -> Day) {
+  require is_in_order(places, day) and every it in places { it < place }
+  claim is_in_order(slot_in(places, place, day), day)
+
+  if places.size > 0 {
+    slot_in_keeps_order(places[..places.size - 1], place, day)
+    slot_in_adds_one(places[..places.size - 1], place, day)
+  }
+}
+
+proof fn places_are_in_order(count: Int, day: fn(Int) -> Day) {
+  claim is_in_order(of(range_list(0, count), day), day)
+  decreases count
+
+  if count > 0 {
+    places_are_in_order(count - 1, day)
+    keeps_the_items(range_list(0, count - 1), day)
+    slot_in_keeps_order(of(range_list(0, count - 1), day), count - 1, day)
+  }
+}
+
+proof fn slot_in_and_map<T: Exact, U: Exact>(
+  sorted: [T],
+  item: T,
+  day: fn(T) -> Day,
+  change: fn(T) -> U,
+  new_day: fn(U) -> Day,
+) {
+  require every it in sorted { new_day(change(it)) == day(it) }
+  require new_day(change(item)) == day(item)
+  claim identical(
+    slot_in(sorted.map(change), change(item), new_day),
+    slot_in(sorted, item, day).map(change),
+  )
+
+  if sorted.size > 0 {
+    slot_in_and_map(sorted[..sorted.size - 1], item, day, change, new_day)
+  }
+}
+
+// Changing items moves none of them, if their days stay the same.
+pub proof fn commutes_with_map<T: Exact, U: Exact>(
+  items: [T],
+  day: fn(T) -> Day,
+  change: fn(T) -> U,
+  new_day: fn(U) -> Day,
+) {
+  require every it in items { new_day(change(it)) == day(it) }
+  claim identical(of(items.map(change), new_day), of(items, day).map(change))
+
+  if items.last() is some(last) {
+    earlier = items[..items.size - 1]
+    commutes_with_map(earlier, day, change, new_day)
+    keeps_the_items(earlier, day)
+    slot_in_and_map(of(earlier, day), last, day, change, new_day)
+  }
+}
+
+pub proof fn is_the_stable_sort<T: Exact>(sorted: [T], items: [T], day: fn(T) -> Day) {
+  require sorted.sorted((a, b) => day(a) < day(b))
+  require keeps_ties(sorted, items, (a, b) => day(a) < day(b))
+  claim identical(sorted, of(items, day))
+
+  if items.first() is some(first) {
+    all = range_list(0, items.size)
+    places = of(all, i => day(items.get(i) else first))
+    keeps_the_items(all, i => day(items.get(i) else first))
+    places_are_in_order(items.size, i => day(items.get(i) else first))
+    commutes_with_map(all, i => day(items.get(i) else first), i => items.get(i) else first, day)
+    prove identical(all.map(i => items.get(i) else first), items)
+    keeps_ties_by_indexes(of(items, day), items, places, (a, b) => day(a) < day(b))
+    stable_sorts_agree(sorted, of(items, day), items, (a, b) => day(a) < day(b))
+  }
+}

@@ -1,0 +1,63 @@
+// What the diary's entries say happened at one shelf, for the claims in diary.stet.
+import ./date_order
+import ./days { Day }
+import ./entries { Arrival, Entry }
+import ./stretches { Movement }
+
+// One day's movements are in the order that they were written, except that goods which are already
+// in that day's count come first.
+pub spec fn movements(all: [Entry], supply: Int) -> [Movement] {
+  date_order.of(early(all, supply) + rest(all, supply), day_of)
+}
+
+pub spec fn day_of(movement: Movement) -> Day { movement.day }
+
+pub spec fn early(all: [Entry], supply: Int) -> [Movement] {
+  all.flat_map(entry => early_in(entry, supply))
+}
+
+pub spec fn rest(all: [Entry], supply: Int) -> [Movement] {
+  all.flat_map(entry => rest_in(entry, supply))
+}
+
+pub spec fn early_in(entry: Entry, supply: Int) -> [Movement] {
+  :delivery(delivery) = entry.event else return []
+  delivery.lines.flat_map(line => early_of(entry, line, supply))
+}
+
+pub spec fn rest_in(entry: Entry, supply: Int) -> [Movement] {
+  match entry.event {
+    :count(count) if count.supply == supply => [
+      Movement {
+        entry: entry.id,
+        day: entry.day,
+        kind: if count.is_confirmed { :confirmed } else { :counted },
+        amount: count.amount,
+      },
+    ]
+    :delivery(delivery) => delivery.lines.flat_map(line => rest_of(entry, line, supply))
+    else => []
+  }
+}
+
+pub spec fn early_of(entry: Entry, line: Arrival, supply: Int) -> [Movement] {
+  if line.supply == supply and line.shelf == :already_counted { [arrival(entry, line)] } else { [] }
+}
+
+// A tick for "Shelf was empty" is a count of 0, just before the goods arrive.
+pub spec fn rest_of(entry: Entry, line: Arrival, supply: Int) -> [Movement] {
+  if line.supply != supply { return [] }
+  match line.shelf {
+    :stocked => [arrival(entry, line)]
+    :was_empty => [bare_shelf(entry), arrival(entry, line)]
+    :already_counted => []
+  }
+}
+
+pub spec fn arrival(entry: Entry, line: Arrival) -> Movement {
+  Movement { entry: entry.id, day: entry.day, kind: :delivered, amount: line.amount }
+}
+
+pub spec fn bare_shelf(entry: Entry) -> Movement {
+  Movement { entry: entry.id, day: entry.day, kind: :counted, amount: 0 }
+}
