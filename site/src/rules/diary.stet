@@ -99,6 +99,10 @@ pub fn Diary.set_week_all_along(edit self, week: [Weekday]) {
 }
 
 pub fn Diary.calendar(self) -> Calendar {
+  claim result.week == @week and result.periods == @entries.flat_map(diary_spec.periods_in)
+  claim result.changes
+    == date_order.of(@entries.flat_map(diary_spec.changes_in), diary_spec.start_of)
+
   var studio = Calendar { week: @week }
   for entry in @entries {
     match entry.event {
@@ -109,7 +113,9 @@ pub fn Diary.calendar(self) -> Calendar {
     }
   }
 
+  spec unsorted = studio.changes
   studio.changes.sort_by(change => change.from)
+  proof date_order.is_the_stable_sort(studio.changes, unsorted, diary_spec.start_of)
   studio
 }
 

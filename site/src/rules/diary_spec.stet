@@ -1,4 +1,5 @@
-// What the diary's entries say happened at one shelf, for the claims in diary.stet.
+// What the diary's entries say about each shelf and the calendar, for the claims in diary.stet.
+import ./calendar { Period, WeekChange }
 import ./date_order
 import ./days { Day }
 import ./entries { Arrival, Entry }
@@ -61,3 +62,15 @@ pub spec fn arrival(entry: Entry, line: Arrival) -> Movement {
 pub spec fn bare_shelf(entry: Entry) -> Movement {
   Movement { entry: entry.id, day: entry.day, kind: :counted, amount: 0 }
 }
+
+pub spec fn periods_in(entry: Entry) -> [Period] {
+  :period(it) = entry.event else return []
+  [Period { first: entry.day, last: it.last, pace: it.pace }]
+}
+
+pub spec fn changes_in(entry: Entry) -> [WeekChange] {
+  :open_days(week) = entry.event else return []
+  [WeekChange { from: entry.day, week }]
+}
+
+pub spec fn start_of(change: WeekChange) -> Day { change.from }

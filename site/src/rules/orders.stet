@@ -25,7 +25,7 @@ pub fn owed(entries: [Entry], supply: Int) -> List<Owed> {
 
 // Goods stay on order until they're delivered. What comes over and above isn't set against an order
 // that's placed later.
-spec fn on_order(entries: [Entry], supply: Int) -> Int {
+pub spec fn on_order(entries: [Entry], supply: Int) -> Int {
   last = entries.last() else return 0
   before = on_order(entries[..entries.size - 1], supply)
   max(0, before + ordered(last, supply) - received(last, supply))

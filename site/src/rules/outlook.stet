@@ -32,6 +32,11 @@ pub data Runway {
 }
 
 pub fn of_all(diary: Diary, today: Day) -> List<Outlook> {
+  claim result.size == diary.supplies.size
+  claim every i, it in result {
+    it.supply == diary.supplies[i] and it.follows_from(diary, today)
+  }
+
   (studio, book) = (diary.calendar(), orders.book(diary))
   diary.supplies.map(supply => {
     history = History.of(diary.movements(supply.id), studio)
@@ -40,6 +45,16 @@ pub fn of_all(diary: Diary, today: Day) -> List<Outlook> {
     on_order = orders.total(orders.owed(book, supply.id))
     Outlook { supply, history, estimate: learned, on_shelf, on_order }
   })
+}
+
+// Each figure comes from this supply's own entries.
+pub spec fn Outlook.follows_from(self, diary: Diary, today: Day) -> Bool {
+  studio = diary.calendar()
+  usage = Usage { rate: @estimate?.rate else 0, studio }
+  @history == History.of(diary.movements(@supply.id), studio)
+    and @estimate == estimate.of(@history.stretches)
+    and @on_shelf == usage.on_shelf(@history.trusted, today)
+    and @on_order == orders.on_order(orders.book(diary), @supply.id)
 }
 
 pub fn Outlook.runway(self, studio: Calendar, trucks: Schedule, today: Day) -> Runway {
