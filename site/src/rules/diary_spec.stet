@@ -14,6 +14,8 @@ pub spec fn movements(all: [Entry], supply: Int) -> [Movement] {
 pub spec fn day_of(movement: Movement) -> Day { movement.day }
 
 pub spec fn early(all: [Entry], supply: Int) -> [Movement] {
+  claim every it in result { it.kind == :delivered }
+
   all.flat_map(entry => early_in(entry, supply))
 }
 
@@ -22,11 +24,15 @@ pub spec fn rest(all: [Entry], supply: Int) -> [Movement] {
 }
 
 pub spec fn early_in(entry: Entry, supply: Int) -> [Movement] {
+  claim every it in result { it.kind == :delivered }
+
   :delivery(delivery) = entry.event else return []
   delivery.lines.flat_map(line => early_of(entry, line, supply))
 }
 
 pub spec fn rest_in(entry: Entry, supply: Int) -> [Movement] {
+  claim every it in result { it.entry == entry.id and it.day == entry.day }
+
   match entry.event {
     :count(count) if count.supply == supply => [
       Movement {
