@@ -115,3 +115,72 @@ pub proof fn is_the_stable_sort<T: Exact>(sorted: [T], items: [T], day: fn(T) ->
     stable_sorts_agree(sorted, of(items, day), items, (a, b) => day(a) < day(b))
   }
 }
+
+// What's sorted ahead of an item of the day `on`, which was written between `older` and `newer`.
+pub spec fn ahead_of<T: Exact>(older: [T], newer: [T], on: Day, day: fn(T) -> Day) -> [T] {
+  of(older.filter(it => day(it) <= on) + newer.filter(it => day(it) < on), day)
+}
+
+pub spec fn behind<T: Exact>(older: [T], newer: [T], on: Day, day: fn(T) -> Day) -> [T] {
+  of(older.filter(it => day(it) > on) + newer.filter(it => day(it) >= on), day)
+}
+
+// Items of one day that were written together stay together, and the order of the rest doesn't
+// depend on them.
+pub proof fn splits<T: Exact>(older: [T], middle: [T], newer: [T], on: Day, day: fn(T) -> Day) {
+  require every it in middle { day(it) == on }
+  claim identical(
+    of(older + middle + newer, day),
+    ahead_of(older, newer, on, day) + middle + behind(older, newer, on, day),
+  )
+  decreases older.size + middle.size + newer.size
+
+  if newer.last() is some(last) {
+    rest = newer[..newer.size - 1]
+    splits(older, middle, rest, on, day)
+    sides(older, rest, on, day)
+    (ahead, after) = (ahead_of(older, rest, on, day), behind(older, rest, on, day))
+    slot_in_one_side(ahead + middle, after, last, day)
+    slot_in_one_side(ahead, middle + after, last, day)
+  } else if middle.last() is some(last) {
+    rest = middle[..middle.size - 1]
+    splits(older, rest, newer, on, day)
+    sides(older, newer, on, day)
+    slot_in_one_side(
+      ahead_of(older, newer, on, day) + rest,
+      behind(older, newer, on, day),
+      last,
+      day,
+    )
+  } else if older.last() is some(last) {
+    rest = older[..older.size - 1]
+    splits(rest, middle, newer, on, day)
+    sides(rest, newer, on, day)
+    slot_in_one_side(ahead_of(rest, newer, on, day), behind(rest, newer, on, day), last, day)
+  }
+}
+
+pub proof fn sides<T: Exact>(older: [T], newer: [T], on: Day, day: fn(T) -> Day) {
+  claim every it in ahead_of(older, newer, on, day) {
+    (older.has(it) and day(it) <= on) or (newer.has(it) and day(it) < on)
+  }
+
+  claim every it in behind(older, newer, on, day) {
+    (older.has(it) and day(it) > on) or (newer.has(it) and day(it) >= on)
+  }
+
+  keeps_the_items(older.filter(it => day(it) <= on) + newer.filter(it => day(it) < on), day)
+  keeps_the_items(older.filter(it => day(it) > on) + newer.filter(it => day(it) >= on), day)
+}
+
+proof fn slot_in_one_side<T: Exact>(left: [T], right: [T], item: T, day: fn(T) -> Day) {
+  claim if left.all(it => day(it) <= day(item)) {
+    identical(slot_in(left + right, item, day), left + slot_in(right, item, day))
+  }
+
+  claim if right.all(it => day(it) > day(item)) {
+    identical(slot_in(left + right, item, day), slot_in(left, item, day) + right)
+  }
+
+  if right.size > 0 { slot_in_one_side(left, right[..right.size - 1], item, day) }
+}

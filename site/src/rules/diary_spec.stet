@@ -2,6 +2,7 @@
 import ./calendar { Period, WeekChange }
 import ./date_order
 import ./days { Day }
+import ./diary { Diary }
 import ./entries { Arrival, Entry }
 import ./stretches { Movement }
 
@@ -80,3 +81,29 @@ pub spec fn changes_in(entry: Entry) -> [WeekChange] {
 }
 
 pub spec fn start_of(change: WeekChange) -> Day { change.from }
+
+// Counts, deliveries and orders don't affect the calendar.
+pub proof fn same_calendar(
+  one: Diary,
+  other: Diary,
+  older: [Entry],
+  middle: [Entry],
+  instead: [Entry],
+  newer: [Entry],
+) {
+  require one.entries == older + middle + newer and other.entries == older + instead + newer
+  require every it in middle + instead { it.event is :count(_) | :delivery(_) | :order(_) }
+  require one.week == other.week
+  claim one.calendar() == other.calendar()
+
+  adds_no_dates(older, middle, newer)
+  adds_no_dates(older, instead, newer)
+}
+
+proof fn adds_no_dates(older: [Entry], middle: [Entry], newer: [Entry]) {
+  require every it in middle { it.event is :count(_) | :delivery(_) | :order(_) }
+  claim (older + middle + newer).flat_map(periods_in) == (older + newer).flat_map(periods_in)
+  claim (older + middle + newer).flat_map(changes_in) == (older + newer).flat_map(changes_in)
+
+  prove middle.flat_map(periods_in).is_empty() and middle.flat_map(changes_in).is_empty()
+}

@@ -73,6 +73,18 @@ test "in any diary, a latest count of 0 gives no lower a rate or order than a hi
   expect cartons(empty)[0] >= cartons(stocked)[0]
 }
 
+test "in any diary, ticking the latest delivery's shelf as empty gives no lower a rate or order" (
+  steps: List<(DaysAgo, Step)>,
+  tubs: Tubs,
+) {
+  var ticked = diary_after(steps, spread: each(1, 10))
+  var unticked = copy ticked
+  ticked.write(march(0), delivery_of(red, tubs, shelf: :was_empty))
+  unticked.write(march(0), delivery_of(red, tubs))
+  expect (reds(ticked).estimate?.rate else 0) >= (reds(unticked).estimate?.rate else 0)
+  expect cartons(ticked)[0] >= cartons(unticked)[0]
+}
+
 test "in any diary, a wild count is queried and changes no order" (steps: List<(DaysAgo, Step)>) {
   var diary = diary_after(steps)
   diary.record_count(red, march(-50), 3000)

@@ -275,6 +275,26 @@ pub proof fn an_empty_shelf_counts_for_at_least_its_use(
   }
 }
 
+// Nor is it lower than it would be had that stretch been left out, as one with a query in it is.
+pub proof fn an_empty_shelf_gives_no_less_than_a_doubt(
+  all: [Stretch],
+  others: [Stretch],
+  at: Size,
+) {
+  require at < all.size and others.size == all.size
+  require every i in 0..all.size { i == at or others[i] == all[i] }
+  require all[at].evidence != :measured and is_left_out(others[at])
+  claim (of(all)?.rate else 0) >= (of(others)?.rate else 0)
+
+  (ran_out, left_out) = (fastest_pool(all).rate(), fastest_pool(others).rate())
+  if ran_out < left_out {
+    measuring_explains_more(all, others, memory, ran_out)
+    faster_explains_more(others, memory, ran_out, left_out - 1)
+  }
+}
+
+spec fn is_left_out(stretch: Stretch) -> Bool { stretch.evidence is not :measured | :ran_out }
+
 proof fn leaves_more_unexplained(
   all: [Stretch],
   others: [Stretch],
@@ -297,6 +317,7 @@ proof fn measuring_explains_more(all: [Stretch], others: [Stretch], room: Int, r
   require others.size == all.size
   require every i in 0..all.size {
     others[i] == all[i]
+      or (all[i].evidence != :measured and is_left_out(others[i]))
       or (all[i].evidence == :ran_out
         and others[i].evidence == :measured
         and others[i].used <= all[i].used

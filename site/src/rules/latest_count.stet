@@ -1,0 +1,266 @@
+// Proves that finding a shelf empty at its latest count never lowers its rate, by comparing two
+// diaries that differ in one entry. None of this is built.
+//
+// It's only true of the latest count. An earlier one also begins the stretch that follows it.
+import ./calendar { Calendar }
+import ./date_order
+import ./days { Day }
+import ./diary { Diary }
+import ./diary_spec { day_of, early, rest, rest_in }
+import ./entries { Arrival, Delivery, Entry }
+import ./estimate
+import ./outlook
+import ./shelf_spec { as_finding, findings }
+import ./stretches { History, Movement, Stretch }
+
+spec fn rate(diary: Diary, shelf: Int, today: Day) -> Int {
+  outlook.of_all(diary, today)[shelf].estimate?.rate else 0
+}
+
+// `other` is `diary`, with `instead` where its entry `at` was.
+spec fn differs_at(diary: Diary, at: Int, instead: [Entry], other: Diary) -> Bool {
+  0 <= at < diary.entries.size
+    and other.entries == diary.entries[..at] + instead + diary.entries[at + 1..]
+    and other.supplies == diary.supplies
+    and other.week == diary.week
+}
+
+// A tick is a count too.
+spec fn counts(entry: Entry, supply: Int) -> Bool {
+  match entry.event {
+    :count(count) => count.supply == supply
+    :delivery(delivery) => delivery.lines.any(it => it.supply == supply and it.shelf == :was_empty)
+    else => false
+  }
+}
+
+// No count of the supply is dated after entry `at`, or was written after it for the same day.
+spec fn is_latest(all: [Entry], at: Int, supply: Int) -> Bool {
+  all[..at].all(it => not counts(it, supply) or it.day <= all[at].day)
+    and all[at + 1..].all(it => not counts(it, supply) or it.day < all[at].day)
+}
+
+// A latest count of 0 gives no lower a rate than any other count that day, or than no count at all.
+pub proof fn a_count_of_0_never_lowers_the_rate(
+  empty: Diary,
+  at: Size,
+  instead: [Entry],
+  other: Diary,
+  shelf: Size,
+  today: Day,
+) {
+  require shelf < empty.supplies.size and differs_at(empty, at, instead, other)
+
+  spec supply = empty.supplies[shelf].id
+  spec entry = empty.entries[at]
+
+  require entry.event is :count(count) and count.supply == supply and count.amount == 0
+  require is_latest(empty.entries, at, supply)
+  require instead.size <= 1
+  require every it in instead {
+    it.day == entry.day and it.event is :count(count) and count.supply == supply
+  }
+
+  claim rate(empty, shelf, today) >= rate(other, shelf, today)
+
+  one_entry_differs(
+    empty,
+    at,
+    instead,
+    other,
+    shelf,
+    today,
+    rest_in(entry, supply)[0],
+    rest(instead, supply),
+    [],
+  )
+}
+
+// Ticking "Shelf was empty" gives no lower a rate than the same delivery without the tick, if the
+// shelf hasn't been counted since. A delivery's form has one line for each supply.
+pub proof fn a_tick_never_lowers_the_rate(
+  ticked: Diary,
+  at: Size,
+  delivery: Delivery,
+  line: Size,
+  unticked: Delivery,
+  other: Diary,
+  shelf: Size,
+  today: Day,
+) {
+  require shelf < ticked.supplies.size and at < ticked.entries.size
+
+  spec supply = ticked.supplies[shelf].id
+  spec entry = ticked.entries[at]
+  spec lines = delivery.lines
+
+  require entry.event == :delivery(delivery)
+    and line < lines.size
+    and lines[line].shelf == :was_empty
+  require every i, it in lines { (it.supply == supply) == (i == line) }
+  require unticked.lines
+    == lines[..line] + [Arrival { ..lines[line], shelf: :stocked }] + lines[line + 1..]
+
+  spec instead = Entry { ..entry, event: :delivery(unticked) }
+
+  require differs_at(ticked, at, [instead], other) and is_latest(ticked.entries, at, supply)
+
+  claim rate(ticked, shelf, today) >= rate(other, shelf, today)
+
+  only_one_line_matters(entry, delivery, line, supply)
+  only_one_line_matters(instead, unticked, line, supply)
+  one_entry_differs(
+    ticked,
+    at,
+    [instead],
+    other,
+    shelf,
+    today,
+    diary_spec.bare_shelf(entry),
+    [],
+    [diary_spec.arrival(entry, lines[line])],
+  )
+}
+
+proof fn only_one_line_matters(entry: Entry, delivery: Delivery, line: Size, supply: Int) {
+  require entry.event == :delivery(delivery) and line < delivery.lines.size
+  require every i, it in delivery.lines { (it.supply == supply) == (i == line) }
+  claim rest_in(entry, supply) == diary_spec.rest_of(entry, delivery.lines[line], supply)
+  claim diary_spec.early_in(entry, supply)
+    == diary_spec.early_of(entry, delivery.lines[line], supply)
+
+  lines = delivery.lines
+  prove lines == lines[..line] + [lines[line]] + lines[line + 1..]
+  prove lines[..line].flat_map(it => diary_spec.rest_of(entry, it, supply)).is_empty()
+  prove lines[line + 1..].flat_map(it => diary_spec.rest_of(entry, it, supply)).is_empty()
+  prove lines[..line].flat_map(it => diary_spec.early_of(entry, it, supply)).is_empty()
+  prove lines[line + 1..].flat_map(it => diary_spec.early_of(entry, it, supply)).is_empty()
+}
+
+// The entry `at` gives the shelf `bare` and `goods`, where the other diary has `count` and `goods`.
+proof fn one_entry_differs(
+  empty: Diary,
+  at: Size,
+  instead: [Entry],
+  other: Diary,
+  shelf: Size,
+  today: Day,
+  bare: Movement,
+  count: [Movement],
+  goods: [Movement],
+) {
+  require shelf < empty.supplies.size and differs_at(empty, at, instead, other)
+
+  spec supply = empty.supplies[shelf].id
+  spec entry = empty.entries[at]
+
+  require is_latest(empty.entries, at, supply)
+  require every it in [entry] + instead { it.event is :count(_) | :delivery(_) }
+  require early([entry], supply).is_empty() and early(instead, supply).is_empty()
+  require rest([entry], supply) == [bare] + goods and rest(instead, supply) == count + goods
+  require is_bare_instead_of(bare, count) and bare.day == entry.day
+  require every it in goods { it.kind == :delivered and it.day == entry.day }
+
+  claim rate(empty, shelf, today) >= rate(other, shelf, today)
+
+  (older, newer) = (empty.entries[..at], empty.entries[at + 1..])
+  prove empty.entries == older + [entry] + newer
+  gathered(older, [entry], newer, supply)
+  gathered(older, instead, newer, supply)
+  diary_spec.same_calendar(empty, other, older, [entry], instead, newer)
+
+  (before, after) = (early(older + newer, supply) + rest(older, supply), rest(newer, supply))
+  ahead = date_order.ahead_of(before, after, entry.day, day_of)
+  behind = date_order.behind(before, after, entry.day, day_of)
+  prove early(empty.entries, supply) + rest(empty.entries, supply)
+    == before + ([bare] + goods) + after
+  prove early(other.entries, supply) + rest(other.entries, supply)
+    == before + (count + goods) + after
+  date_order.splits(before, [bare] + goods, after, entry.day, day_of)
+  date_order.splits(before, count + goods, after, entry.day, day_of)
+  counts_come_by(older, supply, entry.day)
+  counts_come_by(newer, supply, entry.day - 1)
+  date_order.sides(before, after, entry.day, day_of)
+  prove every it in behind { it.kind == :delivered }
+
+  studio = empty.calendar()
+  deliveries_end_no_stretch(ahead + [bare], goods + behind, studio)
+  deliveries_end_no_stretch(ahead + count, goods + behind, studio)
+  prove empty.movements(supply) == ahead + [bare] + (goods + behind)
+  prove other.movements(supply) == ahead + count + (goods + behind)
+  ending_bare_gives_the_most(
+    outlook.of_all(empty, today)[shelf].history.stretches,
+    outlook.of_all(other, today)[shelf].history.stretches,
+    ahead,
+    bare,
+    count,
+    studio,
+  )
+}
+
+proof fn gathered(older: [Entry], middle: [Entry], newer: [Entry], supply: Int) {
+  require early(middle, supply).is_empty()
+  claim early(older + middle + newer, supply) == early(older + newer, supply)
+  claim rest(older + middle + newer, supply)
+    == rest(older, supply) + rest(middle, supply) + rest(newer, supply)
+}
+
+proof fn counts_come_by(all: [Entry], supply: Int, day: Int) {
+  require all.all(it => not counts(it, supply) or it.day <= day)
+  claim every it in rest(all, supply) { it.kind == :delivered or it.day <= day }
+
+  if all.size > 0 { counts_come_by(all[..all.size - 1], supply, day) }
+}
+
+proof fn deliveries_end_no_stretch(movements: [Movement], goods: [Movement], studio: Calendar) {
+  require every it in goods { it.kind == :delivered }
+  claim findings(movements + goods, studio) == findings(movements, studio)
+
+  if goods.size > 0 {
+    deliveries_end_no_stretch(movements, goods[..goods.size - 1], studio)
+  }
+}
+
+// `bare` is a count of 0, and `count` is another for that day or is empty.
+spec fn is_bare_instead_of(bare: Movement, count: [Movement]) -> Bool {
+  bare.kind != :delivered
+    and bare.amount == 0
+    and count.size <= 1
+    and count.all(it => it.kind != :delivered and it.day == bare.day)
+}
+
+proof fn ending_bare_gives_the_most(
+  empty: [Stretch],
+  other: [Stretch],
+  earlier: [Movement],
+  bare: Movement,
+  count: [Movement],
+  studio: Calendar,
+) {
+  require is_bare_instead_of(bare, count)
+  require empty.map(as_finding) == findings(earlier + [bare], studio)
+  require other.map(as_finding) == findings(earlier + count, studio)
+  claim (estimate.of(empty)?.rate else 0) >= (estimate.of(other)?.rate else 0)
+
+  last = findings(earlier, studio).size
+  prove last <= other.size <= empty.size <= last + 1
+  prove every i in 0..last {
+    as_finding(empty[i]) == findings(earlier, studio)[i]
+      and as_finding(other[i]) == findings(earlier, studio)[i]
+  }
+
+  prove empty[..last] == other[..last]
+  if empty.size > last {
+    prove as_finding(empty[last]) == shelf_spec.ended_by(earlier, bare, studio)
+    estimate.an_empty_shelf_never_lowers_the_estimate(empty, empty[..last], last)
+  }
+
+  if other.size > last {
+    prove as_finding(other[last]) == shelf_spec.ended_by(earlier, count[0], studio)
+    match other[last].evidence {
+      :measured => estimate.an_empty_shelf_counts_for_at_least_its_use(empty, other, last)
+      :ran_out => { prove empty == other }
+      else => estimate.an_empty_shelf_gives_no_less_than_a_doubt(empty, other, last)
+    }
+  }
+}
