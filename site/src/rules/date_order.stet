@@ -184,3 +184,26 @@ proof fn slot_in_one_side<T: Exact>(left: [T], right: [T], item: T, day: fn(T) -
 
   if right.size > 0 { slot_in_one_side(left, right[..right.size - 1], item, day) }
 }
+
+pub proof fn keeps_the_last_of_a_day<T: Exact>(items: [T], on: Day, day: fn(T) -> Day) {
+  claim identical(
+    of(items, day).last_where(it => day(it) == on),
+    items.last_where(it => day(it) == on),
+  )
+
+  if items.last() is some(last) {
+    keeps_the_last_of_a_day(items[..items.size - 1], on, day)
+    slots_in_last_of_its_day(of(items[..items.size - 1], day), last, on, day)
+  }
+}
+
+proof fn slots_in_last_of_its_day<T: Exact>(sorted: [T], item: T, on: Day, day: fn(T) -> Day) {
+  claim identical(
+    slot_in(sorted, item, day).last_where(it => day(it) == on),
+    (sorted + [item]).last_where(it => day(it) == on),
+  )
+
+  if sorted.size > 0 {
+    slots_in_last_of_its_day(sorted[..sorted.size - 1], item, on, day)
+  }
+}

@@ -60,8 +60,28 @@ pub fn Diary.remove_supply(edit self, id: Int) {
   @entries.retain(entry => not entry.event.is_count_of(id) and not entry.event.has_no_lines())
 }
 
+pub spec fn Diary.differs_only_in_entries(self, other: Diary) -> Bool {
+  identical(@supplies, other.supplies)
+    and @week == other.week
+    and @trucks == other.trucks
+    and identical(@chosen, other.chosen)
+    and @is_example == other.is_example
+}
+
 // Adds an entry, or rewrites the one that it's `replacing` if that's still there.
 pub fn Diary.write(edit self, day: EnteredDay, event: Event, replacing: Int? = none) {
+  spec before = old @entries
+  claim @differs_only_in_entries(old self)
+  claim every at, it in before {
+    if it.id == replacing {
+      @entries == before[..at] + [Entry { id: it.id, day, event }] + before[at + 1..]
+    }
+  }
+
+  claim if before.all(it => it.id != replacing) {
+    @entries == before + [Entry { id: old @next_id, day, event }]
+  }
+
   if @entries.find_where(it => it.id == replacing) is some(at) {
     @entries[at] = Entry { id: @entries[at].id, day, event }
   } else {
@@ -71,11 +91,30 @@ pub fn Diary.write(edit self, day: EnteredDay, event: Event, replacing: Int? = n
 }
 
 pub fn Diary.erase(edit self, id: Int) {
+  spec before = old @entries
+  claim @differs_only_in_entries(old self)
+  claim every at, it in before {
+    if it.id == id { @entries == before[..at] + before[at + 1..] }
+  }
+
+  claim if before.all(it => it.id != id) { @entries == before }
+
   _ = @entries.remove(@entries.find_where(it => it.id == id) else return)
 }
 
 // A second count on one day corrects the first, unless a delivery came between them.
 pub fn Diary.record_count(edit self, supply: Int, day: EnteredDay, amount: EnteredAmount) {
+  // The count is saved, and all that it can overwrite is another of that shelf on that day.
+  claim @entries.any(
+    it => it.day == day
+      and it.event is :count(count)
+      and count.supply == supply
+      and count.amount == amount
+  )
+  claim every at, it in old @entries {
+    @entries.get(at) == it or (it.day == day and it.event.is_count_of(supply))
+  }
+
   earlier = @closing_count(supply, day)
   if earlier is some(count) and count.amount == amount { return }
   @write(day, :count(Count { supply, amount }), replacing: earlier?.entry)
@@ -83,6 +122,12 @@ pub fn Diary.record_count(edit self, supply: Int, day: EnteredDay, amount: Enter
 
 // Returns the day's last count, unless a delivery followed it.
 pub fn Diary.closing_count(self, supply: Int, day: Day) -> Movement? {
+  // It's never a tick, whose entry is the delivery.
+  claim if result is some(found) {
+    @entries.any(it => diary_spec.is_count(it, supply, found)) and found.day == day
+  }
+
+  proof diary_spec.a_day_never_closes_on_a_tick(@entries, supply, day)
   last = try @movements(supply).last_where(it => it.day == day)
   if last.kind == :delivered { none } else { last }
 }

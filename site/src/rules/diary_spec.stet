@@ -70,6 +70,43 @@ pub spec fn bare_shelf(entry: Entry) -> Movement {
   Movement { entry: entry.id, day: entry.day, kind: :counted, amount: 0 }
 }
 
+pub spec fn is_count(entry: Entry, supply: Int, movement: Movement) -> Bool {
+  entry.event is :count(count)
+    and count.supply == supply
+    and count.amount == movement.amount
+    and entry.id == movement.entry
+    and entry.day == movement.day
+}
+
+pub proof fn a_day_never_closes_on_a_tick(all: [Entry], supply: Int, day: Day) {
+  claim if movements(all, supply).last_where(it => it.day == day) is some(last) {
+    last.kind == :delivered or all.any(it => is_count(it, supply, last))
+  }
+
+  date_order.keeps_the_last_of_a_day(early(all, supply) + rest(all, supply), day, day_of)
+  nor_as_written(all, supply, day)
+}
+
+proof fn nor_as_written(all: [Entry], supply: Int, day: Day) {
+  claim if rest(all, supply).last_where(it => it.day == day) is some(last) {
+    last.kind == :delivered or all.any(it => is_count(it, supply, last))
+  }
+
+  if all.last() is some(entry) {
+    nor_as_written(all[..all.size - 1], supply, day)
+    prove rest(all, supply) == rest(all[..all.size - 1], supply) + rest_in(entry, supply)
+    if entry.event is :delivery(delivery) { goods_come_last(entry, delivery.lines, supply) }
+  }
+}
+
+proof fn goods_come_last(entry: Entry, lines: [Arrival], supply: Int) {
+  claim if lines.flat_map(line => rest_of(entry, line, supply)).last() is some(last) {
+    last.kind == :delivered
+  }
+
+  if lines.size > 0 { goods_come_last(entry, lines[..lines.size - 1], supply) }
+}
+
 pub spec fn periods_in(entry: Entry) -> [Period] {
   :period(it) = entry.event else return []
   [Period { first: entry.day, last: it.last, pace: it.pace }]
