@@ -1,8 +1,10 @@
 // What's been ordered and hasn't come. A delivery fills the oldest orders first, so nobody has to
 // say which order a carton belongs to.
 import ./amounts { Amount, EnteredAmount }
+import ./date_order
 import ./diary { Diary }
 import ./entries { Entry, Order, OrderLine }
+import ./order_spec { on_order, places, queued, unfilled }
 
 // What one order is still owed of one supply.
 pub data Owed { order: Int, amount: Amount }
@@ -12,9 +14,21 @@ pub fn total(owed: [Owed]) -> Amount { owed.sum(it => it.amount) }
 // Returns each order of the supply, oldest first. `entries` are in the order that they happened.
 pub fn owed(entries: [Entry], supply: Int) -> List<Owed> {
   claim result.sum(it => it.amount) == on_order(entries, supply)
+  claim result.size == places(entries, supply).size
+  claim every i, at in places(entries, supply) {
+    result[i].order == entries[at].id and result[i].amount == unfilled(entries, at, supply)
+  }
 
   var found = List<Owed>()
-  for entry in entries {
+  for done, entry in entries {
+    invariant found.sum(it => it.amount) == on_order(entries[..done], supply)
+    invariant found.size == places(entries[..done], supply).size
+    invariant every i, at in places(entries[..done], supply) {
+      found[i].order == entries[at].id
+        and found[i].amount == unfilled(entries[..done], at, supply)
+        and found[..i + 1].sum(it => it.amount) == queued(entries[..done], at, supply)
+    }
+
     amount = ordered(entry, supply)
     if amount > 0 { found.push(Owed { order: entry.id, amount }) }
     fill(edit found, received(entry, supply))
@@ -23,20 +37,16 @@ pub fn owed(entries: [Entry], supply: Int) -> List<Owed> {
   found
 }
 
-// Goods stay on order until they're delivered. What comes over and above isn't set against an order
-// that's placed later.
-pub spec fn on_order(entries: [Entry], supply: Int) -> Int {
-  last = entries.last() else return 0
-  before = on_order(entries[..entries.size - 1], supply)
-  max(0, before + ordered(last, supply) - received(last, supply))
-}
-
 fn ordered(entry: Entry, supply: Int) -> Amount {
+  claim result == order_spec.ordered(entry, supply)
+
   :order(order) = entry.event else return 0
   order.lines.first_where(line => line.supply == supply)?.amount else 0
 }
 
 fn received(entry: Entry, supply: Int) -> Amount {
+  claim result == order_spec.received(entry, supply)
+
   :delivery(delivery) = entry.event else return 0
   if delivery.is_extra { return 0 }
   delivery.lines.first_where(line => line.supply == supply)?.amount else 0
@@ -45,12 +55,25 @@ fn received(entry: Entry, supply: Int) -> Amount {
 fn fill(edit waiting: List<Owed>, delivered: Amount) {
   spec before = (old waiting).sum(it => it.amount)
   claim waiting.sum(it => it.amount) == max(0, before - delivered)
+  claim waiting.size == old waiting.size
+  claim every i, it in old waiting {
+    to_come = max(0, (old waiting)[..i + 1].sum(older => older.amount) - delivered)
+    waiting[i].order == it.order
+      and waiting[i].amount == min(it.amount, to_come)
+      and waiting[..i + 1].sum(older => older.amount) == to_come
+  }
 
   var left = delivered
   for at in 0..waiting.size {
     invariant waiting.size == old waiting.size
       and every i in 0..at { waiting[i].amount == 0 or left == 0 }
     invariant waiting.sum(it => it.amount) - left == before - delivered
+    invariant left == max(0, delivered - (old waiting)[..at].sum(it => it.amount))
+    invariant every i, it in old waiting {
+      to_come = max(0, (old waiting)[..i + 1].sum(older => older.amount) - delivered)
+      waiting[i].order == it.order
+        and waiting[i].amount == if i < at { min(it.amount, to_come) } else { it.amount }
+    }
 
     if left == 0 { return }
     part = min(left, waiting[at].amount)
@@ -61,10 +84,24 @@ fn fill(edit waiting: List<Owed>, delivered: Amount) {
 
 // Returns the diary's orders and deliveries, in the order that they happened.
 pub fn book(diary: Diary) -> List<Entry> {
-  diary.entries.filter(it => it.event is :order(_) | :delivery(_)).sorted_by(it => it.day)
+  claim result == order_spec.book(diary.entries)
+
+  sorted = diary.entries.filter(it => it.event is :order(_) | :delivery(_)).sorted_by(it => it.day)
+  proof date_order.is_the_stable_sort(
+    sorted,
+    diary.entries.filter(order_spec.is_booked),
+    order_spec.day_of,
+  )
+  sorted
 }
 
 pub fn still_owed(entries: [Entry], order: Int, supply: Int) -> Amount {
+  claim every at in 0..entries.size {
+    if every i, it in entries { (it.id == order) == (i == at) } {
+      result == unfilled(entries, at, supply)
+    }
+  }
+
   owed(entries, supply).first_where(it => it.order == order)?.amount else 0
 }
 

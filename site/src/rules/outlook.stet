@@ -4,6 +4,7 @@ import ./calendar { Calendar }
 import ./days { Day }
 import ./diary { Diary }
 import ./estimate { Estimate }
+import ./order_spec
 import ./orders
 import ./stretches { History }
 import ./supplies { Supply }
@@ -54,7 +55,7 @@ pub spec fn Outlook.follows_from(self, diary: Diary, today: Day) -> Bool {
   @history == History.of(diary.movements(@supply.id), studio)
     and @estimate == estimate.of(@history.stretches)
     and @on_shelf == usage.on_shelf(@history.trusted, today)
-    and @on_order == orders.on_order(orders.book(diary), @supply.id)
+    and @on_order == order_spec.on_order(order_spec.book(diary.entries), @supply.id)
 }
 
 pub fn Outlook.runway(self, studio: Calendar, trucks: Schedule, today: Day) -> Runway {
