@@ -2,7 +2,7 @@
 // of this is built.
 import ./date_order
 import ./days { Day }
-import ./entries { Entry }
+import ./entries { Entry, OrderLine }
 
 // The orders and deliveries, by date and then as they were written.
 pub spec fn book(all: [Entry]) -> [Entry] { date_order.of(all.filter(is_booked), day_of) }
@@ -15,9 +15,13 @@ pub spec fn ordered(entry: Entry, supply: Int) -> Int {
   claim result >= 0
 
   match entry.event {
-    :order(order) => order.lines.first_where(it => it.supply == supply)?.amount else 0
+    :order(order) => amount_in(order.lines, supply)
     else => 0
   }
+}
+
+pub spec fn amount_in(lines: [OrderLine], supply: Int) -> Int {
+  lines.first_where(it => it.supply == supply)?.amount else 0
 }
 
 // A gift fills no order.
@@ -60,6 +64,10 @@ pub spec fn unfilled(entries: [Entry], at: Int, supply: Int) -> Int {
   min(ordered(entries[at], supply), queued(entries, at, supply))
 }
 
+pub spec fn filled(entries: [Entry], at: Int, supply: Int) -> Int {
+  ordered(entries[at], supply) - unfilled(entries, at, supply)
+}
+
 // Where the orders for the supply are.
 pub spec fn places(entries: [Entry], supply: Int) -> [Int] {
   claim every at in result { 0 <= at < entries.size and ordered(entries[at], supply) > 0 }
@@ -68,4 +76,119 @@ pub spec fn places(entries: [Entry], supply: Int) -> [Int] {
   last = entries.last() else return []
   earlier = places(entries[..entries.size - 1], supply)
   if ordered(last, supply) > 0 { earlier + [entries.size - 1] } else { earlier }
+}
+
+// While no more comes than was on order, nothing is over and above, so the amounts simply add up.
+proof fn adds_up(older: [Entry], newer: [Entry], supply: Int) {
+  require all_received(newer, supply) <= on_order(older, supply)
+  claim on_order(older + newer, supply)
+    == on_order(older, supply) + all_ordered(newer, supply) - all_received(newer, supply)
+
+  if newer.size > 0 { adds_up(older, newer[..newer.size - 1], supply) }
+}
+
+proof fn only_the_total_carries_on(one: [Entry], other: [Entry], newer: [Entry], supply: Int) {
+  require on_order(one, supply) == on_order(other, supply)
+  claim on_order(one + newer, supply) == on_order(other + newer, supply)
+
+  if newer.size > 0 {
+    only_the_total_carries_on(one, other, newer[..newer.size - 1], supply)
+  }
+}
+
+proof fn cutting_in_the_book(
+  older: [Entry],
+  order: Entry,
+  instead: [Entry],
+  newer: [Entry],
+  supply: Int,
+) {
+  spec before = older + [order] + newer
+  spec owed = unfilled(before, older.size, supply)
+
+  require instead.size <= 1 and every it in [order] + instead { it.event is :order(_) }
+  require all_ordered(instead, supply) == ordered(order, supply) - owed
+
+  claim on_order(older + instead + newer, supply) == on_order(before, supply) - owed
+
+  prove before[..older.size + 1] == older + [order] and before[older.size + 1..] == newer
+  adds_up(older, instead, supply)
+  adds_up(older, [order], supply)
+  if owed == 0 {
+    only_the_total_carries_on(older + [order], older + instead, newer, supply)
+  } else {
+    adds_up(older + [order], newer, supply)
+    adds_up(older + instead, newer, supply)
+  }
+}
+
+// Changing the orders or deliveries of one day leaves the rest of the book as it was.
+proof fn book_around(older: [Entry], middle: [Entry], newer: [Entry], day: Day) {
+  require every it in middle { is_booked(it) and it.day == day }
+  claim book(older + middle + newer)
+    == ahead_of(older, newer, day) + middle + behind(older, newer, day)
+  claim every it in ahead_of(older, newer, day) + behind(older, newer, day) {
+    (older + newer).has(it)
+  }
+
+  prove (older + middle + newer).filter(is_booked)
+    == older.filter(is_booked) + middle + newer.filter(is_booked)
+
+  date_order.splits(older.filter(is_booked), middle, newer.filter(is_booked), day, day_of)
+  date_order.sides(older.filter(is_booked), newer.filter(is_booked), day, day_of)
+}
+
+spec fn ahead_of(older: [Entry], newer: [Entry], day: Day) -> [Entry] {
+  date_order.ahead_of(older.filter(is_booked), newer.filter(is_booked), day, day_of)
+}
+
+spec fn behind(older: [Entry], newer: [Entry], day: Day) -> [Entry] {
+  date_order.behind(older.filter(is_booked), newer.filter(is_booked), day, day_of)
+}
+
+// Where the diary's entry `written` is in the book.
+pub spec fn place_of(all: [Entry], written: Int) -> Int {
+  ahead_of(all[..written], all[written + 1..], all[written].day).size
+}
+
+pub proof fn is_booked_once(all: [Entry], written: Size) {
+  require written < all.size and is_booked(all[written])
+  require every i, it in all { (it.id == all[written].id) == (i == written) }
+  claim book(all).get(place_of(all, written)) == all[written]
+  claim every i, it in book(all) { (it.id == all[written].id) == (i == place_of(all, written)) }
+
+  prove all == all[..written] + [all[written]] + all[written + 1..]
+
+  book_around(all[..written], [all[written]], all[written + 1..], all[written].day)
+}
+
+pub proof fn cutting_an_order(
+  all: [Entry],
+  written: Size,
+  instead: [Entry],
+  after: [Entry],
+  supply: Int,
+) {
+  require written < all.size and after == all[..written] + instead + all[written + 1..]
+
+  spec order = all[written]
+  spec owed = unfilled(book(all), place_of(all, written), supply)
+
+  require instead.size <= 1
+    and every it in [order] + instead { it.event is :order(_) and it.day == order.day }
+  require all_ordered(instead, supply) == ordered(order, supply) - owed
+
+  claim on_order(book(after), supply) == on_order(book(all), supply) - owed
+
+  (older, newer) = (all[..written], all[written + 1..])
+  prove all == older + [order] + newer
+  book_around(older, [order], newer, order.day)
+  book_around(older, instead, newer, order.day)
+  cutting_in_the_book(
+    ahead_of(older, newer, order.day),
+    order,
+    instead,
+    behind(older, newer, order.day),
+    supply,
+  )
 }

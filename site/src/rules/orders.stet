@@ -4,7 +4,7 @@ import ./amounts { Amount, EnteredAmount }
 import ./date_order
 import ./diary { Diary }
 import ./entries { Entry, Order, OrderLine }
-import ./order_spec { on_order, places, queued, unfilled }
+import ./order_spec { amount_in, filled, on_order, places, queued, unfilled }
 
 // What one order is still owed of one supply.
 pub data Owed { order: Int, amount: Amount }
@@ -107,15 +107,66 @@ pub fn still_owed(entries: [Entry], order: Int, supply: Int) -> Amount {
 
 // Cuts an order down to what has come, so that the rest can be drafted again.
 pub fn give_up_on(edit diary: Diary, id: Int) {
+  spec before = order_spec.book(old diary.entries)
+
+  // What that order was still owed comes off what's on order, and nothing else does.
+  claim every at, it in before {
+    if it.id == id and it.event is :order(_) {
+      every supply: Int {
+        on_order(order_spec.book(diary.entries), supply)
+          == on_order(before, supply) - unfilled(before, at, supply)
+      }
+    }
+  }
+
+  claim every it in old diary.entries { it.id == id or diary.entries.has(it) }
+  claim every it in diary.entries { it.id == id or (old diary.entries).has(it) }
+  claim diary.differs_only_in_entries(old diary)
+
+  proof date_order.keeps_the_items(diary.entries.filter(order_spec.is_booked), order_spec.day_of)
   entry = diary.entry(id) else return
   :order(order) = entry.event else return
-  entries = book(diary)
+  spec written = diary.entries.find_where(it => it.id == id) else 0
+  proof order_spec.is_booked_once(diary.entries, written)
+  lines = what_came(entry, order, book(diary))
+  if lines.is_empty() {
+    diary.erase(id)
+  } else {
+    diary.write(entry.day, :order(Order { lines }), replacing: id)
+  }
+
+  spec instead = if diary.entries.size < old diary.entries.size {
+    []
+  } else {
+    [diary.entries[written]]
+  }
+
+  prove every supply: Int {
+    on_order(order_spec.book(diary.entries), supply)
+      == on_order(before, supply)
+        - unfilled(before, order_spec.place_of(old diary.entries, written), supply)
+  } by {
+    order_spec.cutting_an_order(old diary.entries, written, instead, diary.entries, supply)
+  }
+}
+
+// Returns the order's lines, each cut down to what has been delivered.
+fn what_came(entry: Entry, order: Order, entries: [Entry]) -> List<OrderLine> {
+  spec at = entries.find(entry) else 0
+  proved require entry.event == :order(order) and entries.has(entry)
+  proved require every i, it in entries { (it.id == entry.id) == (i == at) }
+  claim every supply: Int { amount_in(result, supply) == filled(entries, at, supply) }
+
   var lines = List<OrderLine>()
-  for line in order.lines {
-    came = line.amount - still_owed(entries, id, line.supply)
+  for done, line in order.lines {
+    invariant every it in lines { it.amount == filled(entries, at, it.supply) }
+    invariant every it in order.lines[..done] {
+      filled(entries, at, it.supply) == 0 or lines.any(kept => kept.supply == it.supply)
+    }
+
+    came = ordered(entry, line.supply) - still_owed(entries, entry.id, line.supply)
     if came > 0 { lines.push(OrderLine { ..line, amount: came }) }
   }
 
-  if lines.is_empty() { return diary.erase(id) }
-  diary.write(entry.day, :order(Order { lines }), replacing: id)
+  lines
 }

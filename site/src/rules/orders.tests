@@ -30,3 +30,13 @@ test "giving up on one order leaves the others as they were" {
   give_up_on(edit diary, diary.entries[1].id)
   expect tubs_owed(diary) == [0] and diary.entries.size == 2
 }
+
+test "giving up leaves nothing owed, even on a restored order that lists a supply twice" {
+  lines: List<OrderLine> = [
+    OrderLine { supply: red, amount: 600 },
+    OrderLine { supply: red, amount: 1200 },
+  ]
+  var diary = diary_of([(1, :order(Order { lines })), (2, delivery_of(red, each(0, 2)))])
+  give_up_on(edit diary, diary.entries[0].id)
+  expect total(owed(book(diary), red)) == 0
+}
