@@ -83,7 +83,11 @@ view Message(lines: List<Line>) {
     </hgroup>
     <div class="row">
       <button on.click={copy_message(@text)}><Icon name={icons.clipboard}/>"Copy"</button>
-      <button class="primary" on.click={place()}>"Mark as ordered"</button>
+      // If less was ordered than suggested, the rest is drafted at once. The key gives that draft a
+      // button of its own, which the second half of a double click can't press.
+      <button class="primary" key={state.diary.entries.size} on.click={place()}>
+        "Mark as ordered"
+      </button>
     </div>
   </header>
   <pre class="message">{@text}</pre>

@@ -93,3 +93,11 @@ test "a slow stretch that ran out doesn't shrink the order" {
 test "a shelf that has only ever run out is ordered for at its least rate" {
   expect after_counting(counted_last_year([5000]), "0") == ("0 tubs · 1+ a day", "7")
 }
+
+test "a double click marks only the order that was on the screen" {
+  tab = open_with(working_studio(), "/order")
+  tab.click("Less Red")
+  tab.double_click("Mark as ordered")
+  expect tab.texts(css(".awaited")) == ["White, 12 tubs", "Red, 12 tubs · White, 12 tubs"]
+  expect drafted(tab) == ["1", "0", "0"]
+}
