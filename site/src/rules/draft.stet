@@ -4,6 +4,7 @@ import ./days { Day, EnteredDay }
 import ./diary { Diary }
 import ./entries { Order, OrderLine }
 import ./need { Cartons, Need, Stock }
+import ./order_spec
 import ./outlook { Outlook }
 import ./supplies { Supply }
 import ./usage { Usage }
@@ -47,7 +48,48 @@ pub fn as_order(draft: [Line]) -> Order? {
 }
 
 // The choices for the draft are dropped, or the cartons that were chosen would be offered again.
-pub fn place(edit diary: Diary, order: Order, day: EnteredDay) {
+pub fn place(edit diary: Diary, order: Order, today: EnteredDay) {
+  claim is_placed(order, old diary, diary)
+  claim diary.entries.last() is some(placed)
+    and (placed.day == today
+      or (old diary.entries).any(
+        it => it.day == placed.day and it.day > today and it.event is :delivery(_)
+      ))
+
+  // If the clock has gone back, a delivery that's already come mustn't be taken to fill this order.
+  var day = today
+  for done, entry in diary.entries {
+    invariant every it in diary.entries[..done] { not order_spec.fills_orders(it) or it.day <= day }
+    invariant day == today
+      or diary.entries.any(it => it.day == day and it.day > today and it.event is :delivery(_))
+
+    if entry.event is :delivery(delivery) and not delivery.is_extra { day = max(day, entry.day) }
+  }
+
   diary.write(day, :order(order))
   diary.chosen = Map()
+
+  prove every supply: Int {
+    order_spec.on_order(order_spec.book(diary.entries), supply)
+      == order_spec.on_order(order_spec.book(old diary.entries), supply)
+        + order_spec.amount_in(order.lines, supply)
+  } by {
+    order_spec.adding_an_order(old diary.entries, diary.entries[diary.entries.size - 1], supply)
+  }
+}
+
+// The order is written once, all of it goes on order, and only the choices change besides.
+pub spec fn is_placed(order: Order, before: Diary, after: Diary) -> Bool {
+  after.entries.last() is some(placed)
+    and placed.event == :order(order)
+    and after.entries == before.entries + [placed]
+    and after.chosen.is_empty()
+    and after.supplies == before.supplies
+    and after.week == before.week
+    and after.trucks == before.trucks
+    and every supply: Int {
+      order_spec.on_order(order_spec.book(after.entries), supply)
+        == order_spec.on_order(order_spec.book(before.entries), supply)
+          + order_spec.amount_in(order.lines, supply)
+    }
 }

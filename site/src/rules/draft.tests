@@ -93,3 +93,11 @@ test "in any diary, a wild count is queried and changes no order" (steps: List<(
   expect reds(diary).history.queries.last()?.count.day == march(1)
   expect cartons(diary) == before
 }
+
+test "an order that's placed while the clock is behind isn't filled by an earlier delivery" {
+  var diary = working_studio()
+  diary.write(march(3), delivery_of(red, 6))
+  expect cartons(diary) == [3, 1, 0]
+  place_draft(edit diary)
+  expect cartons(diary) == [0, 0, 0] and diary.entries.last()?.day == march(3)
+}

@@ -35,6 +35,10 @@ pub spec fn received(entry: Entry, supply: Int) -> Int {
   }
 }
 
+pub spec fn fills_orders(entry: Entry) -> Bool {
+  entry.event is :delivery(delivery) and not delivery.is_extra
+}
+
 pub spec fn all_ordered(entries: [Entry], supply: Int) -> Int {
   entries.sum(it => ordered(it, supply))
 }
@@ -191,4 +195,19 @@ pub proof fn cutting_an_order(
     behind(older, newer, order.day),
     supply,
   )
+}
+
+pub proof fn adding_an_order(all: [Entry], order: Entry, supply: Int) {
+  require order.event is :order(_)
+    and every it in all { not fills_orders(it) or it.day <= order.day }
+  claim on_order(book(all + [order]), supply)
+    == on_order(book(all), supply) + ordered(order, supply)
+
+  (older, newer) = (ahead_of(all, [], order.day), behind(all, [], order.day))
+  book_around(all, [], [], order.day)
+  book_around(all, [order], [], order.day)
+  date_order.sides(all.filter(is_booked), [], order.day, day_of)
+  prove every it in newer { received(it, supply) == 0 }
+  adds_up(older, newer, supply)
+  adds_up(older + [order], newer, supply)
 }
