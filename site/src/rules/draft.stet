@@ -17,6 +17,9 @@ pub fn Line.suggested(self) -> Cartons { @need?.cartons() else 0 }
 pub fn Line.cartons(self) -> Cartons { @chosen else @suggested() }
 
 pub fn lines(diary: Diary, outlooks: [Outlook], today: Day) -> List<Line> {
+  claim result.size == outlooks.size
+  claim every i, line in result { line.is_drafted_from(outlooks[i], diary, today) }
+
   (studio, trucks) = (diary.calendar(), diary.trucks.schedule(today))
   outlooks.map(it => {
     var line = Line {
@@ -34,10 +37,37 @@ pub fn lines(diary: Diary, outlooks: [Outlook], today: Day) -> List<Line> {
   })
 }
 
+// The line has this supply's own figures, and a sum just when its rate and its shelf are known.
+pub spec fn Line.is_drafted_from(self, it: Outlook, diary: Diary, today: Day) -> Bool {
+  @supply == it.supply
+    and @on_order == it.on_order
+    and (@chosen else -1) == (diary.chosen.get(it.supply.id) else -1)
+    and match (it.estimate, it.on_shelf) {
+      (some(learned), some(on_shelf)) => @need == Need.of(
+        Stock { on_shelf, on_order: it.on_order, carton: it.supply.per_carton * 100 },
+        Usage { rate: learned.rate, studio: diary.calendar() },
+        diary.trucks.schedule(today),
+        today,
+      )
+      else => @need is none
+    }
+}
+
+// Whole cartons, as many as the coordinator chose, or else as many as were suggested.
+pub spec fn Line.amount(self) -> Int {
+  (@chosen else (@need?.cartons() else 0)) * @supply.per_carton * 100
+}
+
 // Returns none if a line is too large to record, which only a wild count could cause.
 pub fn as_order(draft: [Line]) -> Order? {
+  claim (result is none) == draft.any(line => line.amount() > 99_999_999)
+  claim if result is some(order) { is_order_for(draft, order) }
+
   var order = Order { lines: [] }
-  for line in draft {
+  for done, line in draft {
+    invariant is_order_for(draft[..done], order)
+    invariant every it in draft[..done] { it.amount() <= 99_999_999 }
+
     amount = try EnteredAmount.of(line.cartons() * line.supply.carton())
     if amount > 0 {
       order.lines.push(OrderLine { supply: line.supply.id, amount })
@@ -45,6 +75,19 @@ pub fn as_order(draft: [Line]) -> Order? {
   }
 
   order
+}
+
+// The order has each line that's wanted, once, and nothing else.
+pub spec fn is_order_for(draft: [Line], order: Order) -> Bool {
+  order.lines.size == draft.count(line => line.amount() > 0)
+    and (every line in draft {
+      line.amount() == 0
+        or order.lines.any(it => it.supply == line.supply.id and it.amount == line.amount())
+    })
+    and every it in order.lines {
+      it.amount > 0
+        and draft.any(line => it.supply == line.supply.id and it.amount == line.amount())
+    }
 }
 
 // The choices for the draft are dropped, or the cartons that were chosen would be offered again.
