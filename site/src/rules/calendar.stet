@@ -38,6 +38,12 @@ pub fn Calendar.usually_opens(self, weekday: Weekday, as_of: Day) -> Bool {
 
 // A closure outranks a workshop, and where workshops overlap, the busiest one counts.
 pub fn Calendar.load_on(self, day: Day) -> Load {
+  spec that_day = @periods.filter(it => it.first <= day <= it.last)
+  claim (result == 0)
+    == (not @usually_opens(days.weekday(day), day) or that_day.any(it => it.pace == :closed))
+  claim result == 0 or (result >= 100 and that_day.all(it => it.pace.load <= result))
+  claim result == 0 or result == 100 or that_day.any(it => it.pace.load == result)
+
   if not @usually_opens(days.weekday(day), day) { return 0 }
   var load: Load = ordinary_day
   for period in @periods {

@@ -133,6 +133,18 @@ pub fn Diary.closing_count(self, supply: Int, day: Day) -> Movement? {
 }
 
 pub fn Diary.confirm_count(edit self, id: Int) {
+  // It answers one query, and changes no figure.
+  claim @entries.size == old @entries.size
+  claim every at, it in old @entries {
+    @entries[at] == match it.event {
+      :count(count) if it.id == id => Entry {
+        ..it,
+        event: :count(Count { ..count, is_confirmed: true }),
+      }
+      else => it
+    }
+  }
+
   entry = @entry(id) else return
   :count(count) = entry.event else return
   @write(entry.day, :count(Count { ..count, is_confirmed: true }), replacing: id)

@@ -26,6 +26,8 @@ pub fn Trucks.schedule(self, today: Day) -> Schedule {
   claim result.next == max(today, @next)
   claim result.after_next - result.next == @after_next - @next
   claim result.last_day >= result.after_next + @usual_gap
+  claim result.last_day - result.after_next
+    == if @cushion == :two_trucks { 2 * @usual_gap } else { @usual_gap }
 
   days_late = max(0, today - @next)
   after_next = @after_next + days_late

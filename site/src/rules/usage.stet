@@ -43,12 +43,32 @@ pub fn Usage.runs_out(self, stock: Amount, from: Day) -> Day? {
 
 // Returns what's likely to be on the shelf, or none if it has never been counted.
 pub fn Usage.on_shelf(self, movements: [Movement], today: Day) -> Amount? {
+  claim (result is none) == movements.all(it => it.kind == :delivered)
+  claim if result is some(left) { left == @exact_shelf(movements, today) }
+
   last_count = try movements.find_last_where(it => it.kind != :delivered)
   var stock: Amount = movements[last_count].amount, day = movements[last_count].day
-  for delivery in movements[last_count + 1..] {
+  for done, delivery in movements[last_count + 1..] {
+    invariant every until: Day {
+      @exact_shelf(movements[..last_count + 1 + done], until)
+        == max(0, stock - @exact_use(day, until))
+    }
+
     stock = @left_of(stock, day, delivery.day) + delivery.amount
     day = delivery.day
   }
 
   @left_of(stock, day, today)
+}
+
+// A count says what was there, a delivery adds to what was left, and use takes from it until `day`.
+spec fn Usage.exact_shelf(self, movements: [Movement], day: Day) -> Int {
+  last = movements.last() else return 0
+  kept = if last.kind == :delivered {
+    @exact_shelf(movements[..movements.size - 1], last.day)
+  } else {
+    0
+  }
+
+  max(0, kept + last.amount - @exact_use(last.day, day))
 }
