@@ -79,3 +79,12 @@ pub proof fn load_only_grows(studio: Calendar, from: Day, sooner: Day, later: Da
 
   if sooner < later { load_only_grows(studio, from, sooner, later - 1) }
 }
+
+pub proof fn loads_add_up(studio: Calendar, from: Day, middle: Day, to: Day) {
+  require from <= middle <= to
+  claim studio.exact_load(from, middle) + studio.exact_load(middle, to)
+    == studio.exact_load(from, to)
+  decreases to - middle
+
+  if middle < to { loads_add_up(studio, from, middle, to - 1) }
+}

@@ -59,6 +59,9 @@ pub spec fn Outlook.follows_from(self, diary: Diary, today: Day) -> Bool {
 }
 
 pub fn Outlook.runway(self, studio: Calendar, trucks: Schedule, today: Day) -> Runway {
+  claim (result.risk == :empty) == (@on_shelf == 0)
+  claim (result.risk == :unknown) == (@on_shelf != 0 and (@estimate is none or @on_shelf is none))
+
   is_empty = @on_shelf == 0
   (some(learned), some(stock)) = (@estimate, @on_shelf) else {
     return if is_empty {
@@ -98,3 +101,42 @@ fn risk_of(first_short: Day?, trucks: Schedule) -> Risk {
 
 // Sorting by this puts first what will run out first.
 pub fn Runway.urgency(self) -> (Int, Day) { (Int(@risk), @first_short else Int.max_value()) }
+
+// Whichever supply goes short sooner is listed first, and so is one that does over one that
+// doesn't.
+pub proof fn the_sooner_comes_first(
+  one: Outlook,
+  other: Outlook,
+  studio: Calendar,
+  trucks: Schedule,
+  today: Day,
+) {
+  require today <= trucks.next
+
+  spec first = one.runway(studio, trucks, today)
+  spec second = other.runway(studio, trucks, today)
+  claim if first.first_short is some(day) and day < (second.first_short else Int.max_value()) {
+    first.urgency() < second.urgency()
+  }
+}
+
+// A supply that's said to be covered has enough until the next truck, and, with what's on order,
+// until the end of the cushion, if that's within the forecast's two years.
+pub proof fn whats_covered_lasts(it: Outlook, studio: Calendar, trucks: Schedule, today: Day) {
+  require today <= trucks.next <= days.latest and trucks.last_day <= today + 730
+  require it.runway(studio, trucks, today).risk == :covered
+
+  spec pace = Usage { rate: it.estimate?.rate else 0, studio }
+  spec left = (it.on_shelf else 0) - pace.exact_use(today, trucks.next)
+  claim left >= 0
+  claim pace.exact_use(trucks.next, trucks.last_day) <= left + it.on_order
+
+  stock = it.on_shelf else 0
+  usage.lasts_until_it_runs_out(pace, stock, today, trucks.next)
+  if it.on_order > 0 {
+    usage.lasts_until_it_runs_out(pace, left + it.on_order, trucks.next, trucks.last_day)
+  } else {
+    usage.lasts_until_it_runs_out(pace, stock, today, trucks.last_day)
+    calendar.loads_add_up(studio, today, trucks.next, trucks.last_day)
+  }
+}
