@@ -1,5 +1,5 @@
 import test_tabs { css }
-import ../rules/helpers { march, red, small_studio, working_studio }
+import ../rules/helpers { delivery_of, march, red, small_studio, white, working_studio }
 import ./pages { count_shelf, facts_about, open_with }
 
 with test_tabs
@@ -80,4 +80,43 @@ test "a delivery with a mistake, or one that's canceled, isn't saved" {
   expect tab.count(css("dialog")) == 1
   tab.press("escape")
   expect facts_about(tab, "White") == "about 20 tubs · 2 a day"
+}
+
+test "correcting a delivery keeps its tick, until that's taken off" {
+  var diary = small_studio()
+  diary.record_count(red, march(-6), 1000)
+  diary.write(march(1), delivery_of(red, 6, shelf: :was_empty))
+  tab = open_with(diary, "/diary")
+  tab.click("Correct Red, 6 tubs (shelf was empty)")
+  tab.type("Red delivered", "12")
+  tab.click("Save")
+  expect facts_about(tab, "Red") == "up to 12 tubs · 2+ a day"
+
+  tab.click("Diary")
+  tab.click("Correct Red, 12 tubs (shelf was empty)")
+  tab.click("Shelf was empty: Red")
+  tab.click("Save")
+  expect tab.texts(css(".details")) == ["Red, 12 tubs", "Red, 10 tubs"]
+}
+
+test "a gift that's corrected still fills no order" {
+  var diary = working_studio()
+  diary.write(march(1), delivery_of(white, 2, is_extra: true))
+  tab = open_with(diary, "/diary")
+  tab.click("Correct White, 2 tubs")
+  tab.type("White delivered", "3")
+  tab.click("Save")
+  tab.click("Log a delivery")
+  expect tab.value("White delivered") == "12"
+}
+
+test "a delivery that wasn't the truck leaves the trucks' dates alone" {
+  var diary = working_studio()
+  diary.trucks.next = march(2)
+  tab = open_with(diary)
+  tab.click("Log a delivery")
+  tab.click("This was the truck due on 2 Mar")
+  tab.click("Save")
+  expect tab.is_visible("Next truck Tue 2 Mar, tomorrow")
+  expect facts_about(tab, "White") == "about 32 tubs · 2 a day"
 }

@@ -101,3 +101,26 @@ test "a double click marks only the order that was on the screen" {
   expect tab.texts(css(".awaited")) == ["White, 12 tubs", "Red, 12 tubs · White, 12 tubs"]
   expect drafted(tab) == ["1", "0", "0"]
 }
+
+test "a draft that's too large to record is refused, and nothing goes on order" {
+  var diary = small_studio()
+  diary.record_count(red, march(-2), 99_999_999)
+  diary.record_count(red, march(1), 1)
+  tab = open_with(diary, "/order")
+  tab.click("Mark as ordered")
+  expect tab.is_visible("That’s too much to order. Check the counts.")
+  expect tab.is_visible("Nothing is on its way.")
+}
+
+test "goods are drafted once, from the order to the truck and after it" {
+  tab = open_with(working_studio(), "/order")
+  tab.click("Mark as ordered")
+  expect tab.texts(css(".awaited")) == ["White, 12 tubs", "Red, 18 tubs · White, 12 tubs"]
+
+  // They've come a week early, so the 3 tubs and the 18 have to last the 20 days.
+  tab.click("Outlook")
+  tab.click("Log a delivery")
+  tab.click("Save")
+  expect facts_about(tab, "Red") == "about 21 tubs · 1 a day" and drafted(tab) == ["0", "0", "0"]
+  expect tab.is_visible("Nothing is on its way.")
+}

@@ -69,3 +69,17 @@ test "stock that was found is accepted at the shelf, and leaves the rate alone" 
   tab.click("We found more")
   expect tab.texts(css(".badge")) == ["Counted"] and facts_about(tab, "Red") == "9 tubs · 1 a day"
 }
+
+test "a count that was accepted is queried again if its number or its date is changed" {
+  tab = open_with_query()
+  tab.click("We found more")
+  tab.click("Diary")
+  tab.click("Correct Red, 9 tubs (found more)")
+  (field, text, questions) =
+    each(("On the shelf", "9", 0), ("On the shelf", "90", 1), ("Date", "2027-02-28", 1))
+
+  tab.type(field, text)
+  tab.click("Save")
+  tab.click("Outlook")
+  expect tab.count(css(".question")) == questions
+}

@@ -77,3 +77,24 @@ test "a stretch that ran out and is passed over pushes nothing out" {
       ["Ran out, so it can’t lower the estimate", "Counted in full", "Counted in full"],
     )
 }
+
+test "each stretch that's left out says why, and the rate is that of the rest" {
+  var diary = small_studio()
+  counts = [(-27, 2000), (-20, 1500), (-17, 9000), (-13, 500), (-9, 3000), (-7, 2000), (0, 500)]
+  for (day, amount) in counts { diary.record_count(red, march(day), amount) }
+
+  diary.confirm_count(diary.entries[4].id)
+  tab = open_with(diary, "/supplies/1")
+  expect tab.texts(css("tbody td")).chunks(5).map(row => row[1..].join(" | ")) == [
+    "15 | 5 | 3 | Counted in full",
+    "10 | 0 | ? | Left out, as it has no open days",
+    "? | 4 | ? | Left out, as more was found",
+    "10 | 5 | ? | Left out, as a count in it is queried",
+    "5 | 5 | 1 | Counted in full",
+  ]
+  expect tab.texts(css(".stats dd"))[1] == "2 tubs"
+}
+
+test "a rate that goes only by stretches that ran out is given as the least" {
+  expect verdicts_once_empty([5000]) == ("at least 1 tub", ["Ran out, so at least this much"])
+}
