@@ -45,10 +45,7 @@ proof fn slot_in_keeps_order(places: [Int], place: Int, day: fn(Int) -> Day) {
   require is_in_order(places, day) and every it in places { it < place }
   claim is_in_order(slot_in(places, place, day), day)
 
-  if places.size > 0 {
-    slot_in_keeps_order(places[..places.size - 1], place, day)
-    slot_in_adds_one(places[..places.size - 1], place, day)
-  }
+  if places.size > 0 { slot_in_keeps_order(places[..places.size - 1], place, day) }
 }
 
 proof fn places_are_in_order(count: Int, day: fn(Int) -> Day) {

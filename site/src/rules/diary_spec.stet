@@ -94,7 +94,6 @@ proof fn nor_as_written(all: [Entry], supply: Int, day: Day) {
 
   if all.last() is some(entry) {
     nor_as_written(all[..all.size - 1], supply, day)
-    prove rest(all, supply) == rest(all[..all.size - 1], supply) + rest_in(entry, supply)
     if entry.event is :delivery(delivery) { goods_come_last(entry, delivery.lines, supply) }
   }
 }
@@ -141,6 +140,4 @@ proof fn adds_no_dates(older: [Entry], middle: [Entry], newer: [Entry]) {
   require every it in middle { it.event is :count(_) | :delivery(_) | :order(_) }
   claim (older + middle + newer).flat_map(periods_in) == (older + newer).flat_map(periods_in)
   claim (older + middle + newer).flat_map(changes_in) == (older + newer).flat_map(changes_in)
-
-  prove middle.flat_map(periods_in).is_empty() and middle.flat_map(changes_in).is_empty()
 }

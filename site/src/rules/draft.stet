@@ -66,7 +66,6 @@ pub fn as_order(draft: [Line]) -> Order? {
   var order = Order { lines: [] }
   for done, line in draft {
     invariant is_order_for(draft[..done], order)
-    invariant every it in draft[..done] { it.amount() <= 99_999_999 }
 
     amount = try EnteredAmount.of(line.cartons() * line.supply.carton())
     if amount > 0 {
@@ -103,8 +102,6 @@ pub fn place(edit diary: Diary, order: Order, today: EnteredDay) {
   var day = today
   for done, entry in diary.entries {
     invariant every it in diary.entries[..done] { not order_spec.fills_orders(it) or it.day <= day }
-    invariant day == today
-      or diary.entries.any(it => it.day == day and it.day > today and it.event is :delivery(_))
 
     if entry.event is :delivery(delivery) and not delivery.is_extra { day = max(day, entry.day) }
   }

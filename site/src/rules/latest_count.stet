@@ -133,8 +133,6 @@ proof fn only_one_line_matters(entry: Entry, delivery: Delivery, line: Size, sup
   prove lines == lines[..line] + [lines[line]] + lines[line + 1..]
   prove lines[..line].flat_map(it => diary_spec.rest_of(entry, it, supply)).is_empty()
   prove lines[line + 1..].flat_map(it => diary_spec.rest_of(entry, it, supply)).is_empty()
-  prove lines[..line].flat_map(it => diary_spec.early_of(entry, it, supply)).is_empty()
-  prove lines[line + 1..].flat_map(it => diary_spec.early_of(entry, it, supply)).is_empty()
 }
 
 // The entry `at` gives the shelf `bare` and `goods`, where the other diary has `count` and `goods`.
@@ -164,7 +162,6 @@ proof fn one_entry_differs(
   claim rate(empty, shelf, today) >= rate(other, shelf, today)
 
   (older, newer) = (empty.entries[..at], empty.entries[at + 1..])
-  prove empty.entries == older + [entry] + newer
   gathered(older, [entry], newer, supply)
   gathered(older, instead, newer, supply)
   diary_spec.same_calendar(empty, other, older, [entry], instead, newer)
@@ -172,15 +169,13 @@ proof fn one_entry_differs(
   (before, after) = (early(older + newer, supply) + rest(older, supply), rest(newer, supply))
   ahead = date_order.ahead_of(before, after, entry.day, day_of)
   behind = date_order.behind(before, after, entry.day, day_of)
-  prove early(empty.entries, supply) + rest(empty.entries, supply)
-    == before + ([bare] + goods) + after
-  prove early(other.entries, supply) + rest(other.entries, supply)
-    == before + (count + goods) + after
   date_order.splits(before, [bare] + goods, after, entry.day, day_of)
   date_order.splits(before, count + goods, after, entry.day, day_of)
   counts_come_by(older, supply, entry.day)
   counts_come_by(newer, supply, entry.day - 1)
   date_order.sides(before, after, entry.day, day_of)
+
+  // The two shelves have the same movements on either side, and no count follows this one.
   prove every it in behind { it.kind == :delivered }
 
   studio = empty.calendar()
@@ -243,20 +238,13 @@ proof fn ending_bare_gives_the_most(
   claim (estimate.of(empty)?.rate else 0) >= (estimate.of(other)?.rate else 0)
 
   last = findings(earlier, studio).size
-  prove last <= other.size <= empty.size <= last + 1
-  prove every i in 0..last {
-    as_finding(empty[i]) == findings(earlier, studio)[i]
-      and as_finding(other[i]) == findings(earlier, studio)[i]
-  }
 
   prove empty[..last] == other[..last]
   if empty.size > last {
-    prove as_finding(empty[last]) == shelf_spec.ended_by(earlier, bare, studio)
     estimate.an_empty_shelf_never_lowers_the_estimate(empty, empty[..last], last)
   }
 
   if other.size > last {
-    prove as_finding(other[last]) == shelf_spec.ended_by(earlier, count[0], studio)
     match other[last].evidence {
       :measured => estimate.an_empty_shelf_counts_for_at_least_its_use(empty, other, last)
       :ran_out => { prove empty == other }

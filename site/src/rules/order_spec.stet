@@ -115,12 +115,11 @@ proof fn cutting_in_the_book(
 
   claim on_order(older + instead + newer, supply) == on_order(before, supply) - owed
 
-  prove before[..older.size + 1] == older + [order] and before[older.size + 1..] == newer
   adds_up(older, instead, supply)
-  adds_up(older, [order], supply)
   if owed == 0 {
     only_the_total_carries_on(older + [order], older + instead, newer, supply)
   } else {
+    // The order was never filled, so no later delivery was over and above, with the cut or without.
     adds_up(older + [order], newer, supply)
     adds_up(older + instead, newer, supply)
   }
@@ -161,8 +160,6 @@ pub proof fn is_booked_once(all: [Entry], written: Size) {
   claim book(all).get(place_of(all, written)) == all[written]
   claim every i, it in book(all) { (it.id == all[written].id) == (i == place_of(all, written)) }
 
-  prove all == all[..written] + [all[written]] + all[written + 1..]
-
   book_around(all[..written], [all[written]], all[written + 1..], all[written].day)
 }
 
@@ -185,7 +182,6 @@ pub proof fn cutting_an_order(
   claim on_order(book(after), supply) == on_order(book(all), supply) - owed
 
   (older, newer) = (all[..written], all[written + 1..])
-  prove all == older + [order] + newer
   book_around(older, [order], newer, order.day)
   book_around(older, instead, newer, order.day)
   cutting_in_the_book(

@@ -65,8 +65,6 @@ fn fill(edit waiting: List<Owed>, delivered: Amount) {
 
   var left = delivered
   for at in 0..waiting.size {
-    invariant waiting.size == old waiting.size
-      and every i in 0..at { waiting[i].amount == 0 or left == 0 }
     invariant waiting.sum(it => it.amount) - left == before - delivered
     invariant left == max(0, delivered - (old waiting)[..at].sum(it => it.amount))
     invariant every i, it in old waiting {

@@ -61,13 +61,6 @@ proof fn the_ceiling_is_the_least_bound(movements: [Movement]) {
   if movements.last() is some(last) {
     earlier = movements[..movements.size - 1]
     the_ceiling_is_the_least_bound(earlier)
-    prove bound(movements, earlier.size) == last.amount
-    prove is_bound(movements, earlier.size) == (last.kind != :delivered)
-    prove every from in 0..earlier.size {
-      is_bound(movements, from) == (is_bound(earlier, from) and last.kind != :confirmed)
-        and bound(movements, from)
-          == bound(earlier, from) + if last.kind == :delivered { last.amount } else { 0 }
-    }
   }
 }
 

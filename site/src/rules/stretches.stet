@@ -54,10 +54,6 @@ pub fn History.of(movements: [Movement], studio: Calendar) -> History {
 
   var history = History {}
   for at, movement in movements {
-    invariant history.queries.map(it => it.count) == shelf_spec.unexplained(movements[..at])
-    invariant history.stretches.map(shelf_spec.as_finding)
-      == shelf_spec.findings(movements[..at], studio)
-    invariant history.trusted == shelf_spec.explained(movements[..at])
     invariant (history.unfinished is none) == (shelf_spec.ceiling(movements[..at]) is none)
     invariant if history.unfinished is some(it) {
       shelf_spec.ceiling(movements[..at]) == it.opening.amount + it.delivered
