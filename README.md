@@ -18,23 +18,49 @@ To run it, with Node 22.15 or later:
 
     stet run --watch                  # serves it, and prints the address
     stet prove --thorough
-    stet test --thorough --scripts    # some page tests need Chromium
+    stet test --thorough --scripts    # the script and some page tests need Chromium
     stet release                      # writes site/dist
 
-Serve site/dist at the top of a site, with index.html for any path that isn't a file.
+Serve site/dist at the top of a site, with index.html for any path that isn't a file. Use HTTPS, or the browser won't keep the page for when there's no network.
 
 ## The rules that it keeps
 
-The rules are in site/src/rules, which has no vars or views. The proofs are about calls that return, so they don't rule out a panic.
+The rules are in site/src/rules, which has no vars or views. The proofs run from a diary's entries to its outlook and its draft. They're about calls that return, so they don't rule out a panic.
 
-| Rule | Proved | Only tested |
-|-|-|-|
-| A stretch that ended with an empty shelf is the least that was needed, and never lowers the estimate. | Wherever it comes among a shelf's stretches, with the others unchanged, the estimate is at least what it would be without that stretch. It's also at least what it would be had the same use, or any less, been counted in full over the same days. | That the estimate is use over open days, and no higher than the rule below makes it. Both are compared with a plain model. That in a whole diary, a latest count of 0 gives no lower a rate, and no fewer cartons, than a higher count. Which stretches a supply's page says were counted. |
-| A count that rises without a delivery is queried. | A count that's above the one before, with no delivery between, is queried unless it's been confirmed. | Putting the entries in order, querying a rise that's more than was delivered, and leaving fair counts alone. |
-| An order is in whole cartons, and lasts until the truck after next, plus a cushion. | At the estimated rate, the suggested cartons, with the shelf and what's on order, cover every day from the next truck to the end of the cushion, and one fewer wouldn't. The cushion is at least the usual gap between trucks. | Which days are open or busy, what's on the shelf today, and passing each supply's own figures to the sum. |
-| Goods already ordered aren't ordered again. | The total on order goes up by each order and down by each delivery that isn't a gift, never below nothing. Each carton on order takes one off the suggestion, down to none. | Reading the amounts from an entry, which order a delivery fills, and marking a draft as ordered. |
+**A stretch that ended with an empty shelf is the least that was needed, and never lowers the estimate** (estimate.stet, empty_shelves.stet, latest_count.stet).
 
-It's also proved that the day on which a given stock runs out is the first that it can't cover, and that no two entries share an id. The ranking, the charts, saving and all that the screens show are only tested. The page is set to open without a network after its first visit, and that isn't tested.
+- Proved: after a shelf's first count, each count of 0 and each "Shelf was empty" tick ends a stretch in which all that the shelf held was used. With the other stretches unchanged, the outlook's rate is at least what it would be without that one. It's also at least what it would be had the same use, or any less, been counted in full over the same days.
+- Proved: at a shelf's latest count, a 0 gives no lower a rate than any other count that day, or than none. A tick there gives no lower a rate than the same delivery unticked.
+- Proved: the rate is the use over the open days of just those stretches that are marked as counted. Every measured stretch is among them until it's forgotten, which takes 100 newer open days, and no stretch that's left out is.
+- Where it stops: an earlier 0 or tick also begins the next stretch, so a diary can have a lower rate with it than without it.
+- Only tested: that a latest 0 or tick gives no fewer cartons, and that the rate is no higher than the rule below makes it, which is compared with a plain model.
+
+**A count that rises without a delivery is queried** (stretches.stet, shelf_spec.stet).
+
+- Proved: a shelf's entries are read by date. A count that isn't confirmed is queried just when it's above some earlier count plus all that was delivered since, with no confirmed count between them. So a fair count never is. A queried count is left out of what's on the shelf, and its stretch isn't measured.
+- Proved: confirming a count changes no other entry, and a recount can overwrite only a count of that shelf on that day.
+- Only tested: which earlier count a query names, and asking again when a confirmed count is changed.
+
+**An order is in whole cartons, and lasts until the truck after next, plus a cushion** (need.stet, draft.stet, draft_proofs.stet).
+
+- Proved: for each supply with an estimate, the suggested cartons, with the shelf and what's on order, cover every day from the next truck to the end of the cushion at that rate. One fewer wouldn't. The shelf is worked forward from its last trusted count, and the cushion is the usual gap for each missed truck.
+- Proved: the order that's recorded has just the cartons that were chosen, or else suggested. It's refused only if a line is too large to record.
+- Only tested: which days the studio usually opens, and moving the trucks' dates on after a delivery. What a workshop or a closure does to a day is proved.
+
+**Goods already ordered aren't ordered again** (orders.stet, draft.stet, draft_proofs.stet).
+
+- Proved: marking a draft as ordered puts all of it on order. That day's draft then has only what the coordinator took off the suggestion, which is nothing if no line was lowered.
+- Proved: goods stay on order until a delivery that isn't a gift fills them, oldest order first. Giving up on an order takes off just what it was still owed.
+- Only tested: that logging an order by hand drops the cartons that were chosen for those supplies.
+
+**It shows what will run out first** (outlook.stet, usage.stet).
+
+- Proved: the day on which a given stock runs out is the first that it can't cover. A supply whose shortage is dated sooner ranks higher. One that's under "Enough for now" lasts through the cushion, if that ends within the forecast's two years.
+- Only tested: how goods on order move that date, the other headings, and the rain slider.
+
+It's also proved that no change gives two entries one id. A backup or a saved diary is checked for that at run time, as it's read, and so are the ranges of amounts and dates.
+
+No proof covers the screens. What the forms write, passing the diary and today's date to the rules, all that's shown, Undo and saving are only tested. So is opening without a network after one visit: site/test/offline.mjs restarts Chromium with the server stalled, and with it gone. Picking up a new release after that isn't tested.
 
 ## What was decided where the brief is silent
 
@@ -45,6 +71,7 @@ It's also proved that the day on which a given stock runs out is the first that 
 - **A queried count** is set aside until it's answered, and so is the stretch that it's in, unless that ran out.
 - **The cushion** is the usual gap between trucks, or twice that for two missed trucks. Days without paint before the next truck aren't ordered for.
 - **All that's on order** is expected on the next truck. Deliveries fill the oldest order first, and a gift fills none. What's short stays on order until someone says that it isn't coming.
+- **An order is dated** the day that it's marked. If the computer's clock is behind a delivery that isn't a gift, the order takes that delivery's date, so that goods which have already come can't fill it.
 - **An overdue truck** is expected today, and holds up the one after by as long.
 - **Undo** is offered for ten seconds, or until the next change in any tab.
 
