@@ -82,3 +82,11 @@ test "Undo is withdrawn by the next count, which it would erase" {
   count_shelf(tab, "Red", "3")
   expect not tab.is_visible("Undo")
 }
+
+test "a count is kept if the coordinator presses Back without leaving its field" {
+  tab = open_with(working_studio())
+  tab.click("Count")
+  tab.type("Count of Red", "2")
+  tab.back()
+  expect facts_about(tab, "Red") == "2 tubs · 1.1 a day"
+}
