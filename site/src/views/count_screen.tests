@@ -1,6 +1,7 @@
 import test_tabs { css, open_tab, wait }
+import ../rules/days
 import ../rules/helpers { march, red, small_studio, white, working_studio }
-import ./pages { count_shelf, facts_about, open_with }
+import ./pages { count_shelf, facts_about, open_with, saved_diary }
 
 with test_tabs
 
@@ -89,4 +90,27 @@ test "a count is kept if the coordinator presses Back without leaving its field"
   tab.type("Count of Red", "2")
   tab.back()
   expect facts_about(tab, "Red") == "2 tubs · 1.1 a day"
+}
+
+type Interruption = back | reload | put_away | called_away | other_screen | other_day
+
+test "however counting is interrupted, an amount that was typed is saved for its day" {
+  tab = open_with(working_studio())
+  tab.click("Count")
+  day = each(march(0), march(1))
+  tab.type("Counted on", "{days.date(day)}")
+  typed = each("2.5", "2.5 or so")
+  tab.type("Count of Red", typed)
+  match Interruption.all[each(0..6)] {
+    :back => tab.back()
+    :reload => tab.reload()
+    :put_away => tab.hide()
+    :called_away => wait(24h)
+    :other_screen => tab.click("Diary")
+    :other_day => tab.type("Counted on", "2027-02-27")
+  }
+
+  added = saved_diary(tab).movements(red).filter(it => it.day > march(-2))
+  expect added.size == if typed == "2.5" { 1 } else { 0 }
+  expect added.all(it => it.day == day and it.amount == 250)
 }

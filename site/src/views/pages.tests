@@ -10,6 +10,10 @@ pub fn open_with(diary: Diary, address: Str = "/") -> BrowserTab {
   tab
 }
 
+pub fn saved_diary(tab: BrowserTab) -> Diary {
+  json.decode<Diary>(tab.stored(:unsent, "paint-shelf") else panic("nothing is saved"))
+}
+
 pub fn count_shelf(tab: BrowserTab, name: Str, amount: Str) {
   tab.type("Count of {name}", amount)
   tab.press("enter")
