@@ -1,6 +1,7 @@
 // The shelves, with a field under each supply. A count is saved as soon as it's entered, since the
 // coordinator may be called away at any moment.
 import icons { Icon }
+import router
 import time
 import ../rules/amounts
 import ../rules/days { Day, EnteredDay }
@@ -13,6 +14,28 @@ import ./swatch { Swatch }
 
 // A shelf is worth counting again after this many days.
 const stale_after = 10
+
+data Typing { supply: Int, day: EnteredDay, text: Text }
+
+// What's in the field that has the focus, until that's saved.
+var typing: Typing? = none
+
+fn save_typing() {
+  typed = @typing.take() else return
+  amount = amounts.read(typed.text) else return
+  state.change(diary => diary.record_count(typed.supply, typed.day, amount))
+}
+
+// A field gets no change event if it goes while it has the focus, as it does at Back and at
+// midnight, or if the page is closed or the phone is put away.
+task save_when_interrupted {
+  restart on router.url, state.today
+
+  loop {
+    save_typing()
+    await Window.wait_for(["visibilitychange", "pagehide"])
+  }
+}
 
 view CountScreen() at "/count" in Layout {
   // None stands for today, so that a page that's left open overnight doesn't write to yesterday.
@@ -63,8 +86,13 @@ view Bay(it: Outlook, day: EnteredDay) {
 
   live saved = state.diary.closing_count(it.supply.id, day)
   live query = it.history.queries.first_where(asked => asked.count == @saved)
+  live shown = match @typing {
+    some(typed) if typed.supply == it.supply.id => copy typed.text
+    else => @saved.map(count => amounts.text(count.amount)) else ""
+  }
 
   fn enter(text: Str) {
+    @typing = none
     @problem = none
     if text.is_blank() { return clear() }
     amount = amounts.read(text) else {
@@ -101,8 +129,10 @@ view Bay(it: Outlook, day: EnteredDay) {
           inputmode="decimal"
           autocomplete="off"
           aria-label="Count of {it.supply.name}"
-          value={@saved.map(count => amounts.text(count.amount)) else ""}
+          value={@shown}
+          on.input={@typing = Typing { supply: it.supply.id, day, text: value }}
           on.change={enter(value)}
+          on.blur={save_typing()}
         />
         <span class="unit">{it.supply.unit.plural}</span>
       </span>
