@@ -1,4 +1,5 @@
 // Helpers for the page tests, whose clock starts on Monday 1 March 2027.
+import clock { FakeClock }
 import json
 import test_tabs { BrowserTab, css, open_tab }
 import ../rules/diary { Diary }
@@ -30,4 +31,12 @@ pub fn facts_about(tab: BrowserTab, name: Str) -> Text {
 pub fn drafted(tab: BrowserTab) -> List<Text> {
   tab.click(css("nav a", text: "Order"))
   ["Red", "White", "Canvas"].map(name => tab.value("Cartons of {name}"))
+}
+
+// Twenty seconds later it's 2 March, and the page's timer hasn't yet fired. That's how the page
+// stands when a computer wakes, which a test can't put to sleep.
+pub fn just_before_midnight() -> FakeClock {
+  var fake = FakeClock()
+  fake.ms += (15h - 10s).ms()
+  fake
 }
