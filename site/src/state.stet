@@ -58,3 +58,11 @@ task follow_the_date {
     @today = read_today()
   }
 }
+
+// Timers stand still while a computer sleeps, so the date may be days old when it's next used.
+task catch_up_with_the_date {
+  loop {
+    await Window.wait_for(["visibilitychange", "pointerdown", "keydown"])
+    @today = read_today()
+  }
+}
