@@ -1,5 +1,6 @@
+import json
 import test_tabs { css, wait }
-import ./rules/helpers { march, working_studio }
+import ./rules/helpers { march, white, working_studio }
 import ./views/pages { count_shelf, just_before_midnight, open_with, saved_diary }
 
 with test_tabs
@@ -49,4 +50,14 @@ test "a key, a press or being shown again is enough to bring the date up to date
   }
 
   expect tab.value("Counted on") == "2027-03-02"
+}
+
+test "Undo doesn't erase a count that this tab hasn't heard of" {
+  tab = open_with(working_studio(), "/diary")
+  tab.click("Remove Red, 4 tubs")
+  var elsewhere = saved_diary(tab)
+  elsewhere.record_count(white, march(1), 1900)
+  tab.store(:unsent, "paint-shelf", json.encode(elsewhere), is_heard: false)
+  tab.click("Undo")
+  expect saved_diary(tab).closing_count(white, march(1))?.amount == 1900
 }
