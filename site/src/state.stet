@@ -30,19 +30,30 @@ pub fn change(make_change: pure fn(edit Diary)) {
 }
 
 pub fn change_with_undo(message: Str, make_change: pure fn(edit Diary)) {
-  before = @saved.change(it => {
+  (before, after) = @saved.change(it => {
     unchanged = copy it
     make_change(edit it)
-    unchanged
+    (unchanged, copy it)
   })
 
-  offer_undo(message, before)
+  offer_undo(message, before, after)
 }
 
-action offer_undo(message: Text, before: Diary) {
+action offer_undo(message: Text, before: Diary, after: Diary) {
   restart if running
 
-  if await toasts.show_with_button(message, "Undo") { @saved.set(before) }
+  if not await toasts.show_with_button(message, "Undo") { return }
+
+  // A tab that was frozen hasn't heard what the others saved meanwhile.
+  is_undone = @saved.change(it => {
+    if it != after { return false }
+    it = copy before
+    true
+  })
+
+  if not is_undone {
+    toasts.show("That can’t be undone, as the diary has changed in another tab.", kind: :error)
+  }
 }
 
 // A computer whose clock has been reset can still open its diary.
