@@ -1,5 +1,5 @@
 import test_tabs { BrowserTab, css, role }
-import ../rules/helpers { march, working_studio }
+import ../rules/helpers { delivery_of, march, red, small_studio, working_studio }
 import ./pages { drafted, facts_about, open_with }
 
 with test_tabs
@@ -55,4 +55,26 @@ test "the studio has to open on some day" {
   for day in ["Mon", "Tue", "Fri"] { tab.click(role(:checkbox, day)) }
   tab.click("Save")
   expect tab.is_visible("Choose at least one day.")
+}
+
+test "saying that old open days held before then too leaves a later change alone" {
+  var diary = working_studio()
+  diary.write(march(-20), :open_days([:monday, :tuesday]))
+  diary.write(march(-6), :open_days([:monday, :tuesday, :wednesday, :thursday]))
+  tab = open_with(diary, "/diary")
+  tab.click("Correct Mon, Tue")
+  tab.click("It was like this before 8 Feb too")
+  tab.click("Save")
+  tab.click("Studio")
+  expect tab.texts(css(".week .open")) == ["Mon", "Tue", "Wed", "Thu"]
+}
+
+test "new open days keep a rate that was learned only from deliveries to an empty shelf" {
+  var diary = small_studio()
+  diary.write(march(-6), delivery_of(red, 10, shelf: :was_empty))
+  diary.write(march(1), delivery_of(red, 10, shelf: :was_empty))
+  tab = open_with(diary, "/studio")
+  drop_wednesdays_and_thursdays(tab)
+  tab.click("Save")
+  expect facts_about(tab, "Red") == "up to 10 tubs · 2+ a day"
 }
