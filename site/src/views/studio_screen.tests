@@ -1,6 +1,8 @@
 import test_tabs { BrowserTab, css, role }
+import ../rules/days { Weekday }
+import ../rules/entries { Count, Event }
 import ../rules/helpers { delivery_of, march, red, small_studio, working_studio }
-import ./pages { drafted, facts_about, open_with }
+import ./pages { drafted, facts_about, open_with, saved_diary }
 
 with test_tabs
 
@@ -77,4 +79,41 @@ test "new open days keep a rate that was learned only from deliveries to an empt
   drop_wednesdays_and_thursdays(tab)
   tab.click("Save")
   expect facts_about(tab, "Red") == "up to 10 tubs · 2+ a day"
+}
+
+// The studio changed to just Tuesdays, then Wednesdays, then Thursdays, and Saturdays are added to
+// one of those weeks, or from today.
+test "a change of open days holds until the next, and before its date only if that's ticked" {
+  set_time_limit(120s)
+  var diary = small_studio()
+  diary.write(
+    march(-30),
+    each(Event.count(Count { supply: red, amount: 0 }), delivery_of(red, 6, shelf: :was_empty)),
+  )
+  starts = [march(-20), march(-13), march(-6), march(1)]
+  for i in [2, 0, 1] { diary.write(starts[i], :open_days([Weekday.all[i + 1]])) }
+
+  (changed, is_ticked) = (each(0..4), each(false, true))
+  usual = Weekday.all[min(changed, 2) + 1]
+  tab = open_with(diary, if changed == 3 { "/studio" } else { "/diary" })
+  tab.click(if changed == 3 { "Change open days" } else { "Correct {usual.label}" })
+  tab.click(role(:checkbox, "Sat"))
+  if is_ticked {
+    tab.click("It was like this before {days.short(starts[changed])} too")
+  }
+
+  tab.click("Save")
+
+  (before, after) = (diary.calendar(), saved_diary(tab).calendar())
+  for day in march(-40)..march(20) {
+    is_changed =
+      (is_ticked or day >= starts[changed]) and (changed >= 2 or day < starts[changed + 1])
+    is_open = if is_changed {
+      days.weekday(day) == usual or days.weekday(day) == :saturday
+    } else {
+      before.load_on(day) > 0
+    }
+
+    expect (after.load_on(day) > 0) == is_open
+  }
 }
