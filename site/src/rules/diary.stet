@@ -150,9 +150,15 @@ pub fn Diary.confirm_count(edit self, id: Int) {
   @write(entry.day, :count(Count { ..count, is_confirmed: true }), replacing: id)
 }
 
-pub fn Diary.set_week_all_along(edit self, week: [Weekday]) {
+// Makes these the open days from the start of the diary to the first change after `day`.
+pub fn Diary.set_week_all_along(edit self, week: [Weekday], day: Day) {
+  claim @week == week
+  claim every it in old @entries {
+    @entries.has(it) == (it.event is not :open_days(_) or it.day > day)
+  }
+
   @week = week
-  for change in @entries.filter(entry => entry.event is :open_days(_)) { @erase(change.id) }
+  @entries.retain(entry => not (entry.event is :open_days(_) and entry.day <= day))
 }
 
 pub fn Diary.calendar(self) -> Calendar {

@@ -73,6 +73,6 @@ test "the latest open days apply, until others are set for all along" {
   diary.write(march(15), :open_days([:monday]))
   diary.write(march(8), :open_days([:monday, :tuesday]))
   expect diary.calendar().load_between(march(0), march(21)) == 800
-  diary.set_week_all_along([:friday])
+  diary.set_week_all_along([:friday], march(15))
   expect diary.calendar().load_between(march(0), march(21)) == 300
 }

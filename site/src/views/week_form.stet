@@ -9,8 +9,8 @@ pub view WeekForm(from: EnteredDay, week: List<Weekday>, replacing: Int? = none)
   var is_all_along = false
   var problem: Text? = none
 
-  // With no counts yet, there's no past to leave alone.
-  live has_past = state.diary.entries.any(entry => entry.event is :count(_))
+  // With no counts or ticks yet, there's no past to leave alone.
+  live has_past = state.outlooks.any(it => it.history.last_count() is not none)
 
   fn save() {
     chosen = Weekday.all.filter(day => @is_open[Int(day)])
@@ -21,7 +21,7 @@ pub view WeekForm(from: EnteredDay, week: List<Weekday>, replacing: Int? = none)
 
     (day, id, is_for_all_time) = (from, replacing, @is_all_along or not @has_past)
     state.change_with_undo("Open days saved.", diary => {
-      if is_for_all_time { return diary.set_week_all_along(chosen) }
+      if is_for_all_time { return diary.set_week_all_along(chosen, day) }
       diary.write(day, :open_days(chosen), replacing: id)
     })
 
