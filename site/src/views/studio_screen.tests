@@ -117,3 +117,11 @@ test "a change of open days holds until the next, and before its date only if th
     expect (after.load_on(day) > 0) == is_open
   }
 }
+
+test "a next truck that's given last year's date is refused" {
+  tab = open_with(working_studio(), "/studio")
+  tab.click("Change truck dates")
+  tab.type("Next truck", "2026-03-08")
+  tab.click("Save")
+  expect tab.is_visible("Those dates are too far apart. Check the year of each.")
+}
