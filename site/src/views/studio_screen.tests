@@ -2,6 +2,7 @@ import test_tabs { BrowserTab, css, role }
 import ../rules/days { Weekday }
 import ../rules/entries { Count, Event }
 import ../rules/helpers { delivery_of, march, red, small_studio, working_studio }
+import ../rules/trucks { Trucks }
 import ./pages { drafted, facts_about, open_with, saved_diary }
 
 with test_tabs
@@ -124,4 +125,26 @@ test "a next truck that's given last year's date is refused" {
   tab.type("Next truck", "2026-03-08")
   tab.click("Save")
   expect tab.is_visible("Those dates are too far apart. Check the year of each.")
+}
+
+test "a slip in either truck's year isn't saved, even if both are overdue" {
+  var diary = working_studio()
+  due = each(8, -40)
+  diary.trucks = Trucks { next: march(due), after_next: march(due + 1), usual_gap: 7 }
+  tab = open_with(diary, "/studio")
+  tab.click("Change truck dates")
+  field = each("Next truck", "The truck after")
+  tab.type(field, tab.value(field).replace("2027", each("2026", "2028")))
+  tab.click("Save")
+  expect saved_diary(tab) == diary and tab.count(css("dialog")) == 1
+}
+
+test "trucks that come only twice a year can be set, however overdue" {
+  tab = open_with(working_studio(), "/studio")
+  next = each(march(181), march(-300))
+  tab.click("Change truck dates")
+  tab.type("Next truck", "{days.date(next)}")
+  tab.type("The truck after", "{days.date(next + 180)}")
+  tab.click("Save")
+  expect saved_diary(tab).trucks.next == next
 }
