@@ -31,6 +31,12 @@ pub view TrucksDialog(title: Str, submit: Str, on.save: Trucks, children: view()
       return
     }
 
+    // An overdue truck may have any date, so the fields' limits can't catch a year that's too early.
+    if second - first > 2 * trucks.longest_gap {
+      @problem = "Those dates are too far apart. Check the year of each."
+      return
+    }
+
     on.save(Trucks { ..state.diary.trucks, next: first, after_next: second, usual_gap })
     forms.close()
   }
