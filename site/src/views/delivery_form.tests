@@ -120,3 +120,11 @@ test "a delivery that wasn't the truck leaves the trucks' dates alone" {
   expect tab.is_visible("Next truck Tue 2 Mar, tomorrow")
   expect facts_about(tab, "White") == "about 32 tubs · 2 a day"
 }
+
+test "a tick isn't offered for a supply of which none came, since it wouldn't be saved" {
+  tab = open_with(working_studio())
+  tab.click("Log a delivery")
+  expect tab.is_visible("Shelf was empty: White")
+  tab.type("White delivered", "0")
+  expect not tab.is_visible("Shelf was empty: White")
+}
