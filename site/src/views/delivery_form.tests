@@ -1,6 +1,6 @@
 import test_tabs { css }
 import ../rules/helpers { delivery_of, march, red, small_studio, white, working_studio }
-import ./pages { count_shelf, facts_about, open_with }
+import ./pages { count_shelf, facts_about, open_with, saved_diary }
 
 with test_tabs
 
@@ -127,4 +127,15 @@ test "a tick isn't offered for a supply of which none came, since it wouldn't be
   expect tab.is_visible("Shelf was empty: White")
   tab.type("White delivered", "0")
   expect not tab.is_visible("Shelf was empty: White")
+}
+
+test "a tick is saved just when it's showing, whatever amount is typed after it" {
+  tab = open_with(working_studio())
+  tab.click("Log a delivery")
+  tab.type("Red delivered", "6")
+  tab.click("Shelf was empty: White")
+  tab.type("White delivered", each("12", "0.01", "", " ", "0", " 0.00"))
+  is_showing = tab.is_visible("Shelf was empty: White")
+  tab.click("Save")
+  expect saved_diary(tab).movements(white).any(it => it.amount == 0) == is_showing
 }
