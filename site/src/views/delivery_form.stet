@@ -115,7 +115,8 @@ view ArrivalFields(edit row: Row, day: Day) {
 
   <li>
     <AmountField supply={@row.supply} verb="delivered" typed={edit @row.typed}/>
-    if not @row.typed.is_blank() {
+    // A line of 0 isn't saved, so its tick wouldn't be.
+    if not @row.typed.is_blank() and amounts.read(@row.typed) != 0 {
       <label>
         <input
           type="checkbox"
