@@ -124,3 +124,15 @@ test "goods are drafted once, from the order to the truck and after it" {
   expect facts_about(tab, "Red") == "about 21 tubs · 1 a day" and drafted(tab) == ["0", "0", "0"]
   expect tab.is_visible("Nothing is on its way.")
 }
+
+test "a number that was chosen for one truck isn't kept for the next" {
+  var diary = working_studio()
+  diary.trucks.next = march(1)
+  diary.chosen[red] = 0
+  tab = open_with(diary)
+  tab.click("Log a delivery")
+  tab.click("Save")
+
+  // Red will be gone by 22 March, and 10 tubs are needed from then.
+  expect drafted(tab)[0] == "2"
+}
