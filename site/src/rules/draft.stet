@@ -133,3 +133,14 @@ pub spec fn is_placed(order: Order, before: Diary, after: Diary) -> Bool {
           + order_spec.amount_in(order.lines, supply)
     }
 }
+
+// Moves the draft on to the following truck.
+pub fn truck_came(edit diary: Diary, day: EnteredDay) {
+  claim diary.trucks == ((old diary.trucks).after_arrival(day) else old diary.trucks)
+  claim diary.entries == old diary.entries
+
+  // No number that was chosen for one truck stands in for another's suggestion.
+  claim if diary.trucks != old diary.trucks { diary.chosen.is_empty() }
+
+  diary.trucks = diary.trucks.after_arrival(day) else return
+}

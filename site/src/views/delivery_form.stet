@@ -2,6 +2,7 @@
 import time
 import ../rules/amounts
 import ../rules/days { Day }
+import ../rules/draft
 import ../rules/entries { Arrival, Delivery, Shelf }
 import ../rules/orders
 import ../rules/supplies { Supply }
@@ -83,9 +84,7 @@ pub view DeliveryForm(start: Start) {
     (replacing, moves_trucks) = (start.replacing, @is_truck)
     state.change_with_undo("Delivery saved.", diary => {
       diary.write(came_on, :delivery(delivery), replacing)
-      if moves_trucks and diary.trucks.after_arrival(came_on) is some(later) {
-        diary.trucks = later
-      }
+      if moves_trucks { draft.truck_came(edit diary, came_on) }
     })
 
     forms.close()

@@ -31,7 +31,7 @@ pub view TrucksDialog(title: Str, submit: Str, on.save: Trucks, children: view()
       return
     }
 
-    // An overdue truck may have any date, so the fields' limits can't catch a year that's too early.
+    // An overdue truck may have any date, so the fields' limits let an early year through.
     if second - first > 2 * trucks.longest_gap {
       @problem = "Those dates are too far apart. Check the year of each."
       return
