@@ -143,4 +143,5 @@ pub fn truck_came(edit diary: Diary, day: EnteredDay) {
   claim if diary.trucks != old diary.trucks { diary.chosen.is_empty() }
 
   diary.trucks = diary.trucks.after_arrival(day) else return
+  diary.chosen = Map()
 }
