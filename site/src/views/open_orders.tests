@@ -1,5 +1,5 @@
 import test_tabs { css, in_row }
-import ../rules/helpers { delivery_of, march, white, working_studio }
+import ../rules/helpers { delivery_of, march, red, white, working_studio }
 import ./pages { drafted, open_with }
 
 with test_tabs
@@ -29,4 +29,14 @@ test "an order that was phoned in comes off the draft, and can be corrected" {
   tab.type("Red ordered", "6")
   tab.click("Save")
   expect drafted(tab) == ["2", "1", "0"]
+}
+
+test "an order that's phoned in while the clock is behind isn't filled by an earlier delivery" {
+  var diary = working_studio()
+  diary.write(march(3), delivery_of(red, 6))
+  tab = open_with(diary, "/order")
+  tab.click("Log another order")
+  tab.type("Red ordered", "18")
+  tab.click("Save")
+  expect drafted(tab) == ["0", "1", "0"]
 }
