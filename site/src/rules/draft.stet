@@ -2,7 +2,7 @@
 import ./amounts { Amount, EnteredAmount }
 import ./days { Day, EnteredDay }
 import ./diary { Diary }
-import ./entries { Order, OrderLine }
+import ./entries { Entry, Order, OrderLine }
 import ./need { Cartons, Need, Stock }
 import ./order_spec
 import ./outlook { Outlook }
@@ -127,11 +127,26 @@ pub spec fn is_placed(order: Order, before: Diary, after: Diary) -> Bool {
     and after.supplies == before.supplies
     and after.week == before.week
     and after.trucks == before.trucks
-    and every supply: Int {
-      order_spec.on_order(order_spec.book(after.entries), supply)
-        == order_spec.on_order(order_spec.book(before.entries), supply)
-          + order_spec.amount_in(order.lines, supply)
-    }
+    and is_added(order, before.entries, after.entries)
+}
+
+// Logs an order that was placed some other way, or corrects the one that it's `replacing`.
+pub fn log_order(edit diary: Diary, order: Order, day: EnteredDay, today: Day, replacing: Int?) {
+  // All of an order that's placed today goes on order.
+  claim if replacing is none and day == today { is_added(order, old diary.entries, diary.entries) }
+
+  diary.write(day, :order(order), replacing)
+
+  // A number that was chosen before this order would have the same goods ordered again.
+  for line in order.lines { _ = diary.chosen.swap_remove(line.supply) }
+}
+
+spec fn is_added(order: Order, before: [Entry], after: [Entry]) -> Bool {
+  every supply: Int {
+    order_spec.on_order(order_spec.book(after), supply)
+      == order_spec.on_order(order_spec.book(before), supply)
+        + order_spec.amount_in(order.lines, supply)
+  }
 }
 
 // Moves the draft on to the following truck.

@@ -2,6 +2,7 @@
 import time
 import ../rules/amounts
 import ../rules/days { Day }
+import ../rules/draft
 import ../rules/entries { Order, OrderLine }
 import ../rules/supplies { Supply }
 import ../state
@@ -22,14 +23,11 @@ pub view OrderForm(day: Day, order: Order, replacing: Int? = none) {
       return
     }
 
-    id = replacing
-    state.change_with_undo("Order saved.", diary => {
-      diary.write(ordered_on, :order(Order { lines }), replacing: id)
-
-      // A number that was chosen before this order would have the same goods ordered again.
-      for line in lines { _ = diary.chosen.swap_remove(line.supply) }
-    })
-
+    (entered, today, id) = (Order { lines }, state.today, replacing)
+    state.change_with_undo(
+      "Order saved.",
+      diary => draft.log_order(edit diary, entered, ordered_on, today, id),
+    )
     forms.close()
   }
 
