@@ -98,6 +98,13 @@ pub fn place(edit diary: Diary, order: Order, today: EnteredDay) {
         it => it.day == placed.day and it.day > today and it.event is :delivery(_)
       ))
 
+  add_order(edit diary, order, today)
+  diary.chosen = Map()
+}
+
+fn add_order(edit diary: Diary, order: Order, today: EnteredDay) {
+  claim is_added(order, old diary.entries, diary.entries)
+
   // If the clock has gone back, a delivery that's already come mustn't be taken to fill this order.
   var day = today
   for done, entry in diary.entries {
@@ -107,7 +114,6 @@ pub fn place(edit diary: Diary, order: Order, today: EnteredDay) {
   }
 
   diary.write(day, :order(order))
-  diary.chosen = Map()
 
   prove every supply: Int {
     order_spec.on_order(order_spec.book(diary.entries), supply)
@@ -135,7 +141,11 @@ pub fn log_order(edit diary: Diary, order: Order, day: EnteredDay, today: Day, r
   // All of an order that's placed today goes on order.
   claim if replacing is none and day == today { is_added(order, old diary.entries, diary.entries) }
 
-  diary.write(day, :order(order), replacing)
+  if replacing is none and day == today {
+    add_order(edit diary, order, day)
+  } else {
+    diary.write(day, :order(order), replacing)
+  }
 
   // A number that was chosen before this order would have the same goods ordered again.
   for line in order.lines { _ = diary.chosen.swap_remove(line.supply) }
