@@ -40,3 +40,12 @@ test "an order that's phoned in while the clock is behind isn't filled by an ear
   tab.click("Save")
   expect drafted(tab) == ["0", "1", "0"]
 }
+
+test "adding red to an order keeps the cartons that were chosen for white" {
+  tab = open_with(working_studio(), "/order")
+  tab.click("More White")
+  tab.click("Change")
+  tab.type("Red ordered", "6")
+  tab.click("Save")
+  expect drafted(tab) == ["2", "2", "0"]
+}
