@@ -141,6 +141,16 @@ pub fn log_order(edit diary: Diary, order: Order, day: EnteredDay, today: Day, r
   // All of an order that's placed today goes on order.
   claim if replacing is none and day == today { is_added(order, old diary.entries, diary.entries) }
 
+  // A choice is dropped just when the order has a new line or a new amount for its supply.
+  spec earlier = (old diary).entries.first_where(it => it.id == replacing)
+  claim every supply, cartons in old diary.chosen {
+    is_new = order.lines.any(
+      line => line.supply == supply
+        and not (earlier?.event is some(:order(it)) and it.lines.has(line))
+    )
+    if is_new { not diary.chosen.has(supply) } else { diary.chosen.get(supply) == cartons }
+  }
+
   if replacing is none and day == today {
     add_order(edit diary, order, day)
   } else {
