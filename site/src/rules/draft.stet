@@ -151,6 +151,11 @@ pub fn log_order(edit diary: Diary, order: Order, day: EnteredDay, today: Day, r
     if is_new { not diary.chosen.has(supply) } else { diary.chosen.get(supply) == cartons }
   }
 
+  new_lines = match diary.entries.first_where(it => it.id == replacing)?.event {
+    some(:order(was)) => order.lines.filter(line => not was.lines.has(line))
+    else => copy order.lines
+  }
+
   if replacing is none and day == today {
     add_order(edit diary, order, day)
   } else {
@@ -158,7 +163,7 @@ pub fn log_order(edit diary: Diary, order: Order, day: EnteredDay, today: Day, r
   }
 
   // A number that was chosen before this order would have the same goods ordered again.
-  for line in order.lines { _ = diary.chosen.swap_remove(line.supply) }
+  diary.chosen.retain((supply, _) => new_lines.all(line => line.supply != supply))
 }
 
 spec fn is_added(order: Order, before: [Entry], after: [Entry]) -> Bool {
