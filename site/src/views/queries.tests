@@ -83,3 +83,14 @@ test "a count that was accepted is queried again if its number or its date is ch
   tab.click("Outlook")
   expect tab.count(css(".question")) == questions
 }
+
+test "a carton that was left off the day's delivery answers the query, and isn't taken as used" {
+  var diary = working_studio()
+  diary.write(march(1), delivery_of(red, 6, shelf: :was_empty))
+  diary.record_count(red, march(1), 1200)
+  tab = open_with(diary)
+  tab.click("A delivery came")
+  tab.type("Red delivered", "6")
+  tab.click("Save")
+  expect facts_about(tab, "Red") == "12 tubs · 1.3 a day" and tab.count(css(".question")) == 0
+}
