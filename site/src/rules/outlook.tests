@@ -1,4 +1,4 @@
-import ./helpers { march, order_of, red, small_studio, working_studio }
+import ./helpers { delivery_of, march, order_of, red, small_studio, working_studio }
 
 fn runways(diary: Diary) -> List<Runway> {
   trucks = diary.trucks.schedule(march(1))
@@ -34,4 +34,43 @@ test "an empty shelf is reported before its rate is known" {
   var diary = small_studio()
   diary.record_count(red, march(1), 0)
   expect runways(diary).map(it => it.risk) == [:empty, :unknown, :unknown]
+}
+
+type Tubs = u8 where 1 <= it <= 30
+type Logged = at_once | before_a_count | after_a_count | after_a_count_and_a_gift
+
+// Red had 20 tubs five open days ago. Its shelf is seen before today's goods come, and none is used
+// after that.
+test "however late a day's deliveries are logged, none is queried, lost or taken as used" (
+  deliveries: List<(Tubs, Logged)>,
+) {
+  var diary = small_studio()
+  diary.record_count(red, march(-6), 2000)
+  left = each(0, 5)
+  var tubs = u16(left)
+  if left == 0 {
+    diary.write(march(1), delivery_of(red, 6, shelf: :was_empty))
+    tubs += 6
+  } else {
+    diary.record_count(red, march(1), 500)
+  }
+
+  for (came, logged) in deliveries {
+    tubs += came
+    is_late = logged is :after_a_count | :after_a_count_and_a_gift
+    if not is_late { diary.write(march(1), delivery_of(red, came)) }
+    if logged != :at_once { diary.record_count(red, march(1), Int(tubs) * 100) }
+    if logged == :after_a_count_and_a_gift {
+      diary.write(march(1), delivery_of(red, 1, is_extra: true))
+      tubs += 1
+    }
+
+    if is_late {
+      diary.write(march(1), delivery_of(red, came, shelf: :already_counted))
+    }
+  }
+
+  it = of_all(diary, march(1))[0]
+  expect it.history.queries.is_empty() and it.on_shelf == Int(tubs) * 100
+  expect it.estimate?.rate == (20 - left) * 200_000
 }
