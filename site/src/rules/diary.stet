@@ -7,7 +7,8 @@ import ./calendar { Calendar }
 import ./date_order
 import ./days { Day, EnteredDay, Weekday }
 import ./diary_spec
-import ./entries { Count, Entry, Event }
+import ./entries { Count, Entry, Event, Shelf }
+import ./late_goods
 import ./stretches { Movement }
 import ./supplies { Supply }
 import ./trucks { Trucks }
@@ -186,40 +187,51 @@ pub fn Diary.calendar(self) -> Calendar {
 pub fn Diary.movements(self, supply: Int) -> List<Movement> {
   claim result == diary_spec.movements(@entries, supply)
 
-  var early = List<Movement>(), rest = List<Movement>()
+  var found = late_goods.put_back(@written_movements(supply))
+  spec unsorted = found
+  found.sort_by(it => it.day)
+  proof date_order.is_the_stable_sort(found, unsorted, diary_spec.day_of)
+  found
+}
+
+fn Diary.written_movements(self, supply: Int) -> List<Movement> {
+  claim result == diary_spec.written(@entries, supply)
+
+  var found = List<Movement>()
   for at, entry in @entries {
-    invariant early == diary_spec.early(@entries[..at], supply)
-    invariant rest == diary_spec.rest(@entries[..at], supply)
+    invariant found == diary_spec.written(@entries[..at], supply)
 
     match entry.event {
       :count(count) if count.supply == supply => {
-        rest.push(
+        found.push(
           movement(entry, if count.is_confirmed { :confirmed } else { :counted }, count.amount)
         )
       }
       :delivery(delivery) => for done, line in delivery.lines {
-        invariant early
-          == diary_spec.early(@entries[..at], supply)
-            + delivery.lines[..done].flat_map(it => diary_spec.early_of(entry, it, supply))
-        invariant rest
-          == diary_spec.rest(@entries[..at], supply)
-            + delivery.lines[..done].flat_map(it => diary_spec.rest_of(entry, it, supply))
+        invariant found
+          == diary_spec.written(@entries[..at], supply)
+            + delivery.lines[..done].flat_map(it => diary_spec.written_by(entry, it, supply))
 
         if line.supply != supply { continue }
-        if line.shelf == :was_empty { rest.push(movement(entry, :counted, 0)) }
-        edit list = if line.shelf == :already_counted { early } else { rest }
-        list.push(movement(entry, :delivered, line.amount))
+        if line.shelf == :was_empty {
+          found.push(movement(entry, :counted, 0, :was_empty))
+          found.push(movement(entry, :delivered, line.amount))
+        } else {
+          found.push(movement(entry, :delivered, line.amount, line.shelf))
+        }
       }
       else => {}
     }
   }
 
-  spec unsorted = early + rest
-  sorted = (early + rest).sorted_by(it => it.day)
-  proof date_order.is_the_stable_sort(sorted, unsorted, diary_spec.day_of)
-  sorted
+  found
 }
 
-fn movement(entry: Entry, kind: stretches.Kind, amount: EnteredAmount) -> Movement {
-  Movement { entry: entry.id, day: entry.day, kind, amount }
+fn movement(
+  entry: Entry,
+  kind: stretches.Kind,
+  amount: EnteredAmount,
+  shelf: Shelf = :stocked,
+) -> Movement {
+  Movement { entry: entry.id, day: entry.day, kind, amount, shelf }
 }

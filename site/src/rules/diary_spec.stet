@@ -4,35 +4,24 @@ import ./date_order
 import ./days { Day }
 import ./diary { Diary }
 import ./entries { Arrival, Entry }
+import ./late_goods { arranged }
 import ./stretches { Movement }
 
 // One day's movements are in the order that they were written, except that goods which are already
-// in that day's count come first.
+// in a count come just before it.
 pub spec fn movements(all: [Entry], supply: Int) -> [Movement] {
-  date_order.of(early(all, supply) + rest(all, supply), day_of)
+  date_order.of(arranged(written(all, supply)), day_of)
 }
 
 pub spec fn day_of(movement: Movement) -> Day { movement.day }
 
-pub spec fn early(all: [Entry], supply: Int) -> [Movement] {
-  claim every it in result { it.kind == :delivered }
-
-  all.flat_map(entry => early_in(entry, supply))
+pub spec fn written(all: [Entry], supply: Int) -> [Movement] {
+  all.flat_map(entry => written_in(entry, supply))
 }
 
-pub spec fn rest(all: [Entry], supply: Int) -> [Movement] {
-  all.flat_map(entry => rest_in(entry, supply))
-}
-
-pub spec fn early_in(entry: Entry, supply: Int) -> [Movement] {
-  claim every it in result { it.kind == :delivered }
-
-  :delivery(delivery) = entry.event else return []
-  delivery.lines.flat_map(line => early_of(entry, line, supply))
-}
-
-pub spec fn rest_in(entry: Entry, supply: Int) -> [Movement] {
+pub spec fn written_in(entry: Entry, supply: Int) -> [Movement] {
   claim every it in result { it.entry == entry.id and it.day == entry.day }
+  claim every it in result { it.kind == :delivered or it.shelf != :already_counted }
 
   match entry.event {
     :count(count) if count.supply == supply => [
@@ -43,22 +32,18 @@ pub spec fn rest_in(entry: Entry, supply: Int) -> [Movement] {
         amount: count.amount,
       },
     ]
-    :delivery(delivery) => delivery.lines.flat_map(line => rest_of(entry, line, supply))
+    :delivery(delivery) => delivery.lines.flat_map(line => written_by(entry, line, supply))
     else => []
   }
 }
 
-pub spec fn early_of(entry: Entry, line: Arrival, supply: Int) -> [Movement] {
-  if line.supply == supply and line.shelf == :already_counted { [arrival(entry, line)] } else { [] }
-}
-
 // A tick for "Shelf was empty" is a count of 0, just before the goods arrive.
-pub spec fn rest_of(entry: Entry, line: Arrival, supply: Int) -> [Movement] {
+pub spec fn written_by(entry: Entry, line: Arrival, supply: Int) -> [Movement] {
   if line.supply != supply { return [] }
   match line.shelf {
     :stocked => [arrival(entry, line)]
     :was_empty => [bare_shelf(entry), arrival(entry, line)]
-    :already_counted => []
+    :already_counted => [Movement { ..arrival(entry, line), shelf: :already_counted }]
   }
 }
 
@@ -67,7 +52,7 @@ pub spec fn arrival(entry: Entry, line: Arrival) -> Movement {
 }
 
 pub spec fn bare_shelf(entry: Entry) -> Movement {
-  Movement { entry: entry.id, day: entry.day, kind: :counted, amount: 0 }
+  Movement { entry: entry.id, day: entry.day, kind: :counted, amount: 0, shelf: :was_empty }
 }
 
 pub spec fn is_count(entry: Entry, supply: Int, movement: Movement) -> Bool {
@@ -83,27 +68,42 @@ pub proof fn a_day_never_closes_on_a_tick(all: [Entry], supply: Int, day: Day) {
     last.kind == :delivered or all.any(it => is_count(it, supply, last))
   }
 
-  date_order.keeps_the_last_of_a_day(early(all, supply) + rest(all, supply), day, day_of)
-  nor_as_written(all, supply, day)
+  date_order.keeps_the_last_of_a_day(arranged(written(all, supply)), day, day_of)
+  late_goods.keeps_the_items(written(all, supply))
+  nor_before_sorting(all, supply, day)
 }
 
-proof fn nor_as_written(all: [Entry], supply: Int, day: Day) {
-  claim if rest(all, supply).last_where(it => it.day == day) is some(last) {
-    last.kind == :delivered or all.any(it => is_count(it, supply, last))
-  }
+spec fn closes_on_a_tick(movements: [Movement], day: Day) -> Bool {
+  arranged(movements).last_where(it => it.day == day) is some(last)
+    and last.kind != :delivered
+    and last.shelf != :stocked
+}
+
+proof fn nor_before_sorting(all: [Entry], supply: Int, day: Day) {
+  claim not closes_on_a_tick(written(all, supply), day)
 
   if all.last() is some(entry) {
-    nor_as_written(all[..all.size - 1], supply, day)
-    if entry.event is :delivery(delivery) { goods_come_last(entry, delivery.lines, supply) }
+    earlier = all[..all.size - 1]
+    nor_before_sorting(earlier, supply, day)
+    if entry.event is :delivery(delivery) {
+      goods_come_last(written(earlier, supply), entry, delivery.lines, supply, day)
+    }
   }
 }
 
-proof fn goods_come_last(entry: Entry, lines: [Arrival], supply: Int) {
-  claim if lines.flat_map(line => rest_of(entry, line, supply)).last() is some(last) {
-    last.kind == :delivered
-  }
+proof fn goods_come_last(
+  earlier: [Movement],
+  entry: Entry,
+  lines: [Arrival],
+  supply: Int,
+  day: Day,
+) {
+  require not closes_on_a_tick(earlier, day)
+  claim not closes_on_a_tick(earlier + lines.flat_map(line => written_by(entry, line, supply)), day)
 
-  if lines.size > 0 { goods_come_last(entry, lines[..lines.size - 1], supply) }
+  if lines.size > 0 {
+    goods_come_last(earlier, entry, lines[..lines.size - 1], supply, day)
+  }
 }
 
 pub spec fn periods_in(entry: Entry) -> [Period] {

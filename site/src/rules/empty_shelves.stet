@@ -4,9 +4,10 @@ import ./calendar { Calendar }
 import ./date_order
 import ./days { Day }
 import ./diary { Diary }
-import ./diary_spec { day_of, early, early_in, rest, rest_in }
+import ./diary_spec { day_of, written, written_in }
 import ./entries { Entry }
 import ./estimate
+import ./late_goods
 import ./outlook { Outlook }
 import ./shelf_spec { as_finding, findings }
 import ./stretches { History, Movement, Stretch }
@@ -29,17 +30,18 @@ pub proof fn no_empty_shelf_is_missed(diary: Diary, supply: Int, id: Int, day: D
   claim diary.entries.any(it => it.id == id and it.day == day and finds_empty(it, supply))
     == diary.movements(supply).any(it => it.entry == id and it.day == day and is_bare(it))
 
-  date_order.keeps_the_items(early(diary.entries, supply) + rest(diary.entries, supply), day_of)
+  late_goods.keeps_the_items(written(diary.entries, supply))
+  date_order.keeps_the_items(late_goods.arranged(written(diary.entries, supply)), day_of)
   if diary.entries.first_where(it => it.id == id and it.day == day and finds_empty(it, supply))
       is some(entry) {
-    prove rest_in(entry, supply).any(it => it.entry == id and it.day == day and is_bare(it))
-    prove rest(diary.entries, supply).any(it => it.entry == id and it.day == day and is_bare(it))
+    prove written_in(entry, supply).any(it => it.entry == id and it.day == day and is_bare(it))
+    prove written(diary.entries, supply).any(it => it.entry == id and it.day == day and is_bare(it))
   } else {
     prove every entry in diary.entries {
-      every it in rest_in(entry, supply) { not is_bare(it) or finds_empty(entry, supply) }
+      every it in written_in(entry, supply) { not is_bare(it) or finds_empty(entry, supply) }
     }
 
-    prove not rest(diary.entries, supply)
+    prove not written(diary.entries, supply)
       .any(it => it.entry == id and it.day == day and is_bare(it))
   }
 }

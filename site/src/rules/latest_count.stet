@@ -6,9 +6,10 @@ import ./calendar { Calendar }
 import ./date_order
 import ./days { Day }
 import ./diary { Diary }
-import ./diary_spec { day_of, early, rest, rest_in }
+import ./diary_spec { day_of, written, written_in }
 import ./entries { Arrival, Delivery, Entry }
 import ./estimate
+import ./late_goods { is_count_on, is_late }
 import ./outlook
 import ./shelf_spec { as_finding, findings }
 import ./stretches { History, Movement, Stretch }
@@ -40,7 +41,17 @@ spec fn is_latest(all: [Entry], at: Int, supply: Int) -> Bool {
     and all[at + 1..].all(it => not counts(it, supply) or it.day < all[at].day)
 }
 
+// One of these says that its goods are in a count of that day.
+spec fn has_late_goods(entries: [Entry], supply: Int, day: Day) -> Bool {
+  entries.any(
+    it => it.day == day
+      and it.event is :delivery(delivery)
+      and delivery.lines.any(line => line.supply == supply and line.shelf == :already_counted)
+  )
+}
+
 // A latest count of 0 gives no lower a rate than any other count that day, or than no count at all.
+// A count can't just be left out if goods are said to be in it, as they'd go to an earlier one.
 pub proof fn a_count_of_0_never_lowers_the_rate(
   empty: Diary,
   at: Size,
@@ -57,6 +68,7 @@ pub proof fn a_count_of_0_never_lowers_the_rate(
   require entry.event is :count(count) and count.supply == supply and count.amount == 0
   require is_latest(empty.entries, at, supply)
   require instead.size <= 1
+  require instead.size == 1 or not has_late_goods(empty.entries[at + 1..], supply, entry.day)
   require every it in instead {
     it.day == entry.day and it.event is :count(count) and count.supply == supply
   }
@@ -70,8 +82,8 @@ pub proof fn a_count_of_0_never_lowers_the_rate(
     other,
     shelf,
     today,
-    rest_in(entry, supply)[0],
-    rest(instead, supply),
+    written_in(entry, supply)[0],
+    written(instead, supply),
     [],
   )
 }
@@ -125,14 +137,12 @@ pub proof fn a_tick_never_lowers_the_rate(
 proof fn only_one_line_matters(entry: Entry, delivery: Delivery, line: Size, supply: Int) {
   require entry.event == :delivery(delivery) and line < delivery.lines.size
   require every i, it in delivery.lines { (it.supply == supply) == (i == line) }
-  claim rest_in(entry, supply) == diary_spec.rest_of(entry, delivery.lines[line], supply)
-  claim diary_spec.early_in(entry, supply)
-    == diary_spec.early_of(entry, delivery.lines[line], supply)
+  claim written_in(entry, supply) == diary_spec.written_by(entry, delivery.lines[line], supply)
 
   lines = delivery.lines
   prove lines == lines[..line] + [lines[line]] + lines[line + 1..]
-  prove lines[..line].flat_map(it => diary_spec.rest_of(entry, it, supply)).is_empty()
-  prove lines[line + 1..].flat_map(it => diary_spec.rest_of(entry, it, supply)).is_empty()
+  prove lines[..line].flat_map(it => diary_spec.written_by(entry, it, supply)).is_empty()
+  prove lines[line + 1..].flat_map(it => diary_spec.written_by(entry, it, supply)).is_empty()
 }
 
 // The entry `at` gives the shelf `bare` and `goods`, where the other diary has `count` and `goods`.
@@ -154,10 +164,18 @@ proof fn one_entry_differs(
 
   require is_latest(empty.entries, at, supply)
   require every it in [entry] + instead { it.event is :count(_) | :delivery(_) }
-  require early([entry], supply).is_empty() and early(instead, supply).is_empty()
-  require rest([entry], supply) == [bare] + goods and rest(instead, supply) == count + goods
+  require written([entry], supply) == [bare] + goods and written(instead, supply) == count + goods
   require is_bare_instead_of(bare, count) and bare.day == entry.day
-  require every it in goods { it.kind == :delivered and it.day == entry.day }
+  require every it in goods {
+    it.kind == :delivered and it.day == entry.day and not is_late(it)
+  }
+
+  require if bare.shelf == :stocked {
+    count.all(it => it.shelf == :stocked)
+      and (count.size == 1 or not has_late_goods(empty.entries[at + 1..], supply, entry.day))
+  } else {
+    bare.shelf == :was_empty and count.is_empty()
+  }
 
   claim rate(empty, shelf, today) >= rate(other, shelf, today)
 
@@ -166,7 +184,14 @@ proof fn one_entry_differs(
   gathered(older, instead, newer, supply)
   diary_spec.same_calendar(empty, other, older, [entry], instead, newer)
 
-  (before, after) = (early(older + newer, supply) + rest(older, supply), rest(newer, supply))
+  late_goods_are_ticked(newer, supply, entry.day)
+  counted_on = if bare.shelf == :stocked { some(bare.day) } else { none }
+  late_goods.splits(written(older, supply), [bare] + goods, counted_on, written(newer, supply))
+  late_goods.splits(written(older, supply), count + goods, counted_on, written(newer, supply))
+  late_goods.sides_keep_their_counts(written(older, supply), counted_on, written(newer, supply))
+
+  around = late_goods.sides(written(older, supply), counted_on, written(newer, supply))
+  (before, after) = (around.ahead, around.behind)
   ahead = date_order.ahead_of(before, after, entry.day, day_of)
   behind = date_order.behind(before, after, entry.day, day_of)
   date_order.splits(before, [bare] + goods, after, entry.day, day_of)
@@ -194,15 +219,20 @@ proof fn one_entry_differs(
 }
 
 proof fn gathered(older: [Entry], middle: [Entry], newer: [Entry], supply: Int) {
-  require early(middle, supply).is_empty()
-  claim early(older + middle + newer, supply) == early(older + newer, supply)
-  claim rest(older + middle + newer, supply)
-    == rest(older, supply) + rest(middle, supply) + rest(newer, supply)
+  claim written(older + middle + newer, supply)
+    == written(older, supply) + written(middle, supply) + written(newer, supply)
+}
+
+proof fn late_goods_are_ticked(all: [Entry], supply: Int, day: Day) {
+  claim has_late_goods(all, supply, day)
+    or every it in written(all, supply) { not is_late(it) or it.day != day }
+
+  if all.size > 0 { late_goods_are_ticked(all[..all.size - 1], supply, day) }
 }
 
 proof fn counts_come_by(all: [Entry], supply: Int, day: Int) {
   require all.all(it => not counts(it, supply) or it.day <= day)
-  claim every it in rest(all, supply) { it.kind == :delivered or it.day <= day }
+  claim every it in written(all, supply) { it.kind == :delivered or it.day <= day }
 
   if all.size > 0 { counts_come_by(all[..all.size - 1], supply, day) }
 }

@@ -3,13 +3,15 @@
 import ./amounts { Amount }
 import ./calendar { Calendar, Load }
 import ./days { Day }
+import ./entries { Shelf }
 import ./shelf_spec
 
 // A `confirmed` count is one that was queried, and that the coordinator says is right.
 pub type Kind = counted | confirmed | delivered
 
-// Something that happened at one shelf. `entry` is its id in the diary.
-pub data Movement { entry: Int, day: Day, kind: Kind, amount: Amount }
+// Something that happened at one shelf. `entry` is its id in the diary. `shelf` marks the count of
+// 0 that a tick stands for, and goods that are already in a count.
+pub data Movement { entry: Int, day: Day, kind: Kind, amount: Amount, shelf: Shelf = :stocked }
 
 // What a stretch says about how fast the supply is used. Only the first two are learned from.
 pub type Evidence = measured | ran_out | in_doubt | stock_found | no_open_days
