@@ -41,6 +41,15 @@ pub fn Trucks.schedule(self, today: Day) -> Schedule {
 // Moves on to the following truck, once the next has come. If that one's day has been and gone too,
 // another is expected after the usual gap.
 pub fn Trucks.after_arrival(self, day: Day) -> Trucks? {
+  claim result is some(_) or max(day, @after_next) + 2 * @usual_gap > days.latest
+  claim if result is some(later) {
+    day < later.next <= max(@after_next, day + @usual_gap)
+      and (later.next == @after_next) == (day < @after_next)
+      and later.after_next == later.next + @usual_gap
+      and later.usual_gap == @usual_gap
+      and later.cushion == @cushion
+  }
+
   next = try EnteredDay.of(if day < @after_next { @after_next } else { day + @usual_gap })
   Trucks { ..self, next, after_next: try EnteredDay.of(next + @usual_gap) }
 }
