@@ -85,6 +85,24 @@ test "in any diary, ticking the latest delivery's shelf as empty gives no lower 
   expect cartons(ticked)[0] >= cartons(unticked)[0]
 }
 
+// Nothing is forgotten within these 41 days. The opening count gives the tick a stretch to end, for
+// as a shelf's first count it would only begin one.
+test "an earlier tick lowers no rate, unless it raises a query or sets use apart on shut days" (
+  steps: List<(DaysAgo, Step)>,
+  ago: DaysAgo,
+  tubs: Tubs,
+) {
+  var ticked = diary_after(steps)
+  ticked.record_count(red, march(-40), 3000)
+  var unticked = copy ticked
+  ticked.write(march(1 - ago), delivery_of(red, tubs, shelf: :was_empty))
+  unticked.write(march(1 - ago), delivery_of(red, tubs))
+  history = reds(ticked).history
+  expect (reds(ticked).estimate?.rate else 0) >= (reds(unticked).estimate?.rate else 0)
+    or not history.queries.is_empty()
+    or history.stretches.any(it => it.evidence is :no_open_days and it.used > 0)
+}
+
 test "in any diary, a wild count is queried and changes no order" (steps: List<(DaysAgo, Step)>) {
   var diary = diary_after(steps)
   diary.record_count(red, march(-50), 3000)
