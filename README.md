@@ -4,12 +4,23 @@ A shelf-count diary for an art center whose supplies come on an occasional truck
 
 It's a web page with no server, written in Stet. Stet's pages are experimental, and this one has been tried only in Chromium. The diary stays in the browser, so save a backup now and then.
 
+## Open questions for the owner
+
+The brief doesn't settle these. The first four can make an order too small.
+
+1. **Should paint that went on shut days count?** A stretch with no open days is left out, with its use. Count 10 tubs on a Friday, have 12 come to an empty shelf on Saturday, and count 2 on the Monday 16 days later: that's 0.91 a day with "Shelf was empty" ticked, and 1.82 without. A weekend workshop doesn't open its days either. That use could be carried into the next stretch, and a workshop could open the studio.
+2. **Should a stretch that ran out ever be forgotten?** It is, like any other, after 100 newer open days. If 60 tubs ran out in 50 open days and 50 went in the next 100, that's 0.5 a day with the tick. Without it they're one stretch, at 0.73. Keeping it would order more for a color that has since slowed down.
+3. **Does a late truck hold up the one after, once it has come?** It does only while it's overdue. If the truck due on 8 March comes on 4 April, the one due on 5 April is still expected the next day. It could be put back by as long, or the form could ask.
+4. **What should happen to entries dated after today?** They're made only while the computer's clock is ahead, and they're trusted. A delivery dated next year gives its date to each new order, which real deliveries then can't fill. Correcting those entries mends it, but nothing points to them. The page could warn, or set them aside.
+5. **How much evidence does "Enough for now" need?** Two equal counts a day apart will do, and so will a least rate such as "1+ a day". Those could stay under "Still learning".
+6. **Should the page do more to keep the diary?** It doesn't ask the browser for lasting storage, which may show a prompt, and it never reminds anyone to save a backup. A diary that can't be read is reported only until the next change. Its text is kept under `paint-shelf.unread`, but no screen offers it, and "Save a backup" then saves the example.
+
 ## Using it
 
 The first visit shows a made-up studio. **Start my own diary** clears it.
 
 - **Outlook** draws how long each supply will last, against the trucks. A slider asks what happens if rain closes the road. A supply's name leads to the counts behind its estimate.
-- **Count** as many shelves as there's time for. Each is saved as it's entered, and two counts with an open day between them give a rate.
+- **Count** as many shelves as there's time for. Each is saved on leaving its field or the page, and two counts with an open day between them give a rate.
 - **Order** has the draft and the sum behind each line. Adjust it, copy it for the supplier, and mark it as ordered.
 - **Diary** logs deliveries, workshops and closures, and corrects any entry.
 - **Studio** has the supplies, truck dates, open days and backups.
@@ -30,28 +41,29 @@ The rules are in site/src/rules, which has no vars or views. The proofs run from
 **A stretch that ended with an empty shelf is the least that was needed, and never lowers the estimate** (estimate.stet, empty_shelves.stet, latest_count.stet).
 
 - Proved: after a shelf's first count, each count of 0 and each "Shelf was empty" tick ends a stretch in which all that the shelf held was used. With the other stretches unchanged, the outlook's rate is at least what it would be without that one. It's also at least what it would be had the same use, or any less, been counted in full over the same days.
-- Proved: at a shelf's latest count, a 0 gives no lower a rate than any other count that day, or than none. A tick there gives no lower a rate than the same delivery unticked, if it lists the supply once, as the form does.
+- Proved: at a shelf's latest count, a 0 gives no lower a rate than any other count that day, or than none. "Than none" leaves out a 0 that a delivery says its goods are in. A tick there gives no lower a rate than the same delivery unticked, if it lists the supply once, as the form does.
 - Proved: the rate is the use over the open days of just those stretches that are marked as counted. Every measured stretch is among them until it's forgotten, which takes 100 newer open days, and no stretch that's left out is.
-- Where it stops: an earlier 0 or tick also begins the next stretch, so a diary can have a lower rate with it than without it.
+- Where it stops: an earlier 0 or tick also begins the next stretch, so a diary can have a lower rate with it than without it. For a tick after the first count, with nothing forgotten, it's tested that this takes a query or use on shut days. See open questions 1 and 2.
 - Only tested: that a latest 0 or tick gives no fewer cartons, and that the rate is no higher than the rule below makes it, which is compared with a plain model.
 
-**A count that rises without a delivery is queried** (stretches.stet, shelf_spec.stet).
+**A count that rises without a delivery is queried** (stretches.stet, shelf_spec.stet, late_goods.stet).
 
-- Proved: a shelf's entries are read by date. A count that isn't confirmed is queried just when it's above some earlier count plus all that was delivered since, with no confirmed count between them. So a fair count never is. A queried count is left out of what's on the shelf, and its stretch isn't measured.
+- Proved: a shelf's entries are read by date, and then as they were written, but with goods that are "In that day's count" just before it. A count that isn't confirmed is queried just when it's above some earlier count plus all that was delivered since, with no confirmed count between them. So a fair count never is. A queried count is left out of what's on the shelf, and its stretch isn't measured.
 - Proved: confirming a count changes no other entry, and a recount can overwrite only a count of that shelf on that day.
-- Only tested: which earlier count a query names, and asking again when a confirmed count is changed.
+- Only tested: that this order gives the true stock and rate when deliveries are logged late, which earlier count a query names, and asking again when a confirmed count is changed.
 
 **An order is in whole cartons, and lasts until the truck after next, plus a cushion** (need.stet, draft.stet, draft_proofs.stet).
 
 - Proved: for each supply with an estimate, the suggested cartons, with the shelf and what's on order, cover every day from the next truck to the end of the cushion at that rate. One fewer wouldn't. The shelf is worked forward from its last trusted count, and the cushion is the usual gap for each missed truck.
 - Proved: the order that's recorded has just the cartons that were chosen, or else suggested. It's refused only if a line is too large to record.
-- Only tested: which days the studio usually opens, and moving the trucks' dates on after a delivery. What a workshop or a closure does to a day is proved.
+- Proved: once a truck has come, the next is the one that was due after it, or is a usual gap away if that day has gone. The cartons that were chosen are dropped with it. Until then a choice stands, even if it's too few to last.
+- Only tested: which days the studio usually opens, and which delivery is taken for the truck. What a workshop or a closure does to a day is proved, and so is that carrying open days back removes no entry but the changes up to their date.
 
 **Goods already ordered aren't ordered again** (orders.stet, draft.stet, draft_proofs.stet).
 
 - Proved: marking a draft as ordered puts all of it on order. That day's draft then has only what the coordinator took off the suggestion, which is nothing if no line was lowered.
 - Proved: goods stay on order until a delivery that isn't a gift fills them, oldest order first. Giving up on an order takes off just what it was still owed.
-- Only tested: that logging an order by hand drops the cartons that were chosen for those supplies.
+- Proved: all of an order that's logged by hand for today goes on order. Logging or correcting one drops the chosen cartons for just those supplies whose lines are new or changed.
 
 **It shows what will run out first** (outlook.stet, usage.stet).
 
@@ -60,19 +72,21 @@ The rules are in site/src/rules, which has no vars or views. The proofs run from
 
 It's also proved that no change gives two entries one id. A backup or a saved diary is checked for that at run time, as it's read, and so are the ranges of amounts and dates.
 
-No proof covers the screens. What the forms write, passing the diary and today's date to the rules, all that's shown, Undo and saving are only tested. So is opening without a network after one visit: site/test/offline.mjs restarts Chromium with the server stalled, and with it gone. Picking up a new release after that isn't tested.
+No proof covers the screens. What the forms write, passing the diary and today's date to the rules, all that's shown, Undo and saving are only tested. So is opening without a network after one visit: site/test/offline.mjs restarts Chromium with the server stalled, and with it gone. Picking up a new release after that works in Chromium, but has only been tried by hand.
 
 ## What was decided where the brief is silent
 
 - **Estimates** are total use over total open days, going back a whole stretch at a time until 100 open days have been counted in full. Counts and deliveries are taken to happen at the close of their day. The days that a shelf stood empty before a delivery aren't days of use.
 - **A stretch that ran out** is taken in whichever of three ways gives the highest estimate. It's counted in full, so that its days push older stretches out of the 100. Or it's added to the totals and pushes nothing out, or it's passed over. If several ran out, the best mix is taken. An estimate that goes only by such stretches is shown as a least rate, such as "1+ a day".
-- **A shelf can run out unseen,** so a delivery asks whether each was empty. A tick is a count of 0 just before the delivery, so it ends one stretch and begins another, as any count does. If it isn't ticked, the stretch counts as an ordinary one.
+- **A shelf can run out unseen,** so a delivery asks whether each was empty. A tick is a count of 0 just before the delivery, so it ends one stretch and begins another, as any count does. If it isn't ticked, the stretch counts as an ordinary one. There's no tick for a supply of which none came, so count that shelf as 0.
+- **Goods that are "In that day's count"** came just before the last count of that day that was written before their delivery. If that count is cleared, they go to the day's count before it, if there's one.
 - **A workshop** makes each open day count as 1.5, 2 or 3, in the past, in the forecast and toward the 100 days. It doesn't open a day that's usually shut, and a closure outranks it.
 - **A queried count** is set aside until it's answered, and so is the stretch that it's in, unless that ran out.
 - **The cushion** is the usual gap between trucks, or twice that for two missed trucks. Days without paint before the next truck aren't ordered for.
 - **All that's on order** is expected on the next truck. Deliveries fill the oldest order first, and a gift fills none. What's short stays on order until someone says that it isn't coming.
-- **An order is dated** the day that it's marked. If the computer's clock is behind a delivery that isn't a gift, the order takes that delivery's date, so that goods which have already come can't fill it.
-- **An overdue truck** is expected today, and holds up the one after by as long.
+- **An order is dated** the day that it's marked. If the computer's clock is behind a delivery that isn't a gift, an order that's marked or logged for today takes that delivery's date, so that goods which have already come can't fill it.
+- **An overdue truck** is expected today, and holds up the one after by as long, until it's logged. The two trucks' dates can't be set over 360 days apart, which catches a mistyped year.
+- **A change of open days** holds until the next one. "It was like this before then too" carries it back to the start of the diary, and so does any change before the first count or tick.
 - **Undo** is offered for ten seconds, or until the next change in any tab.
 
 ## Stet's parts
