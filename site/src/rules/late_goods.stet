@@ -8,9 +8,7 @@ pub fn put_back(written: [Movement]) -> List<Movement> {
   claim result == arranged(written)
 
   var found = List<Movement>()
-  for done, movement in written {
-    invariant found == arranged(written[..done])
-
+  for movement in written {
     count = if movement.shelf == :already_counted {
       found.find_last_where(
         it => it.day == movement.day and it.kind != :delivered and it.shelf == :stocked

@@ -140,7 +140,6 @@ proof fn only_one_line_matters(entry: Entry, delivery: Delivery, line: Size, sup
   claim written_in(entry, supply) == diary_spec.written_by(entry, delivery.lines[line], supply)
 
   lines = delivery.lines
-  prove lines == lines[..line] + [lines[line]] + lines[line + 1..]
   prove lines[..line].flat_map(it => diary_spec.written_by(entry, it, supply)).is_empty()
   prove lines[line + 1..].flat_map(it => diary_spec.written_by(entry, it, supply)).is_empty()
 }
@@ -277,6 +276,7 @@ proof fn ending_bare_gives_the_most(
   if other.size > last {
     match other[last].evidence {
       :measured => estimate.an_empty_shelf_counts_for_at_least_its_use(empty, other, last)
+      // Both counts were 0.
       :ran_out => { prove empty == other }
       else => estimate.an_empty_shelf_gives_no_less_than_a_doubt(empty, other, last)
     }

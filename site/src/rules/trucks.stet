@@ -41,7 +41,7 @@ pub fn Trucks.schedule(self, today: Day) -> Schedule {
 // Moves on to the following truck, once the next has come. If that one's day has been and gone too,
 // another is expected after the usual gap.
 pub fn Trucks.after_arrival(self, day: Day) -> Trucks? {
-  claim result is some(_) or max(day, @after_next) + 2 * @usual_gap > days.latest
+  claim result is not none or max(day, @after_next) + 2 * @usual_gap > days.latest
   claim if result is some(later) {
     day < later.next <= max(@after_next, day + @usual_gap)
       and (later.next == @after_next) == (day < @after_next)
