@@ -56,6 +56,8 @@ pub proof fn a_placed_draft_isnt_drafted_again(
   diary_spec.same_calendar(before, after, before.entries, [], [placed], [])
   prove before.movements(it.supply.id) == after.movements(it.supply.id)
   prove later.estimate == it.estimate and later.on_shelf == it.on_shelf
+  no_other_supply_has_its_id(before, shelf)
+  prove every i, line in drafted { line.supply.id == before.supplies[i].id }
   prove every i, line in drafted { (line.supply.id == it.supply.id) == (i == shelf) }
   prove order_spec.amount_in(order.lines, it.supply.id) == was.amount()
   if it.estimate is some(learned) and it.on_shelf is some(on_shelf) {
@@ -69,4 +71,9 @@ pub proof fn a_placed_draft_isnt_drafted_again(
       today,
     )
   }
+}
+
+proof fn no_other_supply_has_its_id(diary: Diary, shelf: Size) {
+  require shelf < diary.supplies.size
+  claim every i, it in diary.supplies { (it.id == diary.supplies[shelf].id) == (i == shelf) }
 }
