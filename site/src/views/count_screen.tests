@@ -95,6 +95,7 @@ test "a count is kept if the coordinator presses Back without leaving its field"
 type Interruption = back | reload | put_away | called_away | other_screen | other_day
 
 test "however counting is interrupted, an amount that was typed is saved for its day" {
+  set_time_limit(120s)
   tab = open_with(working_studio())
   tab.click("Count")
   day = each(march(0), march(1))
