@@ -6,14 +6,10 @@ It's a web page with no server, written in Stet. Stet's pages are experimental, 
 
 ## Open questions for the owner
 
-The brief doesn't settle these. The first four can make an order too small.
+The ticket answers these, and each goes with its fix.
 
 1. **Should paint that went on shut days count?** A stretch with no open days is left out, with its use. Count 10 tubs on a Friday, have 12 come to an empty shelf on Saturday, and count 2 on the Monday 16 days later: that's 0.91 a day with "Shelf was empty" ticked, and 1.82 without. A weekend workshop doesn't open its days either. That use could be carried into the next stretch, and a workshop could open the studio.
-2. **Should a stretch that ran out ever be forgotten?** It is, like any other, after 100 newer open days. If 60 tubs ran out in 50 open days and 50 went in the next 100, that's 0.5 a day with the tick. Without it they're one stretch, at 0.73. Keeping it would order more for a color that has since slowed down.
-3. **Does a late truck hold up the one after, once it has come?** It does only while it's overdue. If the truck due on 8 March comes on 4 April, the one due on 5 April is still expected the next day. It could be put back by as long, or the form could ask.
-4. **What should happen to entries dated after today?** They're made only while the computer's clock is ahead, and they're trusted. A delivery dated next year gives its date to each new order, which real deliveries then can't fill. Correcting those entries mends it, but nothing points to them. The page could warn, or set them aside.
-5. **How much evidence does "Enough for now" need?** Two equal counts a day apart will do, and so will a least rate such as "1+ a day". Those could stay under "Still learning".
-6. **Should the page do more to keep the diary?** It doesn't ask the browser for lasting storage, which may show a prompt, and it never reminds anyone to save a backup. A diary that can't be read is reported only until the next change. Its text is kept under `paint-shelf.unread`, but no screen offers it, and "Save a backup" then saves the example.
+2. **Does a late truck hold up the one after, once it has come?** It does only while it's overdue. If the truck due on 8 March comes on 4 April, the one due on 5 April is still expected the next day. It could be put back by as long, or the form could ask.
 
 ## Using it
 
@@ -43,7 +39,7 @@ The rules are in site/src/rules, which has no vars or views. The proofs run from
 - Proved: after a shelf's first count, each count of 0 and each "Shelf was empty" tick ends a stretch in which all that the shelf held was used. With the other stretches unchanged, the outlook's rate is at least what it would be without that one. It's also at least what it would be had the same use, or any less, been counted in full over the same days.
 - Proved: at a shelf's latest count, a 0 gives no lower a rate than any other count that day, or than none. "Than none" leaves out a 0 that a delivery says its goods are in. A tick there gives no lower a rate than the same delivery unticked, if it lists the supply once, as the form does.
 - Proved: the rate is the use over the open days of just those stretches that are marked as counted. Every measured stretch is among them until it's forgotten, which takes 100 newer open days, and no stretch that's left out is.
-- Where it stops: an earlier 0 or tick also begins the next stretch, so a diary can have a lower rate with it than without it. For a tick after the first count, with nothing forgotten, it's tested that this takes a query or use on shut days. See open questions 1 and 2.
+- Where it stops: an earlier 0 or tick also begins the next stretch, so a diary can have a lower rate with it than without it. For a tick after the first count, with nothing forgotten, it's tested that this takes a query or use on shut days. See open question 1.
 - Only tested: that a latest 0 or tick gives no fewer cartons, and that the rate is no higher than the rule below makes it, which is compared with a plain model.
 
 **A count that rises without a delivery is queried** (stretches.stet, shelf_spec.stet, late_goods.stet).
@@ -74,19 +70,23 @@ It's also proved that no change gives two entries one id. A backup or a saved di
 
 No proof covers the screens. What the forms write, passing the diary and today's date to the rules, all that's shown, Undo and saving are only tested. So is opening without a network after one visit: site/test/offline.mjs restarts Chromium with the server stalled, and with it gone. Picking up a new release after that works in Chromium, but has only been tried by hand.
 
-## What was decided where the brief is silent
+## The rules where the brief is silent
 
 - **Estimates** are total use over total open days, going back a whole stretch at a time until 100 open days have been counted in full. Counts and deliveries are taken to happen at the close of their day. The days that a shelf stood empty before a delivery aren't days of use.
-- **A stretch that ran out** is taken in whichever of three ways gives the highest estimate. It's counted in full, so that its days push older stretches out of the 100. Or it's added to the totals and pushes nothing out, or it's passed over. If several ran out, the best mix is taken. An estimate that goes only by such stretches is shown as a least rate, such as "1+ a day".
+- **A stretch that ran out** is taken in whichever of three ways gives the highest estimate. It's counted in full, so that its days push older stretches out of the 100. Or it's added to the totals and pushes nothing out, or it's passed over. If several ran out, the best mix is taken. It's forgotten after 100 newer open days, like any other, so an earlier tick may change the rate then. An estimate that goes only by such stretches is shown as a least rate, such as "1+ a day".
 - **A shelf can run out unseen,** so a delivery asks whether each was empty. A tick is a count of 0 just before the delivery, so it ends one stretch and begins another, as any count does. If it isn't ticked, the stretch counts as an ordinary one. There's no tick for a supply of which none came, so count that shelf as 0.
 - **Goods that are "In that day's count"** came just before the last count of that day that was written before their delivery. If that count is cleared, they go to the day's count before it, if there's one.
 - **A workshop** makes each open day count as 1.5, 2 or 3, in the past, in the forecast and toward the 100 days. It doesn't open a day that's usually shut, and a closure outranks it.
 - **A queried count** is set aside until it's answered, and so is the stretch that it's in, unless that ran out.
+- **"Enough for now"** needs an estimate that goes by at least 10 open days of stretches that didn't run out. Until then the supply is "Still learning", with no date. Warnings of running out, and the draft, don't wait for that.
 - **The cushion** is the usual gap between trucks, or twice that for two missed trucks. Days without paint before the next truck aren't ordered for.
 - **All that's on order** is expected on the next truck. Deliveries fill the oldest order first, and a gift fills none. What's short stays on order until someone says that it isn't coming.
 - **An order is dated** the day that it's marked. If the computer's clock is behind a delivery that isn't a gift, an order that's marked or logged for today takes that delivery's date, so that goods which have already come can't fill it.
+- **Entries dated after today** are trusted. While there's such a count, delivery or order, Outlook and Order say how many, and link to the diary.
 - **An overdue truck** is expected today, and holds up the one after by as long, until it's logged. The two trucks' dates can't be set over 360 days apart, which catches a mistyped year.
 - **A change of open days** holds until the next one. "It was like this before then too" carries it back to the start of the diary, and so does any change before the first count or tick.
+- **A saved diary that can't be read** is reported on every screen, with its exact text to download, until the coordinator confirms discarding it.
+- **Lasting storage** is asked for when a diary is started or restored. A refusal changes nothing, and there are no reminders to save a backup.
 - **Undo** is offered for ten seconds, or until the next change in any tab.
 
 ## Stet's parts
