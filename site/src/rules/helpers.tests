@@ -71,11 +71,19 @@ pub fn working_studio() -> Diary {
   diary
 }
 
-// Red has these counts, in hundredths, ten weeks apart and ending on 21 December 2026. From each to
-// the next is 50 open days, and so is from the last to 1 March. Trucks come every four weeks.
-pub fn counted_last_year(counts: [EnteredAmount]) -> Diary {
+// Trucks come every four weeks, from 8 March. Each of red's counts is a day of March and its tubs.
+pub fn monthly_studio(counts: [(Int, u16)] = []) -> Diary {
   var diary = small_studio()
   diary.trucks = Trucks { next: march(8), after_next: march(36), usual_gap: 28 }
+  for (day, tubs) in counts { diary.record_count(red, march(day), Int(tubs) * 100) }
+
+  diary
+}
+
+// Red has these counts, in hundredths, ten weeks apart and ending on 21 December 2026. From each to
+// the next is 50 open days, and so is from the last to 1 March.
+pub fn counted_last_year(counts: [EnteredAmount]) -> Diary {
+  var diary = monthly_studio()
   for i, amount in counts {
     diary.record_count(red, march(1 - 70 * (counts.size - i)), amount)
   }
