@@ -1,5 +1,5 @@
 import ./calendar { Pace }
-import ./entries { Period, Shelf }
+import ./entries { Count, Period, Shelf }
 import ./helpers { canvas, delivery_of, march, order_of, red, small_studio, working_studio }
 
 fn drafted(diary: Diary) -> List<Line> { lines(diary, outlook.of_all(diary, march(1)), march(1)) }
@@ -61,6 +61,28 @@ test "in any diary, finding the shelf empty doesn't lower its rate" (steps: List
   expect (reds(diary).estimate?.rate else 0) >= before
 }
 
+// Today's steps come in any order, so that the goods have other counts and deliveries to go past.
+test "in any diary, a 0 with goods said to be in it gives no lower a rate than no count" (
+  steps: List<(DaysAgo, Step)>,
+  todays: List<(Tubs, Bool)>,
+  late: Tubs,
+) {
+  var empty = diary_after(steps, spread: each(1, 10))
+  for (tubs, is_count) in todays {
+    if is_count {
+      empty.record_count(red, march(1), Int(tubs) * 100)
+    } else {
+      empty.write(march(1), delivery_of(red, tubs))
+    }
+  }
+
+  var uncounted = copy empty
+  empty.write(march(1), :count(Count { supply: red, amount: 0 }))
+  empty.write(march(1), delivery_of(red, late, shelf: :already_counted))
+  uncounted.write(march(1), delivery_of(red, late, shelf: :already_counted))
+  expect (reds(empty).estimate?.rate else 0) >= (reds(uncounted).estimate?.rate else 0)
+}
+
 test "in any diary, a latest count of 0 gives no lower a rate or order than a higher one" (
   steps: List<(DaysAgo, Step)>,
   hundredths: u16,
@@ -87,7 +109,7 @@ test "in any diary, ticking the latest delivery's shelf as empty gives no lower 
 
 // Nothing is forgotten within these 41 days. The opening count gives the tick a stretch to end, for
 // as a shelf's first count it would only begin one.
-test "an earlier tick lowers no rate, unless it raises a query or sets use apart on shut days" (
+test "an earlier tick lowers no rate, unless it raises a query" (
   steps: List<(DaysAgo, Step)>,
   ago: DaysAgo,
   tubs: Tubs,
@@ -100,7 +122,8 @@ test "an earlier tick lowers no rate, unless it raises a query or sets use apart
   history = reds(ticked).history
   expect (reds(ticked).estimate?.rate else 0) >= (reds(unticked).estimate?.rate else 0)
     or not history.queries.is_empty()
-    or history.stretches.any(it => it.evidence is :no_open_days and it.used > 0)
+    // A line of 0, which no form saves, leaves the shelf bare, and maybe with no open day at all.
+    or (tubs == 0 and history.stretches.all(it => it.load == 0 or it.used == 0))
 }
 
 test "in any diary, a wild count is queried and changes no order" (steps: List<(DaysAgo, Step)>) {

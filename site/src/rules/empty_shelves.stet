@@ -47,7 +47,7 @@ pub proof fn no_empty_shelf_is_missed(diary: Diary, supply: Int, id: Int, day: D
 }
 
 // The stretch that `movements[at]` ends has this place among the shelf's stretches.
-spec fn place_of(movements: [Movement], at: Int, studio: Calendar) -> Int {
+pub spec fn place_of(movements: [Movement], at: Int, studio: Calendar) -> Int {
   findings(movements[..at], studio).size
 }
 
@@ -101,7 +101,7 @@ pub proof fn an_empty_shelf_is_the_least_that_was_needed(
   }
 }
 
-proof fn later_movements_change_no_stretch(movements: [Movement], at: Size, studio: Calendar) {
+pub proof fn later_movements_change_no_stretch(movements: [Movement], at: Size, studio: Calendar) {
   require at < movements.size and shelf_spec.ends_a_stretch(movements[..at], movements[at])
 
   spec place = place_of(movements, at, studio)

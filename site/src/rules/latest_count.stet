@@ -50,8 +50,18 @@ spec fn has_late_goods(entries: [Entry], supply: Int, day: Day) -> Bool {
   )
 }
 
+spec fn has_confirmed_count(entries: [Entry], supply: Int, day: Day) -> Bool {
+  entries.any(
+    it => it.day == day
+      and it.event is :count(count)
+      and count.supply == supply
+      and count.is_confirmed
+  )
+}
+
 // A latest count of 0 gives no lower a rate than any other count that day, or than no count at all.
-// A count can't just be left out if goods are said to be in it, as they'd go to an earlier one.
+// Without the 0, goods that are said to be in it go to the day's count before. If that one is
+// confirmed, they may turn a rise into use.
 pub proof fn a_count_of_0_never_lowers_the_rate(
   empty: Diary,
   at: Size,
@@ -68,7 +78,9 @@ pub proof fn a_count_of_0_never_lowers_the_rate(
   require entry.event is :count(count) and count.supply == supply and count.amount == 0
   require is_latest(empty.entries, at, supply)
   require instead.size <= 1
-  require instead.size == 1 or not has_late_goods(empty.entries[at + 1..], supply, entry.day)
+  require instead.size == 1
+    or not has_late_goods(empty.entries[at + 1..], supply, entry.day)
+    or not has_confirmed_count(other.entries, supply, entry.day)
   require every it in instead {
     it.day == entry.day and it.event is :count(count) and count.supply == supply
   }

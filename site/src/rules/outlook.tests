@@ -1,3 +1,4 @@
+import ./entries { Count }
 import ./helpers { delivery_of, march, order_of, red, small_studio, working_studio }
 
 fn runways(diary: Diary) -> List<Runway> {
@@ -73,4 +74,36 @@ test "however late a day's deliveries are logged, none is queried, lost or taken
   it = of_all(diary, march(1))[0]
   expect it.history.queries.is_empty() and it.on_shelf == Int(tubs) * 100
   expect it.estimate?.rate == (20 - left) * 200_000
+}
+
+type DaysOn = u8 where it <= 3
+type Visits = List<(DaysOn, Tubs, Bool)> where it.size <= 20
+
+// At each visit some paint has gone, and the shelf may be topped up before it's counted. It never
+// runs out, and nothing is old enough to be forgotten.
+test "however the counts fall, the rate is all the paint that went over all the open days" (
+  visits: Visits,
+) {
+  var diary = small_studio()
+  var day = -60, tubs = u16(1000), gone = 0, open_days = 0
+  diary.record_count(red, march(day), 100_000)
+  for (days_on, used, is_topped_up) in visits {
+    for _ in 0..days_on {
+      day += 1
+      if days.weekday(march(day)) is not :saturday | :sunday { open_days += 1 }
+    }
+
+    if is_topped_up {
+      diary.write(march(day), delivery_of(red, 6))
+      tubs += 6
+    }
+
+    tubs -= used
+    gone += used
+    diary.write(march(day), :count(Count { supply: red, amount: Int(tubs) * 100 }))
+  }
+
+  learned = of_all(diary, march(1))[0].estimate
+  expect (learned is none) == (open_days == 0)
+  if learned is some(it) { expect it.rate == (gone * 1_000_000).ceil_div(open_days) }
 }
