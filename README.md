@@ -8,7 +8,7 @@ It's a web page with no server, written in Stet. Stet's pages are experimental, 
 
 The ticket answers these, and each goes with its fix.
 
-1. **Should paint that went on shut days count?** A stretch with no open days is left out, with its use. Count 10 tubs on a Friday, have 12 come to an empty shelf on Saturday, and count 2 on the Monday 16 days later: that's 0.91 a day with "Shelf was empty" ticked, and 1.82 without. A weekend workshop doesn't open its days either. That use could be carried into the next stretch, and a workshop could open the studio.
+1. **Should a weekend workshop open its days?** It doesn't.
 2. **Does a late truck hold up the one after, once it has come?** It does only while it's overdue. If the truck due on 8 March comes on 4 April, the one due on 5 April is still expected the next day. It could be put back by as long, or the form could ask.
 
 ## Using it
@@ -36,11 +36,16 @@ The rules are in site/src/rules, which has no vars or views. The proofs run from
 
 **A stretch that ended with an empty shelf is the least that was needed, and never lowers the estimate** (estimate.stet, empty_shelves.stet, latest_count.stet).
 
-- Proved: after a shelf's first count, each count of 0 and each "Shelf was empty" tick ends a stretch in which all that the shelf held was used. With the other stretches unchanged, the outlook's rate is at least what it would be without that one. It's also at least what it would be had the same use, or any less, been counted in full over the same days.
+- Proved: after a shelf's first count, each count of 0 and each "Shelf was empty" tick ends a stretch in which all that the shelf held was used. With the other stretches unchanged, the outlook's rate is at least what it would be without that one. If the shelf held anything, it's also at least what it would be had the same use, or any less, been counted in full over the same days.
 - Proved: at a shelf's latest count, a 0 gives no lower a rate than any other count that day, or than none. "Than none" leaves out a 0 that a delivery says its goods are in. A tick there gives no lower a rate than the same delivery unticked, if it lists the supply once, as the form does.
 - Proved: the rate is the use over the open days of just those stretches that are marked as counted. Every measured stretch is among them until it's forgotten, which takes 100 newer open days, and no stretch that's left out is.
-- Where it stops: an earlier 0 or tick also begins the next stretch, so a diary can have a lower rate with it than without it. For a tick after the first count, with nothing forgotten, it's tested that this takes a query or use on shut days. See open question 1.
+- Where it stops: an earlier 0 or tick also begins the next stretch, so a diary can have a lower rate with it than without it. For a tick after the first count, with nothing forgotten, it's tested that this takes a query.
 - Only tested: that a latest 0 or tick gives no fewer cartons, and that the rate is no higher than the rule below makes it, which is compared with a plain model.
+
+**Paint that went between two trusted counts is never left out just because the studio was shut** (shut_days.stet, estimate.stet).
+
+- Proved: all that went between two trusted counts is in their stretch. One with no open days is counted until it's forgotten, unless a count in it is queried and the shelf didn't run out.
+- Proved: there's a rate just when some stretch that isn't left out has an open day. It's a least rate just when it goes by no open day of a measured one.
 
 **A count that rises without a delivery is queried** (stretches.stet, shelf_spec.stet, late_goods.stet).
 
@@ -73,7 +78,9 @@ No proof covers the screens. What the forms write, passing the diary and today's
 ## The rules where the brief is silent
 
 - **Estimates** are total use over total open days, going back a whole stretch at a time until 100 open days have been counted in full. Counts and deliveries are taken to happen at the close of their day. The days that a shelf stood empty before a delivery aren't days of use.
-- **A stretch that ran out** is taken in whichever of three ways gives the highest estimate. It's counted in full, so that its days push older stretches out of the 100. Or it's added to the totals and pushes nothing out, or it's passed over. If several ran out, the best mix is taken. It's forgotten after 100 newer open days, like any other, so an earlier tick may change the rate then. An estimate that goes only by such stretches is shown as a least rate, such as "1+ a day".
+- **A stretch with no open days** adds its use to the totals, and no days. It's set aside by a query, and forgotten, as any stretch is. There's no rate until there's an open day.
+- **A stretch in which the shelf held nothing at all** is left out, days and all.
+- **A stretch that ran out** is taken in whichever of three ways gives the highest estimate. It's counted in full, so that its days push older stretches out of the 100. Or it's added to the totals and pushes nothing out, or it's passed over. If several ran out, the best mix is taken. It's forgotten after 100 newer open days, like any other, so an earlier tick may change the rate then. An estimate is shown as a least rate, such as "1+ a day", until it goes by an open day of a stretch that didn't run out.
 - **A shelf can run out unseen,** so a delivery asks whether each was empty. A tick is a count of 0 just before the delivery, so it ends one stretch and begins another, as any count does. If it isn't ticked, the stretch counts as an ordinary one. There's no tick for a supply of which none came, so count that shelf as 0.
 - **Goods that are "In that day's count"** came just before the last count of that day that was written before their delivery. If that count is cleared, they go to the day's count before it, if there's one.
 - **A workshop** makes each open day count as 1.5, 2 or 3, in the past, in the forecast and toward the 100 days. It doesn't open a day that's usually shut, and a closure outranks it.

@@ -53,7 +53,7 @@ pub spec fn place_of(movements: [Movement], at: Int, studio: Calendar) -> Int {
 
 // Wherever a shelf is found empty after its first count, that ends a stretch in which all that it
 // held was used. The outlook's rate is at least what it would be without that stretch, and at least
-// what it would be had that use, or any less, been counted in full.
+// what it would be had that use, or any less, been counted in full, if the shelf held anything.
 pub proof fn an_empty_shelf_is_the_least_that_was_needed(
   diary: Diary,
   today: Day,
@@ -80,6 +80,7 @@ pub proof fn an_empty_shelf_is_the_least_that_was_needed(
   }
 
   claim if in_full == all[..place] + [measured] + all[place + 1..]
+      and all[place].used > 0
       and measured.evidence == :measured
       and measured.used <= all[place].used
       and measured.load == all[place].load {
@@ -94,6 +95,7 @@ pub proof fn an_empty_shelf_is_the_least_that_was_needed(
   }
 
   if in_full == all[..place] + [measured] + all[place + 1..]
+      and all[place].used > 0
       and measured.evidence == :measured
       and measured.used <= all[place].used
       and measured.load == all[place].load {

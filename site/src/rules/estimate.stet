@@ -6,6 +6,9 @@
 // - It's counted in full, as if it were measured, so its days push older stretches out of memory.
 // - It joins the pool, and pushes nothing out.
 // - It's passed over.
+//
+// A stretch with no open days adds its use and nothing else. A pool needs an open day to have a
+// rate, so only mixes that give it one are compared.
 import ./amounts { Amount }
 import ./calendar { Load }
 import ./stretches { Stretch }
@@ -22,7 +25,7 @@ const load_remembered = days_remembered * calendar.ordinary_day
 // Memory, and the room that's left in it, go by half days.
 const memory = load_remembered / calendar.half_day
 
-// An estimate that `is_floor` comes only from stretches that ran out.
+// An estimate `is_floor` if all of its open days are those of stretches that ran out.
 pub data Estimate { rate: Rate, is_floor: Bool }
 
 // `is_counted` says which stretches are in the pool. It begins with the newest, and stops short of
@@ -31,38 +34,48 @@ pub type Pool {
   pub readonly is_counted: List<Bool> = [],
   used: Amount = 0,
   load: Load = 0,
-  has_measured: Bool = false,
+  measured_load: Load = 0,
 }
-  claim @used == 0 or @load > 0
 
-// Returns none while there's nothing to learn from.
+// Returns none while there's no open day to learn from.
 pub fn of(all: [Stretch]) -> Estimate? {
   // It's the use over the open days of just those stretches that are said to be counted.
   spec pooled = counted(all, fastest_pool(all).is_counted)
-  spec used = pooled.sum(it => it.used)
-  spec has_measured = pooled.any(it => it.evidence == :measured)
-  claim (result is none) == (used == 0 and not has_measured)
+  claim (result is none) == not all.any(has_open_days)
   claim if result is some(learned) {
-    learned.rate == (used * one_a_day).ceil_div(pooled.sum(it => it.load))
-      and learned.is_floor == not has_measured
+    learned.rate == (pooled.sum(it => it.used) * one_a_day).ceil_div(pooled.sum(it => it.load))
+      and learned.is_floor == (pooled.sum(measured_load) == 0)
   }
 
   pool = fastest_pool(all)
-  if pool.used == 0 and not pool.has_measured { return none }
-  Estimate { rate: pool.rate(), is_floor: not pool.has_measured }
+  if pool.load == 0 { return none }
+  Estimate { rate: pool.rate(), is_floor: pool.measured_load == 0 }
 }
 
 // Rates are rounded up, so rounding down here makes three days at a third of a tub exactly one.
 pub fn used_over(load: Load, rate: Rate) -> Amount { rate * load / one_a_day }
 
 fn Pool.rate(self) -> Rate {
-  if @used == 0 { 0 } else { (@used * one_a_day).ceil_div(@load) }
+  if @load == 0 { 0 } else { (@used * one_a_day).ceil_div(@load) }
 }
 
 // How much more was used than `rate` accounts for.
 fn excess(stretch: Stretch, rate: Rate) -> Int { stretch.used * one_a_day - rate * stretch.load }
 
 spec fn Pool.excess(self, rate: Int) -> Int { @used * one_a_day - rate * @load }
+
+fn is_left_out(stretch: Stretch) -> Bool { stretch.evidence is not :measured | :ran_out }
+
+fn has_open_days(stretch: Stretch) -> Bool { stretch.load > 0 and not is_left_out(stretch) }
+
+// Only days can water a rate down, so one that ran out with none is always counted.
+fn may_be_passed_over(stretch: Stretch) -> Bool {
+  stretch.evidence == :ran_out and stretch.load > 0
+}
+
+fn measured_load(stretch: Stretch) -> Load {
+  if stretch.evidence == :measured { stretch.load } else { 0 }
+}
 
 fn half_days(stretch: Stretch) -> Int { stretch.load / calendar.half_day }
 
@@ -84,14 +97,14 @@ spec fn Pool.adds_up(self, all: [Stretch]) -> Bool {
   @is_counted.size <= all.size
     and @used == pooled.sum(it => it.used)
     and @load == pooled.sum(it => it.load)
-    and @has_measured == pooled.any(it => it.evidence == :measured)
+    and @measured_load == pooled.sum(measured_load)
 }
 
-// Of the stretches that aren't forgotten, only one that ran out may go either way.
+// Of the stretches that aren't forgotten, only one that ran out over open days may go either way.
 spec fn Pool.follows_the_evidence(self, all: [Stretch]) -> Bool {
   @is_counted.size <= all.size and every age, is_counted in @is_counted {
-    evidence = all[all.size - 1 - age].evidence
-    evidence == :ran_out or is_counted == (evidence == :measured)
+    it = all[all.size - 1 - age]
+    (it.evidence == :ran_out and it.load > 0) or is_counted == (it.evidence is :measured | :ran_out)
   }
 }
 
@@ -103,15 +116,20 @@ pub fn fastest_pool(all: [Stretch]) -> Pool {
   claim result.is_counted.size == all.size or result.load >= load_remembered
 
   // No other way to take those that ran out gives a higher rate.
-  claim unexplained(all, memory, result.rate()) <= 0
-  claim result.rate() == 0 or unexplained(all, memory, result.rate() - 1) > 0
+  claim (result.load > 0) == all.any(has_open_days)
+  claim (unexplained_with_days(all, result.rate()) else 0) <= 0
+  claim result.rate() == 0 or (unexplained_with_days(all, result.rate() - 1) else 0) > 0
 
   recent = all[out_of_reach(all)..]
 
   // A pool with any excess over a rate is faster than it, so this climbs until none has one.
   var pool = furthest_ahead(recent, 0)
   loop {
-    invariant every rate: Rate { pool.excess(rate) <= unexplained(recent, memory, rate) }
+    invariant (pool.load > 0) == recent.any(has_open_days)
+    invariant every rate: Rate {
+      pool.load == 0 or is_at_most(pool.excess(rate), unexplained_with_days(recent, rate))
+    }
+
     invariant pool.adds_up(recent) and pool.follows_the_evidence(recent)
     invariant pool.is_counted.size == recent.size or pool.load >= load_remembered
 
@@ -126,7 +144,7 @@ fn out_of_reach(all: [Stretch]) -> Size {
   claim result <= all.size
   claim result == 0 or all[result..].sum(measured_half_days) >= memory
   claim every rate: Rate {
-    unexplained(all[result..], memory, rate) == unexplained(all, memory, rate)
+    unexplained_with_days(all[result..], rate) == unexplained_with_days(all, rate)
   }
 
   var count = all.size, room = memory
@@ -137,7 +155,7 @@ fn out_of_reach(all: [Stretch]) -> Size {
 
   if count > 0 {
     prove every rate: Rate {
-      unexplained(all[count..], memory, rate) == unexplained(all, memory, rate)
+      unexplained_with_days(all[count..], rate) == unexplained_with_days(all, rate)
     } by {
       a_full_memory_hides_the_rest(all, count, memory, rate)
     }
@@ -146,55 +164,69 @@ fn out_of_reach(all: [Stretch]) -> Size {
   count
 }
 
-// Returns the pool with the greatest excess over `rate`.
+// Returns the pool with the greatest excess over `rate`, of those with an open day if there are
+// any.
 fn furthest_ahead(all: [Stretch], rate: Rate) -> Pool {
   claim result.adds_up(all) and result.follows_the_evidence(all)
   claim result.is_counted.size == all.size or result.load >= load_remembered
   claim all.sum(measured_half_days) < memory or result.load >= load_remembered
-  claim result.excess(rate) == unexplained(all, memory, rate)
-  claim every other: Rate { result.excess(other) <= unexplained(all, memory, other) }
+  claim (result.load > 0) == all.any(has_open_days)
+  claim result.load == 0 or unexplained_with_days(all, rate) == result.excess(rate)
+  claim every other: Rate {
+    result.load == 0 or is_at_most(result.excess(other), unexplained_with_days(all, other))
+  }
 
   greatest = greatest_excesses(all, rate)
+  with_days = greatest_with_days(all, greatest, rate)
   var pool = Pool {}, count = all.size, room = memory
   while count > 0 and room > 0 {
     invariant pool.is_counted.size == all.size - count
     invariant pool.adds_up(all) and pool.follows_the_evidence(all)
     invariant pool.load >= (memory - room) * calendar.half_day
     invariant memory - room >= all[count..].sum(measured_half_days)
-    invariant pool.excess(rate) + unexplained(all[..count], room, rate)
-      == unexplained(all, memory, rate)
+    invariant pool.load > 0 or room == memory
+    invariant pool.at_best(all[..count], room, rate) == unexplained_with_days(all, rate)
     invariant every other: Rate {
-      pool.excess(other) + unexplained(all[..count], room, other) <= unexplained(all, memory, other)
+      is_at_most(pool.at_best(all[..count], room, other), unexplained_with_days(all, other))
     }
 
     count -= 1
     stretch = all[count]
-    gain = gain_from_joining(stretch, rate)
-    is_measured = stretch.evidence == :measured
+    (older, own) = (greatest[count], excess(stretch, rate))
+    (in_full, joined) = (own + older[max(0, room - half_days(stretch))], own + older[room])
 
-    // One that ran out is counted in full only if that does better than pushing nothing out.
-    is_in_full = is_measured or greatest[count + 1][room] > gain + greatest[count][room]
-    is_counted = is_in_full or gain > 0
+    // This is none if passing it over would leave the pool with no open day.
+    passed_over: Int? = if pool.load > 0 { older[room] } else { with_days[count] }
+    is_counted = if may_be_passed_over(stretch) and passed_over is some(without) {
+      max(in_full, joined) > without
+    } else {
+      not is_left_out(stretch)
+    }
+
     pool.is_counted.push(is_counted)
-    if is_measured { pool.has_measured = true }
-    if is_in_full { room -= half_days(stretch) }
     if is_counted {
       pool.used += stretch.used
       pool.load += stretch.load
+      pool.measured_load += measured_load(stretch)
+
+      // One that ran out is counted in full only if that does better than pushing nothing out.
+      if stretch.evidence == :measured or in_full > joined { room -= half_days(stretch) }
     }
   }
 
   pool
 }
 
+// The greatest excess that this pool could end with, and have an open day, once `older` are taken.
+spec fn Pool.at_best(self, older: [Stretch], room: Int, rate: Int) -> Int? {
+  if @load > 0 { return @excess(rate) + unexplained(older, room, rate) }
+  @excess(rate) + (try unexplained_with_days(older, rate))
+}
+
 // `result[count][room]` is the greatest excess of any pool from the oldest `count` stretches. It
 // saves trying every mix of ways, of which there are three times as many for each that ran out.
 fn greatest_excesses(all: [Stretch], rate: Rate) -> List<List<Int>> {
-  claim result.size == all.size + 1
-  claim every count in 0..=all.size {
-    result[count].size == memory + 1
-      and every room in 0..=memory { result[count][room] == unexplained(all[..count], room, rate) }
-  }
+  claim is_table_for(all, rate, result)
 
   var rows: List<List<Int>> = [List.filled(memory + 1, 0)]
   for count, stretch in all {
@@ -204,14 +236,13 @@ fn greatest_excesses(all: [Stretch], rate: Rate) -> List<List<Int>> {
         and every room in 0..=memory { rows[done][room] == unexplained(all[..done], room, rate) }
     }
 
-    (older, length) = (rows[count], half_days(stretch))
-    (own, gain) = (excess(stretch, rate), gain_from_joining(stretch, rate))
+    (older, length, own) = (rows[count], half_days(stretch), excess(stretch, rate))
     row = List.filled_by(memory + 1, room => {
       in_full = own + older[max(0, room - length)]
       match stretch.evidence {
         _ if room == 0 => 0
         :measured => in_full
-        :ran_out => max(in_full, gain + older[room])
+        :ran_out => max(in_full, max(0, own) + older[room])
         else => older[room]
       }
     })
@@ -222,9 +253,38 @@ fn greatest_excesses(all: [Stretch], rate: Rate) -> List<List<Int>> {
   rows
 }
 
-// A stretch that ran out and isn't counted in full joins the pool only if it's faster than `rate`.
-fn gain_from_joining(stretch: Stretch, rate: Rate) -> Int {
-  if stretch.evidence == :ran_out { max(0, excess(stretch, rate)) } else { 0 }
+spec fn is_table_for(all: [Stretch], rate: Int, rows: [List<Int>]) -> Bool {
+  rows.size == all.size + 1 and every count in 0..=all.size {
+    rows[count].size == memory + 1
+      and every room in 0..=memory { rows[count][room] == unexplained(all[..count], room, rate) }
+  }
+}
+
+// `result[count]` is the same for the pools that have an open day. It needs no `room`, since until
+// its first open day a pool has used none.
+fn greatest_with_days(all: [Stretch], greatest: [List<Int>], rate: Rate) -> List<Int?> {
+  proved require is_table_for(all, rate, greatest)
+  claim result.size == all.size + 1
+  claim every count in 0..=all.size { result[count] == unexplained_with_days(all[..count], rate) }
+
+  var found: List<Int?> = [none]
+  for count, stretch in all {
+    invariant found.size == count + 1
+    invariant every done in 0..=count { found[done] == unexplained_with_days(all[..done], rate) }
+
+    (older, own, passed_over) = (greatest[count], excess(stretch, rate), found[count])
+    in_full = own + older[max(0, memory - half_days(stretch))]
+    best: Int? = match stretch.evidence {
+      :measured | :ran_out if stretch.load == 0 => passed_over.map(it => own + it)
+      :measured => in_full
+      :ran_out => max(max(in_full, own + older[memory]), passed_over else in_full)
+      else => passed_over
+    }
+
+    found.push(best)
+  }
+
+  found
 }
 
 // The greatest excess over `rate` of any pool, with `room` left in memory.
@@ -239,6 +299,27 @@ spec fn unexplained(all: [Stretch], room: Int, rate: Int) -> Int {
     :ran_out => max(in_full, max(own + passed_over, passed_over))
     else => passed_over
   }
+}
+
+// The greatest excess over `rate` of any pool that has an open day, or none if no pool has one.
+spec fn unexplained_with_days(all: [Stretch], rate: Int) -> Int? {
+  claim (result is not none) == all.any(has_open_days)
+
+  newest = try all.last()
+  older = all[..all.size - 1]
+  passed_over = unexplained_with_days(older, rate)
+  if newest.evidence is not :measured | :ran_out { return passed_over }
+  own = newest.used * one_a_day - rate * newest.load
+  if newest.load == 0 { return own + (try passed_over) }
+  in_full = own + unexplained(older, memory - half_days(newest), rate)
+  if newest.evidence == :measured { return in_full }
+  taken = max(in_full, own + unexplained(older, memory, rate))
+  max(taken, passed_over else taken)
+}
+
+// None is less than any number.
+spec fn is_at_most(less: Int?, more: Int?) -> Bool {
+  (less is none) or (less is some(low) and more is some(high) and low <= high)
 }
 
 // Wherever it comes in a shelf's history, a stretch that ran out never lowers the estimate. Nor
@@ -293,8 +374,6 @@ pub proof fn an_empty_shelf_gives_no_less_than_a_doubt(
   }
 }
 
-spec fn is_left_out(stretch: Stretch) -> Bool { stretch.evidence is not :measured | :ran_out }
-
 proof fn leaves_more_unexplained(
   all: [Stretch],
   others: [Stretch],
@@ -305,6 +384,8 @@ proof fn leaves_more_unexplained(
   require at < all.size and all[at].evidence != :measured
   require others == all[..at] + all[at + 1..]
   claim unexplained(all, room, rate) >= unexplained(others, room, rate)
+  claim room != memory
+    or is_at_most(unexplained_with_days(others, rate), unexplained_with_days(all, rate))
 
   last = all.size - 1
   if at < last {
@@ -325,6 +406,8 @@ proof fn measuring_explains_more(all: [Stretch], others: [Stretch], room: Int, r
   }
 
   claim unexplained(all, room, rate) >= unexplained(others, room, rate)
+  claim room != memory
+    or is_at_most(unexplained_with_days(others, rate), unexplained_with_days(all, rate))
 
   if all.last() is some(newest) {
     last = all.size - 1
@@ -336,6 +419,8 @@ proof fn measuring_explains_more(all: [Stretch], others: [Stretch], room: Int, r
 proof fn faster_explains_more(all: [Stretch], room: Int, slow: Rate, fast: Rate) {
   require slow <= fast
   claim unexplained(all, room, slow) >= unexplained(all, room, fast)
+  claim room != memory
+    or is_at_most(unexplained_with_days(all, fast), unexplained_with_days(all, slow))
 
   if all.last() is some(newest) {
     faster_explains_more(all[..all.size - 1], room, slow, fast)
@@ -346,6 +431,8 @@ proof fn faster_explains_more(all: [Stretch], room: Int, slow: Rate, fast: Rate)
 proof fn a_full_memory_hides_the_rest(all: [Stretch], count: Size, room: Int, rate: Rate) {
   require count <= all.size and all[count..].sum(measured_half_days) >= room
   claim unexplained(all[count..], room, rate) == unexplained(all, room, rate)
+  claim room != memory
+    or unexplained_with_days(all[count..], rate) == unexplained_with_days(all, rate)
 
   if count < all.size {
     last = all.size - 1

@@ -8,8 +8,9 @@ fn rate(all: [Stretch]) -> Int { of(all)?.rate else 0 }
 
 test "there's no estimate until something has been learned" {
   expect of([]) is none
-  expect of([stretch(:in_doubt, 9, 5), stretch(:no_open_days, 2, 0), stretch(:ran_out, 0, 5)])
+  expect of([stretch(:in_doubt, 9, 5), stretch(:measured, 2, 0), stretch(:held_nothing, 0, 5)])
     is none
+  expect of([stretch(:ran_out, 2, 0)]) is none
   expect of([stretch(:measured, 0, 5)]) == Estimate { rate: 0, is_floor: false }
 }
 
@@ -69,6 +70,27 @@ test "an estimate is a least rate if all that was measured has been pushed out" 
     == Estimate { rate: 0, is_floor: false }
 }
 
+test "use with no open days is added, until it's forgotten" {
+  shut = stretch(each(Evidence.measured, Evidence.ran_out), 99, 0)
+  expect rate([shut, stretch(:measured, 99, 99)]) == 2_000_000
+  expect rate([shut, stretch(:measured, 100, 100)]) == 1_000_000
+  expect rate([stretch(:measured, 1, 100), shut]) == 1_000_000
+}
+
+test "if no measured stretch has an open day, the days are those of one that ran out" {
+  (shut, slow, short) =
+    (stretch(:measured, 3, 0), stretch(:ran_out, 10, 10), stretch(:ran_out, 1, 2))
+  expect of([slow, shut]) == Estimate { rate: 1_300_000, is_floor: true }
+  expect of([short, slow, shut]) == Estimate { rate: 2_000_000, is_floor: true }
+  expect of([slow, shut, stretch(:measured, 0, 1)]) == Estimate { rate: 3_000_000, is_floor: false }
+}
+
+test "a stretch in which the shelf held nothing neither gives days nor pushes any out" {
+  bare = stretch(:held_nothing, 0, 10)
+  expect rate([stretch(:ran_out, 10, 20), bare, stretch(:measured, 30, 0)]) == 2_000_000
+  expect rate([stretch(:measured, 0, 110), stretch(:measured, 90, 90), bare]) == 450_000
+}
+
 test "half a day of a workshop counts toward the memory" {
   recent = Stretch { ..stretch(:measured, 0, 1), load: 9950 }
   half_day = Stretch { ..recent, load: 50 }
@@ -110,8 +132,8 @@ test "the estimate is the fastest that any such pool gives" (drawn: [(Bool, u8, 
   expect rate(all) == fastest
 }
 
-// A few of these fill the memory, and some fill it exactly.
-type Fortnights = u8 where 1 <= it <= 12
+// A few of these fill the memory, some fill it exactly, and some have no open days.
+type Fortnights = u8 where it <= 12
 
 fn long_history(drawn: [(Bool, u8, Fortnights)]) -> List<Stretch> {
   drawn.map(((ran_out, tubs, fortnights)) => {
@@ -162,18 +184,19 @@ test "the stretches that are said to be counted give the estimate" (
   for age, is_counted in flags {
     it = all[all.size - 1 - age]
     if it.evidence != :ran_out { expect is_counted == (it.evidence == :measured) }
+    if it.evidence == :ran_out and it.load == 0 { expect is_counted }
     if is_counted { counted.push(it) }
   }
 
   (used, load) = (counted.sum(it => it.used), counted.sum(it => it.load))
   expect flags.size == all.size or load >= 10_000
   expect of(all)
-    == if counted.is_empty() {
+    == if load == 0 {
       none
     } else {
       some(Estimate {
         rate: (used * 1_000_000).ceil_div(load),
-        is_floor: counted.all(it => it.evidence == :ran_out),
+        is_floor: counted.all(it => it.evidence == :ran_out or it.load == 0),
       })
     }
 }

@@ -109,8 +109,8 @@ pub spec fn ended_by(earlier: [Movement], count: Movement, studio: Calendar) -> 
   load = studio.exact_load(begun.stocked_from, count.day)
   evidence = if count.amount > most {
     Evidence.stock_found
-  } else if load == 0 {
-    :no_open_days
+  } else if most == 0 {
+    :held_nothing
   } else if count.amount == 0 {
     :ran_out
   } else if begun.has_query {

@@ -14,10 +14,10 @@ pub type Kind = counted | confirmed | delivered
 pub data Movement { entry: Int, day: Day, kind: Kind, amount: Amount, shelf: Shelf = :stocked }
 
 // What a stretch says about how fast the supply is used. Only the first two are learned from.
-pub type Evidence = measured | ran_out | in_doubt | stock_found | no_open_days
+pub type Evidence = measured | ran_out | in_doubt | stock_found | held_nothing
 
+// Paint may go on shut days, or between two counts on one day, so there can be use with no `load`.
 pub data Stretch { from: Day, to: Day, used: Amount, load: Load, evidence: Evidence }
-  where load > 0 or (evidence != :measured and evidence != :ran_out)
 
 // A count that's more than the last trusted count and all that was delivered since.
 pub data Query { count: Movement, trusted: Movement, delivered: Amount }
@@ -112,22 +112,21 @@ fn Unfinished.most(self) -> Amount { @opening.amount + @delivered }
 fn Unfinished.ended_by(self, count: Movement, studio: Calendar) -> Stretch {
   // An empty shelf is taken as the least that was needed, and never as a full measure of it.
   claim if count.amount == 0 { result.evidence != :measured and result.used == @most() }
-  claim (result.evidence == :ran_out) == (count.amount == 0 and result.load > 0)
+  claim (result.evidence == :ran_out) == (count.amount == 0 and @most() > 0)
 
-  load = studio.load_between(@stocked_from, count.day)
   Stretch {
     from: @opening.day,
     to: count.day,
     used: max(0, @most() - count.amount),
-    load,
-    evidence: evidence(count.amount > @most(), @has_query, load, count.amount),
+    load: studio.load_between(@stocked_from, count.day),
+    evidence: evidence(count.amount > @most(), @has_query, @most(), count.amount),
   }
 }
 
 // Whatever a query's answer, a shelf that ended empty needed at least what's known to have gone.
-table evidence(has_risen: Bool, has_query: Bool, load: Load, left: Amount) -> Evidence {
+table evidence(has_risen: Bool, has_query: Bool, held: Amount, left: Amount) -> Evidence {
   true | _    | _ | _ => :stock_found
-  _    | _    | 0 | _ => :no_open_days
+  _    | _    | 0 | _ => :held_nothing
   _    | _    | _ | 0 => :ran_out
   _    | true | _ | _ => :in_doubt
   _    | _    | _ | _ => :measured

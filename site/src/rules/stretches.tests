@@ -25,8 +25,16 @@ test "the days that a shelf stood empty aren't days of use" {
     == [(400, 200, :measured)]
 }
 
-test "a stretch with no open day gives no rate" {
-  expect findings([counted(5, 9), counted(7, 8)]) == [(100, 0, :no_open_days)]
+test "a stretch with no open day is read as any other" {
+  expect findings([counted(5, 9), counted(7, 8)]) == [(100, 0, :measured)]
+  expect findings([counted(5, 9), counted(7, 0)]) == [(900, 0, :ran_out)]
+  expect findings([counted(5, 9), counted(6, 70), counted(7, 8)]) == [(100, 0, :in_doubt)]
+  expect findings([counted(5, 9), counted(6, 70), counted(7, 0)]) == [(900, 0, :ran_out)]
+}
+
+test "a shelf that held nothing didn't run out" {
+  expect findings([counted(1, 0), counted(8, 0)]) == [(0, 500, :held_nothing)]
+  expect findings([counted(1, 0), delivered(8, 6), counted(8, 0)]) == [(600, 0, :ran_out)]
 }
 
 test "a count is queried only if it's more than the deliveries explain" {

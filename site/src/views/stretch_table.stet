@@ -40,7 +40,7 @@ fn rows_of(it: Outlook) -> List<Row> {
       open_days: amounts.text(stretch.load),
       rate: own_rate(stretch).map(words.rate) else "?",
       verdict: if pool.is_counted.get(rows.size) is some(is_counted) {
-        verdict(stretch, is_counted)
+        verdict(stretch, is_counted, it.estimate is not none)
       } else {
         "Too long ago"
       },
@@ -52,13 +52,16 @@ fn rows_of(it: Outlook) -> List<Row> {
 
 fn own_rate(stretch: Stretch) -> Rate? { estimate.of([stretch])?.rate }
 
-fn verdict(stretch: Stretch, is_counted: Bool) -> Str {
+fn verdict(stretch: Stretch, is_counted: Bool, has_rate: Bool) -> Str {
   match stretch.evidence {
+    _ if is_counted and not has_rate => "Will count once there’s an open day"
+    :measured if stretch.load == 0 => "Its use is counted, with no open days"
     :measured => "Counted in full"
+    :ran_out if stretch.load == 0 => "Ran out, and its use is counted, with no open days"
     :ran_out if is_counted => "Ran out, so at least this much"
     :ran_out => "Ran out, so it can’t lower the estimate"
     :in_doubt => "Left out, as a count in it is queried"
     :stock_found => "Left out, as more was found"
-    :no_open_days => "Left out, as it has no open days"
+    :held_nothing => "Left out, as the shelf held nothing"
   }
 }

@@ -1,6 +1,9 @@
 import test_tabs { css }
 import ../rules/amounts { EnteredAmount }
-import ../rules/helpers { counted_last_year, march, red, small_studio, working_studio }
+import ../rules/diary { Diary }
+import ../rules/helpers {
+  counted_last_year, delivery_of, march, monthly_studio, red, small_studio, working_studio,
+}
 import ./pages { open_with }
 
 with test_tabs
@@ -87,12 +90,31 @@ test "each stretch that's left out says why, and the rate is that of the rest" {
   tab = open_with(diary, "/supplies/1")
   expect tab.texts(css("tbody td")).chunks(5).map(row => row[1..].join(" | ")) == [
     "15 | 5 | 3 | Counted in full",
-    "10 | 0 | ? | Left out, as it has no open days",
+    "10 | 0 | ? | Its use is counted, with no open days",
     "? | 4 | ? | Left out, as more was found",
     "10 | 5 | ? | Left out, as a count in it is queried",
     "5 | 5 | 1 | Counted in full",
   ]
-  expect tab.texts(css(".stats dd"))[1] == "2 tubs"
+  expect tab.texts(css(".stats dd"))[1] == "3 tubs"
+}
+
+fn stretches_of(diary: Diary) -> List<Text> {
+  open_with(diary, "/supplies/1").texts(css("tbody td")).chunks(5).map(row => row[1..].join(" | "))
+}
+
+test "the table says what was made of a bare shelf, and of one that ran out while shut" {
+  var diary = monthly_studio([(-13, 10), (-6, 0), (-2, 0), (0, 0)])
+  diary.write(march(-1), delivery_of(red, 6))
+  expect stretches_of(diary) == [
+    "6 | 0 | ? | Ran out, and its use is counted, with no open days",
+    "0 | 4 | ? | Left out, as the shelf held nothing",
+    "10 | 5 | 2 | Ran out, so at least this much",
+  ]
+}
+
+test "use on shut days isn't said to be in an estimate before there is one" {
+  expect stretches_of(monthly_studio([(-2, 20), (0, 14)]))
+    == ["6 | 0 | ? | Will count once there’s an open day"]
 }
 
 test "a rate that goes only by stretches that ran out is given as the least" {
