@@ -34,10 +34,11 @@ Serve site/dist at the top of a site, with index.html for any path that isn't a 
 
 The rules are in site/src/rules, which has no vars or views. The proofs run from a diary's entries to its outlook and its draft. They're about calls that return, so they don't rule out a panic.
 
-**A stretch that ended with an empty shelf is the least that was needed, and never lowers the estimate** (estimate.stet, empty_shelves.stet, latest_count.stet).
+**A stretch that ended with an empty shelf is the least that was needed, and never lowers the estimate** (estimate.stet, empty_shelves.stet, latest_count.stet, last_day.stet).
 
 - Proved: after a shelf's first count, each count of 0 and each "Shelf was empty" tick ends a stretch in which all that the shelf held was used. With the other stretches unchanged, the outlook's rate is at least what it would be without that one. If the shelf held anything, it's also at least what it would be had the same use, or any less, been counted in full over the same days.
-- Proved: at a shelf's latest count, a 0 gives no lower a rate than any other count that day, or than none. "Than none" leaves out a 0 that a delivery says its goods are in. A tick there gives no lower a rate than the same delivery unticked, if it lists the supply once, as the form does.
+- Proved: at a shelf's latest count, a 0 gives no lower a rate than any other count that day, or than none. A tick there gives no lower a rate than the same delivery unticked, if it lists the supply once, as the form does.
+- "Than none" holds even if goods are said to be in that 0, though they'd then go to the day's count before. For such goods it leaves out two kinds of day. One has another, confirmed count of that shelf. On the other, a stretch with a queried count in it ends at a count, and a tick follows that count. The delivery form offers no tick after that day's count, so this takes a count whose date was corrected, or a second tab.
 - Proved: the rate is the use over the open days of just those stretches that are marked as counted. Every measured stretch is among them until it's forgotten, which takes 100 newer open days, and no stretch that's left out is.
 - Where it stops: an earlier 0 or tick also begins the next stretch, so a diary can have a lower rate with it than without it. For a tick after the first count, with nothing forgotten, it's tested that this takes a query.
 - Only tested: that a latest 0 or tick gives no fewer cartons, and that the rate is no higher than the rule below makes it, which is compared with a plain model.

@@ -170,6 +170,38 @@ pub proof fn sides<T: Exact>(older: [T], newer: [T], on: Day, day: fn(T) -> Day)
   keeps_the_items(older.filter(it => day(it) > on) + newer.filter(it => day(it) >= on), day)
 }
 
+// A day's items come between those of earlier days and those of later ones, as they were written.
+pub proof fn around_a_day<T: Exact>(items: [T], on: Day, day: fn(T) -> Day) {
+  claim identical(
+    of(items, day),
+    of(items.filter(it => day(it) < on), day)
+      + items.filter(it => day(it) == on)
+      + of(items.filter(it => day(it) > on), day),
+  )
+
+  if items.last() is some(last) {
+    rest = items[..items.size - 1]
+    around_a_day(rest, on, day)
+    (sooner, later) = (rest.filter(it => day(it) < on), rest.filter(it => day(it) > on))
+    keeps_the_items(sooner, day)
+    keeps_the_items(later, day)
+    that_day = rest.filter(it => day(it) == on)
+    (ahead, after) = (of(sooner, day), of(later, day))
+    prove every it in ahead { day(it) < on }
+    prove every it in after { day(it) > on }
+    if day(last) < on {
+      slot_in_one_side(ahead, that_day + after, last, day)
+      prove identical(of(items, day), slot_in(ahead, last, day) + that_day + after)
+    } else if day(last) == on {
+      slot_in_one_side(ahead + that_day, after, last, day)
+      prove identical(of(items, day), ahead + that_day + [last] + after)
+    } else {
+      slot_in_one_side(ahead + that_day, after, last, day)
+      prove identical(of(items, day), ahead + that_day + slot_in(after, last, day))
+    }
+  }
+}
+
 proof fn slot_in_one_side<T: Exact>(left: [T], right: [T], item: T, day: fn(T) -> Day) {
   claim if left.all(it => day(it) <= day(item)) {
     identical(slot_in(left + right, item, day), left + slot_in(right, item, day))

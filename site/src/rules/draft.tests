@@ -1,6 +1,8 @@
 import ./calendar { Pace }
 import ./entries { Count, Period, Shelf }
-import ./helpers { canvas, delivery_of, march, order_of, red, small_studio, working_studio }
+import ./helpers {
+  canvas, delivery_of, march, monthly_studio, order_of, red, small_studio, working_studio,
+}
 
 fn drafted(diary: Diary) -> List<Line> { lines(diary, outlook.of_all(diary, march(1)), march(1)) }
 
@@ -81,6 +83,19 @@ test "in any diary, a 0 with goods said to be in it gives no lower a rate than n
   empty.write(march(1), delivery_of(red, late, shelf: :already_counted))
   uncounted.write(march(1), delivery_of(red, late, shelf: :already_counted))
   expect (reds(empty).estimate?.rate else 0) >= (reds(uncounted).estimate?.rate else 0)
+}
+
+// This is why `a_count_of_0_never_lowers_the_rate` leaves out such a day. With the 0, today's 22 is
+// queried too, and the tick ends a slow stretch. Without it, the tick says that 22 went on no days.
+test "late goods can give a higher rate without their 0, if a tick follows a stretch in doubt" {
+  var diary = monthly_studio([(-27, 21), (-26, 20), (-13, 99), (1, 22)])
+  diary.write(march(1), delivery_of(red, 1, shelf: :was_empty))
+  var uncounted = copy diary
+  diary.record_count(red, march(1), 0)
+  diary.write(march(1), delivery_of(red, 6, shelf: :already_counted))
+  uncounted.write(march(1), delivery_of(red, 6, shelf: :already_counted))
+  expect reds(diary).estimate?.rate == 8_000_000 and reds(diary).history.queries.size == 2
+  expect reds(uncounted).estimate?.rate == 23_000_000
 }
 
 test "in any diary, a latest count of 0 gives no lower a rate or order than a higher one" (

@@ -11,6 +11,8 @@
 // rate, so only mixes that give it one are compared.
 import ./amounts { Amount }
 import ./calendar { Load }
+import ./last_day { counted_use, outweighs }
+import ./shelf_spec { as_finding }
 import ./stretches { Stretch }
 
 // Millionths of a tub or a meter in an ordinary open day.
@@ -372,6 +374,34 @@ pub proof fn an_empty_shelf_gives_no_less_than_a_doubt(
     measuring_explains_more(all, others, memory, ran_out)
     faster_explains_more(others, memory, ran_out, left_out - 1)
   }
+}
+
+// Use that's moved to a later stretch of the last day, which has no open days, counts for no less.
+pub proof fn a_heavier_last_day_gives_no_less(all: [Stretch], others: [Stretch], at: Size) {
+  require at < all.size and at <= others.size and all[..at] == others[..at]
+  require outweighs(all[at..].map(as_finding), others[at..].map(as_finding))
+  claim (of(all)?.rate else 0) >= (of(others)?.rate else 0)
+
+  (heavier, lighter) = (fastest_pool(all).rate(), fastest_pool(others).rate())
+  if heavier < lighter {
+    shut_days_only_add(all, at + 1, heavier)
+    shut_days_only_add(others, min(at + 1, others.size), heavier)
+    prove is_at_most(unexplained_with_days(others, heavier), unexplained_with_days(all, heavier))
+    faster_explains_more(others, memory, heavier, lighter - 1)
+  }
+}
+
+proof fn shut_days_only_add(all: [Stretch], count: Size, rate: Rate) {
+  require count <= all.size and every i in count..all.size { all[i].load == 0 }
+
+  spec used = all[count..].map(as_finding).sum(counted_use)
+  claim match (unexplained_with_days(all, rate), unexplained_with_days(all[..count], rate)) {
+    (some(with_them), some(without)) => with_them == without + used * one_a_day
+    (none, none) => true
+    else => false
+  }
+
+  if count < all.size { shut_days_only_add(all[..all.size - 1], count, rate) }
 }
 
 proof fn leaves_more_unexplained(

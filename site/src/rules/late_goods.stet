@@ -51,57 +51,39 @@ pub proof fn keeps_the_items(written: [Movement]) {
   if written.size > 0 { keeps_the_items(written[..written.size - 1]) }
 }
 
-// What ends up on either side of something that was written between `older` and `newer`. If that's
-// a count, `counted_on` is its day.
-pub spec data Sides { ahead: [Movement], behind: [Movement] }
+// Goods move only within their own day.
+pub proof fn keeps_days_apart(written: [Movement], is_kept: fn(Day) -> Bool) {
+  claim arranged(written).filter(it => is_kept(it.day))
+    == arranged(written.filter(it => is_kept(it.day)))
 
-pub spec fn sides(older: [Movement], counted_on: Day?, newer: [Movement]) -> Sides {
-  last = newer.last() else return Sides { ahead: arranged(older), behind: [] }
-  so_far = sides(older, counted_on, newer[..newer.size - 1])
-  if not is_late(last) or so_far.behind.any(it => is_count_on(it, last.day)) {
-    Sides { ..so_far, behind: add(so_far.behind, last) }
-  } else if counted_on == last.day {
-    Sides { ..so_far, ahead: so_far.ahead + [last] }
-  } else if so_far.ahead.any(it => is_count_on(it, last.day)) {
-    Sides { ..so_far, ahead: add(so_far.ahead, last) }
-  } else {
-    Sides { ..so_far, behind: so_far.behind + [last] }
+  if written.last() is some(last) {
+    earlier = written[..written.size - 1]
+    keeps_days_apart(earlier, is_kept)
+    adds_within_a_day(arranged(earlier), last, is_kept)
   }
 }
 
-// Only late goods cross from one side to the other.
-pub proof fn sides_keep_their_counts(older: [Movement], counted_on: Day?, newer: [Movement]) {
-  spec around = sides(older, counted_on, newer)
-  claim every it in around.ahead { older.has(it) or (newer.has(it) and is_late(it)) }
-  claim every it in around.behind { newer.has(it) }
+proof fn adds_within_a_day(earlier: [Movement], movement: Movement, is_kept: fn(Day) -> Bool) {
+  spec kept = earlier.filter(it => is_kept(it.day))
+  claim add(earlier, movement).filter(it => is_kept(it.day))
+    == if is_kept(movement.day) { add(kept, movement) } else { kept }
 
-  keeps_the_items(older)
-  if newer.size > 0 {
-    sides_keep_their_counts(older, counted_on, newer[..newer.size - 1])
+  if earlier.size > 0 {
+    adds_within_a_day(earlier[..earlier.size - 1], movement, is_kept)
   }
 }
 
-// The order of the rest depends on `middle` only by which late goods it's the count for.
-pub proof fn splits(older: [Movement], middle: [Movement], counted_on: Day?, newer: [Movement]) {
-  require every it in middle { not is_late(it) }
-  require every goods in newer {
-    not is_late(goods) or every i, it in middle {
-      is_count_on(it, goods.day) == (i == 0 and counted_on == goods.day)
+// Of the deliveries that end a day, the late ones go before its last count, if it has one.
+pub proof fn closing_deliveries(older: [Movement], newer: [Movement], day: Day) {
+  require every it in newer { it.kind == :delivered and it.day == day }
+
+  spec so_far = arranged(older)
+  claim arranged(older + newer)
+    == if so_far.find_last_where(it => is_count_on(it, day)) is some(at) {
+      so_far[..at] + newer.filter(is_late) + so_far[at..] + newer.filter(it => not is_late(it))
+    } else {
+      so_far + newer
     }
-  }
 
-  require every goods in newer {
-    not is_late(goods) or counted_on != goods.day or middle.size > 0
-  }
-
-  spec around = sides(older, counted_on, newer)
-  claim arranged(older + middle + newer) == around.ahead + middle + around.behind
-
-  decreases middle.size + newer.size
-
-  if newer.size > 0 {
-    splits(older, middle, counted_on, newer[..newer.size - 1])
-  } else if middle.size > 0 {
-    splits(older, middle[..middle.size - 1], counted_on, newer)
-  }
+  if newer.size > 0 { closing_deliveries(older, newer[..newer.size - 1], day) }
 }

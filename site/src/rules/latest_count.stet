@@ -9,7 +9,8 @@ import ./diary { Diary }
 import ./diary_spec { day_of, written, written_in }
 import ./entries { Arrival, Delivery, Entry }
 import ./estimate
-import ./late_goods { is_count_on, is_late }
+import ./last_day
+import ./late_goods { arranged, is_count_on, is_late }
 import ./outlook
 import ./shelf_spec { as_finding, findings }
 import ./stretches { History, Movement, Stretch }
@@ -50,18 +51,22 @@ spec fn has_late_goods(entries: [Entry], supply: Int, day: Day) -> Bool {
   )
 }
 
-spec fn has_confirmed_count(entries: [Entry], supply: Int, day: Day) -> Bool {
-  entries.any(
-    it => it.day == day
-      and it.event is :count(count)
-      and count.supply == supply
-      and count.is_confirmed
-  )
+// Late goods may do more for the rate in an earlier count of `day`, if that rose without them. It
+// takes a confirmed count, or else a stretch that's in doubt and a tick after the count that ends
+// it.
+spec fn may_gain_from_late_goods(diary: Diary, shelf: Int, day: Day, today: Day) -> Bool {
+  movements = diary.movements(diary.supplies[shelf].id)
+  all = outlook.of_all(diary, today)[shelf].history.stretches
+  movements.any(it => it.day == day and it.kind == :confirmed)
+    or (ends_on_a_tick(movements) and all.any(it => it.to == day and it.evidence == :in_doubt))
+}
+
+spec fn ends_on_a_tick(movements: [Movement]) -> Bool {
+  movements.last_where(it => it.kind != :delivered) is some(last) and last.shelf != :stocked
 }
 
 // A latest count of 0 gives no lower a rate than any other count that day, or than no count at all.
-// Without the 0, goods that are said to be in it go to the day's count before. If that one is
-// confirmed, they may turn a rise into use.
+// With no count, any goods that are said to be in it go to the day's count before.
 pub proof fn a_count_of_0_never_lowers_the_rate(
   empty: Diary,
   at: Size,
@@ -80,7 +85,7 @@ pub proof fn a_count_of_0_never_lowers_the_rate(
   require instead.size <= 1
   require instead.size == 1
     or not has_late_goods(empty.entries[at + 1..], supply, entry.day)
-    or not has_confirmed_count(other.entries, supply, entry.day)
+    or not may_gain_from_late_goods(other, shelf, entry.day, today)
   require every it in instead {
     it.day == entry.day and it.event is :count(count) and count.supply == supply
   }
@@ -183,7 +188,10 @@ proof fn one_entry_differs(
 
   require if bare.shelf == :stocked {
     count.all(it => it.shelf == :stocked)
-      and (count.size == 1 or not has_late_goods(empty.entries[at + 1..], supply, entry.day))
+      and goods.is_empty()
+      and (count.size == 1
+        or not has_late_goods(empty.entries[at + 1..], supply, entry.day)
+        or not may_gain_from_late_goods(other, shelf, entry.day, today))
   } else {
     bare.shelf == :was_empty and count.is_empty()
   }
@@ -191,42 +199,189 @@ proof fn one_entry_differs(
   claim rate(empty, shelf, today) >= rate(other, shelf, today)
 
   (older, newer) = (empty.entries[..at], empty.entries[at + 1..])
+  diary_spec.same_calendar(empty, other, older, [entry], instead, newer)
+  (was, then) = (written(older, supply), written(newer, supply))
   gathered(older, [entry], newer, supply)
   gathered(older, instead, newer, supply)
-  diary_spec.same_calendar(empty, other, older, [entry], instead, newer)
-
-  late_goods_are_ticked(newer, supply, entry.day)
-  counted_on = if bare.shelf == :stocked { some(bare.day) } else { none }
-  late_goods.splits(written(older, supply), [bare] + goods, counted_on, written(newer, supply))
-  late_goods.splits(written(older, supply), count + goods, counted_on, written(newer, supply))
-  late_goods.sides_keep_their_counts(written(older, supply), counted_on, written(newer, supply))
-
-  around = late_goods.sides(written(older, supply), counted_on, written(newer, supply))
-  (before, after) = (around.ahead, around.behind)
-  ahead = date_order.ahead_of(before, after, entry.day, day_of)
-  behind = date_order.behind(before, after, entry.day, day_of)
-  date_order.splits(before, [bare] + goods, after, entry.day, day_of)
-  date_order.splits(before, count + goods, after, entry.day, day_of)
   counts_come_by(older, supply, entry.day)
   counts_come_by(newer, supply, entry.day - 1)
-  date_order.sides(before, after, entry.day, day_of)
+  late_goods_are_ticked(newer, supply, entry.day)
+  in_three_parts(was, [bare] + goods, then, entry.day)
+  in_three_parts(was, count + goods, then, entry.day)
 
-  // The two shelves have the same movements on either side, and no count follows this one.
-  prove every it in behind { it.kind == :delivered }
+  // The two shelves differ only on this day, and nothing but deliveries was written after the
+  // entry.
+  (sooner, later) = (before_day(was + then, entry.day), after_day(was + then, entry.day))
+  (first, last) = (on_day(was, entry.day), on_day(then, entry.day))
+  prove every it in last { it.kind == :delivered and it.day == entry.day }
+  prove empty.movements(supply) == sooner + arranged(first + ([bare] + goods) + last) + later
+  prove other.movements(supply) == sooner + arranged(first + (count + goods) + last) + later
 
-  studio = empty.calendar()
-  deliveries_end_no_stretch(ahead + [bare], goods + behind, studio)
-  deliveries_end_no_stretch(ahead + count, goods + behind, studio)
-  prove empty.movements(supply) == ahead + [bare] + (goods + behind)
-  prove other.movements(supply) == ahead + count + (goods + behind)
-  ending_bare_gives_the_most(
+  (with_0, without) = (
     outlook.of_all(empty, today)[shelf].history.stretches,
     outlook.of_all(other, today)[shelf].history.stretches,
-    ahead,
-    bare,
-    count,
-    studio,
   )
+  if bare.shelf == :stocked and count.is_empty() and last.any(is_late) {
+    a_tick_is_a_0(older, supply)
+    late_goods_count_most_in_a_0(
+      with_0,
+      without,
+      sooner,
+      first,
+      bare,
+      last,
+      later,
+      empty.calendar(),
+    )
+  } else {
+    late_goods_stay_put(
+      with_0,
+      without,
+      sooner,
+      first,
+      bare,
+      count,
+      goods,
+      last,
+      later,
+      empty.calendar(),
+    )
+  }
+}
+
+spec fn before_day(all: [Movement], day: Day) -> [Movement] {
+  date_order.of(arranged(all.filter(it => it.day < day)), day_of)
+}
+
+spec fn on_day(all: [Movement], day: Day) -> [Movement] { all.filter(it => it.day == day) }
+
+spec fn after_day(all: [Movement], day: Day) -> [Movement] {
+  date_order.of(arranged(all.filter(it => it.day > day)), day_of)
+}
+
+proof fn in_three_parts(older: [Movement], middle: [Movement], newer: [Movement], day: Day) {
+  require every it in middle { it.day == day }
+  require every it in older + newer { it.kind == :delivered or it.day <= day }
+  claim date_order.of(arranged(older + middle + newer), day_of)
+    == before_day(older + newer, day)
+      + arranged(on_day(older, day) + middle + on_day(newer, day))
+      + after_day(older + newer, day)
+  claim every it in after_day(older + newer, day) { it.kind == :delivered }
+
+  all = older + middle + newer
+  date_order.around_a_day(arranged(all), day, day_of)
+  late_goods.keeps_days_apart(all, it => it < day)
+  late_goods.keeps_days_apart(all, it => it == day)
+  late_goods.keeps_days_apart(all, it => it > day)
+  prove all.filter(it => it.day < day) == (older + newer).filter(it => it.day < day)
+  prove all.filter(it => it.day > day) == (older + newer).filter(it => it.day > day)
+  prove on_day(all, day) == on_day(older, day) + middle + on_day(newer, day)
+  late_goods.keeps_the_items((older + newer).filter(it => it.day > day))
+  date_order.keeps_the_items(arranged((older + newer).filter(it => it.day > day)), day_of)
+}
+
+// `first` and `last` were written on the day of `bare`, before it and after it. Any late goods go
+// to the same place on both shelves, so those have the same movements ahead of `bare` or `count`.
+proof fn late_goods_stay_put(
+  empty: [Stretch],
+  other: [Stretch],
+  sooner: [Movement],
+  first: [Movement],
+  bare: Movement,
+  count: [Movement],
+  goods: [Movement],
+  last: [Movement],
+  later: [Movement],
+  studio: Calendar,
+) {
+  require is_bare_instead_of(bare, count)
+  require every it in goods + last { it.kind == :delivered and it.day == bare.day }
+  require goods.all(it => not is_late(it)) and later.all(it => it.kind == :delivered)
+  require if bare.shelf == :stocked {
+    count.all(it => it.shelf == :stocked) and (count.size == 1 or not last.any(is_late))
+  } else {
+    bare.shelf == :was_empty and count.is_empty()
+  }
+
+  require empty.map(as_finding)
+    == findings(sooner + arranged(first + ([bare] + goods) + last) + later, studio)
+  require other.map(as_finding)
+    == findings(sooner + arranged(first + (count + goods) + last) + later, studio)
+  claim (estimate.of(empty)?.rate else 0) >= (estimate.of(other)?.rate else 0)
+
+  late_goods.closing_deliveries(first + [bare], goods + last, bare.day)
+  late_goods.closing_deliveries(first + count, goods + last, bare.day)
+  so_far = arranged(first)
+  (late, rest) = ((goods + last).filter(is_late), (goods + last).filter(it => not is_late(it)))
+  (ahead, behind) = if bare.shelf == :stocked {
+    (so_far + late, rest)
+  } else if so_far.find_last_where(it => is_count_on(it, bare.day)) is some(at) {
+    (so_far[..at] + late + so_far[at..], rest)
+  } else {
+    (so_far, goods + last)
+  }
+
+  prove arranged(first + [bare]) == so_far + [bare] and arranged(first + count) == so_far + count
+  prove arranged(first + [bare] + (goods + last)) == ahead + [bare] + behind
+  prove arranged(first + count + (goods + last)) == ahead + count + behind
+  deliveries_end_no_stretch(sooner + ahead + [bare], behind + later, studio)
+  deliveries_end_no_stretch(sooner + ahead + count, behind + later, studio)
+  ending_bare_gives_the_most(empty, other, sooner + ahead, bare, count, studio)
+}
+
+// The late goods in `last` go before `bare` on one shelf, and before the day's last count on the
+// other.
+proof fn late_goods_count_most_in_a_0(
+  empty: [Stretch],
+  other: [Stretch],
+  sooner: [Movement],
+  first: [Movement],
+  bare: Movement,
+  last: [Movement],
+  later: [Movement],
+  studio: Calendar,
+) {
+  require is_bare_instead_of(bare, []) and bare.shelf == :stocked
+  require every it in first {
+    it.day == bare.day and (it.kind == :delivered or it.shelf == :stocked or it.amount == 0)
+  }
+
+  require every it in last { it.kind == :delivered and it.day == bare.day }
+  require later.all(it => it.kind == :delivered)
+
+  spec without = sooner + arranged(first + last) + later
+
+  require empty.map(as_finding)
+    == findings(sooner + arranged(first + [bare] + last) + later, studio)
+  require other.map(as_finding) == findings(without, studio)
+  require not without.any(it => it.day == bare.day and it.kind == :confirmed)
+  require not (ends_on_a_tick(without)
+    and other.any(it => it.to == bare.day and it.evidence == :in_doubt))
+
+  claim (estimate.of(empty)?.rate else 0) >= (estimate.of(other)?.rate else 0)
+
+  late_goods.closing_deliveries(first + [bare], last, bare.day)
+  late_goods.closing_deliveries(first, last, bare.day)
+  late_goods.keeps_the_items(first)
+  so_far = arranged(first)
+  (late, rest) = (last.filter(is_late), last.filter(it => not is_late(it)))
+  prove arranged(first + [bare]) == so_far + [bare]
+  prove arranged(first + [bare] + last) == so_far + late + [bare] + rest
+  deliveries_end_no_stretch(sooner + so_far + late + [bare], rest + later, studio)
+  if so_far.find_last_where(it => is_count_on(it, bare.day)) is some(at) {
+    (earlier, count, between) = (sooner + so_far[..at], so_far[at], so_far[at + 1..])
+    prove without == earlier + late + [count] + between + (rest + later)
+    prove sooner + so_far + late + [bare] == earlier + [count] + (between + late + [bare])
+    deliveries_end_no_stretch(earlier + late + [count] + between, rest + later, studio)
+    prove without[(earlier + late).size] == count
+    prove between.all(it => it.kind == :delivered) or ends_on_a_tick(without)
+    last_day.goods_weigh_most_in_the_0(earlier, count, between, late, bare, studio)
+    estimate.a_heavier_last_day_gives_no_less(empty, other, findings(earlier, studio).size)
+  } else {
+    deliveries_end_no_stretch(sooner + so_far, last + later, studio)
+    deliveries_end_no_stretch(sooner + so_far, late, studio)
+    ending_bare_gives_the_most(empty, other, sooner + so_far + late, bare, [], studio)
+  }
 }
 
 proof fn gathered(older: [Entry], middle: [Entry], newer: [Entry], supply: Int) {
@@ -239,6 +394,14 @@ proof fn late_goods_are_ticked(all: [Entry], supply: Int, day: Day) {
     or every it in written(all, supply) { not is_late(it) or it.day != day }
 
   if all.size > 0 { late_goods_are_ticked(all[..all.size - 1], supply, day) }
+}
+
+proof fn a_tick_is_a_0(all: [Entry], supply: Int) {
+  claim every it in written(all, supply) {
+    it.kind == :delivered or it.shelf == :stocked or it.amount == 0
+  }
+
+  if all.size > 0 { a_tick_is_a_0(all[..all.size - 1], supply) }
 }
 
 proof fn counts_come_by(all: [Entry], supply: Int, day: Int) {
