@@ -1,5 +1,5 @@
 import test_tabs { BrowserTab, css }
-import ../rules/helpers { delivery_of, march, red, small_studio, working_studio }
+import ../rules/helpers { delivery_of, march, monthly_studio, red, small_studio, working_studio }
 import ./pages { drafted, facts_about, open_with }
 
 with test_tabs
@@ -41,6 +41,19 @@ test "a coming workshop adds to the order, and a closure takes from it" {
   tab.click("Diary")
   log_period(tab, "Log a closure", "2027-03-15", "2027-03-19")
   expect drafted(tab) == ["2", "0", "0"]
+}
+
+test "a weekend workshop adds to the order if it's open every day, unless there's a closure" {
+  tab = open_with(monthly_studio([(-13, 20), (1, 10)]), "/diary")
+  (is_ticked, is_closed, cartons) = each((true, false, "7"), (false, false, "6"), (true, true, "6"))
+  tab.click("Log a workshop")
+  tab.type("First day", "2027-03-13")
+  tab.type("Last day", "2027-03-14")
+  tab.type("How busy is each open day?", "Three times as busy")
+  if is_ticked { tab.click("Open every day of it") }
+  tab.click("Save")
+  if is_closed { log_period(tab, "Log a closure", "2027-03-13", "2027-03-14") }
+  expect drafted(tab)[0] == cartons
 }
 
 test "a workshop can't end before it begins" {
