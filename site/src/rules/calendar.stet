@@ -18,7 +18,7 @@ pub table Pace | load: Load | label: Str {
 claim every pace: Pace { pace.load % half_day == 0 }
 
 // A workshop or a closure. It includes both its first day and its last.
-pub data Period { first: Day, last: Day, pace: Pace }
+pub data Period { first: Day, last: Day, pace: Pace, opens_every_day: Bool = false }
 
 pub data WeekChange { from: Day, week: List<Weekday> }
 
@@ -39,8 +39,8 @@ pub fn Calendar.usually_opens(self, weekday: Weekday, as_of: Day) -> Bool {
 // A closure outranks a workshop, and where workshops overlap, the busiest one counts.
 pub fn Calendar.load_on(self, day: Day) -> Load {
   spec that_day = @periods.filter(it => it.first <= day <= it.last)
-  claim (result == 0)
-    == (not @usually_opens(days.weekday(day), day) or that_day.any(it => it.pace == :closed))
+  spec opens = @usually_opens(days.weekday(day), day) or that_day.any(it => it.opens_every_day)
+  claim (result == 0) == (not opens or that_day.any(it => it.pace == :closed))
   claim result == 0 or (result >= 100 and that_day.all(it => it.pace.load <= result))
   claim result == 0 or result == 100 or that_day.any(it => it.pace.load == result)
 
