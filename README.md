@@ -8,8 +8,7 @@ It's a web page with no server, written in Stet. Stet's pages are experimental, 
 
 The ticket answers these, and each goes with its fix.
 
-1. **Should a weekend workshop open its days?** It doesn't.
-2. **Does a late truck hold up the one after, once it has come?** It does only while it's overdue. If the truck due on 8 March comes on 4 April, the one due on 5 April is still expected the next day. It could be put back by as long, or the form could ask.
+1. **Does a late truck hold up the one after, once it has come?** It does only while it's overdue. If the truck due on 8 March comes on 4 April, the one due on 5 April is still expected the next day. It could be put back by as long, or the form could ask.
 
 ## Using it
 
@@ -84,7 +83,7 @@ No proof covers the screens. What the forms write, passing the diary and today's
 - **A stretch that ran out** is taken in whichever of three ways gives the highest estimate. It's counted in full, so that its days push older stretches out of the 100. Or it's added to the totals and pushes nothing out, or it's passed over. If several ran out, the best mix is taken. It's forgotten after 100 newer open days, like any other, so an earlier tick may change the rate then. An estimate is shown as a least rate, such as "1+ a day", until it goes by an open day of a stretch that didn't run out.
 - **A shelf can run out unseen,** so a delivery asks whether each was empty. A tick is a count of 0 just before the delivery, so it ends one stretch and begins another, as any count does. If it isn't ticked, the stretch counts as an ordinary one. There's no tick for a supply of which none came, so count that shelf as 0.
 - **Goods that are "In that day's count"** came just before the last count of that day that was written before their delivery. If that count is cleared, they go to the day's count before it, if there's one.
-- **A workshop** makes each open day count as 1.5, 2 or 3, in the past, in the forecast and toward the 100 days. It doesn't open a day that's usually shut, and a closure outranks it.
+- **A workshop** makes each open day count as 1.5, 2 or 3, in the past, in the forecast and toward the 100 days. With "Open every day of it", which starts unticked, it also opens those of its days that are usually shut. A closure outranks it, and where workshops overlap the busiest counts, whichever has the tick.
 - **A queried count** is set aside until it's answered, and so is the stretch that it's in, unless that ran out.
 - **"Enough for now"** needs an estimate that goes by at least 10 open days of stretches that didn't run out. Until then the supply is "Still learning", with no date. Warnings of running out, and the draft, don't wait for that.
 - **The cushion** is the usual gap between trucks, or twice that for two missed trucks. Days without paint before the next truck aren't ordered for.

@@ -17,7 +17,8 @@ pub table Pace | load: Load | label: Str {
 // An estimate's memory goes by half days.
 claim every pace: Pace { pace.load % half_day == 0 }
 
-// A workshop or a closure. It includes both its first day and its last.
+// A workshop or a closure. It includes both its first day and its last. A workshop that
+// `opens_every_day` opens the studio on those that are usually shut.
 pub data Period { first: Day, last: Day, pace: Pace, opens_every_day: Bool = false }
 
 pub data WeekChange { from: Day, week: List<Weekday> }
@@ -44,15 +45,16 @@ pub fn Calendar.load_on(self, day: Day) -> Load {
   claim result == 0 or (result >= 100 and that_day.all(it => it.pace.load <= result))
   claim result == 0 or result == 100 or that_day.any(it => it.pace.load == result)
 
-  if not @usually_opens(days.weekday(day), day) { return 0 }
+  var is_open = @usually_opens(days.weekday(day), day)
   var load: Load = ordinary_day
   for period in @periods {
     if not period.covers(day) { continue }
     if period.pace == :closed { return 0 }
+    if period.opens_every_day { is_open = true }
     load = max(load, period.pace.load)
   }
 
-  load
+  if is_open { load } else { 0 }
 }
 
 // Everything in the diary happens at the close of its day, so this leaves out `from` itself.

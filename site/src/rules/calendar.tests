@@ -23,6 +23,16 @@ test "a closure outranks a workshop, and the busier of two workshops counts" {
   expect [1, 2, 3, 4].map(day => studio.load_on(march(day))) == [300, 300, 0, 150]
 }
 
+test "a workshop that's open every day opens just its own, at the busiest pace, unless closed" {
+  periods: List<Period> = [
+    Period { first: march(6), last: march(13), pace: :busy, opens_every_day: true },
+    Period { first: march(13), last: march(14), pace: :triple },
+    Period { first: march(7), last: march(7), pace: :closed },
+  ]
+  studio = Calendar { ..five_day_week(), periods: each(periods, periods.reversed()) }
+  expect [0, 6, 7, 8, 13, 14].map(day => studio.load_on(march(day))) == [0, 150, 0, 150, 300, 0]
+}
+
 test "new open days leave the weeks before them alone" {
   change = WeekChange { from: march(8), week: [:tuesday, :saturday] }
   studio = Calendar { ..five_day_week(), changes: [change] }

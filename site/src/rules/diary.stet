@@ -170,8 +170,12 @@ pub fn Diary.calendar(self) -> Calendar {
   var studio = Calendar { week: @week }
   for entry in @entries {
     match entry.event {
-      :period(it) =>
-        studio.periods.push(calendar.Period { first: entry.day, last: it.last, pace: it.pace })
+      :period(it) => studio.periods.push(calendar.Period {
+        first: entry.day,
+        last: it.last,
+        pace: it.pace,
+        opens_every_day: it.opens_every_day,
+      })
       :open_days(week) => studio.changes.push(calendar.WeekChange { from: entry.day, week })
       else => {}
     }

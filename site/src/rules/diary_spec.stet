@@ -108,7 +108,7 @@ proof fn goods_come_last(
 
 pub spec fn periods_in(entry: Entry) -> [Period] {
   :period(it) = entry.event else return []
-  [Period { first: entry.day, last: it.last, pace: it.pace }]
+  [Period { first: entry.day, last: it.last, pace: it.pace, opens_every_day: it.opens_every_day }]
 }
 
 pub spec fn changes_in(entry: Entry) -> [WeekChange] {

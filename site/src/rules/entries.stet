@@ -27,7 +27,7 @@ pub data Order { lines: List<OrderLine> }
 pub data OrderLine { supply: Int, amount: EnteredAmount }
 
 // A workshop or a closure, which begins on its entry's day.
-pub data Period { last: EnteredDay, pace: Pace, name: Text = "" }
+pub data Period { last: EnteredDay, pace: Pace, name: Text = "", opens_every_day: Bool = false }
 
 pub fn Event.drop_lines_for(edit self, supply: Int) {
   match edit self {

@@ -112,6 +112,7 @@ fn period_details(period: Period) -> Text {
   opening = if period.name.is_empty() { "Until" } else { "{period.name}, until" }
   "{opening} {days.with_year(period.last)}"
     + note(period.pace != :closed, period.pace.label.lower_ascii())
+    + note(period.opens_every_day, "open every day")
 }
 
 fn note(applies: Bool, text: Str) -> Text {

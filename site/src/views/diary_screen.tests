@@ -90,3 +90,20 @@ test "a workshop is corrected in place" {
   tab.click("Save")
   expect tab.texts(css(".details")) == ["School visit, until 19 Mar 2027 (three times as busy)"]
 }
+
+test "a past workshop's tick is shown, and is kept when it's corrected" {
+  tab = open_with(monthly_studio([(-13, 24), (1, 10)]), "/diary")
+  log_period(tab, "Log a workshop", "2027-02-20", "2027-02-21")
+  tab.click("Correct Until 21 Feb 2027 (twice as busy)")
+  expect not tab.is_checked("Open every day of it")
+  tab.click("Open every day of it")
+  tab.click("Save")
+  tab.click("Correct Until 21 Feb 2027 (twice as busy) (open every day)")
+  tab.click("Save")
+
+  // The 14 tubs went in 10 ordinary days and 2 double ones.
+  expect facts_about(tab, "Red") == "10 tubs · 1 a day"
+  tab.click("Diary")
+  tab.click("Log a closure")
+  expect not tab.is_visible("Open every day of it")
+}

@@ -18,6 +18,7 @@ pub view PeriodForm(day: Day, period: Period, replacing: Int? = none) {
   var last: time.Date? = days.date(period.last)
   var pace = period.pace
   var name = period.name
+  var opens_every_day = period.opens_every_day
   var problem: Text? = none
 
   live noun = if period.pace == :closed { "Closure" } else { "Workshop" }
@@ -29,7 +30,14 @@ pub view PeriodForm(day: Day, period: Period, replacing: Int? = none) {
       return
     }
 
-    (id, entered) = (replacing, Period { last: to, pace: @pace, name: @name.trim() })
+    id = replacing
+    entered = Period {
+      last: to,
+      pace: @pace,
+      name: @name.trim(),
+      opens_every_day: @opens_every_day,
+    }
+
     state.change_with_undo(
       "{@noun} saved.",
       diary => diary.write(from, :period(entered), replacing: id),
@@ -52,6 +60,7 @@ pub view PeriodForm(day: Day, period: Period, replacing: Int? = none) {
           }
         </select>
       </label>
+      <label><input type="checkbox" checked={edit @opens_every_day}/>"Open every day of it"</label>
     }
   </FormDialog>
 }
