@@ -1,6 +1,10 @@
-import test_tabs { css }
-import ../rules/helpers { delivery_of, march, red, small_studio, white, working_studio }
-import ./pages { count_shelf, facts_about, open_with, saved_diary }
+import test_tabs { BrowserTab, css }
+import ../rules/diary { Diary }
+import ../rules/helpers {
+  delivery_of, march, monthly_studio, red, small_studio, white, working_studio,
+}
+import ../rules/trucks { Trucks }
+import ./pages { count_shelf, drafted, facts_about, open_with, saved_diary }
 
 with test_tabs
 
@@ -138,4 +142,29 @@ test "a tick is saved just when it's showing, whatever amount is typed after it"
   is_showing = tab.is_visible("Shelf was empty: White")
   tab.click("Save")
   expect saved_diary(tab).movements(white).any(it => it.amount == 0) == is_showing
+}
+
+// The trucks were due on 2 February and 2 March.
+fn overdue_studio() -> Diary {
+  var diary = monthly_studio([(-13, 20), (1, 10)])
+  diary.trucks = Trucks { next: march(-26), after_next: march(2), usual_gap: 28 }
+  diary
+}
+
+fn log_the_late_truck() -> BrowserTab {
+  tab = open_with(overdue_studio())
+  tab.click("Log a delivery")
+  tab.type("Red delivered", "6")
+  tab
+}
+
+fn truck_dates(tab: BrowserTab) -> List<Text> {
+  tab.click("Studio")
+  tab.texts(css(".trucks dd"))[..2]
+}
+
+test "a truck that came 27 days late puts the next one back by as long" {
+  tab = log_the_late_truck()
+  tab.click("Save")
+  expect truck_dates(tab) == ["Mon 29 Mar", "Mon 26 Apr"] and drafted(tab)[0] == "7"
 }
