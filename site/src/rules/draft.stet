@@ -179,6 +179,10 @@ pub fn truck_came(edit diary: Diary, day: EnteredDay) {
   claim diary.trucks == ((old diary.trucks).after_arrival(day) else old diary.trucks)
   claim diary.entries == old diary.entries
 
+  // The following truck is expected no sooner than it was while this one was awaited.
+  claim diary.trucks == old diary.trucks
+    or diary.trucks.next >= (old diary.trucks).schedule(day).after_next
+
   // No number that was chosen for one truck stands in for another's suggestion.
   claim if diary.trucks != old diary.trucks { diary.chosen.is_empty() }
 
