@@ -4,12 +4,6 @@ A shelf-count diary for an art center whose supplies come on an occasional truck
 
 It's a web page with no server, written in Stet. Stet's pages are experimental, and this one has been tried only in Chromium. The diary stays in the browser, so save a backup now and then.
 
-## Open questions for the owner
-
-The ticket answers these, and each goes with its fix.
-
-1. **Does a late truck hold up the one after, once it has come?** It does only while it's overdue. If the truck due on 8 March comes on 4 April, the one due on 5 April is still expected the next day. It could be put back by as long, or the form could ask.
-
 ## Using it
 
 The first visit shows a made-up studio. **Start my own diary** clears it.
@@ -57,8 +51,8 @@ The rules are in site/src/rules, which has no vars or views. The proofs run from
 
 - Proved: for each supply with an estimate, the suggested cartons, with the shelf and what's on order, cover every day from the next truck to the end of the cushion at that rate. One fewer wouldn't. The shelf is worked forward from its last trusted count, and the cushion is the usual gap for each missed truck.
 - Proved: the order that's recorded has just the cartons that were chosen, or else suggested. It's refused only if a line is too large to record.
-- Proved: once a truck has come, the next is the one that was due after it, or is a usual gap away if that day has gone. The cartons that were chosen are dropped with it. Until then a choice stands, even if it's too few to last.
-- Only tested: which days the studio usually opens, and which delivery is taken for the truck. What a workshop or a closure does to a day is proved, and so is that carrying open days back removes no entry but the changes up to their date.
+- Proved: once a truck has come, the next is the one that was due after it, put back by as many days as this one was late, unless the coordinator gives another date. The one after is a usual gap later. The cartons that were chosen are dropped with it. Until then a choice stands, even if it's too few to last.
+- Only tested: which days the studio usually opens, which delivery is taken for the truck, and the check on the year of the next. What a workshop or a closure does to a day is proved, and so is that carrying open days back removes no entry but the changes up to their date.
 
 **Goods already ordered aren't ordered again** (orders.stet, draft.stet, draft_proofs.stet).
 
@@ -90,7 +84,8 @@ No proof covers the screens. What the forms write, passing the diary and today's
 - **All that's on order** is expected on the next truck. Deliveries fill the oldest order first, and a gift fills none. What's short stays on order until someone says that it isn't coming.
 - **An order is dated** the day that it's marked. If the computer's clock is behind a delivery that isn't a gift, an order that's marked or logged for today takes that delivery's date, so that goods which have already come can't fill it.
 - **Entries dated after today** are trusted. While there's such a count, delivery or order, Outlook and Order say how many, and link to the diary.
-- **An overdue truck** is expected today, and holds up the one after by as long, until it's logged. The two trucks' dates can't be set over 360 days apart, which catches a mistyped year.
+- **An overdue truck** is expected today, and holds up the one after by as long. The two trucks' dates can't be set over 360 days apart, which catches a mistyped year.
+- **When a late truck is logged,** its form asks when the next is expected. It offers the following truck's date, put back by as many days, and takes any from 1 to 360 days after the arrival. The truck after comes a usual gap later.
 - **A change of open days** holds until the next one. "It was like this before then too" carries it back to the start of the diary, and so does any change before the first count or tick.
 - **A saved diary that can't be read** is reported on every screen, with its exact text to download, until the coordinator confirms discarding it.
 - **Lasting storage** is asked for when a diary is started or restored. A refusal changes nothing, and there are no reminders to save a backup.

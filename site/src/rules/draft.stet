@@ -175,17 +175,17 @@ spec fn is_added(order: Order, before: [Entry], after: [Entry]) -> Bool {
 }
 
 // Moves the draft on to the following truck.
-pub fn truck_came(edit diary: Diary, day: EnteredDay) {
-  claim diary.trucks == ((old diary.trucks).after_arrival(day) else old diary.trucks)
+pub fn truck_came(edit diary: Diary, day: EnteredDay, expected: Day? = none) {
+  claim diary.trucks == ((old diary.trucks).after_arrival(day, expected) else old diary.trucks)
   claim diary.entries == old diary.entries
 
-  // The following truck is expected no sooner than it was while this one was awaited.
-  claim diary.trucks == old diary.trucks
+  // Only the coordinator can make that truck sooner than it was while this one was awaited.
+  claim expected is not none or diary.trucks == old diary.trucks
     or diary.trucks.next >= (old diary.trucks).schedule(day).after_next
 
   // No number that was chosen for one truck stands in for another's suggestion.
   claim if diary.trucks != old diary.trucks { diary.chosen.is_empty() }
 
-  diary.trucks = diary.trucks.after_arrival(day) else return
+  diary.trucks = diary.trucks.after_arrival(day, expected) else return
   diary.chosen = Map()
 }

@@ -38,18 +38,20 @@ pub fn Trucks.schedule(self, today: Day) -> Schedule {
   }
 }
 
-// Moves on to the following truck, once the next has come. If that one's day has been and gone too,
-// another is expected after the usual gap.
-pub fn Trucks.after_arrival(self, day: Day) -> Trucks? {
-  claim result is not none or max(day, @after_next) + 2 * @usual_gap > days.latest
+// Moves on to the following truck, once the next has come on `day`. Unless the coordinator has said
+// when that one is `expected`, it's put back by as many days as this one was late.
+pub fn Trucks.after_arrival(self, day: Day, expected: Day? = none) -> Trucks? {
+  spec following = expected else (@after_next + max(0, day - @next))
+  claim (result is not none)
+    == (day < following and days.earliest <= following and following + @usual_gap <= days.latest)
   claim if result is some(later) {
-    day < later.next <= max(@after_next, day + @usual_gap)
-      and (later.next == @after_next) == (day < @after_next)
+    later.next == following
       and later.after_next == later.next + @usual_gap
       and later.usual_gap == @usual_gap
       and later.cushion == @cushion
   }
 
-  next = try EnteredDay.of(if day < @after_next { @after_next } else { day + @usual_gap })
+  next = try EnteredDay.of(expected else @schedule(day).after_next)
+  if next <= day { return none }
   Trucks { ..self, next, after_next: try EnteredDay.of(next + @usual_gap) }
 }

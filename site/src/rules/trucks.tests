@@ -15,9 +15,17 @@ test "an overdue truck doesn't shorten the time that an order has to last" {
     == Schedule { next: march(30), after_next: march(44), last_day: march(51) }
 }
 
-test "when a truck comes, the one after it is next" {
-  expect expected().after_arrival(march(9))
+test "when a truck comes early or on its day, the one after it is next" {
+  expect expected().after_arrival(march(each(5, 8)))
     == Trucks { next: march(22), after_next: march(29), usual_gap: 7 }
+}
+
+test "a late truck puts the next back by as long, unless another date is given" {
+  expect expected().after_arrival(march(9))
+    == Trucks { next: march(23), after_next: march(30), usual_gap: 7 }
   expect expected().after_arrival(march(22))
-    == Trucks { next: march(29), after_next: march(36), usual_gap: 7 }
+    == Trucks { next: march(36), after_next: march(43), usual_gap: 7 }
+  expect expected().after_arrival(march(22), march(23))
+    == Trucks { next: march(23), after_next: march(30), usual_gap: 7 }
+  expect expected().after_arrival(march(22), march(22)) is none
 }

@@ -6,6 +6,7 @@ import ../rules/draft
 import ../rules/entries { Arrival, Delivery, Shelf }
 import ../rules/orders
 import ../rules/supplies { Supply }
+import ../rules/trucks
 import ../state
 import ./form_parts { AmountField, DateField, FormDialog, Mistake }
 import ./forms
@@ -56,12 +57,24 @@ pub view DeliveryForm(start: Start) {
   var rows = state.diary.supplies.map(supply => row_for(supply, start))
   var is_extra = start.delivery.is_extra
   var truck_answer: Bool? = none
+  var next_truck: time.Date? = none
+  var is_offer_changed = false
   var problem: Text? = none
 
   live day: Day = days.entered(@date) else start.day
   live due = state.diary.trucks.next
   live may_be_truck = start.replacing is none and not @is_extra
   live is_truck = @may_be_truck and (@truck_answer else (@day >= @due - days_early))
+  live is_late = @is_truck and @day > @due
+  live offer = state.diary.trucks.schedule(@day).after_next
+
+  // The date that's offered follows the arrival's, until the coordinator gives another.
+  task offer_next_truck {
+    run while not @is_offer_changed
+    restart on @offer
+
+    @next_truck = days.date(@offer)
+  }
 
   // A gift isn't what was on order, so the amounts that were filled in for the truck go.
   fn offer_order(is_offered: Bool) {
@@ -75,7 +88,11 @@ pub view DeliveryForm(start: Start) {
 
   fn save() {
     came_on = days.entered(@date) else return
-    lines = read_rows(@rows, came_on) catch mistake {
+    is_next_given = @is_late and @is_offer_changed
+    (lines, next) = (
+      read_rows(@rows, came_on),
+      if is_next_given { some(read_next_truck(@next_truck, came_on)) } else { none },
+    ) catch mistake {
       @problem = mistake.message
       return
     }
@@ -84,7 +101,7 @@ pub view DeliveryForm(start: Start) {
     (replacing, moves_trucks) = (start.replacing, @is_truck)
     state.change_with_undo("Delivery saved.", diary => {
       diary.write(came_on, :delivery(delivery), replacing)
-      if moves_trucks { draft.truck_came(edit diary, came_on) }
+      if moves_trucks { draft.truck_came(edit diary, came_on, next) }
     })
 
     forms.close()
@@ -97,6 +114,11 @@ pub view DeliveryForm(start: Start) {
         <input type="checkbox" checked={@is_truck} on.change={@truck_answer = checked}/>
         "This was the truck due on {days.short(@due)}"
       </label>
+    }
+    if @is_late {
+      <div on.input={@is_offer_changed = true}>
+        <DateField label="Next truck expected on" date={edit @next_truck}/>
+      </div>
     }
     <label>
       <input type="checkbox" checked={edit @is_extra} on.change={offer_order(not checked)}/>
@@ -160,4 +182,17 @@ fn read_rows(rows: [Row], day: Day) -> List<Arrival> {
   }
 
   lines
+}
+
+fn read_next_truck(typed: time.Date?, came_on: Day) -> Day {
+  next = days.entered(typed) else fail Mistake { message: "Say when the next truck is expected." }
+  if next <= came_on {
+    fail Mistake { message: "The next truck has to come later than this one did." }
+  }
+
+  if next - came_on > 2 * trucks.longest_gap {
+    fail Mistake { message: "The next truck is too far off. Check its year." }
+  }
+
+  next
 }

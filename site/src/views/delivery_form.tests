@@ -144,6 +144,8 @@ test "a tick is saved just when it's showing, whatever amount is typed after it"
   expect saved_diary(tab).movements(white).any(it => it.amount == 0) == is_showing
 }
 
+const next_truck = "Next truck expected on"
+
 // The trucks were due on 2 February and 2 March.
 fn overdue_studio() -> Diary {
   var diary = monthly_studio([(-13, 20), (1, 10)])
@@ -165,6 +167,64 @@ fn truck_dates(tab: BrowserTab) -> List<Text> {
 
 test "a truck that came 27 days late puts the next one back by as long" {
   tab = log_the_late_truck()
+  expect tab.value(next_truck) == "2027-03-29"
   tab.click("Save")
   expect truck_dates(tab) == ["Mon 29 Mar", "Mon 26 Apr"] and drafted(tab)[0] == "7"
+  tab.click("Undo")
+  expect saved_diary(tab) == overdue_studio()
+}
+
+test "the next truck can be given any date after a late one came" {
+  tab = log_the_late_truck()
+  (typed, next, after) =
+    each(("2027-03-02", "Tue 2 Mar", "Tue 30 Mar"), ("2028-02-24", "Thu 24 Feb", "Thu 23 Mar"))
+
+  tab.type(next_truck, typed)
+  tab.click("Save")
+  expect truck_dates(tab) == [next, after]
+}
+
+test "a next truck that isn't later, or has a slip in its year, is refused with the delivery" {
+  tab = log_the_late_truck()
+  (typed, message) = each(
+    ("2027-03-01", "The next truck has to come later than this one did."),
+    ("2026-03-29", "The next truck has to come later than this one did."),
+    ("2028-03-02", "The next truck is too far off. Check its year."),
+  )
+
+  tab.type(next_truck, typed)
+  tab.click("Save")
+  expect tab.is_visible(message) and saved_diary(tab) == overdue_studio()
+}
+
+test "the date that's offered follows the arrival's, until another is typed" {
+  tab = log_the_late_truck()
+  tab.type("Arrived on", "2027-02-03")
+  expect tab.value(next_truck) == "2027-03-03"
+  tab.type(next_truck, "2027-03-10")
+  tab.type("Arrived on", "2027-02-20")
+  expect tab.value(next_truck) == "2027-03-10"
+}
+
+test "the next truck's date is asked for, and used, only if the delivery is a late truck" {
+  tab = log_the_late_truck()
+  tab.type(next_truck, "2027-03-10")
+  kind = each("punctual", "not the truck", "gift")
+  match kind {
+    "punctual" => tab.type("Arrived on", "2027-02-02")
+    "gift" => tab.click("A gift or a trip to town, which fills no order")
+    else => tab.click("This was the truck due on 2 Feb")
+  }
+
+  expect not tab.is_visible(next_truck)
+  tab.click("Save")
+  expect truck_dates(tab)[0] == if kind == "punctual" { "Tue 2 Mar" } else { "Tue 2 Feb" }
+}
+
+test "a late truck that another tab has logged meanwhile doesn't move the dates again" {
+  (tab, other) = (log_the_late_truck(), log_the_late_truck())
+  tab.type(next_truck, "2027-03-10")
+  other.click("Save")
+  tab.click("Save")
+  expect truck_dates(tab) == ["Mon 29 Mar", "Mon 26 Apr"]
 }
