@@ -45,6 +45,11 @@ pub fn Diary.supply_named(self, name: Str) -> Supply? {
   @supplies.first_where(it => unicode.name_key(it.name) == unicode.name_key(name))
 }
 
+// Counts the entries that say something happened after `today`, which takes a wrong clock.
+pub fn Diary.dated_after(self, today: Day) -> Size {
+  @entries.count(it => it.day > today and it.event is :count(_) | :delivery(_) | :order(_))
+}
+
 // Replaces the supply that has this one's id, or else adds it under a new id.
 pub fn Diary.put_supply(edit self, supply: Supply) {
   if @supplies.find_where(it => it.id == supply.id) is some(at) {

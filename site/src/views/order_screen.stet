@@ -8,6 +8,7 @@ import ../rules/trucks { Cushion }
 import ../state
 import ./draft_table { DraftTable }
 import ./forms
+import ./future_entries { FutureNotice }
 import ./layout { Layout }
 import ./open_orders { OpenOrders }
 import ./queries { OpenQueries }
@@ -28,6 +29,7 @@ view OrderScreen() at "/order" in Layout {
     <button on.click={forms.open(:trucks)}>"Change truck dates"</button>
   </header>
   <Plan/>
+  <FutureNotice/>
   <OverdueNotice/>
   <OpenQueries/>
   <section class="panel">

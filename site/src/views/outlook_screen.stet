@@ -1,6 +1,7 @@
 // The first screen, which says what will run out first.
 import icons { Icon }
 import ../state
+import ./future_entries { FutureNotice }
 import ./headline { Headline }
 import ./layout { Layout }
 import ./queries { OpenQueries }
@@ -18,6 +19,7 @@ view OutlookScreen() at "/" in Layout {
 
   <title>"Paint Shelf"</title>
   <Headline rows={@rows} delay={@delay}/>
+  <FutureNotice/>
   <OverdueNotice/>
   <OpenQueries/>
   if not @rows.is_empty() {
