@@ -63,6 +63,7 @@ The rules are in site/src/rules, which has no vars or views. The proofs run from
 **It shows what will run out first** (outlook.stet, usage.stet).
 
 - Proved: the day on which a given stock runs out is the first that it can't cover. A supply whose shortage is dated sooner ranks higher. One that's under "Enough for now" lasts through the cushion, if that ends within the forecast's two years.
+- Proved: a supply is under "Enough for now" only if its estimate goes by 10 open days of stretches that didn't run out, and with those it's never "Still learning". One that has an estimate and is "Still learning" also lasts through that cushion at its rate, so no warning is held back.
 - Only tested: how goods on order move that date, the other headings, and the rain slider.
 
 It's also proved that no change gives two entries one id. A backup or a saved diary is checked for that at run time, as it's read, and so are the ranges of amounts and dates.

@@ -27,8 +27,11 @@ const load_remembered = days_remembered * calendar.ordinary_day
 // Memory, and the room that's left in it, go by half days.
 const memory = load_remembered / calendar.half_day
 
-// An estimate `is_floor` if all of its open days are those of stretches that ran out.
-pub data Estimate { rate: Rate, is_floor: Bool }
+// `measured_load` has the open days that it goes by of stretches that didn't run out.
+pub data Estimate { rate: Rate, measured_load: Load }
+
+// With no such day, the rate is only the least that was needed.
+pub fn Estimate.is_floor(self) -> Bool { @measured_load == 0 }
 
 // `is_counted` says which stretches are in the pool. It begins with the newest, and stops short of
 // those that are forgotten.
@@ -46,12 +49,13 @@ pub fn of(all: [Stretch]) -> Estimate? {
   claim (result is none) == not all.any(has_open_days)
   claim if result is some(learned) {
     learned.rate == (pooled.sum(it => it.used) * one_a_day).ceil_div(pooled.sum(it => it.load))
-      and learned.is_floor == (pooled.sum(measured_load) == 0)
+      and learned.measured_load
+        == pooled.sum(it => if it.evidence == :measured { it.load } else { 0 })
   }
 
   pool = fastest_pool(all)
   if pool.load == 0 { return none }
-  Estimate { rate: pool.rate(), is_floor: pool.measured_load == 0 }
+  Estimate { rate: pool.rate(), measured_load: pool.measured_load }
 }
 
 // Rates are rounded up, so rounding down here makes three days at a third of a tub exactly one.

@@ -11,7 +11,7 @@ test "there's no estimate until something has been learned" {
   expect of([stretch(:in_doubt, 9, 5), stretch(:measured, 2, 0), stretch(:held_nothing, 0, 5)])
     is none
   expect of([stretch(:ran_out, 2, 0)]) is none
-  expect of([stretch(:measured, 0, 5)]) == Estimate { rate: 0, is_floor: false }
+  expect of([stretch(:measured, 0, 5)]) == Estimate { rate: 0, measured_load: 500 }
 }
 
 test "a long stretch counts for more than a short one" {
@@ -25,7 +25,7 @@ test "a stretch that ran out raises the estimate if it was faster, and otherwise
 
 test "if every stretch ran out, the estimate is at least the fastest of them" {
   expect of([stretch(:ran_out, 6, 4), stretch(:ran_out, 2, 10)])
-    == Estimate { rate: 1_500_000, is_floor: true }
+    == Estimate { rate: 1_500_000, measured_load: 0 }
 }
 
 test "old stretches are forgotten, but an empty shelf doesn't push out a fast one" {
@@ -65,9 +65,9 @@ test "a slow stretch that ran out doesn't leave the estimate to one busy day" {
 
 test "an estimate is a least rate if all that was measured has been pushed out" {
   expect of([stretch(:measured, 10, 50), stretch(:ran_out, 100, 100)])
-    == Estimate { rate: 1_000_000, is_floor: true }
+    == Estimate { rate: 1_000_000, measured_load: 0 }
   expect of([stretch(:measured, 0, 50), stretch(:ran_out, 0, 100)])
-    == Estimate { rate: 0, is_floor: false }
+    == Estimate { rate: 0, measured_load: 5000 }
 }
 
 test "use with no open days is added, until it's forgotten" {
@@ -80,9 +80,10 @@ test "use with no open days is added, until it's forgotten" {
 test "if no measured stretch has an open day, the days are those of one that ran out" {
   (shut, slow, short) =
     (stretch(:measured, 3, 0), stretch(:ran_out, 10, 10), stretch(:ran_out, 1, 2))
-  expect of([slow, shut]) == Estimate { rate: 1_300_000, is_floor: true }
-  expect of([short, slow, shut]) == Estimate { rate: 2_000_000, is_floor: true }
-  expect of([slow, shut, stretch(:measured, 0, 1)]) == Estimate { rate: 3_000_000, is_floor: false }
+  expect of([slow, shut]) == Estimate { rate: 1_300_000, measured_load: 0 }
+  expect of([short, slow, shut]) == Estimate { rate: 2_000_000, measured_load: 0 }
+  expect of([slow, shut, stretch(:measured, 0, 1)])
+    == Estimate { rate: 3_000_000, measured_load: 100 }
 }
 
 test "a stretch in which the shelf held nothing neither gives days nor pushes any out" {
@@ -196,7 +197,7 @@ test "the stretches that are said to be counted give the estimate" (
     } else {
       some(Estimate {
         rate: (used * 1_000_000).ceil_div(load),
-        is_floor: counted.all(it => it.evidence == :ran_out or it.load == 0),
+        measured_load: counted.filter(it => it.evidence != :ran_out).sum(it => it.load),
       })
     }
 }

@@ -11,6 +11,10 @@ import ./supplies { Supply }
 import ./trucks { Schedule }
 import ./usage { Usage }
 
+// No supply is said to be covered until its estimate goes by this many open days of stretches that
+// didn't run out.
+const days_to_be_sure = 10
+
 // `on_shelf` is none if the supply has never been counted.
 pub data Outlook {
   supply: Supply,
@@ -60,7 +64,11 @@ pub spec fn Outlook.follows_from(self, diary: Diary, today: Day) -> Bool {
 
 pub fn Outlook.runway(self, studio: Calendar, trucks: Schedule, today: Day) -> Runway {
   claim (result.risk == :empty) == (@on_shelf == 0)
-  claim (result.risk == :unknown) == (@on_shelf != 0 and (@estimate is none or @on_shelf is none))
+  claim if @on_shelf != 0 and (@estimate is none or @on_shelf is none) { result.risk == :unknown }
+
+  // Ten open days are what it takes to be covered, and with them a supply is never unknown.
+  spec is_sure = @on_shelf is not none and (@estimate?.measured_load else 0) >= 1000
+  claim result.risk != if is_sure { Risk.unknown } else { Risk.covered }
 
   is_empty = @on_shelf == 0
   (some(learned), some(stock)) = (@estimate, @on_shelf) else {
@@ -87,6 +95,10 @@ pub fn Outlook.runway(self, studio: Calendar, trucks: Schedule, today: Day) -> R
   }
 
   risk = if is_empty { Risk.empty } else { risk_of(first_short, trucks) }
+  if risk == :covered and learned.measured_load < days_to_be_sure * calendar.ordinary_day {
+    return Runway { risk: :unknown }
+  }
+
   Runway { risk, shelf_runs_out, order_runs_out, first_short }
 }
 
@@ -121,10 +133,12 @@ pub proof fn the_sooner_comes_first(
 }
 
 // A supply that's said to be covered has enough until the next truck, and, with what's on order,
-// until the end of the cushion, if that's within the forecast's two years.
+// until the end of the cushion, if that's within the forecast's two years. So has one whose estimate
+// is too young to say so, which means that no warning waits for more counts.
 pub proof fn whats_covered_lasts(it: Outlook, studio: Calendar, trucks: Schedule, today: Day) {
   require today <= trucks.next <= days.latest and trucks.last_day <= today + 730
-  require it.runway(studio, trucks, today).risk == :covered
+  require it.runway(studio, trucks, today).risk is :covered | :unknown
+  require it.estimate is not none and it.on_shelf is not none
 
   spec pace = Usage { rate: it.estimate?.rate else 0, studio }
   spec left = (it.on_shelf else 0) - pace.exact_use(today, trucks.next)

@@ -1,6 +1,9 @@
 import test_tabs { BrowserTab, css, open_blank_tab, wait }
+import ../rules/diary { Diary }
 import ../rules/entries { Period }
-import ../rules/helpers { march, order_of, red, small_studio, white, working_studio }
+import ../rules/helpers {
+  canvas, delivery_of, march, monthly_studio, order_of, red, small_studio, white, working_studio,
+}
 import ./pages { open_with }
 
 with test_tabs
@@ -93,9 +96,48 @@ test "a shelf that's only reckoned to be empty isn't said to be so" {
 
 test "the headline doesn't vouch for supplies that have no forecast" {
   var diary = small_studio()
-  diary.record_count(red, march(-6), 9000)
+  diary.record_count(red, march(-13), 9000)
   diary.record_count(red, march(1), 8900)
   expect open_with(diary).is_visible("Nothing with a forecast runs out before the truck")
+}
+
+fn only_red(counts: [(Int, u16)]) -> Diary {
+  var diary = monthly_studio(counts)
+  for supply in [white, canvas] { diary.remove_supply(supply) }
+
+  diary
+}
+
+// The headline, the heading that red is under, and its date.
+fn said_of(diary: Diary) -> List<Text> { open_with(diary).texts(css("h1, .runway h3, .when")) }
+
+test "there's enough for now only after ten open days" {
+  nine_days = only_red([(-12, 21), (1, 20)])
+  expect said_of(nine_days)
+    == ["Still learning, so keep counting", "Still learning", "Too soon to say"]
+  expect open_with(nine_days).count(css(".track .stroke")) == 0
+  expect said_of(only_red([(-13, 21), (1, 20)]))
+    == ["Everything should last until the truck", "Enough for now", "Tue 7 Dec"]
+}
+
+test "a workshop's days are weighed toward the ten, and those that ran out aren't" {
+  var busy = only_red([(-12, 21), (1, 20)])
+  busy.write(march(-3), :period(Period { last: march(-3), pace: :busy }))
+  expect said_of(busy)[1] == "Still learning"
+  busy.write(march(-2), :period(Period { last: march(-2), pace: :busy }))
+  expect said_of(busy)[1] == "Enough for now"
+
+  var ran_out = only_red([(-41, 3), (1, 60)])
+  ran_out.write(march(-6), delivery_of(red, 60, shelf: :was_empty))
+  expect said_of(ran_out)[1] == "Still learning"
+}
+
+test "a warning doesn't wait for ten open days, and nor does the draft" {
+  diary = only_red([(-2, 4), (1, 2)])
+  expect said_of(diary)
+    == ["Red won’t last until the truck", "Runs out before the next truck", "Wed 3 Mar"]
+  expect open_with(diary, "/order").value("Cartons of Red") == "14"
+  expect said_of(only_red([(-2, 41), (1, 40)]))[1] == "Runs out if a truck is missed"
 }
 
 test "the day turns at midnight in Alice Springs" {

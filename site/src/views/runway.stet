@@ -80,7 +80,7 @@ view Row(it: Outlook, runway: Runway, next_truck: Day, line: Timeline) {
       </div>
     </div>
     <div class="track" aria-hidden="true" style.color="{it.supply.color}">
-      if it.estimate is not none {
+      if it.estimate is not none and runway.risk != :unknown {
         shelf_end = last_full_day(runway.shelf_runs_out, line)
         <Stroke from={line.first} to={shelf_end} line={line}/>
         if it.on_order > 0 {
@@ -115,13 +115,13 @@ fn last_full_day(runs_out: Day?, line: Timeline) -> Day {
 fn facts(it: Outlook, today: Day) -> Text {
   stock = words.stock(it, today) else return "not counted yet"
   learned = it.estimate else return stock
-  "{stock} · {words.rate(learned.rate)}{if learned.is_floor { "+" } else { "" }} a day"
+  "{stock} · {words.rate(learned.rate)}{if learned.is_floor() { "+" } else { "" }} a day"
 }
 
 pub fn when(it: Outlook, runway: Runway, today: Day) -> Text {
   match (runway.risk, runway.first_short) {
     (:empty, _) => if it.history.trusted.last()?.amount == 0 { "Empty" } else { "Likely empty" }
-    (:unknown, _) => "Needs a count"
+    (:unknown, _) => if it.estimate is none { "Needs a count" } else { "Too soon to say" }
     (_, some(day)) if day - today < 365 => days.with_weekday(day)
     else => "Over a year"
   }

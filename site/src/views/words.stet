@@ -14,7 +14,7 @@ pub fn rate(millionths: Rate) -> Text {
 pub fn daily_use(learned: Estimate, supply: Supply) -> Text {
   number = rate(learned.rate)
   unit = if number == "1" { supply.unit.name } else { supply.unit.plural }
-  "{if learned.is_floor { "at least " } else { "" }}{number} {unit}"
+  "{if learned.is_floor() { "at least " } else { "" }}{number} {unit}"
 }
 
 // Only a count that was made today is given as a fact.
@@ -22,7 +22,7 @@ pub fn stock(it: Outlook, today: Day) -> Text? {
   (amount, latest) = (try it.on_shelf, try it.history.trusted.last())
   is_counted = latest.kind != :delivered and (latest.day == today or latest.amount == 0)
   if is_counted { return it.supply.quantity(amount) }
-  if it.estimate?.is_floor else true { return "up to {it.supply.quantity(amount)}" }
+  if it.estimate?.is_floor() else true { return "up to {it.supply.quantity(amount)}" }
   "about {it.supply.quantity((amount + 5) / 10 * 10)}"
 }
 
