@@ -7,11 +7,13 @@ import ./rules/diary { Diary }
 import ./rules/example
 import ./rules/outlook
 
+pub const storage_key = "paint-shelf"
+
 pub var today = read_today()
 
 // `:unsent` keeps the latest counts even if the browser is killed just after.
 live saved = storage.slot(
-  "paint-shelf",
+  storage_key,
   example.diary(@today),
   area: :unsent,
   on.outside_change: offer_undo.stop(),
@@ -22,6 +24,12 @@ pub live is_unreadable = @saved.is_unreadable
 pub live studio = @diary.calendar()
 pub live trucks = @diary.trucks.schedule(@today)
 pub live outlooks = outlook.of_all(@diary, @today)
+
+// For when text that couldn't be read has been removed. A tab that was open before the damage still
+// has the diary.
+pub fn replace_unreadable() {
+  if @saved.found is some(kept) { @saved.set(kept) } else { @saved.read_again() }
+}
 
 // Undo puts the whole diary back, so any later change, here or in another tab, withdraws it.
 pub fn change(make_change: pure fn(edit Diary)) {

@@ -180,7 +180,8 @@ pub fn truck_came(edit diary: Diary, day: EnteredDay, expected: Day? = none) {
   claim diary.entries == old diary.entries
 
   // Only the coordinator can make that truck sooner than it was while this one was awaited.
-  claim expected is not none or diary.trucks == old diary.trucks
+  claim expected is not none
+    or diary.trucks == old diary.trucks
     or diary.trucks.next >= (old diary.trucks).schedule(day).after_next
 
   // No number that was chosen for one truck stands in for another's suggestion.

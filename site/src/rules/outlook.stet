@@ -133,8 +133,8 @@ pub proof fn the_sooner_comes_first(
 }
 
 // A supply that's said to be covered has enough until the next truck, and, with what's on order,
-// until the end of the cushion, if that's within the forecast's two years. So has one whose estimate
-// is too young to say so, which means that no warning waits for more counts.
+// until the end of the cushion, if that's within the forecast's two years. So has one whose
+// estimate is too young to say so, which means that no warning waits for more counts.
 pub proof fn whats_covered_lasts(it: Outlook, studio: Calendar, trucks: Schedule, today: Day) {
   require today <= trucks.next <= days.latest and trucks.last_day <= today + 730
   require it.runway(studio, trucks, today).risk is :covered | :unknown

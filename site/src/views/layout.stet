@@ -6,6 +6,7 @@ import widgets/toasts
 import widgets/tooltips
 import ./forms { OpenForm }
 import ./starting { ExampleBanner }
+import ./unread_diaries { UnreadDiaries }
 
 pub view Layout(children: view()) {
   <div class="shell">
@@ -20,6 +21,7 @@ pub view Layout(children: view()) {
       </nav>
     </header>
     <main class="flow">
+      <UnreadDiaries/>
       <ExampleBanner/>
       children()
     </main>

@@ -8,11 +8,6 @@ import ./forms
 import ./trucks_form { TrucksDialog }
 
 pub view ExampleBanner() {
-  if state.is_unreadable {
-    <p class="alert danger" role="alert">
-      "Your saved diary couldn’t be read, so this is the example. You can restore a backup under Studio."
-    </p>
-  }
   if state.diary.is_example {
     <div class="example">
       <p><b>"This is a made-up studio."</b>" Try anything, and start afresh when you’re ready."</p>
