@@ -1,5 +1,6 @@
 import calls { CallError }
 import site
+import ./lasting_storage { InBrowser, LastingStorage }
 import ./views/count_screen
 import ./views/diary_screen
 import ./views/layout { Layout }
@@ -10,6 +11,8 @@ import ./views/supply_screen
 
 // Out of town, the internet is no surer than the road.
 const config = site.Config { offline: site.Offline {} }
+
+with LastingStorage = InBrowser {}
 
 view NotFound(error: CallError) at else in Layout {
   <title>"Paint Shelf"</title>

@@ -3,6 +3,7 @@ import browser
 import json
 import uploads
 import widgets/toasts
+import ../lasting_storage
 import ../rules/days
 import ../rules/diary { Diary }
 import ../state
@@ -49,6 +50,7 @@ pub view RestoreForm(backup: Diary) {
   fn restore() {
     restored = copy backup
     state.change_with_undo("Backup restored.", diary => diary = copy restored)
+    lasting_storage.ask()
     forms.close()
   }
 

@@ -1,5 +1,6 @@
 // Leaves the example for a diary of one's own.
 import router
+import ../lasting_storage
 import ../rules/diary { Diary }
 import ../rules/supplies { Supply }
 import ../rules/trucks { Trucks }
@@ -32,6 +33,7 @@ pub view StartForm() {
       diary = copy own
     })
 
+    lasting_storage.ask()
     router.push("/studio")
   }
 
