@@ -69,6 +69,17 @@ test "the made-up studio's draft shows the whole of each carton's size" {
   expect not tab.overflows_horizontally(css("td:has(.stepper)"))
 }
 
+test "at 1024 wide, the draft's last heading and \"Turquoise\" are whole" {
+  tab = open_tab("/order")
+  tab.resize(1024, 800)
+  (heading, panel) =
+    (tab.bounding_box(css("th:last-child")), tab.bounding_box(css(".panel:has(table)")))
+  heights =
+    ["Turquoise", "Violet"].map(name => tab.bounding_box(css("td .name", text: name)).height)
+  expect heights[0] == heights[1] and heading.x + heading.width <= panel.x + panel.width
+  expect not tab.overflows_horizontally(css("html, .data-table, th"))
+}
+
 // Counts red today, and returns what the outlook says of it and its cartons in the draft.
 fn after_counting(diary: Diary, tubs: Str) -> (Text, Text) {
   tab = open_with(diary, "/count")
