@@ -9,6 +9,8 @@ with test_tabs
 
 const screens = ["/", "/count", "/order", "/diary", "/studio", "/supplies/2"]
 
+const widths = [360, 768, 820, 900, 1024, 1280, 1920]
+
 test "every screen fits a phone" {
   set_time_limit(120s)
   tab = open_tab("/")
@@ -38,14 +40,27 @@ fn longest_labels() -> Diary {
   diary
 }
 
-test "no table cuts off what's in a cell, at any width" {
+test "no table cuts off a cell or a heading, or scrolls sideways, at any width" {
   set_time_limit(120s)
   tab = if each(true, false) { open_tab("/") } else { open_with(longest_labels()) }
   for address in ["/order", "/diary", "/supplies/1"] {
     tab.visit(address)
-    for width in [360, 768, 1024, 1280, 1920] {
+    for width in widths {
       tab.resize(width, 800)
       expect not tab.overflows_horizontally(css("tbody tr, tbody td, tbody td > *"))
+      expect not tab.overflows_horizontally(css(".data-table, thead th, thead th > *"))
+    }
+  }
+}
+
+test "the draft breaks none of the example's one-word names, at any width" {
+  set_time_limit(120s)
+  tab = open_tab("/order")
+  for width in widths {
+    tab.resize(width, 800)
+    one_line = tab.bounding_box(css("td .name", text: "Violet")).height
+    for name in tab.texts(css("td .name")).filter(it => not it.has(' ')) {
+      expect tab.bounding_box(css("td .name", text: name)).height == one_line
     }
   }
 }
