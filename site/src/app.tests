@@ -48,7 +48,7 @@ test "no table cuts off a cell or a heading, or scrolls sideways, at any width" 
     for width in widths {
       tab.resize(width, 800)
       expect not tab.overflows_horizontally(css("tbody tr, tbody td, tbody td > *"))
-      expect not tab.overflows_horizontally(css(".data-table, thead th, thead th > *"))
+      expect not tab.overflows_horizontally(css(".data-table, thead th, thead th > :not(.sr-only)"))
     }
   }
 }

@@ -12,19 +12,19 @@ import ./swatch { Swatch }
 data Row { at: Int, id: Int, name: Text }
 pub Row is fields.Fields
 
-fn figure(field: Str, label: Str, width: data_table.Width) -> data_table.Column {
+fn figure(field: Str, label: Str, width: data_table.Width? = none) -> data_table.Column {
   data_table.column(field, label, width: width, numeric: true, has_data: false)
 }
 
 pub view DraftTable(lines: List<Line>) {
   live columns = [
     data_table.column("name", "Supply", cell_class: "wrap"),
-    figure("between", "Between trucks", 130),
-    figure("cushion", "+ Cushion", 104),
-    figure("left", "− Left on arrival", 134),
-    figure("on_order", "− On order", 104),
-    figure("short", "= Short by", 104),
-    figure("cartons", "Cartons or rolls", 236),
+    figure("between", "Between trucks"),
+    figure("cushion", "+\u{a0}Cushion"),
+    figure("left", "− Left on arrival"),
+    figure("on_order", "− On order"),
+    figure("short", "= Short by"),
+    figure("cartons", "Cartons or rolls", width: 236),
   ]
   live rows = List.filled_by(lines.size, at => Row {
     at,
@@ -34,7 +34,12 @@ pub view DraftTable(lines: List<Line>) {
 
   live table = data_table.table(@rows, row => "{row.id}", @columns, is_paged: false)
 
-  <data_table.Table table={@table} label="Draft order" empty="Add supplies under Studio.">
+  <data_table.Table
+    table={@table}
+    class="draft"
+    label="Draft order"
+    empty="Add supplies under Studio."
+  >
     view cell(row, field) {
       line = lines.get(row.at) else return
       match field {
