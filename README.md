@@ -4,6 +4,11 @@ A shelf-count diary for an art center whose supplies come on an occasional truck
 
 It's a web page with no server, written in Stet. Stet's pages are experimental, and this one has been tried only in Chromium. The diary stays in the browser, so save a backup now and then.
 
+## Open questions for the owner
+
+1. **Should use on shut days be able to pile up on a few open days?** It can on a shelf that nearly always runs out. Say that 10 tubs run out in 10 open days, and 3 more go on the day that the truck comes, twelve times over. That's 1.3 a day in all, but the estimate is "4.6+". An empty shelf may never lower the estimate, so eleven of those stretches are passed over, while all 36 tubs still count. It makes an order too large, never too small, and it eases as stretches that didn't run out are counted.
+2. **Is the second kind of day that the proof about a latest 0 leaves out acceptable?** It's described below, and the ticket allowed only the first. Covering it would mean changing where late goods go, or what a query sets aside.
+
 ## Using it
 
 The first visit shows a made-up studio. **Start my own diary** clears it.
@@ -68,7 +73,7 @@ The rules are in site/src/rules, which has no vars or views. The proofs run from
 
 It's also proved that no change gives two entries one id. A backup or a saved diary is checked for that at run time, as it's read, and so are the ranges of amounts and dates.
 
-No proof covers the screens. What the forms write, passing the diary and today's date to the rules, all that's shown, Undo and saving are only tested. So is opening without a network after one visit: site/test/offline.mjs restarts Chromium with the server stalled, and with it gone. Picking up a new release after that works in Chromium, but has only been tried by hand.
+No proof covers the screens. What the forms write, passing the diary and today's date to the rules, all that's shown, the count of entries dated after today, Undo, saving, keeping an unread diary and asking for lasting storage are only tested. So is opening without a network after one visit: site/test/offline.mjs restarts Chromium with the server stalled, and with it gone. Picking up a new release after that works in Chromium, but has only been tried by hand.
 
 ## The rules where the brief is silent
 
@@ -86,7 +91,7 @@ No proof covers the screens. What the forms write, passing the diary and today's
 - **An order is dated** the day that it's marked. If the computer's clock is behind a delivery that isn't a gift, an order that's marked or logged for today takes that delivery's date, so that goods which have already come can't fill it.
 - **Entries dated after today** are trusted. While there's such a count, delivery or order, Outlook and Order say how many, and link to the diary.
 - **An overdue truck** is expected today, and holds up the one after by as long. The two trucks' dates can't be set over 360 days apart, which catches a mistyped year.
-- **When a late truck is logged,** its form asks when the next is expected. It offers the following truck's date, put back by as many days, and takes any from 1 to 360 days after the arrival. The truck after comes a usual gap later.
+- **When a late truck is logged,** its form asks when the next is expected. It offers the following truck's date, put back by as many days, and takes any from 1 to 360 days after the arrival. The truck after comes a usual gap later. "Yes, log it" starts from the day that the truck was due, so it's late only once that date is changed.
 - **A change of open days** holds until the next one. "It was like this before then too" carries it back to the start of the diary, and so does any change before the first count or tick.
 - **A saved diary that can't be read** is reported on every screen, with its exact text to download, until the coordinator confirms discarding it.
 - **Lasting storage** is asked for when a diary is started or restored. A refusal changes nothing, and there are no reminders to save a backup.

@@ -86,6 +86,17 @@ test "if no measured stretch has an open day, the days are those of one that ran
     == Estimate { rate: 3_000_000, measured_load: 100 }
 }
 
+// README.md asks the owner about this.
+test "if a shelf always runs out, all its use on shut days may go on one stretch's days" {
+  months = List.filled_by(24, i => if i % 2 == 0 {
+    stretch(:ran_out, 10, 10)
+  } else {
+    stretch(:measured, 3, 0)
+  })
+
+  expect of(months) == Estimate { rate: 4_600_000, measured_load: 0 }
+}
+
 test "a stretch in which the shelf held nothing neither gives days nor pushes any out" {
   bare = stretch(:held_nothing, 0, 10)
   expect rate([stretch(:ran_out, 10, 20), bare, stretch(:measured, 30, 0)]) == 2_000_000

@@ -10,9 +10,9 @@ pub view FutureNotice() {
     <div class="notice">
       <p>
         <b class="future">"{@count.with_noun("entry is", "entries are")} dated after today."</b>
-        " This computer says that it’s {days.with_year(state.today)}. A wrong date can make the order wrong."
+        " This computer says that it’s {days.with_year(state.today)}. A wrong date can make the order wrong. "
+        <a href="/diary">"Check the diary"</a>
       </p>
-      <a href="/diary">"Check the diary"</a>
     </div>
   }
 }
