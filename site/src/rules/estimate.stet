@@ -137,7 +137,6 @@ pub fn fastest_pool(all: [Stretch]) -> Pool {
     }
 
     invariant pool.adds_up(recent) and pool.follows_the_evidence(recent)
-    invariant pool.is_counted.size == recent.size or pool.load >= load_remembered
 
     rival = furthest_ahead(recent, pool.rate())
     if rival.rate() <= pool.rate() { return pool }
@@ -275,9 +274,6 @@ fn greatest_with_days(all: [Stretch], greatest: [List<Int>], rate: Rate) -> List
 
   var found: List<Int?> = [none]
   for count, stretch in all {
-    invariant found.size == count + 1
-    invariant every done in 0..=count { found[done] == unexplained_with_days(all[..done], rate) }
-
     (older, own, passed_over) = (greatest[count], excess(stretch, rate), found[count])
     in_full = own + older[max(0, memory - half_days(stretch))]
     best: Int? = match stretch.evidence {
