@@ -51,6 +51,7 @@ pub fn of(all: [Stretch]) -> Estimate? {
     learned.rate == (pooled.sum(it => it.used) * one_a_day).ceil_div(pooled.sum(it => it.load))
       and learned.measured_load
         == pooled.sum(it => if it.evidence == :measured { it.load } else { 0 })
+      and learned.is_floor() == not pooled.any(it => it.evidence == :measured and it.load > 0)
   }
 
   pool = fastest_pool(all)
@@ -70,9 +71,9 @@ fn excess(stretch: Stretch, rate: Rate) -> Int { stretch.used * one_a_day - rate
 
 spec fn Pool.excess(self, rate: Int) -> Int { @used * one_a_day - rate * @load }
 
-fn is_left_out(stretch: Stretch) -> Bool { stretch.evidence is not :measured | :ran_out }
+spec fn is_left_out(stretch: Stretch) -> Bool { stretch.evidence is not :measured | :ran_out }
 
-fn has_open_days(stretch: Stretch) -> Bool { stretch.load > 0 and not is_left_out(stretch) }
+spec fn has_open_days(stretch: Stretch) -> Bool { stretch.load > 0 and not is_left_out(stretch) }
 
 // Only days can water a rate down, so one that ran out with none is always counted.
 fn may_be_passed_over(stretch: Stretch) -> Bool {
@@ -121,7 +122,7 @@ pub fn fastest_pool(all: [Stretch]) -> Pool {
   // Nothing is forgotten until enough newer days are counted.
   claim result.is_counted.size == all.size or result.load >= load_remembered
 
-  // No other way to take those that ran out gives a higher rate.
+  // It has an open day if any pool has, and no other way to take those that ran out is faster.
   claim (result.load > 0) == all.any(has_open_days)
   claim (unexplained_with_days(all, result.rate()) else 0) <= 0
   claim result.rate() == 0 or (unexplained_with_days(all, result.rate() - 1) else 0) > 0
@@ -169,8 +170,7 @@ fn out_of_reach(all: [Stretch]) -> Size {
   count
 }
 
-// Returns the pool with the greatest excess over `rate`, of those with an open day if there are
-// any.
+// Returns the pool with the greatest excess over `rate`, among any that have an open day.
 fn furthest_ahead(all: [Stretch], rate: Rate) -> Pool {
   claim result.adds_up(all) and result.follows_the_evidence(all)
   claim result.is_counted.size == all.size or result.load >= load_remembered
@@ -205,7 +205,7 @@ fn furthest_ahead(all: [Stretch], rate: Rate) -> Pool {
     is_counted = if may_be_passed_over(stretch) and passed_over is some(without) {
       max(in_full, joined) > without
     } else {
-      not is_left_out(stretch)
+      stretch.evidence is :measured | :ran_out
     }
 
     pool.is_counted.push(is_counted)
