@@ -14,7 +14,7 @@ It's a web page with no server, written in Stet. Stet's pages are experimental, 
 The first visit shows a made-up studio. **Start my own diary** clears it.
 
 - **Outlook** draws how long each supply will last, against the trucks. A slider asks what happens if rain closes the road. A supply's name leads to the counts behind its estimate.
-- **Count** as many shelves as there's time for. Each is saved on leaving its field or the page, and two counts with an open day between them give a rate.
+- **Count** as many shelves as there's time for. Each is saved on leaving its field or the page, and two counts with an open day between them give a rate, if the shelf held anything.
 - **Order** has the draft and the sum behind each line. Adjust it, copy it for the supplier, and mark it as ordered.
 - **Diary** logs deliveries, workshops and closures, and corrects any entry.
 - **Studio** has the supplies, truck dates, open days and backups.
@@ -38,7 +38,7 @@ The rules are in site/src/rules, which has no vars or views. The proofs run from
 - Proved: at a shelf's latest count, a 0 gives no lower a rate than any other count that day, or than none. A tick there gives no lower a rate than the same delivery unticked, if it lists the supply once, as the form does.
 - "Than none" holds even if goods are said to be in that 0, though they'd then go to the day's count before. For such goods it leaves out two kinds of day. One has another, confirmed count of that shelf. On the other, a stretch with a queried count in it ends at a count, and a tick follows that count. The delivery form offers no tick after that day's count, so this takes a count whose date was corrected, or a second tab.
 - Proved: the rate is the use over the open days of just those stretches that are marked as counted. Every measured stretch is among them until it's forgotten, which takes 100 newer open days, and no stretch that's left out is.
-- Where it stops: an earlier 0 or tick also begins the next stretch, so a diary can have a lower rate with it than without it. For a tick after the first count, with nothing forgotten, it's tested that this takes a query.
+- Where it stops: an earlier 0 or tick also begins the next stretch, so a diary can have a lower rate with it than without it. For a tick after the first count, with some goods delivered and nothing forgotten, it's tested that this takes a query.
 - Only tested: that a latest 0 or tick gives no fewer cartons, and that the rate is no higher than the rule below makes it, which is compared with a plain model.
 
 **Paint that went between two trusted counts is never left out just because the studio was shut** (shut_days.stet, estimate.stet).
@@ -68,7 +68,7 @@ The rules are in site/src/rules, which has no vars or views. The proofs run from
 **It shows what will run out first** (outlook.stet, usage.stet).
 
 - Proved: the day on which a given stock runs out is the first that it can't cover. A supply whose shortage is dated sooner ranks higher. One that's under "Enough for now" lasts through the cushion, if that ends within the forecast's two years.
-- Proved: a supply is under "Enough for now" only if its estimate goes by 10 open days of stretches that didn't run out, and with those it's never "Still learning". One that has an estimate and is "Still learning" also lasts through that cushion at its rate, so no warning is held back.
+- Proved: a supply is under "Enough for now" only if its estimate goes by 10 open days of stretches that didn't run out, and with those it's never "Still learning". One that has an estimate and is "Still learning" also lasts through such a cushion at its rate, so no warning is held back.
 - Only tested: how goods on order move that date, the other headings, and the rain slider.
 
 It's also proved that no change gives two entries one id. A backup or a saved diary is checked for that at run time, as it's read, and so are the ranges of amounts and dates.

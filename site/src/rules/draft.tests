@@ -137,8 +137,17 @@ test "an earlier tick lowers no rate, unless it raises a query" (
   history = reds(ticked).history
   expect (reds(ticked).estimate?.rate else 0) >= (reds(unticked).estimate?.rate else 0)
     or not history.queries.is_empty()
-    // A line of 0, which no form saves, leaves the shelf bare, and maybe with no open day at all.
-    or (tubs == 0 and history.stretches.all(it => it.load == 0 or it.used == 0))
+    // A line of 0, which no form saves, is just a count of 0. See the next test.
+    or (tubs == 0 and history.stretches.any(it => it.load == 0 and it.used > 0))
+}
+
+// With the 0, the shelf held nothing on the next day, so the 2 tubs go with the 30 and their days.
+test "an earlier 0 with no goods after it can lower a least rate, by leaving a day out" {
+  var diary = monthly_studio([(-40, 30), (-5, 0)])
+  diary.write(march(-6), delivery_of(red, 2, shelf: :was_empty))
+  expect reds(diary).estimate?.rate == 2_000_000
+  diary.record_count(red, march(-6), 0)
+  expect reds(diary).estimate?.rate == 1_333_334
 }
 
 test "in any diary, a wild count is queried and changes no order" (steps: List<(DaysAgo, Step)>) {
