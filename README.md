@@ -4,11 +4,6 @@ A shelf-count diary for an art center whose supplies come on an occasional truck
 
 It's a web page with no server, written in Stet. Stet's pages are experimental, and this one has been tried only in Chromium. The diary stays in the browser, so save a backup now and then.
 
-## Open questions for the owner
-
-1. **Should use on shut days be able to pile up on a few open days?** It can on a shelf that nearly always runs out. Say that 10 tubs run out in 10 open days, and 3 more go on the day that the truck comes, twelve times over. That's 1.3 a day in all, but the estimate is "4.6+". An empty shelf may never lower the estimate, so eleven of those stretches are passed over, while all 36 tubs still count. It makes an order too large, never too small, and it eases as stretches that didn't run out are counted.
-2. **Is the second kind of day that the proof about a latest 0 leaves out acceptable?** It's described below, and the ticket allowed only the first. Covering it would mean changing where late goods go, or what a query sets aside.
-
 ## Using it
 
 The first visit shows a made-up studio. **Start my own diary** clears it.
@@ -86,16 +81,29 @@ No proof covers the screens. What the forms write, passing the diary and today's
 - **A workshop** makes each open day count as 1.5, 2 or 3, in the past, in the forecast and toward the 100 days. With "Open every day of it", which starts unticked, it also opens those of its days that are usually shut. A closure outranks it, and where workshops overlap the busiest counts, whichever has the tick.
 - **A queried count** is set aside until it's answered, and so is the stretch that it's in, unless that ran out.
 - **"Enough for now"** needs an estimate that goes by at least 10 open days of stretches that didn't run out. Until then the supply is "Still learning", with no date. Warnings of running out, and the draft, don't wait for that.
-- **The cushion** is the usual gap between trucks, or twice that for two missed trucks. Days without paint before the next truck aren't ordered for.
-- **All that's on order** is expected on the next truck. Deliveries fill the oldest order first, and a gift fills none. What's short stays on order until someone says that it isn't coming.
+- **The trucks** are the next, the one after, and then one every usual gap. A truck's cut-off is the supplier's notice before it's expected, and an order on that day still makes it. The notice is 0 to 90 days. It starts at 0 in one's own diary, and the made-up studio has 7.
+- **The draft** is for the first truck whose cut-off hasn't passed. It has the fewest cartons that leave no day short from that truck until the one after it, plus the cushion. Goods on an earlier truck are in what's left on arrival, and those on a later one count only for the days after they come.
+- **The cushion** is the usual gap between trucks, or twice that for two missed trucks.
+- **Chosen cartons** go when the draft moves to another truck, and don't return if it moves back. They stay when an earlier truck comes, or when their own truck's date changes.
+- **"Order by"** gives the draft's cut-off, if the notice is above 0. It's a warning when the draft isn't empty, and the studio opens on three or fewer days from today through the cut-off.
+- **"Get from town"** has each supply with an estimate that goes short up to and including the draft's truck day, since those days aren't ordered for. It gives the first of them, and the least that would cover them all if bought today, in whole units. It isn't in the supplier's message.
+- **Each order has a truck.** A marked draft goes on the draft's, and an order from an older diary is on the next. One that's logged by hand starts on the first truck whose cut-off its date meets. Its form offers each truck up to the one after the draft's, and the order's own.
+- **An order keeps its truck's place in line** when the dates or the notice change. When a truck comes, all move up one, and what it didn't bring is expected on the following one. The delivery form starts with what's expected on the next truck.
+- **Deliveries fill** the earliest truck's orders first, and of those the oldest. They go by where each order was when the delivery was logged, so moving an order changes no amount owed. A gift fills none. What's short stays on order until someone says that it isn't coming.
+- **The outlook** counts and draws each order from its own truck, and a supply's date is its first day short. Its headings go by the next truck and the one after, whichever the draft is for. The rain slider holds up every truck with its orders, and moves no cut-off.
 - **An order is dated** the day that it's marked. If the computer's clock is behind a delivery that isn't a gift, an order that's marked or logged for today takes that delivery's date, so that goods which have already come can't fill it.
 - **Entries dated after today** are trusted. While there's such a count, delivery or order, Outlook and Order say how many, and link to the diary.
-- **An overdue truck** is expected today, and holds up the one after by as long. The two trucks' dates can't be set over 360 days apart, which catches a mistyped year.
+- **An overdue truck** is expected today, and holds up all the others by as long. The two trucks' dates can't be set over 360 days apart, which catches a mistyped year.
 - **When a late truck is logged,** its form asks when the next is expected. It offers the following truck's date, put back by as many days, and takes any from 1 to 360 days after the arrival. The truck after comes a usual gap later. "Yes, log it" starts from the day that the truck was due, so it's late only once that date is changed.
 - **A change of open days** holds until the next one. "It was like this before then too" carries it back to the start of the diary, and so does any change before the first count or tick.
 - **A saved diary that can't be read** is reported on every screen, with its exact text to download, until the coordinator confirms discarding it.
 - **Lasting storage** is asked for when a diary is started or restored. A refusal changes nothing, and there are no reminders to save a backup.
 - **Undo** is offered for ten seconds, or until the next change in any tab.
+
+## Limits that the owner has accepted
+
+- **Use on shut days can pile up on a few open days,** on a shelf that nearly always runs out. Say that 10 tubs run out in 10 open days, and 3 more go on the day that the truck comes, twelve times over. That's 1.3 a day in all, but the estimate is "4.6+". An empty shelf may never lower the estimate, so eleven of those stretches are passed over, while all 36 tubs still count. It makes an order too large, never too small, and it eases as stretches that didn't run out are counted.
+- **The proof about a latest 0 leaves out two kinds of day,** which are described above. On the second, a 0 with late goods in it can give a lower rate than no count would.
 
 ## Stet's parts
 
