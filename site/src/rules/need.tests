@@ -3,7 +3,7 @@ import ./helpers { five_day_week, march }
 
 // There are 5 open days until the next truck, 10 between the trucks, and 5 in the cushion.
 fn need(on_shelf: Amount, on_order: Amount, studio: Calendar = five_day_week()) -> Need {
-  trucks = Schedule { next: march(8), after_next: march(22), last_day: march(29) }
+  trucks = Schedule { next: march(8), after_next: march(22), last_day: march(29), usual_gap: 7 }
   Need.of(
     Stock { on_shelf, on_order, carton: 600 },
     Usage { rate: 1_000_000, studio },

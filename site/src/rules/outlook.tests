@@ -27,7 +27,7 @@ test "goods on order don't hide a gap before the truck" {
 }
 
 test "a supply that runs short on a truck's day hasn't lasted until that truck" {
-  trucks = Schedule { next: 10, after_next: 20, last_day: 30 }
+  trucks = Schedule { next: 10, after_next: 20, last_day: 30, usual_gap: 10 }
   expect [10, 11, 20, 21, 30, 31].map(day => Int(risk_of(day, trucks))) == [1, 2, 2, 3, 3, 4]
 }
 

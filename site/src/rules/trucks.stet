@@ -5,29 +5,45 @@ pub const longest_gap = 180
 
 pub type Gap = Int where 1 <= it <= longest_gap, "Give from 1 to 180 days."
 
+const longest_notice = 90
+
+pub type Notice = Int where 0 <= it <= longest_notice, "Give a whole number from 0 to 90."
+
+// A truck's place in line, where the next is 0. With a truck every day and the longest notice, the
+// one after the draft's has the last of these.
+pub type Turn = Int where 0 <= it <= longest_notice + 1
+
 pub table Cushion | missed_trucks: Int | label: Str {
   one_truck       | 1                  | "one missed truck"
   two_trucks      | 2                  | "two missed trucks"
 }
 
-// `usual_gap` is how long the studio would wait for another truck if it missed one.
+// `usual_gap` is how long the studio would wait for another truck if it missed one, and `notice` is
+// how many days before a truck the supplier needs its order.
 pub data Trucks {
   next: EnteredDay,
   after_next: EnteredDay,
   usual_gap: Gap,
   cushion: Cushion = :one_truck,
+  notice: Notice = 0,
 } where next < after_next
 
 // An order comes on `next`. It has to last until `after_next`, and with its cushion to `last_day`.
-pub data Schedule { next: Day, after_next: Day, last_day: Day } where next < after_next < last_day
+pub data Schedule { next: Day, after_next: Day, last_day: Day, usual_gap: Gap }
+  where next < after_next < last_day
 
-// A truck that's overdue could come at any time, and holds up the one after it by as long.
+pub fn Schedule.day_of(self, turn: Turn) -> Day {
+  if turn == 0 { @next } else { @after_next + (turn - 1) * @usual_gap }
+}
+
+// A truck that's overdue could come at any time, and holds up all the others by as long.
 pub fn Trucks.schedule(self, today: Day) -> Schedule {
   claim result.next == max(today, @next)
   claim result.after_next - result.next == @after_next - @next
   claim result.last_day >= result.after_next + @usual_gap
   claim result.last_day - result.after_next
     == if @cushion == :two_trucks { 2 * @usual_gap } else { @usual_gap }
+  claim result.usual_gap == @usual_gap
 
   days_late = max(0, today - @next)
   after_next = @after_next + days_late
@@ -35,7 +51,29 @@ pub fn Trucks.schedule(self, today: Day) -> Schedule {
     next: @next + days_late,
     after_next,
     last_day: after_next + @usual_gap * @cushion.missed_trucks,
+    usual_gap: @usual_gap,
   }
+}
+
+// Returns the last day on which an order can make this truck.
+pub fn Trucks.cut_off(self, turn: Turn, today: Day) -> Day {
+  spec late = max(0, today - @next)
+  claim result + @notice
+    == late + if turn == 0 { @next } else { @after_next + (turn - 1) * @usual_gap }
+
+  @schedule(today).day_of(turn) - @notice
+}
+
+// Returns the first truck that an order from today or earlier can make.
+pub fn Trucks.first_for(self, ordered_on: Day, today: Day) -> Turn {
+  require ordered_on <= today
+  claim result <= @notice and ordered_on <= @cut_off(result, today)
+  claim every sooner in 0..result { @cut_off(sooner, today) < ordered_on }
+
+  var turn: Turn = 0
+  while @cut_off(turn, today) < ordered_on { turn += 1 }
+
+  turn
 }
 
 // Moves on to the following truck, once the next has come on `day`. Unless the coordinator has said
@@ -49,6 +87,7 @@ pub fn Trucks.after_arrival(self, day: Day, expected: Day? = none) -> Trucks? {
       and later.after_next == later.next + @usual_gap
       and later.usual_gap == @usual_gap
       and later.cushion == @cushion
+      and later.notice == @notice
   }
 
   next = try EnteredDay.of(expected else @schedule(day).after_next)

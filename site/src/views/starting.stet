@@ -37,7 +37,7 @@ pub view StartForm() {
     router.push("/studio")
   }
 
-  <TrucksDialog title="Start your own diary" submit="Start" on.save={start(value)}>
+  <TrucksDialog title="Start your own diary" submit="Start" first_notice={0} on.save={start(value)}>
     <p class="muted">
       "This clears every count, delivery and order. A best guess will do for the trucks."
     </p>

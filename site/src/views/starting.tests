@@ -45,3 +45,11 @@ test "a saved diary that can't be read is reported" {
   tab.reload()
   expect tab.has_text(css(".alert"), "Your saved diary couldn’t be read")
 }
+
+test "the made-up studio needs 7 days' notice, and one's own starts at 0" {
+  tab = open_tab("/studio")
+  expect tab.texts(css(".trucks dd"))[3] == "7 days"
+  tab.click("Start my own diary")
+  tab.click("Start")
+  expect tab.texts(css(".trucks dd"))[3] == "0 days"
+}

@@ -60,6 +60,7 @@ view TruckDates() {
       <div><dt>"Next"</dt><dd>{days.with_weekday(@expected.next)}</dd></div>
       <div><dt>"The one after"</dt><dd>{days.with_weekday(@expected.after_next)}</dd></div>
       <div><dt>"Usual gap"</dt><dd>{@expected.usual_gap.with_noun("day", "days")}</dd></div>
+      <div><dt>"Notice"</dt><dd>{@expected.notice.with_noun("day", "days")}</dd></div>
     </dl>
   </section>
 }

@@ -9,7 +9,7 @@ with test_tabs
 
 test "a later truck makes for a larger order, and trucks can't come out of turn" {
   tab = open_with(working_studio(), "/studio")
-  expect tab.texts(css(".trucks dd")) == ["Mon 8 Mar", "Mon 22 Mar", "7 days"]
+  expect tab.texts(css(".trucks dd")) == ["Mon 8 Mar", "Mon 22 Mar", "7 days", "0 days"]
   tab.click("Change truck dates")
   tab.type("The truck after", "2027-03-08")
   tab.click("Save")
@@ -147,4 +147,17 @@ test "trucks that come only twice a year can be set, however overdue" {
   tab.type("The truck after", "{days.date(next + 180)}")
   tab.click("Save")
   expect saved_diary(tab).trucks.next == next
+}
+
+test "the supplier's notice is a whole number of days from 0 to 90" {
+  tab = open_with(working_studio(), "/studio")
+  (typed, is_taken) =
+    each(("90", true), ("1", true), ("91", false), ("-1", false), ("2.5", false), ("", false))
+
+  tab.click("Change truck dates")
+  expect tab.value("Days’ notice the supplier needs") == "0"
+  tab.type("Days’ notice the supplier needs", typed)
+  tab.click("Save")
+  expect tab.count(css("dialog")) == if is_taken { 0 } else { 1 }
+  expect "{saved_diary(tab).trucks.notice}" == if is_taken { typed } else { "0" }
 }

@@ -1,7 +1,7 @@
-// Sets when the next two trucks are expected.
+// Sets when the next two trucks are expected, and the notice that the supplier needs.
 import time
 import ../rules/days
-import ../rules/trucks { Gap, Trucks }
+import ../rules/trucks { Gap, Notice, Trucks }
 import ../state
 import ./delivery_form
 import ./form_parts { DateField, FormDialog }
@@ -12,20 +12,21 @@ pub view TrucksForm() {
     state.change_with_undo("Truck dates saved.", diary => diary.trucks = entered)
   }
 
-  <TrucksDialog title="When are the trucks expected?" submit="Save" on.save={save(value)}>
+  <TrucksDialog title="When are the trucks expected?" submit="Save" first_notice={state.diary.trucks.notice} on.save={save(value)}>
     <p class="muted">"A best guess will do. Change it whenever you hear more."</p>
   </TrucksDialog>
 }
 
-pub view TrucksDialog(title: Str, submit: Str, on.save: Trucks, children: view()) {
+pub view TrucksDialog(title: Str, submit: Str, first_notice: Notice, on.save: Trucks, children: view()) {
   var next: time.Date? = days.date(state.diary.trucks.next)
   var after_next: time.Date? = days.date(state.diary.trucks.after_next)
   var gap: Gap? = state.diary.trucks.usual_gap
+  var notice: Notice? = first_notice
   var problem: Text? = none
 
   fn save() {
     (some(first), some(second)) = (days.entered(@next), days.entered(@after_next)) else return
-    usual_gap = @gap else return
+    (some(usual_gap), some(days_needed)) = (@gap, @notice) else return
     if second <= first {
       @problem = "The truck after has to come later than the next one."
       return
@@ -37,7 +38,7 @@ pub view TrucksDialog(title: Str, submit: Str, on.save: Trucks, children: view()
       return
     }
 
-    on.save(Trucks { ..state.diary.trucks, next: first, after_next: second, usual_gap })
+    on.save(Trucks { ..state.diary.trucks, next: first, after_next: second, usual_gap, notice: days_needed })
     forms.close()
   }
 
@@ -56,6 +57,11 @@ pub view TrucksDialog(title: Str, submit: Str, on.save: Trucks, children: view()
       "Usual days between trucks"
       <input inputmode="numeric" required aria-label="Usual days between trucks" value={edit @gap}/>
       <small>"This is how long you’d wait if one were missed, so it sets the cushion."</small>
+    </label>
+    <label>
+      "Days’ notice the supplier needs"
+      <input inputmode="numeric" required aria-label="Days’ notice the supplier needs" value={edit @notice}/>
+      <small>"An order with less notice than this goes on a later truck."</small>
     </label>
   </FormDialog>
 }
