@@ -7,20 +7,21 @@ import ./calendar { Calendar }
 import ./date_order
 import ./days { Day, EnteredDay, Weekday }
 import ./diary_spec
-import ./entries { Count, Entry, Event, Shelf }
+import ./entries { Count, Entry, Event, Shelf, TruckNumber }
 import ./late_goods
 import ./stretches { Movement }
 import ./supplies { Supply }
-import ./trucks { Trucks }
+import ./trucks { Trucks, Turn }
 
 pub type ChosenCartons = Int where 0 <= it <= 999, "Give a whole number from 0 to 999."
 
 pub type Diary {
   pub readonly supplies: List<Supply>,
   pub readonly entries: List<Entry>,
-  next_id: Int,
+  pub readonly next_id: Int,
   pub week: List<Weekday> = [:monday, :tuesday, :wednesday, :thursday, :friday],
   pub trucks: Trucks,
+  pub readonly next_truck: TruckNumber = 0,
   // The numbers of cartons that the coordinator has chosen in place of the draft's, by supply.
   pub chosen: Map<Int, ChosenCartons> = Map(),
   pub is_example: Bool = false,
@@ -30,12 +31,24 @@ pub type Diary {
   claim every entry in @entries { entry.id < @next_id }
   claim every i in 1..@supplies.size { @supplies[i - 1].id < @supplies[i].id }
   claim every i in 1..@entries.size { @entries[i - 1].id < @entries[i].id }
+  // No order is further down the line of trucks than it could have been put.
+  claim every entry in @entries { is_in_line(entry.event, @next_truck) }
 
 pub Diary is Json
 
 pub fn Diary.new(trucks: Trucks) -> Diary {
   Diary { supplies: [], entries: [], next_id: 1, trucks }
 }
+
+fn is_in_line(event: Event, next_truck: TruckNumber) -> Bool {
+  :order(order) = event else return true
+  order.truck - next_truck <= trucks.last_turn
+}
+
+// Moves every order one place up the line.
+pub fn Diary.count_truck(edit self) { @next_truck += 1 }
+
+pub fn Diary.turn_of(self, truck: TruckNumber) -> Turn { max(0, truck - @next_truck) }
 
 pub fn Diary.supply(self, id: Int) -> Supply? { @supplies.first_where(it => it.id == id) }
 
@@ -70,12 +83,15 @@ pub spec fn Diary.differs_only_in_entries(self, other: Diary) -> Bool {
   identical(@supplies, other.supplies)
     and @week == other.week
     and @trucks == other.trucks
+    and @next_truck == other.next_truck
     and identical(@chosen, other.chosen)
     and @is_example == other.is_example
 }
 
 // Adds an entry, or rewrites the one that it's `replacing` if that's still there.
 pub fn Diary.write(edit self, day: EnteredDay, event: Event, replacing: Int? = none) {
+  require is_in_line(event, @next_truck)
+
   spec before = old @entries
   claim @differs_only_in_entries(old self)
   claim every at, it in before {

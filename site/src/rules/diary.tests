@@ -76,3 +76,12 @@ test "the latest open days apply, until others are set for all along" {
   diary.set_week_all_along([:friday], march(15))
   expect diary.calendar().load_between(march(0), march(21)) == 300
 }
+
+test "a diary with an order on a truck that no form offers can't be read" {
+  var diary = small_studio()
+  diary.write(march(1), order_of(red, 6, truck: 91))
+  saved = json.encode(diary)
+  expect json.try_decode<Diary>(saved) == diary
+  expect json.try_decode<Diary>(saved.replace(`"truck":91`, each(`"truck":92`, `"truck":-1`)))
+    is none
+}

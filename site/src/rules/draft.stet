@@ -5,8 +5,10 @@ import ./diary { Diary }
 import ./entries { Entry, Order, OrderLine }
 import ./need { Cartons, Need, Stock }
 import ./order_spec
+import ./orders
 import ./outlook { Outlook }
 import ./supplies { Supply }
+import ./trucks { Turn }
 import ./usage { Usage }
 
 // `need` is none until the supply has an estimate.
@@ -98,12 +100,12 @@ pub fn place(edit diary: Diary, order: Order, today: EnteredDay) {
         it => it.day == placed.day and it.day > today and it.event is :delivery(_)
       ))
 
-  add_order(edit diary, order, today)
+  add_order(edit diary, Order { ..order, truck: diary.next_truck }, today)
   diary.chosen = Map()
 }
 
 fn add_order(edit diary: Diary, order: Order, today: EnteredDay) {
-  claim is_added(order, old diary.entries, diary.entries)
+  claim is_added(order.lines, old diary.entries, diary.entries)
 
   // If the clock has gone back, a delivery that's already come mustn't be taken to fill this order.
   var day = today
@@ -133,29 +135,38 @@ pub spec fn is_placed(order: Order, before: Diary, after: Diary) -> Bool {
     and after.supplies == before.supplies
     and after.week == before.week
     and after.trucks == before.trucks
-    and is_added(order, before.entries, after.entries)
+    and is_added(order.lines, before.entries, after.entries)
 }
 
 // Logs an order that was placed some other way, or corrects the one that it's `replacing`.
-pub fn log_order(edit diary: Diary, order: Order, day: EnteredDay, today: Day, replacing: Int?) {
+pub fn log_order(
+  edit diary: Diary,
+  goods: [OrderLine],
+  turn: Turn,
+  day: EnteredDay,
+  today: Day,
+  replacing: Int?,
+) {
   // All of an order that's placed today goes on order.
-  claim if replacing is none and day == today { is_added(order, old diary.entries, diary.entries) }
+  claim if replacing is none and day == today { is_added(goods, old diary.entries, diary.entries) }
 
   // A choice is dropped just when the order has a new line or a new amount for its supply.
   spec earlier = (old diary).entries.first_where(it => it.id == replacing)
   claim every supply, cartons in old diary.chosen {
-    is_new = order.lines.any(
+    is_new = goods.any(
       line => line.supply == supply
         and not (earlier?.event is some(:order(it)) and it.lines.has(line))
     )
     if is_new { not diary.chosen.has(supply) } else { diary.chosen.get(supply) == cartons }
   }
 
-  new_lines = match diary.entries.first_where(it => it.id == replacing)?.event {
-    some(:order(was)) => order.lines.filter(line => not was.lines.has(line))
-    else => copy order.lines
+  was = match diary.entries.first_where(it => it.id == replacing)?.event {
+    some(:order(it)) => copy it
+    else => Order { lines: [], truck: diary.next_truck + turn }
   }
 
+  new_lines = goods.filter(line => not was.lines.has(line))
+  order = Order { ..orders.moved(was, turn, diary), lines: goods }
   if replacing is none and day == today {
     add_order(edit diary, order, day)
   } else {
@@ -166,11 +177,10 @@ pub fn log_order(edit diary: Diary, order: Order, day: EnteredDay, today: Day, r
   diary.chosen.retain((supply, _) => new_lines.all(line => line.supply != supply))
 }
 
-spec fn is_added(order: Order, before: [Entry], after: [Entry]) -> Bool {
+spec fn is_added(goods: [OrderLine], before: [Entry], after: [Entry]) -> Bool {
   every supply: Int {
     order_spec.on_order(order_spec.book(after), supply)
-      == order_spec.on_order(order_spec.book(before), supply)
-        + order_spec.amount_in(order.lines, supply)
+      == order_spec.on_order(order_spec.book(before), supply) + order_spec.amount_in(goods, supply)
   }
 }
 
@@ -188,5 +198,6 @@ pub fn truck_came(edit diary: Diary, day: EnteredDay, expected: Day? = none) {
   claim if diary.trucks != old diary.trucks { diary.chosen.is_empty() }
 
   diary.trucks = diary.trucks.after_arrival(day, expected) else return
+  diary.count_truck()
   diary.chosen = Map()
 }

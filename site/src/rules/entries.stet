@@ -15,16 +15,25 @@ pub type Event =
 
 pub data Count { supply: Int, amount: EnteredAmount, is_confirmed: Bool = false }
 
-// A delivery that `is_extra`, such as a gift, fills no order.
-pub data Delivery { lines: List<Arrival>, is_extra: Bool = false }
+// Trucks are numbered from 0 as they come, so a truck keeps its number when its date changes.
+pub type TruckNumber = Int where it >= 0
+
+// A delivery that `is_extra`, such as a gift, fills no order. `next_truck` is the truck that was
+// awaited when the delivery was first logged.
+pub data Delivery { lines: List<Arrival>, is_extra: Bool = false, next_truck: TruckNumber = 0 }
 pub data Arrival { supply: Int, amount: EnteredAmount, shelf: Shelf = :stocked }
 
 // How a shelf stood when a delivery was logged. `already_counted` means that a count from earlier
 // that day has these goods in it.
 pub type Shelf = stocked | was_empty | already_counted
 
-pub data Order { lines: List<OrderLine> }
+// Once its `truck` has come, what an order is still owed is expected on the next.
+pub data Order { lines: List<OrderLine>, truck: TruckNumber = 0, moves: List<Move> = [] }
 pub data OrderLine { supply: Int, amount: EnteredAmount }
+
+// An order was taken off the truck `from`, just before the entry `next_id` was written. This is
+// kept so that the deliveries before then go on filling the orders that they did.
+pub data Move { from: TruckNumber, next_id: Int }
 
 // A workshop or a closure, which begins on its entry's day.
 pub data Period { last: EnteredDay, pace: Pace, name: Text = "", opens_every_day: Bool = false }

@@ -34,7 +34,8 @@ const days_played = 120
 const trucks_came = [101, 45, 17]
 
 pub fn diary(today: Day) -> Diary {
-  var story = Diary(Trucks { next: on(today + 11), after_next: on(today + 39), usual_gap: 28, notice: 7 })
+  var story =
+    Diary(Trucks { next: on(today + 11), after_next: on(today + 39), usual_gap: 28, notice: 7 })
   story.is_example = true
   for it in Stocked.all {
     color = colors.parse(it.color) else panic("the example has a bad color")

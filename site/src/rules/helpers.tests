@@ -3,7 +3,7 @@ import ./amounts { EnteredAmount }
 import ./calendar { Calendar }
 import ./days { EnteredDay }
 import ./diary { Diary }
-import ./entries { Arrival, Delivery, Event, Order, OrderLine, Shelf }
+import ./entries { Arrival, Delivery, Event, Order, OrderLine, Shelf, TruckNumber }
 import ./stretches { Movement }
 import ./supplies { Supply }
 import ./trucks { Trucks }
@@ -52,8 +52,8 @@ pub fn delivery_of(
   :delivery(Delivery { lines: [Arrival { supply, amount: Int(tubs) * 100, shelf }], is_extra })
 }
 
-pub fn order_of(supply: Int, tubs: u16) -> Event {
-  :order(Order { lines: [OrderLine { supply, amount: Int(tubs) * 100 }] })
+pub fn order_of(supply: Int, tubs: u16, truck: TruckNumber = 0) -> Event {
+  :order(Order { lines: [OrderLine { supply, amount: Int(tubs) * 100 }], truck })
 }
 
 // On 1 March, there are 5 open days to the next truck, 10 between the trucks and 5 in the cushion.

@@ -3,6 +3,7 @@
 import ./date_order
 import ./days { Day }
 import ./entries { Entry, OrderLine }
+import ./filling
 
 // The orders and deliveries, by date and then as they were written.
 pub spec fn book(all: [Entry]) -> [Entry] { date_order.of(all.filter(is_booked), day_of) }
@@ -57,29 +58,30 @@ pub spec fn on_order(entries: [Entry], supply: Int) -> Int {
   max(0, before + ordered(last, supply) - received(last, supply))
 }
 
-// What's still to come of the order `entries[at]` and of all the older ones, which are filled
-// first.
-pub spec fn queued(entries: [Entry], at: Int, supply: Int) -> Int {
-  max(0, on_order(entries[..at + 1], supply) - all_received(entries[at + 1..], supply))
+// The truck that an order was expected on when a delivery was logged.
+pub spec fn truck_then(entry: Entry, logged: Entry) -> Int {
+  :order(order) = entry.event else return 0
+  :delivery(delivery) = logged.event else return 0
+  since = order.moves.first_where(it => it.next_id > logged.id)
+  max(delivery.next_truck, since?.from else order.truck)
 }
 
-// What's still to come of that order alone.
-pub spec fn unfilled(entries: [Entry], at: Int, supply: Int) -> Int {
-  min(ordered(entries[at], supply), queued(entries, at, supply))
+// What's still to come of each entry.
+pub spec fn owed(entries: [Entry], supply: Int) -> [Int] {
+  claim result.size == entries.size and result.sum() == on_order(entries, supply)
+  claim every at, it in entries { 0 <= result[at] <= ordered(it, supply) }
+
+  last = entries.last() else return []
+  earlier = entries[..entries.size - 1]
+  trucks = earlier.map(it => truck_then(it, last))
+  filling.after_delivery(owed(earlier, supply), trucks, received(last, supply))
+    + [ordered(last, supply)]
 }
+
+pub spec fn unfilled(entries: [Entry], at: Int, supply: Int) -> Int { owed(entries, supply)[at] }
 
 pub spec fn filled(entries: [Entry], at: Int, supply: Int) -> Int {
   ordered(entries[at], supply) - unfilled(entries, at, supply)
-}
-
-// Where the orders for the supply are.
-pub spec fn places(entries: [Entry], supply: Int) -> [Int] {
-  claim every at in result { 0 <= at < entries.size and ordered(entries[at], supply) > 0 }
-  claim every at, it in entries { ordered(it, supply) == 0 or result.has(at) }
-
-  last = entries.last() else return []
-  earlier = places(entries[..entries.size - 1], supply)
-  if ordered(last, supply) > 0 { earlier + [entries.size - 1] } else { earlier }
 }
 
 // While no more comes than was on order, nothing is over and above, so the amounts simply add up.
@@ -91,15 +93,6 @@ proof fn adds_up(older: [Entry], newer: [Entry], supply: Int) {
   if newer.size > 0 { adds_up(older, newer[..newer.size - 1], supply) }
 }
 
-proof fn only_the_total_carries_on(one: [Entry], other: [Entry], newer: [Entry], supply: Int) {
-  require on_order(one, supply) == on_order(other, supply)
-  claim on_order(one + newer, supply) == on_order(other + newer, supply)
-
-  if newer.size > 0 {
-    only_the_total_carries_on(one, other, newer[..newer.size - 1], supply)
-  }
-}
-
 proof fn cutting_in_the_book(
   older: [Entry],
   order: Entry,
@@ -108,20 +101,18 @@ proof fn cutting_in_the_book(
   supply: Int,
 ) {
   spec before = older + [order] + newer
-  spec owed = unfilled(before, older.size, supply)
+  spec cut = ordered(order, supply) - all_ordered(instead, supply)
 
   require instead.size <= 1 and every it in [order] + instead { it.event is :order(_) }
-  require all_ordered(instead, supply) == ordered(order, supply) - owed
+  require 0 <= cut <= unfilled(before, older.size, supply)
 
-  claim on_order(older + instead + newer, supply) == on_order(before, supply) - owed
+  claim on_order(older + instead + newer, supply) == on_order(before, supply) - cut
 
-  adds_up(older, instead, supply)
-  if owed == 0 {
-    only_the_total_carries_on(older + [order], older + instead, newer, supply)
+  // The part that's cut was on order all along, so no delivery was over and above without it.
+  if newer.size > 0 {
+    cutting_in_the_book(older, order, instead, newer[..newer.size - 1], supply)
   } else {
-    // The order was never filled, so no later delivery was over and above, with the cut or without.
-    adds_up(older + [order], newer, supply)
-    adds_up(older + instead, newer, supply)
+    adds_up(older, instead, supply)
   }
 }
 

@@ -1,40 +1,67 @@
-// What's been ordered and hasn't come. A delivery fills the oldest orders first, so nobody has to
-// say which order a carton belongs to.
+// What's been ordered and hasn't come. A delivery fills the earliest truck's orders first, and of
+// those the oldest, so nobody has to say which order a carton belongs to.
 import ./amounts { Amount, EnteredAmount }
 import ./date_order
+import ./days { EnteredDay }
 import ./diary { Diary }
-import ./entries { Entry, Order, OrderLine }
-import ./order_spec { amount_in, filled, on_order, places, queued, unfilled }
+import ./entries { Delivery, Entry, Move, Order, OrderLine, TruckNumber }
+import ./filling
+import ./order_spec { amount_in, filled, on_order, unfilled }
+import ./trucks { Turn }
 
-// What one order is still owed of one supply.
-pub data Owed { order: Int, amount: Amount }
+// What one order is still owed of one supply, and the truck that it's now expected on.
+pub data Owed { order: Int, turn: Turn, amount: Amount }
 
 pub fn total(owed: [Owed]) -> Amount { owed.sum(it => it.amount) }
 
 // Returns each order of the supply, oldest first. `entries` are in the order that they happened.
-pub fn owed(entries: [Entry], supply: Int) -> List<Owed> {
+pub fn owed(entries: [Entry], supply: Int, next_truck: TruckNumber) -> List<Owed> {
   claim result.sum(it => it.amount) == on_order(entries, supply)
-  claim result.size == places(entries, supply).size
-  claim every i, at in places(entries, supply) {
-    result[i].order == entries[at].id and result[i].amount == unfilled(entries, at, supply)
-  }
 
+  to_come = still_owed(entries, supply)
   var found = List<Owed>()
-  for done, entry in entries {
-    invariant found.sum(it => it.amount) == on_order(entries[..done], supply)
-    invariant found.size == places(entries[..done], supply).size
-    invariant every i, at in places(entries[..done], supply) {
-      found[i].order == entries[at].id
-        and found[i].amount == unfilled(entries[..done], at, supply)
-        and found[..i + 1].sum(it => it.amount) == queued(entries[..done], at, supply)
-    }
+  for at, entry in entries {
+    invariant found.sum(it => it.amount) == to_come[..at].sum()
 
-    amount = ordered(entry, supply)
-    if amount > 0 { found.push(Owed { order: entry.id, amount }) }
-    fill(edit found, received(entry, supply))
+    :order(order) = entry.event else continue
+    if ordered(entry, supply) == 0 { continue }
+    found.push(Owed {
+      order: entry.id,
+      turn: max(0, order.truck - next_truck),
+      amount: to_come[at],
+    })
   }
 
   found
+}
+
+// Has an amount for each entry.
+fn still_owed(entries: [Entry], supply: Int) -> List<Amount> {
+  claim result == order_spec.owed(entries, supply)
+
+  var found = List<Amount>()
+  for done, entry in entries {
+    invariant found == order_spec.owed(entries[..done], supply)
+
+    delivered = received(entry, supply)
+    if delivered > 0 {
+      filling.fill(edit found, entries[..done].map(it => truck_then(it, entry)), delivered)
+    }
+
+    found.push(ordered(entry, supply))
+  }
+
+  found
+}
+
+// Returns the truck that an order was expected on when a delivery was logged.
+pub fn truck_then(entry: Entry, logged: Entry) -> Int {
+  claim result == order_spec.truck_then(entry, logged)
+
+  :order(order) = entry.event else return 0
+  :delivery(delivery) = logged.event else return 0
+  truck = order.moves.first_where(move => logged.id < move.next_id)?.from else order.truck
+  max(truck, delivery.next_truck)
 }
 
 fn ordered(entry: Entry, supply: Int) -> Amount {
@@ -52,34 +79,6 @@ fn received(entry: Entry, supply: Int) -> Amount {
   delivery.lines.first_where(line => line.supply == supply)?.amount else 0
 }
 
-fn fill(edit waiting: List<Owed>, delivered: Amount) {
-  spec before = (old waiting).sum(it => it.amount)
-  claim waiting.sum(it => it.amount) == max(0, before - delivered)
-  claim waiting.size == old waiting.size
-  claim every i, it in old waiting {
-    to_come = max(0, (old waiting)[..i + 1].sum(older => older.amount) - delivered)
-    waiting[i].order == it.order
-      and waiting[i].amount == min(it.amount, to_come)
-      and waiting[..i + 1].sum(older => older.amount) == to_come
-  }
-
-  var left = delivered
-  for at in 0..waiting.size {
-    invariant waiting.sum(it => it.amount) - left == before - delivered
-    invariant left == max(0, delivered - (old waiting)[..at].sum(it => it.amount))
-    invariant every i, it in old waiting {
-      to_come = max(0, (old waiting)[..i + 1].sum(older => older.amount) - delivered)
-      waiting[i].order == it.order
-        and waiting[i].amount == if i < at { min(it.amount, to_come) } else { it.amount }
-    }
-
-    if left == 0 { return }
-    part = min(left, waiting[at].amount)
-    waiting[at].amount -= part
-    left -= part
-  }
-}
-
 // Returns the diary's orders and deliveries, in the order that they happened.
 pub fn book(diary: Diary) -> List<Entry> {
   claim result == order_spec.book(diary.entries)
@@ -93,14 +92,23 @@ pub fn book(diary: Diary) -> List<Entry> {
   sorted
 }
 
-pub fn still_owed(entries: [Entry], order: Int, supply: Int) -> Amount {
-  claim every at in 0..entries.size {
-    if every i, it in entries { (it.id == order) == (i == at) } {
-      result == unfilled(entries, at, supply)
-    }
+// Logs a delivery, or corrects the one that it's `replacing`.
+pub fn log_delivery(edit diary: Diary, delivery: Delivery, day: EnteredDay, replacing: Int?) {
+  next_truck = match diary.entries.first_where(it => it.id == replacing)?.event {
+    some(:delivery(was)) => was.next_truck
+    else => diary.next_truck
   }
 
-  owed(entries, supply).first_where(it => it.order == order)?.amount else 0
+  diary.write(day, :delivery(Delivery { ..delivery, next_truck }), replacing)
+}
+
+// Returns one of the diary's orders, put on the truck that has this turn.
+pub fn moved(order: Order, turn: Turn, diary: Diary) -> Order {
+  claim diary.turn_of(result.truck) == turn and result.lines == order.lines
+
+  if diary.turn_of(order.truck) == turn { return order }
+  move = Move { from: order.truck, next_id: diary.next_id }
+  Order { ..order, truck: diary.next_truck + turn, moves: order.moves + [move] }
 }
 
 // Cuts an order down to what has come, so that the rest can be drafted again.
@@ -130,7 +138,7 @@ pub fn give_up_on(edit diary: Diary, id: Int) {
   if lines.is_empty() {
     diary.erase(id)
   } else {
-    diary.write(entry.day, :order(Order { lines }), replacing: id)
+    diary.write(entry.day, :order(Order { ..order, lines }), replacing: id)
   }
 
   spec instead = if diary.entries.size < old diary.entries.size {
@@ -155,6 +163,7 @@ fn what_came(entry: Entry, order: Order, entries: [Entry]) -> List<OrderLine> {
   proved require every i, it in entries { (it.id == entry.id) == (i == at) }
   claim every supply: Int { amount_in(result, supply) == filled(entries, at, supply) }
 
+  place = entries.find_where(it => it.id == entry.id) else panic("the order isn't in the book")
   var lines = List<OrderLine>()
   for done, line in order.lines {
     invariant every it in lines { it.amount == filled(entries, at, it.supply) }
@@ -162,7 +171,7 @@ fn what_came(entry: Entry, order: Order, entries: [Entry]) -> List<OrderLine> {
       filled(entries, at, it.supply) == 0 or lines.any(kept => kept.supply == it.supply)
     }
 
-    came = ordered(entry, line.supply) - still_owed(entries, entry.id, line.supply)
+    came = ordered(entry, line.supply) - still_owed(entries, line.supply)[place]
     if came > 0 { lines.push(OrderLine { ..line, amount: came }) }
   }
 

@@ -47,7 +47,7 @@ pub fn of_all(diary: Diary, today: Day) -> List<Outlook> {
     history = History.of(diary.movements(supply.id), studio)
     learned = estimate.of(history.stretches)
     on_shelf = Usage { rate: learned?.rate else 0, studio }.on_shelf(history.trusted, today)
-    on_order = orders.total(orders.owed(book, supply.id))
+    on_order = orders.total(orders.owed(book, supply.id, diary.next_truck))
     Outlook { supply, history, estimate: learned, on_shelf, on_order }
   })
 }

@@ -9,9 +9,11 @@ const longest_notice = 90
 
 pub type Notice = Int where 0 <= it <= longest_notice, "Give a whole number from 0 to 90."
 
-// A truck's place in line, where the next is 0. With a truck every day and the longest notice, the
-// one after the draft's has the last of these.
-pub type Turn = Int where 0 <= it <= longest_notice + 1
+// With a truck every day and the longest notice, this is the truck after the draft's.
+pub const last_turn = longest_notice + 1
+
+// A truck's place in line, where the next is 0.
+pub type Turn = Int where 0 <= it <= last_turn
 
 pub table Cushion | missed_trucks: Int | label: Str {
   one_truck       | 1                  | "one missed truck"

@@ -31,7 +31,9 @@ pub fn expected(day: Day) -> Start {
   book = orders.book(state.diary).filter(it => it.day <= day or it.event is :delivery(_))
   var lines = List<Arrival>()
   for it in state.outlooks {
-    amount = amounts.EnteredAmount.of(orders.total(orders.owed(book, it.supply.id))) else 0
+    amount = amounts.EnteredAmount.of(
+      orders.total(orders.owed(book, it.supply.id, state.diary.next_truck))
+    ) else 0
 
     // If that day's count is queried, it was most likely made after unpacking.
     is_counted = it.history.queries.any(query => query.count.day == day)
@@ -100,7 +102,7 @@ pub view DeliveryForm(start: Start) {
     delivery = Delivery { lines, is_extra: @is_extra }
     (replacing, moves_trucks) = (start.replacing, @is_truck)
     state.change_with_undo("Delivery saved.", diary => {
-      diary.write(came_on, :delivery(delivery), replacing)
+      orders.log_delivery(edit diary, delivery, came_on, replacing)
       if moves_trucks { draft.truck_came(edit diary, came_on, next) }
     })
 

@@ -50,7 +50,7 @@ view OpenOrder(entry: Entry, goods: List<Text>, is_passed_over: Bool) {
 fn still_to_come(book: [Entry]) -> Map<Int, List<Text>> {
   var goods = Map<Int, List<Text>>()
   for supply in state.diary.supplies {
-    for owed in orders.owed(book, supply.id) {
+    for owed in orders.owed(book, supply.id, state.diary.next_truck) {
       if owed.amount == 0 { continue }
       goods.get_or_insert(owed.order, []).push("{supply.name}, {supply.quantity(owed.amount)}")
     }

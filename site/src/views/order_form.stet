@@ -23,10 +23,10 @@ pub view OrderForm(day: Day, order: Order, replacing: Int? = none) {
       return
     }
 
-    (entered, today, id) = (Order { lines }, state.today, replacing)
+    (turn, today, id) = (state.diary.turn_of(order.truck), state.today, replacing)
     state.change_with_undo(
       "Order saved.",
-      diary => draft.log_order(edit diary, entered, ordered_on, today, id),
+      diary => draft.log_order(edit diary, lines, turn, ordered_on, today, id),
     )
     forms.close()
   }

@@ -12,12 +12,23 @@ pub view TrucksForm() {
     state.change_with_undo("Truck dates saved.", diary => diary.trucks = entered)
   }
 
-  <TrucksDialog title="When are the trucks expected?" submit="Save" first_notice={state.diary.trucks.notice} on.save={save(value)}>
+  <TrucksDialog
+    title="When are the trucks expected?"
+    submit="Save"
+    first_notice={state.diary.trucks.notice}
+    on.save={save(value)}
+  >
     <p class="muted">"A best guess will do. Change it whenever you hear more."</p>
   </TrucksDialog>
 }
 
-pub view TrucksDialog(title: Str, submit: Str, first_notice: Notice, on.save: Trucks, children: view()) {
+pub view TrucksDialog(
+  title: Str,
+  submit: Str,
+  first_notice: Notice,
+  on.save: Trucks,
+  children: view(),
+) {
   var next: time.Date? = days.date(state.diary.trucks.next)
   var after_next: time.Date? = days.date(state.diary.trucks.after_next)
   var gap: Gap? = state.diary.trucks.usual_gap
@@ -38,7 +49,14 @@ pub view TrucksDialog(title: Str, submit: Str, first_notice: Notice, on.save: Tr
       return
     }
 
-    on.save(Trucks { ..state.diary.trucks, next: first, after_next: second, usual_gap, notice: days_needed })
+    on.save(Trucks {
+      ..state.diary.trucks,
+      next: first,
+      after_next: second,
+      usual_gap,
+      notice: days_needed,
+    })
+
     forms.close()
   }
 
@@ -60,7 +78,12 @@ pub view TrucksDialog(title: Str, submit: Str, first_notice: Notice, on.save: Tr
     </label>
     <label>
       "Days’ notice the supplier needs"
-      <input inputmode="numeric" required aria-label="Days’ notice the supplier needs" value={edit @notice}/>
+      <input
+        inputmode="numeric"
+        required
+        aria-label="Days’ notice the supplier needs"
+        value={edit @notice}
+      />
       <small>"An order with less notice than this goes on a later truck."</small>
     </label>
   </FormDialog>
