@@ -6,7 +6,7 @@ import ./diary { Diary }
 import ./entries { Arrival, Delivery, Event, Order, OrderLine, Shelf, TruckNumber }
 import ./stretches { Movement }
 import ./supplies { Supply }
-import ./trucks { Trucks }
+import ./trucks { Notice, Trucks }
 
 // Returns a day of March 2027, whose 1st is a Monday. `march(0)` is the last day of February.
 pub fn march(day: Int) -> EnteredDay { EnteredDay.of(20_877 + day) else panic("too far from 2027") }
@@ -87,6 +87,16 @@ pub fn counted_last_year(counts: [EnteredAmount]) -> Diary {
   for i, amount in counts {
     diary.record_count(red, march(1 - 70 * (counts.size - i)), amount)
   }
+
+  diary
+}
+
+// Red goes at 1 a day and has 10 left. Each order is dated 22 February, and is its tubs and the
+// number of its truck.
+pub fn studio_with_notice(notice: Notice, orders: [(u16, TruckNumber)] = []) -> Diary {
+  var diary = monthly_studio([(-13, 20), (1, 10)])
+  diary.trucks.notice = notice
+  for (tubs, truck) in orders { diary.write(march(-6), order_of(red, tubs, truck)) }
 
   diary
 }

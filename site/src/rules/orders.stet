@@ -2,17 +2,21 @@
 // those the oldest, so nobody has to say which order a carton belongs to.
 import ./amounts { Amount, EnteredAmount }
 import ./date_order
-import ./days { EnteredDay }
+import ./days { Day, EnteredDay }
 import ./diary { Diary }
 import ./entries { Delivery, Entry, Move, Order, OrderLine, TruckNumber }
 import ./filling
 import ./order_spec { amount_in, filled, on_order, unfilled }
-import ./trucks { Turn }
+import ./trucks { Schedule, Turn }
 
 // What one order is still owed of one supply, and the truck that it's now expected on.
 pub data Owed { order: Int, turn: Turn, amount: Amount }
 
 pub fn total(owed: [Owed]) -> Amount { owed.sum(it => it.amount) }
+
+pub fn due_on(owed: [Owed], trucks: Schedule, day: Day) -> Amount {
+  owed.sum(it => if trucks.day_of(it.turn) == day { it.amount } else { 0 })
+}
 
 // Returns each order of the supply, oldest first. `entries` are in the order that they happened.
 pub fn owed(entries: [Entry], supply: Int, next_truck: TruckNumber) -> List<Owed> {

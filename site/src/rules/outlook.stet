@@ -4,8 +4,9 @@ import ./calendar { Calendar }
 import ./days { Day }
 import ./diary { Diary }
 import ./estimate { Estimate }
+import ./forecast { Forecast }
 import ./order_spec
-import ./orders
+import ./orders { Owed }
 import ./stretches { History }
 import ./supplies { Supply }
 import ./trucks { Schedule }
@@ -15,24 +16,29 @@ import ./usage { Usage }
 // didn't run out.
 const days_to_be_sure = 10
 
-// `on_shelf` is none if the supply has never been counted.
+// `on_shelf` is none if the supply has never been counted. `owed` has the orders that make up
+// `on_order`.
 pub data Outlook {
   supply: Supply,
   history: History,
   estimate: Estimate?,
   on_shelf: Amount?,
   on_order: Amount,
+  owed: List<Owed>,
 }
 
 // The most urgent comes first.
 pub type Risk = empty | before_next_truck | before_truck_after | if_truck_missed | covered | unknown
 
-// `shelf_runs_out` goes by the shelf alone, and `order_runs_out` is for after the next truck has
-// brought what's on order. `first_short` is the first day that anyone goes without.
+// The days from a truck that brings an order, until the next day short.
+pub data Spell { from: Day, runs_out: Day? }
+
+// `shelf_runs_out` goes by the shelf alone, and `ordered` is for after each truck has brought its
+// orders. `first_short` is the first day that anyone goes without.
 pub data Runway {
   risk: Risk,
   shelf_runs_out: Day? = none,
-  order_runs_out: Day? = none,
+  ordered: List<Spell> = [],
   first_short: Day? = none,
 }
 
@@ -47,8 +53,8 @@ pub fn of_all(diary: Diary, today: Day) -> List<Outlook> {
     history = History.of(diary.movements(supply.id), studio)
     learned = estimate.of(history.stretches)
     on_shelf = Usage { rate: learned?.rate else 0, studio }.on_shelf(history.trusted, today)
-    on_order = orders.total(orders.owed(book, supply.id, diary.next_truck))
-    Outlook { supply, history, estimate: learned, on_shelf, on_order }
+    owed = orders.owed(book, supply.id, diary.next_truck).filter(it => it.amount > 0)
+    Outlook { supply, history, estimate: learned, on_shelf, on_order: orders.total(owed), owed }
   })
 }
 
@@ -62,6 +68,12 @@ pub spec fn Outlook.follows_from(self, diary: Diary, today: Day) -> Bool {
     and @on_order == order_spec.on_order(order_spec.book(diary.entries), @supply.id)
 }
 
+// Returns none until the supply's rate and its shelf are known.
+pub fn Outlook.forecast(self, studio: Calendar, trucks: Schedule, today: Day) -> Forecast? {
+  usage = Usage { rate: (try @estimate).rate, studio }
+  Forecast.of(try @on_shelf, @owed, usage, trucks, today)
+}
+
 pub fn Outlook.runway(self, studio: Calendar, trucks: Schedule, today: Day) -> Runway {
   claim (result.risk == :empty) == (@on_shelf == 0)
   claim if @on_shelf != 0 and (@estimate is none or @on_shelf is none) { result.risk == :unknown }
@@ -71,7 +83,7 @@ pub fn Outlook.runway(self, studio: Calendar, trucks: Schedule, today: Day) -> R
   claim result.risk != if is_sure { Risk.unknown } else { Risk.covered }
 
   is_empty = @on_shelf == 0
-  (some(learned), some(stock)) = (@estimate, @on_shelf) else {
+  (some(learned), some(ahead)) = (@estimate, @forecast(studio, trucks, today)) else {
     return if is_empty {
       Runway { risk: :empty, first_short: today }
     } else {
@@ -79,27 +91,25 @@ pub fn Outlook.runway(self, studio: Calendar, trucks: Schedule, today: Day) -> R
     }
   }
 
-  usage = Usage { rate: learned.rate, studio }
-  shelf_runs_out: Day? = if is_empty { today } else { usage.runs_out(stock, today) }
-  after_truck = usage.left_of(stock, today, trucks.next) + @on_order
-  order_runs_out = if @on_order > 0 {
-    usage.runs_out(after_truck, trucks.next)
-  } else {
-    shelf_runs_out
-  }
-
-  first_short = if shelf_runs_out is some(day) and day <= trucks.next {
-    shelf_runs_out
-  } else {
-    order_runs_out
-  }
-
+  shelf_runs_out: Day? = if is_empty { today } else { ahead.usage.runs_out(ahead.on_shelf, today) }
+  first_short: Day? = if is_empty { today } else { ahead.first_short(today) }
   risk = if is_empty { Risk.empty } else { risk_of(first_short, trucks) }
   if risk == :covered and learned.measured_load < days_to_be_sure * calendar.ordinary_day {
     return Runway { risk: :unknown }
   }
 
-  Runway { risk, shelf_runs_out, order_runs_out, first_short }
+  Runway { risk, shelf_runs_out, ordered: spells(ahead), first_short }
+}
+
+fn spells(ahead: Forecast) -> List<Spell> {
+  var found = List<Spell>()
+  for from in ahead.owed.map(it => ahead.trucks.day_of(it.turn)).sorted() {
+    // A truck that comes before the paint has run out only makes that spell longer.
+    if found.last() is some(last) and from < (last.runs_out else Int.max_value()) { continue }
+    found.push(Spell { from, runs_out: ahead.first_short(from) })
+  }
+
+  found
 }
 
 fn risk_of(first_short: Day?, trucks: Schedule) -> Risk {
@@ -132,25 +142,14 @@ pub proof fn the_sooner_comes_first(
   }
 }
 
-// A supply that's said to be covered has enough until the next truck, and, with what's on order,
-// until the end of the cushion, if that's within the forecast's two years. So has one whose
-// estimate is too young to say so, which means that no warning waits for more counts.
+// A supply that's said to be covered has no day short until the end of the cushion, if that's
+// within the forecast's two years. Nor has one whose estimate is too young to say so, which means
+// that no warning waits for more counts.
 pub proof fn whats_covered_lasts(it: Outlook, studio: Calendar, trucks: Schedule, today: Day) {
   require today <= trucks.next <= days.latest and trucks.last_day <= today + 730
   require it.runway(studio, trucks, today).risk is :covered | :unknown
-  require it.estimate is not none and it.on_shelf is not none
 
-  spec pace = Usage { rate: it.estimate?.rate else 0, studio }
-  spec left = (it.on_shelf else 0) - pace.exact_use(today, trucks.next)
-  claim left >= 0
-  claim pace.exact_use(trucks.next, trucks.last_day) <= left + it.on_order
-
-  stock = it.on_shelf else 0
-  usage.lasts_until_it_runs_out(pace, stock, today, trucks.next)
-  if it.on_order > 0 {
-    usage.lasts_until_it_runs_out(pace, left + it.on_order, trucks.next, trucks.last_day)
-  } else {
-    usage.lasts_until_it_runs_out(pace, stock, today, trucks.last_day)
-    calendar.loads_add_up(studio, today, trucks.next, trucks.last_day)
+  claim if it.forecast(studio, trucks, today) is some(ahead) {
+    every day in today..trucks.last_day { not ahead.is_short(day + 1) }
   }
 }

@@ -1,5 +1,7 @@
 import ./entries { Count }
-import ./helpers { delivery_of, march, order_of, red, small_studio, working_studio }
+import ./helpers {
+  delivery_of, march, order_of, red, small_studio, studio_with_notice, working_studio,
+}
 
 fn runways(diary: Diary) -> List<Runway> {
   trucks = diary.trucks.schedule(march(1))
@@ -24,6 +26,22 @@ test "goods on order don't hide a gap before the truck" {
   var diary = working_studio()
   diary.write(march(1), order_of(red, 60))
   expect runways(diary)[0].first_short == march(5)
+}
+
+test "each order counts from its own truck, and not before" {
+  expect runways(studio_with_notice(0, [(24, 0)]))[0].first_short == march(50)
+  expect runways(studio_with_notice(0, [(24, 1)]))[0].first_short == march(16)
+  expect runways(studio_with_notice(0, [(24, 1), (18, 0)]))[0].first_short == march(74)
+}
+
+// Red has 25 open days to get through, up to and including 5 April.
+test "goods come too late for their own truck's day, which leaves a gap" {
+  expect runways(studio_with_notice(0, [(15, 0), (5, 1)]))[0].ordered
+    == [Spell { from: march(8), runs_out: march(44) }]
+  expect runways(studio_with_notice(0, [(14, 0), (5, 1)]))[0].ordered == [
+    Spell { from: march(8), runs_out: march(36) },
+    Spell { from: march(36), runs_out: march(44) },
+  ]
 }
 
 test "a supply that runs short on a truck's day hasn't lasted until that truck" {

@@ -6,7 +6,7 @@ import ./estimate { Rate }
 import ./stretches { Movement }
 
 // Nothing is forecast further ahead than this many days.
-const horizon = 730
+pub const horizon = 730
 
 pub data Usage { rate: Rate, studio: read Calendar }
 
@@ -39,17 +39,6 @@ pub fn Usage.runs_out(self, stock: Amount, from: Day) -> Day? {
   }
 
   none
-}
-
-// Stock covers each day before the one on which it's said to run out, as far as the horizon.
-pub proof fn lasts_until_it_runs_out(usage: Usage, stock: Amount, from: Day, day: Day) {
-  require from <= days.latest
-    and day <= from + horizon
-    and day < (usage.runs_out(stock, from) else day + 1)
-  claim usage.exact_use(from, day) <= stock
-
-  last_covered = if usage.runs_out(stock, from) is some(short) { short - 1 } else { from + horizon }
-  calendar.load_only_grows(usage.studio, from, day, last_covered)
 }
 
 // Returns what's likely to be on the shelf, or none if it has never been counted.

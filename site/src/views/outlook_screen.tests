@@ -2,7 +2,8 @@ import test_tabs { BrowserTab, css, open_blank_tab, wait }
 import ../rules/diary { Diary }
 import ../rules/entries { Period }
 import ../rules/helpers {
-  canvas, delivery_of, march, monthly_studio, order_of, red, small_studio, white, working_studio,
+  canvas, delivery_of, march, monthly_studio, order_of, red, small_studio, studio_with_notice,
+  white, working_studio,
 }
 import ./pages { open_with }
 
@@ -146,4 +147,27 @@ test "the day turns at midnight in Alice Springs" {
   tab.visit("/count")
   wait(6h)
   expect tab.value("Counted on") == "2027-03-02"
+}
+
+test "each order is drawn from its own truck, with a gap for the days without paint" {
+  tab = open_with(studio_with_notice(40, [(12, 0), (30, 1)]))
+  expect tab.texts(css(".when"))[0] == "Thu 1 Apr"
+  expect tab.texts(css(".runway h3"))[0] == "Runs out before the truck after"
+
+  // Of the chart's 72 days, the first order covers days 14 to 30, and the second begins at day 35.
+  expect style(tab, ".track .stroke:nth-child(2)") == "left: 19.44%; width: 22.22%;"
+  expect style(tab, ".track .stroke:nth-child(3)") == "left: 48.61%; width: 51.39%;"
+}
+
+test "the chart stretches to show an order that comes after the cushion" {
+  // 31 May is day 91 of 104.
+  tab = open_with(studio_with_notice(40, [(6, 3)]))
+  expect style(tab, ".track .ordered") == "left: 87.5%; width: 7.69%;"
+}
+
+test "rain holds up every truck, with its orders" {
+  tab = open_with(studio_with_notice(0, [(24, 1), (18, 0)]))
+  expect tab.texts(css(".when"))[0] == "Thu 13 May"
+  tab.type("What if rain closes the road?", "7")
+  expect tab.texts(css(".when"))[0] == "Fri 9 Apr"
 }

@@ -20,10 +20,10 @@ table heading(risk: Risk) -> Str {
 }
 
 pub view RunwayChart(rows: List<Ranked>, trucks: Schedule) {
-  live line = Timeline {
-    first: state.today,
-    last: trucks.last_day + (trucks.last_day - state.today) / 7,
-  }
+  // An order may be on a truck that comes after the cushion has ended.
+  live last_truck = trucks.day_of(rows.flat_map(row => row.outlook.owed.map(it => it.turn)).max() else 0)
+  live last_day = max(trucks.last_day, @last_truck)
+  live line = Timeline { first: state.today, last: @last_day + (@last_day - state.today) / 7 }
 
   <div class="runway">
     <div class="backdrop">
@@ -52,7 +52,7 @@ pub view RunwayChart(rows: List<Ranked>, trucks: Schedule) {
         <h3>{heading(risk)}</h3>
         <ul>
           for row in group key row.outlook.supply.id {
-            <Row it={row.outlook} runway={row.runway} next_truck={trucks.next} line={@line}/>
+            <Row it={row.outlook} runway={row.runway} line={@line}/>
           }
         </ul>
       </div>
@@ -70,7 +70,7 @@ view Marker(label: Str, day: Day, line: Timeline) {
   </div>
 }
 
-view Row(it: Outlook, runway: Runway, next_truck: Day, line: Timeline) {
+view Row(it: Outlook, runway: Runway, line: Timeline) {
   <li>
     <div class="supply">
       <Swatch supply={it.supply}/>
@@ -83,10 +83,10 @@ view Row(it: Outlook, runway: Runway, next_truck: Day, line: Timeline) {
       if it.estimate is not none and runway.risk != :unknown {
         shelf_end = last_full_day(runway.shelf_runs_out, line)
         <Stroke from={line.first} to={shelf_end} line={line}/>
-        if it.on_order > 0 {
+        for spell in runway.ordered key spell.from {
           <Stroke
-            from={max(shelf_end, next_truck)}
-            to={last_full_day(runway.order_runs_out, line)}
+            from={max(shelf_end, spell.from)}
+            to={last_full_day(spell.runs_out, line)}
             line={line}
             is_ordered={true}
           />

@@ -2,7 +2,8 @@ import test_tabs { css }
 import ../rules/amounts { EnteredAmount }
 import ../rules/diary { Diary }
 import ../rules/helpers {
-  counted_last_year, delivery_of, march, monthly_studio, red, small_studio, working_studio,
+  counted_last_year, delivery_of, march, monthly_studio, red, small_studio, studio_with_notice,
+  working_studio,
 }
 import ./pages { open_with }
 
@@ -44,6 +45,13 @@ test "the chart goes through the counts, and steps up when the order is due" {
 
   // On day 21, the 10 tubs that are left become 22.
   expect (tab.attribute(css("polyline.ahead"), "points") else "").contains(" 50,75 50,45 ")
+}
+
+test "the chart stays empty until an order's own truck" {
+  // It spans the 77 days from 15 February, and 5 April is day 49.
+  tab = open_with(studio_with_notice(0, [(20, 1)]), "/supplies/1")
+  expect (tab.attribute(css("polyline.ahead"), "points") else "").contains(" 63.63,100 63.63,0 ")
+  expect tab.texts(css(".stats dd"))[2..] == ["20 tubs", "Tue 16 Mar"]
 }
 
 test "a stretch from over a hundred open days ago is marked as forgotten" {
