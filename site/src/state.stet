@@ -4,6 +4,7 @@ import storage
 import widgets/toasts
 import ./rules/days { EnteredDay }
 import ./rules/diary { Diary }
+import ./rules/draft
 import ./rules/example
 import ./rules/outlook
 
@@ -24,6 +25,9 @@ pub live is_unreadable = @saved.is_unreadable
 pub live studio = @diary.calendar()
 pub live trucks = @diary.trucks.schedule(@today)
 pub live outlooks = outlook.of_all(@diary, @today)
+pub live draft_turn = @diary.trucks.drafted(@today)
+pub live draft_trucks = @trucks.starting_at(@draft_turn)
+pub live draft_lines = draft.lines(@diary, @outlooks, @today)
 
 // For when text that couldn't be read has been removed. A tab that was open before the damage still
 // has the diary.

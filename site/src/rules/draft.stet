@@ -1,15 +1,14 @@
-// The order for the next truck.
+// The order for the first truck that the supplier can still make.
 import ./amounts { Amount, EnteredAmount }
 import ./days { Day, EnteredDay }
 import ./diary { Diary }
-import ./entries { Entry, Order, OrderLine }
-import ./need { Cartons, Need, Stock }
+import ./entries { Entry, Order, OrderLine, TruckNumber }
+import ./need { Cartons, Need }
 import ./order_spec
 import ./orders
 import ./outlook { Outlook }
 import ./supplies { Supply }
 import ./trucks { Turn }
-import ./usage { Usage }
 
 // `need` is none until the supply has an estimate.
 pub data Line { supply: Supply, on_order: Amount, chosen: Cartons?, need: Need? = none }
@@ -23,6 +22,7 @@ pub fn lines(diary: Diary, outlooks: [Outlook], today: Day) -> List<Line> {
   claim every i, line in result { line.is_drafted_from(outlooks[i], diary, today) }
 
   (studio, trucks) = (diary.calendar(), diary.trucks.schedule(today))
+  turn = diary.trucks.drafted(today)
   outlooks.map(it => {
     var line = Line {
       supply: it.supply,
@@ -30,9 +30,8 @@ pub fn lines(diary: Diary, outlooks: [Outlook], today: Day) -> List<Line> {
       chosen: diary.chosen.get(it.supply.id),
     }
 
-    if it.estimate is some(learned) and it.on_shelf is some(on_shelf) {
-      stock = Stock { on_shelf, on_order: it.on_order, carton: it.supply.carton() }
-      line.need = Need.of(stock, Usage { rate: learned.rate, studio }, trucks, today)
+    if it.forecast(studio, trucks, today) is some(ahead) {
+      line.need = Need.of(ahead, turn, it.supply.carton())
     }
 
     line
@@ -44,13 +43,9 @@ pub spec fn Line.is_drafted_from(self, it: Outlook, diary: Diary, today: Day) ->
   @supply == it.supply
     and @on_order == it.on_order
     and (@chosen else -1) == (diary.chosen.get(it.supply.id) else -1)
-    and match (it.estimate, it.on_shelf) {
-      (some(learned), some(on_shelf)) => @need == Need.of(
-        Stock { on_shelf, on_order: it.on_order, carton: it.supply.per_carton * 100 },
-        Usage { rate: learned.rate, studio: diary.calendar() },
-        diary.trucks.schedule(today),
-        today,
-      )
+    and match it.forecast(diary.calendar(), diary.trucks.schedule(today), today) {
+      some(ahead) =>
+        @need == Need.of(ahead, diary.trucks.drafted(today), it.supply.per_carton * 100)
       else => @need is none
     }
 }
@@ -91,16 +86,20 @@ pub spec fn is_order_for(draft: [Line], order: Order) -> Bool {
     }
 }
 
+fn truck_for(diary: Diary, today: Day) -> TruckNumber {
+  diary.next_truck + diary.trucks.drafted(today)
+}
+
 // The choices for the draft are dropped, or the cartons that were chosen would be offered again.
 pub fn place(edit diary: Diary, order: Order, today: EnteredDay) {
-  claim is_placed(order, old diary, diary)
+  claim is_placed(order, old diary, diary, today)
   claim diary.entries.last() is some(placed)
     and (placed.day == today
       or (old diary.entries).any(
         it => it.day == placed.day and it.day > today and it.event is :delivery(_)
       ))
 
-  add_order(edit diary, Order { ..order, truck: diary.next_truck }, today)
+  add_order(edit diary, Order { ..order, truck: truck_for(diary, today) }, today)
   diary.chosen = Map()
 }
 
@@ -126,15 +125,19 @@ fn add_order(edit diary: Diary, order: Order, today: EnteredDay) {
   }
 }
 
-// The order is written once, all of it goes on order, and only the choices change besides.
-pub spec fn is_placed(order: Order, before: Diary, after: Diary) -> Bool {
+// The order is written once, all of it goes on order for the draft's truck, and only the choices
+// change besides.
+pub spec fn is_placed(order: Order, before: Diary, after: Diary, today: Day) -> Bool {
   after.entries.last() is some(placed)
-    and placed.event == :order(order)
+    and placed.event is :order(written)
+    and written.lines == order.lines
+    and written.truck == before.next_truck + before.trucks.drafted(today)
     and after.entries == before.entries + [placed]
     and after.chosen.is_empty()
     and after.supplies == before.supplies
     and after.week == before.week
     and after.trucks == before.trucks
+    and after.next_truck == before.next_truck
     and is_added(order.lines, before.entries, after.entries)
 }
 

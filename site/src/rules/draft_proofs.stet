@@ -5,31 +5,30 @@ import ./diary { Diary }
 import ./diary_spec
 import ./draft { Line }
 import ./entries { Order }
-import ./need { Stock }
+import ./need
 import ./order_spec
 import ./outlook
-import ./usage { Usage }
 
-// At the outlook's rate, the suggested cartons, with the shelf and what's on order, cover each day
-// from the next truck to the end of the cushion. One carton fewer wouldn't cover the last.
-pub proof fn the_draft_outlasts_a_missed_truck(diary: Diary, today: Day, shelf: Size, day: Day) {
+// At the outlook's rate, the suggested cartons leave no day short from the draft's truck to the end
+// of its cushion. One carton fewer would.
+pub proof fn the_draft_outlasts_a_missed_truck(diary: Diary, today: Day, shelf: Size) {
   require shelf < diary.supplies.size
 
   spec it = outlook.of_all(diary, today)[shelf]
-  spec trucks = diary.trucks.schedule(today)
-
-  require it.estimate is not none and it.on_shelf is not none and day <= trucks.last_day
-
+  spec turn = diary.trucks.drafted(today)
+  spec trucks = diary.trucks.schedule(today).starting_at(turn)
   spec suggested = draft.lines(diary, outlook.of_all(diary, today), today)[shelf].suggested()
-  spec usage = Usage { rate: it.estimate?.rate else 0, studio: diary.calendar() }
   spec carton = diary.supplies[shelf].per_carton * 100
-  spec left = max(0, (it.on_shelf else 0) - usage.exact_use(today, trucks.next))
-  spec stocked = left + it.on_order + suggested * carton
-  claim usage.exact_use(trucks.next, day) <= stocked
-  claim suggested == 0 or stocked - carton < usage.exact_use(trucks.next, trucks.last_day)
+  claim if it.forecast(diary.calendar(), diary.trucks.schedule(today), today) is some(found) {
+    ahead = found.for_draft(turn)
+    stocked = ahead.left_on(trucks.next) + suggested * carton
+    ahead.exact_missed(stocked, trucks.next, trucks.last_day) == 0
+      and (suggested == 0 or ahead.exact_missed(stocked - carton, trucks.next, trucks.last_day) > 0)
+  }
 
-  stock = Stock { on_shelf: it.on_shelf else 0, on_order: it.on_order, carton }
-  need.the_order_outlasts_a_missed_truck(stock, usage, trucks, today, day)
+  if it.forecast(diary.calendar(), diary.trucks.schedule(today), today) is some(found) {
+    need.the_order_outlasts_a_missed_truck(found, turn, carton)
+  }
 }
 
 // Once the draft is marked as ordered, its cartons are on order, and all that's drafted again is
@@ -44,7 +43,7 @@ pub proof fn a_placed_draft_isnt_drafted_again(
   spec drafted = draft.lines(before, outlook.of_all(before, today), today)
 
   require shelf < before.supplies.size and draft.as_order(drafted) == order
-  require draft.is_placed(order, before, after)
+  require draft.is_placed(order, before, after, today)
 
   spec was = drafted[shelf]
   spec now = draft.lines(after, outlook.of_all(after, today), today)[shelf]
@@ -60,16 +59,9 @@ pub proof fn a_placed_draft_isnt_drafted_again(
   prove every i, line in drafted { line.supply.id == before.supplies[i].id }
   prove every i, line in drafted { (line.supply.id == it.supply.id) == (i == shelf) }
   prove order_spec.amount_in(order.lines, it.supply.id) == was.amount()
-  if it.estimate is some(learned) and it.on_shelf is some(on_shelf) {
-    carton = it.supply.per_carton * 100
-    need.nothing_is_ordered_twice(
-      Stock { on_shelf, on_order: it.on_order, carton },
-      Stock { on_shelf, on_order: later.on_order, carton },
-      was.cartons(),
-      Usage { rate: learned.rate, studio: before.calendar() },
-      before.trucks.schedule(today),
-      today,
-    )
+  (studio, trucks) = (before.calendar(), before.trucks.schedule(today))
+  if it.forecast(studio, trucks, today) is some(one) and later.forecast(studio, trucks, today) is some(other) {
+    need.nothing_is_ordered_twice(one, other, before.trucks.drafted(today), was.cartons(), it.supply.per_carton * 100)
   }
 }
 

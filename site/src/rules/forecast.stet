@@ -4,7 +4,7 @@ import ./calendar { Load }
 import ./days { Day }
 import ./estimate
 import ./orders { Owed }
-import ./trucks { Schedule }
+import ./trucks { Schedule, Turn }
 import ./usage { Usage }
 
 // Use is added up from today and rounded down, and then afresh from `restart`.
@@ -26,6 +26,11 @@ pub fn Forecast.of(on_shelf: Amount, owed: [Owed], usage: Usage, trucks: Schedul
   // Goods on the next truck restart the sum, just as they will once they're in the diary.
   restart = if orders.due_on(owed, trucks, trucks.next) > 0 { trucks.next } else { today }
   Forecast { on_shelf, owed, usage, trucks, today, restart }
+}
+
+// The draft takes it that its truck will bring something.
+pub fn Forecast.for_draft(self, turn: Turn) -> Forecast {
+  Forecast { ..self, restart: if turn == 0 { @trucks.next } else { @restart } }
 }
 
 pub fn Forecast.arriving(self, day: Day) -> Amount { orders.due_on(@owed, @trucks, day) }
@@ -73,6 +78,13 @@ pub fn Forecast.first_short(self, from: Day) -> Day? {
   }
 
   none
+}
+
+pub fn Forecast.wanted_between(self, from: Day, to: Day) -> Amount {
+  require @restart <= from <= to
+  claim result == @wanted_by(to) - @wanted_by(from)
+
+  @usage.between(@restart, to) - @usage.between(@restart, from)
 }
 
 // Returns the load that's been added up by the close of `day`.
@@ -124,3 +136,13 @@ pub spec fn Forecast.left_on(self, day: Day) -> Int {
 
 // A day is short if it needs more than was there the evening before.
 pub spec fn Forecast.is_short(self, day: Day) -> Bool { @left_on(day - 1) < @wanted_on(day) }
+
+// The two are alike, except that `extra` comes on the day `on`.
+pub spec fn brings_more(one: Forecast, other: Forecast, on: Day, extra: Int) -> Bool {
+  other.on_shelf == one.on_shelf
+    and other.usage == one.usage
+    and other.trucks == one.trucks
+    and other.today == one.today
+    and other.restart == one.restart
+    and every day: Day { other.arriving(day) == one.arriving(day) + if day == on { extra } else { 0 } }
+}

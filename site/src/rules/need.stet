@@ -1,35 +1,41 @@
 // How many cartons of one supply to order.
 import ./amounts { Amount }
-import ./calendar
-import ./days { Day }
-import ./trucks { Schedule }
-import ./usage { Usage }
+import ./forecast { Forecast }
+import ./trucks { Turn }
 
 pub type Cartons = Int where it >= 0
 
-// The sum behind one line of an order.
+// The sum behind one line of an order. `on_order` has what's on the order's own truck, and as much
+// from later trucks as can be used after they come. The rest of theirs is `too_late`. What's on
+// `earlier_trucks` has gone into `left_at_truck`. Neither of those two is part of the sum.
 pub data Need {
   between_trucks: Amount,
   cushion: Amount,
   left_at_truck: Amount,
   on_order: Amount,
   carton: Amount,
+  earlier_trucks: Amount = 0,
+  too_late: Amount = 0,
 } where carton > 0
 
-pub data Stock { on_shelf: Amount, on_order: Amount, carton: Amount } where carton > 0
+pub fn Need.of(shelf: Forecast, turn: Turn, carton: Amount) -> Need {
+  require carton > 0
 
-pub fn Need.of(stock: Stock, usage: Usage, trucks: Schedule, today: Day) -> Need {
-  claim result.between_trucks + result.cushion == usage.exact_use(trucks.next, trucks.last_day)
-  claim result.left_at_truck == max(0, stock.on_shelf - usage.exact_use(today, trucks.next))
-  claim result.on_order == stock.on_order and result.carton == stock.carton
+  (ahead, trucks) = (shelf.for_draft(turn), shelf.trucks.starting_at(turn))
+  between_trucks = ahead.wanted_between(trucks.next, trucks.after_next)
+  cushion = ahead.wanted_between(trucks.after_next, trucks.last_day)
+  on_this_truck = ahead.arriving(trucks.next)
 
-  between_trucks = usage.between(trucks.next, trucks.after_next)
+  // Later trucks are good for all that wouldn't be missed if this one left the shelf bare.
+  in_time = between_trucks + cushion - ahead.carry(0, trucks.next, trucks.last_day).missed
   Need {
     between_trucks,
-    cushion: usage.between(trucks.next, trucks.last_day) - between_trucks,
-    left_at_truck: usage.left_of(stock.on_shelf, today, trucks.next),
-    on_order: stock.on_order,
-    carton: stock.carton,
+    cushion,
+    left_at_truck: ahead.until(trucks.next).left - on_this_truck,
+    on_order: on_this_truck + in_time,
+    carton,
+    earlier_trucks: ahead.owed.sum(it => if it.turn < turn { it.amount } else { 0 }),
+    too_late: ahead.owed.sum(it => if it.turn > turn { it.amount } else { 0 }) - in_time,
   }
 }
 
@@ -46,36 +52,36 @@ pub fn Need.cartons(self) -> Cartons {
   @shortfall().ceil_div(@carton)
 }
 
-// Even if the truck after next never comes, the artists can paint until the cushion's last day.
-pub proof fn the_order_outlasts_a_missed_truck(
-  stock: Stock,
-  usage: Usage,
-  trucks: Schedule,
-  today: Day,
-  day: Day,
-) {
-  require day <= trucks.last_day
+// Even if the truck after the order's never brings another, the artists can paint until the
+// cushion's last day. With one carton fewer they couldn't.
+pub proof fn the_order_outlasts_a_missed_truck(shelf: Forecast, turn: Turn, carton: Amount) {
+  require carton > 0
 
-  spec need = Need.of(stock, usage, trucks, today)
-  spec left = max(0, stock.on_shelf - usage.exact_use(today, trucks.next))
-  claim usage.exact_use(trucks.next, day) <= left + stock.on_order + need.cartons() * stock.carton
-
-  // The order is sized for the last day, and no earlier day can need more.
-  calendar.load_only_grows(usage.studio, trucks.next, day, trucks.last_day)
+  spec ahead = shelf.for_draft(turn)
+  spec trucks = shelf.trucks.starting_at(turn)
+  spec cartons = Need.of(shelf, turn, carton).cartons()
+  spec stocked = ahead.left_on(trucks.next) + cartons * carton
+  claim ahead.exact_missed(stocked, trucks.next, trucks.last_day) == 0
+  claim cartons == 0 or ahead.exact_missed(stocked - carton, trucks.next, trucks.last_day) > 0
 }
 
-// Each carton that's on order comes off the draft, so once the draft is ordered, it's empty.
+// Each carton that's put on the draft's truck comes off the draft, so once that's ordered, it's
+// empty.
 pub proof fn nothing_is_ordered_twice(
-  before: Stock,
-  after: Stock,
+  before: Forecast,
+  after: Forecast,
+  turn: Turn,
   ordered: Cartons,
-  usage: Usage,
-  trucks: Schedule,
-  today: Day,
+  carton: Amount,
 ) {
-  require after.on_shelf == before.on_shelf and after.carton == before.carton
-  require after.on_order == before.on_order + ordered * before.carton
+  require carton > 0
+  require forecast.brings_more(
+    before.for_draft(turn),
+    after.for_draft(turn),
+    before.trucks.day_of(turn),
+    ordered * carton,
+  )
 
-  spec drafted = Need.of(before, usage, trucks, today).cartons()
-  claim Need.of(after, usage, trucks, today).cartons() == max(0, drafted - ordered)
+  spec drafted = Need.of(before, turn, carton).cartons()
+  claim Need.of(after, turn, carton).cartons() == max(0, drafted - ordered)
 }

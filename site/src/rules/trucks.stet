@@ -38,6 +38,16 @@ pub fn Schedule.day_of(self, turn: Turn) -> Day {
   if turn == 0 { @next } else { @after_next + (turn - 1) * @usual_gap }
 }
 
+// Returns the days that matter to an order on a later truck.
+pub fn Schedule.starting_at(self, turn: Turn) -> Schedule {
+  claim result.next == @day_of(turn)
+  claim result.after_next == if turn == 0 { @after_next } else { result.next + @usual_gap }
+  claim result.last_day - result.after_next == @last_day - @after_next
+
+  put_back = turn * @usual_gap
+  Schedule { ..self, next: @day_of(turn), after_next: @after_next + put_back, last_day: @last_day + put_back }
+}
+
 // A truck that's overdue could come at any time, and holds up all the others by as long.
 pub fn Trucks.schedule(self, today: Day) -> Schedule {
   claim result.next == max(today, @next)
@@ -77,6 +87,9 @@ pub fn Trucks.first_for(self, ordered_on: Day, today: Day) -> Turn {
 
   turn
 }
+
+// The draft is for the first truck whose cut-off hasn't passed.
+pub fn Trucks.drafted(self, today: Day) -> Turn { @first_for(today, today) }
 
 // Moves on to the following truck, once the next has come on `day`. Unless the coordinator has said
 // when that one is `expected`, it's put back by as many days as this one was late.

@@ -2,6 +2,7 @@
 .draft :global(table) { table-layout: auto; min-width: 0 }
 .draft :global(th), .draft :global(th *) { white-space: normal }
 .supply .name { min-width: 6.5rem }
+.aside { display: block; line-height: 1.2; white-space: normal }
 
 .stepper { min-width: 7.5rem; display: flex; flex-wrap: wrap; align-items: center; gap: 0.3rem }
 .stepper input { flex: none; width: 3.2rem; padding-inline: 0; font-weight: 700; text-align: center }

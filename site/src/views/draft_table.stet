@@ -48,13 +48,26 @@ pub view DraftTable(lines: List<Line>) {
         </span>
         "between" => <Figure amount={line.need?.between_trucks}/>
         "cushion" => <Figure amount={line.need?.cushion}/>
-        "left" => <Figure amount={line.need?.left_at_truck}/>
-        "on_order" => <Figure amount={line.on_order}/>
+        "left" => {
+          <Figure amount={line.need?.left_at_truck}/>
+          earlier = line.need?.earlier_trucks else 0
+          if earlier > 0 { <small class="aside muted">"counting {amounts.text(earlier)} ordered"</small> }
+        }
+        "on_order" => {
+          <Figure amount={line.need?.on_order else line.on_order}/>
+          too_late = line.need?.too_late else 0
+          if too_late > 0 { <small class="aside muted">"and {amounts.text(too_late)} too late"</small> }
+        }
         "short" => <Figure amount={line.need?.shortfall()}/>
         else => <Stepper line={line}/>
       }
     }
   </data_table.Table>
+  if lines.any(line => line.need is some(need) and need.on_order != line.on_order) {
+    <p class="muted">
+      "Goods on an earlier truck are in what’s left on arrival. Those on a later truck count only for the days after they come, and the rest are too late for this order’s days."
+    </p>
+  }
 }
 
 view Figure(amount: Amount?) {

@@ -1,4 +1,4 @@
-// Drafts the order for the next truck.
+// Drafts the order for the first truck that the supplier can still make.
 import icons { Icon }
 import widgets/toasts
 import ../rules/days
@@ -15,13 +15,17 @@ import ./queries { OpenQueries }
 import ./trucks_form { OverdueNotice }
 
 view OrderScreen() at "/order" in Layout {
-  live lines = draft.lines(state.diary, state.outlooks, state.today)
-  live wanted = @lines.filter(line => line.cartons() > 0)
+  live wanted = state.draft_lines.filter(line => line.cartons() > 0)
+  live truck = if state.draft_turn == 0 {
+    "the next truck"
+  } else {
+    "the truck on {days.short(state.draft_trucks.next)}"
+  }
 
   <title>"Order · Paint Shelf"</title>
   <header>
     <hgroup>
-      <h1>"The order for the next truck"</h1>
+      <h1>"The order for {@truck}"</h1>
       <p>
         "Whole cartons to last until the truck after it, with a cushion in case that one can’t get through."
       </p>
@@ -34,12 +38,14 @@ view OrderScreen() at "/order" in Layout {
   <OpenQueries/>
   <section class="panel">
     <h2>"Draft"</h2>
-    <DraftTable lines={@lines}/>
+    <DraftTable lines={state.draft_lines}/>
   </section>
   <section class="panel">
     if @wanted.is_empty() {
       <h2>"Nothing more to order"</h2>
-      <p class="muted">"Every supply that has an estimate is covered, or you’ve set it to 0."</p>
+      <p class="muted">
+        "Every supply that has an estimate is covered once this truck comes, or you’ve set it to 0."
+      </p>
     } else {
       <Message lines={@wanted}/>
     }
@@ -51,10 +57,10 @@ view Plan() {
   fn set_cushion(cushion: Cushion) { state.change(diary => diary.trucks.cushion = cushion) }
 
   <ol class="plan panel">
-    <li><b>{days.with_weekday(state.trucks.next)}</b>"This order arrives"</li>
-    <li><b>{days.with_weekday(state.trucks.after_next)}</b>"The truck after is due"</li>
+    <li><b>{days.with_weekday(state.draft_trucks.next)}</b>"This order arrives"</li>
+    <li><b>{days.with_weekday(state.draft_trucks.after_next)}</b>"The truck after is due"</li>
     <li>
-      <b>{days.with_weekday(state.trucks.last_day)}</b>
+      <b>{days.with_weekday(state.draft_trucks.last_day)}</b>
       <select
         aria-label="Cushion"
         value={state.diary.trucks.cushion}
@@ -111,7 +117,7 @@ fn message(lines: [Line]) -> Text {
     "{supply.name}: {supply.unit.kind.packs(cartons)} of {supply.quantity(supply.carton())}"
   })
 
-  "Order for the truck on {days.with_year(state.trucks.next)}\n\n{goods.join("\n")}"
+  "Order for the truck on {days.with_year(state.draft_trucks.next)}\n\n{goods.join("\n")}"
 }
 
 fn total(lines: [Line]) -> Text {

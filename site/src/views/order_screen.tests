@@ -1,8 +1,9 @@
-import test_tabs { css, open_tab }
+import test_tabs { BrowserTab, css, open_tab }
 import ../rules/diary { Diary }
 import ../rules/entries { Shelf }
 import ../rules/helpers {
-  counted_last_year, delivery_of, march, monthly_studio, red, small_studio, working_studio,
+  counted_last_year, delivery_of, march, monthly_studio, red, small_studio, studio_with_notice,
+  working_studio,
 }
 import ./pages { count_shelf, drafted, facts_about, open_with }
 
@@ -178,4 +179,50 @@ test "a number that was chosen for one truck isn't kept for the next" {
 
   // Red will be gone by 22 March, and 10 tubs are needed from then.
   expect drafted(tab)[0] == "2"
+}
+
+fn sum_of_red(tab: BrowserTab) -> Text {
+  "{tab.texts(css(".figure"))[..5].join(" ")}: {tab.value("Cartons of Red")}"
+}
+
+// Goes to the outlook, and returns red's heading and date.
+fn outlook_of_red(tab: BrowserTab) -> List<Text> {
+  tab.click("Outlook")
+  tab.texts(css(".runway h3, .when"))[..2]
+}
+
+test "an order on its cut-off day still makes the next truck" {
+  tab = open_with(studio_with_notice(7), "/order")
+  expect tab.is_visible("The order for the next truck") and sum_of_red(tab) == "20 20 5 0 35: 6"
+  expect tab.has_text(css(".message"), "Order for the truck on 8 Mar 2027")
+}
+
+test "a day later, the draft is for the truck after, and the screen and the message say so" {
+  tab = open_with(studio_with_notice(8), "/order")
+  expect tab.is_visible("The order for the truck on 5 Apr") and sum_of_red(tab) == "20 20 0 0 40: 7"
+  expect tab.texts(css(".plan b")) == ["Mon 5 Apr", "Mon 3 May", "Mon 31 May"]
+  tab.click("Copy")
+  expect tab.copied() == "Order for the truck on 5 Apr 2027\n\nRed: 7 cartons of 6 tubs"
+  expect outlook_of_red(tab) == ["Runs out before the truck after", "Tue 16 Mar"]
+}
+
+test "a draft for the second truck allows for what the first brings, and goes on the second" {
+  tab = open_with(studio_with_notice(10, [(24, 0)]))
+  expect outlook_of_red(tab) == ["Runs out if a truck is missed", "Mon 19 Apr"]
+  expect drafted(tab)[0] == "6" and sum_of_red(tab) == "20 20 9 0 31: 6"
+  expect tab.texts(css(".aside")) == ["counting 24 ordered"]
+  tab.click("Mark as ordered")
+  expect tab.is_visible("Nothing more to order") and sum_of_red(tab) == "20 20 9 36 0: 0"
+  expect outlook_of_red(tab) == ["Enough for now", "Tue 8 Jun"]
+}
+
+test "the sum counts only as much of a later truck's goods as comes in time" {
+  tab = open_with(studio_with_notice(0, [(24, 1)]), "/order")
+  expect sum_of_red(tab) == "20 20 5 20 15: 3" and tab.texts(css(".aside")) == ["and 4 too late"]
+}
+
+test "with a long notice, the draft is for the third truck" {
+  tab = open_with(studio_with_notice(40, [(12, 0), (30, 1)]), "/order")
+  expect tab.texts(css(".plan b")) == ["Mon 3 May", "Mon 31 May", "Mon 28 Jun"]
+  expect sum_of_red(tab) == "20 20 10 0 30: 5"
 }
