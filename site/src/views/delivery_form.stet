@@ -25,15 +25,14 @@ data Row { supply: Supply, counted_on: List<Day>, typed: Text = "", shelf: Shelf
 // A truck may be this many days early and still be taken for the one that's expected.
 const days_early = 3
 
-// Starts from all that's still owed on orders placed by `day`, so that only the differences have to
-// be typed.
+// Starts from all that's expected on the next truck from orders placed by `day`, so that only the
+// differences have to be typed.
 pub fn expected(day: Day) -> Start {
-  book = orders.book(state.diary).filter(it => it.day <= day or it.event is :delivery(_))
+  placed_later = state.diary.entries.filter(it => it.day > day).map(it => it.id)
   var lines = List<Arrival>()
   for it in state.outlooks {
-    amount = amounts.EnteredAmount.of(
-      orders.total(orders.owed(book, it.supply.id, state.diary.next_truck))
-    ) else 0
+    due = it.owed.filter(owed => owed.turn == 0 and not placed_later.has(owed.order))
+    amount = amounts.EnteredAmount.of(orders.total(due)) else 0
 
     // If that day's count is queried, it was most likely made after unpacking.
     is_counted = it.history.queries.any(query => query.count.day == day)

@@ -1,6 +1,6 @@
 // The orders that haven't come in full.
 import ../rules/days
-import ../rules/entries { Entry }
+import ../rules/entries { Entry, Order }
 import ../rules/orders
 import ../state
 import ./forms
@@ -18,13 +18,21 @@ pub view OpenOrders() {
     <ul class="list">
       for entry in @book {
         goods = @waiting.get(entry.id) else continue
-        <OpenOrder entry={entry} goods={goods} is_passed_over={is_passed_over(entry, @book)}/>
+        :order(order) = entry.event else continue
+        <OpenOrder
+          entry={entry}
+          order={order}
+          goods={goods}
+          is_passed_over={is_passed_over(entry, @book)}
+        />
       }
     </ul>
   </section>
 }
 
-view OpenOrder(entry: Entry, goods: List<Text>, is_passed_over: Bool) {
+view OpenOrder(entry: Entry, order: Order, goods: List<Text>, is_passed_over: Bool) {
+  live truck_day = state.trucks.day_of(state.diary.turn_of(order.truck))
+
   fn give_up() {
     id = entry.id
     state.change_with_undo(
@@ -35,7 +43,9 @@ view OpenOrder(entry: Entry, goods: List<Text>, is_passed_over: Bool) {
 
   <li>
     <div>
-      <b>"Ordered {days.short(entry.day)} "</b>
+      <b class="ordered">
+        "Ordered {days.short(entry.day)}, for the truck on {days.short(@truck_day)} "
+      </b>
       if is_passed_over {
         <span class="badge warning">"A delivery came without these"</span>
       }
@@ -59,7 +69,12 @@ fn still_to_come(book: [Entry]) -> Map<Int, List<Text>> {
   goods
 }
 
+// An order that was on a later truck wasn't expected yet.
 fn is_passed_over(order: Entry, book: [Entry]) -> Bool {
   later = book.filter(it => (it.day, it.id) > (order.day, order.id))
-  later.any(it => it.event is :delivery(delivery) and not delivery.is_extra)
+  later.any(
+    it => it.event is :delivery(delivery)
+      and not delivery.is_extra
+      and orders.truck_then(order, it) == delivery.next_truck
+  )
 }
