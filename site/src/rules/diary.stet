@@ -23,7 +23,9 @@ pub type Diary {
   pub trucks: Trucks,
   pub readonly next_truck: TruckNumber = 0,
   // The numbers of cartons that the coordinator has chosen in place of the draft's, by supply.
+  // They hold only while the draft is for the truck `chosen_for`.
   pub chosen: Map<Int, ChosenCartons> = Map(),
+  pub chosen_for: TruckNumber = 0,
   pub is_example: Bool = false,
 }
   // No two supplies or entries share an id. A backup that breaks this can't be read.
@@ -85,6 +87,7 @@ pub spec fn Diary.differs_only_in_entries(self, other: Diary) -> Bool {
     and @trucks == other.trucks
     and @next_truck == other.next_truck
     and identical(@chosen, other.chosen)
+    and @chosen_for == other.chosen_for
     and @is_example == other.is_example
 }
 

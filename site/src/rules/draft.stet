@@ -1,14 +1,14 @@
 // The order for the first truck that the supplier can still make.
 import ./amounts { Amount, EnteredAmount }
 import ./days { Day, EnteredDay }
-import ./diary { Diary }
+import ./diary { ChosenCartons, Diary }
 import ./entries { Entry, Order, OrderLine, TruckNumber }
 import ./need { Cartons, Need }
 import ./order_spec
 import ./orders
 import ./outlook { Outlook }
 import ./supplies { Supply }
-import ./trucks { Turn }
+import ./trucks { Trucks, Turn }
 
 // `need` is none until the supply has an estimate.
 pub data Line { supply: Supply, on_order: Amount, chosen: Cartons?, need: Need? = none }
@@ -23,11 +23,12 @@ pub fn lines(diary: Diary, outlooks: [Outlook], today: Day) -> List<Line> {
 
   (studio, trucks) = (diary.calendar(), diary.trucks.schedule(today))
   turn = diary.trucks.drafted(today)
+  are_choices_kept = diary.chosen_for == truck_for(diary, today)
   outlooks.map(it => {
     var line = Line {
       supply: it.supply,
       on_order: it.on_order,
-      chosen: diary.chosen.get(it.supply.id),
+      chosen: if are_choices_kept { diary.chosen.get(it.supply.id) } else { none },
     }
 
     if it.forecast(studio, trucks, today) is some(ahead) {
@@ -42,13 +43,21 @@ pub fn lines(diary: Diary, outlooks: [Outlook], today: Day) -> List<Line> {
 pub spec fn Line.is_drafted_from(self, it: Outlook, diary: Diary, today: Day) -> Bool {
   @supply == it.supply
     and @on_order == it.on_order
-    and (@chosen else -1) == (diary.chosen.get(it.supply.id) else -1)
+    and (@chosen else -1) == choice(diary, it.supply.id, today)
     and match it.forecast(diary.calendar(), diary.trucks.schedule(today), today) {
       some(ahead) =>
         @need == Need.of(ahead, diary.trucks.drafted(today), it.supply.per_carton * 100)
       else => @need is none
     }
 }
+
+// The cartons that were chosen for the draft's truck, or else -1.
+spec fn choice(diary: Diary, supply: Int, today: Day) -> Int {
+  if diary.chosen_for != drafted_truck(diary, today) { return -1 }
+  diary.chosen.get(supply) else -1
+}
+
+spec fn drafted_truck(diary: Diary, today: Day) -> Int { diary.next_truck + diary.trucks.drafted(today) }
 
 // Whole cartons, as many as the coordinator chose, or else as many as were suggested.
 pub spec fn Line.amount(self) -> Int {
@@ -131,7 +140,7 @@ pub spec fn is_placed(order: Order, before: Diary, after: Diary, today: Day) -> 
   after.entries.last() is some(placed)
     and placed.event is :order(written)
     and written.lines == order.lines
-    and written.truck == before.next_truck + before.trucks.drafted(today)
+    and written.truck == drafted_truck(before, today)
     and after.entries == before.entries + [placed]
     and after.chosen.is_empty()
     and after.supplies == before.supplies
@@ -187,20 +196,55 @@ spec fn is_added(goods: [OrderLine], before: [Entry], after: [Entry]) -> Bool {
   }
 }
 
-// Moves the draft on to the following truck.
-pub fn truck_came(edit diary: Diary, day: EnteredDay, expected: Day? = none) {
+// Sets one line's cartons. With none, it follows the suggestion again.
+pub fn choose(edit diary: Diary, supply: Int, cartons: ChosenCartons?, today: Day) {
+  claim every it: Int {
+    choice(diary, it, today) == if it == supply { cartons else -1 } else { choice(old diary, it, today) }
+  }
+
+  drop_old_choices(edit diary, today)
+  if cartons is some(number) { diary.chosen[supply] = number } else { _ = diary.chosen.swap_remove(supply) }
+}
+
+// Sets the trucks' dates and the notice. Each order keeps its truck's place in line.
+pub fn set_trucks(edit diary: Diary, expected: Trucks, today: Day) {
+  claim diary.trucks == expected and diary.next_truck == old diary.next_truck
+  claim diary.entries == old diary.entries and choices_stay_with_their_truck(old diary, diary, today)
+
+  drop_old_choices(edit diary, today)
+  diary.trucks = expected
+  drop_old_choices(edit diary, today)
+}
+
+// Moves every truck up one, with its orders.
+pub fn truck_came(edit diary: Diary, day: EnteredDay, today: Day, expected: Day? = none) {
   claim diary.trucks == ((old diary.trucks).after_arrival(day, expected) else old diary.trucks)
   claim diary.entries == old diary.entries
+  claim diary.next_truck == old diary.next_truck + if (old diary.trucks).after_arrival(day, expected) is none { 0 } else { 1 }
+  claim choices_stay_with_their_truck(old diary, diary, today)
 
   // Only the coordinator can make that truck sooner than it was while this one was awaited.
   claim expected is not none
     or diary.trucks == old diary.trucks
     or diary.trucks.next >= (old diary.trucks).schedule(day).after_next
 
-  // No number that was chosen for one truck stands in for another's suggestion.
-  claim if diary.trucks != old diary.trucks { diary.chosen.is_empty() }
-
-  diary.trucks = diary.trucks.after_arrival(day, expected) else return
+  later = diary.trucks.after_arrival(day, expected) else return
+  drop_old_choices(edit diary, today)
+  diary.trucks = later
   diary.count_truck()
-  diary.chosen = Map()
+  drop_old_choices(edit diary, today)
+}
+
+// They're dropped and not just passed over, so that they don't return if the draft moves back.
+fn drop_old_choices(edit diary: Diary, today: Day) {
+  truck = truck_for(diary, today)
+  if diary.chosen_for != truck { diary.chosen = Map() }
+  diary.chosen_for = truck
+}
+
+// No number that was chosen for one truck stands in for another's suggestion, and none is lost
+// while the draft is still for its truck.
+spec fn choices_stay_with_their_truck(before: Diary, after: Diary, today: Day) -> Bool {
+  if drafted_truck(after, today) != drafted_truck(before, today) { return after.chosen.is_empty() }
+  every supply: Int { choice(after, supply, today) == choice(before, supply, today) }
 }

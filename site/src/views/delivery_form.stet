@@ -99,10 +99,10 @@ pub view DeliveryForm(start: Start) {
     }
 
     delivery = Delivery { lines, is_extra: @is_extra }
-    (replacing, moves_trucks) = (start.replacing, @is_truck)
+    (replacing, moves_trucks, today) = (start.replacing, @is_truck, state.today)
     state.change_with_undo("Delivery saved.", diary => {
       orders.log_delivery(edit diary, delivery, came_on, replacing)
-      if moves_trucks { draft.truck_came(edit diary, came_on, next) }
+      if moves_trucks { draft.truck_came(edit diary, came_on, today, next) }
     })
 
     forms.close()

@@ -79,10 +79,10 @@ view Stepper(line: Line) {
 
   // Going back to the suggestion lets the line follow later counts again.
   fn choose(cartons: Int) {
-    id = line.supply.id
-    if cartons == line.suggested() { return state.change(it => _ = it.chosen.swap_remove(id)) }
+    (id, today) = (line.supply.id, state.today)
+    if cartons == line.suggested() { return state.change(it => draft.choose(edit it, id, none, today)) }
     chosen = ChosenCartons.of(cartons) else return
-    state.change(it => it.chosen[id] = chosen)
+    state.change(it => draft.choose(edit it, id, chosen, today))
   }
 
   <div class="stepper" class.none={line.cartons() == 0}>

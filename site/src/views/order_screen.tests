@@ -1,4 +1,4 @@
-import test_tabs { BrowserTab, css, open_tab }
+import test_tabs { BrowserTab, css, open_tab, wait }
 import ../rules/diary { Diary }
 import ../rules/entries { Shelf }
 import ../rules/helpers {
@@ -225,4 +225,55 @@ test "with a long notice, the draft is for the third truck" {
   tab = open_with(studio_with_notice(40, [(12, 0), (30, 1)]), "/order")
   expect tab.texts(css(".plan b")) == ["Mon 3 May", "Mon 31 May", "Mon 28 Jun"]
   expect sum_of_red(tab) == "20 20 10 0 30: 5"
+}
+
+fn choose_red(tab: BrowserTab, cartons: Str) {
+  tab.type("Cartons of Red", cartons)
+  tab.press("enter")
+}
+
+fn change_trucks(tab: BrowserTab, field: Str, typed: Str) {
+  tab.click("Change truck dates")
+  tab.type(field, typed)
+  tab.click("Save")
+}
+
+const notice = "Days’ notice the supplier needs"
+
+test "chosen cartons go when the draft moves to another truck, and stay when an earlier one comes" {
+  tab = open_with(studio_with_notice(3), "/order")
+  choose_red(tab, "9")
+  change_trucks(tab, notice, "8")
+  expect drafted(tab)[0] == "7"
+  choose_red(tab, "9")
+  tab.click("Outlook")
+  tab.click("Log a delivery")
+  tab.type("Red delivered", "6")
+  tab.click("This was the truck due on 8 Mar")
+  tab.click("Save")
+  expect drafted(tab)[0] == "9" and tab.texts(css(".plan b"))[0] == "Mon 5 Apr"
+}
+
+test "chosen cartons stay when their truck's date changes, and don't return with the draft" {
+  tab = open_with(studio_with_notice(3), "/order")
+  choose_red(tab, "9")
+  change_trucks(tab, "Next truck", "2027-03-09")
+  expect drafted(tab)[0] == "9"
+  change_trucks(tab, notice, "20")
+  change_trucks(tab, notice, "3")
+  expect drafted(tab)[0] == "6"
+}
+
+test "chosen cartons go when the cut-off passes overnight, and another choice doesn't revive them" {
+  tab = open_with(studio_with_notice(7), "/order")
+  choose_red(tab, "9")
+  wait(24h)
+  expect tab.is_visible("The order for the truck on 5 Apr") and drafted(tab)[0] == "7"
+  if each(true, false) {
+    tab.click("More White")
+    expect drafted(tab) == ["7", "1", "0"]
+  } else {
+    change_trucks(tab, notice, "0")
+    expect drafted(tab)[0] == "6"
+  }
 }

@@ -1,6 +1,7 @@
 // Sets when the next two trucks are expected, and the notice that the supplier needs.
 import time
 import ../rules/days
+import ../rules/draft
 import ../rules/trucks { Gap, Notice, Trucks }
 import ../state
 import ./delivery_form
@@ -9,7 +10,8 @@ import ./forms
 
 pub view TrucksForm() {
   fn save(entered: Trucks) {
-    state.change_with_undo("Truck dates saved.", diary => diary.trucks = entered)
+    today = state.today
+    state.change_with_undo("Truck dates saved.", diary => draft.set_trucks(edit diary, entered, today))
   }
 
   <TrucksDialog
