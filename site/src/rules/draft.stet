@@ -1,5 +1,6 @@
 // The order for the first truck that the supplier can still make.
 import ./amounts { Amount, EnteredAmount }
+import ./calendar { Calendar }
 import ./days { Day, EnteredDay }
 import ./diary { ChosenCartons, Diary }
 import ./entries { Entry, Order, OrderLine, TruckNumber }
@@ -62,6 +63,21 @@ spec fn drafted_truck(diary: Diary, today: Day) -> Int { diary.next_truck + diar
 // Whole cartons, as many as the coordinator chose, or else as many as were suggested.
 pub spec fn Line.amount(self) -> Int {
   (@chosen else (@need?.cartons() else 0)) * @supply.per_carton * 100
+}
+
+// The cut-off is a warning once the studio opens on no more than this many days before it's past.
+const days_of_warning = 3
+
+pub fn is_urgent(draft: [Line], studio: Calendar, cut_off: Day, today: Day) -> Bool {
+  require today <= cut_off
+  claim result == (draft.any(line => line.amount() > 0) and range_list(today, cut_off + 1).count(day => studio.load_on(day) > 0) <= 3)
+
+  var open_days = 0
+  for day in today..=cut_off {
+    if studio.load_on(day) > 0 { open_days += 1 }
+  }
+
+  open_days <= days_of_warning and draft.any(line => line.cartons() > 0)
 }
 
 // Returns none if a line is too large to record, which only a wild count could cause.

@@ -83,7 +83,7 @@ test "an older diary or backup has no notice, and its orders are on the next tru
   tab.click("Order")
   expect tab.texts(css(".ordered, .awaited"))
     == ["Ordered 8 Feb, for the truck on 8 Mar", "Red, 24 tubs"]
-  expect tab.value("Cartons of Red") == "2"
+  expect tab.value("Cartons of Red") == "2" and tab.count(css(".order-by")) == 0
 }
 
 test "a backup keeps the notice, and each order's truck" {

@@ -11,6 +11,7 @@ import ./forms
 import ./future_entries { FutureNotice }
 import ./layout { Layout }
 import ./open_orders { OpenOrders }
+import ./order_by { OrderBy }
 import ./queries { OpenQueries }
 import ./trucks_form { OverdueNotice }
 
@@ -32,6 +33,7 @@ view OrderScreen() at "/order" in Layout {
     </hgroup>
     <button on.click={forms.open(:trucks)}>"Change truck dates"</button>
   </header>
+  <OrderBy/>
   <Plan/>
   <FutureNotice/>
   <OverdueNotice/>

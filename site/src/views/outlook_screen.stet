@@ -4,6 +4,7 @@ import ../state
 import ./future_entries { FutureNotice }
 import ./headline { Headline }
 import ./layout { Layout }
+import ./order_by { OrderBy }
 import ./queries { OpenQueries }
 import ./runway { Ranked, RunwayChart }
 import ./trucks_form { OverdueNotice }
@@ -19,6 +20,7 @@ view OutlookScreen() at "/" in Layout {
 
   <title>"Paint Shelf"</title>
   <Headline rows={@rows} delay={@delay}/>
+  <OrderBy/>
   <FutureNotice/>
   <OverdueNotice/>
   <OpenQueries/>
