@@ -18,7 +18,7 @@ pub data Forecast {
 } where today <= restart <= trucks.next
 
 // `left` has the last day's truck in it, and `missed` is all that was wanted and wasn't there.
-pub data Outcome { left: Amount, missed: Amount }
+pub data Outcome { left: Amount, missed: Amount, first_short: Day? }
 
 pub fn Forecast.of(on_shelf: Amount, owed: [Owed], usage: Usage, trucks: Schedule, today: Day) -> Forecast {
   require today <= trucks.next
@@ -45,18 +45,21 @@ pub fn Forecast.carry(self, stock: Amount, from: Day, to: Day) -> Outcome {
   require @today <= from <= to
   claim result.left == @exact_left(stock, from, to)
   claim result.missed == @exact_missed(stock, from, to)
+  claim @is_first_short(result.first_short, stock, from, to)
 
-  var left = stock, missed: Amount = 0, load: Load = @load_by(from)
+  var left = stock, missed: Amount = 0, first_short: Day? = none, load: Load = @load_by(from)
   for day in from..to {
     invariant load == @load_by(day)
     invariant left == @exact_left(stock, from, day) and missed == @exact_missed(stock, from, day)
+    invariant @is_first_short(first_short, stock, from, day)
 
     wanted = @use_on(day + 1, edit load)
+    if wanted > left and first_short is none { first_short = day + 1 }
     missed += max(0, wanted - left)
     left = max(0, left - wanted) + @arriving(day + 1)
   }
 
-  Outcome { left, missed }
+  Outcome { left, missed, first_short }
 }
 
 // Returns the first day short after `from`, or none if that's past the horizon.
@@ -128,6 +131,11 @@ pub spec fn Forecast.exact_missed(self, stock: Int, from: Day, day: Day) -> Int 
 
   if day <= from { return 0 }
   @exact_missed(stock, from, day - 1) + max(0, @wanted_on(day) - @exact_left(stock, from, day - 1))
+}
+
+pub spec fn Forecast.is_first_short(self, first: Day?, stock: Int, from: Day, to: Day) -> Bool {
+  day = first else return @exact_missed(stock, from, to) == 0
+  from < day <= to and @exact_missed(stock, from, day - 1) == 0 and @exact_missed(stock, from, day) > 0
 }
 
 pub spec fn Forecast.left_on(self, day: Day) -> Int {

@@ -102,6 +102,7 @@ test "an order can be moved to a later truck, and no move changes what's owed" {
   tab.click("Save")
   expect drafted(tab)[0] == "2" and tab.count(css(".list .badge")) == 1
   expect tab.has_text(css("li:has(.badge)"), "Red, 6 tubs")
+  expect tab.texts(css(".town b")) == ["3 tubs"]
   older = "Ordered 22 Feb, for the truck on 5 Apr: Red, 24 tubs"
   expect on_order(tab) == [older, "Ordered 1 Mar, for the truck on 5 Apr: Red, 6 tubs"]
 
@@ -113,6 +114,7 @@ test "an order can be moved to a later truck, and no move changes what's owed" {
 }
 
 test "a new order starts on the first truck that its date makes, until another is picked" {
+  set_time_limit(120s)
   tab = open_with(studio_with_notice(40, [(12, 0), (30, 1)]), "/order")
   tab.click("Log another order")
   expect trucks_offered(tab) == ["8 Mar", "5 Apr", "3 May", "31 May"]

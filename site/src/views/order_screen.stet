@@ -8,6 +8,7 @@ import ../rules/trucks { Cushion }
 import ../state
 import ./draft_table { DraftTable }
 import ./forms
+import ./from_town { FromTown }
 import ./future_entries { FutureNotice }
 import ./layout { Layout }
 import ./open_orders { OpenOrders }
@@ -52,6 +53,7 @@ view OrderScreen() at "/order" in Layout {
       <Message lines={@wanted}/>
     }
   </section>
+  <FromTown/>
   <OpenOrders/>
 }
 

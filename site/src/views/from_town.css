@@ -1,0 +1,3 @@
+.supply { flex: 1 }
+small { display: block }
+b { white-space: nowrap }
