@@ -58,7 +58,9 @@ spec fn choice(diary: Diary, supply: Int, today: Day) -> Int {
   diary.chosen.get(supply) else -1
 }
 
-spec fn drafted_truck(diary: Diary, today: Day) -> Int { diary.next_truck + diary.trucks.drafted(today) }
+spec fn drafted_truck(diary: Diary, today: Day) -> Int {
+  diary.next_truck + diary.trucks.drafted(today)
+}
 
 // Whole cartons, as many as the coordinator chose, or else as many as were suggested.
 pub spec fn Line.amount(self) -> Int {
@@ -70,7 +72,9 @@ const days_of_warning = 3
 
 pub fn is_urgent(draft: [Line], studio: Calendar, cut_off: Day, today: Day) -> Bool {
   require today <= cut_off
-  claim result == (draft.any(line => line.amount() > 0) and range_list(today, cut_off + 1).count(day => studio.load_on(day) > 0) <= 3)
+  claim result
+    == (draft.any(line => line.amount() > 0)
+      and range_list(today, cut_off + 1).count(day => studio.load_on(day) > 0) <= 3)
 
   var open_days = 0
   for day in today..=cut_off {
@@ -215,17 +219,23 @@ spec fn is_added(goods: [OrderLine], before: [Entry], after: [Entry]) -> Bool {
 // Sets one line's cartons. With none, it follows the suggestion again.
 pub fn choose(edit diary: Diary, supply: Int, cartons: ChosenCartons?, today: Day) {
   claim every it: Int {
-    choice(diary, it, today) == if it == supply { cartons else -1 } else { choice(old diary, it, today) }
+    choice(diary, it, today)
+      == if it == supply { cartons else -1 } else { choice(old diary, it, today) }
   }
 
   drop_old_choices(edit diary, today)
-  if cartons is some(number) { diary.chosen[supply] = number } else { _ = diary.chosen.swap_remove(supply) }
+  if cartons is some(number) {
+    diary.chosen[supply] = number
+  } else {
+    _ = diary.chosen.swap_remove(supply)
+  }
 }
 
 // Sets the trucks' dates and the notice. Each order keeps its truck's place in line.
 pub fn set_trucks(edit diary: Diary, expected: Trucks, today: Day) {
   claim diary.trucks == expected and diary.next_truck == old diary.next_truck
-  claim diary.entries == old diary.entries and choices_stay_with_their_truck(old diary, diary, today)
+  claim diary.entries == old diary.entries
+    and choices_stay_with_their_truck(old diary, diary, today)
 
   drop_old_choices(edit diary, today)
   diary.trucks = expected
@@ -236,7 +246,9 @@ pub fn set_trucks(edit diary: Diary, expected: Trucks, today: Day) {
 pub fn truck_came(edit diary: Diary, day: EnteredDay, today: Day, expected: Day? = none) {
   claim diary.trucks == ((old diary.trucks).after_arrival(day, expected) else old diary.trucks)
   claim diary.entries == old diary.entries
-  claim diary.next_truck == old diary.next_truck + if (old diary.trucks).after_arrival(day, expected) is none { 0 } else { 1 }
+  claim diary.next_truck
+    == old diary.next_truck
+      + if (old diary.trucks).after_arrival(day, expected) is none { 0 } else { 1 }
   claim choices_stay_with_their_truck(old diary, diary, today)
 
   // Only the coordinator can make that truck sooner than it was while this one was awaited.
@@ -262,5 +274,7 @@ fn drop_old_choices(edit diary: Diary, today: Day) {
 // while the draft is still for its truck.
 spec fn choices_stay_with_their_truck(before: Diary, after: Diary, today: Day) -> Bool {
   if drafted_truck(after, today) != drafted_truck(before, today) { return after.chosen.is_empty() }
-  every supply: Int { choice(after, supply, today) == choice(before, supply, today) }
+  every supply: Int {
+    choice(after, supply, today) == choice(before, supply, today)
+  }
 }

@@ -60,8 +60,15 @@ pub proof fn a_placed_draft_isnt_drafted_again(
   prove every i, line in drafted { (line.supply.id == it.supply.id) == (i == shelf) }
   prove order_spec.amount_in(order.lines, it.supply.id) == was.amount()
   (studio, trucks) = (before.calendar(), before.trucks.schedule(today))
-  if it.forecast(studio, trucks, today) is some(one) and later.forecast(studio, trucks, today) is some(other) {
-    need.nothing_is_ordered_twice(one, other, before.trucks.drafted(today), was.cartons(), it.supply.per_carton * 100)
+  if it.forecast(studio, trucks, today) is some(one)
+      and later.forecast(studio, trucks, today) is some(other) {
+    need.nothing_is_ordered_twice(
+      one,
+      other,
+      before.trucks.drafted(today),
+      was.cartons(),
+      it.supply.per_carton * 100,
+    )
   }
 }
 

@@ -20,7 +20,13 @@ pub data Forecast {
 // `left` has the last day's truck in it, and `missed` is all that was wanted and wasn't there.
 pub data Outcome { left: Amount, missed: Amount, first_short: Day? }
 
-pub fn Forecast.of(on_shelf: Amount, owed: [Owed], usage: Usage, trucks: Schedule, today: Day) -> Forecast {
+pub fn Forecast.of(
+  on_shelf: Amount,
+  owed: [Owed],
+  usage: Usage,
+  trucks: Schedule,
+  today: Day,
+) -> Forecast {
   require today <= trucks.next
 
   // Goods on the next truck restart the sum, just as they will once they're in the diary.
@@ -135,7 +141,9 @@ pub spec fn Forecast.exact_missed(self, stock: Int, from: Day, day: Day) -> Int 
 
 pub spec fn Forecast.is_first_short(self, first: Day?, stock: Int, from: Day, to: Day) -> Bool {
   day = first else return @exact_missed(stock, from, to) == 0
-  from < day <= to and @exact_missed(stock, from, day - 1) == 0 and @exact_missed(stock, from, day) > 0
+  from < day <= to
+    and @exact_missed(stock, from, day - 1) == 0
+    and @exact_missed(stock, from, day) > 0
 }
 
 pub spec fn Forecast.left_on(self, day: Day) -> Int {
@@ -152,5 +160,7 @@ pub spec fn brings_more(one: Forecast, other: Forecast, on: Day, extra: Int) -> 
     and other.trucks == one.trucks
     and other.today == one.today
     and other.restart == one.restart
-    and every day: Day { other.arriving(day) == one.arriving(day) + if day == on { extra } else { 0 } }
+    and every day: Day {
+      other.arriving(day) == one.arriving(day) + if day == on { extra } else { 0 }
+    }
 }

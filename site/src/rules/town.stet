@@ -40,5 +40,8 @@ fn shortage(ahead: Forecast, truck_day: Day) -> Shortage? {
   }
 
   outcome = ahead.until(truck_day)
-  Shortage { first_day: try outcome.first_short, amount: outcome.missed.ceil_div(amounts.one) * amounts.one }
+  Shortage {
+    first_day: try outcome.first_short,
+    amount: outcome.missed.ceil_div(amounts.one) * amounts.one,
+  }
 }

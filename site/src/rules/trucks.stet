@@ -45,7 +45,12 @@ pub fn Schedule.starting_at(self, turn: Turn) -> Schedule {
   claim result.last_day - result.after_next == @last_day - @after_next
 
   put_back = turn * @usual_gap
-  Schedule { ..self, next: @day_of(turn), after_next: @after_next + put_back, last_day: @last_day + put_back }
+  Schedule {
+    ..self,
+    next: @day_of(turn),
+    after_next: @after_next + put_back,
+    last_day: @last_day + put_back,
+  }
 }
 
 // A truck that's overdue could come at any time, and holds up all the others by as long.

@@ -12,7 +12,7 @@ pub view FromTown() {
       <hgroup>
         <h2>"Get from town"</h2>
         <p>
-          "The truck on {days.short(state.draft_trucks.next)} comes too late for these, so they aren’t in the order. This much, bought today, would cover the days until then."
+          "The truck on {days.short(state.draft_trucks.next)} comes too late for these, and the days until then aren’t ordered for. This much, bought today, would cover them."
         </p>
       </hgroup>
       <ul class="list">

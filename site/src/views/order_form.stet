@@ -24,6 +24,7 @@ pub view OrderForm(day: Day, order: Order, replacing: Int? = none) {
   } else {
     state.diary.turn_of(order.truck)
   }
+
   live turn = @picked else @first_turn
 
   fn save() {

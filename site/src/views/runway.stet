@@ -21,7 +21,8 @@ table heading(risk: Risk) -> Str {
 
 pub view RunwayChart(rows: List<Ranked>, trucks: Schedule) {
   // An order may be on a truck that comes after the cushion has ended.
-  live last_truck = trucks.day_of(rows.flat_map(row => row.outlook.owed.map(it => it.turn)).max() else 0)
+  live last_truck =
+    trucks.day_of(rows.flat_map(row => row.outlook.owed.map(it => it.turn)).max() else 0)
   live last_day = max(trucks.last_day, @last_truck)
   live line = Timeline { first: state.today, last: @last_day + (@last_day - state.today) / 7 }
 

@@ -77,7 +77,12 @@ fn recent(line: [Level]) -> List<Level> {
 fn forecast(it: Outlook) -> List<Level> {
   learned = it.estimate else return []
   last_count = it.history.trusted.find_last_where(move => move.kind != :delivered) else return []
-  expected = it.owed.sorted_by(order => order.turn).map(order => Movement { entry: 0, day: state.trucks.day_of(order.turn), kind: :delivered, amount: order.amount })
+  expected = it.owed.sorted_by(order => order.turn).map(order => Movement {
+    entry: 0,
+    day: state.trucks.day_of(order.turn),
+    kind: :delivered,
+    amount: order.amount,
+  })
 
   usage = Usage { rate: learned.rate, studio: state.studio }
   movements = it.history.trusted[last_count..] + expected

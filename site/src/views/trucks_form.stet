@@ -11,7 +11,10 @@ import ./forms
 pub view TrucksForm() {
   fn save(entered: Trucks) {
     today = state.today
-    state.change_with_undo("Truck dates saved.", diary => draft.set_trucks(edit diary, entered, today))
+    state.change_with_undo(
+      "Truck dates saved.",
+      diary => draft.set_trucks(edit diary, entered, today),
+    )
   }
 
   <TrucksDialog
