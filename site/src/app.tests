@@ -1,7 +1,8 @@
 import test_tabs { css, open_tab }
 import ./rules/diary { Diary }
+import ./rules/draft
 import ./rules/entries { Arrival, Count, Delivery, Order, OrderLine, Period }
-import ./rules/helpers { march, red, small_studio, working_studio }
+import ./rules/helpers { march, order_of, red, small_studio, working_studio }
 import ./rules/supplies { Supply, Unit }
 import ./views/pages { count_shelf, drafted, facts_about, open_with }
 
@@ -9,7 +10,7 @@ with test_tabs
 
 const screens = ["/", "/count", "/order", "/diary", "/studio", "/supplies/2"]
 
-const widths = [360, 768, 820, 900, 1024, 1280, 1920]
+const widths = [360, 768, 769, 820, 900, 1024, 1280, 1920]
 
 test "every screen fits a phone" {
   set_time_limit(120s)
@@ -21,7 +22,8 @@ test "every screen fits a phone" {
   }
 }
 
-// The draft has the largest carton of each unit, lines with no estimate, and a line to reset.
+// The draft has the largest carton of each unit, lines with no estimate, and a line to reset, which
+// has goods on an earlier truck and a later one.
 fn longest_labels() -> Diary {
   var diary = small_studio()
   for unit in Unit.all {
@@ -36,7 +38,10 @@ fn longest_labels() -> Diary {
 
   diary.record_count(red, march(-6), 99_999)
   diary.record_count(red, march(1), 1)
-  diary.chosen[red] = 999
+  diary.trucks.notice = 10
+  for truck in [0, 3] { diary.write(march(1), order_of(red, 9999, truck)) }
+
+  draft.choose(edit diary, red, 999, march(1))
   diary
 }
 
@@ -63,6 +68,34 @@ test "the draft breaks none of the example's one-word names, at any width" {
       expect tab.bounding_box(css("td .name", text: name)).height == one_line
     }
   }
+}
+
+test "on a phone, each supply takes two rows, however long its name" {
+  set_time_limit(120s)
+  var diary = longest_labels()
+  diary.put_supply(Supply { ..diary.supplies[0], name: "Quinacridone magenta, extra heavy body" })
+  tab = open_with(diary, "/order")
+  tab.resize(each(360, 768), 740)
+  (names, shortfalls) = (tab.bounding_boxes(css("td .name")), tab.bounding_boxes(css(".short")))
+  expect names.size == 8 and shortfalls.size == 8 and tab.texts(css(".figure")).size == 8
+  for i, cartons in tab.bounding_boxes(css(".cartons")) {
+    expect names[i].height < 30.0 and (names[i].y - shortfalls[i].y).abs() < 10.0
+    expect not names[i].overlaps(shortfalls[i])
+    expect cartons.height < 45.0 and cartons.y - names[i].y < 40.0
+  }
+}
+
+test "on a phone, a line's sum is shown on request, and on a wide screen it's always there" {
+  tab = open_with(working_studio(), "/order")
+  tab.resize(360, 740)
+  expect tab.texts(css(".figure")) == ["15", "8", "0"]
+  tab.click("Sum for White")
+  expect tab.texts(css(".figure")) == ["15", "20", "10", "10", "12", "8", "0"]
+  expect not tab.overflows_horizontally(css("html, .data-table, tbody td"))
+  tab.click("Sum for White")
+  expect tab.texts(css(".figure")).size == 3
+  tab.resize(769, 740)
+  expect tab.texts(css(".figure")).size == 15 and not tab.is_visible("Sum for White")
 }
 
 test "clicking and typing at random breaks no screen" {

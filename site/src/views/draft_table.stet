@@ -12,8 +12,20 @@ import ./swatch { Swatch }
 data Row { at: Int, id: Int, name: Text }
 pub Row is fields.Fields
 
-fn figure(field: Str, label: Str, width: data_table.Width? = none) -> data_table.Column {
-  data_table.column(field, label, width: width, numeric: true, has_data: false)
+fn figure(
+  field: Str,
+  label: Str,
+  cell_class: HtmlName = "sum",
+  width: data_table.Width? = none,
+) -> data_table.Column {
+  data_table.column(
+    field,
+    label,
+    width: width,
+    numeric: true,
+    cell_class: cell_class,
+    has_data: false,
+  )
 }
 
 pub view DraftTable(lines: List<Line>) {
@@ -23,8 +35,8 @@ pub view DraftTable(lines: List<Line>) {
     figure("cushion", "+\u{a0}Cushion"),
     figure("left", "− Left on arrival"),
     figure("on_order", "− On order"),
-    figure("short", "= Short by"),
-    figure("cartons", "Cartons or rolls", width: 236),
+    figure("short", "= Short by", "short"),
+    figure("cartons", "Cartons or rolls", "cartons", width: 236),
   ]
   live rows = List.filled_by(lines.size, at => Row {
     at,
@@ -51,15 +63,19 @@ pub view DraftTable(lines: List<Line>) {
         "left" => {
           <Figure amount={line.need?.left_at_truck}/>
           earlier = line.need?.earlier_trucks else 0
-          if earlier > 0 { <small class="aside muted">"counting {amounts.text(earlier)} ordered"</small> }
+          if earlier > 0 {
+            <small class="aside muted">"counting {amounts.text(earlier)} ordered"</small>
+          }
         }
         "on_order" => {
           <Figure amount={line.need?.on_order else line.on_order}/>
           too_late = line.need?.too_late else 0
-          if too_late > 0 { <small class="aside muted">"and {amounts.text(too_late)} too late"</small> }
+          if too_late > 0 {
+            <small class="aside muted">"and {amounts.text(too_late)} too late"</small>
+          }
         }
         "short" => <Figure amount={line.need?.shortfall()}/>
-        else => <Stepper line={line}/>
+        else => <div class="amount"><Stepper line={line}/><SumButton name={row.name}/></div>
       }
     }
   </data_table.Table>
@@ -74,13 +90,30 @@ view Figure(amount: Amount?) {
   <span class="figure" class.muted={(amount else 0) == 0}>{amount.map(amounts.text) else "?"}</span>
 }
 
+// This shows only on a phone, where the styles hide a row's sum until it's pressed.
+view SumButton(name: Str) {
+  var is_open = false
+
+  <button
+    class="ghost small show-sum"
+    aria-label="Sum for {name}"
+    aria-expanded={@is_open}
+    on.click={@is_open = not @is_open}
+  >
+    "Sum"<Icon name={if @is_open { icons.chevron_up } else { icons.chevron_down }}/>
+  </button>
+}
+
 view Stepper(line: Line) {
   live name = line.supply.name
 
   // Going back to the suggestion lets the line follow later counts again.
   fn choose(cartons: Int) {
     (id, today) = (line.supply.id, state.today)
-    if cartons == line.suggested() { return state.change(it => draft.choose(edit it, id, none, today)) }
+    if cartons == line.suggested() {
+      return state.change(it => draft.choose(edit it, id, none, today))
+    }
+
     chosen = ChosenCartons.of(cartons) else return
     state.change(it => draft.choose(edit it, id, chosen, today))
   }
