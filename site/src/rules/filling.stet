@@ -1,38 +1,6 @@
-// Shares a delivery among the orders for one supply. `owed` has what each is still owed, oldest
-// first, and `trucks` has the truck that each is expected on.
-import ./amounts { Amount }
-
-pub fn fill(edit owed: List<Amount>, trucks: [Int], delivered: Amount) {
-  require trucks.size == owed.size
-  claim owed == after_delivery(old owed, trucks, delivered)
-
-  var left = delivered
-  while left > 0 {
-    invariant owed.size == trucks.size
-    invariant after_delivery(owed, trucks, left) == after_delivery(old owed, trucks, delivered)
-
-    at = first_in_line(owed, trucks) else return
-    part = min(left, owed[at])
-    owed[at] -= part
-    left -= part
-  }
-}
-
-fn first_in_line(owed: [Amount], trucks: [Int]) -> Size? {
-  require trucks.size == owed.size
-  claim is_first(result else -1, owed, trucks)
-
-  var first: Size? = none
-  for at, amount in owed {
-    invariant is_first(first else -1, owed[..at], trucks)
-
-    if amount == 0 { continue }
-    if first is some(other) and trucks[other] <= trucks[at] { continue }
-    first = at
-  }
-
-  first
-}
+// How a delivery is shared among the orders for one supply, for the claims in orders.stet. `owed` has
+// what each is still owed, oldest first, and `trucks` has the truck that each is expected on. None of
+// this is built.
 
 pub spec fn after_delivery(owed: [Int], trucks: [Int], delivered: Int) -> [Int] {
   require trucks.size == owed.size and delivered >= 0 and every it in owed { it >= 0 }
@@ -59,7 +27,7 @@ spec fn is_ahead(one: Int, other: Int, trucks: [Int]) -> Bool {
 }
 
 // `at` is -1 if nothing is owed.
-spec fn is_first(at: Int, owed: [Int], trucks: [Int]) -> Bool {
+pub spec fn is_first(at: Int, owed: [Int], trucks: [Int]) -> Bool {
   (at == -1 or (0 <= at < owed.size and owed[at] > 0))
     and every i, it in owed { it <= 0 or i == at or (at >= 0 and is_ahead(at, i, trucks)) }
 }

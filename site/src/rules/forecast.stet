@@ -8,14 +8,17 @@ import ./trucks { Schedule, Turn }
 import ./usage { Usage }
 
 // Use is added up from today and rounded down, and then afresh from `restart`.
-pub data Forecast {
-  on_shelf: Amount,
-  owed: [Owed],
-  usage: Usage,
-  trucks: Schedule,
-  today: Day,
-  restart: Day,
-} where today <= restart <= trucks.next
+pub type Forecast {
+  pub readonly on_shelf: Amount,
+  pub readonly owed: [Owed],
+  pub readonly usage: Usage,
+  pub readonly trucks: Schedule,
+  pub readonly today: Day,
+  pub readonly restart: Day,
+  last_arrival: Day,
+}
+  claim @today <= @restart <= @trucks.next
+  claim every it in @owed { @trucks.day_of(it.turn) <= @last_arrival }
 
 // `left` has the last day's truck in it, and `missed` is all that was wanted and wasn't there.
 pub data Outcome { left: Amount, missed: Amount, first_short: Day? }
@@ -31,7 +34,8 @@ pub fn Forecast.of(
 
   // Goods on the next truck restart the sum, just as they will once they're in the diary.
   restart = if orders.due_on(owed, trucks, trucks.next) > 0 { trucks.next } else { today }
-  Forecast { on_shelf, owed, usage, trucks, today, restart }
+  last_arrival = owed.map(it => trucks.day_of(it.turn)).max() else today
+  Forecast { on_shelf, owed, usage, trucks, today, restart, last_arrival }
 }
 
 // The draft takes it that its truck will bring something.
@@ -39,7 +43,12 @@ pub fn Forecast.for_draft(self, turn: Turn) -> Forecast {
   Forecast { ..self, restart: if turn == 0 { @trucks.next } else { @restart } }
 }
 
-pub fn Forecast.arriving(self, day: Day) -> Amount { orders.due_on(@owed, @trucks, day) }
+pub fn Forecast.arriving(self, day: Day) -> Amount {
+  claim result == orders.due_on(@owed, @trucks, day)
+
+  // Most of the days that are looked at come after every order.
+  if day > @last_arrival { 0 } else { orders.due_on(@owed, @trucks, day) }
+}
 
 // Returns how the shelf stands at the close of `day`.
 pub fn Forecast.until(self, day: Day) -> Outcome {

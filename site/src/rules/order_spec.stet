@@ -66,6 +66,8 @@ pub spec fn truck_then(entry: Entry, logged: Entry) -> Int {
   max(delivery.next_truck, since?.from else order.truck)
 }
 
+pub spec fn trucks_then(earlier: [Entry], logged: Entry) -> [Int] { earlier.map(it => truck_then(it, logged)) }
+
 // What's still to come of each entry.
 pub spec fn owed(entries: [Entry], supply: Int) -> [Int] {
   claim result.size == entries.size and result.sum() == on_order(entries, supply)
@@ -73,8 +75,7 @@ pub spec fn owed(entries: [Entry], supply: Int) -> [Int] {
 
   last = entries.last() else return []
   earlier = entries[..entries.size - 1]
-  trucks = earlier.map(it => truck_then(it, last))
-  filling.after_delivery(owed(earlier, supply), trucks, received(last, supply))
+  filling.after_delivery(owed(earlier, supply), trucks_then(earlier, last), received(last, supply))
     + [ordered(last, supply)]
 }
 

@@ -47,15 +47,50 @@ fn still_owed(entries: [Entry], supply: Int) -> List<Amount> {
   for done, entry in entries {
     invariant found == order_spec.owed(entries[..done], supply)
 
-    delivered = received(entry, supply)
-    if delivered > 0 {
-      filling.fill(edit found, entries[..done].map(it => truck_then(it, entry)), delivered)
-    }
-
+    fill(edit found, entries[..done], entry, received(entry, supply))
     found.push(ordered(entry, supply))
   }
 
   found
+}
+
+// `waiting` has what each of the `earlier` entries is still owed.
+fn fill(edit waiting: List<Amount>, earlier: [Entry], delivery: Entry, delivered: Amount) {
+  proved require waiting.size == earlier.size
+
+  spec on_trucks = order_spec.trucks_then(earlier, delivery)
+  claim waiting == filling.after_delivery(old waiting, on_trucks, delivered)
+
+  var left = delivered
+  while left > 0 {
+    invariant waiting.size == earlier.size
+    invariant filling.after_delivery(waiting, on_trucks, left)
+      == filling.after_delivery(old waiting, on_trucks, delivered)
+
+    at = first_in_line(waiting, earlier, delivery) else return
+    part = min(left, waiting[at])
+    waiting[at] -= part
+    left -= part
+  }
+}
+
+fn first_in_line(waiting: [Amount], earlier: [Entry], delivery: Entry) -> Size? {
+  proved require waiting.size == earlier.size
+
+  spec on_trucks = order_spec.trucks_then(earlier, delivery)
+  claim filling.is_first(result else -1, waiting, on_trucks)
+
+  var first: Size? = none
+  for at, amount in waiting {
+    invariant filling.is_first(first else -1, waiting[..at], on_trucks)
+
+    if amount == 0 { continue }
+    truck = truck_then(earlier[at], delivery)
+    if first is some(other) and truck_then(earlier[other], delivery) <= truck { continue }
+    first = at
+  }
+
+  first
 }
 
 // Returns the truck that an order was expected on when a delivery was logged.
