@@ -42,12 +42,14 @@ pub fn lines(diary: Diary, outlooks: [Outlook], today: Day) -> List<Line> {
 
 // The line has this supply's own figures, and a sum just when its rate and its shelf are known.
 pub spec fn Line.is_drafted_from(self, it: Outlook, diary: Diary, today: Day) -> Bool {
+  (trucks, turn) = (diary.trucks.schedule(today), diary.trucks.drafted(today))
   @supply == it.supply
     and @on_order == it.on_order
     and (@chosen else -1) == choice(diary, it.supply.id, today)
-    and match it.forecast(diary.calendar(), diary.trucks.schedule(today), today) {
-      some(ahead) =>
-        @need == Need.of(ahead, diary.trucks.drafted(today), it.supply.per_carton * 100)
+    and (@need is none) == (it.estimate is none or it.on_shelf is none)
+    and match it.forecast(diary.calendar(), trucks, today) {
+      some(ahead) => @need is some(need)
+        and need.is_for(ahead.for_draft(turn), trucks.starting_at(turn), it.supply.per_carton * 100)
       else => @need is none
     }
 }
@@ -72,16 +74,23 @@ const days_of_warning = 3
 
 pub fn is_urgent(draft: [Line], studio: Calendar, cut_off: Day, today: Day) -> Bool {
   require today <= cut_off
-  claim result
-    == (draft.any(line => line.amount() > 0)
-      and range_list(today, cut_off + 1).count(day => studio.load_on(day) > 0) <= 3)
+  claim result == (draft.any(line => line.amount() > 0) and days_open(studio, today, cut_off) <= 3)
 
   var open_days = 0
   for day in today..=cut_off {
+    invariant open_days == if day == today { 0 } else { days_open(studio, today, day - 1) }
+
     if studio.load_on(day) > 0 { open_days += 1 }
   }
 
   open_days <= days_of_warning and draft.any(line => line.cartons() > 0)
+}
+
+spec fn days_open(studio: Calendar, first: Day, last: Day) -> Int {
+  decreases max(0, last - first)
+
+  earlier = if last <= first { 0 } else { days_open(studio, first, last - 1) }
+  earlier + if studio.load_on(last) > 0 { 1 } else { 0 }
 }
 
 // Returns none if a line is too large to record, which only a wild count could cause.
@@ -134,6 +143,7 @@ pub fn place(edit diary: Diary, order: Order, today: EnteredDay) {
 
 fn add_order(edit diary: Diary, order: Order, today: EnteredDay) {
   claim is_added(order.lines, old diary.entries, diary.entries)
+  claim is_written_last(old diary.entries, diary.entries)
 
   // If the clock has gone back, a delivery that's already come mustn't be taken to fill this order.
   var day = today
@@ -168,6 +178,13 @@ pub spec fn is_placed(order: Order, before: Diary, after: Diary, today: Day) -> 
     and after.trucks == before.trucks
     and after.next_truck == before.next_truck
     and is_added(order.lines, before.entries, after.entries)
+    and is_written_last(before.entries, after.entries)
+}
+
+// No delivery that has already come can fill the new entry.
+spec fn is_written_last(before: [Entry], after: [Entry]) -> Bool {
+  after.last() is some(added)
+    and every it in before { not order_spec.fills_orders(it) or it.day <= added.day }
 }
 
 // Logs an order that was placed some other way, or corrects the one that it's `replacing`.
@@ -192,6 +209,24 @@ pub fn log_order(
     if is_new { not diary.chosen.has(supply) } else { diary.chosen.get(supply) == cartons }
   }
 
+  // It's expected on the truck that was picked.
+  claim diary.entries.any(
+    it => it.event is :order(order)
+      and order.lines == goods
+      and diary.turn_of(order.truck) == turn
+      and (earlier is none or it.id == replacing)
+  )
+
+  // Moving an order to another truck changes no amount owed, on it or any other.
+  spec is_only_moved =
+    earlier is some(entry) and entry.day == day and entry.event is :order(it) and it.lines == goods
+  claim if is_only_moved {
+    every supply: Int {
+      order_spec.owed(order_spec.book(diary.entries), supply)
+        == order_spec.owed(order_spec.book(old diary.entries), supply)
+    }
+  }
+
   was = match diary.entries.first_where(it => it.id == replacing)?.event {
     some(:order(it)) => copy it
     else => Order { lines: [], truck: diary.next_truck + turn }
@@ -203,6 +238,24 @@ pub fn log_order(
     add_order(edit diary, order, day)
   } else {
     diary.write(day, :order(order), replacing)
+  }
+
+  spec before = old diary.entries
+  spec at = before.find_where(it => it.id == replacing) else 0
+  prove every supply: Int {
+    not is_only_moved
+      or order_spec.owed(order_spec.book(diary.entries), supply)
+        == order_spec.owed(order_spec.book(before), supply)
+  } by {
+    if is_only_moved {
+      order_spec.moving_an_order(
+        before[..at],
+        before[at],
+        diary.entries[at],
+        before[at + 1..],
+        supply,
+      )
+    }
   }
 
   // A number that was chosen before this order would have the same goods ordered again.

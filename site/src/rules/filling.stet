@@ -1,6 +1,6 @@
-// How a delivery is shared among the orders for one supply, for the claims in orders.stet. `owed` has
-// what each is still owed, oldest first, and `trucks` has the truck that each is expected on. None of
-// this is built.
+// How a delivery is shared among the orders for one supply, for the claims in orders.stet. `owed`
+// has what each is still owed, oldest first, and `trucks` has the truck that each is expected on.
+// None of this is built.
 
 pub spec fn after_delivery(owed: [Int], trucks: [Int], delivered: Int) -> [Int] {
   require trucks.size == owed.size and delivered >= 0 and every it in owed { it >= 0 }

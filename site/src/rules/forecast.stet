@@ -18,7 +18,7 @@ pub type Forecast {
   last_arrival: Day,
 }
   claim @today <= @restart <= @trucks.next
-  claim every it in @owed { @trucks.day_of(it.turn) <= @last_arrival }
+  claim every it in @owed { @trucks.exact_day(it.turn) <= @last_arrival }
 
 // `left` has the last day's truck in it, and `missed` is all that was wanted and wasn't there.
 pub data Outcome { left: Amount, missed: Amount, first_short: Day? }
@@ -31,6 +31,9 @@ pub fn Forecast.of(
   today: Day,
 ) -> Forecast {
   require today <= trucks.next
+  claim result.on_shelf == on_shelf and result.owed == owed and result.usage == usage
+  claim result.trucks == trucks and result.today == today
+  claim result.restart == if result.due_on(trucks.next) > 0 { trucks.next } else { today }
 
   // Goods on the next truck restart the sum, just as they will once they're in the diary.
   restart = if orders.due_on(owed, trucks, trucks.next) > 0 { trucks.next } else { today }
@@ -40,11 +43,13 @@ pub fn Forecast.of(
 
 // The draft takes it that its truck will bring something.
 pub fn Forecast.for_draft(self, turn: Turn) -> Forecast {
+  claim result == Forecast { ..self, restart: result.restart }
+
   Forecast { ..self, restart: if turn == 0 { @trucks.next } else { @restart } }
 }
 
 pub fn Forecast.arriving(self, day: Day) -> Amount {
-  claim result == orders.due_on(@owed, @trucks, day)
+  claim result == @due_on(day)
 
   // Most of the days that are looked at come after every order.
   if day > @last_arrival { 0 } else { orders.due_on(@owed, @trucks, day) }
@@ -64,7 +69,7 @@ pub fn Forecast.carry(self, stock: Amount, from: Day, to: Day) -> Outcome {
 
   var left = stock, missed: Amount = 0, first_short: Day? = none, load: Load = @load_by(from)
   for day in from..to {
-    invariant load == @load_by(day)
+    invariant load == @exact_load_by(day)
     invariant left == @exact_left(stock, from, day) and missed == @exact_missed(stock, from, day)
     invariant @is_first_short(first_short, stock, from, day)
 
@@ -87,7 +92,7 @@ pub fn Forecast.first_short(self, from: Day) -> Day? {
 
   var left = @until(from).left, load: Load = @load_by(from)
   for day in from..max(from, @restart) + usage.horizon {
-    invariant load == @load_by(day) and left == @left_on(day)
+    invariant load == @exact_load_by(day) and left == @left_on(day)
     invariant every earlier in from..day { not @is_short(earlier + 1) }
 
     wanted = @use_on(day + 1, edit load)
@@ -107,18 +112,26 @@ pub fn Forecast.wanted_between(self, from: Day, to: Day) -> Amount {
 
 // Returns the load that's been added up by the close of `day`.
 fn Forecast.load_by(self, day: Day) -> Load {
+  claim result == @exact_load_by(day)
+
   @usage.studio.load_between(if day < @restart { @today } else { @restart }, day)
 }
 
 fn Forecast.use_on(self, day: Day, edit load: Load) -> Amount {
-  proved require @today < day and load == @load_by(day - 1)
-  claim result == @wanted_on(day) and load == @load_by(day)
+  proved require @today < day and load == @exact_load_by(day - 1)
+  claim result == @wanted_on(day) and load == @exact_load_by(day)
 
   before = estimate.used_over(load, @usage.rate)
   load += @usage.studio.load_on(day)
   wanted = estimate.used_over(load, @usage.rate) - before
   if day == @restart { load = 0 }
   wanted
+}
+
+pub spec fn Forecast.due_on(self, day: Day) -> Int { orders.exact_due(@owed, @trucks, day) }
+
+spec fn Forecast.exact_load_by(self, day: Day) -> Int {
+  @usage.studio.exact_load(if day < @restart { @today } else { @restart }, day)
 }
 
 pub spec fn Forecast.wanted_by(self, day: Day) -> Int {
@@ -128,7 +141,7 @@ pub spec fn Forecast.wanted_by(self, day: Day) -> Int {
 pub spec fn Forecast.wanted_on(self, day: Day) -> Int {
   claim result >= 0
 
-  @wanted_by(day) - @wanted_by(day - 1)
+  if day <= @today { 0 } else { @wanted_by(day) - @wanted_by(day - 1) }
 }
 
 // Painting that was missed for want of paint isn't made up later.
@@ -137,7 +150,7 @@ pub spec fn Forecast.exact_left(self, stock: Int, from: Day, day: Day) -> Int {
   decreases max(0, day - from)
 
   if day <= from { return stock }
-  max(0, @exact_left(stock, from, day - 1) - @wanted_on(day)) + @arriving(day)
+  max(0, @exact_left(stock, from, day - 1) - @wanted_on(day)) + @due_on(day)
 }
 
 pub spec fn Forecast.exact_missed(self, stock: Int, from: Day, day: Day) -> Int {
@@ -156,20 +169,12 @@ pub spec fn Forecast.is_first_short(self, first: Day?, stock: Int, from: Day, to
 }
 
 pub spec fn Forecast.left_on(self, day: Day) -> Int {
-  @exact_left(@on_shelf + @arriving(@today), @today, day)
+  @exact_left(@on_shelf + @due_on(@today), @today, day)
 }
 
 // A day is short if it needs more than was there the evening before.
 pub spec fn Forecast.is_short(self, day: Day) -> Bool { @left_on(day - 1) < @wanted_on(day) }
 
-// The two are alike, except that `extra` comes on the day `on`.
-pub spec fn brings_more(one: Forecast, other: Forecast, on: Day, extra: Int) -> Bool {
-  other.on_shelf == one.on_shelf
-    and other.usage == one.usage
-    and other.trucks == one.trucks
-    and other.today == one.today
-    and other.restart == one.restart
-    and every day: Day {
-      other.arriving(day) == one.arriving(day) + if day == on { extra } else { 0 }
-    }
+pub spec fn Forecast.lasts(self, from: Day, to: Day) -> Bool {
+  every day in from..to { not @is_short(day + 1) }
 }

@@ -4,6 +4,7 @@ import ./date_order
 import ./days { Day }
 import ./entries { Entry, OrderLine }
 import ./filling
+import ./trucks { Schedule }
 
 // The orders and deliveries, by date and then as they were written.
 pub spec fn book(all: [Entry]) -> [Entry] { date_order.of(all.filter(is_booked), day_of) }
@@ -66,7 +67,9 @@ pub spec fn truck_then(entry: Entry, logged: Entry) -> Int {
   max(delivery.next_truck, since?.from else order.truck)
 }
 
-pub spec fn trucks_then(earlier: [Entry], logged: Entry) -> [Int] { earlier.map(it => truck_then(it, logged)) }
+pub spec fn trucks_then(earlier: [Entry], logged: Entry) -> [Int] {
+  earlier.map(it => truck_then(it, logged))
+}
 
 // What's still to come of each entry.
 pub spec fn owed(entries: [Entry], supply: Int) -> [Int] {
@@ -83,6 +86,37 @@ pub spec fn unfilled(entries: [Entry], at: Int, supply: Int) -> Int { owed(entri
 
 pub spec fn filled(entries: [Entry], at: Int, supply: Int) -> Int {
   ordered(entries[at], supply) - unfilled(entries, at, supply)
+}
+
+// An order whose truck has come is expected on the next.
+pub spec fn is_due(entry: Entry, next_truck: Int, schedule: Schedule, day: Day) -> Bool {
+  :order(order) = entry.event else return false
+  day == schedule.exact_day(order.truck - next_truck)
+}
+
+pub spec fn sum_due(
+  entries: [Entry],
+  amounts: [Int],
+  next_truck: Int,
+  schedule: Schedule,
+  day: Day,
+) -> Int {
+  require amounts.size == entries.size
+
+  last = entries.last() else return 0
+  at = entries.size - 1
+  sum_due(entries[..at], amounts[..at], next_truck, schedule, day)
+    + if is_due(last, next_truck, schedule, day) { amounts[at] } else { 0 }
+}
+
+pub spec fn due_on(
+  entries: [Entry],
+  supply: Int,
+  next_truck: Int,
+  schedule: Schedule,
+  day: Day,
+) -> Int {
+  sum_due(entries, owed(entries, supply), next_truck, schedule, day)
 }
 
 // While no more comes than was on order, nothing is over and above, so the amounts simply add up.
@@ -198,4 +232,81 @@ pub proof fn adding_an_order(all: [Entry], order: Entry, supply: Int) {
   prove every it in newer { received(it, supply) == 0 }
   adds_up(older, newer, supply)
   adds_up(older + [order], newer, supply)
+}
+
+// With no delivery after it, a new order adds to its own truck and changes no other.
+pub proof fn adding_to_a_truck(
+  all: [Entry],
+  order: Entry,
+  supply: Int,
+  next_truck: Int,
+  schedule: Schedule,
+  day: Day,
+) {
+  require order.event is :order(_)
+    and every it in all { not fills_orders(it) or it.day <= order.day }
+  claim due_on(book(all + [order]), supply, next_truck, schedule, day)
+    == due_on(book(all), supply, next_truck, schedule, day)
+      + if is_due(order, next_truck, schedule, day) { ordered(order, supply) } else { 0 }
+
+  (older, newer) = (ahead_of(all, [], order.day), behind(all, [], order.day))
+  book_around(all, [], [], order.day)
+  book_around(all, [order], [], order.day)
+  date_order.sides(all.filter(is_booked), [], order.day, day_of)
+  prove every it in newer { received(it, supply) == 0 }
+  adding_in_the_book(older, order, newer, supply, next_truck, schedule, day)
+}
+
+proof fn adding_in_the_book(
+  older: [Entry],
+  order: Entry,
+  newer: [Entry],
+  supply: Int,
+  next_truck: Int,
+  schedule: Schedule,
+  day: Day,
+) {
+  require every it in [order] + newer { received(it, supply) == 0 }
+  claim due_on(older + [order] + newer, supply, next_truck, schedule, day)
+    == due_on(older + newer, supply, next_truck, schedule, day)
+      + if is_due(order, next_truck, schedule, day) { ordered(order, supply) } else { 0 }
+
+  if newer.size > 0 {
+    adding_in_the_book(older, order, newer[..newer.size - 1], supply, next_truck, schedule, day)
+  }
+}
+
+// It's the same order, and every delivery so far found it on the same truck.
+pub spec fn is_only_moved(was: Entry, now: Entry, others: [Entry]) -> Bool {
+  was.event is :order(before)
+    and now.event is :order(after)
+    and before.lines == after.lines
+    and was.day == now.day
+    and every it in others { truck_then(was, it) == truck_then(now, it) }
+}
+
+pub proof fn moving_an_order(older: [Entry], was: Entry, now: Entry, newer: [Entry], supply: Int) {
+  require is_only_moved(was, now, older + newer)
+  claim owed(book(older + [now] + newer), supply) == owed(book(older + [was] + newer), supply)
+
+  book_around(older, [was], newer, was.day)
+  book_around(older, [now], newer, was.day)
+  moving_in_the_book(
+    ahead_of(older, newer, was.day),
+    was,
+    now,
+    behind(older, newer, was.day),
+    supply,
+  )
+}
+
+proof fn moving_in_the_book(older: [Entry], was: Entry, now: Entry, newer: [Entry], supply: Int) {
+  require is_only_moved(was, now, newer)
+  claim owed(older + [now] + newer, supply) == owed(older + [was] + newer, supply)
+
+  if newer.last() is some(last) {
+    earlier = newer[..newer.size - 1]
+    moving_in_the_book(older, was, now, earlier, supply)
+    prove trucks_then(older + [now] + earlier, last) == trucks_then(older + [was] + earlier, last)
+  }
 }

@@ -15,17 +15,39 @@ pub data Owed { order: Int, turn: Turn, amount: Amount }
 pub fn total(owed: [Owed]) -> Amount { owed.sum(it => it.amount) }
 
 pub fn due_on(owed: [Owed], trucks: Schedule, day: Day) -> Amount {
+  claim result == exact_due(owed, trucks, day)
+
   owed.sum(it => if trucks.day_of(it.turn) == day { it.amount } else { 0 })
+}
+
+pub spec fn exact_due(owed: [Owed], trucks: Schedule, day: Day) -> Int {
+  claim result >= 0
+
+  owed.sum(it => if trucks.exact_day(it.turn) == day { it.amount } else { 0 })
 }
 
 // Returns each order of the supply, oldest first. `entries` are in the order that they happened.
 pub fn owed(entries: [Entry], supply: Int, next_truck: TruckNumber) -> List<Owed> {
   claim result.sum(it => it.amount) == on_order(entries, supply)
 
+  // What each order is owed is due on its own truck's day, and on no other.
+  claim every schedule: Schedule {
+    every day: Day {
+      exact_due(result, schedule, day)
+        == order_spec.due_on(entries, supply, next_truck, schedule, day)
+    }
+  }
+
   to_come = still_owed(entries, supply)
   var found = List<Owed>()
   for at, entry in entries {
     invariant found.sum(it => it.amount) == to_come[..at].sum()
+    invariant every schedule: Schedule {
+      every day: Day {
+        exact_due(found, schedule, day)
+          == order_spec.sum_due(entries[..at], to_come[..at], next_truck, schedule, day)
+      }
+    }
 
     :order(order) = entry.event else continue
     if ordered(entry, supply) == 0 { continue }

@@ -45,7 +45,7 @@ pub data Runway {
 pub fn of_all(diary: Diary, today: Day) -> List<Outlook> {
   claim result.size == diary.supplies.size
   claim every i, it in result {
-    it.supply == diary.supplies[i] and it.follows_from(diary, today)
+    it.supply == diary.supplies[i] and it.follows_from(diary, today) and it.is_owed_by(diary)
   }
 
   (studio, book) = (diary.calendar(), orders.book(diary))
@@ -68,8 +68,28 @@ pub spec fn Outlook.follows_from(self, diary: Diary, today: Day) -> Bool {
     and @on_order == order_spec.on_order(order_spec.book(diary.entries), @supply.id)
 }
 
+// What each order is still owed is expected on its own truck's day, and on no other.
+pub spec fn Outlook.is_owed_by(self, diary: Diary) -> Bool {
+  book = order_spec.book(diary.entries)
+  every trucks: Schedule {
+    every day: Day {
+      orders.exact_due(@owed, trucks, day)
+        == order_spec.due_on(book, @supply.id, diary.next_truck, trucks, day)
+    }
+  }
+}
+
 // Returns none until the supply's rate and its shelf are known.
 pub fn Outlook.forecast(self, studio: Calendar, trucks: Schedule, today: Day) -> Forecast? {
+  claim (result is none) == (@estimate is none or @on_shelf is none)
+  claim if result is some(ahead) {
+    ahead.on_shelf == @on_shelf
+      and ahead.owed == @owed
+      and ahead.trucks == trucks
+      and ahead.today == today
+      and ahead.usage == Usage { rate: @estimate?.rate else 0, studio }
+  }
+
   usage = Usage { rate: (try @estimate).rate, studio }
   Forecast.of(try @on_shelf, @owed, usage, trucks, today)
 }
@@ -81,6 +101,19 @@ pub fn Outlook.runway(self, studio: Calendar, trucks: Schedule, today: Day) -> R
   // Ten open days are what it takes to be covered, and with them a supply is never unknown.
   spec is_sure = @on_shelf is not none and (@estimate?.measured_load else 0) >= 1000
   claim result.risk != if is_sure { Risk.unknown } else { Risk.covered }
+
+  // Unless the shelf is empty already, its date is its first day short.
+  claim if result.risk is not :empty | :unknown
+      and @forecast(studio, trucks, today) is some(ahead) {
+    result.first_short == ahead.first_short(today)
+  }
+
+  claim if result.risk == :empty { result.first_short == today }
+  claim if result.risk == :unknown { result.first_short is none }
+  claim if result.risk is not :empty | :unknown {
+    result.risk == risk_of(result.first_short, trucks)
+      and (result.first_short else today + 1) > today
+  }
 
   is_empty = @on_shelf == 0
   (some(learned), some(ahead)) = (@estimate, @forecast(studio, trucks, today)) else {
@@ -134,11 +167,12 @@ pub proof fn the_sooner_comes_first(
   today: Day,
 ) {
   require today <= trucks.next
-
-  spec first = one.runway(studio, trucks, today)
-  spec second = other.runway(studio, trucks, today)
-  claim if first.first_short is some(day) and day < (second.first_short else Int.max_value()) {
-    first.urgency() < second.urgency()
+  claim if one.runway(studio, trucks, today) returns first {
+    if other.runway(studio, trucks, today) returns second {
+      if first.first_short is some(day) and day < (second.first_short else Int.max_value()) {
+        first.urgency() < second.urgency()
+      }
+    }
   }
 }
 

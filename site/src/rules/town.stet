@@ -3,6 +3,7 @@ import ./amounts { Amount }
 import ./days { Day }
 import ./diary { Diary }
 import ./forecast { Forecast }
+import ./forecast_proofs
 import ./outlook { Outlook }
 import ./supplies { Supply }
 
@@ -40,6 +41,12 @@ fn shortage(ahead: Forecast, truck_day: Day) -> Shortage? {
   }
 
   outcome = ahead.until(truck_day)
+  prove every extra in 0..outcome.missed + 100 {
+    ahead.exact_missed(stock + extra, ahead.today, truck_day) == max(0, outcome.missed - extra)
+  } by {
+    forecast_proofs.more_stock(ahead, stock, extra, ahead.today, truck_day)
+  }
+
   Shortage {
     first_day: try outcome.first_short,
     amount: outcome.missed.ceil_div(amounts.one) * amounts.one,

@@ -35,7 +35,14 @@ pub data Schedule { next: Day, after_next: Day, last_day: Day, usual_gap: Gap }
   where next < after_next < last_day
 
 pub fn Schedule.day_of(self, turn: Turn) -> Day {
+  claim result == @exact_day(turn)
+
   if turn == 0 { @next } else { @after_next + (turn - 1) * @usual_gap }
+}
+
+// The trucks are the next, the one after, and then one every usual gap.
+pub spec fn Schedule.exact_day(self, turn: Int) -> Int {
+  if turn <= 0 { @next } else { @after_next + (turn - 1) * @usual_gap }
 }
 
 // Returns the days that matter to an order on a later truck.
@@ -94,7 +101,12 @@ pub fn Trucks.first_for(self, ordered_on: Day, today: Day) -> Turn {
 }
 
 // The draft is for the first truck whose cut-off hasn't passed.
-pub fn Trucks.drafted(self, today: Day) -> Turn { @first_for(today, today) }
+pub fn Trucks.drafted(self, today: Day) -> Turn {
+  claim today <= @cut_off(result, today)
+  claim every sooner in 0..result { @cut_off(sooner, today) < today }
+
+  @first_for(today, today)
+}
 
 // Moves on to the following truck, once the next has come on `day`. Unless the coordinator has said
 // when that one is `expected`, it's put back by as many days as this one was late.
