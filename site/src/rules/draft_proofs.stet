@@ -1,11 +1,13 @@
 // Carries the two proofs in need.stet through to a whole diary, by the calls that the order's
 // screen makes. None of this is built. `shelf` is a supply's place in the diary's list.
+import ./calendar { Calendar }
 import ./days { Day }
 import ./diary { Diary }
 import ./diary_spec
 import ./draft { Line }
 import ./entries { Order }
 import ./forecast { Forecast }
+import ./forecast_proofs
 import ./need
 import ./order_spec
 import ./orders
@@ -100,6 +102,18 @@ pub proof fn a_placed_draft_isnt_drafted_again(
     prove now.need is some(sum) and sum.is_for(other.for_draft(turn), covered, carton)
     prove was.suggested() == need.cartons_for(one.for_draft(turn), covered, carton)
     prove now.suggested() == need.cartons_for(other.for_draft(turn), covered, carton)
+    only_one_truck_differs(
+      it,
+      later,
+      before.calendar(),
+      trucks,
+      today,
+      turn,
+      was.amount(),
+      one,
+      other,
+    )
+    prove covered.next == trucks.exact_day(turn) and was.amount() == was.cartons() * carton
     need.nothing_is_ordered_twice(
       one.for_draft(turn),
       other.for_draft(turn),
@@ -155,6 +169,34 @@ proof fn placing_adds_to_one_truck(
       before.entries, placed, it.supply.id, before.next_truck, trucks, day,
     )
   }
+}
+
+proof fn only_one_truck_differs(
+  it: Outlook,
+  later: Outlook,
+  studio: Calendar,
+  trucks: Schedule,
+  today: Day,
+  turn: Turn,
+  extra: Int,
+  one: Forecast,
+  other: Forecast,
+) {
+  require later.estimate == it.estimate and later.on_shelf == it.on_shelf
+  require it.forecast(studio, trucks, today) == one
+    and later.forecast(studio, trucks, today) == other
+  require every day: Day {
+    orders.exact_due(later.owed, trucks, day)
+      == orders.exact_due(it.owed, trucks, day)
+        + if day == trucks.exact_day(turn) { extra } else { 0 }
+  }
+
+  claim forecast_proofs.brings_more(
+    one.for_draft(turn),
+    other.for_draft(turn),
+    trucks.exact_day(turn),
+    extra,
+  )
 }
 
 proof fn no_other_supply_has_its_id(diary: Diary, shelf: Size) {
