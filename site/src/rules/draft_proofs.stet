@@ -134,9 +134,6 @@ proof fn placing_changes_no_shelf(
   require draft.is_placed(order, before, after, today)
   claim before.calendar() == after.calendar()
   claim before.movements(supply) == after.movements(supply)
-
-  placed = after.entries[before.entries.size]
-  diary_spec.same_calendar(before, after, before.entries, [], [placed], [])
 }
 
 proof fn placing_adds_to_one_truck(

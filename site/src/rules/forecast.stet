@@ -69,9 +69,7 @@ pub fn Forecast.carry(self, stock: Amount, from: Day, to: Day) -> Outcome {
 
   var left = stock, missed: Amount = 0, first_short: Day? = none, load: Load = @load_by(from)
   for day in from..to {
-    invariant load == @exact_load_by(day)
     invariant left == @exact_left(stock, from, day) and missed == @exact_missed(stock, from, day)
-    invariant @is_first_short(first_short, stock, from, day)
 
     wanted = @use_on(day + 1, edit load)
     if wanted > left and first_short is none { first_short = day + 1 }
@@ -93,7 +91,6 @@ pub fn Forecast.first_short(self, from: Day) -> Day? {
   var left = @until(from).left, load: Load = @load_by(from)
   for day in from..max(from, @restart) + usage.horizon {
     invariant load == @exact_load_by(day) and left == @left_on(day)
-    invariant every earlier in from..day { not @is_short(earlier + 1) }
 
     wanted = @use_on(day + 1, edit load)
     if wanted > left { return day + 1 }

@@ -53,8 +53,6 @@ pub proof fn nothing_changes_before_the_truck(
   claim other.left_on(day) == one.left_on(day) + if day == on { extra } else { 0 }
   decreases day - one.today
 
-  prove other.wanted_on(day) == one.wanted_on(day)
-
   if one.today < day {
     nothing_changes_before_the_truck(one, other, on, extra, day - 1)
   }

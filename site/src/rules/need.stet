@@ -119,6 +119,8 @@ pub proof fn nothing_is_ordered_twice(
   forecast_proofs.nothing_changes_before_the_truck(before, after, from, extra, from)
   forecast_proofs.only_the_stock_carries_on(before, after, from, extra, left + extra, to)
   forecast_proofs.more_stock(before, left, extra, from, to)
+
+  // So the order takes just its own amount off what would be missed.
   prove missed_after(after, trucks, 0) == max(0, missed_after(before, trucks, 0) - extra)
   whole_cartons_come_off(missed_after(before, trucks, 0), ordered, carton)
   forecast_proofs.missed_on_short_days(after, from, to)

@@ -253,7 +253,6 @@ pub proof fn adding_to_a_truck(
   book_around(all, [], [], order.day)
   book_around(all, [order], [], order.day)
   date_order.sides(all.filter(is_booked), [], order.day, day_of)
-  prove every it in newer { received(it, supply) == 0 }
   adding_in_the_book(older, order, newer, supply, next_truck, schedule, day)
 }
 

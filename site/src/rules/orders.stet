@@ -67,8 +67,6 @@ fn still_owed(entries: [Entry], supply: Int) -> List<Amount> {
 
   var found = List<Amount>()
   for done, entry in entries {
-    invariant found == order_spec.owed(entries[..done], supply)
-
     fill(edit found, entries[..done], entry, received(entry, supply))
     found.push(ordered(entry, supply))
   }
@@ -104,8 +102,6 @@ fn first_in_line(waiting: [Amount], earlier: [Entry], delivery: Entry) -> Size? 
 
   var first: Size? = none
   for at, amount in waiting {
-    invariant filling.is_first(first else -1, waiting[..at], on_trucks)
-
     if amount == 0 { continue }
     truck = truck_then(earlier[at], delivery)
     if first is some(other) and truck_then(earlier[other], delivery) <= truck { continue }
