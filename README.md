@@ -89,6 +89,7 @@ No proof covers the screens. What the forms write, passing the diary and today's
 - **"Get from town"** has each supply with an estimate that goes short up to and including the draft's truck day, since those days aren't ordered for. It gives the first of them, and the least that would cover them all if bought today, in whole units. It isn't in the supplier's message.
 - **Each order has a truck.** A marked draft goes on the draft's, and an order from an older diary is on the next. One that's logged by hand starts on the first truck whose cut-off its date meets. Its form offers each truck up to the one after the draft's, and the order's own.
 - **An order keeps its truck's place in line** when the dates or the notice change. When a truck comes, all move up one, and what it didn't bring is expected on the following one. The delivery form starts with what's expected on the next truck.
+- **A truck that brought nothing** can be logged with its amounts blank, if an order is waiting on a later one. That moves the trucks up, and writes no entry. Just changing the dates would leave that order a truck too late.
 - **Deliveries fill** the earliest truck's orders first, and of those the oldest. They go by where each order was when the delivery was logged, so moving an order changes no amount owed. A gift fills none. What's short stays on order until someone says that it isn't coming.
 - **The outlook** counts and draws each order from its own truck, and a supply's date is its first day short. Its headings go by the next truck and the one after, whichever the draft is for. The rain slider holds up every truck with its orders, and moves no cut-off.
 - **An order is dated** the day that it's marked. If the computer's clock is behind a delivery that isn't a gift, an order that's marked or logged for today takes that delivery's date, so that goods which have already come can't fill it.

@@ -67,6 +67,9 @@ pub view DeliveryForm(start: Start) {
   live may_be_truck = start.replacing is none and not @is_extra
   live is_truck = @may_be_truck and (@truck_answer else (@day >= @due - days_early))
   live is_late = @is_truck and @day > @due
+
+  // Orders on later trucks move up only when this one is logged, even if it brought nothing.
+  live may_be_blank = @is_truck and state.outlooks.any(it => it.owed.any(owed => owed.turn > 0))
   live offer = state.diary.trucks.schedule(@day).after_next
 
   // The date that's offered follows the arrival's, until the coordinator gives another.
@@ -91,7 +94,7 @@ pub view DeliveryForm(start: Start) {
     came_on = days.entered(@date) else return
     is_next_given = @is_late and @is_offer_changed
     (lines, next) = (
-      read_rows(@rows, came_on),
+      read_rows(@rows, came_on, @may_be_blank),
       if is_next_given { some(read_next_truck(@next_truck, came_on)) } else { none },
     ) catch mistake {
       @problem = mistake.message
@@ -100,8 +103,12 @@ pub view DeliveryForm(start: Start) {
 
     delivery = Delivery { lines, is_extra: @is_extra }
     (replacing, moves_trucks, today) = (start.replacing, @is_truck, state.today)
-    state.change_with_undo("Delivery saved.", diary => {
-      orders.log_delivery(edit diary, delivery, came_on, replacing)
+    message = if lines.is_empty() { "Truck logged, with no goods." } else { "Delivery saved." }
+    state.change_with_undo(message, diary => {
+      if not lines.is_empty() {
+        orders.log_delivery(edit diary, delivery, came_on, replacing)
+      }
+
       if moves_trucks { draft.truck_came(edit diary, came_on, today, next) }
     })
 
@@ -115,6 +122,9 @@ pub view DeliveryForm(start: Start) {
         <input type="checkbox" checked={@is_truck} on.change={@truck_answer = checked}/>
         "This was the truck due on {days.short(@due)}"
       </label>
+    }
+    if @may_be_blank {
+      <small class="muted">"If it brought nothing, leave the amounts blank."</small>
     }
     if @is_late {
       <div on.input={@is_offer_changed = true}>
@@ -170,7 +180,7 @@ fn row_for(supply: Supply, start: Start) -> Row {
   Row { ..row, shelf: line.shelf }
 }
 
-fn read_rows(rows: [Row], day: Day) -> List<Arrival> {
+fn read_rows(rows: [Row], day: Day, may_be_blank: Bool) -> List<Arrival> {
   var lines = List<Arrival>()
   for row in rows {
     amount = form_parts.read_amount(row.supply, row.typed)
@@ -178,7 +188,7 @@ fn read_rows(rows: [Row], day: Day) -> List<Arrival> {
     if amount > 0 { lines.push(Arrival { supply: row.supply.id, amount, shelf }) }
   }
 
-  if lines.is_empty() {
+  if lines.is_empty() and not may_be_blank {
     fail Mistake { message: "Say how much came of at least one supply." }
   }
 

@@ -1,7 +1,7 @@
 import test_tabs { BrowserTab, css }
 import ../rules/diary { Diary }
 import ../rules/helpers {
-  delivery_of, march, monthly_studio, red, small_studio, white, working_studio,
+  delivery_of, march, monthly_studio, red, small_studio, studio_with_notice, white, working_studio,
 }
 import ../rules/trucks { Trucks }
 import ./pages { count_shelf, drafted, facts_about, open_with, saved_diary }
@@ -227,4 +227,25 @@ test "a late truck that another tab has logged meanwhile doesn't move the dates 
   other.click("Save")
   tab.click("Save")
   expect truck_dates(tab) == ["Mon 29 Mar", "Mon 26 Apr"]
+}
+
+test "a truck that brought nothing can be logged, so that an order on the one after moves up" {
+  var diary = studio_with_notice(8, [(42, 1)])
+  diary.trucks.next = march(0)
+  tab = open_with(diary, "/order")
+  tab.click("Yes, log it")
+  expect tab.value("Red delivered") == ""
+  tab.click("Save")
+  expect tab.texts(css(".ordered")) == ["Ordered 22 Feb, for the truck on 5 Apr"]
+  expect saved_diary(tab).entries == diary.entries
+  expect truck_dates(tab) == ["Mon 5 Apr", "Mon 3 May"]
+}
+
+test "a blank delivery is still refused if it isn't the truck, or no order is behind it" {
+  is_truck = each(true, false)
+  tab = open_with(studio_with_notice(8, if is_truck { [] } else { [(42, 1)] }))
+  tab.click("Log a delivery")
+  if is_truck { tab.click("This was the truck due on 8 Mar") }
+  tab.click("Save")
+  expect tab.is_visible("Say how much came of at least one supply.")
 }
