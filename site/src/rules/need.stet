@@ -54,6 +54,11 @@ pub spec fn Need.is_for(self, ahead: Forecast, trucks: Schedule, carton: Int) ->
     and @between_trucks == ahead.wanted_by(trucks.after_next) - ahead.wanted_by(trucks.next)
     and @cushion == ahead.wanted_by(trucks.last_day) - ahead.wanted_by(trucks.after_next)
     and @left_at_truck == ahead.left_on(trucks.next) - ahead.due_on(trucks.next)
+    and @on_order
+      == ahead.due_on(trucks.next)
+        + @between_trucks
+        + @cushion
+        - ahead.exact_missed(0, trucks.next, trucks.last_day)
     and max(0, @between_trucks + @cushion - @left_at_truck - @on_order)
       == missed_after(ahead, trucks, 0)
 }

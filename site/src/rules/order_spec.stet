@@ -88,6 +88,16 @@ pub spec fn filled(entries: [Entry], at: Int, supply: Int) -> Int {
   ordered(entries[at], supply) - unfilled(entries, at, supply)
 }
 
+// Where the orders for the supply are.
+pub spec fn places(entries: [Entry], supply: Int) -> [Int] {
+  claim every at in result { 0 <= at < entries.size and ordered(entries[at], supply) > 0 }
+  claim every at, it in entries { ordered(it, supply) == 0 or result.has(at) }
+
+  last = entries.last() else return []
+  earlier = places(entries[..entries.size - 1], supply)
+  if ordered(last, supply) > 0 { earlier + [entries.size - 1] } else { earlier }
+}
+
 // An order whose truck has come is expected on the next.
 pub spec fn is_due(entry: Entry, next_truck: Int, schedule: Schedule, day: Day) -> Bool {
   :order(order) = entry.event else return false

@@ -6,7 +6,7 @@ import ./days { Day, EnteredDay }
 import ./diary { Diary }
 import ./entries { Delivery, Entry, Move, Order, OrderLine, TruckNumber }
 import ./filling
-import ./order_spec { amount_in, filled, on_order, unfilled }
+import ./order_spec { amount_in, filled, on_order, places, unfilled }
 import ./trucks { Schedule, Turn }
 
 // What one order is still owed of one supply, and the truck that it's now expected on.
@@ -29,6 +29,10 @@ pub spec fn exact_due(owed: [Owed], trucks: Schedule, day: Day) -> Int {
 // Returns each order of the supply, oldest first. `entries` are in the order that they happened.
 pub fn owed(entries: [Entry], supply: Int, next_truck: TruckNumber) -> List<Owed> {
   claim result.sum(it => it.amount) == on_order(entries, supply)
+  claim result.size == places(entries, supply).size
+  claim every i, at in places(entries, supply) {
+    result[i].order == entries[at].id and result[i].amount == unfilled(entries, at, supply)
+  }
 
   // What each order is owed is due on its own truck's day, and on no other.
   claim every schedule: Schedule {
@@ -42,6 +46,11 @@ pub fn owed(entries: [Entry], supply: Int, next_truck: TruckNumber) -> List<Owed
   var found = List<Owed>()
   for at, entry in entries {
     invariant found.sum(it => it.amount) == to_come[..at].sum()
+    invariant found.size == places(entries[..at], supply).size
+    invariant every i, place in places(entries[..at], supply) {
+      found[i].order == entries[place].id and found[i].amount == to_come[place]
+    }
+
     invariant every schedule: Schedule {
       every day: Day {
         exact_due(found, schedule, day)
