@@ -4,15 +4,19 @@ A shelf-count diary for an art center whose supplies come on an occasional truck
 
 It's a web page with no server, written in Stet. Stet's pages are experimental, and this one has been tried only in Chromium. The diary stays in the browser, so save a backup now and then.
 
+## Open question for the owner
+
+**May a supply be dated a hundredth short, with no carton drafted for it?** The outlook rounds use down once, from today. The draft does so twice, before the next truck and after it. So when the draft is for the next truck, and that brings none of a supply, the two can differ by 0.01. With 14.99 tubs at a third of a tub a day, the draft is empty and the outlook names the cushion's last day. The page has always done this. It breaks the rule that nothing goes short once the draft is ordered, but mending it would change the dates or the cartons of saved diaries, which also have to stay. They've been kept.
+
 ## Using it
 
 The first visit shows a made-up studio. **Start my own diary** clears it.
 
 - **Outlook** draws how long each supply will last, against the trucks. A slider asks what happens if rain closes the road. A supply's name leads to the counts behind its estimate.
 - **Count** as many shelves as there's time for. Each is saved on leaving its field or the page, and two counts with an open day between them give a rate, if the shelf held anything.
-- **Order** has the draft and the sum behind each line. Adjust it, copy it for the supplier, and mark it as ordered.
+- **Order** has the draft for the first truck that the supplier can still make, its cut-off, and what to get from town until then. Adjust it, copy it for the supplier, and mark it as ordered. Each line has its sum, which on a phone is behind **Sum**.
 - **Diary** logs deliveries, workshops and closures, and corrects any entry.
-- **Studio** has the supplies, truck dates, open days and backups.
+- **Studio** has the supplies, truck dates, the supplier's notice, open days and backups.
 
 To run it, with Node 22.15 or later:
 
@@ -47,26 +51,32 @@ The rules are in site/src/rules, which has no vars or views. The proofs run from
 - Proved: confirming a count changes no other entry, and a recount can overwrite only a count of that shelf on that day.
 - Only tested: that this order gives the true stock and rate when deliveries are logged late, which earlier count a query names, and asking again when a confirmed count is changed.
 
-**An order is in whole cartons, and lasts until the truck after next, plus a cushion** (need.stet, draft.stet, draft_proofs.stet).
+**An order is in whole cartons, and lasts from its truck until the one after, plus a cushion** (trucks.stet, forecast.stet, need.stet, draft.stet, draft_proofs.stet).
 
-- Proved: for each supply with an estimate, the suggested cartons, with the shelf and what's on order, cover every day from the next truck to the end of the cushion at that rate. One fewer wouldn't. The shelf is worked forward from its last trusted count, and the cushion is the usual gap for each missed truck.
+- Proved: the draft is for the first truck whose cut-off hasn't passed. The cut-off is a warning just when the draft isn't empty and three or fewer open days are left.
+- Proved: for each supply with an estimate, the suggested cartons leave no day short after that truck's day, to the end of the cushion. One fewer would. The sum comes to just what would be missed without them. The shelf is worked forward from its last trusted count, and the cushion is the usual gap for each missed truck.
+- Proved: the outlook goes by that same forecast, except where the open question above says that they round differently.
 - Proved: the order that's recorded has just the cartons that were chosen, or else suggested. It's refused only if a line is too large to record.
-- Proved: once a truck has come, the next is the one that was due after it, put back by as many days as this one was late, unless the coordinator gives another date. The one after is a usual gap later. The cartons that were chosen are dropped with it. Until then a choice stands, even if it's too few to last.
-- Only tested: which days the studio usually opens, which delivery is taken for the truck, and the check on the year of the next. What a workshop or a closure does to a day is proved, and so is that carrying open days back removes no entry but the changes up to their date.
+- Proved: once a truck has come, the next is the one that was due after it, put back by as many days as this one was late, unless the coordinator gives another date. The one after is a usual gap later.
+- Proved: chosen cartons count only for their own truck. When a truck comes, or the dates or the notice change, they're dropped if the draft moves, and kept if it doesn't. Until then a choice stands, even if it's too few to last.
+- Only tested: the small notes beside a sum, which days the studio usually opens, which delivery is taken for the truck, and the check on the year of the next. What a workshop or a closure does to a day is proved, and so is that carrying open days back removes no entry but the changes up to their date.
 
-**Goods already ordered aren't ordered again** (orders.stet, draft.stet, draft_proofs.stet).
+**Goods already ordered aren't ordered again, and are never counted on before their truck** (orders.stet, filling.stet, forecast.stet, draft.stet, draft_proofs.stet).
 
-- Proved: marking a draft as ordered puts all of it on order. That day's draft then has only what the coordinator took off the suggestion, which is nothing if no line was lowered.
-- Proved: goods stay on order until a delivery that isn't a gift fills them, oldest order first. Giving up on an order takes off just what it was still owed.
+- Proved: in the outlook and the draft, what an order is still owed comes at the close of its own truck's day, or of the next truck's if its own has come.
+- Proved: marking a draft as ordered puts all of it on the draft's truck. That day's draft then has only what the coordinator took off the suggestion, which is nothing if no line was lowered.
+- Proved: goods stay on order until a delivery that isn't a gift fills them, the earliest truck's first, and of those the oldest. Moving an order changes no amount owed, on it or any other. Giving up on an order takes just what it was still owed off the total.
+- Only tested, against a running tally: that a delivery is logged with the trucks as they then stood, and that giving up on one order leaves each of the others as it was.
 - Proved: all of an order that's logged by hand for today goes on order. Logging or correcting one drops the chosen cartons for just those supplies whose lines are new or changed.
 
-**It shows what will run out first** (outlook.stet, usage.stet).
+**It shows what will run out first** (outlook.stet, forecast.stet, town.stet).
 
-- Proved: the day on which a given stock runs out is the first that it can't cover. A supply whose shortage is dated sooner ranks higher. One that's under "Enough for now" lasts through the cushion, if that ends within the forecast's two years.
+- Proved: unless its shelf is empty already, a supply's date is the first day that needs more than is left, with what's on order. A supply whose shortage is dated sooner ranks higher. One that's under "Enough for now" has no day short through the cushion, if that ends within the forecast's two years.
+- Proved: given a supply's forecast and a truck's day, there's something to get from town just when a day up to that one is short. It's dated from the first, and is the fewest whole units that cover them all. Passing each supply and the draft's truck to that rule is only tested.
 - Proved: a supply is under "Enough for now" only if its estimate goes by 10 open days of stretches that didn't run out, and with those it's never "Still learning". One that has an estimate and is "Still learning" also lasts through such a cushion at its rate, so no warning is held back.
-- Only tested: how goods on order move that date, the other headings, and the rain slider.
+- Only tested: the strokes and their gaps, the other headings, and the rain slider.
 
-It's also proved that no change gives two entries one id. A backup or a saved diary is checked for that at run time, as it's read, and so are the ranges of amounts and dates.
+It's also proved that no change gives two entries one id. A backup or a saved diary is checked for that at run time, as it's read, and so are the ranges of amounts, dates and orders' trucks. That an older diary has the same dates and cartons as before is only tested, against the old sums.
 
 No proof covers the screens. What the forms write, passing the diary and today's date to the rules, all that's shown, the count of entries dated after today, Undo, saving, keeping an unread diary and asking for lasting storage are only tested. So is opening without a network after one visit: site/test/offline.mjs restarts Chromium with the server stalled, and with it gone. Picking up a new release after that works in Chromium, but has only been tried by hand.
 
@@ -82,11 +92,11 @@ No proof covers the screens. What the forms write, passing the diary and today's
 - **A queried count** is set aside until it's answered, and so is the stretch that it's in, unless that ran out.
 - **"Enough for now"** needs an estimate that goes by at least 10 open days of stretches that didn't run out. Until then the supply is "Still learning", with no date. Warnings of running out, and the draft, don't wait for that.
 - **The trucks** are the next, the one after, and then one every usual gap. A truck's cut-off is the supplier's notice before it's expected, and an order on that day still makes it. The notice is 0 to 90 days. It starts at 0 in one's own diary, and the made-up studio has 7.
-- **The draft** is for the first truck whose cut-off hasn't passed. It has the fewest cartons that leave no day short from that truck until the one after it, plus the cushion. Goods on an earlier truck are in what's left on arrival, and those on a later one count only for the days after they come.
+- **The draft** is for the first truck whose cut-off hasn't passed. It has the fewest cartons that leave no day short from that truck until the one after it, plus the cushion. Goods on an earlier truck are in what's left on arrival, and those on a later one count only for the days after they come. The sum shows the rest of those as "too late".
 - **The cushion** is the usual gap between trucks, or twice that for two missed trucks.
 - **Chosen cartons** go when the draft moves to another truck, and don't return if it moves back. They stay when an earlier truck comes, or when their own truck's date changes.
 - **"Order by"** gives the draft's cut-off, if the notice is above 0. It's a warning when the draft isn't empty, and the studio opens on three or fewer days from today through the cut-off.
-- **"Get from town"** has each supply with an estimate that goes short up to and including the draft's truck day, since those days aren't ordered for. It gives the first of them, and the least that would cover them all if bought today, in whole units. It isn't in the supplier's message.
+- **"Get from town"** has each supply with an estimate that goes short up to and including the draft's truck day, since those days aren't ordered for. It gives the first of them, and the least that would cover them all if bought today, in whole units. Today's use is over, so a shelf that's out now is short from the next open day. The list isn't in the supplier's message.
 - **Each order has a truck.** A marked draft goes on the draft's, and an order from an older diary is on the next. One that's logged by hand starts on the first truck whose cut-off its date meets. Its form offers each truck up to the one after the draft's, and the order's own.
 - **An order keeps its truck's place in line** when the dates or the notice change. When a truck comes, all move up one, and what it didn't bring is expected on the following one. The delivery form starts with what's expected on the next truck.
 - **A truck that brought nothing** can be logged with its amounts blank, if an order is waiting on a later one. That moves the trucks up, and writes no entry. Just changing the dates would leave that order a truck too late.
