@@ -4,10 +4,6 @@ A shelf-count diary for an art center whose supplies come on an occasional truck
 
 It's a web page with no server, written in Stet. Stet's pages are experimental, and this one has been tried only in Chromium. The diary stays in the browser, so save a backup now and then.
 
-## Open question for the owner
-
-**May a supply be dated a hundredth short, with no carton drafted for it?** The outlook rounds use down once, from today. The draft does so twice, before the next truck and after it. So when the draft is for the next truck, and that brings none of a supply, the two can differ by 0.01. With 14.99 tubs at a third of a tub a day, the draft is empty and the outlook names the cushion's last day. The page has always done this. It breaks the rule that nothing goes short once the draft is ordered, but mending it would change the dates or the cartons of saved diaries, which also have to stay. They've been kept.
-
 ## Using it
 
 The first visit shows a made-up studio. **Start my own diary** clears it.
@@ -16,7 +12,7 @@ The first visit shows a made-up studio. **Start my own diary** clears it.
 - **Count** as many shelves as there's time for. Each is saved on leaving its field or the page, and two counts with an open day between them give a rate, if the shelf held anything.
 - **Order** has the draft for the first truck that the supplier can still make, its cut-off, and what to get from town until then. Adjust it, copy it for the supplier, and mark it as ordered. Each line has its sum, which on a phone is behind **Sum**.
 - **Diary** logs deliveries, workshops and closures, and corrects any entry.
-- **Studio** has the supplies, truck dates, the supplier's notice, open days and backups.
+- **Studio** has the supplies, each with an optional guess of its daily use, and the truck dates, the supplier's notice, open days and backups.
 
 To run it, with Node 22.15 or later:
 
@@ -55,7 +51,7 @@ The rules are in site/src/rules, which has no vars or views. The proofs run from
 
 - Proved: the draft is for the first truck whose cut-off hasn't passed. The cut-off is a warning just when the draft isn't empty and three or fewer open days are left.
 - Proved: for each supply with an estimate, the suggested cartons leave no day short after that truck's day, to the end of the cushion. One fewer would. The sum comes to just what would be missed without them. The shelf is worked forward from its last trusted count, and the cushion is the usual gap for each missed truck.
-- Proved: the outlook goes by that same forecast, except where the open question above says that they round differently.
+- Proved: the outlook goes by that same forecast, except where they round differently, which is the last of the accepted limits below.
 - Proved: the order that's recorded has just the cartons that were chosen, or else suggested. It's refused only if a line is too large to record.
 - Proved: once a truck has come, the next is the one that was due after it, put back by as many days as this one was late, unless the coordinator gives another date. The one after is a usual gap later.
 - Proved: chosen cartons count only for their own truck. When a truck comes, or the dates or the notice change, they're dropped if the draft moves, and kept if it doesn't. Until then a choice stands, even if it's too few to last.
@@ -86,6 +82,10 @@ No proof covers the screens. What the forms write, passing the diary and today's
 - **A stretch with no open days** adds its use to the totals, and no days. It's set aside by a query, and forgotten, as any stretch is. There's no rate until there's an open day.
 - **A stretch in which the shelf held nothing at all** is left out, days and all.
 - **A stretch that ran out** is taken in whichever of three ways gives the highest estimate. It's counted in full, so that its days push older stretches out of the 100. Or it's added to the totals and pushes nothing out, or it's passed over. If several ran out, the best mix is taken. It's forgotten after 100 newer open days, like any other, so an earlier tick may change the rate then. An estimate is shown as a least rate, such as "1+ a day", until it goes by an open day of a stretch that didn't run out.
+- **A guess** is how much of a supply is used on an ordinary open day: 0.01 to 999, with two decimals at most, or blank for none. While it stands in, it's the supply's estimate, but there's no date or suggestion until the shelf has been counted once. It adds no open days toward "Enough for now". Changing it keeps chosen cartons, and "Start my own diary" keeps it if it keeps the supplies.
+- **A guess stands in until the counts show the real rate,** which takes a stretch with an open day that didn't run out and isn't left out. From then on the guess changes nothing, even once that stretch is forgotten. It stays in the form, and returns only if the diary is corrected so that it has no such stretch.
+- **A least rate isn't the real rate,** so it doesn't end a guess. An empty shelf never lowers the estimate, and is the least that was needed, so the higher of the two is used. If they're equal, it's still called a guess.
+- **A rate that's a guess says "guess"** on Outlook, on the supply's page and on its line of the draft, and never in the supplier's message.
 - **A shelf can run out unseen,** so a delivery asks whether each was empty. A tick is a count of 0 just before the delivery, so it ends one stretch and begins another, as any count does. If it isn't ticked, the stretch counts as an ordinary one. There's no tick for a supply of which none came, so count that shelf as 0.
 - **Goods that are "In that day's count"** came just before the last count of that day that was written before their delivery. If that count is cleared, they go to the day's count before it, if there's one.
 - **A workshop** makes each open day count as 1.5, 2 or 3, in the past, in the forecast and toward the 100 days. With "Open every day of it", which starts unticked, it also opens those of its days that are usually shut. A closure outranks it, and where workshops overlap the busiest counts, whichever has the tick.
@@ -115,6 +115,7 @@ No proof covers the screens. What the forms write, passing the diary and today's
 
 - **Use on shut days can pile up on a few open days,** on a shelf that nearly always runs out. Say that 10 tubs run out in 10 open days, and 3 more go on the day that the truck comes, twelve times over. That's 1.3 a day in all, but the estimate is "4.6+". An empty shelf may never lower the estimate, so eleven of those stretches are passed over, while all 36 tubs still count. It makes an order too large, never too small, and it eases as stretches that didn't run out are counted.
 - **The proof about a latest 0 leaves out two kinds of day,** which are described above. On the second, a 0 with late goods in it can give a lower rate than no count would.
+- **A supply may be dated a hundredth short, with no carton drafted for it.** The outlook rounds use down once, from today. The draft does so twice, before the next truck and after it. So when the draft is for the next truck, and that brings none of a supply, the two can differ by 0.01. With 14.99 tubs at a third of a tub a day, the draft is empty and the outlook names the cushion's last day.
 
 ## Stet's parts
 
