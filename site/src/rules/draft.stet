@@ -93,7 +93,7 @@ spec fn days_open(studio: Calendar, first: Day, last: Day) -> Int {
   earlier + if studio.load_on(last) > 0 { 1 } else { 0 }
 }
 
-// Returns none if a line is too large to record, which only a wild count could cause.
+// Returns none if a line is too large to record, which only a wild count or guess could cause.
 pub fn as_order(draft: [Line]) -> Order? {
   claim (result is none) == draft.any(line => line.amount() > 99_999_999)
   claim if result is some(order) { is_order_for(draft, order) }

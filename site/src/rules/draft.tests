@@ -1,7 +1,7 @@
 import ./calendar { Pace }
 import ./entries { Count, Period, Shelf }
 import ./helpers {
-  canvas, delivery_of, march, monthly_studio, order_of, red, small_studio, working_studio,
+  canvas, delivery_of, guessing, march, monthly_studio, order_of, red, small_studio, working_studio,
 }
 
 fn drafted(diary: Diary) -> List<Line> { lines(diary, outlook.of_all(diary, march(1)), march(1)) }
@@ -61,6 +61,19 @@ test "in any diary, finding the shelf empty doesn't lower its rate" (steps: List
   before = reds(diary).estimate?.rate else 0
   diary.record_count(red, march(1), 0)
   expect (reds(diary).estimate?.rate else 0) >= before
+}
+
+test "in any diary, with any guess, an empty shelf gives no lower a rate or order than another count" (
+  steps: List<(DaysAgo, Step)>,
+  guess: supplies.Guess,
+  hundredths: u16?,
+) {
+  var empty = guessing(each(guess, guess % 300 + 1), diary_after(steps, spread: each(1, 10)))
+  var other = copy empty
+  empty.record_count(red, march(1), 0)
+  if hundredths is some(amount) { other.record_count(red, march(1), amount) }
+  expect (reds(empty).estimate?.rate else 0) >= (reds(other).estimate?.rate else 0)
+  expect cartons(empty)[0] >= cartons(other)[0]
 }
 
 // Today's steps come in any order, so that the goods have other counts and deliveries to go past.

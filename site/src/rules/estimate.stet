@@ -28,10 +28,10 @@ const load_remembered = days_remembered * calendar.ordinary_day
 const memory = load_remembered / calendar.half_day
 
 // `measured_load` has the open days that it goes by of stretches that didn't run out.
-pub data Estimate { rate: Rate, measured_load: Load }
+pub data Estimate { rate: Rate, measured_load: Load, is_guess: Bool = false }
 
-// With no such day, the rate is only the least that was needed.
-pub fn Estimate.is_floor(self) -> Bool { @measured_load == 0 }
+// With no such day, a rate from the counts is only the least that was needed.
+pub fn Estimate.is_floor(self) -> Bool { @measured_load == 0 and not @is_guess }
 
 // `is_counted` says which stretches are in the pool. It begins with the newest, and stops short of
 // those that are forgotten.

@@ -3,7 +3,7 @@ import ./calendar { Pace }
 import ./diary { Diary }
 import ./draft { Line }
 import ./entries { Period }
-import ./helpers { march, monthly_studio, order_of, red }
+import ./helpers { guessing, march, monthly_studio, order_of, red }
 import ./need
 import ./outlook { Runway }
 import ./town
@@ -17,7 +17,7 @@ type Days = Int where 1 <= it <= 30
 type Orders = List<(Tubs, Soon)> where it.size <= 5
 
 // `used` is the hundredths that went in the ten open days before today. A truck that's `due` in
-// under 10 days' time is overdue by the rest.
+// under 10 days' time is overdue by the rest. If that use `is_guessed`, there's only today's count.
 data Studio {
   on_shelf: Shelf,
   used: Used,
@@ -28,6 +28,7 @@ data Studio {
   notice: Notice,
   week_of: (Days, Pace),
   orders: Orders,
+  is_guessed: Bool,
 }
 
 fn Studio.diary(self) -> Diary {
@@ -40,7 +41,12 @@ fn Studio.diary(self) -> Diary {
     notice: @notice,
   }
 
-  diary.record_count(red, march(-13), @on_shelf + @used)
+  if @is_guessed and @used >= 10 {
+    diary = guessing(@used / 10, diary)
+  } else {
+    diary.record_count(red, march(-13), @on_shelf + @used)
+  }
+
   diary.record_count(red, march(1), @on_shelf)
   (start, pace) = @week_of
   diary.write(march(start + 1), :period(Period { last: march(start + 7), pace }))
@@ -62,6 +68,8 @@ fn Studio.drafted(self) -> Int {
 }
 
 fn Studio.cushion_ends(self) -> Int { @truck(@drafted() + 1) + @usual_gap * @cushion.missed_trucks }
+
+fn Studio.outlook_ends(self) -> Int { @truck(1) + @usual_gap * @cushion.missed_trucks }
 
 // Plays out each day, with some hundredths from town and some cartons on the draft's truck.
 fn Studio.days_short(self, calendar: calendar.Calendar, from_town: Int, cartons: Int) -> List<Int> {
@@ -101,6 +109,9 @@ test "the date, the cartons and the trip to town are what playing out each day g
   date = runway_of_red(diary).first_short else march(1000)
   if it.on_shelf == 0 {
     expect date == march(1)
+  } else if diary.supplies[0].guess is not none and short.all(day => day > it.outlook_ends()) {
+    // A guess is never enough for now, so it's still learning.
+    expect runway_of_red(diary) == Runway { risk: :unknown }
   } else if short.first() is some(day) {
     expect date == march(day)
   } else {
@@ -136,7 +147,13 @@ test "once the draft is marked it's empty, at any rate, and the outlook agrees" 
 
 // The sums are the ones that the page used before orders had trucks.
 test "with no notice, and all on the next truck, the figures are as they were" (drawn: Studio) {
-  it = Studio { ..drawn, notice: 0, orders: drawn.orders.map(((tubs, _)) => (tubs, Soon(0))) }
+  it = Studio {
+    ..drawn,
+    is_guessed: false,
+    notice: 0,
+    orders: drawn.orders.map(((tubs, _)) => (tubs, Soon(0))),
+  }
+
   diary = it.diary()
   (today, trucks, studio) = (march(1), diary.trucks.schedule(march(1)), diary.calendar())
   learned = outlook.of_all(diary, today)[0].estimate else return

@@ -5,7 +5,7 @@ import ./days { EnteredDay }
 import ./diary { Diary }
 import ./entries { Arrival, Delivery, Event, Order, OrderLine, Shelf, TruckNumber }
 import ./stretches { Movement }
-import ./supplies { Supply }
+import ./supplies { Guess, Supply }
 import ./trucks { Notice, Trucks }
 
 // Returns a day of March 2027, whose 1st is a Monday. `march(0)` is the last day of February.
@@ -98,5 +98,11 @@ pub fn studio_with_notice(notice: Notice, orders: [(u16, TruckNumber)] = []) -> 
   diary.trucks.notice = notice
   for (tubs, truck) in orders { diary.write(march(-6), order_of(red, tubs, truck)) }
 
+  diary
+}
+
+// Gives red a guess, in hundredths of a tub a day.
+pub fn guessing(guess: Guess?, take diary: Diary) -> Diary {
+  diary.put_supply(Supply { ..diary.supplies[0], guess })
   diary
 }

@@ -5,6 +5,7 @@ import ./days { Day }
 import ./diary { Diary }
 import ./estimate { Estimate }
 import ./forecast { Forecast }
+import ./guesses
 import ./order_spec
 import ./orders { Owed }
 import ./stretches { History }
@@ -51,19 +52,19 @@ pub fn of_all(diary: Diary, today: Day) -> List<Outlook> {
   (studio, book) = (diary.calendar(), orders.book(diary))
   diary.supplies.map(supply => {
     history = History.of(diary.movements(supply.id), studio)
-    learned = estimate.of(history.stretches)
-    on_shelf = Usage { rate: learned?.rate else 0, studio }.on_shelf(history.trusted, today)
+    pace = guesses.estimate_with(supply.guess, history.stretches)
+    on_shelf = Usage { rate: pace?.rate else 0, studio }.on_shelf(history.trusted, today)
     owed = orders.owed(book, supply.id, diary.next_truck).filter(it => it.amount > 0)
-    Outlook { supply, history, estimate: learned, on_shelf, on_order: orders.total(owed), owed }
+    Outlook { supply, history, estimate: pace, on_shelf, on_order: orders.total(owed), owed }
   })
 }
 
-// Each figure comes from this supply's own entries.
+// Each figure comes from this supply's own entries and guess.
 pub spec fn Outlook.follows_from(self, diary: Diary, today: Day) -> Bool {
   studio = diary.calendar()
   usage = Usage { rate: @estimate?.rate else 0, studio }
   @history == History.of(diary.movements(@supply.id), studio)
-    and @estimate == estimate.of(@history.stretches)
+    and @estimate == guesses.estimate_with(@supply.guess, @history.stretches)
     and @on_shelf == usage.on_shelf(@history.trusted, today)
     and @on_order == order_spec.on_order(order_spec.book(diary.entries), @supply.id)
 }
@@ -116,7 +117,7 @@ pub fn Outlook.runway(self, studio: Calendar, trucks: Schedule, today: Day) -> R
   }
 
   is_empty = @on_shelf == 0
-  (some(learned), some(ahead)) = (@estimate, @forecast(studio, trucks, today)) else {
+  (some(pace), some(ahead)) = (@estimate, @forecast(studio, trucks, today)) else {
     return if is_empty {
       Runway { risk: :empty, first_short: today }
     } else {
@@ -127,7 +128,7 @@ pub fn Outlook.runway(self, studio: Calendar, trucks: Schedule, today: Day) -> R
   shelf_runs_out: Day? = if is_empty { today } else { ahead.usage.runs_out(ahead.on_shelf, today) }
   first_short: Day? = if is_empty { today } else { ahead.first_short(today) }
   risk = if is_empty { Risk.empty } else { risk_of(first_short, trucks) }
-  if risk == :covered and learned.measured_load < days_to_be_sure * calendar.ordinary_day {
+  if risk == :covered and pace.measured_load < days_to_be_sure * calendar.ordinary_day {
     return Runway { risk: :unknown }
   }
 

@@ -1,0 +1,95 @@
+import ./diary { Diary }
+import ./draft
+import ./entries { Period }
+import ./helpers { counted_last_year, delivery_of, guessing, march, monthly_studio, red }
+import ./outlook { Outlook }
+import ./town
+import ./calendar
+
+fn reds(diary: Diary) -> Outlook { outlook.of_all(diary, march(1))[0] }
+
+// Returns the day of March that red goes short, if it has a date, and its cartons.
+fn date_and_cartons(diary: Diary) -> (Int?, Int) {
+  runway = reds(diary).runway(diary.calendar(), diary.trucks.schedule(march(1)), march(1))
+  line = draft.lines(diary, outlook.of_all(diary, march(1)), march(1))[0]
+  (runway.first_short.map(day => day - march(0)), line.cartons())
+}
+
+fn guessed(rate: estimate.Rate) -> Estimate { Estimate { rate, measured_load: 0, is_guess: true } }
+
+test "a guess gives a date and cartons from one count" {
+  diary = monthly_studio([(1, 10)])
+  expect date_and_cartons(diary) == (none, 0)
+  expect date_and_cartons(guessing(100, diary)) == (16, 6)
+  expect date_and_cartons(guessing(50, diary)) == (30, 3)
+}
+
+test "a guess carries the shelf forward, and says what to get from town" {
+  diary = guessing(200, monthly_studio([(-6, 16)]))
+  expect reds(diary).on_shelf == 600 and date_and_cartons(diary) == (5, 14)
+  errands = town.errands(diary, outlook.of_all(diary, march(1)), march(1))
+  expect errands.map(it => it.shortage) == [town.Shortage { first_day: march(5), amount: 400 }]
+}
+
+test "workshops and closures apply to a guess" {
+  var diary = guessing(100, monthly_studio([(1, 10)]))
+  (pace, expected) = each((calendar.Pace.double, (15, 7)), (calendar.Pace.closed, (23, 5)))
+  diary.write(march(15), :period(Period { last: march(19), pace }))
+  expect date_and_cartons(diary) == (expected.0, expected.1)
+}
+
+test "the counts take over, whether they're faster or slower" {
+  diary = guessing(each(300, 25), monthly_studio([(-13, 20), (1, 10)]))
+  expect reds(diary).estimate == Estimate { rate: 1_000_000, measured_load: 1000 }
+  expect date_and_cartons(diary) == (16, 6)
+}
+
+test "one open day is enough to end a guess, even if nothing was used" {
+  expect reds(guessing(300, monthly_studio([(-2, 10), (1, 10)]))).estimate
+    == Estimate { rate: 0, measured_load: 100 }
+}
+
+test "a guess is never enough for now, and needs a count" {
+  expect date_and_cartons(guessing(100, monthly_studio([(1, 60)]))) == (none, 0)
+  uncounted = guessing(100, monthly_studio())
+  expect reds(uncounted).on_shelf is none and date_and_cartons(uncounted) == (none, 0)
+}
+
+test "a guess outlasts a count that's queried, and one that found more" {
+  var diary = guessing(100, monthly_studio([(-6, 10), (1, 14)]))
+  expect reds(diary).history.queries.size == 1
+  expect reds(diary).on_shelf == 500 and date_and_cartons(diary) == (9, 7)
+  diary.confirm_count(diary.entries[1].id)
+  expect reds(diary).on_shelf == 1400 and date_and_cartons(diary) == (22, 6)
+  expect reds(diary).estimate == guessed(1_000_000)
+}
+
+test "a guess outlasts shut days, a bare shelf and a stretch in doubt" {
+  diary = each(
+    monthly_studio([(-2, 20), (0, 14)]),
+    monthly_studio([(-6, 0), (1, 0)]),
+    monthly_studio([(-13, 20), (-6, 99), (1, 10)]),
+  )
+
+  expect reds(guessing(50, diary)).estimate == guessed(500_000)
+}
+
+test "a shelf that ran out raises a guess that's too low, and lowers none" {
+  var diary = monthly_studio([(-13, 10)])
+  if each(true, false) {
+    diary.record_count(red, march(1), 0)
+  } else {
+    diary.write(march(1), delivery_of(red, 6, shelf: :was_empty))
+  }
+
+  expect reds(guessing(300, diary)).estimate == guessed(3_000_000)
+  expect reds(guessing(100, diary)).estimate == guessed(1_000_000)
+  expect reds(guessing(99, diary)).estimate == Estimate { rate: 1_000_000, measured_load: 0 }
+}
+
+test "a guess doesn't return when the stretch that ended it is forgotten" {
+  var diary = counted_last_year([6000, 5000, 0])
+  diary.write(march(-69), delivery_of(red, 50))
+  diary.record_count(red, march(1), 0)
+  expect reds(guessing(300, diary)).estimate == Estimate { rate: 1_000_000, measured_load: 0 }
+}
