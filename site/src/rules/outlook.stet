@@ -80,6 +80,11 @@ pub spec fn Outlook.is_owed_by(self, diary: Diary) -> Bool {
   }
 }
 
+pub fn Outlook.is_guessed(self) -> Bool { @estimate?.is_guess else false }
+
+// A guess gives a supply an estimate even before it's counted.
+pub fn Outlook.has_forecast(self) -> Bool { @estimate is not none and @on_shelf is not none }
+
 // Returns none until the supply's rate and its shelf are known.
 pub fn Outlook.forecast(self, studio: Calendar, trucks: Schedule, today: Day) -> Forecast? {
   claim (result is none) == (@estimate is none or @on_shelf is none)

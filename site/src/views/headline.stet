@@ -46,12 +46,16 @@ fn truck_day(delay: Int) -> Text {
 fn verdict(rows: [Ranked]) -> Text {
   short = rows.filter(row => row.runway.risk is :empty | :before_next_truck)
   unknown = rows.count(row => row.runway.risk == :unknown)
-  is_counted_twice = rows.any(row => not row.outlook.history.stretches.is_empty())
+  has_begun = rows.any(
+    row => row.outlook.has_forecast() or not row.outlook.history.stretches.is_empty()
+  )
+  is_one_count_away = rows.all(row => row.outlook.is_guessed())
   match short {
     [only] => "{only.outlook.supply.name} won’t last until the truck"
     [_, _, ..] => "{short.size} supplies won’t last until the truck"
     [] if rows.is_empty() => "Start by adding your paint and canvas"
-    [] if unknown == rows.size and is_counted_twice => "Still learning, so keep counting"
+    [] if unknown == rows.size and has_begun => "Still learning, so keep counting"
+    [] if unknown == rows.size and is_one_count_away => "Count a shelf, and its forecast begins"
     [] if unknown == rows.size => "Count a shelf twice, and its forecast begins"
     [] if unknown > 0 => "Nothing with a forecast runs out before the truck"
     [] => "Everything should last until the truck"

@@ -115,14 +115,14 @@ fn last_full_day(runs_out: Day?, line: Timeline) -> Day {
 
 fn facts(it: Outlook, today: Day) -> Text {
   stock = words.stock(it, today) else return "not counted yet"
-  learned = it.estimate else return stock
-  "{stock} · {words.rate(learned.rate)}{if learned.is_floor() { "+" } else { "" }} a day"
+  pace = it.estimate else return stock
+  "{stock} · {words.rate_a_day(pace)}"
 }
 
 pub fn when(it: Outlook, runway: Runway, today: Day) -> Text {
   match (runway.risk, runway.first_short) {
     (:empty, _) => if it.history.trusted.last()?.amount == 0 { "Empty" } else { "Likely empty" }
-    (:unknown, _) => if it.estimate is none { "Needs a count" } else { "Too soon to say" }
+    (:unknown, _) => if it.has_forecast() { "Too soon to say" } else { "Needs a count" }
     (_, some(day)) if day - today < 365 => days.with_weekday(day)
     else => "Over a year"
   }

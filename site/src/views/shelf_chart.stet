@@ -75,7 +75,7 @@ fn recent(line: [Level]) -> List<Level> {
 }
 
 fn forecast(it: Outlook) -> List<Level> {
-  learned = it.estimate else return []
+  pace = it.estimate else return []
   last_count = it.history.trusted.find_last_where(move => move.kind != :delivered) else return []
   expected = it.owed.sorted_by(order => order.turn).map(order => Movement {
     entry: 0,
@@ -84,7 +84,7 @@ fn forecast(it: Outlook) -> List<Level> {
     amount: order.amount,
   })
 
-  usage = Usage { rate: learned.rate, studio: state.studio }
+  usage = Usage { rate: pace.rate, studio: state.studio }
   movements = it.history.trusted[last_count..] + expected
   levels.forecast(movements, usage, state.today - days_back, state.trucks.last_day)
 }

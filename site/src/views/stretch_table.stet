@@ -31,6 +31,7 @@ pub view StretchTable(it: Outlook) {
 
 fn rows_of(it: Outlook) -> List<Row> {
   pool = estimate.fastest_pool(it.history.stretches)
+  has_rate = estimate.of(it.history.stretches) is not none
   var rows = List<Row>()
   for at, stretch in reverse it.history.stretches {
     rows.push(Row {
@@ -40,7 +41,7 @@ fn rows_of(it: Outlook) -> List<Row> {
       open_days: amounts.text(stretch.load),
       rate: own_rate(stretch).map(words.rate) else "?",
       verdict: if pool.is_counted.get(rows.size) is some(is_counted) {
-        verdict(stretch, is_counted, it.estimate is not none)
+        verdict(stretch, is_counted, has_rate, it.is_guessed())
       } else {
         "Too long ago"
       },
@@ -52,9 +53,11 @@ fn rows_of(it: Outlook) -> List<Row> {
 
 fn own_rate(stretch: Stretch) -> Rate? { estimate.of([stretch])?.rate }
 
-fn verdict(stretch: Stretch, is_counted: Bool, has_rate: Bool) -> Str {
+// `has_rate` says that the counts give one, even if it's only the least.
+fn verdict(stretch: Stretch, is_counted: Bool, has_rate: Bool, is_guessed: Bool) -> Str {
   match stretch.evidence {
     _ if is_counted and not has_rate => "Will count once there’s an open day"
+    _ if is_counted and is_guessed => "Too little to raise your guess"
     :measured if stretch.load == 0 => "Its use is counted, with no open days"
     :measured => "Counted in full"
     :ran_out if stretch.load == 0 => "Ran out, and its use is counted, with no open days"

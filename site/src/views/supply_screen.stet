@@ -34,9 +34,7 @@ view Details(it: Outlook) {
     <div><dt>"On the shelf"</dt><dd>{words.stock(it, state.today) else "Not counted"}</dd></div>
     <div>
       <dt>"Used each open day"</dt>
-      <dd>
-        {it.estimate.map(learned => words.daily_use(learned, it.supply)) else "Not known yet"}
-      </dd>
+      <dd>{it.estimate.map(pace => words.daily_use(pace, it.supply)) else "Not known yet"}</dd>
     </div>
     <div><dt>"On order"</dt><dd>{it.supply.quantity(it.on_order)}</dd></div>
     <div><dt>"Runs out"</dt><dd>{runway.when(it, @ahead, state.today)}</dd></div>
@@ -52,7 +50,11 @@ view Details(it: Outlook) {
     <hgroup>
       <h2>"How the estimate was made"</h2>
       <p>
-        "It goes by about the last {estimate.days_remembered} open days. A workshop day that’s twice as busy counts as two. A stretch that ran out is counted, unless that would lower the estimate."
+        if it.is_guessed() {
+          "It’s your guess, and wasn’t learned from the counts. They take over after a stretch with an open day in which the shelf didn’t run out. One that ran out can only raise it."
+        } else {
+          "It goes by about the last {estimate.days_remembered} open days. A workshop day that’s twice as busy counts as two. A stretch that ran out is counted, unless that would lower the estimate."
+        }
       </p>
     </hgroup>
     <StretchTable it={it}/>

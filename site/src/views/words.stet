@@ -11,11 +11,17 @@ pub fn rate(millionths: Rate) -> Text {
   amounts.text((millionths + 5000) / 10_000)
 }
 
-pub fn daily_use(learned: Estimate, supply: Supply) -> Text {
-  number = rate(learned.rate)
+pub fn daily_use(pace: Estimate, supply: Supply) -> Text {
+  number = rate(pace.rate)
   unit = if number == "1" { supply.unit.name } else { supply.unit.plural }
-  "{if learned.is_floor() { "at least " } else { "" }}{number} {unit}"
+  "{if pace.is_floor() { "at least " } else { "" }}{number} {unit}{guess_mark(pace)}"
 }
+
+pub fn rate_a_day(pace: Estimate) -> Text {
+  "{rate(pace.rate)}{if pace.is_floor() { "+" } else { "" }} a day{guess_mark(pace)}"
+}
+
+fn guess_mark(pace: Estimate) -> Str { if pace.is_guess { " (guess)" } else { "" } }
 
 // Only a count that was made today is given as a fact.
 pub fn stock(it: Outlook, today: Day) -> Text? {
