@@ -2,7 +2,7 @@ import test_tabs { css, open_tab }
 import ./rules/diary { Diary }
 import ./rules/draft
 import ./rules/entries { Arrival, Count, Delivery, Order, OrderLine, Period }
-import ./rules/helpers { march, order_of, red, small_studio, working_studio }
+import ./rules/helpers { canvas, march, order_of, red, small_studio, working_studio }
 import ./rules/supplies { Supply, Unit }
 import ./views/pages { count_shelf, drafted, facts_about, open_with }
 
@@ -45,9 +45,33 @@ fn longest_labels() -> Diary {
   diary
 }
 
+// Each supply has the largest guess. Red has a long name and a stretch with no open days, and
+// canvas hasn't been counted.
+fn largest_guesses() -> Diary {
+  var diary = small_studio()
+  for supply in copy diary.supplies {
+    name = if supply.id == red {
+      "Quinacridone magenta, extra heavy body"
+    } else {
+      copy supply.name
+    }
+
+    diary.put_supply(Supply { ..supply, name, per_carton: 999, guess: 99_900 })
+    if supply.id != canvas { diary.record_count(supply.id, march(1), 500_001) }
+  }
+
+  diary.write(march(1), :count(Count { supply: red, amount: 500_000 }))
+  diary
+}
+
 test "no table cuts off a cell or a heading, or scrolls sideways, at any width" {
   set_time_limit(120s)
-  tab = if each(true, false) { open_tab("/") } else { open_with(longest_labels()) }
+  tab = match each("example", "labels", "guesses") {
+    "example" => open_tab("/")
+    "labels" => open_with(longest_labels())
+    else => open_with(largest_guesses())
+  }
+
   for address in ["/order", "/diary", "/supplies/1"] {
     tab.visit(address)
     for width in widths {
@@ -81,6 +105,22 @@ test "on a phone, each supply takes two rows, however long its name" {
   for i, cartons in tab.bounding_boxes(css(".cartons")) {
     expect names[i].height < 30.0 and (names[i].y - shortfalls[i].y).abs() < 10.0
     expect not names[i].overlaps(shortfalls[i])
+    expect cartons.height < 45.0 and cartons.y - names[i].y < 40.0
+  }
+}
+
+test "on a phone, a guessed line takes two rows, and shows the whole word with its sum shut" {
+  set_time_limit(120s)
+  tab = open_with(largest_guesses(), "/order")
+  tab.resize(each(360, 768), 740)
+  expect tab.texts(css(".guess")) == ["guess", "guess", "guess"]
+  expect tab.texts(css(".figure")).size == 3
+  expect not tab.overflows_horizontally(css("html, tbody td, td .title, .guess"))
+  (names, marks) = (tab.bounding_boxes(css("td .name")), tab.bounding_boxes(css(".guess")))
+  shortfalls = tab.bounding_boxes(css(".short"))
+  for i, cartons in tab.bounding_boxes(css(".cartons")) {
+    expect names[i].height < 30.0 and (names[i].y - marks[i].y).abs() < 10.0
+    expect not marks[i].overlaps(names[i]) and not marks[i].overlaps(shortfalls[i])
     expect cartons.height < 45.0 and cartons.y - names[i].y < 40.0
   }
 }

@@ -11,8 +11,9 @@ import ./outlook { Outlook }
 import ./supplies { Supply }
 import ./trucks { Trucks, Turn }
 
-// `need` is none until the supply has an estimate.
-pub data Line { supply: Supply, on_order: Amount, chosen: Cartons?, need: Need? = none }
+// `need` is none until the supply has an estimate and a count. `is_guessed` says that the estimate
+// is the coordinator's guess.
+pub data Line { supply: Supply, on_order: Amount, chosen: Cartons?, is_guessed: Bool, need: Need? = none }
 
 pub fn Line.suggested(self) -> Cartons { @need?.cartons() else 0 }
 
@@ -30,6 +31,7 @@ pub fn lines(diary: Diary, outlooks: [Outlook], today: Day) -> List<Line> {
       supply: it.supply,
       on_order: it.on_order,
       chosen: if are_choices_kept { diary.chosen.get(it.supply.id) } else { none },
+      is_guessed: it.is_guessed(),
     }
 
     if it.forecast(studio, trucks, today) is some(ahead) {
@@ -46,6 +48,7 @@ pub spec fn Line.is_drafted_from(self, it: Outlook, diary: Diary, today: Day) ->
   @supply == it.supply
     and @on_order == it.on_order
     and (@chosen else -1) == choice(diary, it.supply.id, today)
+    and @is_guessed == (it.estimate is some(pace) and pace.is_guess)
     and (@need is none) == (it.estimate is none or it.on_shelf is none)
     and match it.forecast(diary.calendar(), trucks, today) {
       some(ahead) => @need is some(need)

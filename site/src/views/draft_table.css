@@ -1,7 +1,8 @@
 /* The columns take the room that they need, and a heading wraps before a name is squeezed. */
 .draft :global(table) { table-layout: auto; min-width: 0 }
 .draft :global(th), .draft :global(th *) { white-space: normal }
-.supply .name { min-width: 6.5rem }
+.title { display: flex; flex-wrap: wrap; align-items: center; gap: 0 0.4rem; min-width: 6.5rem }
+.guess { flex: none }
 .aside { display: block; line-height: 1.2; white-space: normal }
 
 .stepper { min-width: 7.5rem; display: flex; flex-wrap: wrap; align-items: center; gap: 0.3rem }
@@ -11,6 +12,11 @@
 .stepper .link { min-height: 0; font-size: inherit }
 
 .show-sum { display: none }
+
+/* Just before the rows become cards, the largest figures need the room between the columns. */
+@media (768px < width < 820px) {
+  .draft :global(:is(th, td):not(:first-child, :last-child)) { padding-inline: 0.4rem }
+}
 
 /* Where the rows become cards, each has two lines, and its sum goes below them on request. */
 @media (max-width: 768px) {
@@ -23,6 +29,7 @@
   .draft :global(td.sum) { grid-column: 1 / 3 }
   .draft :global(tr:has(.show-sum[aria-expanded="false"]) td.sum) { display: none }
   .draft :global(tr:has(.show-sum[aria-expanded="false"]) .name) { overflow: hidden; text-overflow: ellipsis; white-space: nowrap }
+  .title { flex-wrap: nowrap; min-width: 0 }
   .amount { display: flex; align-items: center }
   .stepper { flex: 1; flex-wrap: nowrap }
   .stepper small, .stepper .link { white-space: nowrap }

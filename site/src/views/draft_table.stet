@@ -56,7 +56,11 @@ pub view DraftTable(lines: List<Line>) {
       line = lines.get(row.at) else return
       match field {
         "name" => <span class="supply">
-          <Swatch supply={line.supply}/><a class="name" href="/supplies/{row.id}">{row.name}</a>
+          <Swatch supply={line.supply}/>
+          <span class="title">
+            <a class="name" href="/supplies/{row.id}">{row.name}</a>
+            if line.is_guessed { <span class="badge guess">"guess"</span> }
+          </span>
         </span>
         "between" => <Figure amount={line.need?.between_trucks}/>
         "cushion" => <Figure amount={line.need?.cushion}/>
@@ -139,7 +143,7 @@ view Stepper(line: Line) {
     <small class="muted">
       "× {line.supply.quantity(line.supply.carton())}"
       if line.need is none {
-        <span>"No estimate yet"</span>
+        <span>{if line.is_guessed { "Not counted yet" } else { "No estimate yet" }}</span>
       } else if line.chosen is not none {
         <button class="link" aria-label="Reset {@name}" on.click={choose(line.suggested())}>
           "Reset to {line.suggested()}"

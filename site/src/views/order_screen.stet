@@ -47,7 +47,7 @@ view OrderScreen() at "/order" in Layout {
     if @wanted.is_empty() {
       <h2>"Nothing more to order"</h2>
       <p class="muted">
-        "Every supply that has an estimate is covered once this truck comes, or you’ve set it to 0."
+        "Every counted supply that has an estimate is covered once this truck comes, or you’ve set it to 0."
       </p>
     } else {
       <Message lines={@wanted}/>

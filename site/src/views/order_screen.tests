@@ -2,8 +2,8 @@ import test_tabs { BrowserTab, css, open_tab, wait }
 import ../rules/diary { Diary }
 import ../rules/entries { Shelf }
 import ../rules/helpers {
-  counted_last_year, delivery_of, march, monthly_studio, red, small_studio, studio_with_notice,
-  working_studio,
+  counted_last_year, delivery_of, guessing, march, monthly_studio, red, small_studio,
+  studio_with_notice, working_studio,
 }
 import ./pages { count_shelf, drafted, facts_about, open_with }
 
@@ -276,4 +276,24 @@ test "chosen cartons go when the cut-off passes overnight, and another choice do
     change_trucks(tab, notice, "0")
     expect drafted(tab)[0] == "6"
   }
+}
+
+test "a line that goes by a guess says so, and the supplier's message doesn't" {
+  tab = open_with(guessing(200, monthly_studio([(-6, 16)])), "/order")
+  expect tab.texts(css("td .name, td .guess")) == ["Red", "guess", "White", "Canvas"]
+  expect sum_of_red(tab) == "40 40 0 0 80: 14" and tab.texts(css(".town b")) == ["4 tubs"]
+  tab.click("Copy")
+  expect tab.copied() == "Order for the truck on 8 Mar 2027\n\nRed: 14 cartons of 6 tubs"
+}
+
+test "a line that goes by the counts isn't marked as a guess" {
+  tab = open_with(guessing(each(300, 25), monthly_studio([(-13, 20), (1, 10)])), "/order")
+  expect sum_of_red(tab) == "20 20 5 0 35: 6" and not tab.screen().contains("guess")
+}
+
+test "a line with a guess and no count has no cartons, and says why" {
+  tab = open_with(guessing(100, monthly_studio()), "/order")
+  expect sum_of_red(tab) == "? ? ? 0 ?: 0" and tab.is_visible("Nothing more to order")
+  expect tab.texts(css(".stepper small span"))
+    == ["Not counted yet", "No estimate yet", "No estimate yet"]
 }
