@@ -1,6 +1,6 @@
 import test_tabs { BrowserTab, css, open_tab }
-import ../rules/helpers { studio_with_notice, working_studio }
-import ./pages { facts_about, open_with }
+import ../rules/helpers { guessing, monthly_studio, studio_with_notice, working_studio }
+import ./pages { drafted, facts_about, open_with, saved_diary }
 
 with test_tabs
 
@@ -95,4 +95,40 @@ test "a backup keeps the notice, and each order's truck" {
   phone.click("Order")
   expect phone.texts(css(".ordered"))
     == ["Ordered 22 Feb, for the truck on 8 Mar", "Ordered 22 Feb, for the truck on 5 Apr"]
+}
+
+test "a backup keeps a guess, and one from before guesses has none" {
+  tab = open_with(guessing(200, monthly_studio([(-6, 16)])), "/studio")
+  tab.click("Save a backup")
+  phone = open_tab("/studio", browser: "phone")
+  restore(phone, tab.downloads()[0].body)
+  expect facts_about(phone, "Red") == "about 6 tubs · 2 a day (guess)" and drafted(phone)[0] == "14"
+
+  phone.click("Studio")
+  restore(phone, diary_without_guesses)
+  expect saved_diary(phone).supplies.all(it => it.guess is none)
+  expect facts_about(phone, "Red") == "up to 16 tubs"
+  expect facts_about(phone, "White") == "10 tubs · 1 a day"
+  phone.click("Order")
+  expect phone.value("Cartons of Red") == "0" and phone.value("Cartons of White") == "6"
+}
+
+// Red has one count, and white has two.
+const diary_without_guesses =
+  `{"supplies":[{"id":1,"name":"Red","color":"#a03c1e","unit":"tub","per_carton":6},`
+    + `{"id":2,"name":"White","color":"#ffffff","unit":"tub","per_carton":6}],"entries":[`
+    + `{"id":3,"day":20871,"event":{"count":{"supply":1,"amount":1600,"is_confirmed":false}}},`
+    + `{"id":4,"day":20864,"event":{"count":{"supply":2,"amount":2000,"is_confirmed":false}}},`
+    + `{"id":5,"day":20878,"event":{"count":{"supply":2,"amount":1000,"is_confirmed":false}}}],`
+    + `"next_id":6,"week":["monday","tuesday","wednesday","thursday","friday"],`
+    + `"trucks":{"next":20885,"after_next":20913,"usual_gap":28,"cushion":"one_truck","notice":0},`
+    + `"next_truck":0,"chosen":[],"chosen_for":0,"is_example":false}`
+
+test "a backup with a guess that's out of range is refused" {
+  tab = open_with(working_studio(), "/studio")
+  backup =
+    diary_without_guesses.replace(`"name":"Red"`, `"name":"Red","guess":` + each("0", "99901"))
+  tab.add_file("backup.json", "application/json", backup.bytes)
+  tab.type(css("input[type=file]"), "backup.json")
+  expect tab.is_visible("That isn’t a Paint Shelf backup, so nothing was changed.")
 }

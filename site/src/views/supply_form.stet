@@ -2,7 +2,8 @@
 import colors
 import unicode
 import widgets/dialog
-import ../rules/supplies { CartonSize, Supply, Unit }
+import ../rules/amounts
+import ../rules/supplies { CartonSize, Guess, Supply, Unit }
 import ../state
 import ./form_parts { FormDialog }
 import ./forms
@@ -22,6 +23,7 @@ pub view SupplyForm(supply: Supply) {
   var color = supply.color
   var unit = supply.unit
   var per_carton: CartonSize? = supply.per_carton
+  var guess = supply.guess.map(it => amounts.text(it)) else ""
   var problem: Text? = none
 
   live is_new = supply.id == supplies.unsaved_id
@@ -34,9 +36,10 @@ pub view SupplyForm(supply: Supply) {
       color: @color,
       unit: @unit,
       per_carton: size,
+      guess: read_guess(@guess),
     }
 
-    @problem = problem_with(entered)
+    @problem = problem_with(entered, @guess)
     if @problem is not none { return }
     state.change_with_undo("{entered.name} saved.", diary => diary.put_supply(entered))
     forms.close()
@@ -67,6 +70,20 @@ pub view SupplyForm(supply: Supply) {
         <input inputmode="numeric" required value={edit @per_carton}/>
       </label>
     </div>
+    <div>
+      <label>
+        "My guess of {@unit.plural} used each open day"
+        <input
+          inputmode="decimal"
+          autocomplete="off"
+          aria-describedby="guess-hint"
+          value={edit @guess}
+        />
+      </label>
+      <small id="guess-hint" class="muted">
+        "Optional. It’s for an ordinary day, and stands in until the counts show the real rate."
+      </small>
+    </div>
     if not @is_new {
       if @unit != supply.unit {
         <p class="warning">"Earlier counts keep their numbers, and aren’t converted."</p>
@@ -80,8 +97,14 @@ pub view SupplyForm(supply: Supply) {
   </FormDialog>
 }
 
-fn problem_with(supply: Supply) -> Text? {
+fn read_guess(typed: Str) -> Guess? { Guess.of(try amounts.read(typed)) }
+
+fn problem_with(supply: Supply, typed_guess: Str) -> Text? {
   if supply.name.is_empty() { return "Give it a name." }
+  if supply.guess is none and not typed_guess.is_blank() {
+    return "Give a guess from 0.01 to 999, with two decimals at most, or leave it blank."
+  }
+
   other = try state.diary.supply_named(supply.name)
   if other.id == supply.id { none } else { "{other.name} is already on the list." }
 }

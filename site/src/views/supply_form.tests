@@ -1,6 +1,7 @@
-import test_tabs { css }
-import ../rules/helpers { working_studio }
-import ./pages { drafted, facts_about, open_with }
+import test_tabs { BrowserTab, css }
+import ../rules/entries { Period }
+import ../rules/helpers { guessing, march, monthly_studio, working_studio }
+import ./pages { drafted, facts_about, open_with, saved_diary }
 
 with test_tabs
 
@@ -51,4 +52,88 @@ test "a supply that's removed comes back with its history on Undo" {
   expect facts_about(tab, "Red") == "not listed"
   tab.click("Undo")
   expect facts_about(tab, "Red") == "about 3 tubs · 1 a day"
+}
+
+const guess_field = "My guess of tubs used each open day"
+
+fn open_red(tab: BrowserTab) {
+  tab.click("Studio")
+  tab.click("Change Red")
+}
+
+fn guess_red(tab: BrowserTab, typed: Str) {
+  open_red(tab)
+  tab.type(guess_field, typed)
+  tab.click("Save")
+}
+
+// Returns red's facts, date and cartons.
+fn figures_of_red(tab: BrowserTab) -> List<Text> {
+  [facts_about(tab, "Red"), copy tab.texts(css(".when"))[0], copy drafted(tab)[0]]
+}
+
+test "a guess starts blank, and can be given, changed and cleared" {
+  tab = open_with(monthly_studio([(1, 10)]))
+  expect figures_of_red(tab) == ["10 tubs", "Needs a count", "0"]
+  open_red(tab)
+  expect tab.value(guess_field) == ""
+  tab.click("Cancel")
+  guess_red(tab, "1")
+  expect figures_of_red(tab) == ["10 tubs · 1 a day (guess)", "Tue 16 Mar", "6"]
+  expect tab.texts(css(".guess")) == ["guess"]
+  tab.click("Red")
+  expect tab.texts(css(".stats dd"))[1] == "1 tub (guess)"
+  guess_red(tab, "0.5")
+  expect figures_of_red(tab) == ["10 tubs · 0.5 a day (guess)", "Tue 30 Mar", "3"]
+  guess_red(tab, "")
+  expect figures_of_red(tab) == ["10 tubs", "Needs a count", "0"] and tab.count(css(".guess")) == 0
+}
+
+test "a guess takes 0.01 to 999, with two decimals at most" {
+  tab = open_with(guessing(200, monthly_studio()), "/studio")
+  for typed in ["0", "-1", "1.234", "1000", "999.01", "lots"] {
+    guess_red(tab, typed)
+    expect tab.has_text(css("form [role=alert]"), "Give a guess from 0.01 to 999")
+    expect saved_diary(tab).supplies[0].guess == 200
+    tab.click("Cancel")
+  }
+
+  for (typed, hundredths) in [("0.01", 1), (" 999 ", 99_900)] {
+    guess_red(tab, typed)
+    expect (saved_diary(tab).supplies[0].guess else 0) == hundredths
+  }
+}
+
+test "a new supply can start with a guess, in its own unit" {
+  tab = open_with(working_studio(), "/studio")
+  tab.click("Add a supply")
+  tab.type("Name", "Linen")
+  tab.type("Counted in", "meters of canvas")
+  tab.type("My guess of meters used each open day", "2.5")
+  tab.click("Save")
+  expect saved_diary(tab).supplies.map(it => it.guess else 0) == [0, 0, 0, 250]
+}
+
+test "chosen cartons stay when the guess is changed or cleared" {
+  var diary = guessing(100, monthly_studio([(1, 10)]))
+  diary.write(march(15), :period(Period { last: march(19), pace: :double }))
+  tab = open_with(diary)
+  expect figures_of_red(tab)[1..] == ["Mon 15 Mar", "7"]
+  tab.type("Cartons of Red", "9")
+  tab.press("enter")
+  for typed in ["0.5", ""] {
+    guess_red(tab, typed)
+    expect drafted(tab)[0] == "9"
+  }
+}
+
+test "the form still has the guess once the counts have taken over" {
+  tab = open_with(monthly_studio([(-13, 20), (1, 10)]))
+  for typed in ["3", "0.25", ""] {
+    guess_red(tab, typed)
+    expect figures_of_red(tab) == ["10 tubs · 1 a day", "Tue 16 Mar", "6"]
+    open_red(tab)
+    expect tab.value(guess_field) == typed
+    tab.click("Cancel")
+  }
 }
