@@ -13,7 +13,13 @@ import ./trucks { Trucks, Turn }
 
 // `need` is none until the supply has an estimate and a count. `is_guessed` says that the estimate
 // is the coordinator's guess.
-pub data Line { supply: Supply, on_order: Amount, chosen: Cartons?, is_guessed: Bool, need: Need? = none }
+pub data Line {
+  supply: Supply,
+  on_order: Amount,
+  chosen: Cartons?,
+  is_guessed: Bool,
+  need: Need? = none,
+}
 
 pub fn Line.suggested(self) -> Cartons { @need?.cartons() else 0 }
 

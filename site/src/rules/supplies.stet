@@ -24,7 +24,14 @@ pub type Guess = Int where 1 <= it <= 99_900
 pub const unsaved_id = 0
 
 // A roll is canvas's carton, and `per_carton` is its length.
-pub data Supply { key id: Int, name: Text, color: Color, unit: Unit, per_carton: CartonSize, guess: Guess? = none }
+pub data Supply {
+  key id: Int,
+  name: Text,
+  color: Color,
+  unit: Unit,
+  per_carton: CartonSize,
+  guess: Guess? = none,
+}
 
 pub fn Supply.carton(self) -> Amount { @per_carton * amounts.one }
 

@@ -143,7 +143,9 @@ view Stepper(line: Line) {
     <small class="muted">
       "× {line.supply.quantity(line.supply.carton())}"
       if line.need is none {
-        <span>{if line.is_guessed { "Not counted yet" } else { "No estimate yet" }}</span>
+        <span>
+          {if line.is_guessed { "Not counted yet" } else { "No estimate yet" }}
+        </span>
       } else if line.chosen is not none {
         <button class="link" aria-label="Reset {@name}" on.click={choose(line.suggested())}>
           "Reset to {line.suggested()}"

@@ -46,9 +46,8 @@ fn truck_day(delay: Int) -> Text {
 fn verdict(rows: [Ranked]) -> Text {
   short = rows.filter(row => row.runway.risk is :empty | :before_next_truck)
   unknown = rows.count(row => row.runway.risk == :unknown)
-  has_begun = rows.any(
-    row => row.outlook.has_forecast() or not row.outlook.history.stretches.is_empty()
-  )
+  has_begun =
+    rows.any(row => row.outlook.has_forecast() or not row.outlook.history.stretches.is_empty())
   is_one_count_away = rows.all(row => row.outlook.is_guessed())
   match short {
     [only] => "{only.outlook.supply.name} won’t last until the truck"

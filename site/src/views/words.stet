@@ -21,7 +21,9 @@ pub fn rate_a_day(pace: Estimate) -> Text {
   "{rate(pace.rate)}{if pace.is_floor() { "+" } else { "" }} a day{guess_mark(pace)}"
 }
 
-fn guess_mark(pace: Estimate) -> Str { if pace.is_guess { " (guess)" } else { "" } }
+fn guess_mark(pace: Estimate) -> Str {
+  if pace.is_guess { " (guess)" } else { "" }
+}
 
 // Only a count that was made today is given as a fact.
 pub fn stock(it: Outlook, today: Day) -> Text? {
