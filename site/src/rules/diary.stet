@@ -67,6 +67,10 @@ pub fn Diary.dated_after(self, today: Day) -> Size {
 
 // Replaces the supply that has this one's id, or else adds it under a new id.
 pub fn Diary.put_supply(edit self, supply: Supply) {
+  // Chosen cartons stay, whatever is changed about a supply.
+  claim identical(@chosen, old @chosen) and @chosen_for == old @chosen_for
+  claim @trucks == old @trucks and @next_truck == old @next_truck
+
   if @supplies.find_where(it => it.id == supply.id) is some(at) {
     @supplies[at] = supply
   } else {

@@ -127,7 +127,7 @@ test "in any diary, ticking the latest delivery's shelf as empty gives no lower 
   steps: List<(DaysAgo, Step)>,
   tubs: Tubs,
 ) {
-  var ticked = diary_after(steps, spread: each(1, 10))
+  var ticked = guessing(each(none, 300), diary_after(steps, spread: each(1, 10)))
   var unticked = copy ticked
   ticked.write(march(0), delivery_of(red, tubs, shelf: :was_empty))
   unticked.write(march(0), delivery_of(red, tubs))
@@ -142,7 +142,7 @@ test "an earlier tick lowers no rate, unless it raises a query" (
   ago: DaysAgo,
   tubs: Tubs,
 ) {
-  var ticked = diary_after(steps)
+  var ticked = guessing(each(none, 300), diary_after(steps))
   ticked.record_count(red, march(-40), 3000)
   var unticked = copy ticked
   ticked.write(march(1 - ago), delivery_of(red, tubs, shelf: :was_empty))

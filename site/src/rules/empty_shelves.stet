@@ -7,12 +7,18 @@ import ./diary { Diary }
 import ./diary_spec { day_of, written, written_in }
 import ./entries { Entry }
 import ./estimate
+import ./guesses
 import ./late_goods
 import ./outlook { Outlook }
 import ./shelf_spec { as_finding, findings }
 import ./stretches { History, Movement, Stretch }
+import ./supplies { Guess }
 
 spec fn rate(it: Outlook) -> Int { it.estimate?.rate else 0 }
+
+spec fn rate_from(all: [Stretch], guess: Guess?) -> Int {
+  guesses.estimate_with(guess, all)?.rate else 0
+}
 
 spec fn is_bare(movement: Movement) -> Bool { movement.kind != :delivered and movement.amount == 0 }
 
@@ -54,6 +60,7 @@ pub spec fn place_of(movements: [Movement], at: Int, studio: Calendar) -> Int {
 // Wherever a shelf is found empty after its first count, that ends a stretch in which all that it
 // held was used. The outlook's rate is at least what it would be without that stretch, and at least
 // what it would be had that use, or any less, been counted in full, if the shelf held anything.
+// That's so with the supply's guess, and without it.
 pub proof fn an_empty_shelf_is_the_least_that_was_needed(
   diary: Diary,
   today: Day,
@@ -76,7 +83,7 @@ pub proof fn an_empty_shelf_is_the_least_that_was_needed(
   claim place < all.size and all[place].to == movements[at].day
   claim all[place].used == shelf_spec.ceiling(movements[..at])
   claim if without == all[..place] + all[place + 1..] {
-    rate(it) >= (estimate.of(without)?.rate else 0)
+    rate(it) >= max(rate_from(without, none), rate_from(without, it.supply.guess))
   }
 
   claim if in_full == all[..place] + [measured] + all[place + 1..]
@@ -84,7 +91,7 @@ pub proof fn an_empty_shelf_is_the_least_that_was_needed(
       and measured.evidence == :measured
       and measured.used <= all[place].used
       and measured.load == all[place].load {
-    rate(it) >= (estimate.of(in_full)?.rate else 0)
+    rate(it) >= max(rate_from(in_full, none), rate_from(in_full, it.supply.guess))
   }
 
   later_movements_change_no_stretch(movements, at, diary.calendar())

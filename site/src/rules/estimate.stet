@@ -92,6 +92,8 @@ fn measured_half_days(stretch: Stretch) -> Int {
 
 // The stretches that `is_counted` picks, newest first.
 spec fn counted(all: [Stretch], is_counted: [Bool]) -> [Stretch] {
+  claim every it in result { all.has(it) }
+
   if is_counted.is_empty() or is_counted.size > all.size { return [] }
   age = is_counted.size - 1
   newer = counted(all, is_counted[..age])

@@ -11,6 +11,24 @@ pub fn shows_real_rate(all: [Stretch]) -> Bool {
 
 // Returns the estimate to go by, or none if there's neither a guess nor an open day to learn from.
 pub fn estimate_with(guess: Guess?, all: [Stretch]) -> Estimate? {
+  // With no guess, or once the counts have shown the real rate, it's just what the counts give.
+  spec is_shown = any it in all { it.evidence == :measured and it.load > 0 }
+  claim if guess is none or is_shown { result == estimate.of(all) }
+
+  // Until then it's the guess, unless a shelf that ran out needed more.
+  spec least = estimate.of(all)?.rate else 0
+  claim if guess is some(given) and not is_shown {
+    result is some(it)
+      and it.rate == max(given * 10_000, least)
+      and it.is_guess == (given * 10_000 >= least)
+      and it.measured_load == 0
+  }
+
+  // No guess passes for something learned, and nothing learned is called a guess.
+  claim if result is some(it) {
+    if it.is_guess { it.rate == (guess else -1) * 10_000 } else { estimate.of(all) == it }
+  }
+
   learned = estimate.of(all)
   hundredths = guess else return learned
   if shows_real_rate(all) { return learned }
@@ -19,4 +37,11 @@ pub fn estimate_with(guess: Guess?, all: [Stretch]) -> Estimate? {
   rate = hundredths * estimate.one_a_day / amounts.one
   if (learned?.rate else 0) > rate { return learned }
   Estimate { rate, measured_load: 0, is_guess: true }
+}
+
+// For the proofs about empty shelves. The counts of `more` give no lower a rate, and can't be the
+// only ones to end a guess.
+pub spec fn gives_no_less(more: [Stretch], less: [Stretch]) -> Bool {
+  (estimate.of(more)?.rate else 0) >= (estimate.of(less)?.rate else 0)
+    and (shows_real_rate(less) or not shows_real_rate(more))
 }

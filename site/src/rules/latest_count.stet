@@ -9,6 +9,7 @@ import ./diary { Diary }
 import ./diary_spec { day_of, written, written_in }
 import ./entries { Arrival, Delivery, Entry }
 import ./estimate
+import ./guesses
 import ./last_day
 import ./late_goods { arranged, is_count_on, is_late }
 import ./outlook
@@ -223,6 +224,7 @@ proof fn one_entry_differs(
   )
   if bare.shelf == :stocked and count.is_empty() and last.any(is_late) {
     a_tick_is_a_0(older, supply)
+    prove first + ([bare] + goods) + last == first + [bare] + last
     late_goods_count_most_in_a_0(
       with_0,
       without,
@@ -307,7 +309,7 @@ proof fn late_goods_stay_put(
     == findings(sooner + arranged(first + ([bare] + goods) + last) + later, studio)
   require other.map(as_finding)
     == findings(sooner + arranged(first + (count + goods) + last) + later, studio)
-  claim (estimate.of(empty)?.rate else 0) >= (estimate.of(other)?.rate else 0)
+  claim guesses.gives_no_less(empty, other)
 
   late_goods.closing_deliveries(first + [bare], goods + last, bare.day)
   late_goods.closing_deliveries(first + count, goods + last, bare.day)
@@ -358,7 +360,7 @@ proof fn late_goods_count_most_in_a_0(
   require not (ends_on_a_tick(without)
     and other.any(it => it.to == bare.day and it.evidence == :in_doubt))
 
-  claim (estimate.of(empty)?.rate else 0) >= (estimate.of(other)?.rate else 0)
+  claim guesses.gives_no_less(empty, other)
 
   late_goods.closing_deliveries(first + [bare], last, bare.day)
   late_goods.closing_deliveries(first, last, bare.day)
@@ -439,7 +441,7 @@ proof fn ending_bare_gives_the_most(
   require is_bare_instead_of(bare, count)
   require empty.map(as_finding) == findings(earlier + [bare], studio)
   require other.map(as_finding) == findings(earlier + count, studio)
-  claim (estimate.of(empty)?.rate else 0) >= (estimate.of(other)?.rate else 0)
+  claim guesses.gives_no_less(empty, other)
 
   last = findings(earlier, studio).size
 
