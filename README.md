@@ -9,7 +9,7 @@ It's a web page with no server, written in Stet. Stet's pages are experimental, 
 The first visit shows a made-up studio. **Start my own diary** clears it.
 
 - **Outlook** draws how long each supply will last, against the trucks. A slider asks what happens if rain closes the road. A supply's name leads to the counts behind its estimate.
-- **Count** as many shelves as there's time for. Each is saved on leaving its field or the page, and two counts with an open day between them give a rate, if the shelf held anything.
+- **Count** as many shelves as there's time for. Each is saved on leaving its field or the page, and two counts with an open day between them give a rate, if the shelf held anything. With a guess, one count is enough to start.
 - **Order** has the draft for the first truck that the supplier can still make, its cut-off, and what to get from town until then. Adjust it, copy it for the supplier, and mark it as ordered. Each line has its sum, which on a phone is behind **Sum**.
 - **Diary** logs deliveries, workshops and closures, and corrects any entry.
 - **Studio** has the supplies, each with an optional guess of its daily use, and the truck dates, the supplier's notice, open days and backups.
@@ -32,14 +32,22 @@ The rules are in site/src/rules, which has no vars or views. The proofs run from
 - Proved: after a shelf's first count, each count of 0 and each "Shelf was empty" tick ends a stretch in which all that the shelf held was used. With the other stretches unchanged, the outlook's rate is at least what it would be without that one. If the shelf held anything, it's also at least what it would be had the same use, or any less, been counted in full over the same days.
 - Proved: at a shelf's latest count, a 0 gives no lower a rate than any other count that day, or than none. A tick there gives no lower a rate than the same delivery unticked, if it lists the supply once, as the form does.
 - "Than none" holds even if goods are said to be in that 0, though they'd then go to the day's count before. For such goods it leaves out two kinds of day. One has another, confirmed count of that shelf. On the other, a stretch with a queried count in it ends at a count, and a tick follows that count. The delivery form offers no tick after that day's count, so this takes a count whose date was corrected, or a second tab.
-- Proved: the rate is the use over the open days of just those stretches that are marked as counted. Every measured stretch is among them until it's forgotten, which takes 100 newer open days, and no stretch that's left out is.
+- Proved: the rate from the counts is the use over the open days of just those stretches that are marked as counted. Every measured stretch is among them until it's forgotten, which takes 100 newer open days, and no stretch that's left out is.
 - Where it stops: an earlier 0 or tick also begins the next stretch, so a diary can have a lower rate with it than without it. For a tick after the first count, with some goods delivered and nothing forgotten, it's tested that this takes a query.
 - Only tested: that a latest 0 or tick gives no fewer cartons, and that the rate is no higher than the rule below makes it, which is compared with a plain model.
 
 **Paint that went between two trusted counts is never left out just because the studio was shut** (shut_days.stet, estimate.stet).
 
 - Proved: all that went between two trusted counts is in their stretch. One with no open days is counted until it's forgotten, unless a count in it is queried and the shelf didn't run out.
-- Proved: there's a rate just when some stretch that isn't left out has an open day. It's a least rate just when it goes by no open day of a measured one.
+- Proved: the counts give a rate just when some stretch that isn't left out has an open day. It's a least rate just when it goes by no open day of a measured one.
+
+**A guess stands in until the counts show the real rate, and never passes for one that was learned** (guesses.stet, outlook.stet, draft.stet).
+
+- Proved: a supply with no guess has just the estimate that its counts give. So has one with any measured stretch that has an open day, however old, and then its estimate and stock are the same whatever its guess.
+- Proved: until then, the estimate is the guess or the least rate, whichever is higher. The stock, the outlook and the draft go by it as by any other, and the proofs about empty shelves above hold with any guess.
+- Proved: an estimate that isn't flagged as a guess is just what the counts give. One that is has the guess's own rate, and is never under "Enough for now". A line of the draft is flagged just when its estimate is.
+- Proved: changing a supply leaves the chosen cartons as they were.
+- Only tested: that each screen turns the flag into the word "guess", that the supplier's message doesn't, what the form accepts, and that backups keep a guess.
 
 **A count that rises without a delivery is queried** (stretches.stet, shelf_spec.stet, late_goods.stet).
 
@@ -50,7 +58,7 @@ The rules are in site/src/rules, which has no vars or views. The proofs run from
 **An order is in whole cartons, and lasts from its truck until the one after, plus a cushion** (trucks.stet, forecast.stet, need.stet, draft.stet, draft_proofs.stet).
 
 - Proved: the draft is for the first truck whose cut-off hasn't passed. The cut-off is a warning just when the draft isn't empty and three or fewer open days are left.
-- Proved: for each supply with an estimate, the suggested cartons leave no day short after that truck's day, to the end of the cushion. One fewer would. The sum comes to just what would be missed without them. The shelf is worked forward from its last trusted count, and the cushion is the usual gap for each missed truck.
+- Proved: for each supply with an estimate and a count, the suggested cartons leave no day short after that truck's day, to the end of the cushion. One fewer would. The sum comes to just what would be missed without them. The shelf is worked forward from its last trusted count, and the cushion is the usual gap for each missed truck.
 - Proved: the outlook goes by that same forecast, except where they round differently, which is the last of the accepted limits below.
 - Proved: the order that's recorded has just the cartons that were chosen, or else suggested. It's refused only if a line is too large to record.
 - Proved: once a truck has come, the next is the one that was due after it, put back by as many days as this one was late, unless the coordinator gives another date. The one after is a usual gap later.
@@ -69,19 +77,19 @@ The rules are in site/src/rules, which has no vars or views. The proofs run from
 
 - Proved: unless its shelf is empty already, a supply's date is the first day that needs more than is left, with what's on order. A supply whose shortage is dated sooner ranks higher. One that's under "Enough for now" has no day short through the cushion, if that ends within the forecast's two years.
 - Proved: given a supply's forecast and a truck's day, there's something to get from town just when a day up to that one is short. It's dated from the first, and is the fewest whole units that cover them all. Passing each supply and the draft's truck to that rule is only tested.
-- Proved: a supply is under "Enough for now" only if its estimate goes by 10 open days of stretches that didn't run out, and with those it's never "Still learning". One that has an estimate and is "Still learning" also lasts through such a cushion at its rate, so no warning is held back.
+- Proved: a supply is under "Enough for now" only if its estimate goes by 10 open days of stretches that didn't run out, and with those it's never "Still learning". One that has an estimate and a count and is "Still learning" also lasts through such a cushion at its rate, so no warning is held back.
 - Only tested: the strokes and their gaps, the other headings, and the rain slider.
 
-It's also proved that no change gives two entries one id. A backup or a saved diary is checked for that at run time, as it's read, and so are the ranges of amounts, dates and orders' trucks. That an older diary has the same dates and cartons as before is only tested, against the old sums.
+It's also proved that no change gives two entries one id. A backup or a saved diary is checked for that at run time, as it's read, and so are the ranges of amounts, guesses, dates and orders' trucks. That an older diary has the same dates and cartons as before is only tested, against the old sums.
 
 No proof covers the screens. What the forms write, passing the diary and today's date to the rules, all that's shown, the count of entries dated after today, Undo, saving, keeping an unread diary and asking for lasting storage are only tested. So is opening without a network after one visit: site/test/offline.mjs restarts Chromium with the server stalled, and with it gone. Picking up a new release after that works in Chromium, but has only been tried by hand.
 
 ## The rules where the brief is silent
 
 - **Estimates** are total use over total open days, going back a whole stretch at a time until 100 open days have been counted in full. Counts and deliveries are taken to happen at the close of their day. The days that a shelf stood empty before a delivery aren't days of use.
-- **A stretch with no open days** adds its use to the totals, and no days. It's set aside by a query, and forgotten, as any stretch is. There's no rate until there's an open day.
+- **A stretch with no open days** adds its use to the totals, and no days. It's set aside by a query, and forgotten, as any stretch is. The counts give no rate until there's an open day.
 - **A stretch in which the shelf held nothing at all** is left out, days and all.
-- **A stretch that ran out** is taken in whichever of three ways gives the highest estimate. It's counted in full, so that its days push older stretches out of the 100. Or it's added to the totals and pushes nothing out, or it's passed over. If several ran out, the best mix is taken. It's forgotten after 100 newer open days, like any other, so an earlier tick may change the rate then. An estimate is shown as a least rate, such as "1+ a day", until it goes by an open day of a stretch that didn't run out.
+- **A stretch that ran out** is taken in whichever of three ways gives the highest estimate. It's counted in full, so that its days push older stretches out of the 100. Or it's added to the totals and pushes nothing out, or it's passed over. If several ran out, the best mix is taken. It's forgotten after 100 newer open days, like any other, so an earlier tick may change the rate then. An estimate from the counts is shown as a least rate, such as "1+ a day", until it goes by an open day of a stretch that didn't run out.
 - **A guess** is how much of a supply is used on an ordinary open day: 0.01 to 999, with two decimals at most, or blank for none. While it stands in, it's the supply's estimate, but there's no date or suggestion until the shelf has been counted once. It adds no open days toward "Enough for now". Changing it keeps chosen cartons, and "Start my own diary" keeps it if it keeps the supplies.
 - **A guess stands in until the counts show the real rate,** which takes a stretch with an open day that didn't run out and isn't left out. From then on the guess changes nothing, even once that stretch is forgotten. It stays in the form, and returns only if the diary is corrected so that it has no such stretch.
 - **A least rate isn't the real rate,** so it doesn't end a guess. An empty shelf never lowers the estimate, and is the least that was needed, so the higher of the two is used. If they're equal, it's still called a guess.
