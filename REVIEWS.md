@@ -34,5 +34,6 @@ These follow the rules as they're written, but could leave the studio short or o
 3. **Should removing a truck's delivery move the trucks back?** Here trucks are due on 3 and 31 March, with 24 tubs on order for the first and 36 for the second. Log a delivery today, which starts ticked as the truck, and then remove it in the diary. Both orders are now for 31 March. Put the dates back, and both are for 3 March, so the 36 are counted on four weeks early until that order is moved by hand.
 4. **Should goods that nobody logged an order for fill a later truck's order?** With 36 tubs on order for 5 April, log 24 today that aren't a gift, as from an order placed before the diary began. Only 12 are then on order, though the supplier will still send 36.
 5. **Should an earlier "Shelf was empty" tick be able to end a guess?** Guess 3. Count 10 on 1 February and 14 on 8 February, and leave that query unanswered. 12 come on 22 February, and today's count is 11. Unticked, the rate is the guess, and the draft is 20 cartons. Ticked, it's 0.55 a day and 3 cartons. README.md names this gap.
+6. **Should an earlier count of 0 be able to lower a rate, with no query?** Count 30 on 19 January. 2 come on 22 February, with the tick, and the count on the 23rd is 0. That's "2+ a day" and 14 cartons. Add a count of 0 for the 22nd, and it's "1.33+ a day" and 9 cartons. This is the same gap.
 
 I left out the three limits that the owner has already accepted.
