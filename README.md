@@ -25,64 +25,81 @@ Serve site/dist at the top of a site, with index.html for any path that isn't a 
 
 ## The rules that it keeps
 
-The rules are in site/src/rules, which has no vars or views. The proofs run from a diary's entries to its outlook and its draft. They're about calls that return, so they don't rule out a panic.
+The rules are in site/src/rules, which has no vars or views. The proofs run from a diary's entries to its outlook and its draft. They all have these limits:
+
+- They cover no screen, and don't rule out a panic.
+- What they say of the days ahead holds at the estimated rate, and if each order comes on its own truck. They don't say that the estimate is close. It may come from a guess, or from a single open day, and may be 0.
+
+A few words are used throughout:
+
+- A count is **trusted** unless it's queried. A **tick** is a delivery's "Shelf was empty", which is a trusted count of 0 just before the goods came.
+- A **stretch** runs from one trusted count of a shelf to the next. It **ran out** if the shelf held something and ended empty. It's **measured** if something was left, no count in it is queried, and no extra stock was found. Any other is **left out**.
+- A **least rate** is one that says only that at least so much was needed.
+- Where open days are added up for an estimate, a workshop's day counts as 1.5, 2 or 3.
 
 **A stretch that ended with an empty shelf is the least that was needed, and never lowers the estimate** (estimate.stet, empty_shelves.stet, latest_count.stet, last_day.stet).
 
-- Proved: after a shelf's first count, each count of 0 and each "Shelf was empty" tick ends a stretch in which all that the shelf held was used. With the other stretches unchanged, the outlook's rate is at least what it would be without that one. If the shelf held anything, it's also at least what it would be had the same use, or any less, been counted in full over the same days.
-- Proved: at a shelf's latest count, a 0 gives no lower a rate than any other count that day, or than none. A tick there gives no lower a rate than the same delivery unticked, if it lists the supply once, as the form does.
-- "Than none" holds even if goods are said to be in that 0, though they'd then go to the day's count before. For such goods it leaves out two kinds of day. One has another, confirmed count of that shelf. On the other, a stretch with a queried count in it ends at a count, and a tick follows that count. The delivery form offers no tick after that day's count, so this takes a count whose date was corrected, or a second tab.
-- Proved: the rate from the counts is the use over the open days of just those stretches that are marked as counted. Every measured stretch is among them until it's forgotten, which takes 100 newer open days, and no stretch that's left out is.
-- Where it stops: an earlier 0 or tick also begins the next stretch, so a diary can have a lower rate with it than without it. For a tick after the first count, with some goods delivered and nothing forgotten, it's tested that this takes a query.
-- Only tested: that a latest 0 or tick gives no fewer cartons, and that the rate is no higher than the rule below makes it, which is compared with a plain model.
+- Proved: after a shelf's first count, each count of 0 and each tick ends a stretch in which all that the shelf held was used. With the other stretches unchanged, the rate is no lower than without that stretch. If the shelf held anything, it's also no lower than if that stretch had been measured, with the same use or less.
+- Proved: at a shelf's latest count, a 0 gives no lower a rate than any other number would, or than not counting. A tick there gives no lower a rate than the same delivery unticked, if that lists the supply once, as the form does.
+- If a delivery's goods are said to be in that 0, the comparison with not counting leaves out two kinds of day. On the first, the shelf has another count, which is confirmed. On the second, a count ends a stretch that has a query in it, and a tick follows. The second takes a count whose date was corrected, or a second tab.
+- Proved: the rate from the counts is the total use over the total open days of the stretches that it goes by. Those include every measured stretch until it's forgotten, which takes 100 newer open days, and none that's left out.
+- An earlier 0 or tick also begins the next stretch, so it can lower the rate, or end a guess. For a tick after the first count, with some goods delivered and nothing forgotten, it's tested that a lower rate takes a query.
+- Only tested: that a latest 0 or tick gives no fewer cartons, and that the rate is no higher than the rule for "A stretch that ran out", below, makes it.
 
 **Paint that went between two trusted counts is never left out just because the studio was shut** (shut_days.stet, estimate.stet).
 
 - Proved: all that went between two trusted counts is in their stretch. One with no open days is counted until it's forgotten, unless a count in it is queried and the shelf didn't run out.
-- Proved: the counts give a rate just when some stretch that isn't left out has an open day. It's a least rate just when it goes by no open day of a measured one.
+- Proved: the counts give a rate once a stretch that's measured or ran out has an open day, and not before. It's a least rate just when none of the open days that it goes by is in a measured stretch.
 
 **A guess stands in until the counts show the real rate, and never passes for one that was learned** (guesses.stet, outlook.stet, draft.stet).
 
-- Proved: a supply with no guess has just the estimate that its counts give. So has one with any measured stretch that has an open day, however old, and then its estimate and stock are the same whatever its guess.
+- Proved: a supply with no guess has just the estimate that its counts give.
+- Proved: a guess changes neither the estimate nor the stock once there's a measured stretch with an open day. One is enough, however old it is, and even if nothing was used in it.
 - Proved: until then, the estimate is the guess or the least rate, whichever is higher. The stock, the outlook and the draft go by it as by any other, and the proofs about empty shelves above hold with any guess.
-- Proved: an estimate that isn't flagged as a guess is just what the counts give. One that is has the guess's own rate, and is never under "Enough for now". A line of the draft is flagged just when its estimate is.
+- Proved: an estimate is either just what the counts give, or else the guess and flagged as one. A flagged one is never under "Enough for now". A line of the draft is flagged just when its estimate is.
 - Proved: changing a supply leaves the chosen cartons as they were.
 - Only tested: that each screen turns the flag into the word "guess", that the supplier's message doesn't, what the form accepts, and that backups keep a guess.
 
 **A count that rises without a delivery is queried** (stretches.stet, shelf_spec.stet, late_goods.stet).
 
-- Proved: a shelf's entries are read by date, and then as they were written, but with goods that are "In that day's count" just before it. A count that isn't confirmed is queried just when it's above some earlier count plus all that was delivered since, with no confirmed count between them. So a fair count never is. A queried count is left out of what's on the shelf, and its stretch isn't measured.
-- Proved: confirming a count changes no other entry, and a recount can overwrite only a count of that shelf on that day.
-- Only tested: that this order gives the true stock and rate when deliveries are logged late, which earlier count a query names, and asking again when a confirmed count is changed.
+- Proved: a shelf's entries are read by date, and then as they were written. Goods that are "In that day's count" come just before that count.
+- Proved: a count that isn't confirmed is queried just when it's above some earlier count plus all the deliveries logged since, with no confirmed count between them. So a correct count can be queried, if an earlier one was wrong or a delivery is missing.
+- Proved: a queried count is left out of what's on the shelf, and its stretch isn't measured.
+- Proved: confirming a count changes no other entry, and a recount can overwrite only a count of that shelf on that day. Which count is confirmed, and which day a count is for, are up to the screens.
+- Only tested: that the stock and rate come out right when deliveries are logged late, which earlier count a query names, and asking again when a confirmed count is changed.
 
 **An order is in whole cartons, and lasts from its truck until the one after, plus a cushion** (trucks.stet, forecast.stet, need.stet, draft.stet, draft_proofs.stet).
 
-- Proved: the draft is for the first truck whose cut-off hasn't passed. The cut-off is a warning just when the draft isn't empty and three or fewer open days are left.
-- Proved: for each supply with an estimate and a count, the suggested cartons leave no day short after that truck's day, to the end of the cushion. One fewer would. The sum comes to just what would be missed without them. The shelf is worked forward from its last trusted count, and the cushion is the usual gap for each missed truck.
-- Proved: the outlook goes by that same forecast, except where they round differently, which is the last of the accepted limits below.
+- Proved: the draft is for the first truck whose cut-off hasn't passed. "Order by", where it's shown, is a warning just when the draft isn't empty and three or fewer open days are left.
+- Proved: for each supply with an estimate and a count, the suggested cartons are the fewest that leave no day short after that truck's day, to the end of the cushion. The line's sum comes to just what would be missed without them. The shelf is worked forward from its last trusted count, and the cushion is the usual gap for each missed truck.
+- That counts on goods that are already ordered for later trucks. If one of those trucks is missed, the supply can run out before the cushion ends.
+- Proved: the outlook and the draft go by the same forecast, but for rounding, which is the last of the accepted limits below.
 - Proved: the order that's recorded has just the cartons that were chosen, or else suggested. It's refused only if a line is too large to record.
 - Proved: once a truck has come, the next is the one that was due after it, put back by as many days as this one was late, unless the coordinator gives another date. The one after is a usual gap later.
 - Proved: chosen cartons count only for their own truck. When a truck comes, or the dates or the notice change, they're dropped if the draft moves, and kept if it doesn't. Until then a choice stands, even if it's too few to last.
-- Only tested: the small notes beside a sum, which days the studio usually opens, which delivery is taken for the truck, and the check on the year of the next. What a workshop or a closure does to a day is proved, and so is that carrying open days back removes no entry but the changes up to their date.
+- Proved: what a workshop or a closure does to a day. Carrying open days back to the start of the diary removes only the changes of open days up to their date.
+- Only tested: the small notes beside a sum, which days the studio usually opens, which delivery is taken for the truck, and the check on the year of the next.
 
 **Goods already ordered aren't ordered again, and are never counted on before their truck** (orders.stet, filling.stet, forecast.stet, draft.stet, draft_proofs.stet).
 
 - Proved: in the outlook and the draft, what an order is still owed comes at the close of its own truck's day, or of the next truck's if its own has come.
 - Proved: marking a draft as ordered puts all of it on the draft's truck. That day's draft then has only what the coordinator took off the suggestion, which is nothing if no line was lowered.
-- Proved: goods stay on order until a delivery that isn't a gift fills them, the earliest truck's first, and of those the oldest. Moving an order changes no amount owed, on it or any other. Giving up on an order takes just what it was still owed off the total.
-- Only tested, against a running tally: that a delivery is logged with the trucks as they then stood, and that giving up on one order leaves each of the others as it was.
+- Proved: goods stay on order until a later delivery that isn't a gift fills them, the earliest truck's first, and of those the oldest. So if a truck brings more than was ordered for it, the rest comes off the orders for later trucks.
+- Proved: moving an order changes no amount owed, on it or any other. Giving up on an order takes just what it was still owed off the total.
 - Proved: all of an order that's logged by hand for today goes on order. Logging or correcting one drops the chosen cartons for just those supplies whose lines are new or changed.
+- Only tested: that a delivery is logged with the trucks as they then stood, and that giving up on one order leaves each of the others as it was.
 
 **It shows what will run out first** (outlook.stet, forecast.stet, town.stet).
 
-- Proved: unless its shelf is empty already, a supply's date is the first day that needs more than is left, with what's on order. A supply whose shortage is dated sooner ranks higher. One that's under "Enough for now" has no day short through the cushion, if that ends within the forecast's two years.
-- Proved: given a supply's forecast and a truck's day, there's something to get from town just when a day up to that one is short. It's dated from the first, and is the fewest whole units that cover them all. Passing each supply and the draft's truck to that rule is only tested.
-- Proved: a supply is under "Enough for now" only if its estimate goes by 10 open days of stretches that didn't run out, and with those it's never "Still learning". One that has an estimate and a count and is "Still learning" also lasts through such a cushion at its rate, so no warning is held back.
+- Proved: unless its shelf is empty already, a supply's date is the first day that needs more than is left, with what's on order. A supply with a sooner date ranks higher.
+- Proved: a supply is under "Enough for now" only if its estimate goes by 10 open days of measured stretches, and with those it's never "Still learning".
+- Proved: a supply under "Enough for now" has no day short to the end of the next truck's cushion, if that's within the forecast's two years. Nor has one that's "Still learning", if it has an estimate and a count. Without both, only an empty shelf gets a warning.
+- Proved: there's something to get from town just when a day up to the truck's is short. It's dated from the first such day, and is the fewest whole units that cover them all. That the list asks this of each supply, for the draft's truck, is only tested.
 - Only tested: the strokes and their gaps, the other headings, and the rain slider.
 
-It's also proved that no change gives two entries one id. A backup or a saved diary is checked for that at run time, as it's read, and so are the ranges of amounts, guesses, dates and orders' trucks. That an older diary has the same dates and cartons as before is only tested, against the old sums.
+It's also proved that no change gives two entries one id. A backup or a saved diary is checked for that as it's read, and so are the ranges of amounts, guesses, dates and orders' trucks. That an older diary has the same dates and cartons as before is only tested.
 
-No proof covers the screens. What the forms write, passing the diary and today's date to the rules, all that's shown, the count of entries dated after today, Undo, saving, keeping an unread diary and asking for lasting storage are only tested. So is opening without a network after one visit: site/test/offline.mjs restarts Chromium with the server stalled, and with it gone. Picking up a new release after that works in Chromium, but has only been tried by hand.
+The rest is only tested: what the forms write, passing the diary and today's date to the rules, all that's shown, the count of entries dated after today, Undo, saving, keeping an unread diary and asking for lasting storage. So is opening without a network after one visit: site/test/offline.mjs restarts Chromium with the server stalled, and with it gone. Picking up a new release after that works in Chromium, but has only been tried by hand.
 
 ## The rules where the brief is silent
 
