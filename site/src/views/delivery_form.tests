@@ -1,7 +1,8 @@
 import test_tabs { BrowserTab, css }
 import ../rules/diary { Diary }
 import ../rules/helpers {
-  delivery_of, march, monthly_studio, red, small_studio, studio_with_notice, white, working_studio,
+  delivery_of, march, monthly_studio, order_of, red, small_studio, studio_with_notice, white,
+  working_studio,
 }
 import ../rules/trucks { Trucks }
 import ./pages { count_shelf, drafted, facts_about, open_with, saved_diary }
@@ -248,4 +249,53 @@ test "a blank delivery is still refused if it isn't the truck, or no order is be
   if is_truck { tab.click("This was the truck due on 8 Mar") }
   tab.click("Save")
   expect tab.is_visible("Say how much came of at least one supply.")
+}
+
+const was_empty = "Shelf was empty: Red"
+const in_the_count = "In that day’s count: Red"
+
+// The truck is due today, with the 24 tubs that were ordered when red was down to 5.
+fn awaited_studio() -> Diary {
+  var diary = monthly_studio([(-34, 10), (-27, 5)])
+  diary.trucks = Trucks { next: march(1), after_next: march(29), usual_gap: 28 }
+  diary.write(march(-27), order_of(red, 24))
+  diary
+}
+
+fn count_after_unpacking(tubs: [Str]) -> BrowserTab {
+  tab = open_with(awaited_studio(), "/count")
+  for it in tubs { count_shelf(tab, "Red", it) }
+  tab.click("Outlook")
+  tab
+}
+
+// Returns red's stock and rate, the day that it goes short, and its cartons.
+fn figures_of_red(tab: BrowserTab) -> List<Text> {
+  facts = facts_about(tab, "Red")
+  expect tab.count(css(".question")) == 0
+  [facts, tab.texts(css(".when"))[0], drafted(tab)[0]]
+}
+
+test "a shelf that's counted before its delivery is logged can still have been empty" {
+  tab = count_after_unpacking(if each(true, false) { ["24"] } else { ["0", "24"] })
+  tab.click(each("A delivery came", "Log a delivery"))
+  expect tab.is_checked(in_the_count) and tab.is_checked(was_empty)
+  tab.click("Save")
+  tab.reload()
+  expect figures_of_red(tab) == ["24 tubs · 1 a day", "Mon 5 Apr", "6"]
+}
+
+test "a delivery keeps its tick when its date is corrected to a day with a count" {
+  tab = count_after_unpacking(["24"])
+  tab.click("Log a delivery")
+  tab.type("Arrived on", "2027-02-26")
+  tab.click(was_empty)
+  tab.click("Save")
+  tab.click("Diary")
+  tab.click("Correct Red, 24 tubs (shelf was empty)")
+  tab.type("Arrived on", "2027-03-01")
+  tab.click(in_the_count)
+  tab.click("Save")
+  expect tab.is_visible("Red, 24 tubs (shelf was empty)")
+  expect figures_of_red(tab) == ["24 tubs · 1 a day", "Mon 5 Apr", "6"]
 }
