@@ -4,6 +4,7 @@ import ../rules/helpers {
   delivery_of, march, monthly_studio, order_of, red, small_studio, studio_with_notice, white,
   working_studio,
 }
+import ../rules/outlook
 import ../rules/trucks { Trucks }
 import ./pages { count_shelf, drafted, facts_about, open_with, saved_diary }
 
@@ -298,4 +299,43 @@ test "a delivery keeps its tick when its date is corrected to a day with a count
   tab.click("Save")
   expect tab.is_visible("Red, 24 tubs (shelf was empty)")
   expect figures_of_red(tab) == ["24 tubs · 1 a day", "Mon 5 Apr", "6"]
+}
+
+type Tubs = u8 where it <= 30
+type SomeTubs = u8 where 1 <= it <= 30
+type Counts = List<(DaysAgo, Tubs)> where it.size <= 4
+type DaysAgo = Int where 1 <= it <= 40
+
+fn answer(tab: BrowserTab, box: Str, is_so: Bool) {
+  if tab.is_checked(box) != is_so { tab.click(box) }
+}
+
+// The goods came today, and then the shelf was counted.
+test "a day's goods and count teach the same, whichever is entered first" (
+  earlier: Counts,
+  came: SomeTubs,
+  counted: Tubs,
+  is_empty: Bool,
+) {
+  set_time_limit(240s)
+  var diary = monthly_studio(earlier.map(it => (1 - it.0, u16(it.1))))
+  var as_it_happened = copy diary
+  as_it_happened.write(
+    march(1),
+    delivery_of(red, came, shelf: if is_empty { :was_empty } else { :stocked }),
+  )
+  as_it_happened.record_count(red, march(1), Int(counted) * 100)
+
+  diary.record_count(red, march(1), Int(counted) * 100)
+  tab = open_with(diary)
+  tab.click("Log a delivery")
+  tab.type("Red delivered", "{came}")
+  answer(tab, in_the_count, true)
+  answer(tab, was_empty, is_empty)
+  tab.click("Save")
+
+  (got, right) =
+    (outlook.of_all(saved_diary(tab), march(1))[0], outlook.of_all(as_it_happened, march(1))[0])
+  expect got.history.stretches == right.history.stretches and got.estimate == right.estimate
+  expect got.on_shelf == right.on_shelf and got.history.queries.size == right.history.queries.size
 }
