@@ -112,7 +112,8 @@ The rest is only tested: what the forms write, passing the diary and today's dat
 - **A least rate isn't the real rate,** so it doesn't end a guess. An empty shelf never lowers the estimate, and is the least that was needed, so the higher of the two is used. If they're equal, it's still called a guess.
 - **A rate that's a guess says "guess"** on Outlook, on the supply's page and on its line of the draft, and never in the supplier's message.
 - **A shelf can run out unseen,** so a delivery asks whether each was empty. A tick is a count of 0 just before the delivery, so it ends one stretch and begins another, as any count does. If it isn't ticked, the stretch counts as an ordinary one. There's no tick for a supply of which none came, so count that shelf as 0.
-- **Goods that are "In that day's count"** came just before the last count of that day that was written before their delivery. If that count is cleared, they go to the day's count before it, if there's one.
+- **Goods that are "In that day's count"** came just before the last count of that day that was written before their delivery. If that count is cleared, they go to the day's count before it, if there's one. With a tick too, the shelf was empty, the goods came, and then it was counted.
+- **A new delivery is ticked for the coordinator** while its goods are in that day's count and the count is no more than what came, until that box is changed by hand. A correction starts with the ticks that were saved, and keeps "Shelf was empty" whatever its date.
 - **A workshop** makes each open day count as 1.5, 2 or 3, in the past, in the forecast and toward the 100 days. With "Open every day of it", which starts unticked, it also opens those of its days that are usually shut. A closure outranks it, and where workshops overlap the busiest counts, whichever has the tick.
 - **A queried count** is set aside until it's answered, and so is the stretch that it's in, unless that ran out.
 - **"Enough for now"** needs an estimate that goes by at least 10 open days of stretches that didn't run out. Until then the supply is "Still learning", with no date. Warnings of running out, and the draft, don't wait for that.

@@ -50,6 +50,7 @@ dialog.entry-form { width: 37rem; padding-bottom: 0; scroll-padding-bottom: 6rem
 .goods li { display: grid; grid-template-columns: 1fr 8.5rem 10.5rem; align-items: center; gap: 0.2rem 0.8rem; margin: 0; padding-block: 0.25rem }
 .goods .input input { width: 100%; min-width: 0 }
 .goods label { font-size: 0.88rem }
+.goods .ticks { display: grid; gap: 0.2rem }
 
 @media (max-width: 560px) {
   .goods li { grid-template-columns: 1fr 9.5rem }

@@ -245,12 +245,9 @@ fn Diary.written_movements(self, supply: Int) -> List<Movement> {
             + delivery.lines[..done].flat_map(it => diary_spec.written_by(entry, it, supply))
 
         if line.supply != supply { continue }
-        if line.shelf == :was_empty {
-          found.push(movement(entry, :counted, 0, :was_empty))
-          found.push(movement(entry, :delivered, line.amount))
-        } else {
-          found.push(movement(entry, :delivered, line.amount, line.shelf))
-        }
+        if line.shelf.is_empty() { found.push(movement(entry, :counted, 0, line.shelf)) }
+        shelf = if line.shelf.is_in_count() { Shelf.already_counted } else { :stocked }
+        found.push(movement(entry, :delivered, line.amount, shelf))
       }
       else => {}
     }

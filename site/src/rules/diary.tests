@@ -36,6 +36,16 @@ test "a delivery to an empty shelf is also a count of nothing" {
   expect story(diary) == ["counted 0", "delivered 6"]
 }
 
+test "a tick goes before the count with its goods, and stays with them if that's cleared" {
+  var diary = small_studio()
+  diary.record_count(red, march(2), 500)
+  diary.write(march(2), delivery_of(red, 6, shelf: :empty_then_counted))
+  diary.record_count(red, march(2), 400)
+  expect story(diary) == ["counted 0", "delivered 6", "counted 4"]
+  diary.erase(diary.entries[0].id)
+  expect story(diary) == ["counted 0", "delivered 6"]
+}
+
 test "a confirmation doesn't carry over to another number" {
   var diary = small_studio()
   diary.record_count(red, march(1), 300)

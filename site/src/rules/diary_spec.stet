@@ -8,7 +8,7 @@ import ./late_goods { arranged }
 import ./stretches { Movement }
 
 // One day's movements are in the order that they were written, except that goods which are already
-// in a count come just before it.
+// in a count come just before it, along with their tick.
 pub spec fn movements(all: [Entry], supply: Int) -> [Movement] {
   date_order.of(arranged(written(all, supply)), day_of)
 }
@@ -44,6 +44,10 @@ pub spec fn written_by(entry: Entry, line: Arrival, supply: Int) -> [Movement] {
     :stocked => [arrival(entry, line)]
     :was_empty => [bare_shelf(entry), arrival(entry, line)]
     :already_counted => [Movement { ..arrival(entry, line), shelf: :already_counted }]
+    :empty_then_counted => [
+      Movement { ..bare_shelf(entry), shelf: :empty_then_counted },
+      Movement { ..arrival(entry, line), shelf: :already_counted },
+    ]
   }
 }
 

@@ -135,6 +135,20 @@ test "in any diary, ticking the latest delivery's shelf as empty gives no lower 
   expect cartons(ticked)[0] >= cartons(unticked)[0]
 }
 
+test "in any diary, nor does ticking a delivery whose goods are in the latest count" (
+  steps: List<(DaysAgo, Step)>,
+  came: Tubs,
+  counted: Tubs,
+) {
+  var ticked = guessing(each(none, 300), diary_after(steps, spread: each(1, 10)))
+  ticked.record_count(red, march(1), Int(counted) * 100)
+  var unticked = copy ticked
+  ticked.write(march(1), delivery_of(red, came, shelf: :empty_then_counted))
+  unticked.write(march(1), delivery_of(red, came, shelf: :already_counted))
+  expect (reds(ticked).estimate?.rate else 0) >= (reds(unticked).estimate?.rate else 0)
+  expect cartons(ticked)[0] >= cartons(unticked)[0]
+}
+
 // Nothing is forgotten within these 41 days. The opening count gives the tick a stretch to end, for
 // as a shelf's first count it would only begin one.
 test "an earlier tick lowers no rate, unless it raises a query" (

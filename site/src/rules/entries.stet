@@ -24,8 +24,20 @@ pub data Delivery { lines: List<Arrival>, is_extra: Bool = false, next_truck: Tr
 pub data Arrival { supply: Int, amount: EnteredAmount, shelf: Shelf = :stocked }
 
 // How a shelf stood when a delivery was logged. `already_counted` means that a count from earlier
-// that day has these goods in it.
-pub type Shelf = stocked | was_empty | already_counted
+// that day has these goods in it. `empty_then_counted` is both: the shelf was empty, the goods came,
+// and then it was counted.
+pub type Shelf = stocked | was_empty | already_counted | empty_then_counted
+
+pub table Shelf.of(is_empty: Bool, is_in_count: Bool) -> Shelf {
+  false | false => :stocked
+  true  | false => :was_empty
+  false | true  => :already_counted
+  true  | true  => :empty_then_counted
+}
+
+pub fn Shelf.is_empty(self) -> Bool { self is :was_empty | :empty_then_counted }
+
+pub fn Shelf.is_in_count(self) -> Bool { self is :already_counted | :empty_then_counted }
 
 // Once its `truck` has come, what an order is still owed is expected on the next.
 pub data Order { lines: List<OrderLine>, truck: TruckNumber = 0, moves: List<Move> = [] }

@@ -1,5 +1,5 @@
 // A delivery may be logged after a count that already has its goods in it. Those belong just before
-// that count, and after whatever came earlier that day.
+// that count, and after whatever came earlier that day. A tick for an empty shelf goes with them.
 import ./days { Day }
 import ./stretches { Movement }
 
@@ -9,7 +9,7 @@ pub fn put_back(written: [Movement]) -> List<Movement> {
 
   var found = List<Movement>()
   for movement in written {
-    count = if movement.shelf == :already_counted {
+    count = if movement.shelf.is_in_count() {
       found.find_last_where(
         it => it.day == movement.day and it.kind != :delivered and it.shelf == :stocked
       )
@@ -23,7 +23,7 @@ pub fn put_back(written: [Movement]) -> List<Movement> {
   found
 }
 
-pub spec fn is_late(movement: Movement) -> Bool { movement.shelf == :already_counted }
+pub spec fn is_late(movement: Movement) -> Bool { movement.shelf is :already_counted | :empty_then_counted }
 
 // A tick for an empty shelf has no goods in it.
 pub spec fn is_count_on(movement: Movement, day: Day) -> Bool {

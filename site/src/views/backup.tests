@@ -1,5 +1,7 @@
 import test_tabs { BrowserTab, css, open_tab }
-import ../rules/helpers { guessing, monthly_studio, studio_with_notice, working_studio }
+import ../rules/helpers {
+  delivery_of, guessing, march, monthly_studio, red, studio_with_notice, working_studio,
+}
 import ./pages { drafted, facts_about, open_with, saved_diary }
 
 with test_tabs
@@ -111,6 +113,16 @@ test "a backup keeps a guess, and one from before guesses has none" {
   expect facts_about(phone, "White") == "10 tubs · 1 a day"
   phone.click("Order")
   expect phone.value("Cartons of Red") == "0" and phone.value("Cartons of White") == "6"
+}
+
+test "a backup keeps both of a delivery's ticks" {
+  var diary = monthly_studio([(-34, 10), (-27, 5), (1, 24)])
+  diary.write(march(1), delivery_of(red, 24, shelf: :empty_then_counted))
+  tab = open_with(diary, "/studio")
+  tab.click("Save a backup")
+  phone = open_tab("/studio", browser: "phone")
+  restore(phone, tab.downloads()[0].body)
+  expect saved_diary(phone) == diary and facts_about(phone, "Red") == "24 tubs · 1 a day"
 }
 
 // Red has one count, and white has two.

@@ -1,6 +1,6 @@
 // Logs a delivery, or corrects one.
 import time
-import ../rules/amounts
+import ../rules/amounts { Amount }
 import ../rules/days { Day }
 import ../rules/draft
 import ../rules/entries { Arrival, Delivery, Shelf }
@@ -19,8 +19,15 @@ pub data Start {
   is_from_orders: Bool = false,
 }
 
-// `counted_on` has the days of the counts that were written before this delivery was.
-data Row { supply: Supply, counted_on: List<Day>, typed: Text = "", shelf: Shelf = :stocked }
+// `counts` has each day's last count, of those that were written before this delivery was.
+// `was_empty` is none until the coordinator has said.
+data Row {
+  supply: Supply,
+  counts: Map<Day, Amount> = Map(),
+  typed: Text = "",
+  was_empty: Bool? = none,
+  is_in_count: Bool,
+}
 
 // A truck may be this many days early and still be taken for the one that's expected.
 const days_early = 3
@@ -142,50 +149,76 @@ pub view DeliveryForm(start: Start) {
 }
 
 view ArrivalFields(edit row: Row, day: Day) {
-  live asked = @row.shelf_question(day)
-  live wording = if @asked == :was_empty { "Shelf was empty" } else { "In that day’s count" }
+  live shelf = @row.shelf(day)
 
   <li>
     <AmountField supply={@row.supply} verb="delivered" typed={edit @row.typed}/>
-    // A line of 0 isn't saved, so its tick wouldn't be.
+    // A line of 0 isn't saved, so its ticks wouldn't be.
     if not @row.typed.is_blank() and amounts.read(@row.typed) != 0 {
-      <label>
-        <input
-          type="checkbox"
-          aria-label="{@wording}: {@row.supply.name}"
-          checked={@row.shelf == @asked}
-          on.change={@row.shelf = if checked { @asked } else { :stocked }}
+      <div class="ticks">
+        <Tick
+          wording="Shelf was empty"
+          supply={@row.supply}
+          is_on={@shelf.is_empty()}
+          on.answer={@row.was_empty = value}
         />
-        {@wording}
-      </label>
+        if @row.counts.has(day) {
+          <Tick
+            wording="In that day’s count"
+            supply={@row.supply}
+            is_on={@shelf.is_in_count()}
+            on.answer={@row.is_in_count = value}
+          />
+        }
+      </div>
     }
   </li>
 }
 
-// With a count on the same day, what matters is which came first. Without one, it's whether the
-// shelf had run out unnoticed.
-fn Row.shelf_question(self, day: Day) -> Shelf {
-  if @counted_on.has(day) { :already_counted } else { :was_empty }
+view Tick(wording: Str, supply: Supply, is_on: Bool, on.answer: Bool) {
+  <label>
+    <input
+      type="checkbox"
+      aria-label="{wording}: {supply.name}"
+      checked={is_on}
+      on.change={on.answer(checked)}
+    />
+    {wording}
+  </label>
+}
+
+// Returns the ticks as they're shown, and as they're saved.
+fn Row.shelf(self, day: Day) -> Shelf {
+  count = @counts.get(day) else return Shelf.of(@was_empty else false, false)
+
+  // A count with no more in it than these goods leaves no room for older stock.
+  seems_empty = @is_in_count and amounts.read(@typed) is some(came) and count <= came
+  Shelf.of(@was_empty else seems_empty, @is_in_count)
 }
 
 fn row_for(supply: Supply, start: Start) -> Row {
-  var row = Row { supply, counted_on: [] }
+  line = start.delivery.lines.first_where(it => it.supply == supply.id)
+  shelf = line?.shelf else Shelf.stocked
+  var row = Row { supply, is_in_count: shelf.is_in_count() }
+  if start.replacing is not none { row.was_empty = shelf.is_empty() }
+  if line is some(it) and it.amount > 0 { row.typed = amounts.text(it.amount) }
   for entry in state.diary.entries {
     if entry.id == start.replacing { break }
-    if entry.event.is_count_of(supply.id) { row.counted_on.push(entry.day) }
+    if entry.event is :count(count) and count.supply == supply.id {
+      row.counts[entry.day] = count.amount
+    }
   }
 
-  line = start.delivery.lines.first_where(it => it.supply == supply.id) else return row
-  if line.amount > 0 { row.typed = amounts.text(line.amount) }
-  Row { ..row, shelf: line.shelf }
+  row
 }
 
 fn read_rows(rows: [Row], day: Day, may_be_blank: Bool) -> List<Arrival> {
   var lines = List<Arrival>()
   for row in rows {
     amount = form_parts.read_amount(row.supply, row.typed)
-    shelf = if row.shelf == row.shelf_question(day) { row.shelf } else { :stocked }
-    if amount > 0 { lines.push(Arrival { supply: row.supply.id, amount, shelf }) }
+    if amount > 0 {
+      lines.push(Arrival { supply: row.supply.id, amount, shelf: row.shelf(day) })
+    }
   }
 
   if lines.is_empty() and not may_be_blank {

@@ -1,4 +1,4 @@
-import test_tabs { BrowserTab, css }
+import test_tabs { BrowserTab, css, in_row }
 import ../rules/diary { Diary }
 import ../rules/helpers {
   delivery_of, march, monthly_studio, order_of, red, small_studio, studio_with_notice, white,
@@ -338,4 +338,48 @@ test "a day's goods and count teach the same, whichever is entered first" (
     (outlook.of_all(saved_diary(tab), march(1))[0], outlook.of_all(as_it_happened, march(1))[0])
   expect got.history.stretches == right.history.stretches and got.estimate == right.estimate
   expect got.on_shelf == right.on_shelf and got.history.queries.size == right.history.queries.size
+}
+
+test "the shelf is taken to have been empty just when the count is no more than what came" {
+  (tubs, is_ticked, facts, cartons) =
+    each(("22", true, "22 tubs · 1.4 a day", "10"), ("27", false, "27 tubs · 0.28 a day", "0"))
+
+  tab = count_after_unpacking([tubs])
+  tab.click("A delivery came")
+  expect tab.is_checked(in_the_count) and tab.is_checked(was_empty) == is_ticked
+  tab.click("Save")
+  expect facts_about(tab, "Red") == facts and drafted(tab)[0] == cartons
+}
+
+test "the tick that's given for the coordinator follows the amount and the other box" {
+  tab = count_after_unpacking(["24"])
+  tab.click("A delivery came")
+  tab.type("Red delivered", "23.99")
+  expect not tab.is_checked(was_empty)
+  tab.type("Red delivered", "30")
+  expect tab.is_checked(was_empty)
+  tab.click(in_the_count)
+  expect not tab.is_checked(was_empty)
+}
+
+test "a tick that's taken off stays off, in the form and in a correction" {
+  tab = count_after_unpacking(["24"])
+  tab.click("A delivery came")
+  tab.click(was_empty)
+  tab.type("Red delivered", "24.0")
+  tab.click("Save")
+  tab.click("Diary")
+  tab.click(in_row("Delivery", "Correct Red, 24 tubs"))
+  expect tab.is_checked(in_the_count) and not tab.is_checked(was_empty)
+  tab.click("Save")
+  expect figures_of_red(tab) == ["24 tubs · 0.4 a day", "Tue 25 May", "0"]
+}
+
+test "a shelf can be counted, and then be empty by the time that the goods come" {
+  tab = count_after_unpacking(["1"])
+  tab.click("Log a delivery")
+  expect not tab.is_checked(in_the_count) and not tab.is_checked(was_empty)
+  tab.click(was_empty)
+  tab.click("Save")
+  expect saved_diary(tab).movements(red)[2..].map(it => Int(it.amount)) == [100, 0, 2400]
 }
