@@ -297,3 +297,14 @@ test "a line with a guess and no count has no cartons, and says why" {
   expect tab.texts(css(".stepper small span"))
     == ["Not counted yet", "No estimate yet", "No estimate yet"]
 }
+
+test "one quiet day doesn't throw away a guess, but a busy one outruns it" {
+  (tubs, facts, cartons, marks) =
+    each(("3", "3 tubs · 0.5 a day (guess)", "4", 1), ("1", "1 tub · 2 a day", "14", 0))
+
+  tab = open_with(guessing(50, monthly_studio([(-2, 3)])), "/count")
+  count_shelf(tab, "Red", tubs)
+  expect facts_about(tab, "Red") == facts
+  expect outlook_of_red(tab)[1] == if tubs == "3" { "Wed 10 Mar" } else { "Tue 2 Mar" }
+  expect drafted(tab)[0] == cartons and tab.count(css(".guess")) == marks
+}
