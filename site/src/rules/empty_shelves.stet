@@ -26,7 +26,8 @@ spec fn is_bare(movement: Movement) -> Bool { movement.kind != :delivered and mo
 spec fn finds_empty(entry: Entry, supply: Int) -> Bool {
   match entry.event {
     :count(count) => count.supply == supply and count.amount == 0
-    :delivery(delivery) => delivery.lines.any(it => it.supply == supply and it.shelf is :was_empty | :empty_then_counted)
+    :delivery(delivery) =>
+      delivery.lines.any(it => it.supply == supply and it.shelf is :was_empty | :empty_then_counted)
     else => false
   }
 }

@@ -24,8 +24,8 @@ pub data Delivery { lines: List<Arrival>, is_extra: Bool = false, next_truck: Tr
 pub data Arrival { supply: Int, amount: EnteredAmount, shelf: Shelf = :stocked }
 
 // How a shelf stood when a delivery was logged. `already_counted` means that a count from earlier
-// that day has these goods in it. `empty_then_counted` is both: the shelf was empty, the goods came,
-// and then it was counted.
+// that day has these goods in it. `empty_then_counted` is both: the shelf was empty, the goods
+// came, and then it was counted.
 pub type Shelf = stocked | was_empty | already_counted | empty_then_counted
 
 pub table Shelf.of(is_empty: Bool, is_in_count: Bool) -> Shelf {

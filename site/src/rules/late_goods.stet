@@ -23,7 +23,9 @@ pub fn put_back(written: [Movement]) -> List<Movement> {
   found
 }
 
-pub spec fn is_late(movement: Movement) -> Bool { movement.shelf is :already_counted | :empty_then_counted }
+pub spec fn is_late(movement: Movement) -> Bool {
+  movement.shelf is :already_counted | :empty_then_counted
+}
 
 // A tick for an empty shelf has no goods in it.
 pub spec fn is_count_on(movement: Movement, day: Day) -> Bool {

@@ -32,7 +32,8 @@ spec fn differs_at(diary: Diary, at: Int, instead: [Entry], other: Diary) -> Boo
 spec fn counts(entry: Entry, supply: Int) -> Bool {
   match entry.event {
     :count(count) => count.supply == supply
-    :delivery(delivery) => delivery.lines.any(it => it.supply == supply and it.shelf is :was_empty | :empty_then_counted)
+    :delivery(delivery) =>
+      delivery.lines.any(it => it.supply == supply and it.shelf is :was_empty | :empty_then_counted)
     else => false
   }
 }
@@ -48,7 +49,9 @@ spec fn has_late_goods(entries: [Entry], supply: Int, day: Day) -> Bool {
   entries.any(
     it => it.day == day
       and it.event is :delivery(delivery)
-      and delivery.lines.any(line => line.supply == supply and line.shelf is :already_counted | :empty_then_counted)
+      and delivery.lines.any(
+        line => line.supply == supply and line.shelf is :already_counted | :empty_then_counted
+      )
   )
 }
 
