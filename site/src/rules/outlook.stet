@@ -217,3 +217,15 @@ pub proof fn a_guess_is_never_enough(diary: Diary, trucks: Schedule, today: Day,
     ahead.risk != :covered
   }
 }
+
+// A few quiet days can't take away the order that a guess called for.
+pub proof fn young_counts_never_lower_a_guess(diary: Diary, today: Day, shelf: Size) {
+  require shelf < diary.supplies.size
+
+  spec it = of_all(diary, today)[shelf]
+  spec measured = it.history.stretches.filter(stretch => stretch.evidence == :measured)
+  claim if diary.supplies[shelf].guess is some(guess)
+      and measured.sum(stretch => stretch.load) < 1000 {
+    it.estimate is some(pace) and pace.rate >= guess * 10_000
+  }
+}
