@@ -28,7 +28,7 @@ Serve site/dist at the top of a site, with index.html for any path that isn't a 
 The rules are in site/src/rules, which has no vars or views. The proofs run from a diary's entries to its outlook and its draft. They all have these limits:
 
 - They cover no screen, and don't rule out a panic.
-- What they say of the days ahead holds at the estimated rate, and if each order comes on its own truck. They don't say that the estimate is close. It may come from a guess, or from a single open day, and may be 0.
+- What they say of the days ahead holds at the estimated rate, and if each order comes on its own truck. They don't say that the estimate is close. It may come from a guess. With no guess, it may come from a single open day, and may be 0.
 
 A few words are used throughout:
 
@@ -54,8 +54,8 @@ A few words are used throughout:
 **A guess stands in until the counts show the real rate, and never passes for one that was learned** (guesses.stet, outlook.stet, draft.stet).
 
 - Proved: a supply with no guess has just the estimate that its counts give.
-- Proved: a guess changes neither the estimate nor the stock once there's a measured stretch with an open day. One is enough, however old it is, and even if nothing was used in it.
-- Proved: until then, the estimate is the guess or the least rate, whichever is higher. The stock, the outlook and the draft go by it as by any other, and the proofs about empty shelves above hold with any guess.
+- Proved: a guess changes neither the estimate nor the stock once the measured stretches add up to 10 open days, however old they are.
+- Proved: until then, the supply never goes by less than its guess. The estimate is the guess or the counts' rate, whichever is higher, and is flagged as a guess unless the counts' is higher. The stock, the outlook and the draft go by it as by any other, and the proofs about empty shelves above hold with any guess.
 - Proved: an estimate is either just what the counts give, or else the guess and flagged as one. A flagged one is never under "Enough for now". A line of the draft is flagged just when its estimate is.
 - Proved: changing a supply leaves the chosen cartons as they were.
 - Only tested: that each screen turns the flag into the word "guess", that the supplier's message doesn't, what the form accepts, and that backups keep a guess.
@@ -108,8 +108,8 @@ The rest is only tested: what the forms write, passing the diary and today's dat
 - **A stretch in which the shelf held nothing at all** is left out, days and all.
 - **A stretch that ran out** is taken in whichever of three ways gives the highest estimate. It's counted in full, so that its days push older stretches out of the 100. Or it's added to the totals and pushes nothing out, or it's passed over. If several ran out, the best mix is taken. It's forgotten after 100 newer open days, like any other, so an earlier tick may change the rate then. An estimate from the counts is shown as a least rate, such as "1+ a day", until it goes by an open day of a stretch that didn't run out.
 - **A guess** is how much of a supply is used on an ordinary open day: 0.01 to 999, with two decimals at most, or blank for none. While it stands in, it's the supply's estimate, but there's no date or suggestion until the shelf has been counted once. It adds no open days toward "Enough for now". Changing it keeps chosen cartons, and "Start my own diary" keeps it if it keeps the supplies.
-- **A guess stands in until the counts show the real rate,** which takes a stretch with an open day that didn't run out and isn't left out. From then on the guess changes nothing, even once that stretch is forgotten. It stays in the form, and returns only if the diary is corrected so that it has no such stretch.
-- **A least rate isn't the real rate,** so it doesn't end a guess. An empty shelf never lowers the estimate, and is the least that was needed, so the higher of the two is used. If they're equal, it's still called a guess.
+- **A guess stands in until the counts show the real rate,** which takes measured stretches that add up to 10 open days, weighted as for "Enough for now". From then on the guess changes nothing, even once those stretches are forgotten. It stays in the form, and returns only if the diary is corrected so that they add up to less.
+- **Until then the counts can only raise a guess,** so the higher of the two is used. If they're equal, it's still called a guess. A stretch that ran out can raise it too, but adds nothing toward the 10 days.
 - **A rate that's a guess says "guess"** on Outlook, on the supply's page and on its line of the draft, and never in the supplier's message.
 - **A shelf can run out unseen,** so a delivery asks whether each was empty. A tick is a count of 0 just before the delivery, so it ends one stretch and begins another, as any count does. If it isn't ticked, the stretch counts as an ordinary one. There's no tick for a supply of which none came, so count that shelf as 0.
 - **Goods that are "In that day's count"** came just before the last count of that day that was written before their delivery. If that count is cleared, they go to the day's count before it, if there's one. With a tick too, the shelf was empty, the goods came, and then it was counted.

@@ -44,9 +44,30 @@ test "the counts take over, whether they're faster or slower" {
   expect date_and_cartons(diary) == (16, 6)
 }
 
-test "one open day is enough to end a guess, even if nothing was used" {
-  expect reds(guessing(300, monthly_studio([(-2, 10), (1, 10)]))).estimate
-    == Estimate { rate: 0, measured_load: 100 }
+test "nine open days don't end a guess, and ten do, in one stretch or two" {
+  nine = guessing(300, monthly_studio([(-12, 19), (1, 10)]))
+  expect reds(nine).estimate == guessed(3_000_000) and date_and_cartons(nine).1 == 20
+
+  var ten = guessing(300, monthly_studio([(-13, 20), (1, 10)]))
+  if each(true, false) { ten.record_count(red, march(-6), 1500) }
+  expect reds(ten).estimate == Estimate { rate: 1_000_000, measured_load: 1000 }
+  expect date_and_cartons(ten).1 == 6
+}
+
+test "a workshop's days count for more toward ending a guess, and a closure's for nothing" {
+  var busy = guessing(300, monthly_studio([(-6, 20), (1, 10)]))
+  busy.write(march(-6), :period(Period { last: march(1), pace: :double }))
+  expect reds(busy).estimate == Estimate { rate: 1_000_000, measured_load: 1000 }
+
+  var shut = guessing(300, monthly_studio([(-13, 20), (1, 10)]))
+  shut.write(march(-6), :period(Period { last: march(-6), pace: :closed }))
+  expect reds(shut).estimate == guessed(3_000_000)
+}
+
+test "young counts that match a guess are still called one, and faster ones aren't" {
+  diary = monthly_studio([(-6, 15), (1, 10)])
+  expect reds(guessing(100, diary)).estimate == guessed(1_000_000)
+  expect reds(guessing(99, diary)).estimate == Estimate { rate: 1_000_000, measured_load: 500 }
 }
 
 test "a guess is never enough for now, and needs a count" {

@@ -203,7 +203,7 @@ pub proof fn the_counts_outrank_a_guess(one: Diary, other: Diary, today: Day, sh
 
   spec (it, again) = (of_all(one, today)[shelf], of_all(other, today)[shelf])
 
-  require it.history.stretches.any(stretch => stretch.evidence == :measured and stretch.load > 0)
+  require guesses.measured_load(it.history.stretches) >= 1000
 
   claim it.estimate == again.estimate and it.on_shelf == again.on_shelf and not it.is_guessed()
 }

@@ -57,6 +57,7 @@ fn own_rate(stretch: Stretch) -> Rate? { estimate.of([stretch])?.rate }
 fn verdict(stretch: Stretch, is_counted: Bool, has_rate: Bool, is_guessed: Bool) -> Str {
   match stretch.evidence {
     _ if is_counted and not has_rate => "Will count once there’s an open day"
+    :measured if is_guessed and stretch.load > 0 => "Counts toward replacing your guess"
     _ if is_counted and is_guessed => "Too little to raise your guess"
     :measured if stretch.load == 0 => "Its use is counted, with no open days"
     :measured => "Counted in full"

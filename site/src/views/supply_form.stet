@@ -3,6 +3,7 @@ import colors
 import unicode
 import widgets/dialog
 import ../rules/amounts
+import ../rules/guesses
 import ../rules/supplies { CartonSize, Guess, Supply, Unit }
 import ../state
 import ./form_parts { FormDialog }
@@ -81,7 +82,7 @@ pub view SupplyForm(supply: Supply) {
         />
       </label>
       <small id="guess-hint" class="muted">
-        "Optional. It’s for an ordinary day, and stands in until the counts show the real rate."
+        "Optional. It’s for an ordinary day, and the counts can only raise it until they’ve measured {guesses.days_to_replace} open days."
       </small>
     </div>
     if not @is_new {

@@ -1,5 +1,6 @@
 // One supply, and how its estimate was reached.
 import ../rules/estimate
+import ../rules/guesses
 import ../rules/outlook { Outlook }
 import ../state
 import ./forms
@@ -51,7 +52,7 @@ view Details(it: Outlook) {
       <h2>"How the estimate was made"</h2>
       <p>
         if it.is_guessed() {
-          "It’s your guess, and wasn’t learned from the counts. They take over after a stretch with an open day in which the shelf didn’t run out. One that ran out can only raise it."
+          "It’s your guess, and wasn’t learned from the counts. They take over after {guesses.days_to_replace} open days in stretches where the shelf didn’t run out. Until then they can only raise it."
         } else {
           "It goes by about the last {estimate.days_remembered} open days. A workshop day that’s twice as busy counts as two. A stretch that ran out is counted, unless that would lower the estimate."
         }

@@ -153,4 +153,8 @@ test "no stretch is said to be in an estimate that's a guess" {
   ran_out = monthly_studio([(-13, 10), (1, 0)])
   expect stretches_of(guessing(300, ran_out)) == ["10 | 10 | 1 | Too little to raise your guess"]
   expect stretches_of(guessing(50, ran_out)) == ["10 | 10 | 1 | Ran out, so at least this much"]
+
+  young = monthly_studio([(-6, 15), (1, 10)])
+  expect stretches_of(guessing(300, young)) == ["5 | 5 | 1 | Counts toward replacing your guess"]
+  expect stretches_of(guessing(50, young)) == ["5 | 5 | 1 | Counted in full"]
 }
