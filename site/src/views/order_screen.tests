@@ -5,7 +5,7 @@ import ../rules/helpers {
   counted_last_year, delivery_of, guessing, march, monthly_studio, red, small_studio,
   studio_with_notice, working_studio,
 }
-import ./pages { count_shelf, drafted, facts_about, open_with }
+import ./pages { count_shelf, drafted, facts_about, just_before_midnight, open_with, saved_diary }
 
 with test_tabs
 
@@ -307,4 +307,33 @@ test "one quiet day doesn't throw away a guess, but a busy one outruns it" {
   expect facts_about(tab, "Red") == facts
   expect outlook_of_red(tab)[1] == if tubs == "3" { "Wed 10 Mar" } else { "Tue 2 Mar" }
   expect drafted(tab)[0] == cartons and tab.count(css(".guess")) == marks
+}
+
+const has_changed = "The draft has changed, so nothing was marked. If you’ve already sent an order, put it under “Log another order”."
+
+test "a draft whose cut-off passed while the computer slept isn't marked, and nor is the next"
+    with Clock = just_before_midnight() {
+  tab = open_with(studio_with_notice(7), "/order")
+  expect tab.value("Cartons of Red") == "6"
+  wait(20s)
+  tab.click("Mark as ordered")
+  expect saved_diary(tab).entries == studio_with_notice(7).entries
+  expect tab.is_visible(has_changed) and not tab.is_visible("Undo")
+  expect tab.texts(css(".message"))
+    == ["Order for the truck on 5 Apr 2027\n\nRed: 7 cartons of 6 tubs"]
+
+  wait(1s)
+  tab.click("Mark as ordered")
+  expect tab.texts(css(".ordered, .awaited"))
+    == ["Ordered 2 Mar, for the truck on 5 Apr", "Red, 42 tubs"]
+  expect not tab.is_visible(has_changed)
+}
+
+test "a draft that's the same after the night is marked by one press"
+    with Clock = just_before_midnight() {
+  tab = open_with(studio_with_notice(0), "/order")
+  wait(20s)
+  tab.click("Mark as ordered")
+  expect tab.texts(css(".ordered, .awaited"))
+    == ["Ordered 2 Mar, for the truck on 8 Mar", "Red, 36 tubs"]
 }
