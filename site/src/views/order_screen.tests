@@ -1,10 +1,15 @@
-import test_tabs { BrowserTab, css, open_tab, wait }
+import json
+import test_tabs { BrowserTab, css, open_blank_tab, open_tab, wait }
 import ../rules/diary { Diary }
+import ../rules/draft
 import ../rules/entries { Shelf }
 import ../rules/helpers {
-  counted_last_year, delivery_of, guessing, march, monthly_studio, red, small_studio,
+  counted_last_year, delivery_of, guessing, march, monthly_studio, order_of, red, small_studio,
   studio_with_notice, working_studio,
 }
+import ../rules/outlook
+import ../rules/supplies { Supply }
+import ../rules/trucks { Trucks }
 import ./pages { count_shelf, drafted, facts_about, just_before_midnight, open_with, saved_diary }
 
 with test_tabs
@@ -336,4 +341,91 @@ test "a draft that's the same after the night is marked by one press"
   tab.click("Mark as ordered")
   expect tab.texts(css(".ordered, .awaited"))
     == ["Ordered 2 Mar, for the truck on 8 Mar", "Red, 36 tubs"]
+}
+
+// From tomorrow the truck is overdue, and a notice pushes the button down the page. The draft is
+// then a day longer, which takes a sixth carton if there are 10 tubs, and not if there are 11.
+fn truck_due_today(tubs: u16) -> Diary {
+  var diary = monthly_studio([(-13, tubs + 10), (1, tubs)])
+  diary.trucks = Trucks { next: march(1), after_next: march(29), usual_gap: 28 }
+  diary
+}
+
+// Returns the trucks and tubs of red that are on order.
+fn marked(tab: BrowserTab) -> List<(Int, Int)> {
+  saved_diary(tab).entries.flat_map(entry => match entry.event {
+    :order(order) => order.lines.map(line => (Int(order.truck), line.amount / 100))
+    else => []
+  })
+}
+
+test "however the button is pressed after a night, it marks what was showing or says why not"
+    with Clock = just_before_midnight() {
+  set_time_limit(240s)
+  (diary, is_same) =
+    each((studio_with_notice(7), false), (truck_due_today(10), false), (truck_due_today(11), true))
+
+  way = each("click", "double click", "tap", "enter", "space")
+  tab = open_blank_tab()
+  if way == "tap" { tab.add_touch_screen() }
+  tab.visit("/nowhere")
+  tab.store(:unsent, "paint-shelf", json.encode(diary))
+  tab.visit("/order")
+  tab.resize(1280, 1400)
+  shown = (tab.value("Cartons of Red").to_int() else 0) * 6
+  wait(20s)
+  match way {
+    "click" => tab.click("Mark as ordered")
+    "double click" => tab.double_click("Mark as ordered")
+    "tap" => tab.tap("Mark as ordered")
+    else => tab.press_in("Mark as ordered", way)
+  }
+
+  expect marked(tab) == if is_same { [(0, shown)] } else { [] }
+  expect tab.is_visible(has_changed) == not is_same
+}
+
+test "whatever another tab changes before a press is over, only what was showing is marked" {
+  set_time_limit(240s)
+  var diary = studio_with_notice(0)
+  tab = open_with(diary, "/order")
+  change = each("cartons", "truck", "marked", "a name")
+  match change {
+    "cartons" => diary.record_count(red, march(1), 200)
+    "truck" => {
+      diary.trucks.notice = 8
+      draft.choose(edit diary, red, 6, march(1))
+    }
+    "marked" => diary.write(march(1), order_of(red, 36))
+    else => diary.put_supply(Supply { ..diary.supplies[1], name: "Chalk" })
+  }
+
+  tab.hover("Mark as ordered")
+  tab.pointer_down()
+  is_heard = each(false, true)
+  tab.store(:unsent, "paint-shelf", json.encode(diary), is_heard)
+  tab.pointer_up()
+  if change == "a name" {
+    expect marked(tab) == [(0, 36)]
+  } else {
+    expect saved_diary(tab) == diary
+    expect is_heard or tab.is_visible(has_changed)
+    expect tab.value("Cartons of Red")
+      == "{draft.lines(diary, outlook.of_all(diary, march(1)), march(1))[0].cartons()}"
+  }
+}
+
+test "a press on a line after a night chooses no cartons for a truck that wasn't showing"
+    with Clock = just_before_midnight() {
+  tab = open_with(studio_with_notice(7), "/order")
+  wait(20s)
+  if each(true, false) { tab.click("Less Red") } else { tab.press_in("Less Red", "enter") }
+  expect tab.is_visible("The order for the truck on 5 Apr") and tab.value("Cartons of Red") == "7"
+}
+
+test "cartons that are typed just before the press are what's showing, and are marked" {
+  tab = open_with(studio_with_notice(0), "/order")
+  tab.type("Cartons of Red", "9")
+  tab.click("Mark as ordered")
+  expect marked(tab) == [(0, 54)]
 }
