@@ -128,6 +128,7 @@ The rest is only tested: what the forms write, passing the diary and today's dat
 - **A truck that brought nothing** can be logged with its amounts blank, if an order is waiting on a later one. That moves the trucks up, and writes no entry. Just changing the dates would leave that order a truck too late.
 - **Deliveries fill** the earliest truck's orders first, and of those the oldest. They go by where each order was when the delivery was logged, so moving an order changes no amount owed. A gift fills none. What's short stays on order until someone says that it isn't coming.
 - **The outlook** counts and draws each order from its own truck, and a supply's date is its first day short. Its headings go by the next truck and the one after, whichever the draft is for. The rain slider holds up every truck with its orders, and moves no cut-off.
+- **"Mark as ordered"** records the draft that was showing when the press began, or nothing. If the date or another tab has changed its truck or its cartons, the new draft is shown, with a notice that an order that's already sent goes under "Log another order". A truck whose date has moved is still the same truck.
 - **An order is dated** the day that it's marked. If the computer's clock is behind a delivery that isn't a gift, an order that's marked or logged for today takes that delivery's date, so that goods which have already come can't fill it.
 - **Entries dated after today** are trusted. While there's such a count, delivery or order, Outlook and Order say how many, and link to the diary.
 - **An overdue truck** is expected today, and holds up all the others by as long. The two trucks' dates can't be set over 360 days apart, which catches a mistyped year.

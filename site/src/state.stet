@@ -41,7 +41,7 @@ pub fn change(make_change: pure fn(edit Diary)) {
   @saved.change(make_change)
 }
 
-pub fn change_with_undo(message: Str, make_change: pure fn(edit Diary)) {
+pub fn change_with_undo<E>(message: Str, make_change: pure fn(edit Diary) fails E) fails E {
   (before, after) = @saved.change(it => {
     unchanged = copy it
     make_change(edit it)
@@ -78,14 +78,23 @@ fn read_today() -> EnteredDay {
 task follow_the_date {
   loop {
     await sleep(1m)
-    @today = read_today()
+    catch_up()
   }
 }
 
 // Timers stand still while a computer sleeps, so the date may be days old when it's next used.
 task catch_up_with_the_date {
   loop {
-    await Window.wait_for(["visibilitychange", "pointerdown", "keydown"])
-    @today = read_today()
+    await Window.wait_for(["visibilitychange", "pointerdown", "keydown", "click"])
+    if not @is_date_held { catch_up() }
+    @is_date_held = false
   }
 }
+
+pub fn catch_up() { @today = read_today() }
+
+var is_date_held = false
+
+// For a control's pointerdown or keydown. The date then waits for the click, so that the control
+// isn't moved, or given another meaning, while it's being pressed.
+pub fn hold_the_date() { @is_date_held = true }

@@ -137,6 +137,34 @@ fn truck_for(diary: Diary, today: Day) -> TruckNumber {
   diary.next_truck + diary.trucks.drafted(today)
 }
 
+// Returns the draft as an order on its own truck, or none if it's too large to record.
+pub fn on_its_truck(draft: [Line], diary: Diary, today: Day) -> Order? {
+  claim (result is none) == (as_order(draft) is none)
+  claim if result is some(order) {
+    is_order_for(draft, order) and order.truck == drafted_truck(diary, today)
+  }
+
+  Order { ..(try as_order(draft)), truck: truck_for(diary, today) }
+}
+
+pub data Changed {}
+
+// Places the order that was `shown`, if that's still the draft.
+pub fn mark(edit diary: Diary, shown: Order, today: EnteredDay) fails Changed {
+  spec before = old diary
+  claim succeeds
+    == (on_its_truck(lines(before, outlook.of_all(before, today), today), before, today) == shown)
+
+  // No truck or carton is recorded that wasn't shown.
+  claim if fails { identical(diary, before) } else { is_placed(shown, before, diary, today) }
+  claim fails
+    or (diary.entries.last()?.event is some(:order(it)) and it.truck == shown.truck and it.lines == shown.lines)
+
+  draft = lines(diary, outlook.of_all(diary, today), today)
+  if on_its_truck(draft, diary, today) != shown { fail Changed {} }
+  place(edit diary, shown, today)
+}
+
 // The choices for the draft are dropped, or the cartons that were chosen would be offered again.
 pub fn place(edit diary: Diary, order: Order, today: EnteredDay) {
   claim is_placed(order, old diary, diary, today)

@@ -122,7 +122,12 @@ view Stepper(line: Line) {
     state.change(it => draft.choose(edit it, id, chosen, today))
   }
 
-  <div class="stepper" class.none={line.cartons() == 0}>
+  <div
+    class="stepper"
+    class.none={line.cartons() == 0}
+    on.pointerdown={state.hold_the_date()}
+    on.keydown={state.hold_the_date()}
+  >
     <button
       class="icon small"
       aria-label="Less {@name}"

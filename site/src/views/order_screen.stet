@@ -3,6 +3,7 @@ import icons { Icon }
 import widgets/toasts
 import ../rules/days
 import ../rules/draft { Line }
+import ../rules/entries { Order }
 import ../rules/supplies { Kind }
 import ../rules/trucks { Cushion }
 import ../state
@@ -17,11 +18,37 @@ import ./queries { OpenQueries }
 import ./trucks_form { OverdueNotice }
 
 view OrderScreen() at "/order" in Layout {
+  // The draft as it stood when the press on "Mark as ordered" began.
+  var pressed: Order? = none
+  var refusals = 0
+
+  live order = draft.on_its_truck(state.draft_lines, state.diary, state.today)
   live wanted = state.draft_lines.filter(line => line.cartons() > 0)
   live truck = if state.draft_turn == 0 {
     "the next truck"
   } else {
     "the truck on {days.short(state.draft_trucks.next)}"
+  }
+
+  fn begin_press() {
+    @pressed = @order
+    state.hold_the_date()
+  }
+
+  fn mark() {
+    shown = (@pressed.take() else @order)
+      else return toasts.show("That’s too much to order. Check the counts.", kind: :error)
+    state.catch_up()
+    today = state.today
+    state.change_with_undo(
+      "Marked as ordered.",
+      diary => draft.mark(edit diary, shown, today),
+    ) catch draft.Changed(_) {
+      @refusals += 1
+      return
+    }
+
+    @refusals = 0
   }
 
   <title>"Order · Paint Shelf"</title>
@@ -39,10 +66,20 @@ view OrderScreen() at "/order" in Layout {
   <FutureNotice/>
   <OverdueNotice/>
   <OpenQueries/>
-  <section class="panel">
+
+  // Cartons that were typed were showing already, though they're saved only once the press has
+  // begun.
+  <section class="panel" on.change={@pressed = none}>
     <h2>"Draft"</h2>
     <DraftTable lines={state.draft_lines}/>
   </section>
+  if @refusals > 0 {
+    <div class="notice" role="alert">
+      <p>
+        "The draft has changed, so nothing was marked. If you’ve already sent an order, put it under “Log another order”."
+      </p>
+    </div>
+  }
   <section class="panel">
     if @wanted.is_empty() {
       <h2>"Nothing more to order"</h2>
@@ -50,7 +87,20 @@ view OrderScreen() at "/order" in Layout {
         "Every counted supply that has an estimate is covered once this truck comes, or you’ve set it to 0."
       </p>
     } else {
-      <Message lines={@wanted}/>
+      <Message lines={@wanted}>
+        // After a press there may be another draft. The key gives that a button of its own, which
+        // the second half of a double click can't press.
+        <button
+          class="primary"
+          key="{state.diary.entries.size} {@refusals}"
+          on.pointerdown={begin_press()}
+          on.keydown={begin_press()}
+          on.blur={@pressed = none}
+          on.click={mark()}
+        >
+          "Mark as ordered"
+        </button>
+      </Message>
     }
   </section>
   <FromTown/>
@@ -78,15 +128,8 @@ view Plan() {
   </ol>
 }
 
-view Message(lines: List<Line>) {
+view Message(lines: List<Line>, children: view()) {
   live text = message(lines)
-
-  fn place() {
-    order = draft.as_order(lines)
-      else return toasts.show("That’s too much to order. Check the counts.", kind: :error)
-    today = state.today
-    state.change_with_undo("Marked as ordered.", diary => draft.place(edit diary, order, today))
-  }
 
   <header>
     <hgroup>
@@ -95,11 +138,7 @@ view Message(lines: List<Line>) {
     </hgroup>
     <div class="row">
       <button on.click={copy_message(@text)}><Icon name={icons.clipboard}/>"Copy"</button>
-      // If less was ordered than suggested, the rest is drafted at once. The key gives that draft a
-      // button of its own, which the second half of a double click can't press.
-      <button class="primary" key={state.diary.entries.size} on.click={place()}>
-        "Mark as ordered"
-      </button>
+      children()
     </div>
   </header>
   <pre class="message">{@text}</pre>

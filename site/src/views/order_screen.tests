@@ -325,7 +325,7 @@ test "a draft whose cut-off passed while the computer slept isn't marked, and no
   expect saved_diary(tab).entries == studio_with_notice(7).entries
   expect tab.is_visible(has_changed) and not tab.is_visible("Undo")
   expect tab.texts(css(".message"))
-    == ["Order for the truck on 5 Apr 2027\n\nRed: 7 cartons of 6 tubs"]
+    == ["Order for the truck on 5 Apr 2027 Red: 7 cartons of 6 tubs"]
 
   wait(1s)
   tab.click("Mark as ordered")
