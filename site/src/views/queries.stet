@@ -13,7 +13,10 @@ pub view OpenQueries(only: Int? = none) {
   for it in state.outlooks key it.supply.id {
     if only is some(id) and id != it.supply.id { continue }
     query = it.history.queries.first() else continue
-    <div class="notice"><Question supply={it.supply} query={query}/></div>
+
+    // The key gives the next query buttons of its own, which a double click's second half can't
+    // press.
+    <div class="notice" key={query.count.entry}><Question supply={it.supply} query={query}/></div>
   }
 }
 
