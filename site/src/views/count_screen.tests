@@ -1,7 +1,7 @@
-import test_tabs { css, open_tab, wait }
+import test_tabs { BrowserTab, css, open_tab, wait }
 import ../rules/days
-import ../rules/helpers { march, red, small_studio, white, working_studio }
-import ./pages { count_shelf, facts_about, just_before_midnight, open_with, saved_diary }
+import ../rules/helpers { march, monthly_studio, red, small_studio, white, working_studio }
+import ./pages { count_shelf, drafted, facts_about, just_before_midnight, open_with, saved_diary }
 
 with test_tabs
 
@@ -125,4 +125,42 @@ test "a count that's made as the computer wakes doesn't overwrite the one before
   count_shelf(tab, "Red", "1")
   expect saved_diary(tab).movements(red)[2..].map(it => "{days.short(it.day)}: {it.amount}")
     == ["1 Mar: 300", "2 Mar: 100"]
+}
+
+const needs_a_date =
+  "“Counted on” needs a real date, up to today. No counts can be saved until it has one."
+
+// Presses a key at a time, month first, so that the field passes through other dates on the way.
+fn key_in_date(tab: BrowserTab, keys: Str) {
+  tab.click(css("h1"))
+  tab.focus("Counted on")
+  for key in keys.chars { tab.press("{key}") }
+}
+
+fn try_to_count(tab: BrowserTab, amount: Str) {
+  if tab.is_enabled("Count of Red") { count_shelf(tab, "Red", amount) }
+}
+
+test "a date that's impossible or half deleted takes no count, until it's put right" {
+  set_time_limit(120s)
+  diary = monthly_studio([(-26, 30), (-13, 21)])
+  tab = open_with(diary, "/count")
+  if each("impossible", "half deleted") == "impossible" {
+    key_in_date(tab, "02292027")
+  } else {
+    tab.type("Counted on", "2027-02-15")
+    tab.click(css("h1"))
+    tab.press_in("Counted on", "backspace")
+  }
+
+  tab.click(css("h1"))
+  try_to_count(tab, "12")
+  try_to_count(tab, "")
+  expect saved_diary(tab) == diary and tab.is_visible(needs_a_date)
+
+  tab.type("Counted on", "2027-02-26")
+  count_shelf(tab, "Red", "12")
+  expect not tab.is_visible(needs_a_date)
+  expect saved_diary(tab).movements(red).map(it => Int(it.amount)) == [3000, 2100, 1200]
+  expect drafted(tab)[0] == "6"
 }
