@@ -1,4 +1,6 @@
+import random
 import test_tabs { BrowserTab, css, open_tab, wait }
+import time
 import ../rules/days
 import ../rules/helpers { march, monthly_studio, red, small_studio, white, working_studio }
 import ./pages { count_shelf, drafted, facts_about, just_before_midnight, open_with, saved_diary }
@@ -163,4 +165,42 @@ test "a date that's impossible or half deleted takes no count, until it's put ri
   expect not tab.is_visible(needs_a_date)
   expect saved_diary(tab).movements(red).map(it => Int(it.amount)) == [3000, 2100, 1200]
   expect drafted(tab)[0] == "6"
+}
+
+const date_keys = [
+  "0", "1", "2", "2", "3", "9", "backspace", "up", "down", "down", "right", "right", "left",
+]
+
+// The keys are drawn in one tab, since only Chromium's date field takes them.
+test "whatever keys the date is given, a count changes only the real, past day that it shows" {
+  set_time_limit(240s)
+  var right = monthly_studio([(-26, 30), (-13, 21), (1, 10)])
+  var rng = random.new(1), days_shown = Set<Int>(), refusals = 0
+  tab = open_with(right, "/count")
+  for round in 0..30 {
+    tab.type("Counted on", ["2027-02-02", "2027-02-15", "2027-03-01"][rng.below(3)])
+    tab.click(css("h1"))
+    tab.focus("Counted on")
+    for _ in 0..=rng.below(3) { tab.press(date_keys[rng.below(date_keys.size)]) }
+
+    tab.click(css("h1"))
+    shown = days.entered(time.Date.parse(tab.value("Counted on")))
+    amount = if rng.below(3) == 0 { 0 } else { round + 1 }
+    try_to_count(tab, if amount == 0 { "" } else { "{amount}" })
+    if shown is some(day) and day <= march(1) {
+      days_shown.add(day)
+      if amount > 0 {
+        right.record_count(red, day, amount * 100)
+      } else if right.closing_count(red, day)?.entry is some(id) {
+        right.erase(id)
+      }
+    } else {
+      refusals += 1
+      expect tab.is_visible(needs_a_date)
+    }
+
+    expect saved_diary(tab) == right
+  }
+
+  expect days_shown.size >= 5 and refusals >= 5
 }
