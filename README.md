@@ -130,6 +130,7 @@ The rest is only tested: what the forms write, passing the diary and today's dat
 - **The outlook** counts and draws each order from its own truck, and a supply's date is its first day short. Its headings go by the next truck and the one after, whichever the draft is for. The rain slider holds up every truck with its orders, and moves no cut-off.
 - **"Mark as ordered"** records the draft that was showing when the press began, or nothing. If the date or another tab has changed its truck or its cartons, the new draft is shown, with a notice that an order that's already sent goes under "Log another order". A truck whose date has moved is still the same truck.
 - **An order is dated** the day that it's marked. If the computer's clock is behind a delivery that isn't a gift, an order that's marked or logged for today takes that delivery's date, so that goods which have already come can't fill it.
+- **"Counted on"** follows today until another day is chosen. While it shows no real day from 2000 up to today, the count fields are blank and locked, and a notice says why.
 - **Entries dated after today** are trusted. While there's such a count, delivery or order, Outlook and Order say how many, and link to the diary.
 - **An overdue truck** is expected today, and holds up all the others by as long. The two trucks' dates can't be set over 360 days apart, which catches a mistyped year.
 - **When a late truck is logged,** its form asks when the next is expected. It offers the following truck's date, put back by as many days, and takes any from 1 to 360 days after the arrival. The truck after comes a usual gap later. "Yes, log it" starts from the day that the truck was due, so it's late only once that date is changed.

@@ -38,14 +38,22 @@ task save_when_interrupted {
 }
 
 view CountScreen() at "/count" in Layout {
-  // None stands for today, so that a page that's left open overnight doesn't write to yesterday.
-  var earlier_day: EnteredDay? = none
+  var date: time.Date? = days.date(state.today)
+  var is_today = true
 
-  live day = @earlier_day else state.today
+  // This is none while the field shows no day that a count could be for.
+  live day: EnteredDay? = match days.entered(@date) {
+    _ if @is_today => state.today
+    some(chosen) if chosen <= state.today => chosen
+    else => none
+  }
 
-  fn choose_day(date: time.Date) {
-    chosen = days.entered(date) else return
-    @earlier_day = if chosen < state.today { chosen } else { none }
+  // A page that's left open overnight mustn't write to yesterday.
+  task follow_today {
+    run while @is_today
+    restart on state.today
+
+    @date = days.date(state.today)
   }
 
   <title>"Count · Paint Shelf"</title>
@@ -61,11 +69,16 @@ view CountScreen() at "/count" in Layout {
       <input
         type="date"
         max={days.date(state.today)}
-        value={days.date(@day)}
-        on.change={choose_day(value)}
+        value={edit @date}
+        on.input={@is_today = days.entered(@date) == state.today}
       />
     </label>
   </header>
+  if @day is none {
+    <div class="notice" role="alert">
+      <p>"“Counted on” needs a real date, up to today. No counts can be saved until it has one."</p>
+    </div>
+  }
   if state.outlooks.is_empty() {
     <p class="empty">"There’s nothing to count until you add supplies, under Studio."</p>
   }
@@ -75,20 +88,29 @@ view CountScreen() at "/count" in Layout {
     <section class="panel">
       <h2>{kind.label}</h2>
       <ul class="shelves">
-        for it in shelf key it.supply.id { <Bay it={it} day={@day} key={@day}/> }
+        for it in shelf key it.supply.id { <Bay it={it} day={@day} key={@day else 0}/> }
       </ul>
     </section>
   }
 }
 
-view Bay(it: Outlook, day: EnteredDay) {
+view Bay(it: Outlook, day: EnteredDay?) {
   var problem: Text? = none
 
-  live saved = state.diary.closing_count(it.supply.id, day)
+  live saved = if day is some(chosen) {
+    state.diary.closing_count(it.supply.id, chosen)
+  } else {
+    none
+  }
+
   live query = it.history.queries.first_where(asked => asked.count == @saved)
   live shown = match @typing {
     some(typed) if typed.supply == it.supply.id => copy typed.text
     else => @saved.map(count => amounts.text(count.amount)) else ""
+  }
+
+  fn hold(text: Str) {
+    @typing = Typing { supply: it.supply.id, day: day else return, text }
   }
 
   fn enter(text: Str) {
@@ -100,7 +122,7 @@ view Bay(it: Outlook, day: EnteredDay) {
       return
     }
 
-    (supply, counted_on) = (it.supply.id, day)
+    (supply, counted_on) = (it.supply.id, day else return)
     state.change(diary => diary.record_count(supply, counted_on, amount))
   }
 
@@ -130,7 +152,8 @@ view Bay(it: Outlook, day: EnteredDay) {
           autocomplete="off"
           aria-label="Count of {it.supply.name}"
           value={@shown}
-          on.input={@typing = Typing { supply: it.supply.id, day, text: value }}
+          disabled={day is none}
+          on.input={hold(value)}
           on.change={enter(value)}
           on.blur={save_typing()}
         />
@@ -138,7 +161,7 @@ view Bay(it: Outlook, day: EnteredDay) {
       </span>
     </label>
     if @problem is some(message) { <small class="danger" role="alert">{message}</small> }
-    <small class="last">{last_seen(it, day)}</small>
+    if day is some(chosen) { <small class="last">{last_seen(it, chosen)}</small> }
     if @query is some(query) {
       <button
         class="link"

@@ -56,13 +56,29 @@ test "a count is kept if the coordinator goes to another screen without pressing
   expect facts_about(tab, "Red") == "0.5 tubs · 1.25 a day"
 }
 
-test "a count is dated today, even after a night or if a later day is typed" {
+test "a count is dated today, even after a night or after another day was chosen" {
   tab = open_with(working_studio(), "/count")
-  tab.type("Counted on", "2027-04-01")
+  if each(false, true) {
+    tab.type("Counted on", "2027-02-22")
+    tab.type("Counted on", "2027-03-01")
+  }
+
   tab.focus("Count of Red")
   expect tab.value("Counted on") == "2027-03-01"
   wait(24h)
   expect tab.value("Counted on") == "2027-03-02"
+}
+
+test "a later day, or a slip in the year, takes no count for today or any other" {
+  tab = open_with(working_studio(), "/count")
+  typed = each("2027-03-02", "2027-04-01", "1027-02-15", "0027-02-15", "")
+  tab.type("Counted on", typed)
+  tab.click(css("h1"))
+
+  // Stet's field doesn't read a year of two digits, and clears it.
+  expect tab.value("Counted on") == if typed == "0027-02-15" { "" } else { typed }
+  expect tab.is_visible(needs_a_date)
+  expect tab.is_disabled("Count of Red") and saved_diary(tab) == working_studio()
 }
 
 test "two tabs count side by side, and Undo can't erase the other's work" {
