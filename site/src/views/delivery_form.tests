@@ -383,3 +383,32 @@ test "a shelf can be counted, and then be empty by the time that the goods come"
   tab.click("Save")
   expect saved_diary(tab).movements(red)[2..].map(it => Int(it.amount)) == [100, 0, 2400]
 }
+
+// The truck was due on 22 February. Each order of red for it is a day of March and its tubs.
+fn late_studio(placed: [(Int, u16)]) -> Diary {
+  var diary = monthly_studio([(-27, 30), (-13, 20)])
+  diary.trucks = Trucks { next: march(-6), after_next: march(22), usual_gap: 28 }
+  for (day, tubs) in placed { diary.write(march(day), order_of(red, tubs)) }
+
+  diary
+}
+
+test "a late truck's form has what was ordered while it was overdue, once its date is changed" {
+  tab = open_with(late_studio([(-13, 12), (-4, 18)]))
+  tab.click("Yes, log it")
+  expect tab.value("Red delivered") == "12"
+  tab.type("Arrived on", "2027-03-01")
+  expect tab.value("Red delivered") == "30"
+  tab.click("Save")
+  expect facts_about(tab, "Red") == "about 40 tubs · 1 a day" and drafted(tab)[0] == "4"
+  expect tab.is_visible("Nothing is on its way.") and tab.texts(css(".plan b"))[0] == "Mon 29 Mar"
+}
+
+test "an amount that's typed or cleared stays as it was left when the date is changed" {
+  tab = open_with(late_studio([(-13, 12), (-4, 18)]))
+  tab.click("Yes, log it")
+  typed = each("10", "12", "")
+  tab.type("Red delivered", typed)
+  tab.type("Arrived on", "2027-03-01")
+  expect tab.value("Red delivered") == typed
+}
