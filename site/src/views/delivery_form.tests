@@ -1,4 +1,5 @@
 import test_tabs { BrowserTab, css, in_row }
+import ../rules/days
 import ../rules/diary { Diary }
 import ../rules/helpers {
   delivery_of, march, monthly_studio, order_of, red, small_studio, studio_with_notice, white,
@@ -411,4 +412,49 @@ test "an amount that's typed or cleared stays as it was left when the date is ch
   tab.type("Red delivered", typed)
   tab.type("Arrived on", "2027-03-01")
   expect tab.value("Red delivered") == typed
+}
+
+type Placed = List<(DaysAgo, SomeTubs, Bool)> where it.size <= 4
+type Edits = List<Edit> where it.size <= 4
+type Edit = arrived(DaysAgo) | typed(Tubs?) | gift
+
+// Each order is of red, and may be for the truck after. Today's count of 99 is queried.
+test "however a new delivery is begun and edited, what's filled in is for the day that it shows" (
+  placed: Placed,
+  edits: Edits,
+  is_from_notice: Bool,
+) {
+  set_time_limit(240s)
+  var diary = late_studio([])
+  diary.record_count(red, march(1), 9900)
+  for (ago, tubs, is_later) in placed {
+    diary.write(march(2 - ago), order_of(red, tubs, if is_later { 1 } else { 0 }))
+  }
+
+  tab = open_with(diary)
+  tab.click(if is_from_notice { "Yes, log it" } else { "Log a delivery" })
+  var day = march(if is_from_notice { -6 } else { 1 }), is_gift = false, own: Text? = none
+  for step in edits {
+    match step {
+      :arrived(ago) => {
+        day = march(2 - ago)
+        tab.type("Arrived on", "{days.date(day)}")
+      }
+      :typed(tubs) => {
+        text = tubs.map(it => "{it}") else ""
+        tab.type("Red delivered", "1")
+        tab.type("Red delivered", text)
+        own = text
+      }
+      :gift => {
+        is_gift = not is_gift
+        tab.click("A gift or a trip to town, which fills no order")
+      }
+    }
+
+    due = placed.filter(it => march(2 - it.0) <= day and not it.2).sum(it => Int(it.1))
+    filled_in = if due == 0 or is_gift { "" } else { "{due}" }
+    expect tab.value("Red delivered") == (own else filled_in)
+    if tab.is_visible(in_the_count) { expect tab.is_checked(in_the_count) == (day == march(1)) }
+  }
 }
