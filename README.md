@@ -124,7 +124,8 @@ The rest is only tested: what the forms write, passing the diary and today's dat
 - **"Order by"** gives the draft's cut-off, if the notice is above 0. It's a warning when the draft isn't empty, and the studio opens on three or fewer days from today through the cut-off.
 - **"Get from town"** has each supply with an estimate that goes short up to and including the draft's truck day, since those days aren't ordered for. It gives the first of them, and the least that would cover them all if bought today, in whole units. Today's use is over, so a shelf that's out now is short from the next open day. The list isn't in the supplier's message.
 - **Each order has a truck.** A marked draft goes on the draft's, and an order from an older diary is on the next. One that's logged by hand starts on the first truck whose cut-off its date meets. Its form offers each truck up to the one after the draft's, and the order's own.
-- **An order keeps its truck's place in line** when the dates or the notice change. When a truck comes, all move up one, and what it didn't bring is expected on the following one. The delivery form starts with what's expected on the next truck.
+- **An order keeps its truck's place in line** when the dates or the notice change. When a truck comes, all move up one, and what it didn't bring is expected on the following one.
+- **A new delivery is filled in for its "Arrived on",** and follows that date. Each amount is what's expected on the next truck from orders placed by that day, and "In that day's count" is ticked if that day's count is queried. Whatever has been typed, cleared or ticked by hand stays as it was left. No amounts are filled in for a gift, or for "A delivery came" if none of that supply was expected.
 - **A truck that brought nothing** can be logged with its amounts blank, if an order is waiting on a later one. That moves the trucks up, and writes no entry. Just changing the dates would leave that order a truck too late.
 - **Deliveries fill** the earliest truck's orders first, and of those the oldest. They go by where each order was when the delivery was logged, so moving an order changes no amount owed. A gift fills none. What's short stays on order until someone says that it isn't coming.
 - **The outlook** counts and draws each order from its own truck, and a supply's date is its first day short. Its headings go by the next truck and the one after, whichever the draft is for. The rain slider holds up every truck with its orders, and moves no cut-off.

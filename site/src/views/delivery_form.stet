@@ -1,68 +1,47 @@
 // Logs a delivery, or corrects one.
 import time
-import ../rules/amounts { Amount }
+import ../rules/amounts { Amount, EnteredAmount }
 import ../rules/days { Day }
 import ../rules/draft
 import ../rules/entries { Arrival, Delivery, Shelf }
 import ../rules/orders
+import ../rules/outlook { Outlook }
 import ../rules/supplies { Supply }
 import ../rules/trucks
 import ../state
 import ./form_parts { AmountField, DateField, FormDialog, Mistake }
 import ./forms
 
-// What the form holds when it opens.
+// What the form holds when it opens. `explaining` is the supply whose query led here, if one did.
 pub data Start {
   day: Day,
-  delivery: Delivery,
+  delivery: Delivery = Delivery { lines: [] },
   replacing: Int? = none,
-  is_from_orders: Bool = false,
+  explaining: Int? = none,
 }
 
-// `counts` has each day's last count, of those that were written before this delivery was.
-// `was_empty` is none until the coordinator has said.
+// What an order that was placed on `day` is still owed on the next truck.
+data Due { day: Day, amount: Amount }
+
+// `counts` has each day's last count, of those that were written before this delivery was. The
+// amount and the two ticks are filled in for the coordinator, until each is given by hand.
 data Row {
   supply: Supply,
+  due: List<Due> = [],
   counts: Map<Day, Amount> = Map(),
+  queried_on: List<Day>,
   typed: Text = "",
+  is_typed: Bool = false,
   was_empty: Bool? = none,
-  is_in_count: Bool,
+  is_in_count: Bool? = none,
 }
 
 // A truck may be this many days early and still be taken for the one that's expected.
 const days_early = 3
 
-// Starts from all that's expected on the next truck from orders placed by `day`, so that only the
-// differences have to be typed.
-pub fn expected(day: Day) -> Start {
-  placed_later = state.diary.entries.filter(it => it.day > day).map(it => it.id)
-  var lines = List<Arrival>()
-  for it in state.outlooks {
-    due = it.owed.filter(owed => owed.turn == 0 and not placed_later.has(owed.order))
-    amount = amounts.EnteredAmount.of(orders.total(due)) else 0
-
-    // If that day's count is queried, it was most likely made after unpacking.
-    is_counted = it.history.queries.any(query => query.count.day == day)
-    shelf = if is_counted { Shelf.already_counted } else { :stocked }
-    lines.push(Arrival { supply: it.supply.id, amount, shelf })
-  }
-
-  Start { day, delivery: Delivery { lines }, is_from_orders: true }
-}
-
-// Starts a delivery to explain a count. If the supply was on order, the rest most likely came too.
-pub fn missing_before(supply: Int, day: Day) -> Start {
-  var start = expected(day)
-  if not start.delivery.lines.any(line => line.supply == supply and line.amount > 0) {
-    for edit line in start.delivery.lines { line.amount = 0 }
-  }
-
-  start
-}
-
 pub view DeliveryForm(start: Start) {
   var date: time.Date? = days.date(start.day)
-  var rows = state.diary.supplies.map(supply => row_for(supply, start))
+  var rows = state.outlooks.map(it => row_for(it, start))
   var is_extra = start.delivery.is_extra
   var truck_answer: Bool? = none
   var next_truck: time.Date? = none
@@ -87,13 +66,19 @@ pub view DeliveryForm(start: Start) {
     @next_truck = days.date(@offer)
   }
 
-  // A gift isn't what was on order, so the amounts that were filled in for the truck go.
-  fn offer_order(is_offered: Bool) {
-    if not start.is_from_orders { return }
-    for i in 0..@rows.size {
-      offered = row_for(@rows[i].supply, start).typed
-      if is_offered and @rows[i].typed.is_empty() { @rows[i].typed = offered }
-      if not is_offered and @rows[i].typed == offered { @rows[i].typed = "" }
+  // A new delivery has all that's expected, so that only the differences have to be typed.
+  task fill_in_amounts {
+    run while start.replacing is none
+    restart on @day, @is_extra
+
+    // A gift isn't what was on order. Nor is a delivery that explains a supply of which none was.
+    is_from_orders = not @is_extra
+      and @rows.all(row => row.supply.id != start.explaining or row.expected_by(@day) > 0)
+    for edit row in @rows {
+      amount = if is_from_orders { row.expected_by(@day) } else { 0 }
+      if not row.is_typed {
+        row.typed = if amount > 0 { amounts.text(amount) } else { "" }
+      }
     }
   }
 
@@ -139,7 +124,7 @@ pub view DeliveryForm(start: Start) {
       </div>
     }
     <label>
-      <input type="checkbox" checked={edit @is_extra} on.change={offer_order(not checked)}/>
+      <input type="checkbox" checked={edit @is_extra}/>
       "A gift or a trip to town, which fills no order"
     </label>
     <ul class="goods">
@@ -152,7 +137,12 @@ view ArrivalFields(edit row: Row, day: Day) {
   live shelf = @row.shelf(day)
 
   <li>
-    <AmountField supply={@row.supply} verb="delivered" typed={edit @row.typed}/>
+    <AmountField
+      supply={@row.supply}
+      verb="delivered"
+      typed={edit @row.typed}
+      on.input={@row.is_typed = true}
+    />
     // A line of 0 isn't saved, so its ticks wouldn't be.
     if not @row.typed.is_blank() and amounts.read(@row.typed) != 0 {
       <div class="ticks">
@@ -187,21 +177,38 @@ view Tick(wording: Str, supply: Supply, is_on: Bool, on.answer: Bool) {
   </label>
 }
 
+fn Row.expected_by(self, day: Day) -> EnteredAmount {
+  EnteredAmount.of(@due.filter(it => it.day <= day).sum(it => it.amount)) else 0
+}
+
 // Returns the ticks as they're shown, and as they're saved.
 fn Row.shelf(self, day: Day) -> Shelf {
   count = @counts.get(day) else return Shelf.of(@was_empty else false, false)
 
+  // If that day's count is queried, it was most likely made after unpacking.
+  is_in_count = @is_in_count else @queried_on.has(day)
+
   // A count with no more in it than these goods leaves no room for older stock.
-  seems_empty = @is_in_count and amounts.read(@typed) is some(came) and count <= came
-  Shelf.of(@was_empty else seems_empty, @is_in_count)
+  seems_empty = is_in_count and amounts.read(@typed) is some(came) and count <= came
+  Shelf.of(@was_empty else seems_empty, is_in_count)
 }
 
-fn row_for(supply: Supply, start: Start) -> Row {
-  line = start.delivery.lines.first_where(it => it.supply == supply.id)
-  shelf = line?.shelf else Shelf.stocked
-  var row = Row { supply, is_in_count: shelf.is_in_count() }
-  if start.replacing is not none { row.was_empty = shelf.is_empty() }
-  if line is some(it) and it.amount > 0 { row.typed = amounts.text(it.amount) }
+fn row_for(it: Outlook, start: Start) -> Row {
+  supply = it.supply
+  var row = Row { supply, queried_on: it.history.queries.map(query => query.count.day) }
+  if start.replacing is not none {
+    line = start.delivery.lines.first_where(saved => saved.supply == supply.id)
+    shelf = line?.shelf else Shelf.stocked
+    row.was_empty = shelf.is_empty()
+    row.is_in_count = shelf.is_in_count()
+    if line is some(saved) and saved.amount > 0 { row.typed = amounts.text(saved.amount) }
+  }
+
+  for owed in it.owed {
+    order = state.diary.entry(owed.order) else panic("the order isn't in the diary")
+    if owed.turn == 0 { row.due.push(Due { day: order.day, amount: owed.amount }) }
+  }
+
   for entry in state.diary.entries {
     if entry.id == start.replacing { break }
     if entry.event is :count(count) and count.supply == supply.id {

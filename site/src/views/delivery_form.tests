@@ -458,3 +458,23 @@ test "however a new delivery is begun and edited, what's filled in is for the da
     if tab.is_visible(in_the_count) { expect tab.is_checked(in_the_count) == (day == march(1)) }
   }
 }
+
+test "a correction's amounts don't follow its date" {
+  var diary = late_studio([(-13, 12), (-4, 18)])
+  diary.write(march(-6), delivery_of(red, 10))
+  tab = open_with(diary, "/diary")
+  tab.click("Correct Red, 10 tubs")
+  tab.type("Arrived on", "2027-03-01")
+  expect tab.value("Red delivered") == "10"
+}
+
+test "a blank amount and the ticks are filled in once the date reaches their order and count" {
+  var diary = late_studio([(1, 30)])
+  diary.record_count(red, march(1), 3000)
+  tab = open_with(diary)
+  tab.click("Yes, log it")
+  expect tab.value("Red delivered") == ""
+  tab.type("Arrived on", "2027-03-01")
+  expect tab.value("Red delivered") == "30"
+  expect tab.is_checked(in_the_count) and tab.is_checked(was_empty)
+}

@@ -43,7 +43,7 @@ pub view DateField(label: Str, edit date: time.Date?, latest: Day = days.latest)
 }
 
 // A supply's name, and a field for how much of it was ordered or delivered.
-pub view AmountField(supply: Supply, verb: Str, edit typed: Text) {
+pub view AmountField(supply: Supply, verb: Str, edit typed: Text, ...input) {
   <span class="supply"><Swatch supply={supply}/><span class="name">{supply.name}</span></span>
   <span class="input">
     <input
@@ -51,6 +51,7 @@ pub view AmountField(supply: Supply, verb: Str, edit typed: Text) {
       autocomplete="off"
       aria-label="{supply.name} {verb}"
       value={edit @typed}
+      ...
     />
     <span class="unit">{supply.unit.plural}</span>
   </span>

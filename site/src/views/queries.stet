@@ -30,6 +30,10 @@ pub view QueryDialog(supply: Supply, query: Query) {
 }
 
 view Question(supply: Supply, query: Query) {
+  fn log_delivery() {
+    forms.open(:delivery(delivery_form.Start { day: query.count.day, explaining: supply.id }))
+  }
+
   fn confirm() {
     id = query.count.entry
     state.change_with_undo("Count of {supply.name} accepted.", diary => diary.confirm_count(id))
@@ -49,11 +53,7 @@ view Question(supply: Supply, query: Query) {
     </div>
   </div>
   <div class="row" role="group" aria-label="What happened to {supply.name}?">
-    <button
-      on.click={forms.open(:delivery(delivery_form.missing_before(supply.id, query.count.day)))}
-    >
-      "A delivery came"
-    </button>
+    <button on.click={log_delivery()}>"A delivery came"</button>
     <button on.click={forms.correct(query.count.entry)}>"I miscounted"</button>
     <button on.click={confirm()}>"We found more"</button>
   </div>

@@ -28,6 +28,9 @@ test "logging the missing delivery answers the query" {
   tab = open_with_query()
   tab.click("A delivery came")
   expect tab.value("White delivered") == ""
+  tab.type("Arrived on", "2027-02-28")
+  expect tab.value("White delivered") == ""
+  tab.type("Arrived on", "2027-03-01")
   tab.type("Red delivered", "6")
   tab.click("Save")
   expect tab.count(css(".question")) == 0 and facts_about(tab, "Red") == "9 tubs · 1 a day"
@@ -40,6 +43,8 @@ test "the missing delivery starts from the orders that were placed before the co
   tab = open_with(diary)
   tab.click("A delivery came")
   expect tab.value("White delivered") == "12" and tab.value("Arrived on") == "2027-02-28"
+  tab.type("Arrived on", "2027-03-01")
+  expect tab.value("White delivered") == "36"
 }
 
 test "correcting the count answers the query" {
