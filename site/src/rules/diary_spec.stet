@@ -105,8 +105,15 @@ proof fn goods_come_last(
   require not closes_on_a_tick(earlier, day)
   claim not closes_on_a_tick(earlier + lines.flat_map(line => written_by(entry, line, supply)), day)
 
-  if lines.size > 0 {
-    goods_come_last(earlier, entry, lines[..lines.size - 1], supply, day)
+  if lines.last() is some(line) {
+    sooner = lines[..lines.size - 1]
+    goods_come_last(earlier, entry, sooner, supply, day)
+    so_far = earlier + sooner.flat_map(it => written_by(entry, it, supply))
+    if line.supply == supply and line.shelf == :empty_then_counted {
+      pair = written_by(entry, line, supply)
+      late_goods.go_together(so_far, pair, entry.day)
+      prove not closes_on_a_tick(so_far + pair, day)
+    }
   }
 }
 

@@ -158,7 +158,9 @@ pub fn mark(edit diary: Diary, shown: Order, today: EnteredDay) fails Changed {
   // No truck or carton is recorded that wasn't shown.
   claim if fails { identical(diary, before) } else { is_placed(shown, before, diary, today) }
   claim fails
-    or (diary.entries.last()?.event is some(:order(it)) and it.truck == shown.truck and it.lines == shown.lines)
+    or (diary.entries.last()?.event is some(:order(it))
+      and it.truck == shown.truck
+      and it.lines == shown.lines)
 
   draft = lines(diary, outlook.of_all(diary, today), today)
   if on_its_truck(draft, diary, today) != shown { fail Changed {} }

@@ -108,6 +108,10 @@ pub proof fn an_empty_shelf_is_the_least_that_was_needed(
       and measured.used <= all[place].used
       and measured.load == all[place].load {
     estimate.an_empty_shelf_counts_for_at_least_its_use(all, in_full, place)
+    guesses.measured_loads_add_up(all[..place], [all[place]], all[place + 1..])
+    guesses.measured_loads_add_up(all[..place], [measured], all[place + 1..])
+    prove all == all[..place] + [all[place]] + all[place + 1..]
+    prove guesses.gives_no_less(all, in_full)
   }
 }
 

@@ -89,3 +89,18 @@ pub proof fn closing_deliveries(older: [Movement], newer: [Movement], day: Day) 
 
   if newer.size > 0 { closing_deliveries(older, newer[..newer.size - 1], day) }
 }
+
+// A tick and its goods go before the same count, or both stay where they were written.
+pub proof fn go_together(older: [Movement], late: [Movement], day: Day) {
+  require every it in late { is_late(it) and it.day == day }
+
+  spec so_far = arranged(older)
+  claim arranged(older + late)
+    == if so_far.find_last_where(it => is_count_on(it, day)) is some(at) {
+      so_far[..at] + late + so_far[at..]
+    } else {
+      so_far + late
+    }
+
+  if late.size > 0 { go_together(older, late[..late.size - 1], day) }
+}

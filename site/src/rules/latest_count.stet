@@ -381,7 +381,7 @@ proof fn late_goods_count_most_in_a_0(
     prove without[(earlier + late).size] == count
     prove between.all(it => it.kind == :delivered) or ends_on_a_tick(without)
     last_day.goods_weigh_most_in_the_0(earlier, count, between, late, bare, studio)
-    estimate.a_heavier_last_day_gives_no_less(empty, other, findings(earlier, studio).size)
+    guesses.a_heavier_last_day_gives_no_less(empty, other, findings(earlier, studio).size)
   } else {
     deliveries_end_no_stretch(sooner + so_far, last + later, studio)
     deliveries_end_no_stretch(sooner + so_far, late, studio)
