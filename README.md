@@ -37,14 +37,16 @@ A few words are used throughout:
 - A **least rate** is one that says only that at least so much was needed.
 - Where open days are added up for an estimate, a workshop's day counts as 1.5, 2 or 3.
 
-**A stretch that ended with an empty shelf is the least that was needed, and never lowers the estimate** (estimate.stet, empty_shelves.stet, latest_count.stet, last_day.stet).
+**A stretch that ended with an empty shelf is the least that was needed, and never lowers the estimate** (estimate.stet, empty_shelves.stet, latest_count.stet, last_day.stet, counted_first.stet).
 
 - Proved: after a shelf's first count, each count of 0 and each tick ends a stretch in which all that the shelf held was used. With the other stretches unchanged, the rate is no lower than without that stretch. If the shelf held anything, it's also no lower than if that stretch had been measured, with the same use or less.
 - Proved: at a shelf's latest count, a 0 gives no lower a rate than any other number would, or than not counting. A tick there gives no lower a rate than the same delivery unticked, if that lists the supply once, as the form does.
-- If a delivery's goods are said to be in that 0, the comparison with not counting leaves out two kinds of day. On the first, the shelf has another count, which is confirmed. On the second, a count ends a stretch that has a query in it, and a tick follows. The second takes a count whose date was corrected, or a second tab.
+- If a delivery's goods are said to be in that 0, the comparison with not counting leaves out two kinds of day. On the first, the shelf has another count, which is confirmed. On the second, a count ends a stretch that has a query in it, and a tick follows.
+- Proved: counting a shelf and then logging its delivery, with both boxes ticked, gives the same stretches and estimate as logging it with the tick and then counting. If that's the shelf's latest count, the tick gives no lower a rate than "In that day's count" alone. Both are proved for the diary as it stands once the two are entered, with only other shelves' counts between them.
+- The proofs about a latest 0 or tick leave out one that's followed that day by a delivery with both boxes ticked. For a 0 that's its day's only count, that's tested.
 - Proved: the rate from the counts is the total use over the total open days of the stretches that it goes by. Those include every measured stretch until it's forgotten, which takes 100 newer open days, and none that's left out.
-- An earlier 0 or tick also begins the next stretch, so it can lower the rate, or end a guess. For a tick after the first count, with some goods delivered and nothing forgotten, it's tested that a lower rate takes a query.
-- Only tested: that a latest 0 or tick gives no fewer cartons, and that the rate is no higher than the rule for "A stretch that ran out", below, makes it.
+- An earlier 0 or tick also begins the next stretch, so it can lower the rate, or help to end a guess. For a tick after the first count, with some goods delivered and nothing forgotten, it's tested that a lower rate takes a query.
+- Only tested: which boxes the form offers and ticks, that a latest 0 or tick gives no fewer cartons, and that the rate is no higher than the rule for "A stretch that ran out", below, makes it.
 
 **Paint that went between two trusted counts is never left out just because the studio was shut** (shut_days.stet, estimate.stet).
 
@@ -74,7 +76,8 @@ A few words are used throughout:
 - Proved: for each supply with an estimate and a count, the suggested cartons are the fewest that leave no day short after that truck's day, to the end of the cushion. The line's sum comes to just what would be missed without them. The shelf is worked forward from its last trusted count, and the cushion is the usual gap for each missed truck.
 - That counts on goods that are already ordered for later trucks. If one of those trucks is missed, the supply can run out before the cushion ends.
 - Proved: the outlook and the draft go by the same forecast, but for rounding, which is the last of the accepted limits below.
-- Proved: the order that's recorded has just the cartons that were chosen, or else suggested. It's refused only if a line is too large to record.
+- Proved: the order that's recorded has just the cartons that were chosen, or else suggested. It's refused only if a line is too large to record, or the draft has changed.
+- Proved: marking records the truck and the amounts that it's told were showing, just when those are still the draft, and otherwise changes nothing. That the screen tells it what was showing is only tested.
 - Proved: once a truck has come, the next is the one that was due after it, put back by as many days as this one was late, unless the coordinator gives another date. The one after is a usual gap later.
 - Proved: chosen cartons count only for their own truck. When a truck comes, or the dates or the notice change, they're dropped if the draft moves, and kept if it doesn't. Until then a choice stands, even if it's too few to last.
 - Proved: what a workshop or a closure does to a day. Carrying open days back to the start of the diary removes only the changes of open days up to their date.

@@ -111,6 +111,33 @@ test "late goods can give a higher rate without their 0, if a tick follows a str
   expect reds(uncounted).estimate?.rate == 23_000_000
 }
 
+// The proof about a latest 0 doesn't reach one that's followed by a delivery with both boxes
+// ticked.
+test "in any diary, a 0 with a tick and goods before it gives no lower a rate than another count" (
+  steps: List<(DaysAgo, Step)>,
+  hundredths: u16?,
+  late: Tubs,
+) {
+  var empty = guessing(each(none, 300), diary_after(steps, spread: each(1, 10)))
+  var other = copy empty
+  empty.record_count(red, march(1), 0)
+  if hundredths is some(amount) { other.record_count(red, march(1), amount) }
+  empty.write(march(1), delivery_of(red, late, shelf: :empty_then_counted))
+  other.write(march(1), delivery_of(red, late, shelf: :empty_then_counted))
+  expect (reds(empty).estimate?.rate else 0) >= (reds(other).estimate?.rate else 0)
+}
+
+// It's the same kind of day. Without the 0, the tick goes before the 1, and so ends the doubt.
+test "a late tick can give a higher rate without its 0, if it follows a stretch in doubt" {
+  var diary = monthly_studio([(-2, 1), (0, 2), (1, 1)])
+  diary.write(march(1), delivery_of(red, 6))
+  diary.record_count(red, march(1), 0)
+  diary.write(march(1), delivery_of(red, 6, shelf: :empty_then_counted))
+  expect reds(diary).estimate is none
+  diary.erase(diary.entries[4].id)
+  expect reds(diary).estimate?.rate == 6_000_000
+}
+
 test "in any diary, a latest count of 0 gives no lower a rate or order than a higher one" (
   steps: List<(DaysAgo, Step)>,
   hundredths: u16,

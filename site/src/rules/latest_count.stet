@@ -29,7 +29,7 @@ spec fn differs_at(diary: Diary, at: Int, instead: [Entry], other: Diary) -> Boo
 }
 
 // A tick is a count too.
-spec fn counts(entry: Entry, supply: Int) -> Bool {
+pub spec fn counts(entry: Entry, supply: Int) -> Bool {
   match entry.event {
     :count(count) => count.supply == supply
     :delivery(delivery) =>
@@ -409,14 +409,14 @@ proof fn a_tick_is_a_0(all: [Entry], supply: Int) {
   if all.size > 0 { a_tick_is_a_0(all[..all.size - 1], supply) }
 }
 
-proof fn counts_come_by(all: [Entry], supply: Int, day: Int) {
+pub proof fn counts_come_by(all: [Entry], supply: Int, day: Int) {
   require all.all(it => not counts(it, supply) or it.day <= day)
   claim every it in written(all, supply) { it.kind == :delivered or it.day <= day }
 
   if all.size > 0 { counts_come_by(all[..all.size - 1], supply, day) }
 }
 
-proof fn deliveries_end_no_stretch(movements: [Movement], goods: [Movement], studio: Calendar) {
+pub proof fn deliveries_end_no_stretch(movements: [Movement], goods: [Movement], studio: Calendar) {
   require every it in goods { it.kind == :delivered }
   claim findings(movements + goods, studio) == findings(movements, studio)
 
