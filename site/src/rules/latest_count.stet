@@ -228,6 +228,9 @@ proof fn one_entry_differs(
   if bare.shelf == :stocked and count.is_empty() and last.any(is_late) {
     a_tick_is_a_0(older, supply)
     prove first + ([bare] + goods) + last == first + [bare] + last
+
+    // Without this, the proof takes the longer search.
+    prove empty.movements(supply) == sooner + arranged(first + [bare] + last) + later
     late_goods_count_most_in_a_0(
       with_0,
       without,
