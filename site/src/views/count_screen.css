@@ -8,4 +8,5 @@ li { margin: 0; text-align: center }
 
 li label { gap: 0.3rem; margin: 0.7rem 0.7rem 0.3rem; overflow-wrap: anywhere }
 li input { width: 100%; min-width: 0; font-size: 1.1rem; font-weight: 600; text-align: center }
+.input:has(:disabled) { opacity: 0.5 }
 .last { display: block; padding-inline: 0.5rem; color: var(--muted-foreground) }
