@@ -43,7 +43,7 @@ A few words are used throughout:
 - Proved: at a shelf's latest count, a 0 gives no lower a rate than any other number would, or than not counting. A tick there gives no lower a rate than the same delivery unticked, if that lists the supply once, as the form does.
 - If a delivery's goods are said to be in that 0, the comparison with not counting leaves out two kinds of day. On the first, the shelf has another count, which is confirmed. On the second, a count ends a stretch that has a query in it, and a tick follows.
 - Proved: counting a shelf and then logging its delivery, with both boxes ticked, gives the same stretches and estimate as logging it with the tick and then counting. If that's the shelf's latest count, the tick gives no lower a rate than "In that day's count" alone. Both are proved for the diary as it stands once the two are entered, with only other shelves' counts between them.
-- The proofs about a latest 0 or tick leave out one that's followed that day by a delivery with both boxes ticked. For a 0 that's its day's only count, that's tested.
+- The proofs about a latest 0 or tick leave out one that's followed that day by a delivery with both boxes ticked. A 0 there is only tested, as its day's only count.
 - Proved: the rate from the counts is the total use over the total open days of the stretches that it goes by. Those include every measured stretch until it's forgotten, which takes 100 newer open days, and none that's left out.
 - An earlier 0 or tick also begins the next stretch, so it can lower the rate, or help to end a guess. For a tick after the first count, with some goods delivered and nothing forgotten, it's tested that a lower rate takes a query.
 - Only tested: which boxes the form offers and ticks, that a latest 0 or tick gives no fewer cartons, and that the rate is no higher than the rule for "A stretch that ran out", below, makes it.
@@ -75,7 +75,7 @@ A few words are used throughout:
 - Proved: the draft is for the first truck whose cut-off hasn't passed. "Order by", where it's shown, is a warning just when the draft isn't empty and three or fewer open days are left.
 - Proved: for each supply with an estimate and a count, the suggested cartons are the fewest that leave no day short after that truck's day, to the end of the cushion. The line's sum comes to just what would be missed without them. The shelf is worked forward from its last trusted count, and the cushion is the usual gap for each missed truck.
 - That counts on goods that are already ordered for later trucks. If one of those trucks is missed, the supply can run out before the cushion ends.
-- Proved: the outlook and the draft go by the same forecast, but for rounding, which is the last of the accepted limits below.
+- Proved: the outlook and the draft go by the same forecast, but for rounding, which is among the accepted limits below.
 - Proved: the order that's recorded has just the cartons that were chosen, or else suggested. It's refused only if a line is too large to record, or the draft has changed.
 - Proved: marking records the truck and the amounts that it's told were showing, just when those are still the draft, and otherwise changes nothing. That the screen tells it what was showing is only tested.
 - Proved: once a truck has come, the next is the one that was due after it, put back by as many days as this one was late, unless the coordinator gives another date. The one after is a usual gap later.
@@ -102,7 +102,7 @@ A few words are used throughout:
 
 It's also proved that no change gives two entries one id. A backup or a saved diary is checked for that as it's read, and so are the ranges of amounts, guesses, dates and orders' trucks. That an older diary has the same dates and cartons as before is only tested.
 
-The rest is only tested: what the forms write, passing the diary and today's date to the rules, all that's shown, the count of entries dated after today, Undo, saving, keeping an unread diary and asking for lasting storage. So is opening without a network after one visit: site/test/offline.mjs restarts Chromium with the server stalled, and with it gone. Picking up a new release after that works in Chromium, but has only been tried by hand.
+The rest is only tested: what the forms fill in and write, that a count goes to the day that "Counted on" shows, passing the diary and today's date to the rules, all that's shown, the count of entries dated after today, Undo, saving, keeping an unread diary and asking for lasting storage. So is opening without a network after one visit: site/test/offline.mjs restarts Chromium with the server stalled, and with it gone. Picking up a new release after that works in Chromium, but has only been tried by hand.
 
 ## The rules where the brief is silent
 
@@ -132,6 +132,7 @@ The rest is only tested: what the forms write, passing the diary and today's dat
 - **A truck that brought nothing** can be logged with its amounts blank, if an order is waiting on a later one. That moves the trucks up, and writes no entry. Just changing the dates would leave that order a truck too late.
 - **Deliveries fill** the earliest truck's orders first, and of those the oldest. They go by where each order was when the delivery was logged, so moving an order changes no amount owed. A gift fills none. What's short stays on order until someone says that it isn't coming.
 - **The outlook** counts and draws each order from its own truck, and a supply's date is its first day short. Its headings go by the next truck and the one after, whichever the draft is for. The rain slider holds up every truck with its orders, and moves no cut-off.
+- **A press or a count changes only what the screen was showing,** but for the last of the accepted limits. A double click answers one query, and a press on a line of yesterday's draft chooses no cartons for a later truck.
 - **"Mark as ordered"** records the draft that was showing when the press began, or nothing. If the date or another tab has changed its truck or its cartons, the new draft is shown, with a notice that an order that's already sent goes under "Log another order". A truck whose date has moved is still the same truck.
 - **An order is dated** the day that it's marked. If the computer's clock is behind a delivery that isn't a gift, an order that's marked or logged for today takes that delivery's date, so that goods which have already come can't fill it.
 - **"Counted on"** follows today until another day is chosen. While it shows no real day from 2000 up to today, the count fields are blank and locked, and a notice says why.
@@ -148,6 +149,15 @@ The rest is only tested: what the forms write, passing the diary and today's dat
 - **Use on shut days can pile up on a few open days,** on a shelf that nearly always runs out. Say that 10 tubs run out in 10 open days, and 3 more go on the day that the truck comes, twelve times over. That's 1.3 a day in all, but the estimate is "4.6+". An empty shelf may never lower the estimate, so eleven of those stretches are passed over, while all 36 tubs still count. It makes an order too large, never too small, and it eases as stretches that didn't run out are counted.
 - **The proof about a latest 0 leaves out two kinds of day,** which are described above. On the second, a 0 with late goods in it can give a lower rate than no count would.
 - **A supply may be dated a hundredth short, with no carton drafted for it.** The outlook rounds use down once, from today. The draft does so twice, before the next truck and after it. So when the draft is for the next truck, and that brings none of a supply, the two can differ by 0.01. With 14.99 tubs at a third of a tub a day, the draft is empty and the outlook names the cushion's last day.
+- **The cushion counts on goods that are on the truck it's meant to do without.** With 24 tubs on order for the truck after, a supply can be "Enough for now" and still go short if that truck is missed.
+- **Removing a truck's delivery doesn't move the trucks back.** Its orders and the following truck's are then all on the next truck, so some are counted on too early until they're moved by hand. Undo, while it's offered, does move them back.
+- **Goods that nobody logged an order for fill a later truck's order,** unless they're marked as a gift. With 36 tubs on order, a delivery of 24 others leaves 12, though the supplier will still send 36.
+- **An earlier tick can end a guess.** If a query is unanswered, the days after the tick are measured where they'd otherwise be left out. Once they add up to 10, a guess of 3 a day can give way to 0.55.
+- **An earlier count of 0 can lower a least rate, with no query.** A 0 added on the day of a ticked delivery can leave the next day out, and turn "2+ a day" into "1.33+".
+- **With a long notice, a supply can be "Enough for now" and still run out before any order can reach it,** since the headings go by the next two trucks. Order lists it under "Get from town".
+- **A very long closure isn't questioned.** A slip in its last year makes supplies "Enough for now" and empties the draft, and Order doesn't mention the closure.
+- **A draft can't be marked once its cut-off has passed.** An order that was sent in time has to be typed in under "Log another order".
+- **A correction that's left open while another tab restores a different diary can overwrite an unrelated entry.** Undo is offered, but nothing says what went.
 
 ## Stet's parts
 

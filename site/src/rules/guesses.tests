@@ -114,3 +114,13 @@ test "a guess doesn't return when the stretch that ended it is forgotten" {
   diary.record_count(red, march(1), 0)
   expect reds(guessing(300, diary)).estimate == Estimate { rate: 1_000_000, measured_load: 0 }
 }
+
+// This is an accepted limit. Without the tick, the whole stretch is in doubt.
+test "an earlier tick can end a guess, by beginning a stretch that has no query in it" {
+  var ticked = guessing(300, monthly_studio([(-27, 10), (-20, 14), (1, 11)]))
+  var unticked = copy ticked
+  ticked.write(march(-13), delivery_of(red, 12, shelf: :was_empty))
+  unticked.write(march(-13), delivery_of(red, 12))
+  expect reds(ticked).estimate == Estimate { rate: 550_000, measured_load: 1000 }
+  expect reds(unticked).estimate == guessed(3_000_000)
+}
