@@ -429,3 +429,21 @@ test "cartons that are typed just before the press are what's showing, and are m
   tab.click("Mark as ordered")
   expect marked(tab) == [(0, 54)]
 }
+
+test "leaving cartons that were typed moves nothing from under the press that leaves them" {
+  set_time_limit(120s)
+  var diary = studio_with_notice(7)
+  if each(false, true) { draft.choose(edit diary, red, 0, march(1)) }
+  tab = open_with(diary, "/order")
+  tab.resize(360, 2400)
+  for (name, typed) in [
+    ("White", "7"), ("Red", "0"), ("White", "0"), ("Red", "6"), ("Red", "1.5"),
+  ] {
+    tab.type("Cartons of {name}", typed)
+    before = tab.bounding_box("Log another order")
+    tab.click(css("h1"))
+    expect tab.bounding_box("Log another order") == before
+  }
+
+  expect drafted(tab) == ["6", "0", "0"]
+}
