@@ -123,7 +123,7 @@ The rest is only tested: what the forms fill in and write, that a count goes to 
 - **The trucks** are the next, the one after, and then one every usual gap. A truck's cut-off is the supplier's notice before it's expected, and an order on that day still makes it. The notice is 0 to 90 days. It starts at 0 in one's own diary, and the made-up studio has 7.
 - **The draft** is for the first truck whose cut-off hasn't passed. It has the fewest cartons that leave no day short from that truck until the one after it, plus the cushion. Goods on an earlier truck are in what's left on arrival, and those on a later one count only for the days after they come. The sum shows the rest of those as "too late".
 - **The cushion** is the usual gap between trucks, or twice that for two missed trucks.
-- **Chosen cartons** go when the draft moves to another truck, and don't return if it moves back. They stay when an earlier truck comes, or when their own truck's date changes.
+- **Chosen cartons** go when the draft moves to another truck, and don't return if it moves back. They stay when an earlier truck comes, or when their own truck's date changes. Typed ones show in the draft at once, and are saved on leaving their field.
 - **"Order by"** gives the draft's cut-off, if the notice is above 0. It's a warning when the draft isn't empty, and the studio opens on three or fewer days from today through the cut-off.
 - **"Get from town"** has each supply with an estimate that goes short up to and including the draft's truck day, since those days aren't ordered for. It gives the first of them, and the least that would cover them all if bought today, in whole units. Today's use is over, so a shelf that's out now is short from the next open day. The list isn't in the supplier's message.
 - **Each order has a truck.** A marked draft goes on the draft's, and an order from an older diary is on the next. One that's logged by hand starts on the first truck whose cut-off its date meets. Its form offers each truck up to the one after the draft's, and the order's own.

@@ -2,6 +2,7 @@
 import fields
 import icons { Icon }
 import extra/data_table
+import widgets/toasts
 import ../rules/amounts { Amount }
 import ../rules/diary { ChosenCartons }
 import ../rules/draft { Line }
@@ -28,7 +29,22 @@ fn figure(
   )
 }
 
-pub view DraftTable(lines: List<Line>) {
+// What's in the field that has the focus, until that's saved.
+pub data Typing { supply: Int, text: Text }
+
+fn read_cartons(text: Str) -> ChosenCartons? { ChosenCartons.of(try text.trim().to_int()) }
+
+// Cartons show in the draft as they're typed. If they waited to be saved, the page would change
+// under the press that leaves their field.
+pub fn as_typed(line: Line, typing: Typing?) -> Line {
+  if typing is some(it) and it.supply == line.supply.id and read_cartons(it.text) is some(cartons) {
+    return Line { ..line, chosen: if cartons == line.suggested() { none } else { cartons } }
+  }
+
+  line
+}
+
+pub view DraftTable(lines: List<Line>, edit typing: Typing?) {
   live columns = [
     data_table.column("name", "Supply", cell_class: "wrap"),
     figure("between", "Between trucks"),
@@ -79,7 +95,9 @@ pub view DraftTable(lines: List<Line>) {
           }
         }
         "short" => <Figure amount={line.need?.shortfall()}/>
-        else => <div class="amount"><Stepper line={line}/><SumButton name={row.name}/></div>
+        else => <div class="amount">
+          <Stepper line={line} typing={edit @typing}/><SumButton name={row.name}/>
+        </div>
       }
     }
   </data_table.Table>
@@ -108,8 +126,19 @@ view SumButton(name: Str) {
   </button>
 }
 
-view Stepper(line: Line) {
+view Stepper(line: Line, edit typing: Typing?) {
   live name = line.supply.name
+  live shown = match @typing {
+    some(typed) if typed.supply == line.supply.id => copy typed.text
+    else => "{line.cartons()}"
+  }
+
+  fn enter(text: Str) {
+    @typing = none
+    cartons = read_cartons(text)
+      else return toasts.show("Give a whole number of cartons, from 0 to 999.", kind: :error)
+    choose(cartons)
+  }
 
   // Going back to the suggestion lets the line follow later counts again.
   fn choose(cartons: Int) {
@@ -139,8 +168,10 @@ view Stepper(line: Line) {
     <input
       inputmode="numeric"
       aria-label="Cartons of {@name}"
-      value={Int(line.cartons())}
-      on.change={choose(value)}
+      value={@shown}
+      on.input={@typing = Typing { supply: line.supply.id, text: value }}
+      on.change={enter(value)}
+      on.blur={@typing = none}
     />
     <button class="icon small" aria-label="More {@name}" on.click={choose(line.cartons() + 1)}>
       <Icon name={icons.plus}/>

@@ -1,11 +1,11 @@
 // Gives the last day on which the supplier can take the draft for its truck.
 import ../rules/days
-import ../rules/draft
+import ../rules/draft { Line }
 import ../state
 
-pub view OrderBy() {
+pub view OrderBy(lines: List<Line>) {
   live cut_off = state.diary.trucks.cut_off(state.draft_turn, state.today)
-  live is_urgent = draft.is_urgent(state.draft_lines, state.studio, @cut_off, state.today)
+  live is_urgent = draft.is_urgent(lines, state.studio, @cut_off, state.today)
   live when = if @cut_off == state.today { "today, " } else { "" }
 
   if state.diary.trucks.notice > 0 {

@@ -7,7 +7,7 @@ import ../rules/entries { Order }
 import ../rules/supplies { Kind }
 import ../rules/trucks { Cushion }
 import ../state
-import ./draft_table { DraftTable }
+import ./draft_table { DraftTable, Typing }
 import ./forms
 import ./from_town { FromTown }
 import ./future_entries { FutureNotice }
@@ -21,9 +21,11 @@ view OrderScreen() at "/order" in Layout {
   // The draft as it stood when the press on "Mark as ordered" began.
   var pressed: Order? = none
   var refusals = 0
+  var typing: Typing? = none
 
-  live order = draft.on_its_truck(state.draft_lines, state.diary, state.today)
-  live wanted = state.draft_lines.filter(line => line.cartons() > 0)
+  live lines = state.draft_lines.map(line => draft_table.as_typed(line, @typing))
+  live order = draft.on_its_truck(@lines, state.diary, state.today)
+  live wanted = @lines.filter(line => line.cartons() > 0)
   live truck = if state.draft_turn == 0 {
     "the next truck"
   } else {
@@ -61,17 +63,14 @@ view OrderScreen() at "/order" in Layout {
     </hgroup>
     <button on.click={forms.open(:trucks)}>"Change truck dates"</button>
   </header>
-  <OrderBy/>
+  <OrderBy lines={@lines}/>
   <Plan/>
   <FutureNotice/>
   <OverdueNotice/>
   <OpenQueries/>
-
-  // Cartons that were typed were showing already, though they're saved only once the press has
-  // begun.
-  <section class="panel" on.change={@pressed = none}>
+  <section class="panel">
     <h2>"Draft"</h2>
-    <DraftTable lines={state.draft_lines}/>
+    <DraftTable lines={@lines} typing={edit @typing}/>
   </section>
   if @refusals > 0 {
     <div class="notice" role="alert">

@@ -20,7 +20,7 @@ view OutlookScreen() at "/" in Layout {
 
   <title>"Paint Shelf"</title>
   <Headline rows={@rows} delay={@delay}/>
-  <OrderBy/>
+  <OrderBy lines={state.draft_lines}/>
   <FutureNotice/>
   <OverdueNotice/>
   <OpenQueries/>
