@@ -1,34 +1,29 @@
 import ./calendar { Pace }
 import ./entries { Count, Period, Shelf }
 import ./helpers {
-  canvas, delivery_of, guessing, march, monthly_studio, order_of, red, small_studio, working_studio,
+  DaysAgo, Tubs, canvas, cartons_of, delivery_of, draft_of, guessing, march, monthly_studio,
+  order_of, outlook_of_red, rate_of_red, red, small_studio, working_studio,
 }
 
-fn drafted(diary: Diary) -> List<Line> { lines(diary, outlook.of_all(diary, march(1)), march(1)) }
-
-fn cartons(diary: Diary) -> List<Int> { drafted(diary).map(line => Int(line.cartons())) }
-
 fn place_draft(edit diary: Diary) {
-  order = as_order(drafted(diary)) else panic("the order is too large")
+  order = as_order(draft_of(diary)) else panic("the order is too large")
   place(edit diary, order, march(1))
 }
 
 test "the draft has the fewest cartons that last through the cushion" {
   // Red needs 15 tubs. White needs 30, less 10 left at the truck and 12 on order.
-  expect cartons(working_studio()) == [3, 1, 0]
+  expect cartons_of(working_studio()) == [3, 1, 0]
 }
 
 test "the coordinator's own number is ordered once, in place of the suggestion" {
   var diary = working_studio()
   diary.chosen[red] = 1
   diary.chosen[canvas] = 2
-  expect cartons(diary) == [1, 1, 2]
+  expect cartons_of(diary) == [1, 1, 2]
   place_draft(edit diary)
-  expect cartons(diary) == [2, 0, 0]
+  expect cartons_of(diary) == [2, 0, 0]
 }
 
-type Tubs = u8 where it <= 30
-type DaysAgo = Int where 1 <= it <= 40
 type Step = count(Tubs) | deliver(Tubs, Shelf, Bool) | order(Tubs) | week_of(Pace)
 
 // `spread` puts the steps that many times as far back.
@@ -48,19 +43,17 @@ fn diary_after(steps: [(DaysAgo, Step)], spread: Int = 1) -> Diary {
   diary
 }
 
-fn reds(diary: Diary) -> Outlook { outlook.of_all(diary, march(1))[0] }
-
 test "in any diary, placing the draft leaves nothing to order" (steps: List<(DaysAgo, Step)>) {
   var diary = diary_after(steps)
   place_draft(edit diary)
-  expect cartons(diary) == [0, 0, 0]
+  expect cartons_of(diary) == [0, 0, 0]
 }
 
 test "in any diary, finding the shelf empty doesn't lower its rate" (steps: List<(DaysAgo, Step)>) {
   var diary = diary_after(steps, spread: each(1, 10))
-  before = reds(diary).estimate?.rate else 0
+  before = rate_of_red(diary)
   diary.record_count(red, march(1), 0)
-  expect (reds(diary).estimate?.rate else 0) >= before
+  expect rate_of_red(diary) >= before
 }
 
 test "in any diary, with any guess, an empty shelf gives no lower a rate or order than another count" (
@@ -72,8 +65,8 @@ test "in any diary, with any guess, an empty shelf gives no lower a rate or orde
   var other = copy empty
   empty.record_count(red, march(1), 0)
   if hundredths is some(amount) { other.record_count(red, march(1), amount) }
-  expect (reds(empty).estimate?.rate else 0) >= (reds(other).estimate?.rate else 0)
-  expect cartons(empty)[0] >= cartons(other)[0]
+  expect rate_of_red(empty) >= rate_of_red(other)
+  expect cartons_of(empty)[0] >= cartons_of(other)[0]
 }
 
 // Today's steps come in any order, so that the goods have other counts and deliveries to go past.
@@ -95,7 +88,7 @@ test "in any diary, a 0 with goods said to be in it gives no lower a rate than n
   empty.write(march(1), :count(Count { supply: red, amount: 0 }))
   empty.write(march(1), delivery_of(red, late, shelf: :already_counted))
   uncounted.write(march(1), delivery_of(red, late, shelf: :already_counted))
-  expect (reds(empty).estimate?.rate else 0) >= (reds(uncounted).estimate?.rate else 0)
+  expect rate_of_red(empty) >= rate_of_red(uncounted)
 }
 
 // This is why `a_count_of_0_never_lowers_the_rate` leaves out such a day. With the 0, today's 22 is
@@ -107,8 +100,9 @@ test "late goods can give a higher rate without their 0, if a tick follows a str
   diary.record_count(red, march(1), 0)
   diary.write(march(1), delivery_of(red, 6, shelf: :already_counted))
   uncounted.write(march(1), delivery_of(red, 6, shelf: :already_counted))
-  expect reds(diary).estimate?.rate == 8_000_000 and reds(diary).history.queries.size == 2
-  expect reds(uncounted).estimate?.rate == 23_000_000
+  expect outlook_of_red(diary).estimate?.rate == 8_000_000
+    and outlook_of_red(diary).history.queries.size == 2
+  expect outlook_of_red(uncounted).estimate?.rate == 23_000_000
 }
 
 // The proof about a latest 0 doesn't reach one that's followed by a delivery with both boxes
@@ -124,7 +118,7 @@ test "in any diary, a 0 with a tick and goods before it gives no lower a rate th
   if hundredths is some(amount) { other.record_count(red, march(1), amount) }
   empty.write(march(1), delivery_of(red, late, shelf: :empty_then_counted))
   other.write(march(1), delivery_of(red, late, shelf: :empty_then_counted))
-  expect (reds(empty).estimate?.rate else 0) >= (reds(other).estimate?.rate else 0)
+  expect rate_of_red(empty) >= rate_of_red(other)
 }
 
 // It's the same kind of day. Without the 0, the tick goes before the 1, and so ends the doubt.
@@ -133,9 +127,9 @@ test "a late tick can give a higher rate without its 0, if it follows a stretch 
   diary.write(march(1), delivery_of(red, 6))
   diary.record_count(red, march(1), 0)
   diary.write(march(1), delivery_of(red, 6, shelf: :empty_then_counted))
-  expect reds(diary).estimate is none
+  expect outlook_of_red(diary).estimate is none
   diary.erase(diary.entries[4].id)
-  expect reds(diary).estimate?.rate == 6_000_000
+  expect outlook_of_red(diary).estimate?.rate == 6_000_000
 }
 
 test "in any diary, a latest count of 0 gives no lower a rate or order than a higher one" (
@@ -146,8 +140,8 @@ test "in any diary, a latest count of 0 gives no lower a rate or order than a hi
   var stocked = copy empty
   empty.record_count(red, march(1), 0)
   stocked.record_count(red, march(1), each(1, hundredths))
-  expect (reds(empty).estimate?.rate else 0) >= (reds(stocked).estimate?.rate else 0)
-  expect cartons(empty)[0] >= cartons(stocked)[0]
+  expect rate_of_red(empty) >= rate_of_red(stocked)
+  expect cartons_of(empty)[0] >= cartons_of(stocked)[0]
 }
 
 test "in any diary, ticking the latest delivery's shelf as empty gives no lower a rate or order" (
@@ -158,8 +152,8 @@ test "in any diary, ticking the latest delivery's shelf as empty gives no lower 
   var unticked = copy ticked
   ticked.write(march(0), delivery_of(red, tubs, shelf: :was_empty))
   unticked.write(march(0), delivery_of(red, tubs))
-  expect (reds(ticked).estimate?.rate else 0) >= (reds(unticked).estimate?.rate else 0)
-  expect cartons(ticked)[0] >= cartons(unticked)[0]
+  expect rate_of_red(ticked) >= rate_of_red(unticked)
+  expect cartons_of(ticked)[0] >= cartons_of(unticked)[0]
 }
 
 test "in any diary, nor does ticking a delivery whose goods are in the latest count" (
@@ -172,8 +166,8 @@ test "in any diary, nor does ticking a delivery whose goods are in the latest co
   var unticked = copy ticked
   ticked.write(march(1), delivery_of(red, came, shelf: :empty_then_counted))
   unticked.write(march(1), delivery_of(red, came, shelf: :already_counted))
-  expect (reds(ticked).estimate?.rate else 0) >= (reds(unticked).estimate?.rate else 0)
-  expect cartons(ticked)[0] >= cartons(unticked)[0]
+  expect rate_of_red(ticked) >= rate_of_red(unticked)
+  expect cartons_of(ticked)[0] >= cartons_of(unticked)[0]
 }
 
 // Nothing is forgotten within these 41 days. The opening count gives the tick a stretch to end, for
@@ -188,8 +182,8 @@ test "an earlier tick lowers no rate, unless it raises a query" (
   var unticked = copy ticked
   ticked.write(march(1 - ago), delivery_of(red, tubs, shelf: :was_empty))
   unticked.write(march(1 - ago), delivery_of(red, tubs))
-  history = reds(ticked).history
-  expect (reds(ticked).estimate?.rate else 0) >= (reds(unticked).estimate?.rate else 0)
+  history = outlook_of_red(ticked).history
+  expect rate_of_red(ticked) >= rate_of_red(unticked)
     or not history.queries.is_empty()
     // A line of 0, which no form saves, is just a count of 0. See the next test.
     or (tubs == 0 and history.stretches.any(it => it.load == 0 and it.used > 0))
@@ -199,24 +193,24 @@ test "an earlier tick lowers no rate, unless it raises a query" (
 test "an earlier 0 with no goods after it can lower a least rate, by leaving a day out" {
   var diary = monthly_studio([(-40, 30), (-5, 0)])
   diary.write(march(-6), delivery_of(red, 2, shelf: :was_empty))
-  expect reds(diary).estimate?.rate == 2_000_000
+  expect outlook_of_red(diary).estimate?.rate == 2_000_000
   diary.record_count(red, march(-6), 0)
-  expect reds(diary).estimate?.rate == 1_333_334
+  expect outlook_of_red(diary).estimate?.rate == 1_333_334
 }
 
 test "in any diary, a wild count is queried and changes no order" (steps: List<(DaysAgo, Step)>) {
   var diary = diary_after(steps)
   diary.record_count(red, march(-50), 3000)
-  before = cartons(diary)
+  before = cartons_of(diary)
   diary.record_count(red, march(1), 90_000_000)
-  expect reds(diary).history.queries.last()?.count.day == march(1)
-  expect cartons(diary) == before
+  expect outlook_of_red(diary).history.queries.last()?.count.day == march(1)
+  expect cartons_of(diary) == before
 }
 
 test "an order that's placed while the clock is behind isn't filled by an earlier delivery" {
   var diary = working_studio()
   diary.write(march(3), delivery_of(red, 6))
-  expect cartons(diary) == [3, 1, 0]
+  expect cartons_of(diary) == [3, 1, 0]
   place_draft(edit diary)
-  expect cartons(diary) == [0, 0, 0] and diary.entries.last()?.day == march(3)
+  expect cartons_of(diary) == [0, 0, 0] and diary.entries.last()?.day == march(3)
 }

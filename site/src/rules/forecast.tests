@@ -3,23 +3,24 @@ import ./calendar { Pace }
 import ./diary { Diary }
 import ./draft { Line }
 import ./entries { Period }
-import ./helpers { guessing, march, monthly_studio, order_of, red }
+import ./helpers {
+  Soon, Tubs, cartons_of, draft_of, guessing, march, monthly_studio, order_of, outlook_of_red,
+  outlooks_of, red, runways_of,
+}
 import ./need
 import ./outlook { Runway }
 import ./town
 import ./trucks { Cushion, Notice, Trucks }
 
-type Tubs = u8 where it <= 40
-type Shelf = Int where 0 <= it <= 4000
+type OnShelf = Int where 0 <= it <= 4000
 type Used = Int where 0 <= it <= 2000
-type Soon = Int where 0 <= it <= 4
 type Days = Int where 1 <= it <= 30
 type Orders = List<(Tubs, Soon)> where it.size <= 5
 
 // `used` is the hundredths that went in the ten open days before today. A truck that's `due` in
 // under 10 days' time is overdue by the rest. If that use `is_guessed`, there's only today's count.
 data Studio {
-  on_shelf: Shelf,
+  on_shelf: OnShelf,
   used: Used,
   due: Days,
   second_gap: Days,
@@ -60,21 +61,23 @@ fn Studio.truck(self, turn: Int) -> Int {
   max(1, @due - 9) + if turn == 0 { 0 } else { @second_gap + (turn - 1) * @usual_gap }
 }
 
-fn Studio.drafted(self) -> Int {
+fn Studio.draft_turn(self) -> Int {
   var turn = 0
   while @truck(turn) - @notice < 1 { turn += 1 }
 
   turn
 }
 
-fn Studio.cushion_ends(self) -> Int { @truck(@drafted() + 1) + @usual_gap * @cushion.missed_trucks }
+fn Studio.cushion_ends(self) -> Int {
+  @truck(@draft_turn() + 1) + @usual_gap * @cushion.missed_trucks
+}
 
 fn Studio.outlook_ends(self) -> Int { @truck(1) + @usual_gap * @cushion.missed_trucks }
 
 // Plays out each day, with some hundredths from town and some cartons on the draft's truck.
 fn Studio.days_short(self, calendar: calendar.Calendar, from_town: Int, cartons: Int) -> List<Int> {
   var stock = @on_shelf + from_town, short = List<Int>()
-  draft_day = @truck(@drafted())
+  draft_day = @truck(@draft_turn())
   for day in 1..=@cushion_ends() {
     wanted = if day == 1 { 0 } else { @used * calendar.load_on(march(day)) / 1000 }
     if wanted > stock { short.push(day) }
@@ -89,40 +92,31 @@ fn Studio.days_short(self, calendar: calendar.Calendar, from_town: Int, cartons:
   short
 }
 
-fn line_of_red(diary: Diary) -> Line {
-  draft.lines(diary, outlook.of_all(diary, march(1)), march(1))[0]
-}
-
-fn runway_of_red(diary: Diary) -> Runway {
-  outlook.of_all(diary, march(1))[0]
-    .runway(diary.calendar(), diary.trucks.schedule(march(1)), march(1))
-}
-
 // Each day takes a whole number of hundredths here, so the model needs no rule for rounding.
 test "the date, the cartons and the trip to town are what playing out each day gives" (
   drawn: Studio,
 ) {
   it = Studio { ..drawn, used: drawn.used / 20 * 20 }
   var diary = it.diary()
-  (studio, draft_day) = (diary.calendar(), it.truck(it.drafted()))
+  (studio, draft_day) = (diary.calendar(), it.truck(it.draft_turn()))
   short = it.days_short(studio, 0, 0)
-  date = runway_of_red(diary).first_short else march(1000)
+  date = runways_of(diary)[0].first_short else march(1000)
   if it.on_shelf == 0 {
     expect date == march(1)
   } else if diary.supplies[0].guess is not none and short.all(day => day > it.outlook_ends()) {
     // A guess is never enough for now, so it's still learning.
-    expect runway_of_red(diary) == Runway { risk: :unknown }
+    expect runways_of(diary)[0] == Runway { risk: :unknown }
   } else if short.first() is some(day) {
     expect date == march(day)
   } else {
     expect date > march(it.cushion_ends())
   }
 
-  cartons = line_of_red(diary).cartons()
+  cartons = cartons_of(diary)[0]
   expect it.days_short(studio, 0, cartons).all(day => day <= draft_day)
   expect cartons == 0 or it.days_short(studio, 0, cartons - 1).any(day => day > draft_day)
 
-  errands = town.errands(diary, outlook.of_all(diary, march(1)), march(1))
+  errands = town.errands(diary, outlooks_of(diary), march(1))
   expect errands.map(errand => errand.shortage.first_day - march(0)).first()
     == short.first_where(day => day <= draft_day)
   for errand in errands {
@@ -133,16 +127,16 @@ test "the date, the cartons and the trip to town are what playing out each day g
 
 test "once the draft is marked it's empty, at any rate, and the outlook agrees" (it: Studio) {
   var diary = it.diary()
-  draft.place(edit diary, draft.as_order([line_of_red(diary)]) else panic("too large"), march(1))
-  expect line_of_red(diary).cartons() == 0
+  draft.place(edit diary, draft.as_order(draft_of(diary)) else panic("too large"), march(1))
+  expect cartons_of(diary)[0] == 0
 
   // The last test here has the one case that's left out.
-  ahead = outlook.of_all(diary, march(1))[0]
+  ahead = outlook_of_red(diary)
       .forecast(diary.calendar(), diary.trucks.schedule(march(1)), march(1))
     else return
-  truck_day = march(it.truck(it.drafted()))
+  truck_day = march(it.truck(it.draft_turn()))
   missed = ahead.until(march(it.cushion_ends())).missed - ahead.until(truck_day).missed
-  expect missed == 0 or (missed == 1 and it.drafted() == 0 and ahead.arriving(truck_day) == 0)
+  expect missed == 0 or (missed == 1 and it.draft_turn() == 0 and ahead.arriving(truck_day) == 0)
 }
 
 // The sums are the ones that the page used before orders had trucks.
@@ -162,10 +156,10 @@ test "with no notice, and all on the next truck, the figures are as they were" (
   left_at_truck = pace.left_of(it.on_shelf, today, trucks.next)
   between_trucks = pace.between(trucks.next, trucks.after_next)
   cushion = pace.between(trucks.next, trucks.last_day) - between_trucks
-  expect line_of_red(diary).need
+  expect draft_of(diary)[0].need
     == need.Need { between_trucks, cushion, left_at_truck, on_order, carton: 600 }
 
-  runway = runway_of_red(diary)
+  runway = runways_of(diary)[0]
   shelf: Day? = if it.on_shelf == 0 { today } else { pace.runs_out(it.on_shelf, today) }
   with_order = pace.runs_out(left_at_truck + on_order, trucks.next)
   is_short_first = shelf is some(day) and day <= trucks.next
@@ -181,5 +175,5 @@ test "a shelf that's a hundredth short can be dated on the cushion's last day, w
   var diary = monthly_studio()
   diary.record_count(red, march(-20), 1999)
   diary.record_count(red, march(1), 1499)
-  expect line_of_red(diary).cartons() == 0 and runway_of_red(diary).first_short == march(64)
+  expect cartons_of(diary)[0] == 0 and runways_of(diary)[0].first_short == march(64)
 }

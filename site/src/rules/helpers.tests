@@ -1,4 +1,6 @@
 import colors
+import ./outlook { Outlook, Runway }
+import ./draft { Line }
 import ./amounts { EnteredAmount }
 import ./calendar { Calendar }
 import ./days { EnteredDay }
@@ -7,6 +9,12 @@ import ./entries { Arrival, Delivery, Event, Order, OrderLine, Shelf, TruckNumbe
 import ./stretches { Movement }
 import ./supplies { Guess, Supply }
 import ./trucks { Notice, Trucks }
+
+// What the generated tests draw. No form saves a line of 0, so goods are often `SomeTubs`.
+pub type Tubs = u8 where it <= 40
+pub type SomeTubs = u8 where 1 <= it <= 40
+pub type DaysAgo = Int where 1 <= it <= 40
+pub type Soon = Int where 0 <= it <= 4
 
 // Returns a day of March 2027, whose 1st is a Monday. `march(0)` is the last day of February.
 pub fn march(day: Int) -> EnteredDay { EnteredDay.of(20_877 + day) else panic("too far from 2027") }
@@ -71,11 +79,17 @@ pub fn working_studio() -> Diary {
   diary
 }
 
-// Trucks come every four weeks, from 8 March. Each of red's counts is a day of March and its tubs.
-pub fn monthly_studio(counts: [(Int, u16)] = []) -> Diary {
+// Trucks come every four weeks, and the next is `due` on that day of March. Each of red's counts,
+// and each of its orders for that truck, is a day of March and its tubs.
+pub fn monthly_studio(
+  counts: [(Int, u16)] = [],
+  due: Int = 8,
+  ordered: [(Int, u16)] = [],
+) -> Diary {
   var diary = small_studio()
-  diary.trucks = Trucks { next: march(8), after_next: march(36), usual_gap: 28 }
+  diary.trucks = Trucks { next: march(due), after_next: march(due + 28), usual_gap: 28 }
   for (day, tubs) in counts { diary.record_count(red, march(day), Int(tubs) * 100) }
+  for (day, tubs) in ordered { diary.write(march(day), order_of(red, tubs)) }
 
   diary
 }
@@ -93,8 +107,12 @@ pub fn counted_last_year(counts: [EnteredAmount]) -> Diary {
 
 // Red goes at 1 a day and has 10 left. Each order is dated 22 February, and is its tubs and the
 // number of its truck.
-pub fn studio_with_notice(notice: Notice, orders: [(u16, TruckNumber)] = []) -> Diary {
-  var diary = monthly_studio([(-13, 20), (1, 10)])
+pub fn studio_with_notice(
+  notice: Notice,
+  orders: [(u16, TruckNumber)] = [],
+  due: Int = 8,
+) -> Diary {
+  var diary = monthly_studio([(-13, 20), (1, 10)], due)
   diary.trucks.notice = notice
   for (tubs, truck) in orders { diary.write(march(-6), order_of(red, tubs, truck)) }
 
@@ -106,3 +124,20 @@ pub fn guessing(guess: Guess?, take diary: Diary) -> Diary {
   diary.put_supply(Supply { ..diary.supplies[0], guess })
   diary
 }
+
+// These say how a diary stands on 1 March.
+pub fn outlooks_of(diary: Diary) -> List<Outlook> { outlook.of_all(diary, march(1)) }
+
+pub fn runways_of(diary: Diary) -> List<Runway> {
+  (studio, schedule) = (diary.calendar(), diary.trucks.schedule(march(1)))
+  outlooks_of(diary).map(it => it.runway(studio, schedule, march(1)))
+}
+
+pub fn draft_of(diary: Diary) -> List<Line> { draft.lines(diary, outlooks_of(diary), march(1)) }
+
+pub fn cartons_of(diary: Diary) -> List<Int> { draft_of(diary).map(line => Int(line.cartons())) }
+
+pub fn outlook_of_red(diary: Diary) -> Outlook { outlooks_of(diary)[0] }
+
+// With no estimate, this is 0.
+pub fn rate_of_red(diary: Diary) -> Int { outlook_of_red(diary).estimate?.rate else 0 }

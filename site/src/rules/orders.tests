@@ -1,6 +1,6 @@
 import ./draft
 import ./entries { Arrival, Event }
-import ./helpers { delivery_of, march, order_of, red, small_studio, white }
+import ./helpers { SomeTubs, Soon, delivery_of, march, order_of, red, small_studio, white }
 
 fn diary_of(events: [(Int, Event)]) -> Diary {
   var diary = small_studio()
@@ -88,14 +88,12 @@ test "an order that's logged late for a later truck takes nothing from the one t
   expect tubs_owed(diary) == [6, 0]
 }
 
-type Tubs = u8 where 1 <= it <= 30
-type Soon = Int where 0 <= it <= 3
-type Step = order(Tubs, Soon) | deliver(Tubs) | truck_comes | move(u8, Soon) | give_up(u8)
+type Step = order(SomeTubs, Soon) | deliver(SomeTubs) | truck_comes | move(u8, Soon) | give_up(u8)
 
 // The model keeps each open order's turn and amount as it goes, and never looks back.
 fn fill_model(edit model: List<Owed>, delivered: Int) {
   var left = delivered
-  for turn in 0..=3 {
+  for turn in 0..=4 {
     for edit it in model {
       part = if it.turn == turn { min(left, it.amount) } else { 0 }
       it.amount -= part

@@ -1,13 +1,10 @@
 import test_tabs { BrowserTab, css, in_row }
 import ../rules/days
-import ../rules/diary { Diary }
 import ../rules/helpers {
-  delivery_of, march, monthly_studio, order_of, red, small_studio, studio_with_notice, white,
-  working_studio,
+  DaysAgo, SomeTubs, Tubs, delivery_of, march, monthly_studio, order_of, outlook_of_red, red,
+  small_studio, studio_with_notice, white, working_studio,
 }
-import ../rules/outlook
-import ../rules/trucks { Trucks }
-import ./pages { count_shelf, drafted, facts_about, open_with, saved_diary }
+import ./pages { count_shelf, drafted, facts_about, figures_of_red, open_with, saved_diary }
 
 with test_tabs
 
@@ -150,14 +147,8 @@ test "a tick is saved just when it's showing, whatever amount is typed after it"
 const next_truck = "Next truck expected on"
 
 // The trucks were due on 2 February and 2 March.
-fn overdue_studio() -> Diary {
-  var diary = monthly_studio([(-13, 20), (1, 10)])
-  diary.trucks = Trucks { next: march(-26), after_next: march(2), usual_gap: 28 }
-  diary
-}
-
 fn log_the_late_truck() -> BrowserTab {
-  tab = open_with(overdue_studio())
+  tab = open_with(studio_with_notice(0, due: -26))
   tab.click("Log a delivery")
   tab.type("Red delivered", "6")
   tab
@@ -174,7 +165,7 @@ test "a truck that came 27 days late puts the next one back by as long" {
   tab.click("Save")
   expect truck_dates(tab) == ["Mon 29 Mar", "Mon 26 Apr"] and drafted(tab)[0] == "7"
   tab.click("Undo")
-  expect saved_diary(tab) == overdue_studio()
+  expect saved_diary(tab) == studio_with_notice(0, due: -26)
 }
 
 test "the next truck can be given any date after a late one came" {
@@ -197,7 +188,7 @@ test "a next truck that isn't later, or has a slip in its year, is refused with 
 
   tab.type(next_truck, typed)
   tab.click("Save")
-  expect tab.is_visible(message) and saved_diary(tab) == overdue_studio()
+  expect tab.is_visible(message) and saved_diary(tab) == studio_with_notice(0, due: -26)
 }
 
 test "the date that's offered follows the arrival's, until another is typed" {
@@ -257,25 +248,11 @@ const was_empty = "Shelf was empty: Red"
 const in_the_count = "In that day’s count: Red"
 
 // The truck is due today, with the 24 tubs that were ordered when red was down to 5.
-fn awaited_studio() -> Diary {
-  var diary = monthly_studio([(-34, 10), (-27, 5)])
-  diary.trucks = Trucks { next: march(1), after_next: march(29), usual_gap: 28 }
-  diary.write(march(-27), order_of(red, 24))
-  diary
-}
-
 fn count_after_unpacking(tubs: [Str]) -> BrowserTab {
-  tab = open_with(awaited_studio(), "/count")
+  tab = open_with(monthly_studio([(-34, 10), (-27, 5)], due: 1, ordered: [(-27, 24)]), "/count")
   for it in tubs { count_shelf(tab, "Red", it) }
   tab.click("Outlook")
   tab
-}
-
-// Returns red's stock and rate, the day that it goes short, and its cartons.
-fn figures_of_red(tab: BrowserTab) -> List<Text> {
-  facts = facts_about(tab, "Red")
-  expect tab.count(css(".question")) == 0
-  [facts, tab.texts(css(".when"))[0], drafted(tab)[0]]
 }
 
 test "a shelf that's counted before its delivery is logged can still have been empty" {
@@ -302,10 +279,7 @@ test "a delivery keeps its tick when its date is corrected to a day with a count
   expect figures_of_red(tab) == ["24 tubs · 1 a day", "Mon 5 Apr", "6"]
 }
 
-type Tubs = u8 where it <= 30
-type SomeTubs = u8 where 1 <= it <= 30
 type Counts = List<(DaysAgo, Tubs)> where it.size <= 4
-type DaysAgo = Int where 1 <= it <= 40
 
 fn answer(tab: BrowserTab, box: Str, is_so: Bool) {
   if tab.is_checked(box) != is_so { tab.click(box) }
@@ -335,8 +309,7 @@ test "a day's goods and count teach the same, whichever is entered first" (
   answer(tab, was_empty, is_empty)
   tab.click("Save")
 
-  (got, right) =
-    (outlook.of_all(saved_diary(tab), march(1))[0], outlook.of_all(as_it_happened, march(1))[0])
+  (got, right) = (outlook_of_red(saved_diary(tab)), outlook_of_red(as_it_happened))
   expect got.history.stretches == right.history.stretches and got.estimate == right.estimate
   expect got.on_shelf == right.on_shelf and got.history.queries.size == right.history.queries.size
 }
@@ -385,17 +358,11 @@ test "a shelf can be counted, and then be empty by the time that the goods come"
   expect saved_diary(tab).movements(red)[2..].map(it => Int(it.amount)) == [100, 0, 2400]
 }
 
-// The truck was due on 22 February. Each order of red for it is a day of March and its tubs.
-fn late_studio(placed: [(Int, u16)]) -> Diary {
-  var diary = monthly_studio([(-27, 30), (-13, 20)])
-  diary.trucks = Trucks { next: march(-6), after_next: march(22), usual_gap: 28 }
-  for (day, tubs) in placed { diary.write(march(day), order_of(red, tubs)) }
-
-  diary
-}
+// Red's counts on 1 and 15 February.
+const february: List<(Int, u16)> = [(-27, 30), (-13, 20)]
 
 test "a late truck's form has what was ordered while it was overdue, once its date is changed" {
-  tab = open_with(late_studio([(-13, 12), (-4, 18)]))
+  tab = open_with(monthly_studio(february, due: -6, ordered: [(-13, 12), (-4, 18)]))
   tab.click("Yes, log it")
   expect tab.value("Red delivered") == "12"
   tab.type("Arrived on", "2027-03-01")
@@ -406,7 +373,7 @@ test "a late truck's form has what was ordered while it was overdue, once its da
 }
 
 test "an amount that's typed or cleared stays as it was left when the date is changed" {
-  tab = open_with(late_studio([(-13, 12), (-4, 18)]))
+  tab = open_with(monthly_studio(february, due: -6, ordered: [(-13, 12), (-4, 18)]))
   tab.click("Yes, log it")
   typed = each("10", "12", "")
   tab.type("Red delivered", typed)
@@ -425,7 +392,7 @@ test "however a new delivery is begun and edited, what's filled in is for the da
   is_from_notice: Bool,
 ) {
   set_time_limit(240s)
-  var diary = late_studio([])
+  var diary = monthly_studio(february, due: -6)
   diary.record_count(red, march(1), 9900)
   for (ago, tubs, is_later) in placed {
     diary.write(march(2 - ago), order_of(red, tubs, if is_later { 1 } else { 0 }))
@@ -460,7 +427,7 @@ test "however a new delivery is begun and edited, what's filled in is for the da
 }
 
 test "a correction's amounts don't follow its date" {
-  var diary = late_studio([(-13, 12), (-4, 18)])
+  var diary = monthly_studio(february, due: -6, ordered: [(-13, 12), (-4, 18)])
   diary.write(march(-6), delivery_of(red, 10))
   tab = open_with(diary, "/diary")
   tab.click("Correct Red, 10 tubs")
@@ -469,7 +436,7 @@ test "a correction's amounts don't follow its date" {
 }
 
 test "a blank amount and the ticks are filled in once the date reaches their order and count" {
-  var diary = late_studio([(1, 30)])
+  var diary = monthly_studio(february, due: -6, ordered: [(1, 30)])
   diary.record_count(red, march(1), 3000)
   tab = open_with(diary)
   tab.click("Yes, log it")

@@ -1,6 +1,5 @@
 import test_tabs { BrowserTab, css, in_row }
 import ../rules/helpers { delivery_of, march, red, studio_with_notice, white, working_studio }
-import ../rules/trucks { Trucks }
 import ./pages { drafted, open_with }
 
 with test_tabs
@@ -145,9 +144,7 @@ test "an order that's changed can keep its own truck, however far off that is" {
 }
 
 test "an order on the second truck stays on the second when the dates change" {
-  var diary = studio_with_notice(10)
-  diary.trucks = Trucks { ..diary.trucks, next: march(-6), after_next: march(22) }
-  tab = open_with(diary, "/order")
+  tab = open_with(studio_with_notice(10, due: -6), "/order")
   expect tab.is_visible("The order for the truck on 29 Mar") and drafted(tab)[0] == "7"
   tab.click("Mark as ordered")
   tab.click("Change truck dates")

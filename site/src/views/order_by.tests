@@ -2,7 +2,6 @@ import test_tabs { css }
 import ../rules/diary { Diary }
 import ../rules/entries { Period }
 import ../rules/helpers { march, red, studio_with_notice }
-import ../rules/trucks { Trucks }
 import ./pages { open_with }
 
 with test_tabs
@@ -26,9 +25,7 @@ test "the cut-off goes with the draft's truck, whether that's far off or held up
   expect open_with(studio_with_notice(40, [(12, 0), (30, 1)])).texts(css(".order-by"))
     == ["Order by Wed 24 Mar for the truck on Mon 3 May."]
 
-  var overdue = studio_with_notice(10)
-  overdue.trucks = Trucks { ..overdue.trucks, next: march(-6), after_next: march(22) }
-  expect open_with(overdue).texts(css(".order-by"))
+  expect open_with(studio_with_notice(10, due: -6)).texts(css(".order-by"))
     == ["Order by Fri 19 Mar for the truck on Mon 29 Mar."]
 }
 

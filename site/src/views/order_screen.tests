@@ -4,12 +4,10 @@ import ../rules/diary { Diary }
 import ../rules/draft
 import ../rules/entries { Shelf }
 import ../rules/helpers {
-  counted_last_year, delivery_of, guessing, march, monthly_studio, order_of, red, small_studio,
-  studio_with_notice, working_studio,
+  cartons_of, counted_last_year, delivery_of, guessing, march, monthly_studio, order_of, red,
+  small_studio, studio_with_notice, working_studio,
 }
-import ../rules/outlook
 import ../rules/supplies { Supply }
-import ../rules/trucks { Trucks }
 import ./pages { count_shelf, drafted, facts_about, just_before_midnight, open_with, saved_diary }
 
 with test_tabs
@@ -191,7 +189,7 @@ fn sum_of_red(tab: BrowserTab) -> Text {
 }
 
 // Goes to the outlook, and returns red's heading and date.
-fn outlook_of_red(tab: BrowserTab) -> List<Text> {
+fn heading_and_date(tab: BrowserTab) -> List<Text> {
   tab.click("Outlook")
   tab.texts(css(".runway h3, .when"))[..2]
 }
@@ -208,17 +206,17 @@ test "a day later, the draft is for the truck after, and the screen and the mess
   expect tab.texts(css(".plan b")) == ["Mon 5 Apr", "Mon 3 May", "Mon 31 May"]
   tab.click("Copy")
   expect tab.copied() == "Order for the truck on 5 Apr 2027\n\nRed: 7 cartons of 6 tubs"
-  expect outlook_of_red(tab) == ["Runs out before the truck after", "Tue 16 Mar"]
+  expect heading_and_date(tab) == ["Runs out before the truck after", "Tue 16 Mar"]
 }
 
 test "a draft for the second truck allows for what the first brings, and goes on the second" {
   tab = open_with(studio_with_notice(10, [(24, 0)]))
-  expect outlook_of_red(tab) == ["Runs out if a truck is missed", "Mon 19 Apr"]
+  expect heading_and_date(tab) == ["Runs out if a truck is missed", "Mon 19 Apr"]
   expect drafted(tab)[0] == "6" and sum_of_red(tab) == "20 20 9 0 31: 6"
   expect tab.texts(css(".aside")) == ["counting 24 ordered"]
   tab.click("Mark as ordered")
   expect tab.is_visible("Nothing more to order") and sum_of_red(tab) == "20 20 9 36 0: 0"
-  expect outlook_of_red(tab) == ["Enough for now", "Tue 8 Jun"]
+  expect heading_and_date(tab) == ["Enough for now", "Tue 8 Jun"]
 }
 
 test "the sum counts only as much of a later truck's goods as comes in time" {
@@ -310,7 +308,7 @@ test "one quiet day doesn't throw away a guess, but a busy one outruns it" {
   tab = open_with(guessing(50, monthly_studio([(-2, 3)])), "/count")
   count_shelf(tab, "Red", tubs)
   expect facts_about(tab, "Red") == facts
-  expect outlook_of_red(tab)[1] == if tubs == "3" { "Wed 10 Mar" } else { "Tue 2 Mar" }
+  expect heading_and_date(tab)[1] == if tubs == "3" { "Wed 10 Mar" } else { "Tue 2 Mar" }
   expect drafted(tab)[0] == cartons and tab.count(css(".guess")) == marks
 }
 
@@ -343,14 +341,6 @@ test "a draft that's the same after the night is marked by one press"
     == ["Ordered 2 Mar, for the truck on 8 Mar", "Red, 36 tubs"]
 }
 
-// From tomorrow the truck is overdue, and a notice pushes the button down the page. The draft is
-// then a day longer, which takes a sixth carton if there are 10 tubs, and not if there are 11.
-fn truck_due_today(tubs: u16) -> Diary {
-  var diary = monthly_studio([(-13, tubs + 10), (1, tubs)])
-  diary.trucks = Trucks { next: march(1), after_next: march(29), usual_gap: 28 }
-  diary
-}
-
 // Returns the trucks and tubs of red that are on order.
 fn marked(tab: BrowserTab) -> List<(Int, Int)> {
   saved_diary(tab).entries.flat_map(entry => match entry.event {
@@ -359,11 +349,17 @@ fn marked(tab: BrowserTab) -> List<(Int, Int)> {
   })
 }
 
+// A truck that's due today is overdue tomorrow, and a notice pushes the button down the page. The
+// draft is then a day longer, which takes a sixth carton if there are 10 tubs, and not if there are
+// 11.
 test "however the button is pressed after a night, it marks what was showing or says why not"
     with Clock = just_before_midnight() {
   set_time_limit(240s)
-  (diary, is_same) =
-    each((studio_with_notice(7), false), (truck_due_today(10), false), (truck_due_today(11), true))
+  (diary, is_same) = each(
+    (studio_with_notice(7), false),
+    (monthly_studio([(-13, 20), (1, 10)], due: 1), false),
+    (monthly_studio([(-13, 21), (1, 11)], due: 1), true),
+  )
 
   way = each("click", "double click", "tap", "enter", "space")
   tab = open_blank_tab()
@@ -410,8 +406,7 @@ test "whatever another tab changes before a press is over, only what was showing
   } else {
     expect saved_diary(tab) == diary
     expect is_heard or tab.is_visible(has_changed)
-    expect tab.value("Cartons of Red")
-      == "{draft.lines(diary, outlook.of_all(diary, march(1)), march(1))[0].cartons()}"
+    expect tab.value("Cartons of Red") == "{cartons_of(diary)[0]}"
   }
 }
 

@@ -33,6 +33,14 @@ pub fn drafted(tab: BrowserTab) -> List<Text> {
   ["Red", "White", "Canvas"].map(name => tab.value("Cartons of {name}"))
 }
 
+// Returns red's stock and rate, the day that it goes short, and its cartons. Figures may leave out
+// a count that's queried, so none is allowed.
+pub fn figures_of_red(tab: BrowserTab) -> List<Text> {
+  facts = facts_about(tab, "Red")
+  expect tab.count(css(".question")) == 0
+  [facts, tab.texts(css(".when"))[0], drafted(tab)[0]]
+}
+
 // Twenty seconds later it's 2 March, and the page's timer hasn't yet fired. That's how the page
 // stands when a computer wakes, which a test can't put to sleep.
 pub fn just_before_midnight() -> FakeClock {

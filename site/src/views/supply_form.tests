@@ -1,7 +1,7 @@
 import test_tabs { BrowserTab, css }
 import ../rules/entries { Period }
 import ../rules/helpers { guessing, march, monthly_studio, working_studio }
-import ./pages { drafted, facts_about, open_with, saved_diary }
+import ./pages { drafted, facts_about, figures_of_red, open_with, saved_diary }
 
 with test_tabs
 
@@ -65,11 +65,6 @@ fn guess_red(tab: BrowserTab, typed: Str) {
   open_red(tab)
   tab.type(guess_field, typed)
   tab.click("Save")
-}
-
-// Returns red's facts, date and cartons.
-fn figures_of_red(tab: BrowserTab) -> List<Text> {
-  [facts_about(tab, "Red"), copy tab.texts(css(".when"))[0], copy drafted(tab)[0]]
 }
 
 test "a guess starts blank, and can be given, changed and cleared" {
