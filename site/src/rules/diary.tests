@@ -1,4 +1,6 @@
-import ./helpers { delivery_of, march, order_of, red, small_studio, white }
+import ./helpers {
+  SomeTubs, delivery_of, march, order_of, outlook_of_red, red, small_studio, white,
+}
 
 fn story(diary: Diary) -> List<Text> {
   diary.movements(red).map(it => "{it.kind.name} {it.amount / 100}")
@@ -44,6 +46,44 @@ test "a tick goes before the count with its goods, and stays with them if that's
   expect story(diary) == ["counted 0", "delivered 6", "counted 4"]
   diary.erase(diary.entries[0].id)
   expect story(diary) == ["counted 0", "delivered 6"]
+}
+
+type Logged = at_once | before_a_count | after_a_count | after_a_count_and_a_gift
+
+// Red had 20 tubs five open days ago. Its shelf is seen before today's goods come, and none is used
+// after that.
+test "however late a day's deliveries are logged, none is queried, lost or taken as used" (
+  deliveries: List<(SomeTubs, Logged)>,
+) {
+  var diary = small_studio()
+  diary.record_count(red, march(-6), 2000)
+  left = each(0, 5)
+  var tubs = u16(left)
+  if left == 0 {
+    diary.write(march(1), delivery_of(red, 6, shelf: :was_empty))
+    tubs += 6
+  } else {
+    diary.record_count(red, march(1), 500)
+  }
+
+  for (came, logged) in deliveries {
+    tubs += came
+    is_late = logged is :after_a_count | :after_a_count_and_a_gift
+    if not is_late { diary.write(march(1), delivery_of(red, came)) }
+    if logged != :at_once { diary.record_count(red, march(1), Int(tubs) * 100) }
+    if logged == :after_a_count_and_a_gift {
+      diary.write(march(1), delivery_of(red, 1, is_extra: true))
+      tubs += 1
+    }
+
+    if is_late {
+      diary.write(march(1), delivery_of(red, came, shelf: :already_counted))
+    }
+  }
+
+  it = outlook_of_red(diary)
+  expect it.history.queries.is_empty() and it.on_shelf == Int(tubs) * 100
+  expect it.estimate?.rate == (20 - left) * 200_000
 }
 
 test "a confirmation doesn't carry over to another number" {

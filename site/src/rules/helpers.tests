@@ -2,10 +2,10 @@ import colors
 import ./outlook { Outlook, Runway }
 import ./draft { Line }
 import ./amounts { EnteredAmount }
-import ./calendar { Calendar }
+import ./calendar { Calendar, Pace }
 import ./days { EnteredDay }
 import ./diary { Diary }
-import ./entries { Arrival, Delivery, Event, Order, OrderLine, Shelf, TruckNumber }
+import ./entries { Arrival, Delivery, Event, Order, OrderLine, Period, Shelf, TruckNumber }
 import ./stretches { Movement }
 import ./supplies { Guess, Supply }
 import ./trucks { Notice, Trucks }
@@ -122,6 +122,26 @@ pub fn studio_with_notice(
 // Gives red a guess, in hundredths of a tub a day.
 pub fn guessing(guess: Guess?, take diary: Diary) -> Diary {
   diary.put_supply(Supply { ..diary.supplies[0], guess })
+  diary
+}
+
+// One thing that happened to red.
+pub type Happening = count(Tubs) | deliver(Tubs, Shelf, Bool) | order(Tubs) | week_of(Pace)
+
+// `spread` puts the steps that many times as far back.
+pub fn diary_after(steps: [(DaysAgo, Happening)], spread: Int = 1) -> Diary {
+  var diary = small_studio()
+  for (days_ago, step) in steps {
+    ago = days_ago * spread
+    day = march(1 - ago)
+    match step {
+      :count(tubs) => diary.record_count(red, day, Int(tubs) * 100)
+      :deliver(tubs, shelf, is_extra) => diary.write(day, delivery_of(red, tubs, shelf, is_extra))
+      :order(tubs) => diary.write(day, order_of(red, tubs))
+      :week_of(pace) => diary.write(day, :period(Period { last: march(7 - ago), pace }))
+    }
+  }
+
   diary
 }
 

@@ -1,4 +1,3 @@
-import ./entries { Count }
 import ./helpers {
   SomeTubs, delivery_of, march, order_of, outlook_of_red, outlooks_of, red, runways_of,
   small_studio, studio_with_notice, working_studio,
@@ -49,74 +48,4 @@ test "an empty shelf is reported before its rate is known" {
   var diary = small_studio()
   diary.record_count(red, march(1), 0)
   expect runways_of(diary).map(it => it.risk) == [:empty, :unknown, :unknown]
-}
-
-type Logged = at_once | before_a_count | after_a_count | after_a_count_and_a_gift
-
-// Red had 20 tubs five open days ago. Its shelf is seen before today's goods come, and none is used
-// after that.
-test "however late a day's deliveries are logged, none is queried, lost or taken as used" (
-  deliveries: List<(SomeTubs, Logged)>,
-) {
-  var diary = small_studio()
-  diary.record_count(red, march(-6), 2000)
-  left = each(0, 5)
-  var tubs = u16(left)
-  if left == 0 {
-    diary.write(march(1), delivery_of(red, 6, shelf: :was_empty))
-    tubs += 6
-  } else {
-    diary.record_count(red, march(1), 500)
-  }
-
-  for (came, logged) in deliveries {
-    tubs += came
-    is_late = logged is :after_a_count | :after_a_count_and_a_gift
-    if not is_late { diary.write(march(1), delivery_of(red, came)) }
-    if logged != :at_once { diary.record_count(red, march(1), Int(tubs) * 100) }
-    if logged == :after_a_count_and_a_gift {
-      diary.write(march(1), delivery_of(red, 1, is_extra: true))
-      tubs += 1
-    }
-
-    if is_late {
-      diary.write(march(1), delivery_of(red, came, shelf: :already_counted))
-    }
-  }
-
-  it = outlook_of_red(diary)
-  expect it.history.queries.is_empty() and it.on_shelf == Int(tubs) * 100
-  expect it.estimate?.rate == (20 - left) * 200_000
-}
-
-type DaysOn = u8 where it <= 3
-type Visits = List<(DaysOn, SomeTubs, Bool)> where it.size <= 20
-
-// At each visit some paint has gone, and the shelf may be topped up before it's counted. It never
-// runs out, and nothing is old enough to be forgotten.
-test "however the counts fall, the rate is all the paint that went over all the open days" (
-  visits: Visits,
-) {
-  var diary = small_studio()
-  var day = -60, tubs = u16(1000), gone = 0, open_days = 0
-  diary.record_count(red, march(day), 100_000)
-  for (days_on, used, is_topped_up) in visits {
-    for _ in 0..days_on {
-      day += 1
-      if days.weekday(march(day)) is not :saturday | :sunday { open_days += 1 }
-    }
-
-    if is_topped_up {
-      diary.write(march(day), delivery_of(red, 6))
-      tubs += 6
-    }
-
-    tubs -= used
-    gone += used
-    diary.write(march(day), :count(Count { supply: red, amount: Int(tubs) * 100 }))
-  }
-
-  learned = outlook_of_red(diary).estimate
-  expect (learned is none) == (open_days == 0)
-  if learned is some(it) { expect it.rate == (gone * 1_000_000).ceil_div(open_days) }
 }

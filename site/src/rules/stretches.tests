@@ -1,4 +1,7 @@
-import ./helpers { confirmed, counted, delivered, five_day_week, march }
+import ./helpers {
+  DaysAgo, Happening, cartons_of, confirmed, counted, delivered, diary_after, five_day_week, march,
+  outlook_of_red, red,
+}
 
 fn history(movements: [Movement]) -> History { History.of(movements, five_day_week()) }
 
@@ -66,4 +69,15 @@ test "a rise is queried however far back the lower count is" {
     == [counted(2, 70), counted(3, 6)]
   expect history([counted(1, 4), counted(2, 70), delivered(3, 6), counted(4, 11)]).queries.last()
     == Query { count: counted(4, 11), trusted: counted(1, 4), delivered: 600 }
+}
+
+test "in any diary, a wild count is queried and changes no order" (
+  steps: List<(DaysAgo, Happening)>,
+) {
+  var diary = diary_after(steps)
+  diary.record_count(red, march(-50), 3000)
+  before = cartons_of(diary)
+  diary.record_count(red, march(1), 90_000_000)
+  expect outlook_of_red(diary).history.queries.last()?.count.day == march(1)
+  expect cartons_of(diary) == before
 }

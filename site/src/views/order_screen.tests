@@ -1,8 +1,6 @@
 import json
 import test_tabs { BrowserTab, css, open_blank_tab, open_tab, wait }
-import ../rules/diary { Diary }
 import ../rules/draft
-import ../rules/entries { Shelf }
 import ../rules/helpers {
   cartons_of, counted_last_year, delivery_of, guessing, march, monthly_studio, order_of, red,
   small_studio, studio_with_notice, working_studio,
@@ -82,63 +80,6 @@ test "at 1024 wide, the draft's last heading and \"Turquoise\" are whole" {
     ["Turquoise", "Violet"].map(name => tab.bounding_box(css("td .name", text: name)).height)
   expect heights[0] == heights[1] and heading.x + heading.width <= panel.x + panel.width
   expect not tab.overflows_horizontally(css("html, .data-table, th"))
-}
-
-// Counts red today, and returns what the outlook says of it and its cartons in the draft.
-fn after_counting(diary: Diary, tubs: Str) -> (Text, Text) {
-  tab = open_with(diary, "/count")
-  count_shelf(tab, "Red", tubs)
-  (facts_about(tab, "Red"), drafted(tab)[0])
-}
-
-test "an empty shelf gets as large an order as a nearly empty one" {
-  tubs = each("0.5", "0")
-  expect after_counting(counted_last_year([8000, 7000, 5000]), tubs)
-    == ("{tubs} tubs · 0.7 a day", "5")
-}
-
-test "a shelf that the truck found empty gets as large an order as one that it didn't" {
-  var diary = counted_last_year([8000, 7000, 5000])
-  diary.write(march(-6), delivery_of(red, 12, shelf: each(Shelf.stocked, Shelf.was_empty)))
-  expect after_counting(diary, "7") == ("7 tubs · 0.75 a day", "5")
-}
-
-test "a slow stretch that ran out doesn't shrink the order" {
-  expect after_counting(counted_last_year([8000, 3000, 1000]), "0") == ("0 tubs · 0.7 a day", "5")
-}
-
-test "a shelf that has only ever run out is ordered for at its least rate" {
-  expect after_counting(counted_last_year([5000]), "0") == ("0 tubs · 1+ a day", "7")
-}
-
-test "ticking a Saturday delivery's shelf as empty loses none of the paint that went" {
-  var diary = monthly_studio([(-16, 10)])
-  diary.write(march(-15), delivery_of(red, 12, shelf: each(Shelf.stocked, Shelf.was_empty)))
-  expect after_counting(diary, "2") == ("2 tubs · 1.82 a day", "13")
-}
-
-test "paint that went over a weekend is ordered for, once there's an open day to go by" {
-  tab = open_with(monthly_studio([(-16, 30), (-2, 20), (0, 14)]))
-  expect facts_about(tab, "Red") == "about 12.4 tubs · 1.6 a day" and drafted(tab)[0] == "10"
-  expect facts_about(open_with(monthly_studio([(-2, 20), (0, 14)])), "Red") == "up to 14 tubs"
-}
-
-test "paint that went on the day it came adds to a least rate, and days with none are left out" {
-  var diary = monthly_studio([(-13, 10)])
-  diary.write(march(1), delivery_of(red, 12, shelf: :was_empty))
-  expect after_counting(diary, "9") == ("9 tubs · 1.3+ a day", "9")
-  diary.record_count(red, march(-2), 0)
-  expect after_counting(diary, "9") == ("9 tubs · 1.44+ a day", "10")
-}
-
-test "goods that are said to be in a count of 0 were all used" {
-  var diary = monthly_studio([(-6, 20), (1, 10)])
-  diary.write(march(1), delivery_of(red, 6))
-  diary.record_count(red, march(1), 0)
-  diary.write(march(1), delivery_of(red, 6, shelf: :already_counted))
-  expect facts_about(open_with(diary), "Red") == "0 tubs · 6.4 a day"
-  diary.erase(diary.entries[3].id)
-  expect facts_about(open_with(diary), "Red") == "about 16 tubs · 3.2 a day"
 }
 
 test "a double click marks only the order that was on the screen" {

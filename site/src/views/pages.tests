@@ -41,6 +41,13 @@ pub fn figures_of_red(tab: BrowserTab) -> List<Text> {
   [facts, tab.texts(css(".when"))[0], drafted(tab)[0]]
 }
 
+// Counts red today, and returns what the outlook says of it and its cartons in the draft.
+pub fn after_counting(diary: Diary, tubs: Str) -> (Text, Text) {
+  tab = open_with(diary, "/count")
+  count_shelf(tab, "Red", tubs)
+  (facts_about(tab, "Red"), drafted(tab)[0])
+}
+
 // Twenty seconds later it's 2 March, and the page's timer hasn't yet fired. That's how the page
 // stands when a computer wakes, which a test can't put to sleep.
 pub fn just_before_midnight() -> FakeClock {
