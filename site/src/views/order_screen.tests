@@ -6,7 +6,10 @@ import ../rules/helpers {
   small_studio, studio_with_notice, working_studio,
 }
 import ../rules/supplies { Supply }
-import ./pages { count_shelf, drafted, facts_about, just_before_midnight, open_with, saved_diary }
+import ./pages {
+  count_shelf, drafted, facts_about, heading_and_date, just_before_midnight, open_with, saved_diary,
+  sum_of_red,
+}
 
 with test_tabs
 
@@ -125,16 +128,6 @@ test "a number that was chosen for one truck isn't kept for the next" {
   expect drafted(tab)[0] == "2"
 }
 
-fn sum_of_red(tab: BrowserTab) -> Text {
-  "{tab.texts(css(".figure"))[..5].join(" ")}: {tab.value("Cartons of Red")}"
-}
-
-// Goes to the outlook, and returns red's heading and date.
-fn heading_and_date(tab: BrowserTab) -> List<Text> {
-  tab.click("Outlook")
-  tab.texts(css(".runway h3, .when"))[..2]
-}
-
 test "an order on its cut-off day still makes the next truck" {
   tab = open_with(studio_with_notice(7), "/order")
   expect tab.is_visible("The order for the next truck") and sum_of_red(tab) == "20 20 5 0 35: 6"
@@ -220,37 +213,6 @@ test "chosen cartons go when the cut-off passes overnight, and another choice do
     change_trucks(tab, notice, "0")
     expect drafted(tab)[0] == "6"
   }
-}
-
-test "a line that goes by a guess says so, and the supplier's message doesn't" {
-  tab = open_with(guessing(200, monthly_studio([(-6, 16)])), "/order")
-  expect tab.texts(css("td .name, td .guess")) == ["Red", "guess", "White", "Canvas"]
-  expect sum_of_red(tab) == "40 40 0 0 80: 14" and tab.texts(css(".town b")) == ["4 tubs"]
-  tab.click("Copy")
-  expect tab.copied() == "Order for the truck on 8 Mar 2027\n\nRed: 14 cartons of 6 tubs"
-}
-
-test "a line that goes by the counts isn't marked as a guess" {
-  tab = open_with(guessing(each(300, 25), monthly_studio([(-13, 20), (1, 10)])), "/order")
-  expect sum_of_red(tab) == "20 20 5 0 35: 6" and not tab.screen().contains("guess")
-}
-
-test "a line with a guess and no count has no cartons, and says why" {
-  tab = open_with(guessing(100, monthly_studio()), "/order")
-  expect sum_of_red(tab) == "? ? ? 0 ?: 0" and tab.is_visible("Nothing more to order")
-  expect tab.texts(css(".stepper small span"))
-    == ["Not counted yet", "No estimate yet", "No estimate yet"]
-}
-
-test "one quiet day doesn't throw away a guess, but a busy one outruns it" {
-  (tubs, facts, cartons, marks) =
-    each(("3", "3 tubs · 0.5 a day (guess)", "4", 1), ("1", "1 tub · 2 a day", "14", 0))
-
-  tab = open_with(guessing(50, monthly_studio([(-2, 3)])), "/count")
-  count_shelf(tab, "Red", tubs)
-  expect facts_about(tab, "Red") == facts
-  expect heading_and_date(tab)[1] == if tubs == "3" { "Wed 10 Mar" } else { "Tue 2 Mar" }
-  expect drafted(tab)[0] == cartons and tab.count(css(".guess")) == marks
 }
 
 const has_changed = "The draft has changed, so nothing was marked. If you’ve already sent an order, put it under “Log another order”."

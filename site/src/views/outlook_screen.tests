@@ -171,47 +171,3 @@ test "rain holds up every truck, with its orders" {
   tab.type("What if rain closes the road?", "7")
   expect tab.texts(css(".when"))[0] == "Fri 9 Apr"
 }
-
-// Returns the headline, and red's heading, facts and date.
-fn top_of_outlook(diary: Diary) -> List<Text> {
-  open_with(diary).texts(css("h1, .runway h3, .facts, .when"))[..4]
-}
-
-test "a rate that's a guess says so, and the stock that follows from it is only about right" {
-  expect top_of_outlook(guessing(200, monthly_studio([(-6, 16)]))) == [
-    "Red won’t last until the truck",
-    "Runs out before the next truck",
-    "about 6 tubs · 2 a day (guess)",
-    "Fri 5 Mar",
-  ]
-}
-
-test "a rate from the counts isn't called a guess, even if it's only the least" {
-  expect top_of_outlook(guessing(each(300, 100, 25), monthly_studio([(-13, 20), (1, 10)])))[2..]
-    == ["10 tubs · 1 a day", "Tue 16 Mar"]
-
-  ran_out = monthly_studio([(-13, 10), (1, 0)])
-  expect top_of_outlook(guessing(50, ran_out))[2] == "0 tubs · 1+ a day"
-  expect top_of_outlook(guessing(300, ran_out))[2] == "0 tubs · 3 a day (guess)"
-}
-
-test "a guess that lasts is still learning" {
-  expect top_of_outlook(guessing(100, monthly_studio([(1, 60)]))) == [
-    "Still learning, so keep counting",
-    "Still learning",
-    "60 tubs · 1 a day (guess)",
-    "Too soon to say",
-  ]
-}
-
-test "a guess with no count asks for one" {
-  var diary = guessing(100, monthly_studio())
-  for other in diary.supplies[1..].map(it => it.id) { diary.remove_supply(other) }
-
-  expect top_of_outlook(diary) == [
-    "Count a shelf, and its forecast begins",
-    "Still learning",
-    "not counted yet",
-    "Needs a count",
-  ]
-}

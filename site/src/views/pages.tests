@@ -48,6 +48,22 @@ pub fn after_counting(diary: Diary, tubs: Str) -> (Text, Text) {
   (facts_about(tab, "Red"), drafted(tab)[0])
 }
 
+// Returns the figures of red's line on the order, and its cartons.
+pub fn sum_of_red(tab: BrowserTab) -> Text {
+  "{tab.texts(css(".figure"))[..5].join(" ")}: {tab.value("Cartons of Red")}"
+}
+
+// Goes to the outlook, and returns red's heading and date.
+pub fn heading_and_date(tab: BrowserTab) -> List<Text> {
+  tab.click("Outlook")
+  tab.texts(css(".runway h3, .when"))[..2]
+}
+
+// Returns the rows of red's table of stretches, without their dates.
+pub fn stretches_of(diary: Diary) -> List<Text> {
+  open_with(diary, "/supplies/1").texts(css("tbody td")).chunks(5).map(row => row[1..].join(" | "))
+}
+
 // Twenty seconds later it's 2 March, and the page's timer hasn't yet fired. That's how the page
 // stands when a computer wakes, which a test can't put to sleep.
 pub fn just_before_midnight() -> FakeClock {

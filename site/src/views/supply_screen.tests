@@ -1,11 +1,10 @@
 import test_tabs { css }
 import ../rules/amounts { EnteredAmount }
-import ../rules/diary { Diary }
 import ../rules/helpers {
   counted_last_year, delivery_of, guessing, march, monthly_studio, red, small_studio,
   studio_with_notice, working_studio,
 }
-import ./pages { open_with }
+import ./pages { open_with, stretches_of }
 
 with test_tabs
 
@@ -106,10 +105,6 @@ test "each stretch that's left out says why, and the rate is that of the rest" {
   expect tab.texts(css(".stats dd"))[1] == "3 tubs"
 }
 
-fn stretches_of(diary: Diary) -> List<Text> {
-  open_with(diary, "/supplies/1").texts(css("tbody td")).chunks(5).map(row => row[1..].join(" | "))
-}
-
 test "the table says what was made of a bare shelf, and of one that ran out while shut" {
   var diary = monthly_studio([(-13, 10), (-6, 0), (-2, 0), (0, 0)])
   diary.write(march(-1), delivery_of(red, 6))
@@ -127,34 +122,4 @@ test "use on shut days isn't said to be in an estimate before there is one" {
 
 test "a rate that goes only by stretches that ran out is given as the least" {
   expect verdicts_once_empty([5000]) == ("at least 1 tub", ["Ran out, so at least this much"])
-}
-
-test "a supply's page says that its rate is a guess, and charts the shelf by it" {
-  tab = open_with(guessing(200, monthly_studio([(-6, 16)])), "/supplies/1")
-  expect tab.texts(css(".stats dd")) == ["about 6 tubs", "2 tubs (guess)", "0 tubs", "Fri 5 Mar"]
-  expect tab.has_text(css("hgroup p"), "It’s your guess, and wasn’t learned from the counts.")
-
-  // It spans the 70 days from 22 February, and today is day 7, with 6 tubs of the 16.
-  expect (tab.attribute(css("polyline.ahead"), "points") else "").contains(" 10,62.5 ")
-}
-
-test "a guess is shown before the first count, and not once the counts have taken over" {
-  expect open_with(guessing(1, monthly_studio()), "/supplies/1").texts(css(".stats dd"))
-    == ["Not counted", "0.01 tubs (guess)", "0 tubs", "Needs a count"]
-
-  tab = open_with(guessing(300, monthly_studio([(-13, 20), (1, 10)])), "/supplies/1")
-  expect tab.texts(css(".stats dd"))[1] == "1 tub" and not tab.screen().contains("guess")
-}
-
-test "no stretch is said to be in an estimate that's a guess" {
-  expect stretches_of(guessing(100, monthly_studio([(-2, 20), (0, 14)])))
-    == ["6 | 0 | ? | Will count once there’s an open day"]
-
-  ran_out = monthly_studio([(-13, 10), (1, 0)])
-  expect stretches_of(guessing(300, ran_out)) == ["10 | 10 | 1 | Too little to raise your guess"]
-  expect stretches_of(guessing(50, ran_out)) == ["10 | 10 | 1 | Ran out, so at least this much"]
-
-  young = monthly_studio([(-6, 15), (1, 10)])
-  expect stretches_of(guessing(300, young)) == ["5 | 5 | 1 | Counts toward replacing your guess"]
-  expect stretches_of(guessing(50, young)) == ["5 | 5 | 1 | Counted in full"]
 }
