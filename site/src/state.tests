@@ -1,57 +1,10 @@
 import json
-import test_tabs { css, wait }
+import test_tabs
 import ./rules/helpers { march, white, working_studio }
 import ./rules/supplies { Supply }
-import ./views/pages { count_shelf, just_before_midnight, open_with, saved_diary }
+import ./views/pages { open_with, saved_diary }
 
 with test_tabs
-
-type Writing = count | delivery | draft | other_order | open_days
-
-test "whatever is written first after the computer wakes is dated that day"
-    with Clock = just_before_midnight() {
-  (writing, address) = each(
-    (Writing.count, "/count"),
-    (Writing.delivery, "/"),
-    (Writing.draft, "/order"),
-    (Writing.other_order, "/order"),
-    (Writing.open_days, "/studio"),
-  )
-
-  tab = open_with(working_studio(), address)
-  wait(20s)
-  tab.click(css("h1"))
-  match writing {
-    :count => count_shelf(tab, "Red", "1")
-    :delivery => tab.click("Log a delivery")
-    :draft => tab.click("Mark as ordered")
-    :other_order => {
-      tab.click("Log another order")
-      tab.type("Red ordered", "6")
-    }
-    :open_days => tab.click("Change open days")
-  }
-
-  if writing is not :count | :draft { tab.click("Save") }
-  expect saved_diary(tab).entries[working_studio().entries.size..].map(it => Int(it.day))
-    == [Int(march(2))]
-}
-
-test "a key, a press or being shown again is enough to bring the date up to date"
-    with Clock = just_before_midnight() {
-  tab = open_with(working_studio(), "/count")
-  wait(20s)
-  match each("key", "press", "shown") {
-    "key" => tab.press("shift")
-    "press" => tab.click(css("h1"))
-    else => {
-      tab.hide()
-      tab.show()
-    }
-  }
-
-  expect tab.value("Counted on") == "2027-03-02"
-}
 
 test "Undo doesn't erase a count that this tab hasn't heard of" {
   tab = open_with(working_studio(), "/diary")

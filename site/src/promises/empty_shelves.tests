@@ -2,7 +2,7 @@
 // estimate. These tests go by whole diaries. estimate.tests has the sums, for stretches alone.
 import test_tabs
 import ../rules/entries { Count, Shelf }
-import ../rules/estimate { Estimate }
+import ../rules/estimate
 import ../rules/helpers {
   DaysAgo, Happening, Tubs, cartons_of, counted_last_year, delivery_of, diary_after, guessing,
   march, monthly_studio, outlook_of_red, rate_of_red, red,

@@ -5,12 +5,12 @@ import ./date_order { ahead_of, behind }
 import ./days { Day }
 import ./diary { Diary }
 import ./diary_spec { day_of, written, written_in }
-import ./entries { Arrival, Entry, Shelf }
+import ./entries { Arrival, Entry }
 import ./guesses
 import ./last_day { outweighs }
 import ./late_goods { arranged, is_late }
 import ./latest_count
-import ./outlook { Outlook }
+import ./outlook
 import ./shelf_spec { as_finding, beginning, ceiling, findings }
 import ./stretches { Movement }
 

@@ -1,6 +1,6 @@
 import ./helpers {
-  DaysAgo, Happening, Tubs, canvas, cartons_of, delivery_of, diary_after, draft_of, guessing, march,
-  monthly_studio, order_of, outlook_of_red, rate_of_red, red, small_studio, working_studio,
+  DaysAgo, Happening, canvas, cartons_of, delivery_of, diary_after, draft_of, march, red,
+  working_studio,
 }
 
 fn place_draft(edit diary: Diary) {

@@ -4,7 +4,7 @@ import ./calendar { Calendar }
 import ./days { Day }
 import ./diary { Diary }
 import ./diary_spec
-import ./draft { Line }
+import ./draft
 import ./entries { Order }
 import ./forecast { Forecast }
 import ./forecast_proofs

@@ -11,7 +11,7 @@ import ./guesses
 import ./late_goods
 import ./outlook { Outlook }
 import ./shelf_spec { as_finding, findings }
-import ./stretches { History, Movement, Stretch }
+import ./stretches { Movement, Stretch }
 import ./supplies { Guess }
 
 spec fn rate(it: Outlook) -> Int { it.estimate?.rate else 0 }

@@ -1,7 +1,7 @@
 // Compares the outlook, the draft and the list for town with plain models, on whole diaries.
 import ./calendar { Pace }
 import ./diary { Diary }
-import ./draft { Line }
+import ./draft
 import ./entries { Period }
 import ./helpers {
   Soon, Tubs, cartons_of, draft_of, guessing, march, monthly_studio, order_of, outlook_of_red,

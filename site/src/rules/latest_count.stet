@@ -14,7 +14,7 @@ import ./last_day
 import ./late_goods { arranged, is_count_on, is_late }
 import ./outlook
 import ./shelf_spec { as_finding, findings }
-import ./stretches { History, Movement, Stretch }
+import ./stretches { Movement, Stretch }
 
 spec fn rate(diary: Diary, shelf: Int, today: Day) -> Int {
   outlook.of_all(diary, today)[shelf].estimate?.rate else 0

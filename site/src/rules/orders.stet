@@ -1,6 +1,6 @@
 // What's been ordered and hasn't come. A delivery fills the earliest truck's orders first, and of
 // those the oldest, so nobody has to say which order a carton belongs to.
-import ./amounts { Amount, EnteredAmount }
+import ./amounts { Amount }
 import ./date_order
 import ./days { Day, EnteredDay }
 import ./diary { Diary }

@@ -1,6 +1,5 @@
 import ./helpers {
-  SomeTubs, delivery_of, march, order_of, outlook_of_red, outlooks_of, red, runways_of,
-  small_studio, studio_with_notice, working_studio,
+  march, order_of, outlooks_of, red, runways_of, small_studio, studio_with_notice, working_studio,
 }
 
 test "each supply has its own rate, stock and goods on order" {

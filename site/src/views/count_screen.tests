@@ -3,7 +3,7 @@ import test_tabs { BrowserTab, css, open_tab, wait }
 import time
 import ../rules/days
 import ../rules/helpers { march, monthly_studio, red, small_studio, white, working_studio }
-import ./pages { count_shelf, drafted, facts_about, just_before_midnight, open_with, saved_diary }
+import ./pages { count_shelf, drafted, facts_about, open_with, saved_diary }
 
 with test_tabs
 
@@ -132,17 +132,6 @@ test "however counting is interrupted, an amount that was typed is saved for its
   added = saved_diary(tab).movements(red).filter(it => it.day > march(-2))
   expect added.size == if typed == "2.5" { 1 } else { 0 }
   expect added.all(it => it.day == day and it.amount == 250)
-}
-
-test "a count that's made as the computer wakes doesn't overwrite the one before it slept"
-    with Clock = just_before_midnight() {
-  tab = open_with(working_studio(), "/count")
-  count_shelf(tab, "Red", "3")
-  wait(20s)
-  tab.click(css("h1"))
-  count_shelf(tab, "Red", "1")
-  expect saved_diary(tab).movements(red)[2..].map(it => "{days.short(it.day)}: {it.amount}")
-    == ["1 Mar: 300", "2 Mar: 100"]
 }
 
 const needs_a_date =

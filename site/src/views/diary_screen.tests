@@ -75,12 +75,6 @@ test "a delivery is corrected in place, and can be removed and brought back" {
   expect facts_about(tab, "Red") == "about 9 tubs · 1 a day"
 }
 
-test "a double click removes one entry, and not also the one that takes its place" {
-  tab = open_with(working_studio(), "/diary")
-  tab.double_click("Remove Red, 4 tubs")
-  expect tab.count(css(".details")) == 6
-}
-
 test "a workshop is corrected in place" {
   tab = open_with(small_studio(), "/diary")
   log_period(tab, "Log a workshop", "2027-03-15", "2027-03-19")

@@ -2,8 +2,8 @@ import test_tabs { BrowserTab, css, open_blank_tab, wait }
 import ../rules/diary { Diary }
 import ../rules/entries { Period }
 import ../rules/helpers {
-  canvas, delivery_of, guessing, march, monthly_studio, order_of, red, small_studio,
-  studio_with_notice, white, working_studio,
+  canvas, delivery_of, march, monthly_studio, order_of, red, small_studio, studio_with_notice,
+  white, working_studio,
 }
 import ./pages { open_with }
 

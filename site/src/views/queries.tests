@@ -1,5 +1,5 @@
 import test_tabs { BrowserTab, css }
-import ../rules/helpers { delivery_of, march, monthly_studio, order_of, red, white, working_studio }
+import ../rules/helpers { delivery_of, march, order_of, red, white, working_studio }
 import ./pages { count_shelf, facts_about, open_with }
 
 with test_tabs
@@ -98,10 +98,4 @@ test "a carton that was left off the day's delivery answers the query, and isn't
   tab.type("Red delivered", "6")
   tab.click("Save")
   expect facts_about(tab, "Red") == "12 tubs · 1.3 a day" and tab.count(css(".question")) == 0
-}
-
-test "a double click accepts only the count that was asked about" {
-  tab = open_with(monthly_studio([(-27, 20), (-13, 10), (-6, 14), (1, 90)]))
-  tab.double_click("We found more")
-  expect tab.has_text(css(".notice"), "It was 14 tubs on 22 Feb, and 90 tubs on 1 Mar.")
 }

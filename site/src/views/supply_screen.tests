@@ -1,8 +1,8 @@
 import test_tabs { css }
 import ../rules/amounts { EnteredAmount }
 import ../rules/helpers {
-  counted_last_year, delivery_of, guessing, march, monthly_studio, red, small_studio,
-  studio_with_notice, working_studio,
+  counted_last_year, delivery_of, march, monthly_studio, red, small_studio, studio_with_notice,
+  working_studio,
 }
 import ./pages { open_with, stretches_of }
 

@@ -1,5 +1,5 @@
 // How figures are worded, wherever they appear.
-import ../rules/amounts { Amount }
+import ../rules/amounts
 import ../rules/days { Day, Weekday }
 import ../rules/estimate { Estimate, Rate }
 import ../rules/outlook { Outlook }
