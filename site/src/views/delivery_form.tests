@@ -31,6 +31,23 @@ test "a gift leaves the order waiting" {
   expect tab.value("White delivered") == "12"
 }
 
+test "a gift keeps the amount that was typed, and the day's count is told to include it" {
+  tab = open_with(monthly_studio([(-13, 20)]), "/count")
+  expect tab.texts(css(".last"))[0] == "20 tubs on 15 Feb"
+  tab.click("Outlook")
+  tab.click("Log a delivery")
+  tab.type("Red delivered", "6")
+  tab.click("A gift or a trip to town, which fills no order")
+  expect tab.value("Red delivered") == "6"
+  tab.click("Save")
+  tab.click("Count")
+  expect tab.texts(css(".last"))[0] == "Include the 6 tubs that came on 1 Mar"
+  count_shelf(tab, "Red", "16")
+  expect facts_about(tab, "Red") == "16 tubs · 1 a day" and drafted(tab)[0] == "5"
+  tab.click("Diary")
+  expect tab.texts(css("tbody .badge")) == ["Count", "Extra delivery", "Count"]
+}
+
 test "shelves counted before and after unpacking both come out right" {
   tab = open_with(working_studio(), "/count")
   count_shelf(tab, "Red", "3")
@@ -153,6 +170,19 @@ test "a delivery keeps its tick when its date is corrected to a day with a count
   tab.click("Save")
   expect tab.is_visible("Red, 24 tubs (shelf was empty)")
   expect figures_of_red(tab) == ["24 tubs · 1 a day", "Mon 5 Apr", "6"]
+}
+
+test "a delivery with both boxes ticked keeps the first when it's moved to a day with no count" {
+  tab = count_after_unpacking(["24"])
+  tab.click("A delivery came")
+  expect tab.is_checked(in_the_count) and tab.is_checked(was_empty)
+  tab.click("Save")
+  tab.click("Diary")
+  tab.click("Correct Red, 24 tubs (shelf was empty)")
+  tab.type("Arrived on", "2027-02-26")
+  expect not tab.is_visible(in_the_count) and tab.is_checked(was_empty)
+  tab.click("Save")
+  expect figures_of_red(tab) == ["24 tubs · 0.83 a day", "Fri 9 Apr", "5"]
 }
 
 type Counts = List<(DaysAgo, Tubs)> where it.size <= 4

@@ -1,6 +1,6 @@
 import test_tabs { BrowserTab, css }
 import ../rules/helpers { delivery_of, march, monthly_studio, red, small_studio, working_studio }
-import ./pages { drafted, facts_about, open_with }
+import ./pages { drafted, facts_about, figures_of_red, open_with, sum_of_red }
 
 with test_tabs
 
@@ -41,6 +41,18 @@ test "a coming workshop adds to the order, and a closure takes from it" {
   tab.click("Diary")
   log_period(tab, "Log a closure", "2027-03-15", "2027-03-19")
   expect drafted(tab) == ["2", "0", "0"]
+}
+
+test "a workshop that's half as busy again brings the date closer, and adds to the sum" {
+  tab = open_with(monthly_studio([(-13, 20), (1, 10)]), "/diary")
+  tab.click("Log a workshop")
+  tab.type("First day", "2027-03-15")
+  tab.type("Last day", "2027-03-19")
+  tab.type("How busy is each open day?", "Half as busy again")
+  tab.click("Save")
+  expect tab.is_visible("Until 19 Mar 2027 (half as busy again)")
+  expect figures_of_red(tab) == ["10 tubs · 1 a day", "Mon 15 Mar", "7"]
+  expect sum_of_red(tab) == "22.5 20 5 0 37.5: 7"
 }
 
 test "a weekend workshop adds to the order if it's open every day, unless there's a closure" {

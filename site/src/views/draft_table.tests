@@ -26,6 +26,17 @@ test "part of a carton can't be ordered" {
   expect tab.texts(css(".total")) == ["4 cartons to order"]
 }
 
+test "1000 cartons are refused, and 999 can be ordered" {
+  tab = open_with(studio_with_notice(0), "/order")
+  choose_red(tab, "1000")
+  expect tab.is_visible("Give a whole number of cartons, from 0 to 999.")
+  expect tab.value("Cartons of Red") == "6"
+  tab.type("Cartons of Red", "999")
+  tab.click("Mark as ordered")
+  expect tab.texts(css(".ordered, .awaited"))
+    == ["Ordered 1 Mar, for the truck on 8 Mar", "Red, 5994 tubs"]
+}
+
 test "a supply with no estimate is ordered by hand, and then shows as on order" {
   tab = open_with(small_studio(), "/order")
   tab.click("More Red")

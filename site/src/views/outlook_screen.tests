@@ -5,7 +5,7 @@ import ../rules/helpers {
   canvas, delivery_of, march, monthly_studio, order_of, red, small_studio, studio_with_notice,
   white, working_studio,
 }
-import ./pages { open_with }
+import ./pages { facts_about, open_with }
 
 with test_tabs
 
@@ -119,6 +119,15 @@ test "there's enough for now only after ten open days" {
   expect open_with(nine_days).count(css(".track .stroke")) == 0
   expect said_of(only_red([(-13, 21), (1, 20)]))
     == ["Everything should last until the truck", "Enough for now", "Tue 7 Dec"]
+}
+
+test "a day short is given as a date only within a year" {
+  (left, date) = each((u16(2590), "Mon 28 Feb"), (u16(2600), "Over a year"))
+  var diary = only_red([])
+  diary.record_count(red, march(-13), left + 100)
+  diary.record_count(red, march(1), left)
+  expect said_of(diary)[1..] == ["Enough for now", date]
+  expect facts_about(open_with(diary), "Red").ends_with(" tubs · 0.1 a day")
 }
 
 test "a workshop's days are weighed toward the ten, and those that ran out aren't" {

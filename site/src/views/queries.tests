@@ -1,6 +1,6 @@
 import test_tabs { BrowserTab, css }
-import ../rules/helpers { delivery_of, march, order_of, red, white, working_studio }
-import ./pages { count_shelf, facts_about, open_with }
+import ../rules/helpers { delivery_of, march, monthly_studio, order_of, red, white, working_studio }
+import ./pages { count_shelf, drafted, facts_about, open_with }
 
 with test_tabs
 
@@ -73,6 +73,18 @@ test "stock that was found is accepted at the shelf, and leaves the rate alone" 
   tab.click("Why did it go up? Red")
   tab.click("We found more")
   expect tab.texts(css(".badge")) == ["Counted"] and facts_about(tab, "Red") == "9 tubs · 1 a day"
+}
+
+test "a query that's to be answered later is still asked, and its count is still set aside" {
+  tab = open_with(monthly_studio([(-27, 20), (-13, 10)]), "/count")
+  count_shelf(tab, "Red", "14")
+  tab.click("Why did it go up? Red")
+  expect tab.count(css("dialog")) == 1
+  tab.click("Answer later")
+  expect tab.count(css("dialog")) == 0 and tab.texts(css(".badge"))[0] == "Queried"
+  tab.click("Outlook")
+  expect tab.texts(css(".question")) == ["Red went up, with no delivery."]
+  expect tab.texts(css(".when"))[0] == "Likely empty" and drafted(tab)[0] == "7"
 }
 
 test "a count that was accepted is queried again if its number or its date is changed" {

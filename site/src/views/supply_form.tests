@@ -44,6 +44,20 @@ test "a new name keeps the history, and a new carton size changes the order" {
   expect facts_about(tab, "Scarlet") == "about 3 tubs · 1 a day"
 }
 
+test "a new unit keeps the counts' numbers, and the form says so" {
+  warning = "Earlier counts keep their numbers, and aren’t converted."
+  tab = open_with(monthly_studio([(-13, 20), (1, 10)]), "/studio")
+  tab.click("Change Red")
+  expect not tab.is_visible(warning)
+  tab.type("Counted in", "bottles of paint")
+  expect tab.is_visible(warning)
+  tab.click("Save")
+  expect facts_about(tab, "Red") == "10 bottles · 1 a day"
+  tab.click("Order")
+  expect tab.texts(css(".message"))
+    == ["Order for the truck on 8 Mar 2027 Red: 6 cartons of 6 bottles"]
+}
+
 test "a supply that's removed comes back with its history on Undo" {
   tab = open_with(working_studio(), "/studio")
   tab.click("Change Red")

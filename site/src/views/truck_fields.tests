@@ -130,6 +130,21 @@ test "a truck that brought nothing can be logged, so that an order on the one af
   expect truck_dates(tab) == ["Mon 5 Apr", "Mon 3 May"]
 }
 
+test "a truck that brought nothing is said to be logged, and Undo makes it overdue again" {
+  tab = open_with(studio_with_notice(0, [(42, 1)], due: -2), "/order")
+  tab.click("Yes, log it")
+  expect tab.is_visible("If it brought nothing, leave the amounts blank.")
+  tab.click("Save")
+  expect tab.is_visible("Truck logged, with no goods.")
+  expect tab.texts(css(".plan b"))[0] == "Fri 26 Mar"
+  expect tab.texts(css(".ordered, .awaited"))
+    == ["Ordered 22 Feb, for the truck on 26 Mar", "Red, 42 tubs"]
+  tab.click("Undo")
+  expect tab.texts(css(".plan b"))[0] == "Mon 1 Mar"
+  expect tab.texts(css(".ordered, .awaited"))
+    == ["Ordered 22 Feb, for the truck on 29 Mar", "Red, 42 tubs"]
+}
+
 test "a blank delivery is still refused if it isn't the truck, or no order is behind it" {
   is_truck = each(true, false)
   tab = open_with(studio_with_notice(8, if is_truck { [] } else { [(42, 1)] }))
