@@ -1,6 +1,6 @@
 import test_tabs { css, open_tab }
+import ./rules/choices
 import ./rules/diary { Diary }
-import ./rules/draft
 import ./rules/entries { Arrival, Count, Delivery, Order, OrderLine, Period }
 import ./rules/helpers { canvas, march, order_of, red, small_studio, working_studio }
 import ./rules/supplies { Supply, Unit }
@@ -41,7 +41,7 @@ fn longest_labels() -> Diary {
   diary.trucks.notice = 10
   for truck in [0, 3] { diary.write(march(1), order_of(red, 9999, truck)) }
 
-  draft.choose(edit diary, red, 999, march(1))
+  choices.choose(edit diary, red, 999, march(1))
   diary
 }
 

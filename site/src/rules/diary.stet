@@ -52,6 +52,9 @@ pub fn Diary.count_truck(edit self) { @next_truck += 1 }
 
 pub fn Diary.turn_of(self, truck: TruckNumber) -> Turn { max(0, truck - @next_truck) }
 
+// The truck that today's draft is for.
+pub fn Diary.draft_truck(self, today: Day) -> TruckNumber { @next_truck + @trucks.drafted(today) }
+
 pub fn Diary.supply(self, id: Int) -> Supply? { @supplies.first_where(it => it.id == id) }
 
 pub fn Diary.entry(self, id: Int) -> Entry? { @entries.first_where(it => it.id == id) }

@@ -117,6 +117,10 @@ proof fn goods_come_last(
   }
 }
 
+pub spec fn drafted_truck(diary: Diary, today: Day) -> Int {
+  diary.next_truck + diary.trucks.drafted(today)
+}
+
 pub spec fn periods_in(entry: Entry) -> [Period] {
   :period(it) = entry.event else return []
   [Period { first: entry.day, last: it.last, pace: it.pace, opens_every_day: it.opens_every_day }]

@@ -1,11 +1,6 @@
 import ./helpers {
-  DaysAgo, Happening, canvas, cartons_of, delivery_of, diary_after, draft_of, march, red,
+  DaysAgo, Happening, canvas, cartons_of, delivery_of, diary_after, march, mark_draft, red,
   working_studio,
-}
-
-fn place_draft(edit diary: Diary) {
-  order = as_order(draft_of(diary)) else panic("the order is too large")
-  place(edit diary, order, march(1))
 }
 
 test "the draft has the fewest cartons that last through the cushion" {
@@ -18,20 +13,20 @@ test "the coordinator's own number is ordered once, in place of the suggestion" 
   diary.chosen[red] = 1
   diary.chosen[canvas] = 2
   expect cartons_of(diary) == [1, 1, 2]
-  place_draft(edit diary)
+  mark_draft(edit diary)
   expect cartons_of(diary) == [2, 0, 0]
 }
 
-test "in any diary, placing the draft leaves nothing to order" (steps: List<(DaysAgo, Happening)>) {
+test "in any diary, marking the draft leaves nothing to order" (steps: List<(DaysAgo, Happening)>) {
   var diary = diary_after(steps)
-  place_draft(edit diary)
+  mark_draft(edit diary)
   expect cartons_of(diary) == [0, 0, 0]
 }
 
-test "an order that's placed while the clock is behind isn't filled by an earlier delivery" {
+test "an order that's marked while the clock is behind isn't filled by an earlier delivery" {
   var diary = working_studio()
   diary.write(march(3), delivery_of(red, 6))
   expect cartons_of(diary) == [3, 1, 0]
-  place_draft(edit diary)
+  mark_draft(edit diary)
   expect cartons_of(diary) == [0, 0, 0] and diary.entries.last()?.day == march(3)
 }

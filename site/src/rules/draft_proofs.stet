@@ -62,7 +62,7 @@ pub proof fn a_placed_draft_isnt_drafted_again(
 ) {
   spec drafted = draft.lines(before, outlook.of_all(before, today), today)
 
-  require shelf < before.supplies.size and draft.as_order(drafted) == order
+  require shelf < before.supplies.size and draft.as_order(drafted, before, today) == order
   require draft.is_placed(order, before, after, today)
   require draft.lines(before, outlook.of_all(before, today), today) returns _
   require draft.lines(after, outlook.of_all(after, today), today) returns _

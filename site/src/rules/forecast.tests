@@ -1,11 +1,10 @@
 // Compares the outlook, the draft and the list for town with plain models, on whole diaries.
 import ./calendar { Pace }
 import ./diary { Diary }
-import ./draft
 import ./entries { Period }
 import ./helpers {
-  Soon, Tubs, cartons_of, draft_of, guessing, march, monthly_studio, order_of, outlook_of_red,
-  outlooks_of, red, runways_of,
+  Soon, Tubs, cartons_of, draft_of, guessing, march, mark_draft, monthly_studio, order_of,
+  outlook_of_red, outlooks_of, red, runways_of,
 }
 import ./need
 import ./outlook { Runway }
@@ -127,7 +126,7 @@ test "the date, the cartons and the trip to town are what playing out each day g
 
 test "once the draft is marked it's empty, at any rate, and the outlook agrees" (it: Studio) {
   var diary = it.diary()
-  draft.place(edit diary, draft.as_order(draft_of(diary)) else panic("too large"), march(1))
+  mark_draft(edit diary)
   expect cartons_of(diary)[0] == 0
 
   // The last test here has the one case that's left out.

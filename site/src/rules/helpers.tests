@@ -1,11 +1,11 @@
 import colors
-import ./outlook { Outlook, Runway }
-import ./draft { Line }
 import ./amounts { EnteredAmount }
 import ./calendar { Calendar, Pace }
 import ./days { EnteredDay }
 import ./diary { Diary }
+import ./draft { Line }
 import ./entries { Arrival, Delivery, Event, Order, OrderLine, Period, Shelf, TruckNumber }
+import ./outlook { Outlook, Runway }
 import ./stretches { Movement }
 import ./supplies { Guess, Supply }
 import ./trucks { Notice, Trucks }
@@ -161,3 +161,9 @@ pub fn outlook_of_red(diary: Diary) -> Outlook { outlooks_of(diary)[0] }
 
 // With no estimate, this is 0.
 pub fn rate_of_red(diary: Diary) -> Int { outlook_of_red(diary).estimate?.rate else 0 }
+
+// Does what "Mark as ordered" does on 1 March.
+pub fn mark_draft(edit diary: Diary) {
+  shown = draft.as_order(draft_of(diary), diary, march(1)) else panic("the order is too large")
+  draft.mark(edit diary, shown, march(1)) catch _ { panic("the draft was refused") }
+}

@@ -59,6 +59,18 @@ pub spec fn on_order(entries: [Entry], supply: Int) -> Int {
   max(0, before + ordered(last, supply) - received(last, supply))
 }
 
+// What's on order has gone up by just `goods`.
+pub spec fn is_added(goods: [OrderLine], before: [Entry], after: [Entry]) -> Bool {
+  every supply: Int {
+    on_order(book(after), supply) == on_order(book(before), supply) + amount_in(goods, supply)
+  }
+}
+
+// No delivery that has already come can fill the new entry.
+pub spec fn is_written_last(before: [Entry], after: [Entry]) -> Bool {
+  after.last() is some(added) and every it in before { not fills_orders(it) or it.day <= added.day }
+}
+
 // The truck that an order was expected on when a delivery was logged.
 pub spec fn truck_then(entry: Entry, logged: Entry) -> Int {
   :order(order) = entry.event else return 0

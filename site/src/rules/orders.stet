@@ -6,7 +6,7 @@ import ./days { Day, EnteredDay }
 import ./diary { Diary }
 import ./entries { Delivery, Entry, Move, Order, OrderLine, TruckNumber }
 import ./filling
-import ./order_spec { amount_in, filled, on_order, places, unfilled }
+import ./order_spec { amount_in, filled, is_added, is_written_last, on_order, places, unfilled }
 import ./trucks { Schedule, Turn }
 
 // What one order is still owed of one supply, and the truck that it's now expected on.
@@ -168,8 +168,107 @@ pub fn log_delivery(edit diary: Diary, delivery: Delivery, day: EnteredDay, repl
   diary.write(day, :delivery(Delivery { ..delivery, next_truck }), replacing)
 }
 
+// Puts all of an order that's placed today on order.
+pub fn place(edit diary: Diary, order: Order, today: EnteredDay) {
+  claim is_added(order.lines, old diary.entries, diary.entries)
+  claim is_written_last(old diary.entries, diary.entries)
+
+  // If the clock has gone back, a delivery that's already come mustn't be taken to fill this order.
+  var day = today
+  for done, entry in diary.entries {
+    invariant every it in diary.entries[..done] { not order_spec.fills_orders(it) or it.day <= day }
+
+    if entry.event is :delivery(delivery) and not delivery.is_extra { day = max(day, entry.day) }
+  }
+
+  diary.write(day, :order(order))
+
+  prove every supply: Int {
+    order_spec.on_order(order_spec.book(diary.entries), supply)
+      == order_spec.on_order(order_spec.book(old diary.entries), supply)
+        + order_spec.amount_in(order.lines, supply)
+  } by {
+    order_spec.adding_an_order(old diary.entries, diary.entries[diary.entries.size - 1], supply)
+  }
+}
+
+// Logs an order that was placed some other way, or corrects the one that it's `replacing`.
+pub fn log_order(
+  edit diary: Diary,
+  goods: [OrderLine],
+  turn: Turn,
+  day: EnteredDay,
+  today: Day,
+  replacing: Int?,
+) {
+  // All of an order that's placed today goes on order.
+  claim if replacing is none and day == today { is_added(goods, old diary.entries, diary.entries) }
+
+  // A choice is dropped just when the order has a new line or a new amount for its supply.
+  spec earlier = (old diary).entries.first_where(it => it.id == replacing)
+  claim every supply, cartons in old diary.chosen {
+    is_new = goods.any(
+      line => line.supply == supply
+        and not (earlier?.event is some(:order(it)) and it.lines.has(line))
+    )
+    if is_new { not diary.chosen.has(supply) } else { diary.chosen.get(supply) == cartons }
+  }
+
+  // It's expected on the truck that was picked.
+  claim diary.entries.any(
+    it => it.event is :order(order)
+      and order.lines == goods
+      and diary.turn_of(order.truck) == turn
+      and (earlier is none or it.id == replacing)
+  )
+
+  // Moving an order to another truck changes no amount owed, on it or any other.
+  spec is_only_moved =
+    earlier is some(entry) and entry.day == day and entry.event is :order(it) and it.lines == goods
+  claim if is_only_moved {
+    every supply: Int {
+      order_spec.owed(order_spec.book(diary.entries), supply)
+        == order_spec.owed(order_spec.book(old diary.entries), supply)
+    }
+  }
+
+  was = match diary.entries.first_where(it => it.id == replacing)?.event {
+    some(:order(it)) => copy it
+    else => Order { lines: [], truck: diary.next_truck + turn }
+  }
+
+  new_lines = goods.filter(line => not was.lines.has(line))
+  order = Order { ..moved(was, turn, diary), lines: goods }
+  if replacing is none and day == today {
+    place(edit diary, order, day)
+  } else {
+    diary.write(day, :order(order), replacing)
+  }
+
+  spec before = old diary.entries
+  spec at = before.find_where(it => it.id == replacing) else 0
+  prove every supply: Int {
+    not is_only_moved
+      or order_spec.owed(order_spec.book(diary.entries), supply)
+        == order_spec.owed(order_spec.book(before), supply)
+  } by {
+    if is_only_moved {
+      order_spec.moving_an_order(
+        before[..at],
+        before[at],
+        diary.entries[at],
+        before[at + 1..],
+        supply,
+      )
+    }
+  }
+
+  // A number that was chosen before this order would have the same goods ordered again.
+  diary.chosen.retain((supply, _) => new_lines.all(line => line.supply != supply))
+}
+
 // Returns one of the diary's orders, put on the truck that has this turn.
-pub fn moved(order: Order, turn: Turn, diary: Diary) -> Order {
+fn moved(order: Order, turn: Turn, diary: Diary) -> Order {
   claim diary.turn_of(result.truck) == turn and result.lines == order.lines
 
   if diary.turn_of(order.truck) == turn { return order }

@@ -1,4 +1,3 @@
-import ./draft
 import ./entries { Arrival, Event }
 import ./helpers { SomeTubs, Soon, delivery_of, march, order_of, red, small_studio, white }
 
@@ -52,7 +51,7 @@ fn deliver(edit diary: Diary, day: Int, tubs: u16, replacing: Int? = none) {
 fn move_order(edit diary: Diary, id: Int, turn: Turn) {
   entry = diary.entry(id) else panic("there's no such entry")
   :order(order) = entry.event else panic("that isn't an order")
-  draft.log_order(edit diary, order.lines, turn, entry.day, march(1), id)
+  log_order(edit diary, order.lines, turn, entry.day, march(1), id)
 }
 
 test "a delivery fills the earliest truck's orders first, and of those the oldest" {
@@ -84,7 +83,7 @@ test "an order that's logged late for a later truck takes nothing from the one t
   var diary = diary_of([(2, order_of(red, 12))])
   deliver(edit diary, 8, 12)
   diary.count_truck()
-  draft.log_order(edit diary, [OrderLine { supply: red, amount: 600 }], 0, march(1), march(9), none)
+  log_order(edit diary, [OrderLine { supply: red, amount: 600 }], 0, march(1), march(9), none)
   expect tubs_owed(diary) == [6, 0]
 }
 
@@ -109,7 +108,7 @@ test "orders are owed what a running tally says, however they're moved" (steps: 
       :order(tubs, turn) => {
         line = OrderLine { supply: red, amount: Int(tubs) * 100 }
         model.push(Owed { order: diary.next_id, turn, amount: line.amount })
-        draft.log_order(edit diary, [line], turn, march(1), march(1), none)
+        log_order(edit diary, [line], turn, march(1), march(1), none)
       }
       :deliver(tubs) => {
         fill_model(edit model, Int(tubs) * 100)

@@ -7,6 +7,7 @@ import ../rules/entries { Arrival, Delivery, Shelf }
 import ../rules/orders
 import ../rules/outlook { Outlook }
 import ../rules/supplies { Supply }
+import ../rules/timetable
 import ../rules/trucks
 import ../state
 import ./form_parts { AmountField, DateField, FormDialog, Mistake }
@@ -101,7 +102,7 @@ pub view DeliveryForm(start: Start) {
         orders.log_delivery(edit diary, delivery, came_on, replacing)
       }
 
-      if moves_trucks { draft.truck_came(edit diary, came_on, today, next) }
+      if moves_trucks { timetable.truck_came(edit diary, came_on, today, next) }
     })
 
     forms.close()

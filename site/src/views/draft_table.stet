@@ -4,6 +4,7 @@ import icons { Icon }
 import extra/data_table
 import widgets/toasts
 import ../rules/amounts { Amount }
+import ../rules/choices
 import ../rules/diary { ChosenCartons }
 import ../rules/draft { Line }
 import ../state
@@ -144,11 +145,11 @@ view Stepper(line: Line, edit typing: Typing?) {
   fn choose(cartons: Int) {
     (id, today) = (line.supply.id, state.today)
     if cartons == line.suggested() {
-      return state.change(it => draft.choose(edit it, id, none, today))
+      return state.change(it => choices.choose(edit it, id, none, today))
     }
 
     chosen = ChosenCartons.of(cartons) else return
-    state.change(it => draft.choose(edit it, id, chosen, today))
+    state.change(it => choices.choose(edit it, id, chosen, today))
   }
 
   <div

@@ -4,6 +4,7 @@ import ../rules/amounts
 import ../rules/days { Day }
 import ../rules/draft
 import ../rules/entries { Order, OrderLine }
+import ../rules/orders
 import ../rules/supplies { Supply }
 import ../rules/trucks { Turn }
 import ../state
@@ -37,7 +38,7 @@ pub view OrderForm(day: Day, order: Order, replacing: Int? = none) {
     (on_truck, today, id) = (@turn, state.today, replacing)
     state.change_with_undo(
       "Order saved.",
-      diary => draft.log_order(edit diary, lines, on_truck, ordered_on, today, id),
+      diary => orders.log_order(edit diary, lines, on_truck, ordered_on, today, id),
     )
     forms.close()
   }

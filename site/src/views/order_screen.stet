@@ -24,7 +24,7 @@ view OrderScreen() at "/order" in Layout {
   var typing: Typing? = none
 
   live lines = state.draft_lines.map(line => draft_table.as_typed(line, @typing))
-  live order = draft.on_its_truck(@lines, state.diary, state.today)
+  live order = draft.as_order(@lines, state.diary, state.today)
   live wanted = @lines.filter(line => line.cartons() > 0)
   live truck = if state.draft_turn == 0 {
     "the next truck"

@@ -1,6 +1,7 @@
 // A press changes only what the screen was showing.
 import json
 import test_tabs { BrowserTab, css, open_blank_tab, wait }
+import ../rules/choices
 import ../rules/days
 import ../rules/draft
 import ../rules/helpers {
@@ -147,7 +148,7 @@ test "whatever another tab changes before a press is over, only what was showing
     "cartons" => diary.record_count(red, march(1), 200)
     "truck" => {
       diary.trucks.notice = 8
-      draft.choose(edit diary, red, 6, march(1))
+      choices.choose(edit diary, red, 6, march(1))
     }
     "marked" => diary.write(march(1), order_of(red, 36))
     else => diary.put_supply(Supply { ..diary.supplies[1], name: "Chalk" })
@@ -185,7 +186,7 @@ test "cartons that are typed just before the press are what's showing, and are m
 test "leaving cartons that were typed moves nothing from under the press that leaves them" {
   set_time_limit(120s)
   var diary = studio_with_notice(7)
-  if each(false, true) { draft.choose(edit diary, red, 0, march(1)) }
+  if each(false, true) { choices.choose(edit diary, red, 0, march(1)) }
   tab = open_with(diary, "/order")
   tab.resize(360, 2400)
   for (name, typed) in [

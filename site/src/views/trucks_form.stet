@@ -2,6 +2,7 @@
 import time
 import ../rules/days
 import ../rules/draft
+import ../rules/timetable
 import ../rules/trucks { Gap, Notice, Trucks }
 import ../state
 import ./delivery_form
@@ -13,7 +14,7 @@ pub view TrucksForm() {
     today = state.today
     state.change_with_undo(
       "Truck dates saved.",
-      diary => draft.set_trucks(edit diary, entered, today),
+      diary => timetable.set_trucks(edit diary, entered, today),
     )
   }
 
