@@ -8,7 +8,7 @@ import ./diary_spec { day_of, written, written_in }
 import ./entries { Arrival, Entry }
 import ./guesses
 import ./last_day { outweighs }
-import ./late_goods { arranged, is_late }
+import ./late_goods { arranged }
 import ./latest_count
 import ./outlook
 import ./shelf_spec { as_finding, beginning, ceiling, findings }
@@ -148,7 +148,7 @@ proof fn a_tick_only_adds(
   count: Movement,
   studio: Calendar,
 ) {
-  require bare.kind == :counted and bare.amount == 0 and count.kind != :delivered
+  require bare.kind == :tick and count.kind != :delivered
   require goods.kind == :delivered and is_alike(goods, same_goods)
   require bare.day == count.day and goods.day == count.day
   require ticked.map(as_finding) == findings(earlier + [bare, goods] + [count], studio)
@@ -233,7 +233,7 @@ proof fn goods_go_first(
 ) {
   require ends_with(diary, older, count, others, late, supply)
   require count.event.is_count_of(supply) and late.day == count.day
-  require written_in(late, supply).all(is_late)
+  require written_in(late, supply).all(it => it.is_late)
   claim diary.movements(supply)
     == up_to(older, supply, count.day)
       + written_in(late, supply)
@@ -259,7 +259,7 @@ proof fn goods_stay_first(
 ) {
   require ends_with(diary, older, prompt, others, count, supply)
   require count.event.is_count_of(supply) and prompt.day == count.day
-  require not written_in(prompt, supply).any(is_late)
+  require not written_in(prompt, supply).any(it => it.is_late)
   claim diary.movements(supply)
     == up_to(older, supply, count.day)
       + written_in(prompt, supply)
@@ -273,7 +273,7 @@ proof fn goods_stay_first(
 }
 
 proof fn the_rest_stay_put(older: [Movement], newer: [Movement]) {
-  require not newer.any(is_late)
+  require not newer.any(it => it.is_late)
   claim arranged(older + newer) == arranged(older) + newer
 
   if newer.size > 0 { the_rest_stay_put(older, newer[..newer.size - 1]) }

@@ -7,7 +7,7 @@ import ./calendar { Calendar }
 import ./date_order
 import ./days { Day, EnteredDay, Weekday }
 import ./diary_spec
-import ./entries { Count, Entry, Event, Shelf, TruckNumber }
+import ./entries { Count, Entry, Event, TruckNumber }
 import ./late_goods
 import ./stretches { Movement }
 import ./supplies { Supply }
@@ -248,9 +248,9 @@ fn Diary.written_movements(self, supply: Int) -> List<Movement> {
             + delivery.lines[..done].flat_map(it => diary_spec.written_by(entry, it, supply))
 
         if line.supply != supply { continue }
-        if line.shelf.is_empty() { found.push(movement(entry, :counted, 0, line.shelf)) }
-        shelf = if line.shelf.is_in_count() { Shelf.already_counted } else { :stocked }
-        found.push(movement(entry, :delivered, line.amount, shelf))
+        is_late = line.shelf.is_in_count()
+        if line.shelf.was_found_empty() { found.push(movement(entry, :tick, 0, is_late)) }
+        found.push(movement(entry, :delivered, line.amount, is_late))
       }
       else => {}
     }
@@ -263,7 +263,7 @@ fn movement(
   entry: Entry,
   kind: stretches.Kind,
   amount: EnteredAmount,
-  shelf: Shelf = :stocked,
+  is_late: Bool = false,
 ) -> Movement {
-  Movement { entry: entry.id, day: entry.day, kind, amount, shelf }
+  Movement { entry: entry.id, day: entry.day, kind, amount, is_late }
 }

@@ -35,7 +35,7 @@ test "a delivery that was already counted goes before that day's count" {
 test "a delivery to an empty shelf is also a count of nothing" {
   var diary = small_studio()
   diary.write(march(2), delivery_of(red, 6, shelf: :was_empty))
-  expect story(diary) == ["counted 0", "delivered 6"]
+  expect story(diary) == ["tick 0", "delivered 6"]
 }
 
 test "a tick goes before the count with its goods, and stays with them if that's cleared" {
@@ -43,9 +43,9 @@ test "a tick goes before the count with its goods, and stays with them if that's
   diary.record_count(red, march(2), 500)
   diary.write(march(2), delivery_of(red, 6, shelf: :empty_then_counted))
   diary.record_count(red, march(2), 400)
-  expect story(diary) == ["counted 0", "delivered 6", "counted 4"]
+  expect story(diary) == ["tick 0", "delivered 6", "counted 4"]
   diary.erase(diary.entries[0].id)
-  expect story(diary) == ["counted 0", "delivered 6"]
+  expect story(diary) == ["tick 0", "delivered 6"]
 }
 
 type Logged = at_once | before_a_count | after_a_count | after_a_count_and_a_gift

@@ -21,7 +21,7 @@ pub spec fn written(all: [Entry], supply: Int) -> [Movement] {
 
 pub spec fn written_in(entry: Entry, supply: Int) -> [Movement] {
   claim every it in result { it.entry == entry.id and it.day == entry.day }
-  claim every it in result { it.kind == :delivered or it.shelf != :already_counted }
+  claim every it in result { it.kind is :delivered | :tick or not it.is_late }
 
   match entry.event {
     :count(count) if count.supply == supply => [
@@ -42,11 +42,11 @@ pub spec fn written_by(entry: Entry, line: Arrival, supply: Int) -> [Movement] {
   if line.supply != supply { return [] }
   match line.shelf {
     :stocked => [arrival(entry, line)]
-    :was_empty => [bare_shelf(entry), arrival(entry, line)]
-    :already_counted => [Movement { ..arrival(entry, line), shelf: :already_counted }]
+    :was_empty => [tick(entry), arrival(entry, line)]
+    :already_counted => [Movement { ..arrival(entry, line), is_late: true }]
     :empty_then_counted => [
-      Movement { ..bare_shelf(entry), shelf: :empty_then_counted },
-      Movement { ..arrival(entry, line), shelf: :already_counted },
+      Movement { ..tick(entry), is_late: true },
+      Movement { ..arrival(entry, line), is_late: true },
     ]
   }
 }
@@ -55,8 +55,8 @@ pub spec fn arrival(entry: Entry, line: Arrival) -> Movement {
   Movement { entry: entry.id, day: entry.day, kind: :delivered, amount: line.amount }
 }
 
-pub spec fn bare_shelf(entry: Entry) -> Movement {
-  Movement { entry: entry.id, day: entry.day, kind: :counted, amount: 0, shelf: :was_empty }
+pub spec fn tick(entry: Entry) -> Movement {
+  Movement { entry: entry.id, day: entry.day, kind: :tick, amount: 0 }
 }
 
 pub spec fn is_count(entry: Entry, supply: Int, movement: Movement) -> Bool {
@@ -78,9 +78,7 @@ pub proof fn a_day_never_closes_on_a_tick(all: [Entry], supply: Int, day: Day) {
 }
 
 spec fn closes_on_a_tick(movements: [Movement], day: Day) -> Bool {
-  arranged(movements).last_where(it => it.day == day) is some(last)
-    and last.kind != :delivered
-    and last.shelf != :stocked
+  arranged(movements).last_where(it => it.day == day) is some(last) and last.kind == :tick
 }
 
 proof fn nor_before_sorting(all: [Entry], supply: Int, day: Day) {

@@ -23,19 +23,19 @@ pub type TruckNumber = Int where it >= 0
 pub data Delivery { lines: List<Arrival>, is_extra: Bool = false, next_truck: TruckNumber = 0 }
 pub data Arrival { supply: Int, amount: EnteredAmount, shelf: Shelf = :stocked }
 
-// How a shelf stood when a delivery was logged. `already_counted` means that a count from earlier
-// that day has these goods in it. `empty_then_counted` is both: the shelf was empty, the goods
-// came, and then it was counted.
+// What the form's two boxes said of a shelf: "Shelf was empty", and "In that day's count", which
+// means that a count from earlier that day has these goods in it. `empty_then_counted` is both: the
+// shelf was empty, the goods came, and then it was counted.
 pub type Shelf = stocked | was_empty | already_counted | empty_then_counted
 
-pub table Shelf.of(is_empty: Bool, is_in_count: Bool) -> Shelf {
+pub table Shelf.of(was_empty: Bool, is_in_count: Bool) -> Shelf {
   false | false => :stocked
   true  | false => :was_empty
   false | true  => :already_counted
   true  | true  => :empty_then_counted
 }
 
-pub fn Shelf.is_empty(self) -> Bool { self is :was_empty | :empty_then_counted }
+pub fn Shelf.was_found_empty(self) -> Bool { self is :was_empty | :empty_then_counted }
 
 pub fn Shelf.is_in_count(self) -> Bool { self is :already_counted | :empty_then_counted }
 

@@ -9,10 +9,8 @@ pub fn put_back(written: [Movement]) -> List<Movement> {
 
   var found = List<Movement>()
   for movement in written {
-    count = if movement.shelf.is_in_count() {
-      found.find_last_where(
-        it => it.day == movement.day and it.kind != :delivered and it.shelf == :stocked
-      )
+    count = if movement.is_late {
+      found.find_last_where(it => it.day == movement.day and it.kind is :counted | :confirmed)
     } else {
       none
     }
@@ -23,13 +21,9 @@ pub fn put_back(written: [Movement]) -> List<Movement> {
   found
 }
 
-pub spec fn is_late(movement: Movement) -> Bool {
-  movement.shelf is :already_counted | :empty_then_counted
-}
-
 // A tick for an empty shelf has no goods in it.
 pub spec fn is_count_on(movement: Movement, day: Day) -> Bool {
-  movement.day == day and movement.kind != :delivered and movement.shelf == :stocked
+  movement.day == day and movement.kind is :counted | :confirmed
 }
 
 pub spec fn arranged(written: [Movement]) -> [Movement] {
@@ -39,8 +33,7 @@ pub spec fn arranged(written: [Movement]) -> [Movement] {
 
 // Late goods whose count has been removed stay where they were written.
 spec fn add(earlier: [Movement], movement: Movement) -> [Movement] {
-  if is_late(movement)
-      and earlier.find_last_where(it => is_count_on(it, movement.day)) is some(at) {
+  if movement.is_late and earlier.find_last_where(it => is_count_on(it, movement.day)) is some(at) {
     earlier[..at] + [movement] + earlier[at..]
   } else {
     earlier + [movement]
@@ -82,7 +75,10 @@ pub proof fn closing_deliveries(older: [Movement], newer: [Movement], day: Day) 
   spec so_far = arranged(older)
   claim arranged(older + newer)
     == if so_far.find_last_where(it => is_count_on(it, day)) is some(at) {
-      so_far[..at] + newer.filter(is_late) + so_far[at..] + newer.filter(it => not is_late(it))
+      so_far[..at]
+        + newer.filter(it => it.is_late)
+        + so_far[at..]
+        + newer.filter(it => not it.is_late)
     } else {
       so_far + newer
     }
@@ -92,7 +88,7 @@ pub proof fn closing_deliveries(older: [Movement], newer: [Movement], day: Day) 
 
 // A tick and its goods go before the same count, or both stay where they were written.
 pub proof fn go_together(older: [Movement], late: [Movement], day: Day) {
-  require every it in late { is_late(it) and it.day == day }
+  require every it in late { it.is_late and it.day == day }
 
   spec so_far = arranged(older)
   claim arranged(older + late)

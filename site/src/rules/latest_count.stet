@@ -11,7 +11,7 @@ import ./entries { Arrival, Delivery, Entry }
 import ./estimate
 import ./guesses
 import ./last_day
-import ./late_goods { arranged, is_count_on, is_late }
+import ./late_goods { arranged, is_count_on }
 import ./outlook
 import ./shelf_spec { as_finding, findings }
 import ./stretches { Movement, Stretch }
@@ -66,7 +66,7 @@ spec fn may_gain_from_late_goods(diary: Diary, shelf: Int, day: Day, today: Day)
 }
 
 spec fn ends_on_a_tick(movements: [Movement]) -> Bool {
-  movements.last_where(it => it.kind != :delivered) is some(last) and last.shelf != :stocked
+  movements.last_where(it => it.kind != :delivered) is some(last) and last.kind == :tick
 }
 
 // A latest count of 0 gives no lower a rate than any other count that day, or than no count at all.
@@ -149,7 +149,7 @@ pub proof fn a_tick_never_lowers_the_rate(
     other,
     shelf,
     today,
-    diary_spec.bare_shelf(entry),
+    diary_spec.tick(entry),
     [],
     [diary_spec.arrival(entry, lines[line])],
   )
@@ -187,17 +187,16 @@ proof fn one_entry_differs(
   require written([entry], supply) == [bare] + goods and written(instead, supply) == count + goods
   require is_bare_instead_of(bare, count) and bare.day == entry.day
   require every it in goods {
-    it.kind == :delivered and it.day == entry.day and not is_late(it)
+    it.kind == :delivered and it.day == entry.day and not it.is_late
   }
 
-  require if bare.shelf == :stocked {
-    count.all(it => it.shelf == :stocked)
-      and goods.is_empty()
+  require if bare.kind != :tick {
+    goods.is_empty()
       and (count.size == 1
         or not has_late_goods(empty.entries[at + 1..], supply, entry.day)
         or not may_gain_from_late_goods(other, shelf, entry.day, today))
   } else {
-    bare.shelf == :was_empty and count.is_empty()
+    count.is_empty()
   }
 
   claim rate(empty, shelf, today) >= rate(other, shelf, today)
@@ -225,8 +224,7 @@ proof fn one_entry_differs(
     outlook.of_all(empty, today)[shelf].history.stretches,
     outlook.of_all(other, today)[shelf].history.stretches,
   )
-  if bare.shelf == :stocked and count.is_empty() and last.any(is_late) {
-    a_tick_is_a_0(older, supply)
+  if bare.kind != :tick and count.is_empty() and last.any(it => it.is_late) {
     prove first + ([bare] + goods) + last == first + [bare] + last
 
     // Without this, the proof takes the longer search.
@@ -304,11 +302,11 @@ proof fn late_goods_stay_put(
 ) {
   require is_bare_instead_of(bare, count)
   require every it in goods + last { it.kind == :delivered and it.day == bare.day }
-  require goods.all(it => not is_late(it)) and later.all(it => it.kind == :delivered)
-  require if bare.shelf == :stocked {
-    count.all(it => it.shelf == :stocked) and (count.size == 1 or not last.any(is_late))
+  require goods.all(it => not it.is_late) and later.all(it => it.kind == :delivered)
+  require if bare.kind != :tick {
+    count.size == 1 or not last.any(it => it.is_late)
   } else {
-    bare.shelf == :was_empty and count.is_empty()
+    count.is_empty()
   }
 
   require empty.map(as_finding)
@@ -320,8 +318,9 @@ proof fn late_goods_stay_put(
   late_goods.closing_deliveries(first + [bare], goods + last, bare.day)
   late_goods.closing_deliveries(first + count, goods + last, bare.day)
   so_far = arranged(first)
-  (late, rest) = ((goods + last).filter(is_late), (goods + last).filter(it => not is_late(it)))
-  (ahead, behind) = if bare.shelf == :stocked {
+  (late, rest) =
+    ((goods + last).filter(it => it.is_late), (goods + last).filter(it => not it.is_late))
+  (ahead, behind) = if bare.kind != :tick {
     (so_far + late, rest)
   } else if so_far.find_last_where(it => is_count_on(it, bare.day)) is some(at) {
     (so_far[..at] + late + so_far[at..], rest)
@@ -349,11 +348,8 @@ proof fn late_goods_count_most_in_a_0(
   later: [Movement],
   studio: Calendar,
 ) {
-  require is_bare_instead_of(bare, []) and bare.shelf == :stocked
-  require every it in first {
-    it.day == bare.day and (it.kind == :delivered or it.shelf == :stocked or it.amount == 0)
-  }
-
+  require is_bare_instead_of(bare, []) and bare.kind != :tick
+  require every it in first { it.day == bare.day }
   require every it in last { it.kind == :delivered and it.day == bare.day }
   require later.all(it => it.kind == :delivered)
 
@@ -372,7 +368,7 @@ proof fn late_goods_count_most_in_a_0(
   late_goods.closing_deliveries(first, last, bare.day)
   late_goods.keeps_the_items(first)
   so_far = arranged(first)
-  (late, rest) = (last.filter(is_late), last.filter(it => not is_late(it)))
+  (late, rest) = (last.filter(it => it.is_late), last.filter(it => not it.is_late))
   prove arranged(first + [bare]) == so_far + [bare]
   prove arranged(first + [bare] + last) == so_far + late + [bare] + rest
   deliveries_end_no_stretch(sooner + so_far + late + [bare], rest + later, studio)
@@ -399,17 +395,9 @@ proof fn gathered(older: [Entry], middle: [Entry], newer: [Entry], supply: Int) 
 
 proof fn late_goods_are_ticked(all: [Entry], supply: Int, day: Day) {
   claim has_late_goods(all, supply, day)
-    or every it in written(all, supply) { not is_late(it) or it.day != day }
+    or every it in written(all, supply) { not it.is_late or it.day != day }
 
   if all.size > 0 { late_goods_are_ticked(all[..all.size - 1], supply, day) }
-}
-
-proof fn a_tick_is_a_0(all: [Entry], supply: Int) {
-  claim every it in written(all, supply) {
-    it.kind == :delivered or it.shelf == :stocked or it.amount == 0
-  }
-
-  if all.size > 0 { a_tick_is_a_0(all[..all.size - 1], supply) }
 }
 
 pub proof fn counts_come_by(all: [Entry], supply: Int, day: Int) {
@@ -432,8 +420,9 @@ pub proof fn deliveries_end_no_stretch(movements: [Movement], goods: [Movement],
 spec fn is_bare_instead_of(bare: Movement, count: [Movement]) -> Bool {
   bare.kind != :delivered
     and bare.amount == 0
+    and not bare.is_late
     and count.size <= 1
-    and count.all(it => it.kind != :delivered and it.day == bare.day)
+    and count.all(it => is_count_on(it, bare.day) and not it.is_late)
 }
 
 proof fn ending_bare_gives_the_most(

@@ -30,7 +30,7 @@ pub spec fn ceiling(movements: [Movement]) -> Int? {
   match last.kind {
     :delivered => (try before) + last.amount
     :confirmed => last.amount
-    :counted => min(before else last.amount, last.amount)
+    :counted | :tick => min(before else last.amount, last.amount)
   }
 }
 

@@ -3,15 +3,16 @@
 import ./amounts { Amount }
 import ./calendar { Calendar, Load }
 import ./days { Day }
-import ./entries { Shelf }
 import ./shelf_spec
 
-// A `confirmed` count is one that was queried, and that the coordinator says is right.
-pub type Kind = counted | confirmed | delivered
+// A `confirmed` count is one that was queried, and that the coordinator says is right. A `tick` is
+// a delivery's "Shelf was empty", which is a count of 0 just before its goods came.
+pub type Kind = counted | confirmed | tick | delivered
 
-// Something that happened at one shelf. `entry` is its id in the diary. `shelf` marks the count of
-// 0 that a tick stands for, and goods that are already in a count.
-pub data Movement { entry: Int, day: Day, kind: Kind, amount: Amount, shelf: Shelf = :stocked }
+// Something that happened at one shelf. `entry` is its id in the diary. Goods that are "In that
+// day's count" were logged after that count, so they're late, and so is any tick that's with them.
+pub data Movement { entry: Int, day: Day, kind: Kind, amount: Amount, is_late: Bool = false }
+  where kind != :tick or amount == 0
 
 // What a stretch says about how fast the supply is used. Only the first two are learned from.
 pub type Evidence = measured | ran_out | in_doubt | stock_found | held_nothing

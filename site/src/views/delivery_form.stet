@@ -150,7 +150,7 @@ view ArrivalFields(edit row: Row, day: Day) {
         <Tick
           wording="Shelf was empty"
           supply={@row.supply}
-          is_on={@shelf.is_empty()}
+          is_on={@shelf.was_found_empty()}
           on.answer={@row.was_empty = value}
         />
         if @row.counts.has(day) {
@@ -200,7 +200,7 @@ fn row_for(it: Outlook, start: Start) -> Row {
   if start.replacing is not none {
     line = start.delivery.lines.first_where(saved => saved.supply == supply.id)
     shelf = line?.shelf else Shelf.stocked
-    row.was_empty = shelf.is_empty()
+    row.was_empty = shelf.was_found_empty()
     row.is_in_count = shelf.is_in_count()
     if line is some(saved) and saved.amount > 0 { row.typed = amounts.text(saved.amount) }
   }

@@ -93,7 +93,7 @@ fn row_for(entry: Entry, diary: Diary) -> Row {
       it.lines
         .map(
           line => goods(diary, line.supply, line.amount)
-            + note(line.shelf.is_empty(), "shelf was empty")
+            + note(line.shelf.was_found_empty(), "shelf was empty")
         )
         .join(" · "),
     )
