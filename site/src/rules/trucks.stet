@@ -5,6 +5,20 @@ pub const longest_gap = 180
 
 pub type Gap = Int where 1 <= it <= longest_gap, "Give from 1 to 180 days."
 
+// Two trucks that are further apart than this have a mistyped year.
+pub const furthest_apart = 2 * longest_gap
+
+pub type Spacing = fine | out_of_turn | too_far
+
+// Checks the dates that are given for one truck and the truck after it.
+pub fn spacing(first: Day, second: Day) -> Spacing {
+  if second <= first { return :out_of_turn }
+  if second - first > furthest_apart { :too_far } else { :fine }
+}
+
+// A truck may be this many days early and still be taken for the one that's expected.
+const days_early = 3
+
 const longest_notice = 90
 
 pub type Notice = Int where 0 <= it <= longest_notice, "Give a whole number from 0 to 90."
@@ -107,6 +121,9 @@ pub fn Trucks.drafted(self, today: Day) -> Turn {
 
   @first_for(today, today)
 }
+
+// Says whether a delivery on `day` is taken for the next truck, until the coordinator says.
+pub fn Trucks.is_likely_on(self, day: Day) -> Bool { day >= @next - days_early }
 
 // Moves on to the following truck, once the next has come on `day`. Unless the coordinator has said
 // when that one is `expected`, it's put back by as many days as this one was late.

@@ -30,6 +30,15 @@ test "a late truck puts the next back by as long, unless another date is given" 
   expect expected().after_arrival(march(22), march(22)) is none
 }
 
+test "a delivery is taken for the truck from three days before it's due" {
+  expect [4, 5, 8, 40].map(day => expected().is_likely_on(march(day))) == [false, true, true, true]
+}
+
+test "one truck follows another by 1 to 360 days" {
+  expect [-1, 0, 1, 360, 361].map(gap => spacing(march(8), march(8 + gap)))
+    == [:out_of_turn, :out_of_turn, :fine, :fine, :too_far]
+}
+
 test "after the first two, a truck comes every usual gap, and an overdue one holds them all up" {
   (today, late) = each((1, 0), (8, 0), (11, 3))
   schedule = expected().schedule(march(today))

@@ -37,9 +37,6 @@ data Row {
   is_in_count: Bool? = none,
 }
 
-// A truck may be this many days early and still be taken for the one that's expected.
-const days_early = 3
-
 pub view DeliveryForm(start: Start) {
   var date: time.Date? = days.date(start.day)
   var rows = state.outlooks.map(it => row_for(it, start))
@@ -52,7 +49,7 @@ pub view DeliveryForm(start: Start) {
   live day: Day = days.entered(@date) else start.day
   live due = state.diary.trucks.next
   live may_be_truck = start.replacing is none and not @is_extra
-  live is_truck = @may_be_truck and (@truck_answer else (@day >= @due - days_early))
+  live is_truck = @may_be_truck and (@truck_answer else state.diary.trucks.is_likely_on(@day))
   live is_late = @is_truck and @day > @due
 
   // Orders on later trucks move up only when this one is logged, even if it brought nothing.
@@ -238,13 +235,9 @@ fn read_rows(rows: [Row], day: Day, may_be_blank: Bool) -> List<Arrival> {
 
 fn read_next_truck(typed: time.Date?, came_on: Day) -> Day {
   next = days.entered(typed) else fail Mistake { message: "Say when the next truck is expected." }
-  if next <= came_on {
-    fail Mistake { message: "The next truck has to come later than this one did." }
+  match trucks.spacing(came_on, next) {
+    :out_of_turn => fail Mistake { message: "The next truck has to come later than this one did." }
+    :too_far => fail Mistake { message: "The next truck is too far off. Check its year." }
+    :fine => next
   }
-
-  if next - came_on > 2 * trucks.longest_gap {
-    fail Mistake { message: "The next truck is too far off. Check its year." }
-  }
-
-  next
 }

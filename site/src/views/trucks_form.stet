@@ -44,17 +44,15 @@ pub view TrucksDialog(
   fn save() {
     (some(first), some(second)) = (days.entered(@next), days.entered(@after_next)) else return
     (some(usual_gap), some(days_needed)) = (@gap, @notice) else return
-    if second <= first {
-      @problem = "The truck after has to come later than the next one."
-      return
-    }
 
     // An overdue truck may have any date, so the fields' limits let an early year through.
-    if second - first > 2 * trucks.longest_gap {
-      @problem = "Those dates are too far apart. Check the year of each."
-      return
+    @problem = match trucks.spacing(first, second) {
+      :out_of_turn => "The truck after has to come later than the next one."
+      :too_far => "Those dates are too far apart. Check the year of each."
+      :fine => none
     }
 
+    if @problem is not none { return }
     on.save(Trucks {
       ..state.diary.trucks,
       next: first,
@@ -74,7 +72,7 @@ pub view TrucksDialog(
       <DateField
         label="The truck after"
         date={edit @after_next}
-        latest={state.today + 2 * trucks.longest_gap}
+        latest={state.today + trucks.furthest_apart}
       />
     </div>
     <label>
