@@ -43,15 +43,15 @@ pub view DateField(label: Str, edit date: time.Date?, latest: Day = days.latest)
 }
 
 // A supply's name, and a field for how much of it was ordered or delivered.
-pub view AmountField(supply: Supply, verb: Str, edit typed: Text, ...input) {
+pub view AmountField(supply: Supply, verb: Str, typed: Str, on.type: Text) {
   <span class="supply"><Swatch supply={supply}/><span class="name">{supply.name}</span></span>
   <span class="input">
     <input
       inputmode="decimal"
       autocomplete="off"
       aria-label="{supply.name} {verb}"
-      value={edit @typed}
-      ...
+      value={typed}
+      on.input={on.type(value)}
     />
     <span class="unit">{supply.unit.plural}</span>
   </span>

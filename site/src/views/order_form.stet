@@ -58,7 +58,14 @@ pub view OrderForm(day: Day, order: Order, replacing: Int? = none) {
     </div>
     <ul class="goods">
       for i in 0..@rows.size {
-        <li><AmountField supply={@rows[i].supply} verb="ordered" typed={edit @rows[i].typed}/></li>
+        <li>
+          <AmountField
+            supply={@rows[i].supply}
+            verb="ordered"
+            typed={@rows[i].typed}
+            on.type={@rows[i].typed = value}
+          />
+        </li>
       }
     </ul>
   </FormDialog>
