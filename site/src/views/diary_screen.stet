@@ -26,10 +26,7 @@ view DiaryScreen() at "/diary" in Layout {
     <div class="row">
       <button on.click={forms.open(:new_period(:closed))}>"Log a closure"</button>
       <button on.click={forms.open(:new_period(:double))}>"Log a workshop"</button>
-      <button
-        class="primary"
-        on.click={forms.open(:delivery(delivery_form.Start { day: state.today }))}
-      >
+      <button class="primary" on.click={forms.open(:new_delivery(state.today))}>
         "Log a delivery"
       </button>
     </div>

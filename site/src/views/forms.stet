@@ -1,14 +1,14 @@
 // The dialogs that write in the diary. Any screen can open one, and the layout draws it.
 import ../rules/calendar { Pace }
-import ../rules/days { EnteredDay, Weekday }
+import ../rules/days { Day, EnteredDay, Weekday }
 import ../rules/diary { Diary }
-import ../rules/entries { Count, Entry, Order, Period }
+import ../rules/entries { Count, Delivery, Entry, Order, Period }
 import ../rules/stretches { Query }
 import ../rules/supplies { Supply }
 import ../state
 import ./backup { RestoreForm }
 import ./count_form { CountForm }
-import ./delivery_form { DeliveryForm }
+import ./delivery_form { DeliveryCorrectionForm, NewDeliveryForm }
 import ./order_form { OrderForm }
 import ./period_form { NewPeriodForm, PeriodForm }
 import ./queries { QueryDialog }
@@ -19,7 +19,9 @@ import ./week_form { WeekForm }
 
 pub type Form =
   | count(Entry, Count)
-  | delivery(delivery_form.Start)
+  | new_delivery(Day)
+  | missing_delivery(Supply, Query)
+  | delivery(Entry, Delivery)
   | new_order
   | order(Entry, Order)
   | new_period(Pace)
@@ -42,8 +44,7 @@ pub fn correct(id: Int) {
   entry = state.diary.entry(id) else return
   open(match entry.event {
     :count(count) => :count(entry, count)
-    :delivery(delivery) =>
-      :delivery(delivery_form.Start { day: entry.day, delivery, replacing: id })
+    :delivery(delivery) => :delivery(entry, delivery)
     :order(order) => :order(entry, order)
     :period(period) => :period(entry, period)
     :open_days(week) => :week(entry.day, week, id)
@@ -54,7 +55,16 @@ pub view OpenForm() {
   if @current is some(shown) {
     match shown {
       :count(entry, count) => <CountForm key={entry.id} entry={entry} count={count}/>
-      :delivery(start) => <DeliveryForm start={start}/>
+      :new_delivery(day) => <NewDeliveryForm first_day={day}/>
+      :missing_delivery(supply, query) => <NewDeliveryForm
+        first_day={query.count.day}
+        explaining={supply.id}
+      />
+      :delivery(entry, delivery) => <DeliveryCorrectionForm
+        key={entry.id}
+        entry={entry}
+        delivery={delivery}
+      />
       :new_order => <OrderForm day={state.today} order={Order { lines: [] }}/>
       :order(entry, order) => <OrderForm
         key={entry.id}

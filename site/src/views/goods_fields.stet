@@ -2,7 +2,7 @@
 import ../rules/amounts { EnteredAmount }
 import ../rules/arrivals { Facts }
 import ../rules/days { Day }
-import ../rules/entries { Arrival, Shelf }
+import ../rules/entries { Arrival, Delivery, Shelf }
 import ../rules/supplies { Supply }
 import ./form_parts { AmountField, Mistake }
 
@@ -10,7 +10,8 @@ import ./form_parts { AmountField, Mistake }
 pub data Given { amount: Text? = none, was_empty: Bool? = none, is_in_count: Bool? = none }
 
 // A correction starts with all that was saved, so nothing is filled in for it.
-pub fn Given.as_saved(line: Arrival?) -> Given {
+pub fn Given.as_saved(delivery: Delivery, supply: Int) -> Given {
+  line = delivery.lines.first_where(it => it.supply == supply)
   shelf = line?.shelf else Shelf.stocked
   Given {
     amount: as_text(line?.amount else 0),
@@ -22,7 +23,7 @@ pub fn Given.as_saved(line: Arrival?) -> Given {
 // One supply as the form shows it, which is also how it's saved.
 pub data Row { supply: Supply, amount: Text, shelf: Shelf, has_count: Bool }
 
-pub fn rows(all: [Facts], answers: [Given], day: Day, is_from_orders: Bool) -> List<Row> {
+pub fn rows(all: [Facts], answers: [Given], day: Day, is_from_orders: Bool = false) -> List<Row> {
   List.filled_by(all.size, i => {
     (facts, given) = (all[i], answers[i])
     amount = given.amount else as_text(if is_from_orders { facts.expected_by(day) } else { 0 })

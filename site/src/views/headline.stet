@@ -26,9 +26,7 @@ pub view Headline(rows: List<Ranked>, delay: Int) {
 view NextSteps() {
   <div class="row">
     <a class="button primary" href="/count">"Count a few shelves"</a>
-    <button on.click={forms.open(:delivery(delivery_form.Start { day: state.today }))}>
-      "Log a delivery"
-    </button>
+    <button on.click={forms.open(:new_delivery(state.today))}>"Log a delivery"</button>
     <a class="button" href="/order">"Draft the order"</a>
   </div>
 }

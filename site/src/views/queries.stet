@@ -30,10 +30,6 @@ pub view QueryDialog(supply: Supply, query: Query) {
 }
 
 view Question(supply: Supply, query: Query) {
-  fn log_delivery() {
-    forms.open(:delivery(delivery_form.Start { day: query.count.day, explaining: supply.id }))
-  }
-
   fn confirm() {
     id = query.count.entry
     state.change_with_undo("Count of {supply.name} accepted.", diary => diary.confirm_count(id))
@@ -53,7 +49,7 @@ view Question(supply: Supply, query: Query) {
     </div>
   </div>
   <div class="row" role="group" aria-label="What happened to {supply.name}?">
-    <button on.click={log_delivery()}>"A delivery came"</button>
+    <button on.click={forms.open(:missing_delivery(supply, query))}>"A delivery came"</button>
     <button on.click={forms.correct(query.count.entry)}>"I miscounted"</button>
     <button on.click={confirm()}>"We found more"</button>
   </div>

@@ -1,5 +1,4 @@
 import test_tabs { BrowserTab, css }
-import ../rules/days
 import ../rules/helpers { march, studio_with_notice, working_studio }
 import ./pages { drafted, facts_about, open_with, saved_diary }
 
@@ -93,6 +92,16 @@ test "the date that's offered follows the arrival's, until another is typed" {
   tab.type(next_truck, "2027-03-10")
   tab.type("Arrived on", "2027-02-20")
   expect tab.value(next_truck) == "2027-03-10"
+}
+
+test "a next truck's date that's typed or cleared is as it was left when it's asked for again" {
+  tab = log_the_late_truck()
+  typed = each("2027-03-10", "")
+  tab.type(next_truck, typed)
+  tab.type("Arrived on", "2027-02-02")
+  expect not tab.is_visible(next_truck)
+  tab.type("Arrived on", "2027-02-20")
+  expect tab.value(next_truck) == typed
 }
 
 test "the next truck's date is asked for, and used, only if the delivery is a late truck" {

@@ -101,11 +101,7 @@ pub view OverdueNotice() {
         " Until you say, it’s expected today."
       </p>
       <div class="row">
-        <button
-          on.click={forms.open(:delivery(delivery_form.Start { day: state.diary.trucks.next }))}
-        >
-          "Yes, log it"
-        </button>
+        <button on.click={forms.open(:new_delivery(state.diary.trucks.next))}>"Yes, log it"</button>
         <button on.click={forms.open(:trucks)}>"No, set a new date"</button>
       </div>
     </div>
