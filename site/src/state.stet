@@ -74,7 +74,8 @@ fn read_today() -> EnteredDay {
   Int(day).clamp(days.earliest + 365, days.latest - 365)
 }
 
-// The page may be left open in the studio for days.
+// The page may be left open in the studio for days. views/presses.stet covers a computer that
+// sleeps.
 task follow_the_date {
   loop {
     await sleep(1m)
@@ -82,19 +83,4 @@ task follow_the_date {
   }
 }
 
-// Timers stand still while a computer sleeps, so the date may be days old when it's next used.
-task catch_up_with_the_date {
-  loop {
-    await Window.wait_for(["visibilitychange", "pointerdown", "keydown", "click"])
-    if not @is_date_held { catch_up() }
-    @is_date_held = false
-  }
-}
-
 pub fn catch_up() { @today = read_today() }
-
-var is_date_held = false
-
-// For a control's pointerdown or keydown. The date then waits for the click, so that the control
-// isn't moved, or given another meaning, while it's being pressed.
-pub fn hold_the_date() { @is_date_held = true }

@@ -15,10 +15,11 @@ import ./swatch { Swatch }
 // A shelf is worth counting again after this many days.
 const stale_after = 10
 
-data Typing { supply: Int, day: EnteredDay, text: Text }
+// What's in the count's field that has the focus. It's saved however the typing is interrupted, so
+// it keeps the day that it was typed for.
+data TypedCount { supply: Int, day: EnteredDay, text: Text }
 
-// What's in the field that has the focus, until that's saved.
-var typing: Typing? = none
+var typing: TypedCount? = none
 
 fn save_typing() {
   typed = @typing.take() else return
@@ -110,7 +111,7 @@ view Bay(it: Outlook, day: EnteredDay?) {
   }
 
   fn hold(text: Str) {
-    @typing = Typing { supply: it.supply.id, day: day else return, text }
+    @typing = TypedCount { supply: it.supply.id, day: day else return, text }
   }
 
   fn enter(text: Str) {
@@ -179,7 +180,7 @@ fn is_due(it: Outlook, today: Day) -> Bool {
   today - last.day >= stale_after
 }
 
-// The page's own guess isn't shown, since it would be tempting to copy.
+// The page's own estimate of the stock isn't shown, since it would be tempting to copy.
 fn last_seen(it: Outlook, day: Day) -> Text {
   came = it.history.trusted.filter(move => move.day == day and move.kind == :delivered)
   if not came.is_empty() {

@@ -8,6 +8,7 @@ import ../rules/choices
 import ../rules/diary { ChosenCartons }
 import ../rules/draft { Line }
 import ../state
+import ./presses { HoldsTheDate }
 import ./swatch { Swatch }
 
 // `at` is the line's place in the draft.
@@ -30,14 +31,15 @@ fn figure(
   )
 }
 
-// What's in the field that has the focus, until that's saved.
-pub data Typing { supply: Int, text: Text }
+// What's in the cartons' field that has the focus. It's saved only by Enter or by leaving the
+// field, so an interruption drops it.
+pub data TypedCartons { supply: Int, text: Text }
 
 fn read_cartons(text: Str) -> ChosenCartons? { ChosenCartons.of(try text.trim().to_int()) }
 
 // Cartons show in the draft as they're typed. If they waited to be saved, the page would change
 // under the press that leaves their field.
-pub fn as_typed(line: Line, typing: Typing?) -> Line {
+pub fn as_typed(line: Line, typing: TypedCartons?) -> Line {
   if typing is some(it) and it.supply == line.supply.id and read_cartons(it.text) is some(cartons) {
     return Line { ..line, chosen: if cartons == line.suggested() { none } else { cartons } }
   }
@@ -45,7 +47,7 @@ pub fn as_typed(line: Line, typing: Typing?) -> Line {
   line
 }
 
-pub view DraftTable(lines: List<Line>, edit typing: Typing?) {
+pub view DraftTable(lines: List<Line>, edit typing: TypedCartons?) {
   live columns = [
     data_table.column("name", "Supply", cell_class: "wrap"),
     figure("between", "Between trucks"),
@@ -127,7 +129,7 @@ view SumButton(name: Str) {
   </button>
 }
 
-view Stepper(line: Line, edit typing: Typing?) {
+view Stepper(line: Line, edit typing: TypedCartons?) {
   live name = line.supply.name
   live shown = match @typing {
     some(typed) if typed.supply == line.supply.id => copy typed.text
@@ -152,12 +154,7 @@ view Stepper(line: Line, edit typing: Typing?) {
     state.change(it => choices.choose(edit it, id, chosen, today))
   }
 
-  <div
-    class="stepper"
-    class.none={line.cartons() == 0}
-    on.pointerdown={state.hold_the_date()}
-    on.keydown={state.hold_the_date()}
-  >
+  <HoldsTheDate class="stepper" class.none={line.cartons() == 0}>
     <button
       class="icon small"
       aria-label="Less {@name}"
@@ -170,7 +167,7 @@ view Stepper(line: Line, edit typing: Typing?) {
       inputmode="numeric"
       aria-label="Cartons of {@name}"
       value={@shown}
-      on.input={@typing = Typing { supply: line.supply.id, text: value }}
+      on.input={@typing = TypedCartons { supply: line.supply.id, text: value }}
       on.change={enter(value)}
       on.blur={@typing = none}
     />
@@ -189,5 +186,5 @@ view Stepper(line: Line, edit typing: Typing?) {
         </button>
       }
     </small>
-  </div>
+  </HoldsTheDate>
 }

@@ -7,50 +7,27 @@ import ../rules/entries { Order }
 import ../rules/supplies { Kind }
 import ../rules/trucks { Cushion }
 import ../state
-import ./draft_table { DraftTable, Typing }
+import ./draft_table { DraftTable, TypedCartons }
 import ./forms
 import ./from_town { FromTown }
 import ./future_entries { FutureNotice }
 import ./layout { Layout }
 import ./open_orders { OpenOrders }
 import ./order_by { OrderBy }
+import ./presses { MarkButton }
 import ./queries { OpenQueries }
 import ./trucks_form { OverdueNotice }
 
 view OrderScreen() at "/order" in Layout {
-  // The draft as it stood when the press on "Mark as ordered" began.
-  var pressed: Order? = none
-  var refusals = 0
-  var typing: Typing? = none
+  var is_refused = false
+  var typing: TypedCartons? = none
 
   live lines = state.draft_lines.map(line => draft_table.as_typed(line, @typing))
-  live order = draft.as_order(@lines, state.diary, state.today)
   live wanted = @lines.filter(line => line.cartons() > 0)
   live truck = if state.draft_turn == 0 {
     "the next truck"
   } else {
     "the truck on {days.short(state.draft_trucks.next)}"
-  }
-
-  fn begin_press() {
-    @pressed = @order
-    state.hold_the_date()
-  }
-
-  fn mark() {
-    shown = (@pressed.take() else @order)
-      else return toasts.show("That’s too much to order. Check the counts.", kind: :error)
-    state.catch_up()
-    today = state.today
-    state.change_with_undo(
-      "Marked as ordered.",
-      diary => draft.mark(edit diary, shown, today),
-    ) catch draft.Changed(_) {
-      @refusals += 1
-      return
-    }
-
-    @refusals = 0
   }
 
   <title>"Order · Paint Shelf"</title>
@@ -72,7 +49,7 @@ view OrderScreen() at "/order" in Layout {
     <h2>"Draft"</h2>
     <DraftTable lines={@lines} typing={edit @typing}/>
   </section>
-  if @refusals > 0 {
+  if @is_refused {
     <div class="notice" role="alert">
       <p>
         "The draft has changed, so nothing was marked. If you’ve already sent an order, put it under “Log another order”."
@@ -87,18 +64,7 @@ view OrderScreen() at "/order" in Layout {
       </p>
     } else {
       <Message lines={@wanted}>
-        // After a press there may be another draft. The key gives that a button of its own, which
-        // the second half of a double click can't press.
-        <button
-          class="primary"
-          key="{state.diary.entries.size} {@refusals}"
-          on.pointerdown={begin_press()}
-          on.keydown={begin_press()}
-          on.blur={@pressed = none}
-          on.click={mark()}
-        >
-          "Mark as ordered"
-        </button>
+        <MarkButton lines={@lines} is_refused={edit @is_refused}/>
       </Message>
     }
   </section>

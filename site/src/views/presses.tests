@@ -1,9 +1,7 @@
-// A press changes only what the screen was showing.
 import json
 import test_tabs { BrowserTab, css, open_blank_tab, wait }
 import ../rules/choices
 import ../rules/days
-import ../rules/draft
 import ../rules/helpers {
   cartons_of, march, monthly_studio, order_of, red, studio_with_notice, working_studio,
 }

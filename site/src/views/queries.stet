@@ -15,7 +15,7 @@ pub view OpenQueries(only: Int? = none) {
     query = it.history.queries.first() else continue
 
     // The key gives the next query buttons of its own, which a double click's second half can't
-    // press.
+    // press. presses.stet says why.
     <div class="notice" key={query.count.entry}><Question supply={it.supply} query={query}/></div>
   }
 }
