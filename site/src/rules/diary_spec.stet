@@ -21,7 +21,7 @@ pub spec fn written(all: [Entry], supply: Int) -> [Movement] {
 
 pub spec fn written_in(entry: Entry, supply: Int) -> [Movement] {
   claim every it in result { it.entry == entry.id and it.day == entry.day }
-  claim every it in result { it.kind is :delivered | :tick or not it.is_late }
+  claim every it in result { it.kind is :delivered | :tick or is_count(entry, supply, it) }
 
   match entry.event {
     :count(count) if count.supply == supply => [
@@ -75,6 +75,15 @@ pub proof fn a_day_never_closes_on_a_tick(all: [Entry], supply: Int, day: Day) {
   date_order.keeps_the_last_of_a_day(arranged(written(all, supply)), day, day_of)
   late_goods.keeps_the_items(written(all, supply))
   nor_before_sorting(all, supply, day)
+  counts_are_entries(all, supply)
+}
+
+proof fn counts_are_entries(all: [Entry], supply: Int) {
+  claim every found in written(all, supply) {
+    found.kind is :delivered | :tick or all.any(it => is_count(it, supply, found))
+  }
+
+  if all.size > 0 { counts_are_entries(all[..all.size - 1], supply) }
 }
 
 spec fn closes_on_a_tick(movements: [Movement], day: Day) -> Bool {

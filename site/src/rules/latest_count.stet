@@ -422,7 +422,7 @@ spec fn is_bare_instead_of(bare: Movement, count: [Movement]) -> Bool {
     and bare.amount == 0
     and not bare.is_late
     and count.size <= 1
-    and count.all(it => is_count_on(it, bare.day) and not it.is_late)
+    and count.all(it => is_count_on(it, bare.day))
 }
 
 proof fn ending_bare_gives_the_most(

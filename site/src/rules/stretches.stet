@@ -12,7 +12,7 @@ pub type Kind = counted | confirmed | tick | delivered
 // Something that happened at one shelf. `entry` is its id in the diary. Goods that are "In that
 // day's count" were logged after that count, so they're late, and so is any tick that's with them.
 pub data Movement { entry: Int, day: Day, kind: Kind, amount: Amount, is_late: Bool = false }
-  where kind != :tick or amount == 0
+  where (kind != :tick or amount == 0) and (kind is :tick | :delivered or not is_late)
 
 // What a stretch says about how fast the supply is used. Only the first two are learned from.
 pub type Evidence = measured | ran_out | in_doubt | stock_found | held_nothing
