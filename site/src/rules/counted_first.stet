@@ -109,7 +109,7 @@ pub proof fn a_late_tick_never_lowers_the_rate(
   require ends_with(unticked, older, count, others, only_counted, line.supply)
 
   spec (one, other) = (outlook.of_all(ticked, today)[shelf], outlook.of_all(unticked, today)[shelf])
-  claim (one.estimate?.rate else 0) >= (other.estimate?.rate else 0)
+  claim latest_count.rate(ticked, shelf, today) >= latest_count.rate(unticked, shelf, today)
 
   (supply, day, studio) = (line.supply, count.day, ticked.calendar())
   diary_spec.same_calendar(ticked, unticked, older + [count] + others, [both], [only_counted], [])
@@ -188,7 +188,7 @@ proof fn no_count_is_later(older: [Entry], supply: Int, day: Day) {
   date_order.sides(arranged(written(older, supply)), [], day, day_of)
 }
 
-proof fn only_its_line(entry: Entry, line: Arrival) {
+pub proof fn only_its_line(entry: Entry, line: Arrival) {
   require delivers(entry, entry.day, line)
   claim written_in(entry, line.supply) == diary_spec.written_by(entry, line, line.supply)
 
@@ -244,7 +244,7 @@ proof fn goods_go_first(
     (written(older, supply), written_in(count, supply), written_in(late, supply))
   other_shelves_write_nothing(diary, older, count, others, late, supply)
   prove arranged(was + counted) == arranged(was) + counted
-  late_goods.go_together(was + counted, goods, count.day)
+  late_goods.closing_deliveries(was + counted, goods, count.day)
   prove arranged(was + counted + goods) == arranged(was) + (goods + counted) + []
   date_order.splits(arranged(was), goods + counted, [], count.day, day_of)
 }

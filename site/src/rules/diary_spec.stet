@@ -118,7 +118,7 @@ proof fn goods_come_last(
     so_far = earlier + sooner.flat_map(it => written_by(entry, it, supply))
     if line.supply == supply and line.shelf == :empty_then_counted {
       pair = written_by(entry, line, supply)
-      late_goods.go_together(so_far, pair, entry.day)
+      late_goods.closing_deliveries(so_far, pair, entry.day)
       prove not closes_on_a_tick(so_far + pair, day)
     }
   }

@@ -9,12 +9,11 @@ import ./entries { Entry }
 import ./estimate
 import ./guesses
 import ./late_goods
-import ./outlook { Outlook }
+import ./latest_count
+import ./outlook
 import ./shelf_spec { as_finding, findings }
 import ./stretches { Movement, Stretch }
 import ./supplies { Guess }
-
-spec fn rate(it: Outlook) -> Int { it.estimate?.rate else 0 }
 
 spec fn rate_from(all: [Stretch], guess: Guess?) -> Int {
   guesses.estimate_with(guess, all)?.rate else 0
@@ -84,7 +83,8 @@ pub proof fn an_empty_shelf_is_the_least_that_was_needed(
   claim place < all.size and all[place].to == movements[at].day
   claim all[place].used == shelf_spec.ceiling(movements[..at])
   claim if without == all[..place] + all[place + 1..] {
-    rate(it) >= max(rate_from(without, none), rate_from(without, it.supply.guess))
+    latest_count.rate(diary, shelf, today)
+      >= max(rate_from(without, none), rate_from(without, it.supply.guess))
   }
 
   claim if in_full == all[..place] + [measured] + all[place + 1..]
@@ -92,7 +92,8 @@ pub proof fn an_empty_shelf_is_the_least_that_was_needed(
       and measured.evidence == :measured
       and measured.used <= all[place].used
       and measured.load == all[place].load {
-    rate(it) >= max(rate_from(in_full, none), rate_from(in_full, it.supply.guess))
+    latest_count.rate(diary, shelf, today)
+      >= max(rate_from(in_full, none), rate_from(in_full, it.supply.guess))
   }
 
   later_movements_change_no_stretch(movements, at, diary.calendar())

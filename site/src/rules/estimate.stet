@@ -126,8 +126,8 @@ pub fn fastest_pool(all: [Stretch]) -> Pool {
 
   // It has an open day if any pool has, and no other way to take those that ran out is faster.
   claim (result.load > 0) == all.any(has_open_days)
-  claim (unexplained_with_days(all, result.rate()) else 0) <= 0
-  claim result.rate() == 0 or (unexplained_with_days(all, result.rate() - 1) else 0) > 0
+  claim (best_excess_with_days(all, result.rate()) else 0) <= 0
+  claim result.rate() == 0 or (best_excess_with_days(all, result.rate() - 1) else 0) > 0
 
   recent = all[out_of_reach(all)..]
 
@@ -136,7 +136,7 @@ pub fn fastest_pool(all: [Stretch]) -> Pool {
   loop {
     invariant (pool.load > 0) == recent.any(has_open_days)
     invariant every rate: Rate {
-      pool.load == 0 or is_at_most(pool.excess(rate), unexplained_with_days(recent, rate))
+      pool.load == 0 or is_at_most(pool.excess(rate), best_excess_with_days(recent, rate))
     }
 
     invariant pool.adds_up(recent) and pool.follows_the_evidence(recent)
@@ -152,7 +152,7 @@ fn out_of_reach(all: [Stretch]) -> Size {
   claim result <= all.size
   claim result == 0 or all[result..].sum(measured_half_days) >= memory
   claim every rate: Rate {
-    unexplained_with_days(all[result..], rate) == unexplained_with_days(all, rate)
+    best_excess_with_days(all[result..], rate) == best_excess_with_days(all, rate)
   }
 
   var count = all.size, room = memory
@@ -163,7 +163,7 @@ fn out_of_reach(all: [Stretch]) -> Size {
 
   if count > 0 {
     prove every rate: Rate {
-      unexplained_with_days(all[count..], rate) == unexplained_with_days(all, rate)
+      best_excess_with_days(all[count..], rate) == best_excess_with_days(all, rate)
     } by {
       a_full_memory_hides_the_rest(all, count, memory, rate)
     }
@@ -178,9 +178,9 @@ fn furthest_ahead(all: [Stretch], rate: Rate) -> Pool {
   claim result.is_counted.size == all.size or result.load >= load_remembered
   claim all.sum(measured_half_days) < memory or result.load >= load_remembered
   claim (result.load > 0) == all.any(has_open_days)
-  claim result.load == 0 or unexplained_with_days(all, rate) == result.excess(rate)
+  claim result.load == 0 or best_excess_with_days(all, rate) == result.excess(rate)
   claim every other: Rate {
-    result.load == 0 or is_at_most(result.excess(other), unexplained_with_days(all, other))
+    result.load == 0 or is_at_most(result.excess(other), best_excess_with_days(all, other))
   }
 
   greatest = greatest_excesses(all, rate)
@@ -192,9 +192,9 @@ fn furthest_ahead(all: [Stretch], rate: Rate) -> Pool {
     invariant pool.load >= (memory - room) * calendar.half_day
     invariant memory - room >= all[count..].sum(measured_half_days)
     invariant pool.load > 0 or room == memory
-    invariant pool.at_best(all[..count], room, rate) == unexplained_with_days(all, rate)
+    invariant pool.at_best(all[..count], room, rate) == best_excess_with_days(all, rate)
     invariant every other: Rate {
-      is_at_most(pool.at_best(all[..count], room, other), unexplained_with_days(all, other))
+      is_at_most(pool.at_best(all[..count], room, other), best_excess_with_days(all, other))
     }
 
     count -= 1
@@ -226,8 +226,8 @@ fn furthest_ahead(all: [Stretch], rate: Rate) -> Pool {
 
 // The greatest excess that this pool could end with, and have an open day, once `older` are taken.
 spec fn Pool.at_best(self, older: [Stretch], room: Int, rate: Int) -> Int? {
-  if @load > 0 { return @excess(rate) + unexplained(older, room, rate) }
-  @excess(rate) + (try unexplained_with_days(older, rate))
+  if @load > 0 { return @excess(rate) + best_excess(older, room, rate) }
+  @excess(rate) + (try best_excess_with_days(older, rate))
 }
 
 // `result[count][room]` is the greatest excess of any pool from the oldest `count` stretches. It
@@ -240,7 +240,7 @@ fn greatest_excesses(all: [Stretch], rate: Rate) -> List<List<Int>> {
     invariant rows.size == count + 1
     invariant every done in 0..=count {
       rows[done].size == memory + 1
-        and every room in 0..=memory { rows[done][room] == unexplained(all[..done], room, rate) }
+        and every room in 0..=memory { rows[done][room] == best_excess(all[..done], room, rate) }
     }
 
     (older, length, own) = (rows[count], half_days(stretch), excess(stretch, rate))
@@ -263,7 +263,7 @@ fn greatest_excesses(all: [Stretch], rate: Rate) -> List<List<Int>> {
 spec fn is_table_for(all: [Stretch], rate: Int, rows: [List<Int>]) -> Bool {
   rows.size == all.size + 1 and every count in 0..=all.size {
     rows[count].size == memory + 1
-      and every room in 0..=memory { rows[count][room] == unexplained(all[..count], room, rate) }
+      and every room in 0..=memory { rows[count][room] == best_excess(all[..count], room, rate) }
   }
 }
 
@@ -272,7 +272,7 @@ spec fn is_table_for(all: [Stretch], rate: Int, rows: [List<Int>]) -> Bool {
 fn greatest_with_days(all: [Stretch], greatest: [List<Int>], rate: Rate) -> List<Int?> {
   proved require is_table_for(all, rate, greatest)
   claim result.size == all.size + 1
-  claim every count in 0..=all.size { result[count] == unexplained_with_days(all[..count], rate) }
+  claim every count in 0..=all.size { result[count] == best_excess_with_days(all[..count], rate) }
 
   var found: List<Int?> = [none]
   for count, stretch in all {
@@ -292,12 +292,12 @@ fn greatest_with_days(all: [Stretch], greatest: [List<Int>], rate: Rate) -> List
 }
 
 // The greatest excess over `rate` of any pool, with `room` left in memory.
-spec fn unexplained(all: [Stretch], room: Int, rate: Int) -> Int {
+spec fn best_excess(all: [Stretch], room: Int, rate: Int) -> Int {
   if all.is_empty() or room <= 0 { return 0 }
   (older, newest) = (all[..all.size - 1], all[all.size - 1])
   own = newest.used * one_a_day - rate * newest.load
-  in_full = own + unexplained(older, room - half_days(newest), rate)
-  passed_over = unexplained(older, room, rate)
+  in_full = own + best_excess(older, room - half_days(newest), rate)
+  passed_over = best_excess(older, room, rate)
   match newest.evidence {
     :measured => in_full
     :ran_out => max(in_full, max(own + passed_over, passed_over))
@@ -306,18 +306,18 @@ spec fn unexplained(all: [Stretch], room: Int, rate: Int) -> Int {
 }
 
 // The greatest excess over `rate` of any pool that has an open day, or none if no pool has one.
-spec fn unexplained_with_days(all: [Stretch], rate: Int) -> Int? {
+spec fn best_excess_with_days(all: [Stretch], rate: Int) -> Int? {
   claim (result is not none) == all.any(has_open_days)
 
   newest = try all.last()
   older = all[..all.size - 1]
-  passed_over = unexplained_with_days(older, rate)
+  passed_over = best_excess_with_days(older, rate)
   if newest.evidence is not :measured | :ran_out { return passed_over }
   own = newest.used * one_a_day - rate * newest.load
   if newest.load == 0 { return own + (try passed_over) }
-  in_full = own + unexplained(older, memory - half_days(newest), rate)
+  in_full = own + best_excess(older, memory - half_days(newest), rate)
   if newest.evidence == :measured { return in_full }
-  taken = max(in_full, own + unexplained(older, memory, rate))
+  taken = max(in_full, own + best_excess(older, memory, rate))
   max(taken, passed_over else taken)
 }
 
@@ -335,8 +335,8 @@ pub proof fn an_empty_shelf_never_lowers_the_estimate(all: [Stretch], others: [S
 
   (with_it, without_it) = (fastest_pool(all).rate(), fastest_pool(others).rate())
   if with_it < without_it {
-    leaves_more_unexplained(all, others, at, memory, with_it)
-    faster_explains_more(others, memory, with_it, without_it - 1)
+    one_more_gives_no_less_excess(all, others, at, memory, with_it)
+    a_faster_rate_leaves_no_more_excess(others, memory, with_it, without_it - 1)
   }
 }
 
@@ -355,8 +355,8 @@ pub proof fn an_empty_shelf_counts_for_at_least_its_use(
 
   (ran_out, in_full) = (fastest_pool(all).rate(), fastest_pool(others).rate())
   if ran_out < in_full {
-    measuring_explains_more(all, others, memory, ran_out)
-    faster_explains_more(others, memory, ran_out, in_full - 1)
+    measuring_gives_no_more_excess(all, others, memory, ran_out)
+    a_faster_rate_leaves_no_more_excess(others, memory, ran_out, in_full - 1)
   }
 }
 
@@ -373,8 +373,8 @@ pub proof fn an_empty_shelf_gives_no_less_than_a_doubt(
 
   (ran_out, left_out) = (fastest_pool(all).rate(), fastest_pool(others).rate())
   if ran_out < left_out {
-    measuring_explains_more(all, others, memory, ran_out)
-    faster_explains_more(others, memory, ran_out, left_out - 1)
+    measuring_gives_no_more_excess(all, others, memory, ran_out)
+    a_faster_rate_leaves_no_more_excess(others, memory, ran_out, left_out - 1)
   }
 }
 
@@ -388,8 +388,8 @@ pub proof fn a_heavier_last_day_gives_no_less(all: [Stretch], others: [Stretch],
   if heavier < lighter {
     shut_days_only_add(all, at + 1, heavier)
     shut_days_only_add(others, min(at + 1, others.size), heavier)
-    prove is_at_most(unexplained_with_days(others, heavier), unexplained_with_days(all, heavier))
-    faster_explains_more(others, memory, heavier, lighter - 1)
+    prove is_at_most(best_excess_with_days(others, heavier), best_excess_with_days(all, heavier))
+    a_faster_rate_leaves_no_more_excess(others, memory, heavier, lighter - 1)
   }
 }
 
@@ -397,7 +397,7 @@ proof fn shut_days_only_add(all: [Stretch], count: Size, rate: Rate) {
   require count <= all.size and every i in count..all.size { all[i].load == 0 }
 
   spec used = all[count..].map(as_finding).sum(counted_use)
-  claim match (unexplained_with_days(all, rate), unexplained_with_days(all[..count], rate)) {
+  claim match (best_excess_with_days(all, rate), best_excess_with_days(all[..count], rate)) {
     (some(with_them), some(without)) => with_them == without + used * one_a_day
     (none, none) => true
     else => false
@@ -406,7 +406,7 @@ proof fn shut_days_only_add(all: [Stretch], count: Size, rate: Rate) {
   if count < all.size { shut_days_only_add(all[..all.size - 1], count, rate) }
 }
 
-proof fn leaves_more_unexplained(
+proof fn one_more_gives_no_less_excess(
   all: [Stretch],
   others: [Stretch],
   at: Size,
@@ -415,18 +415,24 @@ proof fn leaves_more_unexplained(
 ) {
   require at < all.size and all[at].evidence != :measured
   require others == all[..at] + all[at + 1..]
-  claim unexplained(all, room, rate) >= unexplained(others, room, rate)
+  claim best_excess(all, room, rate) >= best_excess(others, room, rate)
   claim room != memory
-    or is_at_most(unexplained_with_days(others, rate), unexplained_with_days(all, rate))
+    or is_at_most(best_excess_with_days(others, rate), best_excess_with_days(all, rate))
 
   last = all.size - 1
   if at < last {
-    leaves_more_unexplained(all[..last], others[..last - 1], at, room, rate)
-    leaves_more_unexplained(all[..last], others[..last - 1], at, room - half_days(all[last]), rate)
+    one_more_gives_no_less_excess(all[..last], others[..last - 1], at, room, rate)
+    one_more_gives_no_less_excess(
+      all[..last],
+      others[..last - 1],
+      at,
+      room - half_days(all[last]),
+      rate,
+    )
   }
 }
 
-proof fn measuring_explains_more(all: [Stretch], others: [Stretch], room: Int, rate: Rate) {
+proof fn measuring_gives_no_more_excess(all: [Stretch], others: [Stretch], room: Int, rate: Rate) {
   require others.size == all.size
   require every i in 0..all.size {
     others[i] == all[i]
@@ -437,34 +443,34 @@ proof fn measuring_explains_more(all: [Stretch], others: [Stretch], room: Int, r
         and others[i].load == all[i].load)
   }
 
-  claim unexplained(all, room, rate) >= unexplained(others, room, rate)
+  claim best_excess(all, room, rate) >= best_excess(others, room, rate)
   claim room != memory
-    or is_at_most(unexplained_with_days(others, rate), unexplained_with_days(all, rate))
+    or is_at_most(best_excess_with_days(others, rate), best_excess_with_days(all, rate))
 
   if all.last() is some(newest) {
     last = all.size - 1
-    measuring_explains_more(all[..last], others[..last], room, rate)
-    measuring_explains_more(all[..last], others[..last], room - half_days(newest), rate)
+    measuring_gives_no_more_excess(all[..last], others[..last], room, rate)
+    measuring_gives_no_more_excess(all[..last], others[..last], room - half_days(newest), rate)
   }
 }
 
-proof fn faster_explains_more(all: [Stretch], room: Int, slow: Rate, fast: Rate) {
+proof fn a_faster_rate_leaves_no_more_excess(all: [Stretch], room: Int, slow: Rate, fast: Rate) {
   require slow <= fast
-  claim unexplained(all, room, slow) >= unexplained(all, room, fast)
+  claim best_excess(all, room, slow) >= best_excess(all, room, fast)
   claim room != memory
-    or is_at_most(unexplained_with_days(all, fast), unexplained_with_days(all, slow))
+    or is_at_most(best_excess_with_days(all, fast), best_excess_with_days(all, slow))
 
   if all.last() is some(newest) {
-    faster_explains_more(all[..all.size - 1], room, slow, fast)
-    faster_explains_more(all[..all.size - 1], room - half_days(newest), slow, fast)
+    a_faster_rate_leaves_no_more_excess(all[..all.size - 1], room, slow, fast)
+    a_faster_rate_leaves_no_more_excess(all[..all.size - 1], room - half_days(newest), slow, fast)
   }
 }
 
 proof fn a_full_memory_hides_the_rest(all: [Stretch], count: Size, room: Int, rate: Rate) {
   require count <= all.size and all[count..].sum(measured_half_days) >= room
-  claim unexplained(all[count..], room, rate) == unexplained(all, room, rate)
+  claim best_excess(all[count..], room, rate) == best_excess(all, room, rate)
   claim room != memory
-    or unexplained_with_days(all[count..], rate) == unexplained_with_days(all, rate)
+    or best_excess_with_days(all[count..], rate) == best_excess_with_days(all, rate)
 
   if count < all.size {
     last = all.size - 1

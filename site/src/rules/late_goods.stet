@@ -68,9 +68,9 @@ proof fn adds_within_a_day(earlier: [Movement], movement: Movement, is_kept: fn(
   }
 }
 
-// Of the deliveries that end a day, the late ones go before its last count, if it has one.
+// Of the goods and ticks that end a day, the late ones go before its last count, if it has one.
 pub proof fn closing_deliveries(older: [Movement], newer: [Movement], day: Day) {
-  require every it in newer { it.kind == :delivered and it.day == day }
+  require every it in newer { it.kind is :delivered | :tick and it.day == day }
 
   spec so_far = arranged(older)
   claim arranged(older + newer)
@@ -84,19 +84,4 @@ pub proof fn closing_deliveries(older: [Movement], newer: [Movement], day: Day) 
     }
 
   if newer.size > 0 { closing_deliveries(older, newer[..newer.size - 1], day) }
-}
-
-// A tick and its goods go before the same count, or both stay where they were written.
-pub proof fn go_together(older: [Movement], late: [Movement], day: Day) {
-  require every it in late { it.is_late and it.day == day }
-
-  spec so_far = arranged(older)
-  claim arranged(older + late)
-    == if so_far.find_last_where(it => is_count_on(it, day)) is some(at) {
-      so_far[..at] + late + so_far[at..]
-    } else {
-      so_far + late
-    }
-
-  if late.size > 0 { go_together(older, late[..late.size - 1], day) }
 }

@@ -3,6 +3,7 @@
 //
 // It's only true of the latest count. An earlier one also begins the stretch that follows it.
 import ./calendar { Calendar }
+import ./counted_first
 import ./date_order
 import ./days { Day }
 import ./diary { Diary }
@@ -16,7 +17,7 @@ import ./outlook
 import ./shelf_spec { as_finding, findings }
 import ./stretches { Movement, Stretch }
 
-spec fn rate(diary: Diary, shelf: Int, today: Day) -> Int {
+pub spec fn rate(diary: Diary, shelf: Int, today: Day) -> Int {
   outlook.of_all(diary, today)[shelf].estimate?.rate else 0
 }
 
@@ -140,8 +141,10 @@ pub proof fn a_tick_never_lowers_the_rate(
 
   claim rate(ticked, shelf, today) >= rate(other, shelf, today)
 
-  only_one_line_matters(entry, delivery, line, supply)
-  only_one_line_matters(instead, unticked, line, supply)
+  prove lines.filter(it => it.supply == supply) == [lines[line]]
+  prove unticked.lines.filter(it => it.supply == supply) == [unticked.lines[line]]
+  counted_first.only_its_line(entry, lines[line])
+  counted_first.only_its_line(instead, unticked.lines[line])
   one_entry_differs(
     ticked,
     at,
@@ -153,16 +156,6 @@ pub proof fn a_tick_never_lowers_the_rate(
     [],
     [diary_spec.arrival(entry, lines[line])],
   )
-}
-
-proof fn only_one_line_matters(entry: Entry, delivery: Delivery, line: Size, supply: Int) {
-  require entry.event == :delivery(delivery) and line < delivery.lines.size
-  require every i, it in delivery.lines { (it.supply == supply) == (i == line) }
-  claim written_in(entry, supply) == diary_spec.written_by(entry, delivery.lines[line], supply)
-
-  lines = delivery.lines
-  prove lines[..line].flat_map(it => diary_spec.written_by(entry, it, supply)).is_empty()
-  prove lines[line + 1..].flat_map(it => diary_spec.written_by(entry, it, supply)).is_empty()
 }
 
 // The entry `at` gives the shelf `bare` and `goods`, where the other diary has `count` and `goods`.

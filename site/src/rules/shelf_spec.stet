@@ -34,14 +34,14 @@ pub spec fn ceiling(movements: [Movement]) -> Int? {
   }
 }
 
-pub spec fn is_unexplained(earlier: [Movement], count: Movement) -> Bool {
+pub spec fn is_queried(earlier: [Movement], count: Movement) -> Bool {
   count.kind == :counted and ceiling(earlier) is some(most) and count.amount > most
 }
 
-// A count is unexplained just when it rises from some earlier count, however far back. So a fair
+// A count is queried just when it rises from some earlier count, however far back. So a fair
 // count never is, and neither is a count of 0.
-pub proof fn only_a_rise_is_unexplained(earlier: [Movement], count: Movement) {
-  claim is_unexplained(earlier, count)
+pub proof fn only_a_rise_is_queried(earlier: [Movement], count: Movement) {
+  claim is_queried(earlier, count)
     == any from in 0..earlier.size { rises_from(earlier, from, count) }
 
   the_ceiling_is_the_least_bound(earlier)
@@ -64,16 +64,16 @@ proof fn the_ceiling_is_the_least_bound(movements: [Movement]) {
   }
 }
 
-pub spec fn unexplained(movements: [Movement]) -> [Movement] {
+pub spec fn queried(movements: [Movement]) -> [Movement] {
   last = movements.last() else return []
   earlier = movements[..movements.size - 1]
-  if is_unexplained(earlier, last) { unexplained(earlier) + [last] } else { unexplained(earlier) }
+  if is_queried(earlier, last) { queried(earlier) + [last] } else { queried(earlier) }
 }
 
-pub spec fn explained(movements: [Movement]) -> [Movement] {
+pub spec fn trusted(movements: [Movement]) -> [Movement] {
   last = movements.last() else return []
   earlier = movements[..movements.size - 1]
-  if is_unexplained(earlier, last) { explained(earlier) } else { explained(earlier) + [last] }
+  if is_queried(earlier, last) { trusted(earlier) } else { trusted(earlier) + [last] }
 }
 
 // A stretch, in a proof's numbers.
@@ -101,7 +101,7 @@ pub spec fn findings(movements: [Movement], studio: Calendar) -> [Finding] {
 }
 
 pub spec fn ends_a_stretch(earlier: [Movement], last: Movement) -> Bool {
-  last.kind != :delivered and ceiling(earlier) is not none and not is_unexplained(earlier, last)
+  last.kind != :delivered and ceiling(earlier) is not none and not is_queried(earlier, last)
 }
 
 pub spec fn ended_by(earlier: [Movement], count: Movement, studio: Calendar) -> Finding {
@@ -131,7 +131,7 @@ pub spec fn beginning(movements: [Movement]) -> Beginning {
   begun = beginning(earlier)
   if last.kind == :delivered {
     if ceiling(earlier) == 0 { Beginning { ..begun, stocked_from: last.day } } else { begun }
-  } else if is_unexplained(earlier, last) {
+  } else if is_queried(earlier, last) {
     Beginning { ..begun, has_query: true }
   } else {
     Beginning { day: last.day, stocked_from: last.day, has_query: false }

@@ -44,8 +44,8 @@ pub fn History.of(movements: [Movement], studio: Calendar) -> History {
   claim result.stretches.map(shelf_spec.as_finding) == shelf_spec.findings(movements, studio)
 
   // Just those counts are queried that the deliveries can't explain, and all else is trusted.
-  claim result.queries.map(it => it.count) == shelf_spec.unexplained(movements)
-  claim result.trusted == shelf_spec.explained(movements)
+  claim result.queries.map(it => it.count) == shelf_spec.queried(movements)
+  claim result.trusted == shelf_spec.trusted(movements)
 
   // The figures that a query gives show a rise.
   claim every it in result.queries { it.count.amount > it.trusted.amount + it.delivered }
