@@ -2,12 +2,11 @@
 // estimate. These tests go by whole diaries. estimate.tests has the sums, for stretches alone.
 import test_tabs
 import ../rules/entries { Count, Shelf }
-import ../rules/estimate
 import ../rules/helpers {
   DaysAgo, Happening, Tubs, cartons_of, counted_last_year, delivery_of, diary_after, guessing,
   march, monthly_studio, outlook_of_red, rate_of_red, red,
 }
-import ../rules/supplies
+import ../rules/supplies { Guess }
 import ../views/pages { after_counting, facts_about, open_with }
 
 test "an empty shelf gets as large an order as a nearly empty one" with test_tabs {
@@ -64,7 +63,7 @@ test "in any diary, a latest count of 0 gives no lower a rate or order than a hi
 
 test "in any diary, with any guess, an empty shelf gives no lower a rate or order than another count" (
   steps: List<(DaysAgo, Happening)>,
-  guess: supplies.Guess,
+  guess: Guess,
   hundredths: u16?,
 ) {
   var empty = guessing(each(guess, guess % 300 + 1), diary_after(steps, spread: each(1, 10)))

@@ -11,8 +11,6 @@
 // rate, so only mixes that give it one are compared.
 import ./amounts { Amount }
 import ./calendar { Load }
-import ./last_day { counted_use, outweighs }
-import ./shelf_spec { as_finding }
 import ./stretches { Stretch }
 
 // Millionths of a tub or a meter in an ordinary open day.
@@ -25,7 +23,7 @@ pub const days_remembered = 100
 const load_remembered = days_remembered * calendar.ordinary_day
 
 // Memory, and the room that's left in it, go by half days.
-const memory = load_remembered / calendar.half_day
+pub const memory = load_remembered / calendar.half_day
 
 // `measured_load` has the open days that it goes by of stretches that didn't run out.
 pub data Estimate { rate: Rate, measured_load: Load, is_guess: Bool = false }
@@ -62,7 +60,7 @@ pub fn of(all: [Stretch]) -> Estimate? {
 // Rates are rounded up, so rounding down here makes three days at a third of a tub exactly one.
 pub fn used_over(load: Load, rate: Rate) -> Amount { rate * load / one_a_day }
 
-fn Pool.rate(self) -> Rate {
+pub fn Pool.rate(self) -> Rate {
   if @load == 0 { 0 } else { (@used * one_a_day).ceil_div(@load) }
 }
 
@@ -71,7 +69,7 @@ fn excess(stretch: Stretch, rate: Rate) -> Int { stretch.used * one_a_day - rate
 
 spec fn Pool.excess(self, rate: Int) -> Int { @used * one_a_day - rate * @load }
 
-spec fn is_left_out(stretch: Stretch) -> Bool { stretch.evidence is not :measured | :ran_out }
+pub spec fn is_left_out(stretch: Stretch) -> Bool { stretch.evidence is not :measured | :ran_out }
 
 spec fn has_open_days(stretch: Stretch) -> Bool { stretch.load > 0 and not is_left_out(stretch) }
 
@@ -84,7 +82,7 @@ fn measured_load(stretch: Stretch) -> Load {
   if stretch.evidence == :measured { stretch.load } else { 0 }
 }
 
-fn half_days(stretch: Stretch) -> Int { stretch.load / calendar.half_day }
+pub fn half_days(stretch: Stretch) -> Int { stretch.load / calendar.half_day }
 
 fn measured_half_days(stretch: Stretch) -> Int {
   if stretch.evidence == :measured { half_days(stretch) } else { 0 }
@@ -292,7 +290,7 @@ fn greatest_with_days(all: [Stretch], greatest: [List<Int>], rate: Rate) -> List
 }
 
 // The greatest excess over `rate` of any pool, with `room` left in memory.
-spec fn best_excess(all: [Stretch], room: Int, rate: Int) -> Int {
+pub spec fn best_excess(all: [Stretch], room: Int, rate: Int) -> Int {
   if all.is_empty() or room <= 0 { return 0 }
   (older, newest) = (all[..all.size - 1], all[all.size - 1])
   own = newest.used * one_a_day - rate * newest.load
@@ -306,7 +304,7 @@ spec fn best_excess(all: [Stretch], room: Int, rate: Int) -> Int {
 }
 
 // The greatest excess over `rate` of any pool that has an open day, or none if no pool has one.
-spec fn best_excess_with_days(all: [Stretch], rate: Int) -> Int? {
+pub spec fn best_excess_with_days(all: [Stretch], rate: Int) -> Int? {
   claim (result is not none) == all.any(has_open_days)
 
   newest = try all.last()
@@ -322,148 +320,8 @@ spec fn best_excess_with_days(all: [Stretch], rate: Int) -> Int? {
 }
 
 // None is less than any number.
-spec fn is_at_most(less: Int?, more: Int?) -> Bool {
+pub spec fn is_at_most(less: Int?, more: Int?) -> Bool {
   (less is none) or (less is some(low) and more is some(high) and low <= high)
-}
-
-// Wherever it comes in a shelf's history, a stretch that ran out never lowers the estimate. Nor
-// does any other that isn't measured.
-pub proof fn an_empty_shelf_never_lowers_the_estimate(all: [Stretch], others: [Stretch], at: Size) {
-  require at < all.size and all[at].evidence != :measured
-  require others == all[..at] + all[at + 1..]
-  claim (of(all)?.rate else 0) >= (of(others)?.rate else 0)
-
-  (with_it, without_it) = (fastest_pool(all).rate(), fastest_pool(others).rate())
-  if with_it < without_it {
-    one_more_gives_no_less_excess(all, others, at, memory, with_it)
-    a_faster_rate_leaves_no_more_excess(others, memory, with_it, without_it - 1)
-  }
-}
-
-// A stretch that ran out is the least that was needed. Wherever it comes, the estimate is at least
-// what it would be had that much, or any less, been counted in full over the same days.
-pub proof fn an_empty_shelf_counts_for_at_least_its_use(
-  all: [Stretch],
-  others: [Stretch],
-  at: Size,
-) {
-  require at < all.size and others.size == all.size
-  require every i in 0..all.size { i == at or others[i] == all[i] }
-  require all[at].evidence == :ran_out and others[at].evidence == :measured
-  require others[at].used <= all[at].used and others[at].load == all[at].load
-  claim (of(all)?.rate else 0) >= (of(others)?.rate else 0)
-
-  (ran_out, in_full) = (fastest_pool(all).rate(), fastest_pool(others).rate())
-  if ran_out < in_full {
-    measuring_gives_no_more_excess(all, others, memory, ran_out)
-    a_faster_rate_leaves_no_more_excess(others, memory, ran_out, in_full - 1)
-  }
-}
-
-// Nor is it lower than it would be had that stretch been left out, as one with a query in it is.
-pub proof fn an_empty_shelf_gives_no_less_than_a_doubt(
-  all: [Stretch],
-  others: [Stretch],
-  at: Size,
-) {
-  require at < all.size and others.size == all.size
-  require every i in 0..all.size { i == at or others[i] == all[i] }
-  require all[at].evidence != :measured and is_left_out(others[at])
-  claim (of(all)?.rate else 0) >= (of(others)?.rate else 0)
-
-  (ran_out, left_out) = (fastest_pool(all).rate(), fastest_pool(others).rate())
-  if ran_out < left_out {
-    measuring_gives_no_more_excess(all, others, memory, ran_out)
-    a_faster_rate_leaves_no_more_excess(others, memory, ran_out, left_out - 1)
-  }
-}
-
-// Use that's moved to a later stretch of the last day, which has no open days, counts for no less.
-pub proof fn a_heavier_last_day_gives_no_less(all: [Stretch], others: [Stretch], at: Size) {
-  require at < all.size and at <= others.size and all[..at] == others[..at]
-  require outweighs(all[at..].map(as_finding), others[at..].map(as_finding))
-  claim (of(all)?.rate else 0) >= (of(others)?.rate else 0)
-
-  (heavier, lighter) = (fastest_pool(all).rate(), fastest_pool(others).rate())
-  if heavier < lighter {
-    shut_days_only_add(all, at + 1, heavier)
-    shut_days_only_add(others, min(at + 1, others.size), heavier)
-    prove is_at_most(best_excess_with_days(others, heavier), best_excess_with_days(all, heavier))
-    a_faster_rate_leaves_no_more_excess(others, memory, heavier, lighter - 1)
-  }
-}
-
-proof fn shut_days_only_add(all: [Stretch], count: Size, rate: Rate) {
-  require count <= all.size and every i in count..all.size { all[i].load == 0 }
-
-  spec used = all[count..].map(as_finding).sum(counted_use)
-  claim match (best_excess_with_days(all, rate), best_excess_with_days(all[..count], rate)) {
-    (some(with_them), some(without)) => with_them == without + used * one_a_day
-    (none, none) => true
-    else => false
-  }
-
-  if count < all.size { shut_days_only_add(all[..all.size - 1], count, rate) }
-}
-
-proof fn one_more_gives_no_less_excess(
-  all: [Stretch],
-  others: [Stretch],
-  at: Size,
-  room: Int,
-  rate: Rate,
-) {
-  require at < all.size and all[at].evidence != :measured
-  require others == all[..at] + all[at + 1..]
-  claim best_excess(all, room, rate) >= best_excess(others, room, rate)
-  claim room != memory
-    or is_at_most(best_excess_with_days(others, rate), best_excess_with_days(all, rate))
-
-  last = all.size - 1
-  if at < last {
-    one_more_gives_no_less_excess(all[..last], others[..last - 1], at, room, rate)
-    one_more_gives_no_less_excess(
-      all[..last],
-      others[..last - 1],
-      at,
-      room - half_days(all[last]),
-      rate,
-    )
-  }
-}
-
-proof fn measuring_gives_no_more_excess(all: [Stretch], others: [Stretch], room: Int, rate: Rate) {
-  require others.size == all.size
-  require every i in 0..all.size {
-    others[i] == all[i]
-      or (all[i].evidence != :measured and is_left_out(others[i]))
-      or (all[i].evidence == :ran_out
-        and others[i].evidence == :measured
-        and others[i].used <= all[i].used
-        and others[i].load == all[i].load)
-  }
-
-  claim best_excess(all, room, rate) >= best_excess(others, room, rate)
-  claim room != memory
-    or is_at_most(best_excess_with_days(others, rate), best_excess_with_days(all, rate))
-
-  if all.last() is some(newest) {
-    last = all.size - 1
-    measuring_gives_no_more_excess(all[..last], others[..last], room, rate)
-    measuring_gives_no_more_excess(all[..last], others[..last], room - half_days(newest), rate)
-  }
-}
-
-proof fn a_faster_rate_leaves_no_more_excess(all: [Stretch], room: Int, slow: Rate, fast: Rate) {
-  require slow <= fast
-  claim best_excess(all, room, slow) >= best_excess(all, room, fast)
-  claim room != memory
-    or is_at_most(best_excess_with_days(all, fast), best_excess_with_days(all, slow))
-
-  if all.last() is some(newest) {
-    a_faster_rate_leaves_no_more_excess(all[..all.size - 1], room, slow, fast)
-    a_faster_rate_leaves_no_more_excess(all[..all.size - 1], room - half_days(newest), slow, fast)
-  }
 }
 
 proof fn a_full_memory_hides_the_rest(all: [Stretch], count: Size, room: Int, rate: Rate) {

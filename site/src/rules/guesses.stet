@@ -2,8 +2,6 @@
 import ./amounts
 import ./calendar
 import ./estimate { Estimate }
-import ./last_day { outweighs }
-import ./shelf_spec { as_finding }
 import ./stretches { Stretch }
 import ./supplies { Guess }
 
@@ -48,34 +46,4 @@ pub fn estimate_with(guess: Guess?, all: [Stretch]) -> Estimate? {
   rate = hundredths * estimate.one_a_day / amounts.one
   if (learned?.rate else 0) > rate { return learned }
   Estimate { rate, measured_load: 0, is_guess: true }
-}
-
-// For the proofs about empty shelves. The counts of `more` give no lower a rate, and go no further
-// toward ending a guess.
-pub spec fn gives_no_less(more: [Stretch], less: [Stretch]) -> Bool {
-  (estimate.of(more)?.rate else 0) >= (estimate.of(less)?.rate else 0)
-    and measured_load(more) <= measured_load(less)
-}
-
-pub proof fn a_heavier_last_day_gives_no_less(more: [Stretch], less: [Stretch], at: Size) {
-  require at < more.size and at <= less.size and more[..at] == less[..at]
-  require outweighs(more[at..].map(as_finding), less[at..].map(as_finding))
-  claim gives_no_less(more, less)
-
-  estimate.a_heavier_last_day_gives_no_less(more, less, at)
-  shut_days_measure_nothing(more, at + 1)
-  shut_days_measure_nothing(less, min(at + 1, less.size))
-  prove measured_load(more[..at + 1]) <= measured_load(less[..min(at + 1, less.size)])
-}
-
-proof fn shut_days_measure_nothing(all: [Stretch], count: Size) {
-  require count <= all.size and every i in count..all.size { all[i].load == 0 }
-  claim measured_load(all) == measured_load(all[..count])
-
-  if count < all.size { shut_days_measure_nothing(all[..all.size - 1], count) }
-}
-
-pub proof fn measured_loads_add_up(older: [Stretch], middle: [Stretch], newer: [Stretch]) {
-  claim measured_load(older + middle + newer)
-    == measured_load(older) + measured_load(middle) + measured_load(newer)
 }

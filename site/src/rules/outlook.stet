@@ -193,39 +193,3 @@ pub proof fn whats_covered_lasts(it: Outlook, studio: Calendar, trucks: Schedule
     every day in today..trucks.last_day { not ahead.is_short(day + 1) }
   }
 }
-
-// Once its counts have shown a supply's real rate, it has the same estimate and stock in any diary
-// with the same entries and open days, whatever its guess is there.
-pub proof fn the_counts_outrank_a_guess(one: Diary, other: Diary, today: Day, shelf: Size) {
-  require shelf < one.supplies.size and shelf < other.supplies.size
-  require one.supplies[shelf].id == other.supplies[shelf].id
-  require one.entries == other.entries and one.week == other.week
-
-  spec (it, again) = (of_all(one, today)[shelf], of_all(other, today)[shelf])
-
-  require guesses.measured_load(it.history.stretches) >= 1000
-
-  claim it.estimate == again.estimate and it.on_shelf == again.on_shelf and not it.is_guessed()
-}
-
-// A supply that goes by a guess is never under "Enough for now".
-pub proof fn a_guess_is_never_enough(diary: Diary, trucks: Schedule, today: Day, shelf: Size) {
-  require shelf < diary.supplies.size
-
-  spec it = of_all(diary, today)[shelf]
-  claim if it.is_guessed() and it.runway(diary.calendar(), trucks, today) returns ahead {
-    ahead.risk != :covered
-  }
-}
-
-// A few quiet days can't take away the order that a guess called for.
-pub proof fn young_counts_never_lower_a_guess(diary: Diary, today: Day, shelf: Size) {
-  require shelf < diary.supplies.size
-
-  spec it = of_all(diary, today)[shelf]
-  spec measured = it.history.stretches.filter(stretch => stretch.evidence == :measured)
-  claim if diary.supplies[shelf].guess is some(guess)
-      and measured.sum(stretch => stretch.load) < 1000 {
-    it.estimate is some(pace) and pace.rate >= guess * 10_000
-  }
-}

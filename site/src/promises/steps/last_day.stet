@@ -1,9 +1,9 @@
-// Compares two ways that a shelf's last day may go, for latest_count.stet. Some goods are either in
-// a closing count of 0, or, with no such count, in the count before it. None of this is built.
-import ./calendar { Calendar }
-import ./days { Day }
-import ./shelf_spec { Finding, beginning, ceiling, findings }
-import ./stretches { Movement }
+// Lemmas about the stretches that end on a shelf's last day, and when one such day outweighs
+// another.
+import ../../rules/calendar { Calendar }
+import ../../rules/days { Day }
+import ../../rules/shelf_spec { Finding, beginning, ceiling, findings }
+import ../../rules/stretches { Movement }
 
 pub spec fn counted_use(it: Finding) -> Int {
   if it.evidence is :measured | :ran_out { it.used } else { 0 }
@@ -36,6 +36,7 @@ pub spec fn outweighs(more: [Finding], less: [Finding]) -> Bool {
       or (not has_measured_days(more) and shut_use(more) >= shut_use(less)))
 }
 
+// The goods are either in a closing count of 0, or, with no such count, in the `count` before it.
 // `between` has the deliveries and ticks that came after `count`. A tick would count all of `count`
 // as used on no days, so it can't be allowed where the stretch that led there is in doubt.
 pub proof fn goods_weigh_most_in_the_0(
@@ -67,10 +68,11 @@ pub proof fn goods_weigh_most_in_the_0(
   prove delivered(between + goods + [bare]) == delivered(between) + delivered(goods)
   prove between.all(it => it.kind == :delivered)
     or before_a_count(between + goods + [bare]) == before_a_count(between)
+  prove end_on_one_day(with_0[shared.size..]) and end_on_one_day(without[shared.size..])
 }
 
 // Each is a delivery on `day`, or finds the shelf empty then.
-pub spec fn only_empties(movements: [Movement], day: Day) -> Bool {
+spec fn only_empties(movements: [Movement], day: Day) -> Bool {
   every it in movements { it.day == day and (it.kind == :delivered or it.amount == 0) }
 }
 

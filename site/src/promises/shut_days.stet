@@ -1,11 +1,13 @@
-// Proves that paint isn't lost from the estimate because the studio was shut, from a diary's counts
-// to the stretches that its outlook goes by. None of this is built.
-import ./days { Day }
-import ./diary { Diary }
-import ./empty_shelves { later_movements_change_no_stretch, place_of }
-import ./estimate
-import ./outlook
-import ./shelf_spec
+// Paint that went between two trusted counts is never left out just because the studio was shut.
+// This carries that from a diary's counts to the stretches that its outlook goes by. None of this
+// is built.
+import ../rules/days { Day }
+import ../rules/diary { Diary }
+import ../rules/estimate
+import ../rules/outlook
+import ../rules/shelf_spec
+import ./steps/stretch_ends
+import ./terms { place_of }
 
 // All that went between two trusted counts is in their stretch. If that has no open days, it's
 // counted until it's forgotten, unless a count in it is queried and the shelf didn't run out.
@@ -28,7 +30,7 @@ pub proof fn paint_that_went_while_shut_counts(diary: Diary, today: Day, shelf: 
   claim place < all.size and all[place].used == gone
   claim if all[place].load == 0 and age < remembered.size { remembered[age] }
 
-  later_movements_change_no_stretch(movements, at, diary.calendar())
+  stretch_ends.later_movements_change_no_stretch(movements, at, diary.calendar())
   prove shelf_spec.as_finding(all[place])
     == shelf_spec.ended_by(movements[..at], movements[at], diary.calendar())
 }

@@ -1,18 +1,19 @@
-// Carries the two proofs in need.stet through to a whole diary, by the calls that the order's
-// screen makes. None of this is built. `shelf` is a supply's place in the diary's list.
-import ./calendar { Calendar }
-import ./days { Day }
-import ./diary { Diary }
-import ./diary_spec
-import ./draft
-import ./entries { Order }
-import ./forecast { Forecast }
-import ./forecast_proofs
-import ./need
-import ./order_spec
-import ./orders
-import ./outlook { Outlook }
-import ./trucks { Schedule, Turn }
+// An order lasts through its cushion, and goods that are ordered aren't ordered again. This carries
+// the two proofs in need.stet through to a whole diary, by the calls that the order's screen makes.
+// None of this is built. `shelf` is a supply's place in the diary's list.
+import ../rules/calendar { Calendar }
+import ../rules/days { Day }
+import ../rules/diary { Diary }
+import ../rules/diary_spec
+import ../rules/draft
+import ../rules/entries { Order }
+import ../rules/forecast { Forecast }
+import ../rules/forecast_proofs
+import ../rules/need
+import ../rules/order_spec
+import ../rules/orders
+import ../rules/outlook { Outlook }
+import ../rules/trucks { Schedule, Turn }
 
 // At the outlook's rate, the suggested cartons leave nothing missed from the draft's truck to the
 // end of its cushion. One carton fewer would.
