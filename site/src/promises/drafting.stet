@@ -88,14 +88,11 @@ pub proof fn a_placed_draft_isnt_drafted_again(
       == (was.cartons() >= was.suggested())
   }
 
-  no_other_supply_has_its_id(before, shelf)
   prove every i, line in drafted { line.supply.id == before.supplies[i].id }
-  prove every i, line in drafted { (line.supply.id == it.supply.id) == (i == shelf) }
   prove order_spec.amount_in(order.lines, it.supply.id) == was.amount()
   placing_changes_no_shelf(before, order, after, today, it.supply.id)
   prove later.estimate == it.estimate and later.on_shelf == it.on_shelf
   placing_adds_to_one_truck(before, order, after, today, it, later, trucks, turn)
-  prove now.chosen is none and (now.need is none) == (was.need is none)
   if it.forecast(before.calendar(), trucks, today) is some(one)
       and later.forecast(after.calendar(), trucks, today) is some(other) {
     carton = it.supply.per_carton * 100
@@ -114,7 +111,6 @@ pub proof fn a_placed_draft_isnt_drafted_again(
       one,
       other,
     )
-    prove covered.next == trucks.exact_day(turn) and was.amount() == was.cartons() * carton
     need.nothing_is_ordered_twice(
       one.for_draft(turn),
       other.for_draft(turn),
@@ -195,9 +191,4 @@ proof fn only_one_truck_differs(
     trucks.exact_day(turn),
     extra,
   )
-}
-
-proof fn no_other_supply_has_its_id(diary: Diary, shelf: Size) {
-  require shelf < diary.supplies.size
-  claim every i, it in diary.supplies { (it.id == diary.supplies[shelf].id) == (i == shelf) }
 }

@@ -121,6 +121,8 @@ pub proof fn nothing_is_ordered_twice(
 
   (from, to) = (trucks.next, trucks.last_day)
   (extra, left) = (ordered * carton, before.left_on(from))
+
+  // The order changes nothing until its truck, and from then on is stock like any other.
   forecast_proofs.nothing_changes_before_the_truck(before, after, from, extra, from)
   forecast_proofs.only_the_stock_carries_on(before, after, from, extra, left + extra, to)
   forecast_proofs.more_stock(before, left, extra, from, to)
