@@ -1,5 +1,8 @@
+import clock { FakeClock }
 import test_tabs { css, open_tab }
+import time
 import ./rules/choices
+import ./rules/days
 import ./rules/diary { Diary }
 import ./rules/entries { Arrival, Count, Delivery, Order, OrderLine, Period }
 import ./rules/helpers { canvas, march, order_of, red, small_studio, working_studio }
@@ -11,6 +14,45 @@ with test_tabs
 const screens = ["/", "/count", "/order", "/diary", "/studio", "/supplies/2"]
 
 const widths = [360, 768, 769, 820, 900, 1024, 1280, 1920]
+
+fn days_on(count: Int) -> FakeClock {
+  var fake = FakeClock()
+  fake.ms += (24h * count).ms()
+  fake
+}
+
+test "README.md's first order has the same figures on each day of the week"
+    with Clock = days_on(each(0..7)) {
+  set_time_limit(120s)
+  today = time.date(Clock.now()).day_number()
+  tab = open_tab("/")
+  tab.click("Start my own diary")
+  tab.type("Next truck", "{days.date(today + 7)}")
+  tab.type("The truck after", "{days.date(today + 35)}")
+  tab.click("Keep the list of colors and canvas widths")
+  tab.click("Start")
+  tab.click("Add a supply")
+  tab.type("Name", "Teal")
+  tab.click("Save")
+
+  tab.click("Count")
+  for (day, tubs) in [(today - 14, "20"), (today, "10")] {
+    tab.type("Counted on", "{days.date(day)}")
+    count_shelf(tab, "Teal", tubs)
+  }
+
+  expect facts_about(tab, "Teal") == "10 tubs · 1 a day"
+  expect tab.texts(css(".runway h3")) == ["Runs out before the truck after"]
+
+  tab.click("Order")
+  expect tab.texts(css(".figure")) == ["20", "20", "5", "0", "35"]
+  tab.click("Copy")
+  expect (tab.copied() else "").ends_with("Teal: 6 cartons of 6 tubs")
+  tab.click("Mark as ordered")
+  expect tab.is_visible("Nothing more to order") and tab.texts(css(".awaited")) == ["Teal, 36 tubs"]
+  tab.click("Outlook")
+  expect tab.texts(css(".runway h3")) == ["Enough for now"]
+}
 
 test "every screen fits a phone" {
   set_time_limit(120s)

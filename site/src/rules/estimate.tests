@@ -86,7 +86,7 @@ test "if no measured stretch has an open day, the days are those of one that ran
     == Estimate { rate: 3_000_000, measured_load: 100 }
 }
 
-// README.md asks the owner about this.
+// README.md lists this among the accepted limits.
 test "if a shelf always runs out, all its use on shut days may go on one stretch's days" {
   months = List.filled_by(24, i => if i % 2 == 0 {
     stretch(:ran_out, 10, 10)
